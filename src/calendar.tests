@@ -1,0 +1,38 @@
+fn span_of(start: Str, end: Str) -> Span { Span { start: parse_time(start), end: parse_time(end) } }
+
+expect parse_time("2027-03-01") == parse_time("2027-03-01T00:00+01:00")
+expect show_time(minute_of(Moment.from_seconds(1_803_891_659))) == "Mon 2027-03-01T10:00"
+expect show_length(0) == "0h" and show_length(65) == "1h05m"
+
+test "a day on which the clocks change has 23 or 25 hours" {
+  expect span_of("2027-03-27T08:00", "2027-03-28T08:00").minutes() == 23 * 60
+  expect span_of("2027-10-30T08:00", "2027-10-31T08:00").minutes() == 25 * 60
+  expect show_span(span_of("2027-10-31T02:30+02:00", "2027-10-31T02:30+01:00"))
+    == "Sun 2027-10-31T02:30+02:00 to Sun 2027-10-31T02:30+01:00 (1h)"
+}
+
+test "a time that's malformed, skipped or unclear is refused" {
+  word = each(
+    "",
+    "T",
+    "2027-02-30",
+    "2027-03-01T24:00",
+    "2027-03-01T08:00:30",
+    "2027-03-01T8:00",
+    "1999-12-31",
+    "3000-01-01",
+    "2027-03-28T02:30",
+    "2027-10-31T02:30",
+    "2027-03-01T08:00+02:00",
+  )
+  expect parse_time(word) fails Refusal { code: :time, .. }
+}
+
+test "every time that's shown reads back as the same minute" {
+  for day in ["2027-03-27", "2027-10-30"] {
+    start = parse_time(day)
+    for minute in start..start + 2 * 24 * 60 {
+      expect parse_time(show_time(minute)["Mon ".size..]) == minute
+    }
+  }
+}

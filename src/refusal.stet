@@ -1,0 +1,8 @@
+// Why a request was refused. The client gets `ERR`, the code's name and the message.
+pub type Code =
+  | usage  // The line isn't a command, or its arguments are wrong.
+  | time   // A time doesn't exist, or the command can't apply to it.
+
+pub data Refusal { code: Code, message: Text }
+
+pub fn Refusal.new(code: Code, take message: Text) -> Refusal { Refusal { code, message } }

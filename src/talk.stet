@@ -1,0 +1,85 @@
+// Handles one connection. A write gets its reply only once it's on disk, and a read sees only
+// what's on disk.
+import error
+import net
+import tasks
+import server/auth_throttle
+import server/config
+import server/listener
+import server/rules
+import ./commands
+import ./protocol
+import ./refusal { Refusal }
+import ./state { database }
+import ./team { Name }
+
+const max_line_size = 1_024
+
+pub const options: listener.Options = listener.Options { shutdown_timeout: 4s }
+
+pub fn handle_connection(edit connection: listener.Connection, tokens: config.Tokens) {
+  user = sign_in(edit connection, tokens) else return
+  connection.send("OK Hello, {user}.\n")
+  connection.idle_timeout = forever  // A console is left open. TCP keepalive drops a dead one.
+  loop {
+    connection.mark_idle()  // A shutdown doesn't wait for a connection that is between requests.
+    line = connection.read_line(max_line_size).utf8_lossy()
+    if line.is_blank() { continue }
+
+    reply = respond(user, line) catch e {
+      match e {
+        Refusal(refused) => "ERR {refused.code.name}: {refused.message}"
+        error.Error(failure) => {
+          Log.line("can't save a change: {failure}")
+          if failure.had_no_effect() {
+            "ERR unsaved: Nothing was saved. Try again later."
+          } else {
+            "ERR unsure: That may not have been saved. Check before you try again."
+          }
+        }
+      }
+    } else return connection.send("OK Goodbye.\n")
+
+    connection.send("{reply}\n")
+  }
+}
+
+// Anything but a right token ends the connection, as the client may be speaking another protocol.
+fn sign_in(edit connection: listener.Connection, tokens: config.Tokens) -> Name? {
+  connection.send("OK Midwife Call Swap Line. Sign in with: login TOKEN\n")
+  connection.mark_idle()
+  line = connection.read_line(max_line_size).utf8_lossy()
+  ["login", token] = line.words().list() else {
+    connection.send("ERR login: Sign in first.\n")
+    return none
+  }
+
+  match auth_throttle.verify_token_text(connection.socket, token, tokens) {
+    :valid(name) => return Name.of(name) else panic("main checks the names")
+    :invalid => connection.send("ERR login: That token is wrong.\n")
+    :try_later => connection.send("ERR login: There were too many tries. Wait a minute.\n")
+  }
+
+  none
+}
+
+// Returns none if the user has quit.
+fn respond(user: Name, line: Str) -> Text? {
+  match protocol.parse(line) {
+    :quit => none
+    :command(command) =>
+      database.change(rules.no_caller(), (state, _) => commands.run(edit state, user, command))
+  }
+}
+
+pub fn send_goodbye(socket: net.Conn, reason: listener.EndReason) {
+  message = match reason {
+    :full => "The line is busy."
+    :draining => "The line is shutting down."
+    :idle => "You were silent for too long."
+    :too_long => "That line is too long."
+    :stopped(_) | :closed | :aborted => return
+  }
+
+  _ = Net.write(socket, "ERR closed: {message}\n")
+}
