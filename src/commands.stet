@@ -10,7 +10,7 @@ pub fn run(edit state: State, user: Name, command: Command) -> Text {
   match command {
     :report(span) => {
       state.roster.add_work(user, span)
-      total = state.roster.schedule(user).worked.sum(work => work.minutes())
+      total = state.roster.schedule(user).worked.minutes()
       "OK You've reported {show_length(total)} of work in all."
     }
   }

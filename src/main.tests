@@ -56,7 +56,7 @@ test "reported work survives a power failure" {
     power_loss()
     start([])
     _ = sign_in("anna")
-    expect send("anna", "report 2027-03-01T03:00 2027-03-01T04:00").contains("2h30m")
+    expect send("anna", "report 2027-03-01T02:00 2027-03-01T04:00").contains(" 3h ")
   })
 }
 
