@@ -2,8 +2,10 @@
 import time
 import tzdata
 import zone
-import ./hours { Minute, Span }
+import ./hours { day, Minute, Span }
 import ./refusal { Refusal }
+
+const max_days = 400  // The longest span that a command takes.
 
 const amsterdam: zone.Zone = tzdata.load("Europe/Amsterdam") else panic("tzdata has Amsterdam")
 
@@ -12,12 +14,51 @@ pub fn minute_of(moment: Moment) -> Minute { moment.seconds().floor_div(60) }
 
 fn moment_of(minute: Minute) -> Moment { Moment.from_seconds(minute * 60) }
 
+fn local(minute: Minute) -> zone.LocalTime { amsterdam.to_local(moment_of(minute)) }
+
+fn date_of(minute: Minute) -> time.Date { local(minute).date }
+
+fn days_after(date: time.Date, days: Int) -> time.Date {
+  date.plus_days(days) else panic("a Minute is years from either end of the calendar")
+}
+
 // ## Reading
+
+// What a start with no date means: that time today, or the last time that the clock showed it.
+pub type BareStart = today | latest
+
+// Reads a start and an end. Either may be `now`, or have no date. An end with no date is the next
+// time that the clock shows it.
+pub fn parse_span(from: Str, to: Str, now: Minute, bare_start: BareStart = :today) -> Span {
+  start = if from == "now" {
+    now
+  } else if is_bare(from) {
+    is_yesterday = bare_start is :latest and parse_clock(from) > local(now).time
+    on_date(days_after(date_of(now), if is_yesterday { -1 } else { 0 }), from)
+  } else {
+    parse_time(from)
+  }
+
+  end = if to == "now" {
+    now
+  } else if is_bare(to) {
+    is_next_day = parse_clock(to) <= local(start).time
+    on_date(days_after(date_of(start), if is_next_day { 1 } else { 0 }), to)
+  } else {
+    parse_time(to)
+  }
+
+  if start >= end { fail Refusal(:time, "The end has to come after the start.") }
+  if end - start > max_days * day { fail Refusal(:time, "That's more than {max_days} days.") }
+  Span { start, end }
+}
+
+fn is_bare(word: Str) -> Bool { word.size == "HH:MM".size }
 
 // Reads 2027-03-01T08:00, which may end in its offset, or 2027-03-01 for the start of that day.
 pub fn parse_time(word: Str) -> Minute {
-  (day, rest) = word.cut('T')
-  on_date(parse_date(day), rest else "00:00")
+  (date, rest) = word.cut('T')
+  on_date(parse_date(date), rest else "00:00")
 }
 
 pub fn parse_date(word: Str) -> time.Date {
@@ -44,12 +85,12 @@ fn on_date(date: time.Date, word: Str) -> Minute {
 }
 
 fn parse_clock(word: Str) -> time.TimeOfDay {
-  if word.size != "HH:MM".size { fail malformed() }
+  if not is_bare(word) { fail malformed() }
   time.TimeOfDay.parse(word) else fail malformed()
 }
 
 fn malformed() -> Refusal {
-  Refusal(:time, "Write a time as 2027-03-01T08:00 or 2027-03-01.")
+  Refusal(:time, "Write a time as 2027-03-01T08:00, 2027-03-01, 08:00 or now.")
 }
 
 // ## Showing
@@ -63,7 +104,7 @@ fn offset_at(moment: Moment) -> Text {
 pub fn show_time(minute: Minute) -> Text {
   moment = moment_of(minute)
   shown = amsterdam.format("%a %Y-%m-%dT%H:%M", moment)
-  comes_twice = amsterdam.to_moment(amsterdam.to_local(moment)) is :ambiguous(_, _)
+  comes_twice = amsterdam.to_moment(local(minute)) is :ambiguous(_, _)
   if comes_twice { "{shown}+{offset_at(moment)}" } else { shown }
 }
 

@@ -29,10 +29,26 @@ test "a time that's malformed, skipped or unclear is refused" {
 }
 
 test "every time that's shown reads back as the same minute" {
-  for day in ["2027-03-27", "2027-10-30"] {
-    start = parse_time(day)
+  for date in ["2027-03-27", "2027-10-30"] {
+    start = parse_time(date)
     for minute in start..start + 2 * 24 * 60 {
       expect parse_time(show_time(minute)["Mon ".size..]) == minute
     }
   }
+}
+
+test "a time with no date is placed by the present, or by the start" {
+  now = parse_time("2027-03-01T06:10")
+  expect parse_span("now", "08:00", now) == span_of("2027-03-01T06:10", "2027-03-01T08:00")
+  expect parse_span("23:00", "05:00", now) == span_of("2027-03-01T23:00", "2027-03-02T05:00")
+  expect parse_span("23:00", "05:00", now, :latest)
+    == span_of("2027-02-28T23:00", "2027-03-01T05:00")
+  expect parse_span("01:00", "now", now, :latest) == span_of("2027-03-01T01:00", "2027-03-01T06:10")
+  expect parse_span("2027-10-30T08:00", "08:00", now).minutes() == 25 * 60
+}
+
+test "a span is at least a minute, and at most 400 days" {
+  now = parse_time("2027-03-01")
+  expect parse_span("now", "2028-04-03", now).minutes() == 399 * day - 60
+  expect parse_span("now", each("now", "2027-02-28", "2028-04-05"), now) fails Refusal { .. }
 }

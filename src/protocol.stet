@@ -1,6 +1,6 @@
 // Parses a line into a request.
-import ./calendar
-import ./hours { Span }
+import ./calendar { parse_span }
+import ./hours { Minute, Span }
 import ./refusal { Refusal }
 
 pub type Request = quit | command(Command)
@@ -8,17 +8,10 @@ pub type Request = quit | command(Command)
 // A request that changes what's stored.
 pub type Command = report(Span)
 
-pub fn parse(line: Str) -> Request {
+pub fn parse(line: Str, now: Minute) -> Request {
   match line.words().list()[..] {
-    ["report", from, to] => :command(:report(parse_span(from, to)))
+    ["report", from, to] => :command(:report(parse_span(from, to, now, :latest)))
     ["quit"] => :quit
     else => fail Refusal(:usage, "That isn't a command.")
   }
-}
-
-fn parse_span(from: Str, to: Str) -> Span {
-  start = calendar.parse_time(from)
-  end = calendar.parse_time(to)
-  if start >= end { fail Refusal(:time, "The end has to come after the start.") }
-  Span { start, end }
 }

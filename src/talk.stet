@@ -7,6 +7,7 @@ import server/auth_throttle
 import server/config
 import server/listener
 import server/rules
+import ./calendar
 import ./commands
 import ./protocol
 import ./refusal { Refusal }
@@ -65,7 +66,8 @@ fn sign_in(edit connection: listener.Connection, tokens: config.Tokens) -> Name?
 
 // Returns none if the user has quit.
 fn respond(user: Name, line: Str) -> Text? {
-  match protocol.parse(line) {
+  now = calendar.minute_of(Clock.now())
+  match protocol.parse(line, now) {
     :quit => none
     :command(command) =>
       database.change(rules.no_caller(), (state, _) => commands.run(edit state, user, command))
