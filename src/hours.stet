@@ -47,6 +47,16 @@ pub fn Hours.is_empty(self) -> Bool {
   @spans.is_empty()
 }
 
+pub fn Hours.first(self) -> Span? {
+  claim if result is some(span) {
+    @has(span.start)
+  } else {
+    every minute: Int { not @has(minute) }
+  }
+
+  @spans.first()
+}
+
 pub fn Hours.minutes(self) -> Int {
   // The total is what you'd get by counting the minutes one at a time.
   claim result == count_before(@spans, last_minute)

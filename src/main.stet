@@ -10,7 +10,7 @@ import server/listener
 import server/saved_state
 import ./state { database }
 import ./talk
-import ./team { Name }
+import ./team { Name, Practice }
 
 data Options is cli.Cli {
   listen: net.Address,  // where midwives connect
@@ -23,23 +23,30 @@ fn main() {
   system.private_file_modes()  // so that this machine's other users can't read what it saves
   options = cli.read<Options>("swapline")
   tokens = config.tokens_from_env("TOKENS")
-  if tokens.names().any(name => Name.of(name) is none) {
-    fail config.invalid("TOKENS", "a name has to be 1 to 32 of a-z, 0-9 and -")
-  }
-
+  practice = Practice { midwives: midwives_among(tokens) }
   data: Path = options.data?.path() else "data"
   with saved_state.Store = database.open_in(data, saved_state.Options {}) {
-    database.upkeep().run(() => serve(options.listen, tokens))
+    database.upkeep().run(() => serve(options.listen, tokens, practice))
   }
 }
 
-fn serve(address: net.Address, tokens: config.Tokens) {
+fn midwives_among(tokens: config.Tokens) -> List<Name> {
+  var midwives = List<Name>()
+  for text in tokens.names() {
+    name = Name.of(text) else fail config.invalid("TOKENS", "a name is 1 to 32 of a-z, 0-9 and -")
+    if name != team.planner { midwives.push(name) }
+  }
+
+  midwives
+}
+
+fn serve(address: net.Address, tokens: config.Tokens, practice: Practice) {
   has_listened = listener.serve(
     address.host,
     address.port,
     talk.options,
     port => Console.line("listening on {address.line_with_port(port)}"),
-    connection => talk.handle_connection(edit connection, tokens),
+    connection => talk.handle_connection(edit connection, tokens, practice),
     talk.send_goodbye,
   )
   if not has_listened { tasks.quit(1) }

@@ -1,17 +1,78 @@
-// Parses a line into a request.
+// Parses a line into a request, and decides who may make it.
 import ./calendar { parse_span }
-import ./hours { Minute, Span }
+import ./hours { Minute, Span, week }
 import ./refusal { Refusal }
+import ./team { Name, Practice, Role }
 
-pub type Request = quit | command(Command)
+// Who is asking, and when.
+pub data Context { user: Name, now: Minute, practice: read Practice }
+
+pub type Request = quit | query(Query) | command(Command)
+
+// A request that only reads.
+pub type Query = help | roster(Span)
 
 // A request that changes what's stored.
-pub type Command = report(Span)
+pub type Command =
+  | plan(midwife: Name, role: Role, span: Span)
+  | unplan(midwife: Name, role: Role, span: Span)
+  | report(Span)
 
-pub fn parse(line: Str, now: Minute) -> Request {
-  match line.words().list()[..] {
-    ["report", from, to] => :command(:report(parse_span(from, to, now, :latest)))
-    ["quit"] => :quit
-    else => fail Refusal(:usage, "That isn't a command.")
+type Audience = everyone | midwives | planner
+
+// A word is a command only if it has a row here, so none can skip the check of its audience.
+pub table Verb | audience: Audience | arguments: Str      | purpose: Str {
+  roster       | :everyone          | "[FROM TO]"         | "who is on call, by default for 7 days"
+  report       | :midwives          | "FROM TO"           | "report time that you spent working"
+  plan         | :planner           | "NAME ROLE FROM TO" | "put a midwife on empty hours"
+  unplan       | :planner           | "NAME ROLE FROM TO" | "take a midwife off her hours"
+  help         | :everyone          | ""                  | "this list"
+  quit         | :everyone          | ""                  | "close the connection"
+}
+
+pub fn Verb.is_for(self, user: Name) -> Bool {
+  match @audience {
+    :everyone => true
+    :midwives => user != team.planner
+    :planner => user == team.planner
   }
+}
+
+pub fn Verb.usage(self) -> Text { "{@name} {@arguments}".trim_end() }
+
+pub fn parse(line: Str, context: Context) -> Request {
+  words = line.words().list()
+  verb = Verb.from_name((words.first() else "").lower_ascii())
+    else fail Refusal(:usage, "That isn't a command. Type help for a list.")
+  if not verb.is_for(context.user) {
+    fail Refusal(:who, "Only the {verb.audience.name} can use {verb.name}.")
+  }
+
+  Context { now, practice, .. } = context
+  match (verb, words[1..]) {
+    (:roster, []) => :query(:roster(Span { start: now, end: now + week }))
+    (:roster, [from, to]) => :query(:roster(parse_span(from, to, now)))
+    (:report, [from, to]) => :command(:report(parse_span(from, to, now, :latest)))
+    (:plan, [name, role, from, to]) =>
+      :command(:plan(practice.midwife_named(name), parse_role(role), parse_ahead(from, to, now)))
+    // This takes any name, so that a midwife who has left can be taken off.
+    (:unplan, [name, role, from, to]) if Name.of(name) is some(midwife) =>
+      :command(:unplan(midwife, parse_role(role), parse_ahead(from, to, now)))
+    (:help, []) => :query(:help)
+    (:quit, []) => :quit
+    else => fail Refusal(:usage, verb.usage())
+  }
+}
+
+fn parse_role(word: Str) -> Role {
+  Role.from_name(word) else fail Refusal(:usage, "A role is first or backup.")
+}
+
+fn parse_ahead(from: Str, to: Str, now: Minute) -> Span {
+  span = parse_span(from, to, now)
+  if span.start < now {
+    fail Refusal(:time, "The past can't be changed. Start from now, or later.")
+  }
+
+  span
 }

@@ -1,8 +1,12 @@
 // Why a request was refused. The client gets `ERR`, the code's name and the message.
 pub type Code =
-  | usage  // The line isn't a command, or its arguments are wrong.
-  | time   // A time doesn't exist, or the command can't apply to it.
+  | usage   // The line isn't a command, or its arguments are wrong.
+  | time    // A time doesn't exist, or the command can't apply to it.
+  | who     // There's no such midwife, or the user may not do that.
+  | roster  // The hours aren't hers, or are filled, or she'd have both roles.
 
 pub data Refusal { code: Code, message: Text }
 
 pub fn Refusal.new(code: Code, take message: Text) -> Refusal { Refusal { code, message } }
+
+pub fn Refusal.reply(self) -> Text { "ERR {@code.name}: {@message}" }

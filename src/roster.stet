@@ -1,9 +1,33 @@
 // Each midwife's hours. Other modules can change them only through the methods here.
 import server/store
 import ./hours { Hours, Span }
-import ./team { Name }
+import ./problems { Problem }
+import ./team { Name, Role }
 
-pub data Schedule { worked: Hours = Hours() }
+pub type Schedule {
+  pub readonly first: Hours = Hours(),
+  pub readonly backup: Hours = Hours(),
+  pub readonly worked: Hours = Hours(),  // The work that she has reported.
+}
+  claim not @first.overlaps(@backup)
+
+pub Schedule is store.Row
+
+pub fn Schedule.duty(self, role: Role) -> Hours {
+  match role {
+    :first => @first
+    :backup => @backup
+  }
+}
+
+fn Schedule.set_duty(edit self, role: Role, take duty: Hours) {
+  proved require every minute: Int { not (duty.has(minute) and @duty(role.other()).has(minute)) }
+
+  match role {
+    :first => @first = duty
+    :backup => @backup = duty
+  }
+}
 
 pub type Roster { schedules: store.Table<Name, Schedule> = store.Table() }
 
@@ -11,8 +35,104 @@ pub Roster is store.Tables
 
 pub fn Roster.new() -> Roster { Roster {} }
 
+pub spec fn Roster.holds(self, midwife: Name, role: Role, minute: Int) -> Bool {
+  @schedules.row(midwife) is some(schedule) and schedule.duty(role).has(minute)
+}
+
+// **One role at a time.** This is true of every Roster, whatever made it.
+pub proof fn nobody_has_both_roles(roster: Roster, midwife: Name, minute: Int) {
+  claim not (roster.holds(midwife, :first, minute) and roster.holds(midwife, :backup, minute))
+}
+
 pub fn Roster.schedule(self, midwife: Name) -> Schedule { @schedules.get(midwife) else Schedule {} }
 
+// Returns everyone who has ever had hours, by name.
+pub fn Roster.midwives(self) -> List<Name> {
+  claim every name: Name {
+    if @schedules.row(name) is not none { result.has(name) }
+  }
+
+  @schedules.all().keys()
+}
+
+// Returns the hours for which someone has the role.
+pub fn Roster.filled(self, role: Role) -> Hours {
+  claim every minute: Int {
+    result.has(minute) == any midwife: Name { @holds(midwife, role, minute) }
+  }
+
+  var filled = Hours()
+  names = @midwives()
+  for done, name in names {
+    invariant every minute: Int {
+      filled.has(minute) == any i in 0..done { @holds(names[i], role, minute) }
+    }
+
+    filled = filled.union(@schedule(name).duty(role))
+  }
+
+  filled
+}
+
+// Returns whether two midwives have the same role in some minute.
+pub fn Roster.is_shared(self, role: Role) -> Bool {
+  @midwives().sum(midwife => @schedule(midwife).duty(role).minutes()) != @filled(role).minutes()
+}
+
+// Puts a midwife on hours for which nobody has the role. It doesn't look at the rest rules.
+pub fn Roster.assign(edit self, midwife: Name, role: Role, span: Span) fails Problem {
+  claim if succeeds {
+    every name: Name, each: Role, minute: Int {
+      @holds(name, each, minute)
+        == ((old self).holds(name, each, minute)
+          or (name == midwife and each == role and span.has(minute)))
+    }
+  }
+
+  claim if succeeds {
+    every name: Name, minute: Int {
+      not (span.has(minute) and (old self).holds(name, role, minute))
+    }
+  }
+
+  if @filled(role).intersection(span.hours()).first() is some(filled) {
+    fail Problem.taken(role, filled)
+  }
+
+  var schedule = @schedule(midwife)
+  if schedule.duty(role.other()).intersection(span.hours()).first() is some(double) {
+    fail Problem.both_roles(midwife, double)
+  }
+
+  schedule.set_duty(role, schedule.duty(role).union(span.hours()))
+  @schedules.put(midwife, schedule)
+}
+
+// Takes a midwife off hours that are all hers.
+pub fn Roster.release(edit self, midwife: Name, role: Role, span: Span) fails Problem {
+  claim succeeds == every minute: Int {
+    if span.has(minute) { (old self).holds(midwife, role, minute) }
+  }
+
+  claim if succeeds {
+    every name: Name, each: Role, minute: Int {
+      @holds(name, each, minute)
+        == ((old self).holds(name, each, minute)
+          and not (name == midwife and each == role and span.has(minute)))
+    }
+  }
+
+  var schedule = @schedule(midwife)
+  if span.hours().without(schedule.duty(role)).first() is some(missing) {
+    fail Problem.not_hers(midwife, role, missing)
+  }
+
+  schedule.set_duty(role, schedule.duty(role).without(span.hours()))
+  @schedules.put(midwife, schedule)
+}
+
 pub fn Roster.add_work(edit self, midwife: Name, span: Span) {
-  @schedules.put(midwife, Schedule { worked: @schedule(midwife).worked.union(span.hours()) })
+  var schedule = @schedule(midwife)
+  schedule.worked = schedule.worked.union(span.hours())
+  @schedules.put(midwife, schedule)
 }

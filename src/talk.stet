@@ -9,27 +9,35 @@ import server/listener
 import server/rules
 import ./calendar
 import ./commands
-import ./protocol
+import ./problems { Problem }
+import ./protocol { Context }
+import ./queries
 import ./refusal { Refusal }
 import ./state { database }
-import ./team { Name }
+import ./team { Name, Practice }
 
 const max_line_size = 1_024
 
 pub const options: listener.Options = listener.Options { shutdown_timeout: 4s }
 
-pub fn handle_connection(edit connection: listener.Connection, tokens: config.Tokens) {
+pub fn handle_connection(
+  edit connection: listener.Connection,
+  tokens: config.Tokens,
+  practice: Practice,
+) {
   user = sign_in(edit connection, tokens) else return
-  connection.send("OK Hello, {user}.\n")
+  connection.send("OK Hello, {user}. Type help for the commands.\n")
   connection.idle_timeout = forever  // A console is left open. TCP keepalive drops a dead one.
   loop {
     connection.mark_idle()  // A shutdown doesn't wait for a connection that is between requests.
     line = connection.read_line(max_line_size).utf8_lossy()
     if line.is_blank() { continue }
 
-    reply = respond(user, line) catch e {
+    context = Context { user, now: calendar.minute_of(Clock.now()), practice }
+    reply = respond(context, line) catch e {
       match e {
-        Refusal(refused) => "ERR {refused.code.name}: {refused.message}"
+        Refusal(refused) => refused.reply()
+        Problem(problem) => problem.refusal().reply()
         error.Error(failure) => {
           Log.line("can't save a change: {failure}")
           if failure.had_no_effect() {
@@ -65,12 +73,12 @@ fn sign_in(edit connection: listener.Connection, tokens: config.Tokens) -> Name?
 }
 
 // Returns none if the user has quit.
-fn respond(user: Name, line: Str) -> Text? {
-  now = calendar.minute_of(Clock.now())
-  match protocol.parse(line, now) {
+fn respond(context: Context, line: Str) -> Text? {
+  match protocol.parse(line, context) {
     :quit => none
+    :query(query) => queries.run(database.state(), context, query)
     :command(command) =>
-      database.change(rules.no_caller(), (state, _) => commands.run(edit state, user, command))
+      database.change(rules.no_caller(), (state, _) => commands.run(edit state, context, command))
   }
 }
 

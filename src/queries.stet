@@ -1,0 +1,43 @@
+// The commands that only read.
+import ./calendar { show_span }
+import ./hours { Span }
+import ./protocol { Context, Query, Verb }
+import ./state { State }
+import ./team { Name, Role }
+import ./roster { Roster }
+
+// Returns the reply.
+pub fn run(state: State, context: Context, query: Query) -> Text {
+  match query {
+    :help => help(context.user)
+    :roster(window) => list_shifts(state.roster, window)
+  }
+}
+
+fn help(user: Name) -> Text {
+  var reply = ""
+  for verb in Verb.all {
+    if verb.is_for(user) { reply.add("{verb.usage().pad_end(26)}{verb.purpose}\n") }
+  }
+
+  reply + "OK A ROLE is first or backup. A time is 2027-03-01T08:00, 2027-03-01, 08:00 or now."
+}
+
+fn list_shifts(roster: Roster, window: Span) -> Text {
+  var shifts = List<(Span, Role, Name)>()
+  for role in Role.all {
+    for midwife in roster.midwives() {
+      for span in roster.schedule(midwife).duty(role).intersection(window.hours()).spans {
+        shifts.push((span, role, midwife))
+      }
+    }
+  }
+
+  shifts.sort_by(shift => shift.0.start)
+  var reply = ""
+  for (span, role, midwife) in shifts {
+    reply.add("{role.name.pad_end(7)}{show_span(span)} {midwife}\n")
+  }
+
+  reply + "OK {shifts.size.with_noun("shift", "shifts")}."
+}

@@ -1,0 +1,58 @@
+// A practice for tests, which answers lines as the server does, with no network and no disk.
+import ./calendar
+import ./commands
+import ./hours { Minute }
+import ./problems { Problem }
+import ./protocol { Context }
+import ./queries
+import ./refusal { Refusal }
+import ./state { State }
+import ./team { Name, Practice }
+
+pub data Sample {
+  state: State = State.new(),
+  now: Minute = calendar.parse_time("2027-03-01T06:00"),  // It's a Monday.
+  practice: Practice = Practice { midwives: ["anna", "bea", "cor", "dewi"] },
+}
+
+pub fn Sample.send(edit self, user: Name, line: Str) -> Text {
+  @respond(user, line) catch e {
+    match e {
+      Refusal(refusal) => refusal.reply()
+      Problem(problem) => problem.refusal().reply()
+    }
+  }
+}
+
+fn Sample.respond(edit self, user: Name, line: Str) -> Text {
+  context = Context { user, now: @now, practice: @practice }
+  match protocol.parse(line, context) {
+    :quit => "OK"
+    :query(query) => queries.run(@state, context, query)
+    :command(command) => {
+      var changed = copy @state
+      reply = commands.run(edit changed, context, command)
+      @state = changed
+      reply
+    }
+  }
+}
+
+// Sends lines that all have to succeed, and returns the last reply.
+pub fn Sample.run(edit self, user: Name, lines: [Str]) -> Text {
+  var reply = ""
+  for line in lines {
+    reply = @send(user, line)
+    expect (reply.lines().last() else "").starts_with("OK")
+  }
+
+  reply
+}
+
+// Returns a practice with these shifts, each written as for `plan`.
+pub fn planned(shifts: [Str]) -> Sample {
+  var sample = Sample {}
+  for shift in shifts { _ = sample.run("planner", ["plan {shift}"]) }
+
+  sample
+}
