@@ -9,6 +9,7 @@ pub fn run(edit state: State, context: Context, command: Command) -> Text {
   match command {
     :plan(midwife, role, span) => {
       state.roster.assign(midwife, role, span)
+      if state.roster.breach(context.practice.rules, midwife, span) is some(breach) { fail breach }
       "OK {midwife} is {role.title} {show_span(span)}."
     }
     :unplan(midwife, role, span) => {

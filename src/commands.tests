@@ -51,3 +51,23 @@ test "help lists only what the user may do" {
   expect line.send("planner", "help").contains("unplan NAME")
   expect not line.send("anna", "help").contains("unplan NAME")
 }
+
+test "a stretch may be 49 hours, and takes in a break of under 11 hours" {
+  var line = planned(["anna first 08:00 08:00", "anna backup 2027-03-02T08:00 2027-03-03T09:00"])
+  expect line.send("planner", "plan anna first 2027-03-03T09:00 09:01")
+    == "ERR rest: anna would get no rest Mon 2027-03-01T08:00 to Wed 2027-03-03T09:01 (49h01m), and the limit is 49h."
+  expect line.send("planner", "plan anna first 2027-03-03T19:59 21:00").starts_with("ERR rest")
+  _ = line.run("planner", ["plan anna first 2027-03-03T20:00 21:00"])
+}
+
+test "a whole weekend fits in a stretch, even when the clocks go back" {
+  _ = planned(["anna first 2027-10-30T08:00 2027-11-01T08:00"])
+}
+
+test "any 7 days may hold 96 hours, and reported work counts" {
+  var line = planned(["anna first 2027-03-02 2027-03-04", "anna first 2027-03-05 2027-03-06T23:00"])
+  _ = line.run("anna", ["report 04:00 05:00"])
+  expect line.send("planner", "plan anna backup 2027-03-07T12:00 12:01")
+    == "ERR rest: anna would have 96h01m in the 7 days from Mon 2027-03-01T04:00, and the limit is 96h."
+  _ = line.run("planner", ["plan anna backup 2027-03-08T04:00 05:00"])
+}

@@ -19,6 +19,8 @@ pub fn Span.has(self, minute: Int) -> Bool { @start <= minute < @end }
 
 pub fn Span.minutes(self) -> Int { @end - @start }
 
+pub fn Span.overlaps(self, other: Span) -> Bool { @start < other.end and other.start < @end }
+
 pub fn Span.hours(self) -> Hours {
   claim every minute: Int { result.has(minute) == @has(minute) }
 

@@ -1,4 +1,4 @@
-// swapline --listen HOST:PORT [--data DIR]
+// swapline --listen HOST:PORT [--data DIR] [REST RULES]
 //
 // A TCP console where midwives swap on-call hours. TOKENS lists who may sign in.
 import cli
@@ -8,6 +8,7 @@ import tasks
 import server/config
 import server/listener
 import server/saved_state
+import ./rest { Rules }
 import ./state { database }
 import ./talk
 import ./team { Name, Practice }
@@ -15,6 +16,7 @@ import ./team { Name, Practice }
 data Options is cli.Cli {
   listen: net.Address,  // where midwives connect
   data: cli.File?,      // the folder that holds the roster (data by default)
+  rules: Rules,
 }
 
 // The exit code is 2 for a bad setting, 3 if the data is in use, 4 if it's damaged, and 1 for any
@@ -23,7 +25,7 @@ fn main() {
   system.private_file_modes()  // so that this machine's other users can't read what it saves
   options = cli.read<Options>("swapline")
   tokens = config.tokens_from_env("TOKENS")
-  practice = Practice { midwives: midwives_among(tokens) }
+  practice = Practice { midwives: midwives_among(tokens), rules: options.rules }
   data: Path = options.data?.path() else "data"
   with saved_state.Store = database.open_in(data, saved_state.Options {}) {
     database.upkeep().run(() => serve(options.listen, tokens, practice))

@@ -8,9 +8,12 @@ const everyone: List<Text> = ["anna", "bea", "cor", "dewi", "planner"]
 
 fn token_of(name: Str) -> Text { "the-secret-token-of-{name}" }
 
-fn with_server(scene: fn()) {
+fn with_server(flags: [Str] = [], scene: fn()) {
   tokens = everyone.map(name => "{name}:{token_of(name)}").join(",")
-  scenarios.run(main, settings: ["--listen", "127.0.0.1:8090", "TOKENS={tokens}"], scene)
+  setting = "TOKENS={tokens}"
+  var settings: List<Str> = ["--listen", "127.0.0.1:8090", setting]
+  settings.extend(flags)
+  scenarios.run(main, settings: settings, scene)
 }
 
 // Sends a line on the named connection, which stays open, and returns what arrives.
@@ -68,5 +71,14 @@ test "a shutdown doesn't wait for an idle client" {
     expect since.exit_codes() == [0]
     elapsed_ms = checkpoint().at - since.at
     expect elapsed_ms < 1000
+  })
+}
+
+test "the practice sets its own rest rules" {
+  with_server(["--max-stretch", "12"], () => {
+    _ = sign_in("planner")
+    expect send("planner", "rules").starts_with("A stretch of duty lasts at most 12h")
+    expect send("planner", "plan anna first 11:00 23:01").starts_with("ERR rest")
+    expect send("planner", "plan anna first 11:00 23:00").starts_with("OK")
   })
 }

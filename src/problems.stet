@@ -1,6 +1,6 @@
 // What can stand in the way of a change to the roster.
-import ./calendar { show_span }
-import ./hours { Span }
+import ./calendar { show_length, show_span, show_time }
+import ./hours { Minute, Span }
 import ./refusal { Refusal }
 import ./team { Name, Role }
 
@@ -8,6 +8,8 @@ pub type Problem =
   | not_hers(midwife: Name, role: Role, span: Span)
   | taken(role: Role, span: Span)
   | both_roles(midwife: Name, span: Span)
+  | long_stretch(midwife: Name, stretch: Span, max_hours: Int)
+  | heavy_week(midwife: Name, start: Minute, minutes: Int, max_hours: Int)
 
 pub fn Problem.refusal(self) -> Refusal {
   match self {
@@ -16,5 +18,13 @@ pub fn Problem.refusal(self) -> Refusal {
     :taken(role, span) => Refusal(:roster, "Someone is already {role.title} {show_span(span)}.")
     :both_roles(midwife, span) =>
       Refusal(:roster, "{midwife} would be both first call and backup {show_span(span)}.")
+    :long_stretch(midwife, stretch, max_hours) => Refusal(
+      :rest,
+      "{midwife} would get no rest {show_span(stretch)}, and the limit is {max_hours}h.",
+    )
+    :heavy_week(midwife, start, minutes, max_hours) => Refusal(
+      :rest,
+      "{midwife} would have {show_length(minutes)} in the 7 days from {show_time(start)}, and the limit is {max_hours}h.",
+    )
   }
 }

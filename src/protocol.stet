@@ -10,7 +10,7 @@ pub data Context { user: Name, now: Minute, practice: read Practice }
 pub type Request = quit | query(Query) | command(Command)
 
 // A request that only reads.
-pub type Query = help | roster(Span)
+pub type Query = help | roster(Span) | rules
 
 // A request that changes what's stored.
 pub type Command =
@@ -23,6 +23,7 @@ type Audience = everyone | midwives | planner
 // A word is a command only if it has a row here, so none can skip the check of its audience.
 pub table Verb | audience: Audience | arguments: Str      | purpose: Str {
   roster       | :everyone          | "[FROM TO]"         | "who is on call, by default for 7 days"
+  rules        | :everyone          | ""                  | "the practice's rest rules"
   report       | :midwives          | "FROM TO"           | "report time that you spent working"
   plan         | :planner           | "NAME ROLE FROM TO" | "put a midwife on empty hours"
   unplan       | :planner           | "NAME ROLE FROM TO" | "take a midwife off her hours"
@@ -58,6 +59,7 @@ pub fn parse(line: Str, context: Context) -> Request {
     // This takes any name, so that a midwife who has left can be taken off.
     (:unplan, [name, role, from, to]) if Name.of(name) is some(midwife) =>
       :command(:unplan(midwife, parse_role(role), parse_ahead(from, to, now)))
+    (:rules, []) => :query(:rules)
     (:help, []) => :query(:help)
     (:quit, []) => :quit
     else => fail Refusal(:usage, verb.usage())

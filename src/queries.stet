@@ -2,6 +2,7 @@
 import ./calendar { show_span }
 import ./hours { Span }
 import ./protocol { Context, Query, Verb }
+import ./rest { Rules }
 import ./state { State }
 import ./team { Name, Role }
 import ./roster { Roster }
@@ -10,6 +11,7 @@ import ./roster { Roster }
 pub fn run(state: State, context: Context, query: Query) -> Text {
   match query {
     :help => help(context.user)
+    :rules => list_rules(context.practice.rules)
     :roster(window) => list_shifts(state.roster, window)
   }
 }
@@ -21,6 +23,14 @@ fn help(user: Name) -> Text {
   }
 
   reply + "OK A ROLE is first or backup. A time is 2027-03-01T08:00, 2027-03-01, 08:00 or now."
+}
+
+fn list_rules(rules: Rules) -> Text {
+  """
+    A stretch of duty lasts at most {rules.max_stretch}h, and only a break of {rules.min_rest}h ends it.
+    Any 7 days hold at most {rules.max_week}h of duty.
+    OK First call, backup and reported work all count as duty.
+    """
 }
 
 fn list_shifts(roster: Roster, window: Span) -> Text {

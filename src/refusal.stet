@@ -4,6 +4,7 @@ pub type Code =
   | time    // A time doesn't exist, or the command can't apply to it.
   | who     // There's no such midwife, or the user may not do that.
   | roster  // The hours aren't hers, or are filled, or she'd have both roles.
+  | rest    // A rest rule would be broken.
 
 pub data Refusal { code: Code, message: Text }
 

@@ -2,6 +2,7 @@
 import server/store
 import ./hours { Hours, Span }
 import ./problems { Problem }
+import ./rest { Rules }
 import ./team { Name, Role }
 
 pub type Schedule {
@@ -19,6 +20,11 @@ pub fn Schedule.duty(self, role: Role) -> Hours {
     :backup => @backup
   }
 }
+
+pub fn Schedule.on_call(self) -> Hours { @first.union(@backup) }
+
+// Returns the hours that the rest rules count.
+pub fn Schedule.busy(self) -> Hours { @on_call().union(@worked) }
 
 fn Schedule.set_duty(edit self, role: Role, take duty: Hours) {
   proved require every minute: Int { not (duty.has(minute) and @duty(role.other()).has(minute)) }
@@ -77,6 +83,11 @@ pub fn Roster.filled(self, role: Role) -> Hours {
 // Returns whether two midwives have the same role in some minute.
 pub fn Roster.is_shared(self, role: Role) -> Bool {
   @midwives().sum(midwife => @schedule(midwife).duty(role).minutes()) != @filled(role).minutes()
+}
+
+// Returns a rest rule that a midwife breaks with these hours, which she has just been given.
+pub fn Roster.breach(self, rules: Rules, midwife: Name, taken: Span) -> Problem? {
+  rules.breach(midwife, @schedule(midwife).busy(), taken)
 }
 
 // Puts a midwife on hours for which nobody has the role. It doesn't look at the rest rules.

@@ -1,5 +1,6 @@
 // The people who use the line.
 import ./refusal { Refusal }
+import ./rest { Rules }
 
 pub type Name = Text where is_name(it)
 
@@ -21,7 +22,7 @@ pub fn Role.other(self) -> Role {
 }
 
 // The settings, which don't change while the server runs.
-pub data Practice { midwives: List<Name> }
+pub data Practice { midwives: List<Name>, rules: Rules = Rules {} }
 
 pub fn Practice.midwife_named(self, word: Str) -> Name {
   @midwives.first_where(midwife => midwife == word)
