@@ -22,6 +22,21 @@ fn days_after(date: time.Date, days: Int) -> time.Date {
   date.plus_days(days) else panic("a Minute is years from either end of the calendar")
 }
 
+// A night runs from 22:00 to 08:00. Returns each one that the span overlaps.
+pub fn nights(span: Span) -> List<Span> {
+  days_after(date_of(span.start), -1)
+    .through(date_of(span.end))
+    .map(date => Span { start: at_hour(date, 22), end: at_hour(days_after(date, 1), 8) })
+    .filter(night => night.overlaps(span))
+}
+
+fn at_hour(date: time.Date, hour: time.Hour) -> Minute {
+  clock = time.TimeOfDay { hour, minute: 0, second: 0, ms: 0 }
+  :unique(moment) = amsterdam.to_moment(zone.LocalTime { date, time: clock })
+    else panic("the clocks only change between 02:00 and 03:00")
+  minute_of(moment)
+}
+
 // ## Reading
 
 // What a start with no date means: that time today, or the last time that the clock showed it.

@@ -59,7 +59,7 @@ test "reported work survives a power failure" {
     power_loss()
     start([])
     _ = sign_in("anna")
-    expect send("anna", "report 2027-03-01T02:00 2027-03-01T04:00").contains(" 3h ")
+    expect send("anna", "report 2027-03-01T02:00 2027-03-01T05:00").contains("recovering until")
   })
 }
 

@@ -8,6 +8,7 @@ pub type Problem =
   | not_hers(midwife: Name, role: Role, span: Span)
   | taken(role: Role, span: Span)
   | both_roles(midwife: Name, span: Span)
+  | recovering(midwife: Name, span: Span)
   | long_stretch(midwife: Name, stretch: Span, max_hours: Int)
   | heavy_week(midwife: Name, start: Minute, minutes: Int, max_hours: Int)
 
@@ -18,6 +19,8 @@ pub fn Problem.refusal(self) -> Refusal {
     :taken(role, span) => Refusal(:roster, "Someone is already {role.title} {show_span(span)}.")
     :both_roles(midwife, span) =>
       Refusal(:roster, "{midwife} would be both first call and backup {show_span(span)}.")
+    :recovering(midwife, span) =>
+      Refusal(:rest, "{midwife} is recovering from a long night {show_span(span)}.")
     :long_stretch(midwife, stretch, max_hours) => Refusal(
       :rest,
       "{midwife} would get no rest {show_span(stretch)}, and the limit is {max_hours}h.",

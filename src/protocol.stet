@@ -17,6 +17,7 @@ pub type Command =
   | plan(midwife: Name, role: Role, span: Span)
   | unplan(midwife: Name, role: Role, span: Span)
   | report(Span)
+  | unreport(Span)
 
 type Audience = everyone | midwives | planner
 
@@ -25,6 +26,7 @@ pub table Verb | audience: Audience | arguments: Str      | purpose: Str {
   roster       | :everyone          | "[FROM TO]"         | "who is on call, by default for 7 days"
   rules        | :everyone          | ""                  | "the practice's rest rules"
   report       | :midwives          | "FROM TO"           | "report time that you spent working"
+  unreport     | :midwives          | "FROM TO"           | "take back work that you reported by mistake"
   plan         | :planner           | "NAME ROLE FROM TO" | "put a midwife on empty hours"
   unplan       | :planner           | "NAME ROLE FROM TO" | "take a midwife off her hours"
   help         | :everyone          | ""                  | "this list"
@@ -53,7 +55,8 @@ pub fn parse(line: Str, context: Context) -> Request {
   match (verb, words[1..]) {
     (:roster, []) => :query(:roster(Span { start: now, end: now + week }))
     (:roster, [from, to]) => :query(:roster(parse_span(from, to, now)))
-    (:report, [from, to]) => :command(:report(parse_span(from, to, now, :latest)))
+    (:report, [from, to]) => :command(:report(parse_past(from, to, now)))
+    (:unreport, [from, to]) => :command(:unreport(parse_past(from, to, now)))
     (:plan, [name, role, from, to]) =>
       :command(:plan(practice.midwife_named(name), parse_role(role), parse_ahead(from, to, now)))
     // This takes any name, so that a midwife who has left can be taken off.
@@ -74,6 +77,15 @@ fn parse_ahead(from: Str, to: Str, now: Minute) -> Span {
   span = parse_span(from, to, now)
   if span.start < now {
     fail Refusal(:time, "The past can't be changed. Start from now, or later.")
+  }
+
+  span
+}
+
+fn parse_past(from: Str, to: Str, now: Minute) -> Span {
+  span = parse_span(from, to, now, :latest)
+  if span.end > now {
+    fail Refusal(:time, "Work that's reported has to be over. End at now, or earlier.")
   }
 
   span

@@ -1,7 +1,8 @@
 // The practice's rest rules. They count every minute that a midwife is on call, in either role, or
 // has reported as work. Fewer such minutes never break a rule that more would keep.
 import cli
-import ./hours { hour, Hours, Span, week }
+import ./calendar
+import ./hours { hour, Hours, Minute, Span, week }
 import ./problems { Problem }
 import ./team { Name }
 
@@ -11,6 +12,8 @@ pub data Rules is cli.Cli {
   max_stretch: WholeHours = 49,  // the longest stretch of duty, in hours
   min_rest: WholeHours = 11,     // the shortest break that ends a stretch, in hours
   max_week: WholeHours = 96,     // the most duty in any 7 days, in hours
+  long_night: WholeHours = 4,    // how many hours of work make a night long
+  recovery: WholeHours = 12,     // the hours off after a long night
 }
 
 // Returns a rule that a midwife breaks by taking these hours, which `busy` already includes. A
@@ -68,4 +71,31 @@ fn minutes_before(busy: Hours, totals: [Int], minute: Int) -> Int {
   ended = busy.spans.partition_point(span => span.end <= minute)
   next = busy.spans.get(ended) else return totals[ended]
   totals[ended] + max(minute - next.start, 0)
+}
+
+// ## Long nights
+
+// `end` is when the last of the night's work ended, which may be later in the day.
+data NightsWork { minutes: Int, end: Minute }
+
+// Returns the time off that this work has earned. A night's call-outs add up.
+pub fn Rules.recovery_after(self, worked: Hours) -> Hours {
+  var nights = Map<Minute, NightsWork>()
+  for work in worked.spans {
+    for night in calendar.nights(work) {
+      edit total = nights.get_or_insert(night.start, NightsWork { minutes: 0, end: work.end })
+      total.minutes += work.hours().intersection(night.hours()).minutes()
+      total.end = work.end
+    }
+  }
+
+  var recovery = Hours()
+  for _, night in nights {
+    if night.minutes >= @long_night * hour {
+      recovery =
+        recovery.union(Span { start: night.end, end: night.end + @recovery * hour }.hours())
+    }
+  }
+
+  recovery
 }

@@ -47,3 +47,35 @@ test "the rules agree with a count of every minute" (pieces: List<Piece>, rules:
     expect (breach is none) == (not is_too_long and most <= rules.max_week * 60)
   }
 }
+
+// Returns the recovery that's earned by work at these times, each written as for `report`.
+fn recovery_after(reports: [Str]) -> List<Text> {
+  var worked = Hours()
+  for report in reports {
+    (from, to) = report.cut(' ')
+    worked = worked.union(calendar.parse_span(from, to else "", 0).hours())
+  }
+
+  Rules {}.recovery_after(worked).spans.map(span => calendar.show_span(span))
+}
+
+test "a night is long from 4 hours of work between 22:00 and 08:00" {
+  expect recovery_after(["2027-03-01T12:00 01:59"]) == []
+  expect recovery_after(["2027-03-01T04:01 14:00"]) == []
+  expect recovery_after(["2027-03-01T12:00 02:00"])
+    == ["Tue 2027-03-02T02:00 to Tue 2027-03-02T14:00 (12h)"]
+  expect recovery_after(["2027-03-01T04:00 10:00"])
+    == ["Mon 2027-03-01T10:00 to Mon 2027-03-01T22:00 (12h)"]
+}
+
+test "call-outs add up within a night, and a minute counts once" {
+  expect recovery_after(["2027-03-02T05:00 07:00", "2027-03-01T22:00 00:00"])
+    == ["Tue 2027-03-02T07:00 to Tue 2027-03-02T19:00 (12h)"]
+  expect recovery_after(["2027-03-01T05:00 08:00", "2027-03-01T22:00 01:00"]) == []
+  expect recovery_after(["2027-03-01T01:00 04:00", "2027-03-01T02:00 04:00"]) == []
+}
+
+test "a night's work is measured in real hours when the clocks change" {
+  expect recovery_after(["2027-03-28T01:00 05:00"]) == []
+  expect recovery_after(["2027-10-31T01:00 04:00"]).size == 1
+}

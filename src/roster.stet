@@ -1,6 +1,6 @@
 // Each midwife's hours. Other modules can change them only through the methods here.
 import server/store
-import ./hours { Hours, Span }
+import ./hours { Hours, Minute, Span }
 import ./problems { Problem }
 import ./rest { Rules }
 import ./team { Name, Role }
@@ -8,7 +8,8 @@ import ./team { Name, Role }
 pub type Schedule {
   pub readonly first: Hours = Hours(),
   pub readonly backup: Hours = Hours(),
-  pub readonly worked: Hours = Hours(),  // The work that she has reported.
+  pub readonly worked: Hours = Hours(),    // The work that she has reported.
+  pub readonly recovery: Hours = Hours(),  // The time off that it has earned her.
 }
   claim not @first.overlaps(@backup)
 
@@ -25,6 +26,11 @@ pub fn Schedule.on_call(self) -> Hours { @first.union(@backup) }
 
 // Returns the hours that the rest rules count.
 pub fn Schedule.busy(self) -> Hours { @on_call().union(@worked) }
+
+// Returns the recovery that she's in, if any.
+pub fn Schedule.recovery_at(self, now: Minute) -> Span? {
+  @recovery.spans.first_where(span => span.has(now))
+}
 
 fn Schedule.set_duty(edit self, role: Role, take duty: Hours) {
   proved require every minute: Int { not (duty.has(minute) and @duty(role.other()).has(minute)) }
@@ -43,6 +49,10 @@ pub fn Roster.new() -> Roster { Roster {} }
 
 pub spec fn Roster.holds(self, midwife: Name, role: Role, minute: Int) -> Bool {
   @schedules.row(midwife) is some(schedule) and schedule.duty(role).has(minute)
+}
+
+pub spec fn Roster.is_recovering(self, midwife: Name, minute: Int) -> Bool {
+  @schedules.row(midwife) is some(schedule) and schedule.recovery.has(minute)
 }
 
 // **One role at a time.** This is true of every Roster, whatever made it.
@@ -87,7 +97,16 @@ pub fn Roster.is_shared(self, role: Role) -> Bool {
 
 // Returns a rest rule that a midwife breaks with these hours, which she has just been given.
 pub fn Roster.breach(self, rules: Rules, midwife: Name, taken: Span) -> Problem? {
-  rules.breach(midwife, @schedule(midwife).busy(), taken)
+  claim if result is none {
+    every minute: Int { not (taken.has(minute) and @is_recovering(midwife, minute)) }
+  }
+
+  schedule = @schedule(midwife)
+  if schedule.recovery.intersection(taken.hours()).first() is some(span) {
+    return :recovering(midwife, span)
+  }
+
+  rules.breach(midwife, schedule.busy(), taken)
 }
 
 // Puts a midwife on hours for which nobody has the role. It doesn't look at the rest rules.
@@ -142,8 +161,10 @@ pub fn Roster.release(edit self, midwife: Name, role: Role, span: Span) fails Pr
   @schedules.put(midwife, schedule)
 }
 
-pub fn Roster.add_work(edit self, midwife: Name, span: Span) {
+// Replaces the work that a midwife has reported. Her duties stay hers, even those in her recovery.
+pub fn Roster.set_work(edit self, rules: Rules, midwife: Name, take worked: Hours) {
   var schedule = @schedule(midwife)
-  schedule.worked = schedule.worked.union(span.hours())
+  schedule.recovery = rules.recovery_after(worked)
+  schedule.worked = worked
   @schedules.put(midwife, schedule)
 }
