@@ -8,15 +8,16 @@ test "the planner fills the roster, and a midwife's shifts that touch are one" {
     "cor first now 08:00",
   ])
   _ = line.run("planner", ["unplan bea backup 12:00 13:01"])
-  expect line.send("dewi", "roster") == """
+  expect line.send("dewi", "roster now 2027-03-02T08:00") == """
     first  Mon 2027-03-01T06:00 to Mon 2027-03-01T08:00 (2h) cor
+    backup Mon 2027-03-01T06:00 to Mon 2027-03-01T08:00 (2h) (nobody)
     first  Mon 2027-03-01T08:00 to Tue 2027-03-02T08:00 (24h) anna
     backup Mon 2027-03-01T08:00 to Mon 2027-03-01T12:00 (4h) bea
+    backup Mon 2027-03-01T12:00 to Mon 2027-03-01T13:01 (1h01m) (nobody)
     backup Mon 2027-03-01T13:01 to Tue 2027-03-02T08:00 (18h59m) bea
-    OK 4 shifts.
+    OK Uncovered minutes: first call 0, backup 181.
     """
-  expect line.send("dewi", "ROSTER 12:00 13:00")
-    == "first  Mon 2027-03-01T12:00 to Mon 2027-03-01T13:00 (1h) anna\nOK 1 shift."
+  expect line.send("dewi", "ROSTER").ends_with("first call 8520, backup 8701.")
 }
 
 test "one minute of overlap is refused, and none is allowed" {

@@ -10,7 +10,7 @@ pub data Context { user: Name, now: Minute, practice: read Practice }
 pub type Request = quit | query(Query) | command(Command)
 
 // A request that only reads.
-pub type Query = help | roster(Span) | rules
+pub type Query = help | roster(Span) | gaps(Span) | rules
 
 // A request that changes what's stored.
 pub type Command =
@@ -24,6 +24,7 @@ type Audience = everyone | midwives | planner
 // A word is a command only if it has a row here, so none can skip the check of its audience.
 pub table Verb | audience: Audience | arguments: Str      | purpose: Str {
   roster       | :everyone          | "[FROM TO]"         | "who is on call, by default for 7 days"
+  gaps         | :everyone          | "[FROM TO]"         | "the uncovered hours, by default for 7 days"
   rules        | :everyone          | ""                  | "the practice's rest rules"
   report       | :midwives          | "FROM TO"           | "report time that you spent working"
   unreport     | :midwives          | "FROM TO"           | "take back work that you reported by mistake"
@@ -55,6 +56,8 @@ pub fn parse(line: Str, context: Context) -> Request {
   match (verb, words[1..]) {
     (:roster, []) => :query(:roster(Span { start: now, end: now + week }))
     (:roster, [from, to]) => :query(:roster(parse_span(from, to, now)))
+    (:gaps, []) => :query(:gaps(Span { start: now, end: now + week }))
+    (:gaps, [from, to]) => :query(:gaps(parse_span(from, to, now)))
     (:report, [from, to]) => :command(:report(parse_past(from, to, now)))
     (:unreport, [from, to]) => :command(:unreport(parse_past(from, to, now)))
     (:plan, [name, role, from, to]) =>

@@ -1,6 +1,7 @@
 // The commands that only read.
 import ./calendar { show_span }
-import ./hours { Span }
+import ./gaps
+import ./hours { Hours }
 import ./protocol { Context, Query, Verb }
 import ./rest { Rules }
 import ./state { State }
@@ -12,7 +13,9 @@ pub fn run(state: State, context: Context, query: Query) -> Text {
   match query {
     :help => help(context.user)
     :rules => list_rules(context.practice.rules)
-    :roster(window) => list_shifts(state.roster, window)
+    :roster(window) => list_shifts(state.roster, window.hours())
+    :gaps(window) =>
+      gaps.list(state.roster, window.hours()) + "OK {gaps.total(state.roster, window.hours())}"
   }
 }
 
@@ -34,21 +37,15 @@ fn list_rules(rules: Rules) -> Text {
     """
 }
 
-fn list_shifts(roster: Roster, window: Span) -> Text {
-  var shifts = List<(Span, Role, Name)>()
-  for role in Role.all {
-    for midwife in roster.midwives() {
-      for span in roster.schedule(midwife).duty(role).intersection(window.hours()).spans {
-        shifts.push((span, role, midwife))
-      }
-    }
-  }
-
-  shifts.sort_by(shift => shift.0.start)
+fn list_shifts(roster: Roster, window: Hours) -> Text {
   var reply = ""
-  for (span, role, midwife) in shifts {
-    reply.add("{role.name.pad_end(7)}{show_span(span)} {midwife}\n")
+  for shift in Role.all
+      .flat_map(role => roster.shifts(role, window))
+      .sorted_by(shift => shift.span.start) {
+    reply.add(
+      "{shift.role.name.pad_end(7)}{show_span(shift.span)} {shift.midwife else "(nobody)"}\n"
+    )
   }
 
-  reply + "OK {shifts.size.with_noun("shift", "shifts")}."
+  reply + "OK {gaps.total(roster, window)}"
 }

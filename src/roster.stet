@@ -55,6 +55,10 @@ pub spec fn Roster.is_recovering(self, midwife: Name, minute: Int) -> Bool {
   @schedules.row(midwife) is some(schedule) and schedule.recovery.has(minute)
 }
 
+spec fn Roster.covers(self, midwife: Name, role: Role, minute: Int) -> Bool {
+  @holds(midwife, role, minute) and not @is_recovering(midwife, minute)
+}
+
 // **One role at a time.** This is true of every Roster, whatever made it.
 pub proof fn nobody_has_both_roles(roster: Roster, midwife: Name, minute: Int) {
   claim not (roster.holds(midwife, :first, minute) and roster.holds(midwife, :backup, minute))
@@ -88,6 +92,45 @@ pub fn Roster.filled(self, role: Role) -> Hours {
   }
 
   filled
+}
+
+// A role is covered while the midwife who has it isn't recovering.
+pub fn Roster.uncovered(self, role: Role, window: Hours) -> Hours {
+  // **Uncovered minutes.** Each one in the window is reported, and no other.
+  claim every minute: Int {
+    result.has(minute)
+      == (window.has(minute) and not any midwife: Name { @covers(midwife, role, minute) })
+  }
+
+  var uncovered = copy window
+  names = @midwives()
+  for done, name in names {
+    invariant every minute: Int {
+      uncovered.has(minute)
+        == (window.has(minute) and not any i in 0..done { @covers(names[i], role, minute) })
+    }
+
+    schedule = @schedule(name)
+    uncovered = uncovered.without(schedule.duty(role).without(schedule.recovery))
+  }
+
+  uncovered
+}
+
+// Hours in which a role is with one midwife, or with nobody.
+pub data Shift { role: Role, span: Span, midwife: Name? }
+
+// Divides a window into shifts, in order.
+pub fn Roster.shifts(self, role: Role, window: Hours) -> List<Shift> {
+  var shifts = window.without(@filled(role)).spans.map(span => Shift { role, span, midwife: none })
+  for midwife in @midwives() {
+    for span in @schedule(midwife).duty(role).intersection(window).spans {
+      shifts.push(Shift { role, span, midwife })
+    }
+  }
+
+  shifts.sort_by(shift => shift.span.start)
+  shifts
 }
 
 // Returns whether two midwives have the same role in some minute.
