@@ -8,6 +8,8 @@ pub type Problem =
   | not_hers(midwife: Name, role: Role, span: Span)
   | taken(role: Role, span: Span)
   | both_roles(midwife: Name, span: Span)
+  | too_late(span: Span)
+  | has_left(midwife: Name)
   | recovering(midwife: Name, span: Span)
   | long_stretch(midwife: Name, stretch: Span, max_hours: Int)
   | heavy_week(midwife: Name, start: Minute, minutes: Int, max_hours: Int)
@@ -19,6 +21,8 @@ pub fn Problem.refusal(self) -> Refusal {
     :taken(role, span) => Refusal(:roster, "Someone is already {role.title} {show_span(span)}.")
     :both_roles(midwife, span) =>
       Refusal(:roster, "{midwife} would be both first call and backup {show_span(span)}.")
+    :too_late(span) => Refusal(:time, "It's too late for {show_span(span)}.")
+    :has_left(midwife) => Refusal(:who, "{midwife} has left the practice.")
     :recovering(midwife, span) =>
       Refusal(:rest, "{midwife} is recovering from a long night {show_span(span)}.")
     :long_stretch(midwife, stretch, max_hours) => Refusal(

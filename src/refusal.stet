@@ -5,6 +5,7 @@ pub type Code =
   | who     // There's no such midwife, or the user may not do that.
   | roster  // The hours aren't hers, or are filled, or she'd have both roles.
   | rest    // A rest rule would be broken.
+  | swap    // There's no such swap, or it has ended.
 
 pub data Refusal { code: Code, message: Text }
 

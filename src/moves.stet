@@ -1,0 +1,78 @@
+// The parts of a swap, and what they do to a roster.
+import ./calendar { show_span }
+import ./hours { Minute, Span }
+import ./problems { Problem }
+import ./roster { Roster }
+import ./team { Name, Practice, Role }
+
+// Hours that pass to a midwife from a colleague, or from nobody.
+pub data Move {
+  role: Role,
+  span: Span,
+  from: Name?,
+  to: Name,
+  may_start_late: Bool = false,  // If the hours have begun when all agree, the rest of them pass.
+}
+
+pub fn Move.text(self) -> Text {
+  late = if @may_start_late { ", or what's left once agreed" } else { "" }
+  "{@from else "(nobody)"} -> {@to}: {@role.title} {show_span(@span)}{late}"
+}
+
+pub fn Move.is_too_late(self, now: Minute) -> Bool {
+  if @may_start_late { @span.end <= now } else { @span.start < now }
+}
+
+// Returns the hours that pass if the swap takes effect now.
+pub fn Move.span_at(self, now: Minute) -> Span fails Problem {
+  if @is_too_late(now) { fail Problem.too_late(@span) }
+  Span { start: max(@span.start, now), end: @span.end }
+}
+
+pub spec fn Move.passes(self, role: Role, minute: Int, now: Minute) -> Bool {
+  @role == role and @span.start <= minute < @span.end and minute >= now
+}
+
+pub spec fn gives(moves: [Move], midwife: Name, role: Role, minute: Int, now: Minute) -> Bool {
+  any move in moves {
+    move.from == some(midwife) and move.passes(role, minute, now)
+  }
+}
+
+pub spec fn takes(moves: [Move], midwife: Name, role: Role, minute: Int, now: Minute) -> Bool {
+  any move in moves { move.to == midwife and move.passes(role, minute, now) }
+}
+
+// Every move has been made, and no other duty has changed.
+pub spec fn are_made(moves: [Move], now: Minute, before: Roster, after: Roster) -> Bool {
+  every midwife: Name, role: Role, minute: Int {
+    after.holds(midwife, role, minute)
+      == (takes(moves, midwife, role, minute, now)
+        or (before.holds(midwife, role, minute) and not gives(moves, midwife, role, minute, now)))
+  }
+}
+
+// Returns the roster with all of the moves made. It doesn't look at the rest rules.
+pub fn make(roster: Roster, moves: [Move], now: Minute) -> Roster fails Problem {
+  // Everyone lets go before anyone takes over, so that first call and backup can trade places.
+  var changed = copy roster
+  for move in moves {
+    if move.from is some(giver) { changed.release(giver, move.role, move.span_at(now)) }
+  }
+
+  for move in moves { changed.assign(move.to, move.role, move.span_at(now)) }
+
+  changed
+}
+
+// Returns the roster with all of the moves made, if everyone may take her new hours.
+pub fn make_checked(roster: Roster, moves: [Move], practice: Practice, now: Minute) -> Roster
+    fails Problem {
+  changed = make(roster, moves, now)
+  for move in moves {
+    if not practice.midwives.has(move.to) { fail Problem.has_left(move.to) }
+    if changed.breach(practice.rules, move.to, move.span_at(now)) is some(breach) { fail breach }
+  }
+
+  changed
+}

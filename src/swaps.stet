@@ -1,0 +1,86 @@
+// A proposed swap, and how it ends. Its moves never change, so an agreement is to exactly those.
+import server/store
+import ./hours { Minute }
+import ./moves { Move }
+import ./refusal { Refusal }
+import ./roster { Roster }
+import ./team { Name, Practice }
+
+pub type Status =
+  | waiting
+  | done
+  | called_off(by: Name)
+  | lapsed                // Its hours began before everyone agreed.
+  | failed(reason: Text)  // Everyone agreed, but it was no longer allowed.
+
+pub type Swap {
+  pub readonly proposer: Name,
+  pub readonly moves: List<Move>,
+  pub readonly agreed: List<Name> = [],
+  pub readonly status: Status = :waiting,
+}
+
+pub Swap is store.Row, Equal
+
+// Nobody has agreed to a new swap, not even its proposer.
+pub fn Swap.new(proposer: Name, moves: [Move]) -> Swap { Swap { proposer, moves: copy moves } }
+
+// Returns everyone who gives or takes hours.
+pub fn parties(moves: [Move]) -> List<Name> {
+  var names = List<Name>()
+  for move in moves {
+    if move.from is some(giver) { names.push_unique(giver) }
+    names.push_unique(move.to)
+  }
+
+  names
+}
+
+pub fn Swap.awaited(self) -> List<Name> { parties(@moves).filter(name => not @agreed.has(name)) }
+
+pub fn Swap.is_overdue(self, now: Minute) -> Bool {
+  @status is :waiting and @moves.any(move => move.is_too_late(now))
+}
+
+// Records that a midwife agrees. If she's the last, the swap is checked against the roster as it is
+// now, and takes effect or fails.
+pub fn Swap.confirm(edit self, midwife: Name, edit roster: Roster, practice: Practice, now: Minute)
+    fails Refusal {
+  @check_open_to(midwife)
+  if @is_overdue(now) {
+    @status = :lapsed
+    return
+  }
+
+  @agreed.push_unique(midwife)
+  if not @awaited().is_empty() { return }
+
+  roster = moves.make_checked(roster, @moves, practice, now) catch problem {
+    @status = :failed(problem.refusal().message)
+    return
+  }
+
+  @status = :done
+}
+
+// Anyone involved may call off a swap that's waiting, even after she has agreed.
+pub fn Swap.call_off(edit self, midwife: Name) fails Refusal {
+  @check_open_to(midwife)
+  @status = :called_off(midwife)
+}
+
+fn Swap.check_open_to(self, midwife: Name) fails Refusal {
+  if not parties(@moves).has(midwife) { fail Refusal(:who, "You aren't involved in that swap.") }
+  if @status is not :waiting { fail Refusal(:swap, "That swap {@outcome()}") }
+}
+
+// Finishes a sentence whose subject is the swap.
+pub fn Swap.outcome(self) -> Text {
+  match @status {
+    :waiting => "is waiting for {@awaited().join(", ")}."
+    :done => "has taken effect."
+    :called_off(midwife) => "was called off by {midwife}."
+    :lapsed => "lapsed, as it wasn't agreed in time."
+    :failed(reason) => "failed its last check: {reason}"
+  }
+}
