@@ -2,6 +2,7 @@
 import ./calendar { show_span }
 import ./hours { Minute, Span }
 import ./problems { Problem }
+import ./rest { Rules }
 import ./roster { Roster }
 import ./team { Name, Practice, Role }
 
@@ -52,15 +53,51 @@ pub spec fn are_made(moves: [Move], now: Minute, before: Roster, after: Roster) 
   }
 }
 
+// Nobody who takes hours breaks a rest rule with them.
+pub spec fn are_rested(moves: [Move], now: Minute, rules: Rules, after: Roster) -> Bool {
+  every move in moves {
+    move.span.end > now
+      and after.breach(rules, move.to, Span {
+        start: max(move.span.start, now),
+        end: move.span.end,
+      }) is none
+  }
+}
+
 // Returns the roster with all of the moves made. It doesn't look at the rest rules.
 pub fn make(roster: Roster, moves: [Move], now: Minute) -> Roster fails Problem {
+  claim if succeeds {
+    are_made(moves, now, roster, result) and result.has_recovery_of(roster)
+  }
+
+  claim if succeeds {
+    every move in moves { not move.is_too_late(now) }
+  }
+
   // Everyone lets go before anyone takes over, so that first call and backup can trade places.
   var changed = copy roster
-  for move in moves {
+  for done, move in moves {
+    invariant changed.has_recovery_of(roster)
+    invariant every midwife: Name, role: Role, minute: Int {
+      changed.holds(midwife, role, minute)
+        == (roster.holds(midwife, role, minute)
+          and not gives(moves[..done], midwife, role, minute, now))
+    }
+
     if move.from is some(giver) { changed.release(giver, move.role, move.span_at(now)) }
   }
 
-  for move in moves { changed.assign(move.to, move.role, move.span_at(now)) }
+  spec released = changed
+  for done, move in moves {
+    invariant changed.has_recovery_of(roster)
+    invariant every midwife: Name, role: Role, minute: Int {
+      changed.holds(midwife, role, minute)
+        == (released.holds(midwife, role, minute)
+          or takes(moves[..done], midwife, role, minute, now))
+    }
+
+    changed.assign(move.to, move.role, move.span_at(now))
+  }
 
   changed
 }
@@ -68,6 +105,16 @@ pub fn make(roster: Roster, moves: [Move], now: Minute) -> Roster fails Problem 
 // Returns the roster with all of the moves made, if everyone may take her new hours.
 pub fn make_checked(roster: Roster, moves: [Move], practice: Practice, now: Minute) -> Roster
     fails Problem {
+  claim if succeeds {
+    are_made(moves, now, roster, result) and result.has_recovery_of(roster)
+  }
+
+  claim if succeeds {
+    every move in moves { not move.is_too_late(now) }
+  }
+
+  claim if succeeds { are_rested(moves, now, practice.rules, result) }
+
   changed = make(roster, moves, now)
   for move in moves {
     if not practice.midwives.has(move.to) { fail Problem.has_left(move.to) }

@@ -55,6 +55,16 @@ pub spec fn Roster.is_recovering(self, midwife: Name, minute: Int) -> Bool {
   @schedules.row(midwife) is some(schedule) and schedule.recovery.has(minute)
 }
 
+pub spec fn Roster.has_recovery_of(self, other: Roster) -> Bool {
+  every midwife: Name, minute: Int {
+    @is_recovering(midwife, minute) == other.is_recovering(midwife, minute)
+  }
+}
+
+pub spec fn Roster.is_covered(self, role: Role, minute: Int) -> Bool {
+  any midwife: Name { @covers(midwife, role, minute) }
+}
+
 spec fn Roster.covers(self, midwife: Name, role: Role, minute: Int) -> Bool {
   @holds(midwife, role, minute) and not @is_recovering(midwife, minute)
 }
@@ -98,8 +108,7 @@ pub fn Roster.filled(self, role: Role) -> Hours {
 pub fn Roster.uncovered(self, role: Role, window: Hours) -> Hours {
   // **Uncovered minutes.** Each one in the window is reported, and no other.
   claim every minute: Int {
-    result.has(minute)
-      == (window.has(minute) and not any midwife: Name { @covers(midwife, role, minute) })
+    result.has(minute) == (window.has(minute) and not @is_covered(role, minute))
   }
 
   var uncovered = copy window
@@ -168,6 +177,8 @@ pub fn Roster.assign(edit self, midwife: Name, role: Role, span: Span) fails Pro
     }
   }
 
+  claim @has_recovery_of(old self)
+
   if @filled(role).intersection(span.hours()).first() is some(filled) {
     fail Problem.taken(role, filled)
   }
@@ -194,6 +205,8 @@ pub fn Roster.release(edit self, midwife: Name, role: Role, span: Span) fails Pr
           and not (name == midwife and each == role and span.has(minute)))
     }
   }
+
+  claim @has_recovery_of(old self)
 
   var schedule = @schedule(midwife)
   if span.hours().without(schedule.duty(role)).first() is some(missing) {

@@ -4,7 +4,7 @@ import ./hours { Minute }
 import ./moves { Move }
 import ./refusal { Refusal }
 import ./roster { Roster }
-import ./team { Name, Practice }
+import ./team { Name, Practice, Role }
 
 pub type Status =
   | waiting
@@ -19,6 +19,13 @@ pub type Swap {
   pub readonly agreed: List<Name> = [],
   pub readonly status: Status = :waiting,
 }
+  // **Consent.** A swap is done only if everyone who gives or takes hours in it has agreed.
+  // allow(slow-guard): a draft limits the number of moves.
+  claim if @status is :done {
+    every move in @moves {
+      @agreed.has(move.to) and (if move.from is some(giver) { @agreed.has(giver) } else { true })
+    }
+  }
 
 pub Swap is store.Row, Equal
 
@@ -27,6 +34,10 @@ pub fn Swap.new(proposer: Name, moves: [Move]) -> Swap { Swap { proposer, moves:
 
 // Returns everyone who gives or takes hours.
 pub fn parties(moves: [Move]) -> List<Name> {
+  claim every move in moves {
+    result.has(move.to) and (if move.from is some(giver) { result.has(giver) } else { true })
+  }
+
   var names = List<Name>()
   for move in moves {
     if move.from is some(giver) { names.push_unique(giver) }
@@ -46,6 +57,37 @@ pub fn Swap.is_overdue(self, now: Minute) -> Bool {
 // now, and takes effect or fails.
 pub fn Swap.confirm(edit self, midwife: Name, edit roster: Roster, practice: Practice, now: Minute)
     fails Refusal {
+  // She agrees only for herself, and only to the moves that were proposed.
+  claim every name in @agreed { name == midwife or (old @agreed).has(name) }
+  claim @moves == old @moves
+
+  // **Whole or not at all,** and only if the rest rules hold in the roster that results.
+  claim if succeeds and @status is :done {
+    moves.are_made(@moves, now, old roster, roster)
+      and moves.are_rested(@moves, now, practice.rules, roster)
+      and every move in @moves { move.may_start_late or move.span.start >= now }
+  } else {
+    identical(roster, old roster)
+  }
+
+  // Whatever the moves are, nobody's hours change behind her back or in the past, nobody gets hours
+  // in her recovery, and no minute loses its cover.
+  claim every name: Name, role: Role, minute: Int {
+    if not @agreed.has(name) or minute < now {
+      roster.holds(name, role, minute) == (old roster).holds(name, role, minute)
+    }
+  }
+
+  claim every name: Name, role: Role, minute: Int {
+    if roster.is_recovering(name, minute) and roster.holds(name, role, minute) {
+      (old roster).holds(name, role, minute)
+    }
+  }
+
+  claim every role: Role, minute: Int {
+    if (old roster).is_covered(role, minute) { roster.is_covered(role, minute) }
+  }
+
   @check_open_to(midwife)
   if @is_overdue(now) {
     @status = :lapsed

@@ -1,6 +1,5 @@
 import ./calendar
 import ./sample { planned, Sample }
-import ./team { Role }
 
 fn handing(from: Name, to: Name, role: Role, start: Str, end: Str) -> Move {
   Move { role, span: calendar.parse_span(start, end, Sample {}.now), from, to }
