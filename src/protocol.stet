@@ -7,10 +7,18 @@ import ./team { Name, Practice, Role }
 // Who is asking, and when.
 pub data Context { user: Name, now: Minute, practice: read Practice }
 
-pub type Request = quit | query(Query) | command(Command)
+pub type Request = quit | query(Query) | step(Step) | command(Command)
 
 // A request that only reads.
 pub type Query = help | roster(Span) | gaps(Span) | rules
+
+// A request that changes only the user's draft.
+pub type Step =
+  | open
+  | give(to: Name, role: Role, span: Span, may_start_late: Bool)
+  | take_over(role: Role, span: Span, may_start_late: Bool)
+  | drop(part: Int)
+  | cancel
 
 // A request that changes what's stored.
 pub type Command =
@@ -26,6 +34,11 @@ pub table Verb | audience: Audience | arguments: Str      | purpose: Str {
   roster       | :everyone          | "[FROM TO]"         | "who is on call, by default for 7 days"
   gaps         | :everyone          | "[FROM TO]"         | "the uncovered hours, by default for 7 days"
   rules        | :everyone          | ""                  | "the practice's rest rules"
+  swap         | :midwives          | ""                  | "open a draft of a swap, or review it"
+  give         | :midwives          | "NAME ROLE FROM TO" | "in the draft, give hours to a colleague"
+  take         | :midwives          | "ROLE FROM TO"      | "in the draft, take hours from whoever has them"
+  drop         | :midwives          | "PART"              | "remove a part of the draft"
+  cancel       | :midwives          | ""                  | "throw the draft away"
   report       | :midwives          | "FROM TO"           | "report time that you spent working"
   unreport     | :midwives          | "FROM TO"           | "take back work that you reported by mistake"
   plan         | :planner           | "NAME ROLE FROM TO" | "put a midwife on empty hours"
@@ -58,6 +71,19 @@ pub fn parse(line: Str, context: Context) -> Request {
     (:roster, [from, to]) => :query(:roster(parse_span(from, to, now)))
     (:gaps, []) => :query(:gaps(Span { start: now, end: now + week }))
     (:gaps, [from, to]) => :query(:gaps(parse_span(from, to, now)))
+    (:swap, []) => :step(:open)
+    (:give, [name, role, from, to]) => :step(
+      :give(
+        practice.midwife_named(name),
+        parse_role(role),
+        parse_ahead(from, to, now),
+        from == "now",
+      )
+    )
+    (:take, [role, from, to]) =>
+      :step(:take_over(parse_role(role), parse_ahead(from, to, now), from == "now"))
+    (:drop, [part]) => :step(:drop(parse_number(part)))
+    (:cancel, []) => :step(:cancel)
     (:report, [from, to]) => :command(:report(parse_past(from, to, now)))
     (:unreport, [from, to]) => :command(:unreport(parse_past(from, to, now)))
     (:plan, [name, role, from, to]) =>
@@ -70,6 +96,10 @@ pub fn parse(line: Str, context: Context) -> Request {
     (:quit, []) => :quit
     else => fail Refusal(:usage, verb.usage())
   }
+}
+
+fn parse_number(word: Str) -> Int {
+  word.parse_digits(10) else fail Refusal(:usage, "That isn't a number.")
 }
 
 fn parse_role(word: Str) -> Role {

@@ -6,6 +6,8 @@ pub type Code =
   | roster  // The hours aren't hers, or are filled, or she'd have both roles.
   | rest    // A rest rule would be broken.
   | swap    // There's no such swap, or it has ended.
+  | draft   // No draft is open, or the step doesn't fit it.
+  | full    // A quota is used up.
 
 pub data Refusal { code: Code, message: Text }
 

@@ -1,6 +1,7 @@
 // A practice for tests, which answers lines as the server does, with no network and no disk.
 import ./calendar
 import ./commands
+import ./drafts { Draft }
 import ./hours { Minute }
 import ./problems { Problem }
 import ./protocol { Context }
@@ -11,6 +12,7 @@ import ./team { Name, Practice }
 
 pub data Sample {
   state: State = State.new(),
+  drafts: Map<Name, Draft?> = Map(),
   now: Minute = calendar.parse_time("2027-03-01T06:00"),  // It's a Monday.
   practice: Practice = Practice { midwives: ["anna", "bea", "cor", "dewi"] },
 }
@@ -26,9 +28,11 @@ pub fn Sample.send(edit self, user: Name, line: Str) -> Text {
 
 fn Sample.respond(edit self, user: Name, line: Str) -> Text {
   context = Context { user, now: @now, practice: @practice }
+  edit draft = @drafts.get_or_insert(user, none)
   match protocol.parse(line, context) {
     :quit => "OK"
     :query(query) => queries.run(@state, context, query)
+    :step(step) => drafts.run(edit draft, @state.roster, context, step)
     :command(command) => {
       var changed = copy @state
       reply = commands.run(edit changed, context, command)

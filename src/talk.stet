@@ -9,6 +9,7 @@ import server/listener
 import server/rules
 import ./calendar
 import ./commands
+import ./drafts { Draft }
 import ./problems { Problem }
 import ./protocol { Context }
 import ./queries
@@ -28,13 +29,14 @@ pub fn handle_connection(
   user = sign_in(edit connection, tokens) else return
   connection.send("OK Hello, {user}. Type help for the commands.\n")
   connection.idle_timeout = forever  // A console is left open. TCP keepalive drops a dead one.
+  var draft: Draft? = none
   loop {
     connection.mark_idle()  // A shutdown doesn't wait for a connection that is between requests.
     line = connection.read_line(max_line_size).utf8_lossy()
     if line.is_blank() { continue }
 
     context = Context { user, now: calendar.minute_of(Clock.now()), practice }
-    reply = respond(context, line) catch e {
+    reply = respond(edit draft, context, line) catch e {
       match e {
         Refusal(refused) => refused.reply()
         Problem(problem) => problem.refusal().reply()
@@ -73,10 +75,11 @@ fn sign_in(edit connection: listener.Connection, tokens: config.Tokens) -> Name?
 }
 
 // Returns none if the user has quit.
-fn respond(context: Context, line: Str) -> Text? {
+fn respond(edit draft: Draft?, context: Context, line: Str) -> Text? {
   match protocol.parse(line, context) {
     :quit => none
     :query(query) => queries.run(database.state(), context, query)
+    :step(step) => drafts.run(edit draft, database.state().roster, context, step)
     :command(command) =>
       database.change(rules.no_caller(), (state, _) => commands.run(edit state, context, command))
   }
