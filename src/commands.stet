@@ -1,12 +1,15 @@
-// The commands that write. Each one edits a draft of the State, which is discarded if the command
-// is refused, so a command doesn't have to undo its earlier edits.
+// The commands that write. Each one edits copies of the State and the user's draft, which are
+// discarded if the command is refused, so a command doesn't have to undo its earlier edits.
 import ./calendar { show_span, show_time }
+import ./drafts { Draft }
+import ./moves { Move }
 import ./protocol { Command, Context }
 import ./refusal { Refusal }
 import ./state { State }
+import ./swaps { Swap }
 
 // Returns the reply.
-pub fn run(edit state: State, context: Context, command: Command) -> Text {
+pub fn run(edit state: State, edit draft: Draft?, context: Context, command: Command) -> Text {
   Context { user, practice, .. } = context
   match command {
     :plan(midwife, role, span) => {
@@ -17,6 +20,15 @@ pub fn run(edit state: State, context: Context, command: Command) -> Text {
     :unplan(midwife, role, span) => {
       state.roster.release(midwife, role, span)
       "OK Nobody is {role.title} {show_span(span)}."
+    }
+    :propose => {
+      proposed = draft.take() else fail drafts.no_draft()
+      propose(edit state, context, proposed.moves)
+    }
+    :confirm(number) => confirm(edit state, context, number)
+    :decline(number) => {
+      swap = state.update_swap(number, (waiting, _) => waiting.call_off(user))
+      "OK Swap {number} {swap.outcome()}"
     }
     :report(span) => {
       worked = state.roster.schedule(user).worked
@@ -29,6 +41,29 @@ pub fn run(edit state: State, context: Context, command: Command) -> Text {
       state.roster.set_work(practice.rules, user, worked.without(span.hours()))
       "OK You didn't work {show_span(span)}. {describe_recovery(state, context)}"
     }
+  }
+}
+
+fn propose(edit state: State, context: Context, parts: [Move]) -> Text {
+  if parts.is_empty() { fail Refusal(:draft, "The draft is empty.") }
+
+  // Nobody is asked to agree to a swap that can't happen now.
+  _ = moves.make_checked(state.roster, parts, context.practice, context.now)
+  number = state.add_swap(Swap(context.user, parts))
+  confirm(edit state, context, number)
+}
+
+fn confirm(edit state: State, context: Context, number: Int) -> Text {
+  Context { user, now, practice } = context
+  swap = state.update_swap(
+    number,
+    (waiting, roster) => waiting.confirm(user, edit roster, practice, now),
+  )
+  message = "Swap {number} {swap.outcome()}"
+  match swap.status {
+    :waiting | :done => "OK {message}"
+    // This replies with a refusal but doesn't fail, as the swap's ending has to be saved.
+    :called_off(_) | :lapsed | :failed(_) => Refusal(:swap, message).reply()
   }
 }
 

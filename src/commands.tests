@@ -86,3 +86,51 @@ test "nobody is planned in her recovery, and a mistaken report can be taken back
   expect line.send("anna", "unreport 23:30 02:00").ends_with("You have no recovery time ahead.")
   _ = line.run("planner", ["plan anna backup 08:00 17:00"])
 }
+
+test "a swap waits for the colleagues in it" {
+  var line = planned(["anna first 08:00 20:00", "cor backup 20:00 22:00"])
+  expect line.run("anna", [
+    "swap",
+    "give bea first 12:00 20:00",
+    "take backup 21:00 22:00",
+    "propose",
+  ]) == "OK Swap 1 is waiting for bea, cor."
+  expect line.send("anna", "propose").starts_with("ERR draft")
+  expect line.send("cor", "confirm 1") == "OK Swap 1 is waiting for bea."
+  expect line.send("dewi", "decline 1").starts_with("ERR who")
+  expect line.send("dewi", "confirm 2").starts_with("ERR swap")
+  expect line.send("dewi", "swaps") == "Swap 1 by anna is waiting for bea.\nOK 1 waiting."
+  expect line.send("bea", "show 1").contains("The rest rules hold.")
+  expect line.send("bea", "confirm 1") == "OK Swap 1 has taken effect."
+  expect line.send("bea", "confirm 1") == "ERR swap: That swap has taken effect."
+  expect line.send("dewi", "swaps") == "OK 0 waiting."
+}
+
+test "taking empty hours needs nobody else, but does need rest" {
+  var line = planned([])
+  _ = line.run("anna", ["swap", "take first now 12:00", "take first 12:00 2027-03-04"])
+  expect line.send("anna", "propose").starts_with("ERR rest")
+  expect line.run("anna", ["drop 2", "propose"]) == "OK Swap 1 has taken effect."
+}
+
+test "a swap that fails its last check stays failed" {
+  var line = planned(["anna first 08:00 20:00"])
+  _ = line.run("anna", ["swap", "give bea first 08:00 20:00", "propose"])
+  _ = line.run("bea", ["report 01:00 05:00"])
+  expect line.send("bea", "confirm 1")
+    .starts_with("ERR swap: Swap 1 failed its last check: bea is recovering")
+  _ = line.run("bea", ["unreport 01:00 05:00"])
+  expect line.send("bea", "confirm 1").starts_with("ERR swap: That swap failed")
+}
+
+test "a midwife has at most 20 swaps waiting" {
+  var line = planned(["anna first 08:00 20:00"])
+  for _ in 0..20 {
+    _ = line.run("anna", ["swap", "give bea first 08:00 20:00", "propose"])
+  }
+
+  _ = line.run("anna", ["swap", "give bea first 08:00 20:00"])
+  expect line.send("anna", "propose").starts_with("ERR full")
+  expect line.send("bea", "decline 7") == "OK Swap 7 was called off by bea."
+  expect line.send("anna", "propose") == "OK Swap 21 is waiting for bea."
+}

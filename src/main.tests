@@ -1,6 +1,7 @@
 // These tests run the real main on a simulated network, disk and clock. Each begins on Monday
 // 2027-03-01 at 10:00, Dutch time.
-import server/scenarios { checkpoint, power_loss, send_sigterm, start, write_bytes }
+import tasks
+import server/scenarios { checkpoint, power_loss, send_sigterm, set_disk_fault, start, write_bytes }
 
 with scenarios
 
@@ -29,6 +30,34 @@ fn receive(connection: Str) -> Text {
 fn sign_in(name: Str) -> Text {
   _ = receive(name)  // After a restart, this finds the old connection closed.
   send(name, "login {token_of(name)}")
+}
+
+// Returns the reply's last line, which begins with OK or ERR.
+fn status_of(connection: Str, line: Str) -> Text {
+  send(connection, line)
+      .lines()
+      .last_where(text => text.starts_with("OK") or text.starts_with("ERR"))
+    else ""
+}
+
+fn run(connection: Str, lines: [Str]) {
+  for line in lines { expect status_of(connection, line).starts_with("OK") }
+}
+
+// Signs everyone in. Anna is first call from noon, and Bea from 14:00 to 16:00.
+fn open_practice() {
+  for name in everyone { _ = sign_in(name) }
+  run("planner", ["plan anna first 12:00 14:00", "plan bea first 14:00 16:00"])
+}
+
+// Returns who is first call in each shift from 12:00 to 16:00, as a new connection sees it.
+fn first_call() -> Text {
+  _ = send("reader", "login {token_of("dewi")}")
+  send("reader", "roster 12:00 16:00")
+    .lines()
+    .filter(text => text.starts_with("first"))
+    .map(text => text.words().last() else "")
+    .join(" ")
 }
 
 test "only a right token gets past the first line" {
@@ -80,5 +109,60 @@ test "the practice sets its own rest rules" {
     expect send("planner", "rules").starts_with("A stretch of duty lasts at most 12h")
     expect send("planner", "plan anna first 11:00 23:01").starts_with("ERR rest")
     expect send("planner", "plan anna first 11:00 23:00").starts_with("OK")
+  })
+}
+
+test "of two colleagues who accept the same hours at once, one gets them" {
+  with_server(() => {
+    open_practice()
+    for name in ["cor", "dewi"] {
+      run("anna", ["swap", "give {name} first 12:00 14:00", "propose"])
+    }
+
+    (cor, dewi) = simulate(
+      only: [],
+      () => tasks.all(() => status_of("cor", "confirm 1"), () => status_of("dewi", "confirm 2")),
+    )
+    expect cor.starts_with("OK") != dewi.starts_with("OK")
+    expect first_call() == if cor.starts_with("OK") { "cor bea" } else { "dewi bea" }
+  })
+}
+
+test "a confirmation can't cross with a withdrawal, or with a plan for the other role" {
+  with_server(() => {
+    open_practice()
+    run("anna", ["swap", "give cor first 12:00 14:00", "propose"])
+    (rival, request) = each(("anna", "decline 1"), ("planner", "plan cor backup 13:00 15:00"))
+    (cor, other) = simulate(
+      only: [],
+      () => tasks.all(() => status_of("cor", "confirm 1"), () => status_of(rival, request)),
+    )
+    expect cor.starts_with("OK") != other.starts_with("OK")
+    expect first_call() == if cor.starts_with("OK") { "cor bea" } else { "anna bea" }
+  })
+}
+
+// This runs many times, with a crash, a power loss or a bad disk at each step in turn.
+test "whatever fails, a swap happens whole or not at all, and one that was confirmed is kept" {
+  with_server(() => {
+    open_practice()
+    run("anna", ["swap", "give bea first 12:00 14:00", "take first 14:00 16:00", "propose"])
+    reply = simulate(() => status_of("bea", "confirm 1"))
+
+    seen = (first_call(), status_of("reader", "show 1"))
+    was_saved = seen == ("bea anna", "OK Swap 1 by anna has taken effect.")
+    was_dropped = seen == ("anna bea", "OK Swap 1 by anna is waiting for bea.")
+    expect was_saved or (was_dropped and not reply.starts_with("OK"))
+  })
+}
+
+test "a draft that can't be saved is kept for another try" {
+  with_server(() => {
+    open_practice()
+    run("anna", ["swap", "give cor first 12:00 14:00"])
+    set_disk_fault(:full)
+    expect status_of("anna", "propose").starts_with("ERR unsaved")
+    set_disk_fault(:ok)
+    expect status_of("anna", "propose") == "OK Swap 1 is waiting for cor."
   })
 }

@@ -10,7 +10,7 @@ pub data Context { user: Name, now: Minute, practice: read Practice }
 pub type Request = quit | query(Query) | step(Step) | command(Command)
 
 // A request that only reads.
-pub type Query = help | roster(Span) | gaps(Span) | rules
+pub type Query = help | roster(Span) | gaps(Span) | rules | swaps | show(swap: Int)
 
 // A request that changes only the user's draft.
 pub type Step =
@@ -24,6 +24,9 @@ pub type Step =
 pub type Command =
   | plan(midwife: Name, role: Role, span: Span)
   | unplan(midwife: Name, role: Role, span: Span)
+  | propose
+  | confirm(swap: Int)
+  | decline(swap: Int)
   | report(Span)
   | unreport(Span)
 
@@ -39,6 +42,11 @@ pub table Verb | audience: Audience | arguments: Str      | purpose: Str {
   take         | :midwives          | "ROLE FROM TO"      | "in the draft, take hours from whoever has them"
   drop         | :midwives          | "PART"              | "remove a part of the draft"
   cancel       | :midwives          | ""                  | "throw the draft away"
+  propose      | :midwives          | ""                  | "agree to the draft, and ask the others in it"
+  swaps        | :everyone          | ""                  | "the swaps that are waiting"
+  show         | :everyone          | "NUMBER"            | "a swap, and what it would do"
+  confirm      | :midwives          | "NUMBER"            | "agree to a swap"
+  decline      | :midwives          | "NUMBER"            | "call off a waiting swap that you're in"
   report       | :midwives          | "FROM TO"           | "report time that you spent working"
   unreport     | :midwives          | "FROM TO"           | "take back work that you reported by mistake"
   plan         | :planner           | "NAME ROLE FROM TO" | "put a midwife on empty hours"
@@ -84,6 +92,11 @@ pub fn parse(line: Str, context: Context) -> Request {
       :step(:take_over(parse_role(role), parse_ahead(from, to, now), from == "now"))
     (:drop, [part]) => :step(:drop(parse_number(part)))
     (:cancel, []) => :step(:cancel)
+    (:propose, []) => :command(:propose)
+    (:swaps, []) => :query(:swaps)
+    (:show, [number]) => :query(:show(parse_number(number)))
+    (:confirm, [number]) => :command(:confirm(parse_number(number)))
+    (:decline, [number]) => :command(:decline(parse_number(number)))
     (:report, [from, to]) => :command(:report(parse_past(from, to, now)))
     (:unreport, [from, to]) => :command(:unreport(parse_past(from, to, now)))
     (:plan, [name, role, from, to]) =>

@@ -2,6 +2,7 @@
 import ./calendar { show_span }
 import ./gaps
 import ./hours { Hours }
+import ./preview
 import ./protocol { Context, Query, Verb }
 import ./rest { Rules }
 import ./state { State }
@@ -12,6 +13,8 @@ import ./roster { Roster }
 pub fn run(state: State, context: Context, query: Query) -> Text {
   match query {
     :help => help(context.user)
+    :swaps => list_swaps(state)
+    :show(number) => show_swap(state, context, number)
     :rules => list_rules(context.practice.rules)
     :roster(window) => list_shifts(state.roster, window.hours())
     :gaps(window) =>
@@ -48,4 +51,24 @@ fn list_shifts(roster: Roster, window: Hours) -> Text {
   }
 
   reply + "OK {gaps.total(roster, window)}"
+}
+
+fn list_swaps(state: State) -> Text {
+  waiting = state.waiting_swaps()
+  var reply = ""
+  for (number, swap) in waiting {
+    reply.add("Swap {number} by {swap.proposer} {swap.outcome()}\n")
+  }
+
+  reply + "OK {waiting.size} waiting."
+}
+
+fn show_swap(state: State, context: Context, number: Int) -> Text {
+  swap = state.swap(number)
+  var reply = preview.parts(swap.moves)
+  if swap.status is :waiting {
+    reply.add(preview.effects(state.roster, swap.moves, context))
+  }
+
+  reply + "OK Swap {number} by {swap.proposer} {swap.outcome()}"
 }

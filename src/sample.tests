@@ -34,8 +34,9 @@ fn Sample.respond(edit self, user: Name, line: Str) -> Text {
     :query(query) => queries.run(@state, context, query)
     :step(step) => drafts.run(edit draft, @state.roster, context, step)
     :command(command) => {
-      var changed = copy @state
-      reply = commands.run(edit changed, context, command)
+      var changed = copy @state, new_draft = copy draft
+      reply = commands.run(edit changed, edit new_draft, context, command)
+      draft = new_draft
       @state = changed
       reply
     }

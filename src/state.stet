@@ -1,10 +1,26 @@
 // The stored data, and the rules that every change to it has to follow.
 import server/saved_state
 import server/store
+import ./refusal { Refusal }
 import ./roster { Roster }
+import ./swaps { Swap }
 import ./team { Role }
 
-pub type State { pub roster: Roster = Roster.new() }
+const max_swaps = 100_000
+const max_waiting_per_proposer = 20
+
+data SwapIndexes { waiting_by_proposer: store.Index<Text> }
+
+SwapIndexes is store.Indexes<Int, Swap> {
+  fn add_keys(edit self, _number: Int, swap: Swap) {
+    if swap.status is :waiting { @waiting_by_proposer.add(swap.proposer) }
+  }
+}
+
+pub type State {
+  pub roster: Roster = Roster.new(),
+  swaps: store.Table<Int, Swap, store.InMemory, SwapIndexes> = store.Table(max_rows: max_swaps),
+}
 
 pub State is store.Tables
 
@@ -14,8 +30,46 @@ pub const database = saved_state.Database<State>.new()
 
 pub State is saved_state.Stored {
   // This runs after every change, and nothing is saved if a rule is broken.
-  fn rules(_before: State, after: State, edit tx: saved_state.Tx) {
+  fn rules(before: State, after: State, edit tx: saved_state.Tx) {
     is_shared = Role.all.any(role => after.roster.is_shared(role))
     tx.guard_rule("two midwives never have the same role at once", not is_shared)
+
+    endings_are_final = after.swaps.all_old_rows(before.swaps, swap => swap.status is :waiting)
+    tx.guard_rule("a swap that has ended never changes", endings_are_final)
   }
+}
+
+// ## Swaps
+
+pub fn State.swap(self, number: Int) -> Swap {
+  @swaps.get(number) else fail Refusal(:swap, "There's no such swap.")
+}
+
+// Returns them with their numbers, oldest first.
+pub fn State.waiting_swaps(self) -> List<(Int, Swap)> {
+  @swaps.all_by(it => it.waiting_by_proposer).to_list().sorted_by(row => row.0)
+}
+
+// Returns the swap's number. Swaps are never removed, so a number is never used again.
+pub fn State.add_swap(edit self, take swap: Swap) -> Int {
+  if @swaps.size() >= max_swaps { fail Refusal(:full, "The line has no room for more swaps.") }
+  if @swaps.count_by(it => it.waiting_by_proposer, swap.proposer) >= max_waiting_per_proposer {
+    fail Refusal(:full, "You already have {max_waiting_per_proposer} swaps waiting.")
+  }
+
+  number = @swaps.size() + 1
+  @swaps.insert(number, swap)
+  number
+}
+
+// Returns the swap as it is afterward.
+pub fn State.update_swap(
+  edit self,
+  number: Int,
+  update: fn(edit Swap, edit Roster) fails Refusal,
+) -> Swap {
+  var swap = @swap(number)
+  update(edit swap, edit @roster)
+  @swaps.put(number, swap)
+  swap
 }

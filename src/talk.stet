@@ -80,8 +80,15 @@ fn respond(edit draft: Draft?, context: Context, line: Str) -> Text? {
     :quit => none
     :query(query) => queries.run(database.state(), context, query)
     :step(step) => drafts.run(edit draft, database.state().roster, context, step)
-    :command(command) =>
-      database.change(rules.no_caller(), (state, _) => commands.run(edit state, context, command))
+    :command(command) => {
+      (reply, new_draft) = database.change(rules.no_caller(), (state, _) => {
+        var changed = copy draft  // This may run twice, or fail to be saved.
+        (commands.run(edit state, edit changed, context, command), changed)
+      })
+
+      draft = new_draft
+      reply
+    }
   }
 }
 
