@@ -2,7 +2,7 @@
 import time
 import tzdata
 import zone
-import ./hours { day, Minute, Span }
+import ./hours { day, Hours, Minute, Span }
 import ./refusal { Refusal }
 
 const max_days = 400  // The longest span that a command takes.
@@ -22,12 +22,42 @@ fn days_after(date: time.Date, days: Int) -> time.Date {
   date.plus_days(days) else panic("a Minute is years from either end of the calendar")
 }
 
+// ## Nights and weekends
+
 // A night runs from 22:00 to 08:00. Returns each one that the span overlaps.
 pub fn nights(span: Span) -> List<Span> {
   days_after(date_of(span.start), -1)
     .through(date_of(span.end))
     .map(date => Span { start: at_hour(date, 22), end: at_hour(days_after(date, 1), 8) })
     .filter(night => night.overlaps(span))
+}
+
+// Returns the part of a span that's on a Saturday or a Sunday.
+pub fn weekends(span: Span) -> Hours {
+  var found = Hours()
+  for date in date_of(span.start).through(date_of(span.end)) {
+    if date.weekday() >= 6 { found = found.union(days(date, days_after(date, 1)).hours()) }
+  }
+
+  found.intersection(span.hours())
+}
+
+pub data Quarter { first_day: time.Date }
+
+pub fn quarter_of(minute: Minute) -> Quarter {
+  time.Date { year, month, .. } = date_of(minute)
+  Quarter { first_day: time.Date { year, month: (month - 1) / 3 * 3 + 1, day: 1 } }
+}
+
+pub fn Quarter.weekends(self) -> Hours {
+  next = @first_day.plus_months(3) else panic("a Minute is years from the end of the calendar")
+  weekends(days(@first_day, next))
+}
+
+pub fn Quarter.text(self) -> Text { "{@first_day.year} Q{@first_day.month / 3 + 1}" }
+
+fn days(first: time.Date, after_last: time.Date) -> Span {
+  Span { start: at_hour(first, 0), end: at_hour(after_last, 0) }
 }
 
 fn at_hour(date: time.Date, hour: time.Hour) -> Minute {
@@ -76,7 +106,7 @@ pub fn parse_time(word: Str) -> Minute {
   on_date(parse_date(date), rest else "00:00")
 }
 
-pub fn parse_date(word: Str) -> time.Date {
+fn parse_date(word: Str) -> time.Date {
   date = time.Date.parse(word) else fail malformed()
   if not (2000 <= date.year <= 2999) { fail Refusal(:time, "The year has to be 2000 to 2999.") }
   date

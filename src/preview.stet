@@ -1,7 +1,13 @@
 // Shows what a swap would do if it took effect now.
+import ./calendar { Quarter, show_length }
+import ./fairness { spread, weekend_minutes }
+import ./hours { day, Span }
 import ./moves { Move }
 import ./protocol { Context }
+import ./rest { Rules }
 import ./roster { Roster }
+import ./swaps
+import ./team { Name }
 
 pub fn parts(moves: [Move]) -> Text {
   var lines = ""
@@ -10,10 +16,96 @@ pub fn parts(moves: [Move]) -> Text {
   lines
 }
 
-pub fn effects(roster: Roster, parts: [Move], context: Context) -> Text {
-  _ = moves.make_checked(roster, parts, context.practice, context.now) catch problem {
-    return "Not allowed: {problem.refusal().message}\n"
+pub fn effects(before: Roster, parts: [Move], context: Context) -> Text {
+  Context { now, practice, .. } = context
+  var lines = ""
+  {
+    // The figures are shown for a swap that breaks a rest rule too.
+    after = moves.make(before, parts, now)
+    for midwife in swaps.parties(parts) {
+      lines.add(effect_on_rest(before, after, practice.rules, midwife, parts))
+    }
+
+    lines.add(effect_on_weekends(before, after, practice.midwives, parts))
+    _ = moves.make_checked(before, parts, practice, now)
+  } catch problem {
+    return lines + "Not allowed: {problem.refusal().message}\n"
   }
 
-  "The rest rules hold.\n"
+  lines + "The rest rules hold.\n"
+}
+
+fn change(before: Int?, after: Int?) -> Text {
+  [before, after]
+    .map(minutes => minutes.map(length => show_length(length)) else "none")
+    .join(" -> ")
+}
+
+// ## Rest
+
+data Load { longest_stretch: Int?, shortest_rest: Int?, busiest_week: Int? }
+
+// Measures the stretches and rests that come within a day of these hours, and the weeks that
+// include some of them.
+fn load_near(roster: Roster, rules: Rules, midwife: Name, moved: [Span]) -> Load {
+  busy = roster.schedule(midwife).busy()
+  stretches = rules.stretches(busy)
+  var rests = List<Span>()
+  for i in 1..stretches.size {
+    rests.push(Span { start: stretches[i - 1].end, end: stretches[i].start })
+  }
+
+  Load {
+    longest_stretch: lengths_near(stretches, moved).max(),
+    shortest_rest: lengths_near(rests, moved).min(),
+    busiest_week: moved.map(span => rest.busiest_week(busy, span).minutes).max(),
+  }
+}
+
+fn lengths_near(spans: [Span], moved: [Span]) -> List<Int> {
+  spans
+    .filter(span => moved.any(near => span.start < near.end + day and near.start - day < span.end))
+    .map(span => span.minutes())
+}
+
+fn effect_on_rest(
+  before: Roster,
+  after: Roster,
+  rules: Rules,
+  midwife: Name,
+  parts: [Move],
+) -> Text {
+  moved =
+    parts.filter(move => move.to == midwife or move.from == some(midwife)).map(move => move.span)
+  (was, will_be) =
+    (load_near(before, rules, midwife, moved), load_near(after, rules, midwife, moved))
+  stretch = change(was.longest_stretch, will_be.longest_stretch)
+  shortest = change(was.shortest_rest, will_be.shortest_rest)
+  week = change(was.busiest_week, will_be.busiest_week)
+  "Rest for {midwife}: longest stretch {stretch}, shortest rest {shortest}, busiest 7 days {week}.\n"
+}
+
+// ## Weekends
+
+fn effect_on_weekends(before: Roster, after: Roster, midwives: [Name], parts: [Move]) -> Text {
+  var quarters = List<Quarter>(), lines = ""
+  for move in parts.sorted_by(part => part.span.start) {
+    for weekend in calendar.weekends(move.span).spans {
+      for minute in [weekend.start, weekend.end - 1] {
+        quarters.push_unique(calendar.quarter_of(minute))
+      }
+    }
+  }
+
+  for quarter in quarters {
+    weekends = quarter.weekends()
+    totals = swaps.parties(parts).map(midwife => {
+      "{midwife} {change(weekend_minutes(before, midwife, weekends), weekend_minutes(after, midwife, weekends))}"
+    })
+
+    spreads = change(spread(before, midwives, weekends), spread(after, midwives, weekends))
+    lines.add("Weekends in {quarter.text()}: {totals.join(", ")}. Spread in the team {spreads}.\n")
+  }
+
+  if lines.is_empty() { "No weekend hours move.\n" } else { lines }
 }

@@ -1,5 +1,5 @@
 // Parses a line into a request, and decides who may make it.
-import ./calendar { parse_span }
+import ./calendar { parse_span, Quarter, quarter_of }
 import ./hours { Minute, Span, week }
 import ./refusal { Refusal }
 import ./team { Name, Practice, Role }
@@ -10,7 +10,14 @@ pub data Context { user: Name, now: Minute, practice: read Practice }
 pub type Request = quit | query(Query) | step(Step) | command(Command)
 
 // A request that only reads.
-pub type Query = help | roster(Span) | gaps(Span) | rules | swaps | show(swap: Int)
+pub type Query =
+  | help
+  | roster(Span)
+  | gaps(Span)
+  | fairness(Quarter)
+  | rules
+  | swaps
+  | show(swap: Int)
 
 // A request that changes only the user's draft.
 pub type Step =
@@ -36,6 +43,7 @@ type Audience = everyone | midwives | planner
 pub table Verb | audience: Audience | arguments: Str      | purpose: Str {
   roster       | :everyone          | "[FROM TO]"         | "who is on call, by default for 7 days"
   gaps         | :everyone          | "[FROM TO]"         | "the uncovered hours, by default for 7 days"
+  fairness     | :everyone          | "[DATE]"            | "everyone's weekend hours in a quarter"
   rules        | :everyone          | ""                  | "the practice's rest rules"
   swap         | :midwives          | ""                  | "open a draft of a swap, or review it"
   give         | :midwives          | "NAME ROLE FROM TO" | "in the draft, give hours to a colleague"
@@ -79,6 +87,8 @@ pub fn parse(line: Str, context: Context) -> Request {
     (:roster, [from, to]) => :query(:roster(parse_span(from, to, now)))
     (:gaps, []) => :query(:gaps(Span { start: now, end: now + week }))
     (:gaps, [from, to]) => :query(:gaps(parse_span(from, to, now)))
+    (:fairness, []) => :query(:fairness(quarter_of(now)))
+    (:fairness, [date]) => :query(:fairness(quarter_of(calendar.parse_time(date))))
     (:swap, []) => :step(:open)
     (:give, [name, role, from, to]) => :step(
       :give(

@@ -1,5 +1,6 @@
 // The commands that only read.
 import ./calendar { show_span }
+import ./fairness
 import ./gaps
 import ./hours { Hours }
 import ./preview
@@ -13,6 +14,7 @@ import ./roster { Roster }
 pub fn run(state: State, context: Context, query: Query) -> Text {
   match query {
     :help => help(context.user)
+    :fairness(quarter) => fairness.report(state.roster, context.practice.midwives, quarter)
     :swaps => list_swaps(state)
     :show(number) => show_swap(state, context, number)
     :rules => list_rules(context.practice.rules)

@@ -1,0 +1,34 @@
+import ./sample { planned }
+
+test "a draft shows its effect on rest and on the weekends" {
+  var line = planned([
+    "anna first 2027-03-06T08:00 2027-03-08T08:00",
+    "bea backup 2027-03-05T08:00 2027-03-06T08:00",
+  ])
+  expect line.run("anna", ["swap", "give bea first 2027-03-07T08:00 08:00"]) == """
+    Part 1: anna -> bea: first call Sun 2027-03-07T08:00 to Mon 2027-03-08T08:00 (24h)
+    Rest for anna: longest stretch 48h -> 24h, shortest rest none -> none, busiest 7 days 48h -> 24h.
+    Rest for bea: longest stretch none -> 24h, shortest rest none -> 24h, busiest 7 days 24h -> 48h.
+    Weekends in 2027 Q1: anna 40h -> 24h, bea 8h -> 24h. Spread in the team 40h -> 24h.
+    The rest rules hold.
+    OK Next: give, take, drop, propose or cancel.
+    """
+
+  reply = line.send("anna", "give bea first 2027-03-06T12:00 23:00")
+  expect reply.contains("Rest for bea: longest stretch 24h -> 72h")
+  expect reply.contains("Not allowed: bea would get no rest")
+}
+
+test "a weekend is Saturday and Sunday by the Dutch clock, and each quarter gets its own part" {
+  var line =
+    planned(["anna first 2027-03-26T23:00 2027-03-29T01:00", "bea first 2028-09-30 2028-10-02"])
+  expect line.send("cor", "fairness")
+    == "anna: 47h\nbea: 0h\ncor: 0h\ndewi: 0h\nOK Weekends in 2027 Q1. The spread is 47h."
+  expect line.send("cor", "fairness 2028-12-31").contains("bea: 24h\n")
+
+  expect line.run("anna", ["swap", "give cor first 2027-03-29 01:00"])
+    .contains("No weekend hours move.")
+  reply = line.run("bea", ["swap", "give cor first 2028-09-30T23:00 02:00"])
+  expect reply.contains("2028 Q3: bea 24h -> 23h, cor 0h -> 1h.")
+  expect reply.contains("2028 Q4: bea 24h -> 22h, cor 0h -> 2h.")
+}
