@@ -1,24 +1,28 @@
 // The commands that write. Each one edits copies of the State and the user's draft, which are
 // discarded if the command is refused, so a command doesn't have to undo its earlier edits.
-import ./calendar { show_span, show_time }
+import ./calendar { show_length, show_span, show_time }
 import ./drafts { Draft }
+import ./hours { Span }
 import ./moves { Move }
 import ./protocol { Command, Context }
 import ./refusal { Refusal }
 import ./state { State }
 import ./swaps { Swap }
+import ./team
 
 // Returns the reply.
 pub fn run(edit state: State, edit draft: Draft?, context: Context, command: Command) -> Text {
-  Context { user, practice, .. } = context
+  Context { user, now, practice, .. } = context
   match command {
     :plan(midwife, role, span) => {
       state.roster.assign(midwife, role, span)
       if state.roster.breach(practice.rules, midwife, span) is some(breach) { fail breach }
+      state.notices.tell(midwife, now, "The planner made you {role.title} {show_span(span)}.")
       "OK {midwife} is {role.title} {show_span(span)}."
     }
     :unplan(midwife, role, span) => {
       state.roster.release(midwife, role, span)
+      state.notices.tell(midwife, now, "The planner took you off {role.title} {show_span(span)}.")
       "OK Nobody is {role.title} {show_span(span)}."
     }
     :propose => {
@@ -27,14 +31,11 @@ pub fn run(edit state: State, edit draft: Draft?, context: Context, command: Com
     }
     :confirm(number) => confirm(edit state, context, number)
     :decline(number) => {
-      swap = state.update_swap(number, (waiting, _) => waiting.call_off(user))
+      swap = state.update_swap(number, user, now, (waiting, _) => waiting.call_off(user))
       "OK Swap {number} {swap.outcome()}"
     }
-    :report(span) => {
-      worked = state.roster.schedule(user).worked
-      state.roster.set_work(practice.rules, user, worked.union(span.hours()))
-      "OK You worked {show_span(span)}. {describe_recovery(state, context)}"
-    }
+    :clear => "OK {state.notices.clear(user, context.last_notice_shown)} cleared."
+    :report(span) => report(edit state, context, span)
     :unreport(span) => {
       worked = state.roster.schedule(user).worked
       if not worked.overlaps(span.hours()) { fail Refusal(:time, "You reported no work then.") }
@@ -50,13 +51,20 @@ fn propose(edit state: State, context: Context, parts: [Move]) -> Text {
   // Nobody is asked to agree to a swap that can't happen now.
   _ = moves.make_checked(state.roster, parts, context.practice, context.now)
   number = state.add_swap(Swap(context.user, parts))
+  request = "Swap {number} by {context.user} needs your answer. Type: show {number}"
+  for midwife in swaps.parties(parts) {
+    if midwife != context.user { state.notices.tell(midwife, context.now, request) }
+  }
+
   confirm(edit state, context, number)
 }
 
 fn confirm(edit state: State, context: Context, number: Int) -> Text {
-  Context { user, now, practice } = context
+  Context { user, now, practice, .. } = context
   swap = state.update_swap(
     number,
+    user,
+    now,
     (waiting, roster) => waiting.confirm(user, edit roster, practice, now),
   )
   message = "Swap {number} {swap.outcome()}"
@@ -65,6 +73,22 @@ fn confirm(edit state: State, context: Context, number: Int) -> Text {
     // This replies with a refusal but doesn't fail, as the swap's ending has to be saved.
     :called_off(_) | :lapsed | :failed(_) => Refusal(:swap, message).reply()
   }
+}
+
+fn report(edit state: State, context: Context, work: Span) -> Text {
+  Context { user, now, practice, .. } = context
+  before = state.roster.schedule(user)
+  state.roster.set_work(practice.rules, user, before.worked.union(work.hours()))
+
+  uncovered = state.roster.schedule(user).duty_in_recovery(now)
+  if not uncovered.without(before.duty_in_recovery(now)).is_empty() {
+    warning = "{user} had a long night, so {show_length(uncovered.minutes())} of her duty is uncovered. Type: gaps"
+    for reader in practice.midwives + [team.planner] {
+      if reader != user { state.notices.tell(reader, now, warning) }
+    }
+  }
+
+  "OK You worked {show_span(work)}. {describe_recovery(state, context)}"
 }
 
 fn describe_recovery(state: State, context: Context) -> Text {

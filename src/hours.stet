@@ -94,6 +94,12 @@ pub fn Hours.without(self, other: Hours) -> Hours {
   combine(self, other, :only_left)
 }
 
+// Returns the minutes from `start` on.
+pub fn Hours.from(self, start: Minute) -> Hours {
+  if start == first_minute { return self }
+  @without(Span { start: first_minute, end: start }.hours())
+}
+
 pub fn Hours.overlaps(self, other: Hours) -> Bool {
   claim result == any minute: Int { @has(minute) and other.has(minute) }
 

@@ -166,3 +166,18 @@ test "a draft that can't be saved is kept for another try" {
     expect status_of("anna", "propose") == "OK Swap 1 is waiting for cor."
   })
 }
+
+test "a notice arrives unasked, and again at each sign-in until it's cleared" {
+  with_server(() => {
+    open_practice()
+    run("anna", ["swap", "give cor first 12:00 14:00", "propose"])
+    notice = "* Mon 2027-03-01T10:00 Swap 1 by anna needs your answer. Type: show 1"
+    expect receive("cor") == notice
+
+    power_loss()
+    start([])
+    expect sign_in("cor").ends_with(notice)
+    expect send("cor", "clear") == "OK 1 cleared."
+    expect not send("phone", "login {token_of("cor")}").contains("*")
+  })
+}

@@ -5,7 +5,7 @@ import ./refusal { Refusal }
 import ./team { Name, Practice, Role }
 
 // Who is asking, and when.
-pub data Context { user: Name, now: Minute, practice: read Practice }
+pub data Context { user: Name, now: Minute, practice: read Practice, last_notice_shown: Int = 0 }
 
 pub type Request = quit | query(Query) | step(Step) | command(Command)
 
@@ -34,6 +34,7 @@ pub type Command =
   | propose
   | confirm(swap: Int)
   | decline(swap: Int)
+  | clear
   | report(Span)
   | unreport(Span)
 
@@ -59,6 +60,7 @@ pub table Verb | audience: Audience | arguments: Str      | purpose: Str {
   unreport     | :midwives          | "FROM TO"           | "take back work that you reported by mistake"
   plan         | :planner           | "NAME ROLE FROM TO" | "put a midwife on empty hours"
   unplan       | :planner           | "NAME ROLE FROM TO" | "take a midwife off her hours"
+  clear        | :everyone          | ""                  | "forget the notices (*) that you've been shown"
   help         | :everyone          | ""                  | "this list"
   quit         | :everyone          | ""                  | "close the connection"
 }
@@ -115,6 +117,7 @@ pub fn parse(line: Str, context: Context) -> Request {
     (:unplan, [name, role, from, to]) if Name.of(name) is some(midwife) =>
       :command(:unplan(midwife, parse_role(role), parse_ahead(from, to, now)))
     (:rules, []) => :query(:rules)
+    (:clear, []) => :command(:clear)
     (:help, []) => :query(:help)
     (:quit, []) => :quit
     else => fail Refusal(:usage, verb.usage())

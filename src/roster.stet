@@ -32,6 +32,10 @@ pub fn Schedule.recovery_at(self, now: Minute) -> Span? {
   @recovery.spans.first_where(span => span.has(now))
 }
 
+pub fn Schedule.duty_in_recovery(self, now: Minute) -> Hours {
+  @on_call().intersection(@recovery).from(now)
+}
+
 fn Schedule.set_duty(edit self, role: Role, take duty: Hours) {
   proved require every minute: Int { not (duty.has(minute) and @duty(role.other()).has(minute)) }
 

@@ -1,10 +1,12 @@
 // The stored data, and the rules that every change to it has to follow.
 import server/saved_state
 import server/store
+import ./hours { Minute }
+import ./notices { Notices }
 import ./refusal { Refusal }
 import ./roster { Roster }
 import ./swaps { Swap }
-import ./team { Role }
+import ./team { Name, Role }
 
 const max_swaps = 100_000
 const max_waiting_per_proposer = 20
@@ -19,6 +21,7 @@ SwapIndexes is store.Indexes<Int, Swap> {
 
 pub type State {
   pub roster: Roster = Roster.new(),
+  pub notices: Notices = Notices.new(),
   swaps: store.Table<Int, Swap, store.InMemory, SwapIndexes> = store.Table(max_rows: max_swaps),
 }
 
@@ -62,14 +65,24 @@ pub fn State.add_swap(edit self, take swap: Swap) -> Int {
   number
 }
 
-// Returns the swap as it is afterward.
+// Returns the swap as it is afterward. If it has ended, everyone in it but `by` is told.
 pub fn State.update_swap(
   edit self,
   number: Int,
+  by: Name?,
+  now: Minute,
   update: fn(edit Swap, edit Roster) fails Refusal,
 ) -> Swap {
   var swap = @swap(number)
   update(edit swap, edit @roster)
   @swaps.put(number, swap)
+  if swap.status is not :waiting {
+    for midwife in swaps.parties(swap.moves) {
+      if by != some(midwife) {
+        @notices.tell(midwife, now, "Swap {number} {swap.outcome()}")
+      }
+    }
+  }
+
   swap
 }

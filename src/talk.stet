@@ -29,13 +29,17 @@ pub fn handle_connection(
   user = sign_in(edit connection, tokens) else return
   connection.send("OK Hello, {user}. Type help for the commands.\n")
   connection.idle_timeout = forever  // A console is left open. TCP keepalive drops a dead one.
-  var draft: Draft? = none
+  var draft: Draft? = none, last_notice_shown = 0
   loop {
-    connection.mark_idle()  // A shutdown doesn't wait for a connection that is between requests.
-    line = connection.read_line(max_line_size).utf8_lossy()
+    for (number, notice) in database.state().notices.after(user, last_notice_shown) {
+      connection.send(notice)
+      last_notice_shown = number
+    }
+
+    line = read_line_or_notice(edit connection, user, last_notice_shown) else continue
     if line.is_blank() { continue }
 
-    context = Context { user, now: calendar.minute_of(Clock.now()), practice }
+    context = Context { user, now: calendar.minute_of(Clock.now()), practice, last_notice_shown }
     reply = respond(edit draft, context, line) catch e {
       match e {
         Refusal(refused) => refused.reply()
@@ -53,6 +57,16 @@ pub fn handle_connection(
 
     connection.send("{reply}\n")
   }
+}
+
+// Returns none if a new notice may have come first.
+fn read_line_or_notice(edit connection: listener.Connection, user: Name, last_shown: Int) -> Text? {
+  news = database.watch(state => not state.notices.after(user, last_shown).is_empty()) catch _ {
+    fail listener.EndReason.aborted
+  }
+
+  connection.mark_idle()  // A shutdown doesn't wait for a connection that is between requests.
+  (try connection.read_line_or(max_line_size, news.key, () => news.is_due())).utf8_lossy()
 }
 
 // Anything but a right token ends the connection, as the client may be speaking another protocol.

@@ -1,0 +1,42 @@
+// What people are told without asking. A notice is kept until its reader clears it, so one that's
+// sent to a phone with a dead connection is shown again at the next sign-in.
+import server/store
+import ./calendar { show_time }
+import ./hours { Minute }
+import ./team { Name }
+
+const max_per_reader = 500  // Past this, a new notice replaces the oldest.
+
+data Notice { at: Minute, text: Text }
+
+pub type Notices {
+  by_reader: store.Table<(Name, Int), Notice> = store.Table(),
+  last_number: Int = 0,
+}
+
+pub Notices is store.Tables
+
+pub fn Notices.new() -> Notices { Notices {} }
+
+pub fn Notices.tell(edit self, reader: Name, now: Minute, text: Str) {
+  if @by_reader.count_under(reader) >= max_per_reader {
+    for key in @by_reader.all().under(reader).limit(1).keys() { @by_reader.remove(key) }
+  }
+
+  @last_number += 1
+  @by_reader.insert((reader, @last_number), Notice { at: now, text })
+}
+
+// Returns the number and the line of each of a reader's notices after the given one.
+pub fn Notices.after(self, reader: Name, number: Int) -> List<(Int, Text)> {
+  rows = @by_reader.all().under(reader).after((reader, number)).to_list()
+  rows.map(((key, notice)) => (key.1, "* {show_time(notice.at)} {notice.text}\n"))
+}
+
+// Removes a reader's notices up to the given one, and returns how many there were.
+pub fn Notices.clear(edit self, reader: Name, number: Int) -> Size {
+  keys = @by_reader.all().under(reader).through((reader, number)).keys()
+  for key in keys { @by_reader.remove(key) }
+
+  keys.size
+}
