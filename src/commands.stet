@@ -1,6 +1,6 @@
 // The commands that write. Each one edits copies of the State and the user's draft, which are
 // discarded if the command is refused, so a command doesn't have to undo its earlier edits.
-import ./calendar { show_length, show_span, show_time }
+import ./calendar { show_length, show_span }
 import ./drafts { Draft }
 import ./hours { Span }
 import ./moves { Move }
@@ -10,7 +10,7 @@ import ./state { State }
 import ./swaps { Swap }
 import ./team
 
-// Returns the reply.
+// Returns the reply. For a report that's only the start, and recovery.open gives the rest.
 pub fn run(edit state: State, edit draft: Draft?, context: Context, command: Command) -> Text {
   Context { user, now, practice, .. } = context
   match command {
@@ -40,7 +40,7 @@ pub fn run(edit state: State, edit draft: Draft?, context: Context, command: Com
       worked = state.roster.schedule(user).worked
       if not worked.overlaps(span.hours()) { fail Refusal(:time, "You reported no work then.") }
       state.roster.set_work(practice.rules, user, worked.without(span.hours()))
-      "OK You didn't work {show_span(span)}. {describe_recovery(state, context)}"
+      "OK You didn't work {show_span(span)}."
     }
   }
 }
@@ -88,11 +88,5 @@ fn report(edit state: State, context: Context, work: Span) -> Text {
     }
   }
 
-  "OK You worked {show_span(work)}. {describe_recovery(state, context)}"
-}
-
-fn describe_recovery(state: State, context: Context) -> Text {
-  recovery = state.roster.schedule(context.user).recovery_at(context.now)
-    else return "You have no recovery time ahead."
-  "You're recovering until {show_time(recovery.end)}."
+  "You worked {show_span(work)}.\n"
 }

@@ -76,14 +76,18 @@ test "any 7 days may hold 96 hours, and reported work counts" {
 test "nobody is planned in her recovery, and a mistaken report can be taken back" {
   var line = planned([])
   expect line.send("anna", "report 01:00 06:01").starts_with("ERR time")
-  expect line.send("anna", "report 23:30 05:00")
-    == "OK You worked Sun 2027-02-28T23:30 to Mon 2027-03-01T05:00 (5h30m). You're recovering until Mon 2027-03-01T17:00."
+  expect line.send("anna", "report 23:30 05:00") == """
+    You worked Sun 2027-02-28T23:30 to Mon 2027-03-01T05:00 (5h30m).
+    You're recovering until Mon 2027-03-01T17:00.
+    OK You have no duty ahead.
+    """
   expect line.send("planner", "plan anna backup 16:59 20:00")
     == "ERR rest: anna is recovering from a long night Mon 2027-03-01T16:59 to Mon 2027-03-01T17:00 (0h01m)."
   _ = line.run("planner", ["plan anna backup 17:00 20:00"])
 
   expect line.send("bea", "unreport 23:30 02:00").starts_with("ERR time")
-  expect line.send("anna", "unreport 23:30 02:00").ends_with("You have no recovery time ahead.")
+  expect line.run("anna", ["unreport 23:30 02:00", "recover"])
+    == "OK You have no recovery time ahead."
   _ = line.run("planner", ["plan anna backup 08:00 17:00"])
 }
 

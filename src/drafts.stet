@@ -3,21 +3,26 @@ import ./moves { Move }
 import ./preview
 import ./problems { Problem }
 import ./protocol { Context, Step }
+import ./recovery
 import ./refusal { Refusal }
 import ./roster { Roster }
 
 const max_moves = 100
 
-pub data Draft { moves: List<Move> = [] }
+pub data Draft {
+  moves: List<Move> = [],
+  offers: List<Move>? = none,  // In a recovery dialogue, the replacements that she was last shown.
+}
 
 pub fn no_draft() -> Refusal { Refusal(:draft, "You have no draft. Open one with: swap") }
 
 // Returns the reply. A step that's refused leaves the draft as it was.
 pub fn run(edit open: Draft?, roster: Roster, context: Context, step: Step) -> Text {
+  if step is :recover { return recovery.open(edit open, roster, context) }
   if step is :open and open is none { open = Draft {} }
   var draft = copy (open else fail no_draft())
   match step {
-    :open => {}
+    :open | :recover => {}
     :give(to, role, span, may_start_late) => {
       if span.hours().without(roster.schedule(context.user).duty(role)).first() is some(missing) {
         fail Problem.not_hers(context.user, role, missing)
@@ -35,6 +40,11 @@ pub fn run(edit open: Draft?, roster: Roster, context: Context, step: Step) -> T
           may_start_late,
         })
       }
+    }
+    :pick(colleague) => {
+      offer = (draft.offers else []).first_where(move => move.to == colleague)
+        else fail Refusal(:draft, "{colleague} isn't among your choices of replacement.")
+      draft.add(offer)
     }
     :drop(number) => {
       if not (1 <= number <= draft.moves.size) { fail Refusal(:draft, "There's no such part.") }
@@ -66,7 +76,8 @@ fn Draft.add(edit self, take move: Move) {
   @moves.push(move)
 }
 
-fn Draft.review(self, roster: Roster, context: Context) -> Text {
+fn Draft.review(edit self, roster: Roster, context: Context) -> Text {
+  if @offers is not none { return recovery.review(edit self, roster, context) }
   if @moves.is_empty() { return "OK The draft is empty. Next: give, take or cancel." }
 
   preview.parts(@moves)

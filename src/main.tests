@@ -181,3 +181,15 @@ test "a notice arrives unasked, and again at each sign-in until it's cleared" {
     expect not send("phone", "login {token_of("cor")}").contains("*")
   })
 }
+
+test "a long night ends in a replacement" {
+  with_server(() => {
+    open_practice()
+    expect send("anna", "report 01:00 06:00").contains("Choice 1: cor")
+    expect receive("dewi").contains("anna had a long night, so 2h of her duty is uncovered.")
+    run("anna", ["pick cor", "propose"])
+    run("cor", ["confirm 1"])
+    expect receive("anna").ends_with("Swap 1 has taken effect.")
+    expect first_call() == "cor bea"
+  })
+}

@@ -24,6 +24,8 @@ pub type Step =
   | open
   | give(to: Name, role: Role, span: Span, may_start_late: Bool)
   | take_over(role: Role, span: Span, may_start_late: Bool)
+  | recover
+  | pick(colleague: Name)
   | drop(part: Int)
   | cancel
 
@@ -58,6 +60,8 @@ pub table Verb | audience: Audience | arguments: Str      | purpose: Str {
   decline      | :midwives          | "NUMBER"            | "call off a waiting swap that you're in"
   report       | :midwives          | "FROM TO"           | "report time that you spent working"
   unreport     | :midwives          | "FROM TO"           | "take back work that you reported by mistake"
+  recover      | :midwives          | ""                  | "after a long night, find cover for your next duty"
+  pick         | :midwives          | "NAME"              | "put one of those replacements in the draft"
   plan         | :planner           | "NAME ROLE FROM TO" | "put a midwife on empty hours"
   unplan       | :planner           | "NAME ROLE FROM TO" | "take a midwife off her hours"
   clear        | :everyone          | ""                  | "forget the notices (*) that you've been shown"
@@ -111,6 +115,8 @@ pub fn parse(line: Str, context: Context) -> Request {
     (:decline, [number]) => :command(:decline(parse_number(number)))
     (:report, [from, to]) => :command(:report(parse_past(from, to, now)))
     (:unreport, [from, to]) => :command(:unreport(parse_past(from, to, now)))
+    (:recover, []) => :step(:recover)
+    (:pick, [name]) => :step(:pick(practice.midwife_named(name)))
     (:plan, [name, role, from, to]) =>
       :command(:plan(practice.midwife_named(name), parse_role(role), parse_ahead(from, to, now)))
     // This takes any name, so that a midwife who has left can be taken off.

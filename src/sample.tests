@@ -6,6 +6,7 @@ import ./hours { Minute }
 import ./problems { Problem }
 import ./protocol { Context }
 import ./queries
+import ./recovery
 import ./refusal { Refusal }
 import ./state { State }
 import ./team { Name, Practice }
@@ -38,7 +39,8 @@ fn Sample.respond(edit self, user: Name, line: Str) -> Text {
       reply = commands.run(edit changed, edit new_draft, context, command)
       draft = new_draft
       @state = changed
-      reply
+      if command is not :report(_) { return reply }
+      reply + recovery.open(edit draft, @state.roster, context)
     }
   }
 }

@@ -13,6 +13,7 @@ import ./drafts { Draft }
 import ./problems { Problem }
 import ./protocol { Context }
 import ./queries
+import ./recovery
 import ./refusal { Refusal }
 import ./state { database }
 import ./team { Name, Practice }
@@ -101,7 +102,10 @@ fn respond(edit draft: Draft?, context: Context, line: Str) -> Text? {
       })
 
       draft = new_draft
-      reply
+
+      // The search for replacements comes after the save, so that it can't delay or lose a report.
+      if command is not :report(_) { return reply }
+      reply + recovery.open(edit draft, database.state().roster, context)
     }
   }
 }

@@ -1,0 +1,70 @@
+import ./sample { planned }
+
+test "a long night opens a dialogue, whose picks become a swap" {
+  var line = planned(["anna first now 20:00", "bea backup now 12:00", "cor backup 12:00 20:00"])
+  _ = line.run("dewi", ["report 00:00 04:00"])
+  expect line.send("anna", "report 01:00 05:00") == """
+    You worked Mon 2027-03-01T01:00 to Mon 2027-03-01T05:00 (4h).
+    You're recovering until Mon 2027-03-01T17:00.
+    Next duty: first call Mon 2027-03-01T06:00 to Mon 2027-03-01T20:00 (14h)
+    Choice 1: cor, first call Mon 2027-03-01T06:00 to Mon 2027-03-01T12:00 (6h). Fills 6h uncovered, busiest 7 days 14h.
+    Choice 2: bea, first call Mon 2027-03-01T12:00 to Mon 2027-03-01T20:00 (8h). Fills 5h uncovered, busiest 7 days 14h.
+    Choice 3: dewi, first call Mon 2027-03-01T16:00 to Mon 2027-03-01T20:00 (4h). Fills 1h uncovered, busiest 7 days 8h.
+    Uncovered: first call Mon 2027-03-01T06:00 to Mon 2027-03-01T17:00 (11h), anna is recovering.
+    OK Uncovered minutes: first call 660, backup 0. Next: pick NAME, give or cancel.
+    """
+  expect line.send("anna", "pick cor").contains("first call 300, backup 0.")
+  expect line.send("anna", "pick cor").starts_with("ERR draft")
+  expect line.send("anna", "pick bea").contains("first call 0, backup 0.")
+  expect line.send("anna", "propose") == "OK Swap 1 is waiting for cor, bea."
+
+  // Nothing is covered until both have agreed, and the minutes until then stay uncovered.
+  _ = line.run("bea", ["confirm 1"])
+  expect line.send("bea", "gaps 06:00 20:00").ends_with("first call 660, backup 0.")
+  line.now += 25
+  expect line.send("cor", "confirm 1") == "OK Swap 1 has taken effect."
+  expect line.send("bea", "gaps 06:00 20:00").ends_with("first call 25, backup 0.")
+}
+
+test "hours that nobody can take are shown as uncovered" {
+  var line = planned(["anna first 08:00 20:00", "bea backup 08:00 20:00"])
+  for name in line.practice.midwives[2..].map(name => copy name) {
+    _ = line.run(name, ["report 00:00 04:07"])
+  }
+
+  expect line.run("anna", ["report 01:00 05:00", "pick dewi"]).ends_with("""
+    No colleague can take what's left.
+    Uncovered: first call Mon 2027-03-01T08:00 to Mon 2027-03-01T16:07 (8h07m), anna is recovering.
+    OK If all agree: Uncovered minutes: first call 487, backup 0. Next: pick NAME, drop, propose or cancel.
+    """)
+}
+
+test "a pick that's no longer allowed covers nothing" {
+  var line = planned(["anna first 08:00 20:00"])
+  _ = line.run("anna", ["report 01:00 05:00"])
+  _ = line.run("bea", ["report 01:00 05:00"])
+  reply = line.send("anna", "pick bea")
+  expect reply.contains("Not allowed: bea is recovering") and reply.contains("first call 540,")
+  expect line.send("anna", "drop 1").contains("Choice 1: cor")
+}
+
+test "replacements are ranked for a next duty that comes after the recovery too" {
+  var line = planned(["anna first 2027-03-06 2027-03-07", "bea backup 2027-03-06 2027-03-07"])
+  reply = line.send("anna", "report 01:00 05:00")
+  expect reply.contains("Choice 2: dewi") and reply.contains("weekends so far 0h")
+  expect reply.contains("OK Uncovered minutes: first call 0, backup 0.")
+}
+
+test "only a long night replaces a draft, and the dialogue can be opened again while she recovers" {
+  var line = planned(["anna first 08:00 20:00"])
+  draft = line.run("anna", ["swap", "give bea first 18:00 20:00"])
+  expect line.send("anna", "pick bea").starts_with("ERR draft")
+  expect line.send("anna", "report 01:00 03:00").ends_with("OK You have no recovery time ahead.")
+  expect line.send("anna", "swap").lines()[0] == draft.lines()[0]
+  expect line.send("anna", "report 03:00 05:00").contains("This replaces the draft")
+  expect line.run("anna", ["pick cor", "recover"]).contains("Part 1: anna -> cor")
+  expect line.run("anna", ["cancel", "recover"]).contains("Choice 1: bea")
+  expect line.send("bea", "report 01:00 05:00").ends_with("OK You have no duty ahead.")
+  line.now += 11 * 60
+  expect line.send("anna", "recover") == "OK You have no recovery time ahead."
+}
