@@ -8,6 +8,7 @@ import tasks
 import server/config
 import server/listener
 import server/saved_state
+import ./lapses
 import ./rest { Rules }
 import ./state { database }
 import ./talk
@@ -50,6 +51,7 @@ fn serve(address: net.Address, tokens: config.Tokens, practice: Practice) {
     port => Console.line("listening on {address.line_with_port(port)}"),
     connection => talk.handle_connection(edit connection, tokens, practice),
     talk.send_goodbye,
+    background: lapses.run,
   )
   if not has_listened { tasks.quit(1) }
 }

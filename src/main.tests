@@ -1,7 +1,9 @@
 // These tests run the real main on a simulated network, disk and clock. Each begins on Monday
 // 2027-03-01 at 10:00, Dutch time.
 import tasks
-import server/scenarios { checkpoint, power_loss, send_sigterm, set_disk_fault, start, write_bytes }
+import server/scenarios {
+  checkpoint, move_clock, power_loss, send_sigterm, set_disk_fault, start, wait, write_bytes,
+}
 
 with scenarios
 
@@ -191,5 +193,22 @@ test "a long night ends in a replacement" {
     run("cor", ["confirm 1"])
     expect receive("anna").ends_with("Swap 1 has taken effect.")
     expect first_call() == "cor bea"
+  })
+}
+
+test "a swap that isn't agreed in time lapses by itself, and stays so if the clock goes back" {
+  with_server(() => {
+    open_practice()
+    run("anna", ["swap", "give cor first 12:00 14:00", "propose"])
+    run("bea", ["swap", "give cor first 14:00 16:00", "propose"])
+    move_clock(121m)
+    wait(31s)
+    for name in ["anna", "cor"] {
+      expect receive(name).ends_with("Swap 1 lapsed, as it wasn't agreed in time.")
+    }
+
+    move_clock(-1h)
+    expect status_of("cor", "confirm 1").starts_with("ERR swap: That swap lapsed")
+    expect status_of("cor", "confirm 2") == "OK Swap 2 has taken effect."
   })
 }

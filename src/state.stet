@@ -86,3 +86,15 @@ pub fn State.update_swap(
 
   swap
 }
+
+pub fn State.overdue_swaps(self, now: Minute) -> List<Int> {
+  @waiting_swaps().filter(((_, swap)) => swap.is_overdue(now)).map(((number, _)) => number)
+}
+
+pub fn State.lapse_overdue_swaps(edit self, now: Minute) {
+  for number in @overdue_swaps(now) {
+    _ = @update_swap(number, none, now, (swap, _) => swap.lapse()) catch _ {
+      panic("the swap was just found")
+    }
+  }
+}

@@ -89,10 +89,7 @@ pub fn Swap.confirm(edit self, midwife: Name, edit roster: Roster, practice: Pra
   }
 
   @check_open_to(midwife)
-  if @is_overdue(now) {
-    @status = :lapsed
-    return
-  }
+  if @is_overdue(now) { return @lapse() }
 
   @agreed.push_unique(midwife)
   if not @awaited().is_empty() { return }
@@ -104,6 +101,8 @@ pub fn Swap.confirm(edit self, midwife: Name, edit roster: Roster, practice: Pra
 
   @status = :done
 }
+
+pub fn Swap.lapse(edit self) { @status = :lapsed }
 
 // Anyone involved may call off a swap that's waiting, even after she has agreed.
 pub fn Swap.call_off(edit self, midwife: Name) fails Refusal {
