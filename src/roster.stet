@@ -151,6 +151,15 @@ pub fn Roster.is_shared(self, role: Role) -> Bool {
   @midwives().sum(midwife => @schedule(midwife).duty(role).minutes()) != @filled(role).minutes()
 }
 
+// Returns the most separate spans that anyone has in one role, or of reported work.
+pub fn Roster.most_spans(self) -> Int {
+  sizes = @schedules.all().values().map(schedule => {
+    max(schedule.worked.spans.size, max(schedule.first.spans.size, schedule.backup.spans.size))
+  })
+
+  sizes.max() else 0
+}
+
 // Returns a rest rule that a midwife breaks with these hours, which she has just been given.
 pub fn Roster.breach(self, rules: Rules, midwife: Name, taken: Span) -> Problem? {
   claim if result is none {

@@ -8,6 +8,7 @@ import ./roster { Roster }
 import ./swaps { Swap }
 import ./team { Name, Role }
 
+const max_spans = 10_000  // That's a shift every day for 27 years.
 const max_swaps = 100_000
 const max_waiting_per_proposer = 20
 
@@ -36,6 +37,13 @@ pub State is saved_state.Stored {
   fn rules(before: State, after: State, edit tx: saved_state.Tx) {
     is_shared = Role.all.any(role => after.roster.is_shared(role))
     tx.guard_rule("two midwives never have the same role at once", not is_shared)
+
+    fits = after.roster.most_spans() <= max_spans
+    tx.guard_rule(
+      "a midwife's hours fit her quota",
+      fits,
+      message: "A midwife would have too many separate shifts or reports.",
+    )
 
     endings_are_final = after.swaps.all_old_rows(before.swaps, swap => swap.status is :waiting)
     tx.guard_rule("a swap that has ended never changes", endings_are_final)

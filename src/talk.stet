@@ -45,6 +45,8 @@ pub fn handle_connection(
       match e {
         Refusal(refused) => refused.reply()
         Problem(problem) => problem.refusal().reply()
+        error.Error(failure) if failure.status == 409 =>
+          Refusal(:full, failure.public_message()).reply()
         error.Error(failure) => {
           Log.line("can't save a change: {failure}")
           if failure.had_no_effect() {

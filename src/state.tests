@@ -1,0 +1,37 @@
+// These tests break the rules in `State.rules` on purpose.
+import ./hours { Hours, Span }
+import ./rest { Rules }
+import ./sample { planned }
+
+fn is_allowed(before: State, after: State) -> Bool {
+  var tx = saved_state.fake_tx("", Moment.epoch())
+  saved_state.run_rules(before, after, edit tx)
+  tx.broken_rule is none
+}
+
+test "a swap that has ended can't be changed" {
+  var line = planned([])
+  _ = line.run("anna", ["swap", "take first 08:00 09:00", "propose"])
+  expect is_allowed(State(), line.state)
+
+  var after = copy line.state
+  _ = after.update_swap(1, none, line.now, (swap, _) => swap.lapse())
+  expect not is_allowed(line.state, after)
+}
+
+test "a midwife may have 10,000 separate reports, and no more" {
+  var worked = Hours(), after = State()
+  for hundred in 0..100 {
+    var batch = Hours()
+    for i in 100 * hundred..100 * (hundred + 1) {
+      batch = batch.union(Span { start: 2 * i, end: 2 * i + 1 }.hours())
+    }
+
+    worked = worked.union(batch)
+  }
+
+  after.roster.set_work(Rules {}, "anna", worked)
+  expect is_allowed(State(), after)
+  after.roster.set_work(Rules {}, "anna", worked.union(Span { start: -2, end: -1 }.hours()))
+  expect not is_allowed(State(), after)
+}
