@@ -1,0 +1,114 @@
+#!/usr/bin/env python3
+"""Runs the built server on real sockets, with a large team and the largest requests."""
+import concurrent.futures
+import datetime
+import os
+import socket
+import subprocess
+import time
+
+PORT = int(os.environ["PORT"])
+MIDWIVES = [f"m{number:02}" for number in range(50)]
+TODAY = datetime.datetime.now(datetime.timezone.utc).date()
+
+
+def day(offset):
+    return TODAY + datetime.timedelta(days=offset)
+
+
+def start_server():
+    tokens = ",".join(f"{name}:the-secret-token-of-{name}" for name in MIDWIVES + ["planner"])
+    server = subprocess.Popen(
+        [os.environ["PROGRAM"], "--listen", f"127.0.0.1:{PORT}", "--max-stretch", "168", "--max-week", "168"],
+        env={**os.environ, "TOKENS": tokens},
+        stdout=subprocess.PIPE,
+    )
+    assert server.stdout.readline().startswith(b"listening")
+    return server
+
+
+class Console:
+    def __init__(self, name):
+        self.stream = socket.create_connection(("127.0.0.1", PORT), timeout=60).makefile("rw")
+        self.read_reply()
+        self.run(f"login the-secret-token-of-{name}")
+
+    def read_reply(self):
+        lines = []
+        while not (lines and lines[-1].startswith(("OK", "ERR"))):
+            line = self.stream.readline()
+            assert line, "the server closed the connection"
+            if not line.startswith("*"):
+                lines.append(line.rstrip("\n"))
+        return lines
+
+    def send(self, line):
+        print(line, file=self.stream, flush=True)
+        return self.read_reply()
+
+    def run(self, line):
+        reply = self.send(line)
+        assert reply[-1].startswith("OK"), (line, reply)
+        return reply
+
+    def timed(self, line):
+        began = time.monotonic()
+        reply = self.run(line)
+        print(f"{time.monotonic() - began:.3f}s  {line}")
+        return reply
+
+
+def fill_400_days(planner):
+    for offset in range(400):
+        for index, role in enumerate(["first", "backup"]):
+            planner.run(f"plan {MIDWIVES[(2 * offset + index) % 50]} {role} {day(offset + 20)}T08:00 08:00")
+    window = f"{day(20)}T08:00 {day(419)}T08:00"
+    shifts = planner.timed(f"roster {window}")
+    assert len(shifts) == 2 * 399 + 1
+    assert planner.timed(f"gaps {window}") == ["OK Uncovered minutes: first call 0, backup 0."]
+    assert len(planner.timed(f"fairness {day(200)}")) == 50 + 1
+
+
+def swap_100_parts_with_everyone(consoles):
+    consoles[0].run("swap")
+    for offset in [offset for offset in range(105) if offset % 25 != 0]:  # The others are m00's days.
+        role = "first" if offset < 50 else "backup"
+        consoles[0].run(f"take {role} {day(offset + 20)}T12:00 13:00")
+    assert sum(line.startswith("Part") for line in consoles[0].timed("swap")) == 100
+    awaited = consoles[0].timed("propose")[-1].rstrip(".").split("waiting for ")[1].split(", ")
+    with concurrent.futures.ThreadPoolExecutor(len(awaited)) as pool:
+        replies = pool.map(lambda name: consoles[MIDWIVES.index(name)].run("confirm 1")[-1], awaited)
+        assert list(replies).count("OK Swap 1 has taken effect.") == 1
+
+
+def recover_from_the_longest_duty(planner, consoles):
+    # Each colleague has three days without a rest after m00's week. So none can take all of that
+    # week, and it has to be searched by the minute.
+    planner.run(f"plan m00 first now {day(6)}T08:00")
+    for index, name in enumerate(MIDWIVES[1:]):
+        for offset in range(6, 9):
+            for hour in [8, 15, 22]:
+                planner.run(f"plan {name} backup {day(offset)}T{hour:02}:{index:02} {hour:02}:{index + 1:02}")
+    choices = [line for line in consoles[0].timed(f"report {day(-399)} now") if line.startswith("Choice")]
+    assert len(choices) == 49
+    consoles[0].timed("pick m01")
+
+
+server = start_server()
+try:
+    planner = Console("planner")
+    consoles = [Console(name) for name in MIDWIVES]
+    fill_400_days(planner)
+    swap_100_parts_with_everyone(consoles)
+    recover_from_the_longest_duty(planner, consoles)
+
+    listing = f"roster {day(2)} {day(401)}"
+    before = planner.run(listing)
+    server.kill()
+    server.wait()
+    server = start_server()
+    assert Console("planner").run(listing) == before
+    server.terminate()
+    assert server.wait(10) == 0
+finally:
+    server.kill()
