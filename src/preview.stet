@@ -1,7 +1,7 @@
 // Shows what a swap would do if it took effect now.
 import ./calendar { Quarter, show_length }
 import ./fairness { spread, weekend_minutes }
-import ./hours { day, Span }
+import ./hours { day, Span, week }
 import ./moves { Move }
 import ./protocol { Context }
 import ./rest { Rules }
@@ -35,18 +35,15 @@ pub fn effects(before: Roster, parts: [Move], context: Context) -> Text {
   lines + "The rest rules hold.\n"
 }
 
-fn change(before: Int?, after: Int?) -> Text {
-  [before, after]
-    .map(minutes => minutes.map(length => show_length(length)) else "none")
-    .join(" -> ")
-}
+fn change(before: Int, after: Int) -> Text { "{show_length(before)} -> {show_length(after)}" }
 
 // ## Rest
 
-data Load { longest_stretch: Int?, shortest_rest: Int?, busiest_week: Int? }
+// `shortest_rest` is none if there's no rest of a week or less.
+data Load { longest_stretch: Int, shortest_rest: Int?, busiest_week: Int }
 
-// Measures the stretches and rests that come within a day of these hours, and the weeks that
-// include some of them.
+// Measures the stretches that come within a day of these hours, the rests beside those, and the
+// weeks that include some of the hours.
 fn load_near(roster: Roster, rules: Rules, midwife: Name, moved: [Span]) -> Load {
   busy = roster.schedule(midwife).busy()
   stretches = rules.stretches(busy)
@@ -55,18 +52,25 @@ fn load_near(roster: Roster, rules: Rules, midwife: Name, moved: [Span]) -> Load
     rests.push(Span { start: stretches[i - 1].end, end: stretches[i].start })
   }
 
+  nearby = within(day, stretches, moved)
+  short_rests = within(0, rests, nearby + moved).filter(span => span.minutes() <= week)
   Load {
-    longest_stretch: lengths_near(stretches, moved).max(),
-    shortest_rest: lengths_near(rests, moved).min(),
-    busiest_week: moved.map(span => rest.busiest_week(busy, span).minutes).max(),
+    longest_stretch: nearby.map(span => span.minutes()).max() else 0,
+    shortest_rest: short_rests.map(span => span.minutes()).min(),
+    busiest_week: moved.map(span => rest.busiest_week(busy, span).minutes).max() else 0,
   }
 }
 
-fn lengths_near(spans: [Span], moved: [Span]) -> List<Int> {
-  spans
-    .filter(span => moved.any(near => span.start < near.end + day and near.start - day < span.end))
-    .map(span => span.minutes())
+// Returns the spans that are no further than `distance` from one of the others.
+fn within(distance: Int, spans: [Span], others: [Span]) -> List<Span> {
+  spans.filter(
+    span => others.any(
+      other => span.start - other.end <= distance and other.start - span.end <= distance
+    )
+  )
 }
+
+fn show_rest(minutes: Int?) -> Text { show_length(minutes else return "over a week") }
 
 fn effect_on_rest(
   before: Roster,
@@ -80,9 +84,9 @@ fn effect_on_rest(
   (was, will_be) =
     (load_near(before, rules, midwife, moved), load_near(after, rules, midwife, moved))
   stretch = change(was.longest_stretch, will_be.longest_stretch)
-  shortest = change(was.shortest_rest, will_be.shortest_rest)
-  week = change(was.busiest_week, will_be.busiest_week)
-  "Rest for {midwife}: longest stretch {stretch}, shortest rest {shortest}, busiest 7 days {week}.\n"
+  shortest = "{show_rest(was.shortest_rest)} -> {show_rest(will_be.shortest_rest)}"
+  busiest = change(was.busiest_week, will_be.busiest_week)
+  "Rest for {midwife}: longest stretch {stretch}, shortest rest {shortest}, busiest 7 days {busiest}.\n"
 }
 
 // ## Weekends

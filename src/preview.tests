@@ -4,11 +4,12 @@ test "a draft shows its effect on rest and on the weekends" {
   var line = planned([
     "anna first 2027-03-06T08:00 2027-03-08T08:00",
     "bea backup 2027-03-05T08:00 2027-03-06T08:00",
+    "anna backup 2027-06-01 2027-06-02",
   ])
   expect line.run("anna", ["swap", "give bea first 2027-03-07T08:00 08:00"]) == """
     Part 1: anna -> bea: first call Sun 2027-03-07T08:00 to Mon 2027-03-08T08:00 (24h)
-    Rest for anna: longest stretch 48h -> 24h, shortest rest none -> none, busiest 7 days 48h -> 24h.
-    Rest for bea: longest stretch none -> 24h, shortest rest none -> 24h, busiest 7 days 24h -> 48h.
+    Rest for anna: longest stretch 48h -> 24h, shortest rest over a week -> over a week, busiest 7 days 48h -> 24h.
+    Rest for bea: longest stretch 24h -> 24h, shortest rest over a week -> 24h, busiest 7 days 24h -> 48h.
     Weekends in 2027 Q1: anna 40h -> 24h, bea 8h -> 24h. Spread in the team 40h -> 24h.
     The rest rules hold.
     OK Next: give, take, drop, propose or cancel.
