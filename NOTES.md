@@ -20,3 +20,32 @@
 4. I'm never handed hours that break a rest rule, judged at the moment that I get them.
 5. Every uncovered minute is reported, and no covered one is, even when the clocks change.
 6. What the line has confirmed is still there after a crash.
+
+## Other rules that a user would notice
+- Only the hours that someone gains are held to the rest rules, so she can always give hours away.
+  A report, or a stricter setting, never takes her off a duty.
+- Weekend fairness is advice, and never stops a swap. A weekend is Saturday 00:00 to Monday 00:00,
+  both roles count alike, and the totals are for a calendar quarter.
+- A draft's figures for rest are about the stretches within a day of the hours that move, and the
+  rests beside them.
+- A start with no date is today, but in a report it's the last time that the clock showed it. An end
+  with no date is the next time after the start.
+- Plans and swaps can't start in the past, and a report can't end in the future.
+- A draft belongs to its connection, and is lost with it. A recovery dialogue replaces it.
+- Proposing counts as agreeing, so a swap that only takes empty hours happens at once. Anyone in a
+  swap can call it off while it waits. One that fails or lapses has to be proposed anew.
+- A waiting swap reserves nothing. Of two for the same hours, the first to be agreed gets them.
+- Her next duty is what's left of each unbroken duty that reaches into her recovery, or else the next
+  one. She keeps whatever she doesn't give away.
+- A replacement is offered for one piece at a time, and can be picked again for another. The backup
+  isn't offered for first call in the same minutes, since that would only move the gap.
+- A midwife's recovery is worked out again, with the settings of that day, whenever she reports.
+- Everyone who can sign in sees the whole roster and every swap.
+- A notice is shown at each sign-in until it's cleared. Everyone is told when a long night leaves
+  hours uncovered.
+- A midwife who is removed from TOKENS gets no new hours. Those she has count as covered until the
+  planner takes her off, or a swap that she had already agreed to moves them.
+- Anything but a right `login` as the first line closes the connection.
+- Quotas: a line has 1,024 bytes, a span 400 days, and a swap 100 parts. A midwife has 20 swaps
+  waiting, her latest 500 notices, and 10,000 separate spans in each role and of work. The line holds
+  100,000 swaps in all.

@@ -1,4 +1,105 @@
 # Midwife Call Swap Line
 
 A TCP console where midwives hand off on-call hours, report nights spent working and find cover that
-respects the practice's rest rules.
+respects the practice's rest rules. The practice always needs one midwife as first call and another
+as backup.
+
+## Running it
+
+    stet build
+    export TOKENS=planner:demo-token-planner,anna:demo-token-for-anna,bea:demo-token-for-bea,cor:demo-token-for-cor
+    tmp/main --listen 127.0.0.1:7070 --data data
+
+Connect with `nc 127.0.0.1 7070`, or any other client that sends lines. TOKENS lists who may sign in.
+`planner` makes the roster, and every other name is a midwife. For real use, make each token with
+`openssl rand -hex 16`. Nothing is encrypted, so let other machines in only through SSH or a VPN.
+
+## A swap
+The planner fills a weekend:
+
+    login demo-token-planner
+    plan anna first 2030-03-02T08:00 2030-03-04T08:00
+    plan cor backup 2030-03-02T08:00 2030-03-04T08:00
+
+Anna gives Sunday to Bea:
+
+    login demo-token-for-anna
+    swap
+    give bea first 2030-03-03T08:00 08:00
+
+She sees what that would do:
+
+    Part 1: anna -> bea: first call Sun 2030-03-03T08:00 to Mon 2030-03-04T08:00 (24h)
+    Rest for anna: longest stretch 48h -> 24h, shortest rest over a week -> over a week, busiest 7 days 48h -> 24h.
+    Rest for bea: longest stretch 0h -> 24h, shortest rest over a week -> over a week, busiest 7 days 0h -> 24h.
+    Weekends in 2030 Q1: anna 40h -> 24h, bea 0h -> 16h. Spread in the team 40h -> 24h.
+    The rest rules hold.
+    OK Next: give, take, drop, propose or cancel.
+
+She types `propose`. Bea gets a notice, and can `show 1`, and then `confirm 1` or `decline 1`. At
+the last confirmation the swap is checked again, and takes effect whole or fails.
+
+## A long night
+Anna types `report 01:00 05:30`. While she's recovering, the line shows her next duty, ranks the
+colleagues who can take it or a piece of it, and lists the minutes that are uncovered. Each
+`pick bea` adds a replacement and shows what's left. Then she types `propose`, as for any swap.
+
+Whoever fills the most uncovered minutes ranks first, and then whoever takes the most of the duty.
+After that it's the fewest weekend hours, if the duty has any, and then the lightest week.
+
+## Commands
+| Who | Command | What it does |
+|-|-|-|
+| everyone | `roster [FROM TO]`, `gaps [FROM TO]` | The shifts, or the uncovered hours, by default for 7 days |
+| | `fairness [DATE]` | Everyone's weekend hours in a quarter, and the spread from most to fewest |
+| | `swaps`, `show NUMBER` | The swaps that are waiting, or one swap |
+| | `clear` | Forgets the notices that you've been shown |
+| | `rules`, `help`, `quit` | |
+| midwives | `swap`, `cancel` | Opens or reviews a draft, or throws it away |
+| | `give NAME ROLE FROM TO` | Drafts giving your hours to a colleague |
+| | `take ROLE FROM TO` | Drafts taking hours from whoever has them, or empty ones |
+| | `drop PART`, `propose` | Removes a part of the draft, or sends it to the others in it |
+| | `confirm NUMBER`, `decline NUMBER` | Agrees to a swap, or calls it off |
+| | `report FROM TO`, `unreport FROM TO` | Reports work, or takes it back |
+| | `recover`, `pick NAME` | Opens the recovery dialogue again, or picks a replacement |
+| planner | `plan NAME ROLE FROM TO` | Puts a midwife on empty hours, within the rest rules |
+| | `unplan NAME ROLE FROM TO` | Takes her off |
+
+A ROLE is `first` or `backup`. Times are Dutch: `2030-03-02T08:00`, `2030-03-02` for its midnight,
+`08:00` or `now`. In the hour that comes twice in October, write the date and add `+02:00` or
+`+01:00`. Each reply ends in a line that begins with `OK` or `ERR`. A line that begins with `*` is a
+notice, and comes between replies.
+
+## The rest rules
+First call, backup and reported work all count as duty. Each flag takes whole hours.
+
+| Rule | Flag | Default |
+|-|-|-|
+| The longest stretch of duty, with the short breaks in it | `--max-stretch` | 49, a weekend even when the clocks go back |
+| The shortest break that ends a stretch | `--min-rest` | 11 |
+| The most duty in any 168 hours | `--max-week` | 96 |
+| The work between 22:00 and 08:00, added up, that makes a night long | `--long-night` | 4 |
+| The recovery from the end of that work, in which she gets no new hours | `--recovery` | 12 |
+
+A minute is **uncovered** if nobody has the role, or the midwife who has it is recovering.
+
+## How sure you can be
+**Proved,** trusting the library that stores the rows:
+- Nobody is first call and backup in the same minute, in any roster.
+- A swap takes effect only when everyone who gives or takes hours in it has agreed. Then every part
+  happens, and no other duty changes. Until then, and if it fails, the roster is untouched. A part
+  that may start late passes from that minute on.
+- It takes effect only if the rest check finds nothing in the roster that results. That the check
+  measures stretches and weeks rightly is only tested.
+- A swap never changes the past, gives anyone hours in her recovery, or leaves a covered minute
+  uncovered.
+- The minutes that are worked out as uncovered are exactly those that are, and their total counts
+  each once. Printing them, and working out when a recovery is, are only tested.
+
+**Checked at every save:** two midwives never have the same role at once, and a swap that has ended
+never changes.
+
+**Only tested:** that a swap which is allowed does go through, that each command acts for the person
+who signed in, Dutch time and its clock changes, the ranking, the figures for rest and fairness,
+notices, people who act at the same moment, and that what was confirmed survives a crash. Plans,
+swaps, reports and gaps are also compared with an hour-by-hour model.
