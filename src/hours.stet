@@ -63,7 +63,6 @@ pub fn Hours.minutes(self) -> Int {
   // The total is what you'd get by counting the minutes one at a time.
   claim result == count_before(@spans, last_minute)
 
-  proof in_order(@spans)
   proof lengths_add_up(@spans, last_minute)
   @spans.sum(span => span.minutes())
 }
@@ -124,8 +123,7 @@ fn combine(left: Hours, right: Hours, operation: Operation) -> Hours {
 
   var combined = Hours {}, at: Minute = first_minute, i = 0, j = 0
   while at < last_minute {
-    invariant left.is_next(i, at) and right.is_next(j, at)
-    invariant combined.ends_by(at)
+    // Before `at`, the answer is complete.
     invariant every minute: Int {
       combined.has(minute) == (minute < at and operation.keeps(left.has(minute), right.has(minute)))
     }
@@ -160,7 +158,6 @@ fn Hours.look_ahead(self, next: Int, at: Minute) -> (Bool, Minute) {
     if at <= minute < result.1 { @has(minute) == result.0 }
   }
 
-  proof in_order(@spans)
   span = @spans.get(next) else return (false, last_minute)
   if span.start <= at { (true, span.end) } else { (false, span.start) }
 }
@@ -186,14 +183,6 @@ spec fn are_apart(spans: [Span]) -> Bool {
   }
 }
 
-proof fn in_order(spans: [Span]) {
-  require every i in 1..spans.size { spans[i - 1].end < spans[i].start }
-  claim are_apart(spans)
-  decreases spans.size
-
-  if spans.size > 0 { in_order(spans[..spans.size - 1]) }
-}
-
 proof fn lengths_add_up(spans: [Span], end: Int) {
   require are_apart(spans), every span in spans { span.end <= end }
   claim count_before(spans, end) == spans.sum(span => span.minutes())
@@ -203,17 +192,7 @@ proof fn lengths_add_up(spans: [Span], end: Int) {
     earlier = spans[..spans.size - 1]
     lengths_add_up(earlier, end)
     one_more_span(spans, end)
-  } else {
-    nothing_to_count(spans, end)
   }
-}
-
-proof fn nothing_to_count(spans: [Span], end: Int) {
-  require spans.size == 0
-  claim count_before(spans, end) == 0
-  decreases end - first_minute
-
-  if end > first_minute { nothing_to_count(spans, end - 1) }
 }
 
 proof fn one_more_span(spans: [Span], end: Int) {

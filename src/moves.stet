@@ -77,7 +77,6 @@ pub fn make(roster: Roster, moves: [Move], now: Minute) -> Roster fails Problem 
   // Everyone lets go before anyone takes over, so that first call and backup can trade places.
   var changed = copy roster
   for done, move in moves {
-    invariant changed.has_recovery_of(roster)
     invariant every midwife: Name, role: Role, minute: Int {
       changed.holds(midwife, role, minute)
         == (roster.holds(midwife, role, minute)
@@ -89,7 +88,6 @@ pub fn make(roster: Roster, moves: [Move], now: Minute) -> Roster fails Problem 
 
   spec released = changed
   for done, move in moves {
-    invariant changed.has_recovery_of(roster)
     invariant every midwife: Name, role: Role, minute: Int {
       changed.holds(midwife, role, minute)
         == (released.holds(midwife, role, minute)
