@@ -89,7 +89,7 @@ def recover_from_the_longest_duty(planner, consoles):
         for offset in range(6, 9):
             for hour in [8, 15, 22]:
                 planner.run(f"plan {name} backup {day(offset)}T{hour:02}:{index:02} {hour:02}:{index + 1:02}")
-    choices = [line for line in consoles[0].timed(f"report {day(-399)} now") if line.startswith("Choice")]
+    choices = [line for line in consoles[0].timed(f"report {day(-398)} now") if line.startswith("Choice")]
     assert len(choices) == 49
     consoles[0].timed("pick m01")
 
