@@ -67,7 +67,12 @@ pub fn Hours.minutes(self) -> Int {
   @spans.sum(span => span.minutes())
 }
 
-spec fn count_before(spans: [Span], end: Int) -> Int {
+// How many of the minutes from `start` up to `end` are in the set.
+pub spec fn Hours.count(self, start: Int, end: Int) -> Int {
+  count_before(@spans, end) - count_before(@spans, start)
+}
+
+pub spec fn count_before(spans: [Span], end: Int) -> Int {
   decreases end - first_minute
 
   if end <= first_minute { 0 } else { count_before(spans, end - 1) + Int(includes(spans, end - 1)) }
@@ -141,7 +146,7 @@ fn combine(left: Hours, right: Hours, operation: Operation) -> Hours {
 }
 
 // `next` is the index of the first span that hasn't ended by `at`.
-spec fn Hours.is_next(self, next: Int, at: Int) -> Bool {
+pub spec fn Hours.is_next(self, next: Int, at: Int) -> Bool {
   0 <= next <= @spans.size
     and (next == @spans.size or at < @spans[next].end)
     and every i in 0..next { @spans[i].end <= at }
@@ -205,4 +210,24 @@ proof fn one_more_span(spans: [Span], end: Int) {
   decreases end - first_minute
 
   if end > first_minute { one_more_span(spans, end - 1) }
+}
+
+// The minutes before `at` are those of the spans that have ended, and part of the next one.
+pub proof fn count_by_spans(set: Hours, next: Int, at: Int) {
+  require set.is_next(next, at)
+  claim count_before(set.spans, at)
+    == set.spans[..next].sum(span => span.minutes())
+      + if next < set.spans.size { max(at - set.spans[next].start, 0) } else { 0 }
+
+  decreases at - first_minute
+
+  if at > first_minute {
+    has_just_ended = next > 0 and set.spans[next - 1].end == at
+    count_by_spans(set, if has_just_ended { next - 1 } else { next }, at - 1)
+  }
+}
+
+pub proof fn count_one_more(set: Hours, minute: Int) {
+  claim count_before(set.spans, minute + 1)
+    == count_before(set.spans, minute) + Int(set.has(minute))
 }

@@ -56,18 +56,17 @@ pub spec fn are_made(moves: [Move], now: Minute, before: Roster, after: Roster) 
 // Nobody who takes hours breaks a rest rule with them.
 pub spec fn are_rested(moves: [Move], now: Minute, rules: Rules, after: Roster) -> Bool {
   every move in moves {
-    move.span.end > now
-      and after.breach(rules, move.to, Span {
-        start: max(move.span.start, now),
-        end: move.span.end,
-      }) is none
+    move.span.end > now and after.is_rested_for(rules, move.to, Span {
+      start: max(move.span.start, now),
+      end: move.span.end,
+    })
   }
 }
 
 // Returns the roster with all of the moves made. It doesn't look at the rest rules.
 pub fn make(roster: Roster, moves: [Move], now: Minute) -> Roster fails Problem {
   claim if succeeds {
-    are_made(moves, now, roster, result) and result.has_recovery_of(roster)
+    are_made(moves, now, roster, result) and result.has_reports_of(roster)
   }
 
   claim if succeeds {
@@ -104,7 +103,7 @@ pub fn make(roster: Roster, moves: [Move], now: Minute) -> Roster fails Problem 
 pub fn make_checked(roster: Roster, moves: [Move], practice: Practice, now: Minute) -> Roster
     fails Problem {
   claim if succeeds {
-    are_made(moves, now, roster, result) and result.has_recovery_of(roster)
+    are_made(moves, now, roster, result) and result.has_reports_of(roster)
   }
 
   claim if succeeds {

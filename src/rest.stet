@@ -16,9 +16,40 @@ pub data Rules is cli.Cli {
   recovery: WholeHours = 12,     // the hours off after a long night
 }
 
+// She has no duty for `min_rest` hours from this minute on.
+pub spec fn Rules.is_rest(self, busy: Hours, start: Int) -> Bool {
+  every minute in start..start + @min_rest * 60 { not busy.has(minute) }
+}
+
+// The span begins and ends with duty, and has no rest in it.
+pub spec fn Rules.is_unbroken(self, busy: Hours, span: Span) -> Bool {
+  busy.has(span.start)
+    and busy.has(span.end - 1)
+    and every minute in span.start..span.end { not @is_rest(busy, minute) }
+}
+
+// No unbroken span that includes some of `taken` is too long.
+pub spec fn Rules.allows_stretches(self, busy: Hours, taken: Span) -> Bool {
+  every span: Span {
+    if span.start < taken.end and taken.start < span.end and @is_unbroken(busy, span) {
+      span.end - span.start <= @max_stretch * 60
+    }
+  }
+}
+
+// No 168 hours in a row that include some of `taken` hold too much duty.
+pub spec fn Rules.allows_weeks(self, busy: Hours, taken: Span) -> Bool {
+  every start in taken.start - 168 * 60 + 1..taken.end { in_week(busy, start) <= @max_week * 60 }
+}
+
+pub spec fn in_week(busy: Hours, start: Int) -> Int { busy.count(start, start + 168 * 60) }
+
 // Returns a rule that a midwife breaks by taking these hours, which `busy` already includes. A
 // breach that they're no part of doesn't count, or it would stop her from swapping at all.
 pub fn Rules.breach(self, midwife: Name, busy: Hours, taken: Span) -> Problem? {
+  claim (result is none) == (@allows_stretches(busy, taken) and @allows_weeks(busy, taken))
+  claim (result is some(:long_stretch(_, _, _))) == not @allows_stretches(busy, taken)
+
   for stretch in @stretches(busy) {
     if stretch.overlaps(taken) and stretch.minutes() > @max_stretch * hour {
       return :long_stretch(midwife, stretch, @max_stretch)
@@ -35,12 +66,54 @@ pub fn Rules.breach(self, midwife: Name, busy: Hours, taken: Span) -> Problem? {
 
 // A stretch runs from one rest to the next, and includes the breaks that are too short to be one.
 pub fn Rules.stretches(self, busy: Hours) -> List<Span> {
+  claim every stretch in result { @is_unbroken(busy, stretch) }
+  claim every i in 1..result.size { result[i].start - result[i - 1].end >= @min_rest * 60 }
+  claim every span: Span {
+    if @is_unbroken(busy, span) {
+      any stretch in result { stretch.start <= span.start and span.end <= stretch.end }
+    }
+  }
+
   var stretches = List<Span>()
-  for span in busy.spans {
+  for done, span in busy.spans {
+    invariant if done == 0 {
+      stretches.is_empty()
+    } else {
+      stretches.size > 0 and stretches[stretches.size - 1].end == busy.spans[done - 1].end
+    }
+
+    invariant every stretch in stretches { @is_unbroken(busy, stretch) }
+    invariant every i in 1..stretches.size {
+      stretches[i].start - stretches[i - 1].end >= @min_rest * 60
+    }
+
+    invariant every i in 0..stretches.size - 1 { @is_rest(busy, stretches[i].end) }
+    invariant every i in 0..done {
+      any stretch in stretches {
+        stretch.start <= busy.spans[i].start and busy.spans[i].end <= stretch.end
+      }
+    }
+
+    prove busy.has(span.start) and busy.has(span.end - 1)
+    prove every minute in span.start..span.end { not @is_rest(busy, minute) } by {
+      prove busy.has(minute)
+    }
+
+    prove if done > 0 {
+      every minute in busy.spans[done - 1].end..span.start { not busy.has(minute) }
+    }
+
     if stretches.last() is some(last) and span.start - last.end < @min_rest * hour {
       stretches[stretches.size - 1] = Span { start: last.start, end: span.end }
     } else {
       stretches.push(span)
+    }
+  }
+
+  prove every stretch in stretches { @is_rest(busy, stretch.end) }
+  prove every minute: Int {
+    if busy.has(minute) {
+      any stretch in stretches { stretch.has(minute) }
     }
   }
 
@@ -51,24 +124,65 @@ pub data Week { start: Int, minutes: Int }
 
 // Returns the busiest 168 hours in a row that include some of `near`.
 pub fn busiest_week(busy: Hours, near: Span) -> Week {
+  claim near.start - 168 * 60 < result.start < near.end
+  claim result.minutes == in_week(busy, result.start)
+  claim every start in near.start - 168 * 60 + 1..near.end {
+    in_week(busy, start) <= result.minutes
+  }
+
   var totals: List<Int> = [0]
-  for i, span in busy.spans { totals.push(totals[i] + span.minutes()) }
+  for i, span in busy.spans {
+    invariant totals.size == i + 1
+    invariant every j in 0..=i { totals[j] == busy.spans[..j].sum(each => each.minutes()) }
+
+    totals.push(totals[i] + span.minutes())
+  }
 
   // A week loses nothing by sliding to the start of the span that it begins in, or of the next one.
   // So only those starts need trying, and the two furthest that it can slide.
   (earliest, latest) = (near.start - week + 1, near.end - 1)
-  starts = busy.spans.map(span => Int(span.start)).filter(start => earliest < start < latest)
-  weeks = (starts + [earliest, latest]).map(start => Week {
+  between = busy.spans.map(span => Int(span.start)).filter(start => earliest < start < latest)
+  prove every span in busy.spans {
+    if earliest < span.start < latest { between.has(span.start) }
+  }
+
+  starts = between + [earliest, latest]
+  prove starts.has(earliest) and starts.has(latest)
+  weeks = starts.map(start => Week {
     start,
     minutes: minutes_before(busy, totals, start + week) - minutes_before(busy, totals, start),
   })
 
-  weeks.max_by(each => each.minutes) else panic("there are at least two weeks")
+  busiest = weeks.max_by(each => each.minutes) else panic("there are at least two weeks")
+  prove every each in weeks { each.minutes == in_week(busy, each.start) }
+  prove every each in weeks { each.minutes <= busiest.minutes }
+  prove every i in 0..starts.size {
+    weeks[i].start == starts[i] and in_week(busy, starts[i]) <= busiest.minutes
+  }
+
+  prove every span in busy.spans {
+    if earliest < span.start < latest { starts.has(span.start) }
+  }
+
+  prove bounds_tried(busy, earliest, latest, busiest.minutes)
+  prove every start in earliest..=latest { in_week(busy, start) <= busiest.minutes } by {
+    slide(busy, earliest, latest, busiest.minutes, start)
+  }
+
+  busiest
 }
 
 // `totals[i]` is the length of the first i spans.
 fn minutes_before(busy: Hours, totals: [Int], minute: Int) -> Int {
+  proved require totals.size == busy.spans.size + 1
+  proved require every i in 0..totals.size {
+    totals[i] == busy.spans[..i].sum(span => span.minutes())
+  }
+
+  claim result == hours.count_before(busy.spans, minute)
+
   ended = busy.spans.partition_point(span => span.end <= minute)
+  proof hours.count_by_spans(busy, ended, minute)
   next = busy.spans.get(ended) else return totals[ended]
   totals[ended] + max(minute - next.start, 0)
 }
@@ -98,4 +212,41 @@ pub fn Rules.recovery_after(self, worked: Hours) -> Hours {
   }
 
   recovery
+}
+
+// ## Lemmas
+
+// The weeks that `busiest_week` tries hold at most `most` minutes each.
+spec fn bounds_tried(busy: Hours, earliest: Int, latest: Int, most: Int) -> Bool {
+  in_week(busy, earliest) <= most and in_week(busy, latest) <= most and every span in busy.spans {
+    if earliest < span.start < latest { in_week(busy, span.start) <= most }
+  }
+}
+
+// A week that begins off duty loses nothing by beginning a minute later.
+proof fn slide(busy: Hours, earliest: Int, latest: Int, most: Int, start: Int) {
+  require bounds_tried(busy, earliest, latest, most), earliest <= start <= latest
+  claim in_week(busy, start) <= most
+  decreases latest - start
+
+  if busy.has(start) {
+    slide_back(busy, earliest, latest, most, start)
+  } else if start < latest {
+    hours.count_one_more(busy, start)
+    hours.count_one_more(busy, start + week)
+    slide(busy, earliest, latest, most, start + 1)
+  }
+}
+
+// A week that begins in the middle of a span loses nothing by beginning a minute earlier.
+proof fn slide_back(busy: Hours, earliest: Int, latest: Int, most: Int, start: Int) {
+  require bounds_tried(busy, earliest, latest, most), earliest <= start <= latest, busy.has(start)
+  claim in_week(busy, start) <= most
+  decreases start - earliest
+
+  if start > earliest and busy.has(start - 1) {
+    hours.count_one_more(busy, start - 1)
+    hours.count_one_more(busy, start - 1 + week)
+    slide_back(busy, earliest, latest, most, start - 1)
+  }
 }

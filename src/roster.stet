@@ -25,7 +25,13 @@ pub fn Schedule.duty(self, role: Role) -> Hours {
 pub fn Schedule.on_call(self) -> Hours { @first.union(@backup) }
 
 // Returns the hours that the rest rules count.
-pub fn Schedule.busy(self) -> Hours { @on_call().union(@worked) }
+pub fn Schedule.busy(self) -> Hours {
+  claim every minute: Int {
+    result.has(minute) == (@first.has(minute) or @backup.has(minute) or @worked.has(minute))
+  }
+
+  @on_call().union(@worked)
+}
 
 // Returns the recovery that she's in, if any.
 pub fn Schedule.recovery_at(self, now: Minute) -> Span? {
@@ -59,10 +65,24 @@ pub spec fn Roster.is_recovering(self, midwife: Name, minute: Int) -> Bool {
   @schedules.row(midwife) is some(schedule) and schedule.recovery.has(minute)
 }
 
-pub spec fn Roster.has_recovery_of(self, other: Roster) -> Bool {
+pub spec fn Roster.has_worked(self, midwife: Name, minute: Int) -> Bool {
+  @schedules.row(midwife) is some(schedule) and schedule.worked.has(minute)
+}
+
+// Everyone has the same reported work in both, and the same recovery.
+pub spec fn Roster.has_reports_of(self, other: Roster) -> Bool {
   every midwife: Name, minute: Int {
-    @is_recovering(midwife, minute) == other.is_recovering(midwife, minute)
+    @has_worked(midwife, minute) == other.has_worked(midwife, minute)
+      and @is_recovering(midwife, minute) == other.is_recovering(midwife, minute)
   }
+}
+
+// None of these hours is in her recovery, in a stretch that's too long or in a week that's too
+// heavy.
+pub spec fn Roster.is_rested_for(self, rules: Rules, midwife: Name, taken: Span) -> Bool {
+  (every minute: Int { not (taken.has(minute) and @is_recovering(midwife, minute)) })
+    and rules.allows_stretches(@schedule(midwife).busy(), taken)
+    and rules.allows_weeks(@schedule(midwife).busy(), taken)
 }
 
 pub spec fn Roster.is_covered(self, role: Role, minute: Int) -> Bool {
@@ -78,7 +98,18 @@ pub proof fn nobody_has_both_roles(roster: Roster, midwife: Name, minute: Int) {
   claim not (roster.holds(midwife, :first, minute) and roster.holds(midwife, :backup, minute))
 }
 
-pub fn Roster.schedule(self, midwife: Name) -> Schedule { @schedules.get(midwife) else Schedule {} }
+pub fn Roster.schedule(self, midwife: Name) -> Schedule {
+  claim every role: Role, minute: Int {
+    result.duty(role).has(minute) == @holds(midwife, role, minute)
+  }
+
+  claim every minute: Int { result.worked.has(minute) == @has_worked(midwife, minute) }
+  claim every minute: Int {
+    result.recovery.has(minute) == @is_recovering(midwife, minute)
+  }
+
+  @schedules.get(midwife) else Schedule {}
+}
 
 // Returns everyone who has ever had hours, by name.
 pub fn Roster.midwives(self) -> List<Name> {
@@ -162,6 +193,7 @@ pub fn Roster.most_spans(self) -> Int {
 
 // Returns a rest rule that a midwife breaks with these hours, which she has just been given.
 pub fn Roster.breach(self, rules: Rules, midwife: Name, taken: Span) -> Problem? {
+  claim (result is none) == @is_rested_for(rules, midwife, taken)
   claim if result is none {
     every minute: Int { not (taken.has(minute) and @is_recovering(midwife, minute)) }
   }
@@ -190,7 +222,7 @@ pub fn Roster.assign(edit self, midwife: Name, role: Role, span: Span) fails Pro
     }
   }
 
-  claim @has_recovery_of(old self)
+  claim @has_reports_of(old self)
 
   if @filled(role).intersection(span.hours()).first() is some(filled) {
     fail Problem.taken(role, filled)
@@ -219,7 +251,7 @@ pub fn Roster.release(edit self, midwife: Name, role: Role, span: Span) fails Pr
     }
   }
 
-  claim @has_recovery_of(old self)
+  claim @has_reports_of(old self)
 
   var schedule = @schedule(midwife)
   if span.hours().without(schedule.duty(role)).first() is some(missing) {
