@@ -73,6 +73,8 @@ pub fn make(roster: Roster, moves: [Move], now: Minute) -> Roster fails Problem 
     every move in moves { not move.is_too_late(now) }
   }
 
+  claim if succeeds and roster.shares_no_role() { result.shares_no_role() }
+
   // Everyone lets go before anyone takes over, so that first call and backup can trade places.
   var changed = copy roster
   for done, move in moves {
@@ -109,6 +111,8 @@ pub fn make_checked(roster: Roster, moves: [Move], practice: Practice, now: Minu
   claim if succeeds {
     every move in moves { not move.is_too_late(now) }
   }
+
+  claim if succeeds and roster.shares_no_role() { result.shares_no_role() }
 
   claim if succeeds { are_rested(moves, now, practice.rules, result) }
 

@@ -69,6 +69,12 @@ pub spec fn Roster.has_worked(self, midwife: Name, minute: Int) -> Bool {
   @schedules.row(midwife) is some(schedule) and schedule.worked.has(minute)
 }
 
+pub spec fn Roster.has_duties_of(self, other: Roster) -> Bool {
+  every midwife: Name, role: Role, minute: Int {
+    @holds(midwife, role, minute) == other.holds(midwife, role, minute)
+  }
+}
+
 // Everyone has the same reported work in both, and the same recovery.
 pub spec fn Roster.has_reports_of(self, other: Roster) -> Bool {
   every midwife: Name, minute: Int {
@@ -91,6 +97,12 @@ pub spec fn Roster.is_covered(self, role: Role, minute: Int) -> Bool {
 
 spec fn Roster.covers(self, midwife: Name, role: Role, minute: Int) -> Bool {
   @holds(midwife, role, minute) and not @is_recovering(midwife, minute)
+}
+
+pub spec fn Roster.shares_no_role(self) -> Bool {
+  every one: Name, another: Name, role: Role, minute: Int {
+    if @holds(one, role, minute) and @holds(another, role, minute) { one == another }
+  }
 }
 
 // **One role at a time.** This is true of every Roster, whatever made it.
@@ -223,6 +235,7 @@ pub fn Roster.assign(edit self, midwife: Name, role: Role, span: Span) fails Pro
   }
 
   claim @has_reports_of(old self)
+  claim if (old self).shares_no_role() { @shares_no_role() }
 
   if @filled(role).intersection(span.hours()).first() is some(filled) {
     fail Problem.taken(role, filled)
@@ -252,6 +265,7 @@ pub fn Roster.release(edit self, midwife: Name, role: Role, span: Span) fails Pr
   }
 
   claim @has_reports_of(old self)
+  claim if (old self).shares_no_role() { @shares_no_role() }
 
   var schedule = @schedule(midwife)
   if span.hours().without(schedule.duty(role)).first() is some(missing) {
@@ -264,6 +278,8 @@ pub fn Roster.release(edit self, midwife: Name, role: Role, span: Span) fails Pr
 
 // Replaces the work that a midwife has reported. Her duties stay hers, even those in her recovery.
 pub fn Roster.set_work(edit self, rules: Rules, midwife: Name, take worked: Hours) {
+  claim @has_duties_of(old self)
+
   var schedule = @schedule(midwife)
   schedule.recovery = rules.recovery_after(worked)
   schedule.worked = worked

@@ -46,9 +46,17 @@ pub State is saved_state.Stored {
     )
 
     endings_are_final = after.swaps.all_old_rows(before.swaps, swap => swap.status is :waiting)
-    tx.guard_rule("a swap that has ended never changes", endings_are_final)
+    kept_endings = tx.keeps_rule("a swap that has ended never changes", endings_are_final)
+    proved require kept_endings
+
+    // **One midwife to a role.** It's true of a new line, and no change can make it false.
+    if not tx.skips_proof {
+      proved require if before.roster.shares_no_role() { after.roster.shares_no_role() }
+    }
   }
 }
+
+pub proof fn a_new_line_shares_no_role() { claim State {}.roster.shares_no_role() }
 
 // ## Swaps
 

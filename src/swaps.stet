@@ -88,6 +88,8 @@ pub fn Swap.confirm(edit self, midwife: Name, edit roster: Roster, practice: Pra
     if (old roster).is_covered(role, minute) { roster.is_covered(role, minute) }
   }
 
+  claim if (old roster).shares_no_role() { roster.shares_no_role() }
+
   @check_open_to(midwife)
   if @is_overdue(now) { return @lapse() }
 
