@@ -4,6 +4,7 @@ import ./calendar { show_length, show_span }
 import ./drafts { Draft }
 import ./hours { Span }
 import ./moves { Move }
+import ./promises
 import ./protocol { Command, Context }
 import ./refusal { Refusal }
 import ./state { State }
@@ -12,6 +13,19 @@ import ./team
 
 // Returns the reply. For a report that's only the start, and recovery.open gives the rest.
 pub fn run(edit state: State, edit draft: Draft?, context: Context, command: Command) -> Text {
+  proved require command.is_permitted(context)
+  claim if succeeds {
+    promises.moves_just_its_hours(old state, state, context, command)
+  }
+
+  claim if succeeds {
+    promises.agrees_only_for_user(old state, state, context.user, old draft, command)
+  }
+
+  claim if succeeds {
+    promises.reports_only_for_user((old state).roster, state.roster, context.user, command)
+  }
+
   Context { user, now, practice, .. } = context
   match command {
     :plan(midwife, role, span) => {
@@ -60,6 +74,14 @@ fn propose(edit state: State, context: Context, parts: [Move]) -> Text {
 }
 
 fn confirm(edit state: State, context: Context, number: Int) -> Text {
+  claim if succeeds {
+    promises.swaps_whole_or_not(old state, state, context)
+      and promises.agrees_only_for_user(old state, state, context.user, none, :confirm(number))
+      and state.roster.has_reports_of((old state).roster)
+  }
+
+  claim if (old state).roster.shares_no_role() { state.roster.shares_no_role() }
+
   Context { user, now, practice, .. } = context
   swap = state.update_swap(
     number,

@@ -40,6 +40,17 @@ pub type Command =
   | report(Span)
   | unreport(Span)
 
+// Only the planner plans, and only ahead. Only work that's over is reported.
+pub spec fn Command.is_permitted(self, context: Context) -> Bool {
+  match self {
+    :plan(_, _, span) | :unplan(_, _, span) =>
+      context.user == "planner" and span.start >= context.now
+    :report(span) | :unreport(span) => context.user != "planner" and span.end <= context.now
+    :propose | :confirm(_) | :decline(_) => context.user != "planner"
+    :clear => true
+  }
+}
+
 type Audience = everyone | midwives | planner
 
 // A word is a command only if it has a row here, so none can skip the check of its audience.
@@ -80,6 +91,8 @@ pub fn Verb.is_for(self, user: Name) -> Bool {
 pub fn Verb.usage(self) -> Text { "{@name} {@arguments}".trim_end() }
 
 pub fn parse(line: Str, context: Context) -> Request {
+  claim if succeeds and result is :command(command) { command.is_permitted(context) }
+
   words = line.words().list()
   verb = Verb.from_name((words.first() else "").lower_ascii())
     else fail Refusal(:usage, "That isn't a command. Type help for a list.")

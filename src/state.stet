@@ -60,6 +60,12 @@ pub proof fn a_new_line_shares_no_role() { claim State {}.roster.shares_no_role(
 
 // ## Swaps
 
+pub spec fn State.stored_swap(self, number: Int) -> Swap? { @swaps.row(number) }
+
+pub spec fn State.has_swaps_of(self, other: State) -> Bool {
+  every number: Int { @stored_swap(number) == other.stored_swap(number) }
+}
+
 pub fn State.swap(self, number: Int) -> Swap {
   @swaps.get(number) else fail Refusal(:swap, "There's no such swap.")
 }

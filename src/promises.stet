@@ -1,0 +1,176 @@
+// What a change to the stored data may do. This is only for claims, and never runs.
+import ./drafts { Draft }
+import ./hours { Minute, Span }
+import ./moves
+import ./protocol { Command, Context }
+import ./rest { Rules }
+import ./roster { Roster }
+import ./state { State }
+import ./team { Name, Role }
+
+// All that a command promises if it's saved. `draft` is the one that its user had open.
+pub spec fn are_kept(
+  before: State,
+  after: State,
+  context: Context,
+  draft: Draft?,
+  command: Command,
+) -> Bool {
+  moves_just_its_hours(before, after, context, command)
+    and agrees_only_for_user(before, after, context.user, draft, command)
+    and reports_only_for_user(before.roster, after.roster, context.user, command)
+    and keeps_to_consent(before, after, context.now, command)
+    and keeps_to_rest(before.roster, after.roster, context.practice.rules)
+}
+
+pub spec fn takes_effect(before: State, after: State, number: Int) -> Bool {
+  after.stored_swap(number)?.status is some(:done)
+    and before.stored_swap(number)?.status is not some(:done)
+}
+
+// A plan moves just the hours that it names, and only a swap moves any others.
+pub spec fn moves_just_its_hours(
+  before: State,
+  after: State,
+  context: Context,
+  command: Command,
+) -> Bool {
+  match command {
+    :plan(midwife, role, span) => differs_by(before.roster, after.roster, midwife, role, span, true)
+      and after.roster.is_rested_for(context.practice.rules, midwife, span)
+      and after.has_swaps_of(before)
+    :unplan(midwife, role, span) => differs_by(
+      before.roster, after.roster, midwife, role, span, false,
+    ) and after.has_swaps_of(before)
+    :propose | :confirm(_) => swaps_whole_or_not(before, after, context)
+    :decline(_) | :clear | :report(_) | :unreport(_) => moves_nothing(before, after)
+  }
+}
+
+pub spec fn moves_nothing(before: State, after: State) -> Bool {
+  after.roster.has_duties_of(before.roster)
+    and every number: Int { not takes_effect(before, after, number) }
+}
+
+// **Whole or not at all.** If a swap takes effect, the duties change by exactly its moves.
+pub spec fn swaps_whole_or_not(before: State, after: State, context: Context) -> Bool {
+  (after.roster.has_duties_of(before.roster)
+      or any number: Int { takes_effect(before, after, number) })
+    and every number: Int {
+      if takes_effect(before, after, number) {
+        after.stored_swap(number) is some(swap)
+          and moves.are_made(swap.moves, context.now, before.roster, after.roster)
+          and moves.are_rested(swap.moves, context.now, context.practice.rules, after.roster)
+      }
+    }
+}
+
+// She now has these hours, or now doesn't, and every other duty is as it was.
+pub spec fn differs_by(
+  before: Roster,
+  after: Roster,
+  midwife: Name,
+  role: Role,
+  span: Span,
+  has_them: Bool,
+) -> Bool {
+  every name: Name, each: Role, minute: Int {
+    after.holds(name, each, minute)
+      == if name == midwife and each == role and span.has(minute) {
+        has_them
+      } else {
+        before.holds(name, each, minute)
+      }
+  }
+}
+
+// **That very swap.** No swap is lost or given other parts. A midwife comes to have agreed to one
+// only by confirming its number herself, or by proposing it as her own draft.
+pub spec fn agrees_only_for_user(
+  before: State,
+  after: State,
+  user: Name,
+  draft: Draft?,
+  command: Command,
+) -> Bool {
+  every number: Int {
+    match (before.stored_swap(number), after.stored_swap(number)) {
+      (some(was), some(swap)) => swap.moves == was.moves and every name in swap.agreed {
+        was.agreed.has(name)
+          or (name == user and command is :confirm(confirmed) and confirmed == number)
+      }
+      (none, some(swap)) => command is :propose
+        and draft is some(proposed)
+        and swap.moves == proposed.moves
+        and every name in swap.agreed { name == user }
+      (some(_), none) => false
+      (none, none) => true
+    }
+  }
+}
+
+// Only her own reports change a midwife's work or her recovery.
+pub spec fn reports_only_for_user(
+  before: Roster,
+  after: Roster,
+  user: Name,
+  command: Command,
+) -> Bool {
+  match command {
+    :report(span) => is_reported(before, after, user, span, true)
+    :unreport(span) => is_reported(before, after, user, span, false)
+    else => after.has_reports_of(before)
+  }
+}
+
+pub spec fn is_reported(
+  before: Roster,
+  after: Roster,
+  user: Name,
+  span: Span,
+  has_worked: Bool,
+) -> Bool {
+  every name: Name, minute: Int {
+    after.has_worked(name, minute)
+        == (if name == user and span.has(minute) {
+          has_worked
+        } else {
+          before.has_worked(name, minute)
+        })
+      and (name == user or after.is_recovering(name, minute) == before.is_recovering(name, minute))
+  }
+}
+
+// ## The harm that never happens
+
+// **Nothing behind her back.** Unless it's the planner's doing, a minute of her duty comes or goes
+// only as a swap that she agreed to takes effect. The past never changes.
+pub spec fn keeps_to_consent(before: State, after: State, now: Minute, command: Command) -> Bool {
+  every name: Name, role: Role, minute: Int {
+    if after.roster.holds(name, role, minute) != before.roster.holds(name, role, minute) {
+      minute >= now
+        and (command is :plan(_, _, _) | :unplan(_, _, _) or any number: Int {
+          takes_effect(before, after, number)
+            and after.stored_swap(number) is some(swap)
+            and swap.agreed.has(name)
+        })
+    }
+  }
+}
+
+// **Nobody is overworked.** However she came by a new minute, it's in hours that she's rested for.
+pub spec fn keeps_to_rest(before: Roster, after: Roster, rules: Rules) -> Bool {
+  every name: Name, role: Role, minute: Int {
+    if after.holds(name, role, minute) and not before.holds(name, role, minute) {
+      any taken: Span {
+        taken.has(minute) and after.is_rested_for(rules, name, taken)
+      }
+    }
+  }
+}
+
+pub proof fn no_harm_follows(before: State, after: State, context: Context, command: Command) {
+  require command.is_permitted(context), moves_just_its_hours(before, after, context, command)
+  claim keeps_to_consent(before, after, context.now, command)
+  claim keeps_to_rest(before.roster, after.roster, context.practice.rules)
+}
