@@ -13,17 +13,11 @@ import ./team
 
 // Returns the reply. For a report that's only the start, and recovery.open gives the rest.
 pub fn run(edit state: State, edit draft: Draft?, context: Context, command: Command) -> Text {
-  proved require command.is_permitted(context)
-  claim if succeeds {
-    promises.moves_just_its_hours(old state, state, context, command)
-  }
-
-  claim if succeeds {
-    promises.agrees_only_for_user(old state, state, context.user, old draft, command)
-  }
-
-  claim if succeeds {
-    promises.reports_only_for_user((old state).roster, state.roster, context.user, command)
+  claim if succeeds and command.is_permitted(context) {
+    promises.are_kept(old state, state, context, old draft, command)
+  } by {
+    prove promises.moves_just_its_hours(old state, state, context, command)
+    promises.no_harm_follows(old state, state, context, command)
   }
 
   Context { user, now, practice, .. } = context

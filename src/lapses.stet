@@ -3,6 +3,8 @@
 import tasks
 import server/rules
 import ./calendar
+import ./hours { Minute }
+import ./promises
 import ./state { database }
 
 pub fn run() {
@@ -10,8 +12,14 @@ pub fn run() {
     now = calendar.minute_of(Clock.now())
     if database.state().overdue_swaps(now).is_empty() { continue }
 
-    database.change(rules.no_caller(), (state, _) => state.lapse_overdue_swaps(now)) catch e {
-      Log.line("can't save that swaps have lapsed: {e}")
-    }
+    save(now) catch e { Log.line("can't save that swaps have lapsed: {e}") }
   }
+}
+
+fn save(now: Minute) {
+  database.change(rules.no_caller(), (state, _) => {
+    claim promises.only_lapses(old state, state, now)
+
+    state.lapse_overdue_swaps(now)
+  })
 }

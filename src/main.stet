@@ -14,6 +14,16 @@ import ./state { database }
 import ./talk
 import ./team { Name, Practice }
 
+// Only the two saves edit the stored data, and each claims to keep src/promises.stet. The rest of
+// these are reads, and the library's own upkeep.
+claim never uses saved_state.Store except [
+  talk.save,
+  lapses.save,
+  saved_state.Database.state,
+  saved_state.Database.watch,
+  saved_state.Database.attend,
+]
+
 data Options is cli.Cli {
   listen: net.Address,  // where midwives connect
   data: cli.File?,      // the folder that holds the roster (data by default)

@@ -141,6 +141,18 @@ pub spec fn is_reported(
   }
 }
 
+// Without a command, all that happens is that swaps whose hours have begun lapse.
+pub spec fn only_lapses(before: State, after: State, now: Minute) -> Bool {
+  identical(after.roster, before.roster) and every number: Int {
+    match (before.stored_swap(number), after.stored_swap(number)) {
+      (some(was), some(swap)) => swap.moves == was.moves
+        and swap.agreed == was.agreed
+        and (swap.status == was.status or (swap.status is :lapsed and was.is_overdue(now)))
+      (was, swap) => was is none and swap is none
+    }
+  }
+}
+
 // ## The harm that never happens
 
 // **Nothing behind her back.** Unless it's the planner's doing, a minute of her duty comes or goes

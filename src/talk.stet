@@ -11,7 +11,8 @@ import ./calendar
 import ./commands
 import ./drafts { Draft }
 import ./problems { Problem }
-import ./protocol { Context }
+import ./promises
+import ./protocol { Command, Context }
 import ./queries
 import ./recovery
 import ./refusal { Refusal }
@@ -27,6 +28,11 @@ pub fn handle_connection(
   tokens: config.Tokens,
   practice: Practice,
 ) {
+  // Whatever is saved is done in the name of the person who signed in on this connection.
+  claim before save(_, context, _) {
+    any sign_in(_, _) returned name { name == some(context.user) }
+  }
+
   user = sign_in(edit connection, tokens) else return
   connection.send("OK Hello, {user}. Type help for the commands.\n")
   connection.idle_timeout = forever  // A console is left open. TCP keepalive drops a dead one.
@@ -74,6 +80,12 @@ fn read_line_or_notice(edit connection: listener.Connection, user: Name, last_sh
 
 // Anything but a right token ends the connection, as the client may be speaking another protocol.
 fn sign_in(edit connection: listener.Connection, tokens: config.Tokens) -> Name? {
+  claim if succeeds and result is some(user) {
+    any auth_throttle.verify_token_text(_, _, _) returned verdict {
+      verdict is :valid(owner) and owner == user
+    }
+  }
+
   connection.send("OK Midwife Call Swap Line. Sign in with: login TOKEN\n")
   connection.mark_idle()
   line = connection.read_line(max_line_size).utf8_lossy()
@@ -98,18 +110,30 @@ fn respond(edit draft: Draft?, context: Context, line: Str) -> Text? {
     :query(query) => queries.run(database.state(), context, query)
     :step(step) => drafts.run(edit draft, database.state().roster, context, step)
     :command(command) => {
-      (reply, new_draft) = database.change(rules.no_caller(), (state, _) => {
-        var changed = copy draft  // This may run twice, or fail to be saved.
-        (commands.run(edit state, edit changed, context, command), changed)
-      })
-
-      draft = new_draft
+      reply = save(edit draft, context, command)
 
       // The search for replacements comes after the save, so that it can't delay or lose a report.
       if command is not :report(_) { return reply }
       reply + recovery.open(edit draft, database.state().roster, context)
     }
   }
+}
+
+// Returns the reply, once the command's edits are on disk.
+fn save(edit draft: Draft?, context: Context, command: Command) -> Text {
+  proved require command.is_permitted(context)
+
+  (reply, new_draft) = database.change(rules.no_caller(), (state, _) => {
+    claim if succeeds and command.is_permitted(context) {
+      promises.are_kept(old state, state, context, draft, command)
+    }
+
+    var changed = copy draft  // This may run twice, or fail to be saved.
+    (commands.run(edit state, edit changed, context, command), changed)
+  })
+
+  draft = new_draft
+  reply
 }
 
 pub fn send_goodbye(socket: net.Conn, reason: listener.EndReason) {
