@@ -129,6 +129,10 @@ pub fn Roster.midwives(self) -> List<Name> {
     if @schedules.row(name) is not none { result.has(name) }
   }
 
+  claim every j in 0..result.size {
+    every i in 0..j { result[i] != result[j] }
+  }
+
   @schedules.all().keys()
 }
 
@@ -176,17 +180,77 @@ pub fn Roster.uncovered(self, role: Role, window: Hours) -> Hours {
 // Hours in which a role is with one midwife, or with nobody.
 pub data Shift { role: Role, span: Span, midwife: Name? }
 
+// The role is with that midwife in this minute, or with nobody if she's none.
+pub spec fn Roster.is_with(self, midwife: Name?, role: Role, minute: Int) -> Bool {
+  if midwife is some(name) {
+    @holds(name, role, minute)
+  } else {
+    every name: Name { not @holds(name, role, minute) }
+  }
+}
+
+pub spec fn Roster.agrees_with(self, shift: Shift) -> Bool {
+  every minute: Int {
+    if shift.span.has(minute) { @is_with(shift.midwife, shift.role, minute) }
+  }
+}
+
+pub spec fn lists(shifts: [Shift], role: Role, minute: Int) -> Bool {
+  any shift in shifts { shift.role == role and shift.span.has(minute) }
+}
+
+pub spec fn Shift.is_apart_from(self, other: Shift) -> Bool {
+  @role != other.role or @span.end <= other.span.start or other.span.end <= @span.start
+}
+
+pub spec fn lists_nothing_twice(shifts: [Shift]) -> Bool {
+  every i in 0..shifts.size, j in 0..shifts.size { i == j or shifts[i].is_apart_from(shifts[j]) }
+}
+
 // Divides a window into shifts, in order.
 pub fn Roster.shifts(self, role: Role, window: Hours) -> List<Shift> {
-  var shifts = window.without(@filled(role)).spans.map(span => Shift { role, span, midwife: none })
-  for midwife in @midwives() {
-    for span in @schedule(midwife).duty(role).intersection(window).spans {
-      shifts.push(Shift { role, span, midwife })
+  claim every minute: Int { lists(result, role, minute) == window.has(minute) }
+  claim every shift in result { shift.role == role and @agrees_with(shift) }
+  claim if @shares_no_role() { lists_nothing_twice(result) }
+
+  var shifts = as_shifts(role, window.without(@filled(role)), none)
+  names = @midwives()
+  for done, midwife in names {
+    invariant every minute: Int {
+      lists(shifts, role, minute)
+        == (window.has(minute)
+          and (@is_with(none, role, minute) or any i in 0..done { @holds(names[i], role, minute) }))
     }
+
+    invariant every shift in shifts { shift.role == role and @agrees_with(shift) }
+    invariant if @shares_no_role() { lists_nothing_twice(shifts) }
+
+    hers = as_shifts(role, @schedule(midwife).duty(role).intersection(window), midwife)
+    prove every minute: Int {
+      lists(hers, role, minute) == (window.has(minute) and @holds(midwife, role, minute))
+    }
+
+    prove every shift in hers { @agrees_with(shift) }
+    prove if @shares_no_role() {
+      every minute: Int {
+        not (lists(shifts, role, minute) and lists(hers, role, minute))
+      }
+    }
+
+    proof shifts_join(shifts, hers)
+    shifts.append(hers)
   }
 
   shifts.sort_by(shift => shift.span.start)
   shifts
+}
+
+fn as_shifts(role: Role, set: Hours, midwife: Name?) -> List<Shift> {
+  claim every minute: Int { lists(result, role, minute) == set.has(minute) }
+  claim every shift in result { shift.role == role and shift.midwife == midwife }
+  claim lists_nothing_twice(result)
+
+  set.spans.map(span => Shift { role, span, midwife })
 }
 
 // Returns whether two midwives have the same role in some minute.
@@ -284,4 +348,26 @@ pub fn Roster.set_work(edit self, rules: Rules, midwife: Name, take worked: Hour
   schedule.recovery = rules.recovery_after(worked)
   schedule.worked = worked
   @schedules.put(midwife, schedule)
+}
+
+// ## Lemmas
+
+pub proof fn shifts_join(left: [Shift], right: [Shift]) {
+  claim every role: Role, minute: Int {
+    lists(left + right, role, minute) == (lists(left, role, minute) or lists(right, role, minute))
+  }
+
+  claim if lists_nothing_twice(left)
+      and lists_nothing_twice(right)
+      and (every role: Role, minute: Int {
+        not (lists(left, role, minute) and lists(right, role, minute))
+      }) {
+    lists_nothing_twice(left + right)
+  }
+
+  prove every one in left, another in right {
+    one.is_apart_from(another)
+      or (lists(left, one.role, max(one.span.start, another.span.start))
+        and lists(right, one.role, max(one.span.start, another.span.start)))
+  }
 }
