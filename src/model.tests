@@ -1,13 +1,15 @@
 // Compares the whole line with a model that's written from README.md, and keeps one cell for each
-// hour of two days. The model shares no code with the program, and sees only its replies.
+// hour of a period. The model shares no code with the program, and sees only its replies.
 import sim
+import ./calendar
+import ./model_clock { Period }
 import ./rest { Rules }
 import ./sample { Sample }
 import ./team { Name }
 
 const names: List<Name> = ["anna", "bea", "cor", "dewi"]
 const roles: List<Text> = ["first", "backup"]
-const horizon = 48
+const titles: List<Text> = ["first call", "backup"]
 const nobody = -1
 const tight = Rules { max_stretch: 9, min_rest: 3, max_week: 22, long_night: 3, recovery: 8 }
 
@@ -15,37 +17,84 @@ data Cell { role: Int, hour: Int, from: Int, to: Int }
 data Proposal { cells: List<Cell>, agreed: List<Int> = [], has_ended: Bool = false }
 
 type Model {
+  period: Period,
+  rules: Rules,
   now: Int = 6,
-  holders: List<List<Int>> = List.filled(2, List.filled(horizon, nobody)),
-  worked: List<List<Bool>> = List.filled(4, List.filled(horizon, false)),
+  holders: List<List<Int>>,
+  worked: List<List<Bool>>,
+  recovering: List<List<Bool>>,
   proposals: List<Proposal> = [],
 }
 
-fn Model.is_recovering(self, who: Int, hour: Int) -> Bool {
-  [(0, 8), (22, 32), (46, 48)].any(((dusk, dawn)) => {
-    night = @worked[who][dusk..dawn]
-    var end = dusk + (night.find_last_where(has_worked => has_worked) else return false)
-    while end < horizon and @worked[who][end] { end += 1 }
-
-    night.count(has_worked => has_worked) >= tight.long_night and end <= hour < end + tight.recovery
-  })
+fn Model.new(period: Period, rules: Rules) -> Model {
+  never_so = List.filled(4, List.filled(period.size(), false))
+  holders = List.filled(2, List.filled(period.size(), nobody))
+  Model { period, rules, holders, worked: never_so, recovering: never_so }
 }
 
-fn Model.may_have(self, who: Int, hour: Int) -> Bool {
-  busy = List.filled_by(horizon, at => @worked[who][at] or @holders.any(role => role[at] == who))
+fn Model.set_work(edit self, who: Int, start: Int, end: Int, has_worked: Bool) {
+  for hour in start..end { @worked[who][hour] = has_worked }
+
+  var nights = Map<Int, List<Int>>()
+  for hour, is_work in @worked[who] {
+    if is_work and @period.night_of(hour) is some(night) {
+      nights.get_or_insert(night, []).push(hour)
+    }
+  }
+
+  @recovering[who] = List.filled(@period.size(), false)
+  for _, hours in nights {
+    if hours.size < @rules.long_night { continue }
+    var home = hours[hours.size - 1]
+    while @worked[who].get(home) == true { home += 1 }
+
+    for hour in home..min(home + @rules.recovery, @period.size()) { @recovering[who][hour] = true }
+  }
+}
+
+fn Model.busy(self, who: Int) -> List<Bool> {
+  List.filled_by(
+    @period.size(),
+    at => @worked[who][at] or @holders[0][at] == who or @holders[1][at] == who,
+  )
+}
+
+// Returns the start and the end of the stretch that a busy hour is in.
+fn Model.stretch_at(self, busy: [Bool], hour: Int) -> (Int, Int) {
   var first = hour, last = hour
   for at in reverse 0..hour {
-    if busy[at] and first - at <= tight.min_rest { first = at }
+    if first - at > @rules.min_rest { break }
+    if busy[at] { first = at }
   }
 
-  for at in hour..horizon {
-    if busy[at] and at - last <= tight.min_rest { last = at }
+  for at in hour..busy.size {
+    if at - last > @rules.min_rest { break }
+    if busy[at] { last = at }
   }
 
-  @holders[0][hour] != @holders[1][hour]
-    and not @is_recovering(who, hour)
-    and last + 1 - first <= tight.max_stretch
-    and busy.count(is_busy => is_busy) <= tight.max_week
+  (first, last + 1)
+}
+
+// Returns the most busy hours in any 168 that include one of these.
+fn busiest_week(busy: [Bool], hours: [Int]) -> Int {
+  var in_week = 0, most = 0
+  for last in 0..busy.size {
+    in_week += Int(busy[last]) - Int(last >= 168 and busy[last - 168])
+    if in_week > most and hours.any(hour => last - 168 < hour <= last) { most = in_week }
+  }
+
+  most
+}
+
+// Returns whether she may have these hours, which she has just been given.
+fn Model.may_have(self, who: Int, hours: [Int]) -> Bool {
+  busy = @busy(who)
+  busiest_week(busy, hours) <= @rules.max_week and hours.all(hour => {
+    (start, end) = @stretch_at(busy, hour)
+    @holders[0][hour] != @holders[1][hour]
+      and not @recovering[who][hour]
+      and end - start <= @rules.max_stretch
+  })
 }
 
 // Returns whether the cells were moved. They all are, or none.
@@ -57,7 +106,10 @@ fn Model.move_cells(edit self, cells: [Cell]) -> Bool {
   before = copy @holders
   for cell in cells { @holders[cell.role][cell.hour] = cell.to }
 
-  if cells.all(cell => cell.to == nobody or @may_have(cell.to, cell.hour)) { return true }
+  are_rested = cells
+    .group_by(cell => cell.to)
+    .all((who, hers) => who == nobody or @may_have(who, hers.map(cell => cell.hour)))
+  if are_rested { return true }
   @holders = before
   false
 }
@@ -77,20 +129,19 @@ fn Model.confirm(edit self, who: Int, index: Int) -> Bool {
   @move_cells(cells)
 }
 
-fn time_of(hour: Int) -> Text { "2027-03-0{1 + hour / 24}T{(hour % 24).zero_pad(2)}:00" }
-
 fn is_accepted(edit line: Sample, user: Name, request: Str) -> Bool {
   (line.send(user, request).lines().last() else "").starts_with("OK")
 }
 
 // Returns a role, a few hours ahead, and those as they're typed.
 fn some_hours(model: Model) -> (Int, List<Int>, Text) {
+  horizon = model.period.size()
   (role, start) = (Sim.below(2), model.now + Sim.below(min(horizon - model.now, 20)))
   end = min(start + 1 + Sim.below(4), horizon)
   (
     role,
     List.filled_by(end - start, i => start + i),
-    "{roles[role]} {time_of(start)} {time_of(end)}",
+    "{roles[role]} {model.period.typed(start)} {model.period.typed(end)}",
   )
 }
 
@@ -139,44 +190,107 @@ fn answer(edit line: Sample, edit model: Model, who: Int) {
 fn report(edit line: Sample, edit model: Model, who: Int) {
   end = model.now - Sim.below(3)
   start = end - 1 - Sim.below(4)
-  _ = line.run(names[who], ["report {time_of(start)} {time_of(end)}"])
-  for hour in start..end { model.worked[who][hour] = true }
+  _ = line.run(names[who], ["report {model.period.typed(start)} {model.period.typed(end)}"])
+  model.set_work(who, start, end, true)
 }
 
-fn expect_same_roster(edit line: Sample, model: Model) {
-  var totals = [0, 0]
-  for hour in 0..horizon {
-    shifts = line.send("planner", "roster {time_of(hour)} {time_of(hour + 1)}")
-    for role in 0..2 {
-      who = model.holders[role][hour]
-      expect shifts.lines()[role].ends_with(if who == nobody { "(nobody)" } else { names[who][..] })
-      if who == nobody or model.is_recovering(who, hour) { totals[role] += 60 }
+// Returns the role, start and end of each longest run of hours that are all picked and have one
+// holder, by their start.
+fn Model.runs(self, is_picked: fn(Int, Int) -> Bool) -> List<(Int, Int, Int)> {
+  var runs = List<(Int, Int, Int)>()
+  for role, holders in @holders {
+    for hour, who in holders {
+      if not is_picked(role, hour) { continue }
+      if hour > 0 and is_picked(role, hour - 1) and holders[hour - 1] == who {
+        runs[runs.size - 1].2 = hour + 1
+      } else {
+        runs.push((role, hour, hour + 1))
+      }
     }
   }
 
-  expect line.send("planner", "gaps {time_of(0)} {time_of(horizon)}")
-    .ends_with("first call {totals[0]}, backup {totals[1]}.")
+  runs.sorted_by(run => run.1)
 }
 
-test "the line accepts what the model does, and ends up with the same roster and gaps" {
-  simulate(() => {
-    var line = Sample {}, model = Model {}
-    line.practice.rules = tight
-    for step in 1..=200 {
-      who = Sim.below(4)
-      match Sim.below(24) {
-        0..=6 => plan_or_unplan(edit line, edit model, who)
-        7..=11 => propose(edit line, edit model, who)
-        12 => report(edit line, edit model, who)
-        else => answer(edit line, edit model, who)
-      }
+fn Model.is_uncovered(self, role: Int, hour: Int) -> Bool {
+  @holders[role][hour] == nobody or @recovering[@holders[role][hour]][hour]
+}
 
-      if step % 7 == 0 {
-        model.now += 1
-        line.now += 60
-      }
+// Returns the lines that list the uncovered hours among these, and the sentence with their totals.
+fn Model.gaps(self, is_in_window: fn(Int) -> Bool) -> (Text, Text) {
+  var lines = "", totals = [0, 0]
+  for (role, start, end) in @runs(
+    (role, hour) => is_in_window(hour) and @is_uncovered(role, hour)
+  ) {
+    who = @holders[role][start]
+    reason: Text = if who == nobody { "nobody is on" } else { "{names[who]} is recovering" }
+    lines.add("Uncovered: {titles[role]} {@period.shown(start, end)}, {reason}.\n")
+    totals[role] += 60 * (end - start)
+  }
 
-      if step % 40 == 0 { expect_same_roster(edit line, model) }
+  (lines, "Uncovered minutes: first call {totals[0]}, backup {totals[1]}.")
+}
+
+fn expect_same_roster(edit line: Sample, model: Model, from: Int, to: Int) {
+  var shifts = ""
+  for (role, start, end) in model.runs((_, hour) => from <= hour < to) {
+    name = names.get(model.holders[role][start]) else "(nobody)"
+    shifts.add("{roles[role].pad_end(7)}{model.period.shown(start, end)} {name}\n")
+  }
+
+  (gaps, totals) = model.gaps(hour => from <= hour < to)
+  window = "{model.period.typed(from)} {model.period.typed(to)}"
+  expect line.send("planner", "roster {window}") == "{shifts}OK {totals}"
+  expect line.send("planner", "gaps {window}") == "{gaps}OK {totals}"
+}
+
+// Takes 200 random steps, in which this many hours pass.
+fn compare(period: Period, rules: Rules, hours: Int) {
+  var line = Sample {}, model = Model(period, rules)
+  line.practice.rules = rules
+  midnight = calendar.parse_time(period.typed(0))
+  for step in 1..=200 {
+    model.now = 6 + (step - 1) * hours / 200
+    line.now = midnight + 60 * model.now
+    who = Sim.below(4)
+    match Sim.below(24) {
+      0..=6 => plan_or_unplan(edit line, edit model, who)
+      7..=11 => propose(edit line, edit model, who)
+      12 => report(edit line, edit model, who)
+      else => answer(edit line, edit model, who)
     }
-  })
+
+    if step % 40 == 0 {
+      expect_same_roster(edit line, model, 0, period.size())
+      expect_same_roster(edit line, model, Sim.below(model.now), model.now + Sim.below(8))
+    }
+  }
+}
+
+test "the line accepts what the model does, and has the same roster and gaps, on two busy days" {
+  set_time_limit(120s)
+  simulate(() => compare(model_clock.two_days(), tight, 29))
+}
+
+// Settings that a few shifts of a few hours run into.
+type Short = Int where 1 <= it <= 4
+type Long = Int where 4 <= it <= 14
+type Weekly = Int where 20 <= it <= 40
+
+data Limits {
+  max_stretch: Long,
+  min_rest: Short,
+  max_week: Weekly,
+  long_night: Short,
+  recovery: Long,
+}
+
+test "the line agrees with the model for over a week, in which the clocks change" (
+  is_spring: Bool,
+  limits: Limits,
+) {
+  set_time_limit(120s)
+  Limits { max_stretch, min_rest, max_week, long_night, recovery } = limits
+  period = if is_spring { model_clock.spring() } else { model_clock.autumn() }
+  compare(period, Rules { max_stretch, min_rest, max_week, long_night, recovery }, 220)
 }
