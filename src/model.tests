@@ -13,7 +13,8 @@ const titles: List<Text> = ["first call", "backup"]
 const nobody = -1
 const tight = Rules { max_stretch: 9, min_rest: 3, max_week: 22, long_night: 3, recovery: 8 }
 
-data Cell { role: Int, hour: Int, from: Int, to: Int }
+// A swap with this cell has to be agreed by the hour `deadline`.
+data Cell { role: Int, hour: Int, from: Int, to: Int, deadline: Int }
 data Proposal { cells: List<Cell>, agreed: List<Int> = [], has_ended: Bool = false }
 
 type Model {
@@ -97,11 +98,13 @@ fn Model.may_have(self, who: Int, hours: [Int]) -> Bool {
   })
 }
 
-// Returns whether the cells were moved. They all are, or none.
-fn Model.move_cells(edit self, cells: [Cell]) -> Bool {
-  if cells.any(cell => cell.hour < @now or @holders[cell.role][cell.hour] != cell.from) {
-    return false
-  }
+fn Model.is_late_for(self, cells: [Cell]) -> Bool { cells.any(cell => cell.deadline < @now) }
+
+// Returns whether the cells were moved. All that aren't past are, or none.
+fn Model.move_cells(edit self, agreed: [Cell]) -> Bool {
+  if @is_late_for(agreed) { return false }
+  cells = agreed.filter(cell => cell.hour >= @now)
+  if cells.any(cell => @holders[cell.role][cell.hour] != cell.from) { return false }
 
   before = copy @holders
   for cell in cells { @holders[cell.role][cell.hour] = cell.to }
@@ -124,7 +127,7 @@ fn Model.confirm(edit self, who: Int, index: Int) -> Bool {
   Proposal { cells, agreed, .. } = copy @proposals[index]
   have_all_agreed =
     cells.all(cell => agreed.has(cell.to) and (cell.from == nobody or agreed.has(cell.from)))
-  if not have_all_agreed and cells.all(cell => cell.hour >= @now) { return true }
+  if not have_all_agreed and not @is_late_for(cells) { return true }
   @proposals[index].has_ended = true
   @move_cells(cells)
 }
@@ -133,15 +136,17 @@ fn is_accepted(edit line: Sample, user: Name, request: Str) -> Bool {
   (line.send(user, request).lines().last() else "").starts_with("OK")
 }
 
-// Returns a role, a few hours ahead, and those as they're typed.
+// Returns a role, a few hours ahead, and those as they're typed. Some start `now`.
 fn some_hours(model: Model) -> (Int, List<Int>, Text) {
   horizon = model.period.size()
-  (role, start) = (Sim.below(2), model.now + Sim.below(min(horizon - model.now, 20)))
+  (role, starts_now) = (Sim.below(2), Sim.below(5) == 0)
+  start = if starts_now { model.now } else { model.now + Sim.below(min(horizon - model.now, 20)) }
+  from: Text = if starts_now { "now" } else { model.period.typed(start) }
   end = min(start + 1 + Sim.below(4), horizon)
   (
     role,
     List.filled_by(end - start, i => start + i),
-    "{roles[role]} {model.period.typed(start)} {model.period.typed(end)}",
+    "{roles[role]} {from} {model.period.typed(end)}",
   )
 }
 
@@ -149,7 +154,7 @@ fn plan_or_unplan(edit line: Sample, edit model: Model, who: Int) {
   (role, hours, words) = some_hours(model)
   (verb, from, to) = if Sim.below(4) > 0 { ("plan", nobody, who) } else { ("unplan", who, nobody) }
   expect is_accepted(edit line, "planner", "{verb} {names[who]} {words}")
-    == model.move_cells(hours.map(hour => Cell { role, hour, from, to }))
+    == model.move_cells(hours.map(hour => Cell { role, hour, from, to, deadline: hour }))
 }
 
 fn propose(edit line: Sample, edit model: Model, who: Int) {
@@ -158,7 +163,19 @@ fn propose(edit line: Sample, edit model: Model, who: Int) {
   for _ in 0..1 + Sim.below(3) {
     (role, hours, words) = some_hours(model)
     to = if model.holders[role][hours[0]] == who { (who + 1 + Sim.below(3)) % 4 } else { who }
-    part = hours.map(hour => Cell { role, hour, from: model.holders[role][hour], to })
+    part = hours.map(hour => {
+      // If it starts `now`, it can be agreed until the last of the hours from the same holder.
+      from = model.holders[role][hour]
+      var deadline = hour
+      while words.contains("now")
+          and hours.has(deadline + 1)
+          and model.holders[role][deadline + 1] == from {
+        deadline += 1
+      }
+
+      Cell { role, hour, from, to, deadline }
+    })
+
     fits = part.all(cell => (cell.from == who) != (to == who))
       and not cells.any(cell => cell.role == role and hours.has(cell.hour))
     request: Text = if to == who { "take {words}" } else { "give {names[to]} {words}" }
@@ -187,11 +204,32 @@ fn answer(edit line: Sample, edit model: Model, who: Int) {
   }
 }
 
-fn report(edit line: Sample, edit model: Model, who: Int) {
+fn report_or_unreport(edit line: Sample, edit model: Model, who: Int) {
   end = model.now - Sim.below(3)
   start = end - 1 - Sim.below(4)
-  _ = line.run(names[who], ["report {model.period.typed(start)} {model.period.typed(end)}"])
-  model.set_work(who, start, end, true)
+  has_worked = Sim.below(3) > 0
+  verb = if has_worked { "report" } else { "unreport" }
+  expect is_accepted(
+    edit line,
+    names[who],
+    "{verb} {model.period.typed(start)} {model.period.typed(end)}",
+  ) == (has_worked or model.worked[who][start..end].has(true))
+  model.set_work(who, start, end, has_worked)
+}
+
+// Does what the server does every half minute.
+fn lapse(edit line: Sample, edit model: Model) {
+  line.state.lapse_overdue_swaps(line.now)
+  var waiting = List<Int>()
+  for index in 0..model.proposals.size {
+    if model.is_late_for(model.proposals[index].cells) { model.proposals[index].has_ended = true }
+    if not model.proposals[index].has_ended { waiting.push(index + 1) }
+  }
+
+  listed = line.send("planner", "swaps")
+    .lines()
+    .filter_map(text => (try text.strip_prefix("Swap ")).cut(' ').0.to_int())
+  expect listed == waiting
 }
 
 // Returns the role, start and end of each longest run of hours that are all picked and have one
@@ -253,10 +291,11 @@ fn compare(period: Period, rules: Rules, hours: Int) {
     model.now = 6 + (step - 1) * hours / 200
     line.now = midnight + 60 * model.now
     who = Sim.below(4)
-    match Sim.below(24) {
+    match Sim.below(27) {
       0..=6 => plan_or_unplan(edit line, edit model, who)
       7..=11 => propose(edit line, edit model, who)
-      12 => report(edit line, edit model, who)
+      12..=14 => report_or_unreport(edit line, edit model, who)
+      15 => lapse(edit line, edit model)
       else => answer(edit line, edit model, who)
     }
 
