@@ -33,6 +33,8 @@ fn Model.new(period: Period, rules: Rules) -> Model {
   Model { period, rules, holders, worked: never_so, recovering: never_so }
 }
 
+fn numbers(start: Int, end: Int) -> List<Int> { List.filled_by(end - start, i => start + i) }
+
 fn Model.set_work(edit self, who: Int, start: Int, end: Int, has_worked: Bool) {
   for hour in start..end { @worked[who][hour] = has_worked }
 
@@ -53,11 +55,12 @@ fn Model.set_work(edit self, who: Int, start: Int, end: Int, has_worked: Bool) {
   }
 }
 
+fn Model.is_on_call(self, who: Int, hour: Int) -> Bool {
+  @holders[0][hour] == who or @holders[1][hour] == who
+}
+
 fn Model.busy(self, who: Int) -> List<Bool> {
-  List.filled_by(
-    @period.size(),
-    at => @worked[who][at] or @holders[0][at] == who or @holders[1][at] == who,
-  )
+  List.filled_by(@period.size(), hour => @worked[who][hour] or @is_on_call(who, hour))
 }
 
 // Returns the start and the end of the stretch that a busy hour is in.
@@ -87,15 +90,17 @@ fn busiest_week(busy: [Bool], hours: [Int]) -> Int {
   most
 }
 
-// Returns whether she may have these hours, which she has just been given.
-fn Model.may_have(self, who: Int, hours: [Int]) -> Bool {
-  busy = @busy(who)
+// Returns whether these hours, which `busy` includes, keep the rest rules.
+fn Model.is_rested(self, who: Int, busy: [Bool], hours: [Int]) -> Bool {
   busiest_week(busy, hours) <= @rules.max_week and hours.all(hour => {
     (start, end) = @stretch_at(busy, hour)
-    @holders[0][hour] != @holders[1][hour]
-      and not @recovering[who][hour]
-      and end - start <= @rules.max_stretch
+    not @recovering[who][hour] and end - start <= @rules.max_stretch
   })
+}
+
+// Returns whether she may have these hours, which she has just been given.
+fn Model.may_have(self, who: Int, hours: [Int]) -> Bool {
+  hours.all(hour => @holders[0][hour] != @holders[1][hour]) and @is_rested(who, @busy(who), hours)
 }
 
 fn Model.is_late_for(self, cells: [Cell]) -> Bool { cells.any(cell => cell.deadline < @now) }
@@ -132,6 +137,8 @@ fn Model.confirm(edit self, who: Int, index: Int) -> Bool {
   @move_cells(cells)
 }
 
+// ## Requests
+
 fn is_accepted(edit line: Sample, user: Name, request: Str) -> Bool {
   (line.send(user, request).lines().last() else "").starts_with("OK")
 }
@@ -143,11 +150,7 @@ fn some_hours(model: Model) -> (Int, List<Int>, Text) {
   start = if starts_now { model.now } else { model.now + Sim.below(min(horizon - model.now, 20)) }
   from: Text = if starts_now { "now" } else { model.period.typed(start) }
   end = min(start + 1 + Sim.below(4), horizon)
-  (
-    role,
-    List.filled_by(end - start, i => start + i),
-    "{roles[role]} {from} {model.period.typed(end)}",
-  )
+  (role, numbers(start, end), "{roles[role]} {from} {model.period.typed(end)}")
 }
 
 fn plan_or_unplan(edit line: Sample, edit model: Model, who: Int) {
@@ -183,11 +186,15 @@ fn propose(edit line: Sample, edit model: Model, who: Int) {
     if fits { cells.append(part) }
   }
 
+  send_draft(edit line, edit model, who, cells)
+}
+
+fn send_draft(edit line: Sample, edit model: Model, who: Int, cells: [Cell]) {
   var trial = copy model
   is_allowed = not cells.is_empty() and trial.move_cells(cells)
   expect is_accepted(edit line, names[who], "propose") == is_allowed
   if is_allowed {
-    model.proposals.push(Proposal { cells })
+    model.proposals.push(Proposal { cells: copy cells })
     expect model.confirm(who, model.proposals.size - 1)
   }
 }
@@ -231,6 +238,8 @@ fn lapse(edit line: Sample, edit model: Model) {
     .filter_map(text => (try text.strip_prefix("Swap ")).cut(' ').0.to_int())
   expect listed == waiting
 }
+
+// ## The roster and its gaps
 
 // Returns the role, start and end of each longest run of hours that are all picked and have one
 // holder, by their start.
@@ -282,6 +291,103 @@ fn expect_same_roster(edit line: Sample, model: Model, from: Int, to: Int) {
   expect line.send("planner", "gaps {window}") == "{gaps}OK {totals}"
 }
 
+// ## The recovery dialogue
+
+fn Model.weekend_hours(self, who: Int) -> Int {
+  numbers(0, @period.size()).count(hour => @period.is_weekend(hour) and @is_on_call(who, hour))
+}
+
+fn Model.next_duty(self, who: Int) -> List<Int> {
+  duties = numbers(@now, @period.size())
+    .split_where(hour => not @is_on_call(who, hour))
+    .filter(duty => not duty.is_empty())
+  tired = duties.filter(duty => duty.any(hour => @recovering[who][hour]))
+  if tired.is_empty() { copy (duties.first() else []) } else { tired.flat_map(duty => copy duty) }
+}
+
+data Choice { to: Int, role: Int, start: Int, end: Int, fills: Int, week: Int }
+
+// Tries every piece of the duty on a colleague, and returns the best that she may take.
+fn Model.best_choice(self, tired: Int, to: Int, duty: [Int]) -> Choice? {
+  var choices = List<Choice>()
+  for (role, first, last) in @runs(
+    (role, hour) => @holders[role][hour] == tired and duty.has(hour)
+  ) {
+    for start in first..last {
+      var busy = @busy(to)
+      for end in start + 1..=last {
+        busy[end - 1] = true
+        hours = numbers(start, end)
+        if @is_on_call(to, end - 1) or not @is_rested(to, busy, hours) { break }
+        fills = hours.count(hour => @recovering[tired][hour])
+        choices.push(Choice { to, role, start, end, fills, week: busiest_week(busy, hours) })
+      }
+    }
+  }
+
+  choices.min_by(choice => (-choice.fills, choice.start - choice.end, choice.start))
+}
+
+// Expects a reply to rank the colleagues and list the gaps as the model does, and returns that
+// ranking.
+fn expect_same_choices(reply: Str, model: Model, tired: Int, duty: [Int]) -> List<Choice> {
+  has_weekend = duty.any(hour => model.period.is_weekend(hour))
+  choices = numbers(0, 4)
+    .filter_map(to => model.best_choice(tired, to, duty))
+    .sorted_by(
+      choice => (
+        -choice.fills,
+        choice.start - choice.end,
+        Int(has_weekend) * model.weekend_hours(choice.to),
+        choice.week,
+      )
+    )
+
+  var expected = ""
+  for index, choice in choices {
+    Choice { to, role, start, end, fills, week } = choice
+    expected.add(
+      "Choice {index + 1}: {names[to]}, {titles[role]} {model.period.shown(start, end)}."
+    )
+    expected.add(" Fills {fills}h uncovered, busiest 7 days {week}h")
+    if has_weekend { expected.add(", weekends so far {model.weekend_hours(to)}h") }
+    expected.add(".\n")
+  }
+
+  (gaps, totals) = model.gaps(hour => duty.has(hour))
+  expect lines_from(reply, "Choice") == expected
+  expect lines_from(reply, "Uncovered") == gaps and reply.contains(totals)
+  choices
+}
+
+fn lines_from(reply: Str, first_word: Str) -> Text {
+  reply.lines().filter(text => text.starts_with(first_word)).map(text => "{text}\n").join("")
+}
+
+fn recover(edit line: Sample, edit model: Model, who: Int) {
+  var reply = line.run(names[who], ["swap", "cancel", "recover"])
+  duty = model.next_duty(who)
+  is_open = model.recovering[who][model.now] and not duty.is_empty()
+  expect reply.contains("Next duty") == is_open
+  if not is_open { return }
+
+  var if_agreed = copy model, cells = List<Cell>()
+  loop {
+    choices = expect_same_choices(reply, if_agreed, who, duty)
+    if choices.is_empty() or Sim.below(4) == 0 { break }
+
+    Choice { to, role, start, end, .. } = sim.one_of(choices)
+    part = numbers(start, end).map(hour => Cell { role, hour, from: who, to, deadline: end - 1 })
+    expect if_agreed.move_cells(part)
+    cells.append(part)
+    reply = line.run(names[who], ["pick {names[to]}"])
+  }
+
+  send_draft(edit line, edit model, who, cells)
+}
+
+// ## Comparing
+
 // Takes 200 random steps, in which this many hours pass.
 fn compare(period: Period, rules: Rules, hours: Int) {
   var line = Sample {}, model = Model(period, rules)
@@ -291,11 +397,12 @@ fn compare(period: Period, rules: Rules, hours: Int) {
     model.now = 6 + (step - 1) * hours / 200
     line.now = midnight + 60 * model.now
     who = Sim.below(4)
-    match Sim.below(27) {
+    match Sim.below(30) {
       0..=6 => plan_or_unplan(edit line, edit model, who)
       7..=11 => propose(edit line, edit model, who)
       12..=14 => report_or_unreport(edit line, edit model, who)
       15 => lapse(edit line, edit model)
+      16..=18 => recover(edit line, edit model, who)
       else => answer(edit line, edit model, who)
     }
 

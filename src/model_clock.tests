@@ -36,6 +36,8 @@ pub fn Period.night_of(self, hour: Int) -> Int? {
   if since_dusk % 24 < 10 { since_dusk / 24 } else { none }
 }
 
+pub fn Period.is_weekend(self, hour: Int) -> Bool { @on_clock(hour) / 24 % 7 >= 5 }
+
 pub fn Period.typed(self, hour: Int) -> Text {
   clock = @on_clock(hour)
   time = "{@dates[clock / 24]}T{(clock % 24).zero_pad(2)}:00"
