@@ -26,8 +26,8 @@
   A report, or a stricter setting, never takes her off a duty.
 - Weekend fairness is advice, and never stops a swap. A weekend is Saturday 00:00 to Monday 00:00,
   both roles count alike, and the totals are for a calendar quarter.
-- A draft's figures for rest are about the stretches within a day of the hours that move, and the
-  rests beside them.
+- A draft's figures for rest are about the stretches within a day of the hours that move, the
+  rests beside them, and any rest that those hours fall in.
 - A start with no date is today, but in a report it's the last time that the clock showed it. An end
   with no date is the next time after the start.
 - Plans and swaps can't start in the past, and a report can't end in the future.

@@ -162,7 +162,7 @@ fn plan_or_unplan(edit line: Sample, edit model: Model, who: Int) {
 
 fn propose(edit line: Sample, edit model: Model, who: Int) {
   _ = line.run(names[who], ["swap", "cancel", "swap"])
-  var cells = List<Cell>()
+  var cells = List<Cell>(), review = ""
   for _ in 0..1 + Sim.below(3) {
     (role, hours, words) = some_hours(model)
     to = if model.holders[role][hours[0]] == who { (who + 1 + Sim.below(3)) % 4 } else { who }
@@ -182,10 +182,15 @@ fn propose(edit line: Sample, edit model: Model, who: Int) {
     fits = part.all(cell => (cell.from == who) != (to == who))
       and not cells.any(cell => cell.role == role and hours.has(cell.hour))
     request: Text = if to == who { "take {words}" } else { "give {names[to]} {words}" }
-    expect is_accepted(edit line, names[who], request) == fits
-    if fits { cells.append(part) }
+    if fits {
+      review = line.run(names[who], [request])
+      cells.append(part)
+    } else {
+      expect not is_accepted(edit line, names[who], request)
+    }
   }
 
+  expect_same_effects(review, model, cells)
   send_draft(edit line, edit model, who, cells)
 }
 
@@ -289,6 +294,66 @@ fn expect_same_roster(edit line: Sample, model: Model, from: Int, to: Int) {
   window = "{model.period.typed(from)} {model.period.typed(to)}"
   expect line.send("planner", "roster {window}") == "{shifts}OK {totals}"
   expect line.send("planner", "gaps {window}") == "{gaps}OK {totals}"
+}
+
+// ## A draft's effects
+
+// Returns her longest stretch, shortest rest and busiest week around these hours, as they're shown.
+fn Model.rest_figures(self, who: Int, moved: [Int]) -> List<Text> {
+  busy = @busy(who)
+  var longest = 0, rests = List<Int>(), previous: (Int, Bool)? = none
+  for hour in 0..busy.size {
+    if not busy[hour] or hour < (previous?.0 else 0) { continue }
+    end = @stretch_at(busy, hour).1
+    is_near = moved.any(each => hour - 24 <= each + 1 and each <= end + 24)
+    if is_near { longest = max(longest, end - hour) }
+    if previous is some((home, was_near))
+        and (is_near or was_near or moved.any(each => home <= each < hour)) {
+      rests.push(hour - home)
+    }
+
+    previous = (end, is_near)
+  }
+
+  // A week needs only one minute of the hours, so it can be a minute short of the week beside them.
+  week = busiest_week(busy, moved)
+  is_busier_beside = busiest_week(busy, moved.flat_map(each => [each - 1, each + 1])) > week
+  [
+    "{longest}h",
+    if rests.min() is some(shortest) and shortest <= 168 { "{shortest}h" } else { "over a week" },
+    if is_busier_beside { "{week}h59m" } else { "{week}h" },
+  ]
+}
+
+fn Model.spread(self) -> Int {
+  totals = numbers(0, 4).map(who => @weekend_hours(who)).sorted()
+  totals[3] - totals[0]
+}
+
+fn expect_same_effects(reply: Str, before: Model, cells: [Cell]) {
+  if cells.is_empty() { return }
+  var after = copy before, trial = copy before
+  expect reply.contains("The rest rules hold.") == trial.move_cells(cells)
+
+  for cell in cells { after.holders[cell.role][cell.hour] = cell.to }
+
+  if cells.any(cell => after.holders[0][cell.hour] == after.holders[1][cell.hour]) { return }
+
+  weekends = lines_from(reply, "Weekends")
+  has_weekend = cells.any(cell => before.period.is_weekend(cell.hour))
+  expect weekends.contains("Spread in the team {before.spread()}h -> {after.spread()}h.")
+    == has_weekend
+  for who, name in names {
+    moved = cells.filter(cell => cell.from == who or cell.to == who).map(cell => cell.hour)
+    if moved.is_empty() { continue }
+
+    (was, will_be) = (before.rest_figures(who, moved), after.rest_figures(who, moved))
+    changes = numbers(0, 3).map(i => "{was[i]} -> {will_be[i]}")
+    expect lines_from(reply, "Rest for {name}")
+      == "Rest for {name}: longest stretch {changes[0]}, shortest rest {changes[1]}, busiest 7 days {changes[2]}.\n"
+    expect weekends.contains("{name} {before.weekend_hours(who)}h -> {after.weekend_hours(who)}h")
+      == has_weekend
+  }
 }
 
 // ## The recovery dialogue

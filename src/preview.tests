@@ -33,3 +33,22 @@ test "a weekend is Saturday and Sunday by the Dutch clock, and each quarter gets
   expect reply.contains("2028 Q3: bea 24h -> 23h, cor 0h -> 1h.")
   expect reply.contains("2028 Q4: bea 24h -> 22h, cor 0h -> 2h.")
 }
+
+test "a stretch counts from exactly a day away, and a rest up to exactly a week" {
+  (plan, figure) = each(
+    ("2027-03-10T01:00 09:00", "longest stretch 8h -> 8h"),
+    ("2027-03-10T01:01 09:00", "longest stretch 0h -> 1h"),
+    ("2027-03-07T16:00 2027-03-08", "longest stretch 8h -> 8h"),
+    ("2027-03-07T16:00 23:59", "longest stretch 0h -> 1h"),
+    ("2027-03-16T01:00 09:00", "shortest rest over a week -> 168h"),
+    ("2027-03-16T01:01 09:00", "shortest rest over a week -> over a week"),
+  )
+  var line = planned(["anna backup {plan}"])
+  expect line.run("anna", ["swap", "take first 2027-03-09 01:00"]).contains(figure)
+}
+
+test "the rest that the hours fall in counts, even if its stretches are over a day away" {
+  var line = planned(["anna first 2027-03-06 08:00", "anna first 2027-03-11 08:00"])
+  expect line.run("anna", ["swap", "take first 2027-03-09 01:00"])
+    .contains("longest stretch 0h -> 1h, shortest rest 112h -> 47h")
+}
