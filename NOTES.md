@@ -29,7 +29,8 @@
 - A draft's figures for rest are about the stretches within a day of the hours that move, the
   rests beside them, and any rest that those hours fall in.
 - A start with no date is today, but in a report it's the last time that the clock showed it. An end
-  with no date is the next time after the start.
+  with no date is the next time after the start. Either is refused if the clocks skip that time, or
+  show it twice.
 - Plans and swaps can't start in the past, and a report can't end in the future.
 - A draft belongs to its connection, and is lost with it. A recovery dialogue replaces it.
 - Proposing counts as agreeing, so a swap that only takes empty hours happens at once. Anyone in a

@@ -73,12 +73,15 @@ fn at_hour(date: time.Date, hour: time.Hour) -> Minute {
 pub type BareStart = today | latest
 
 // Reads a start and an end. Either may be `now`, or have no date. An end with no date is the next
-// time that the clock shows it.
+// time that the clock shows it. In the hour that comes twice, a later time on the clock may have
+// passed already, so the clock alone doesn't say which day is meant.
 pub fn parse_span(from: Str, to: Str, now: Minute, bare_start: BareStart = :today) -> Span {
   start = if from == "now" {
     now
   } else if is_bare(from) {
-    is_yesterday = bare_start is :latest and parse_clock(from) > local(now).time
+    is_yesterday = bare_start is :latest
+      and parse_clock(from) > local(now).time
+      and not showings(date_of(now), parse_clock(from)).any(moment => minute_of(moment) <= now)
     on_date(days_after(date_of(now), if is_yesterday { -1 } else { 0 }), from)
   } else {
     parse_time(from)
@@ -88,6 +91,7 @@ pub fn parse_span(from: Str, to: Str, now: Minute, bare_start: BareStart = :toda
     now
   } else if is_bare(to) {
     is_next_day = parse_clock(to) <= local(start).time
+      and not showings(date_of(start), parse_clock(to)).any(moment => minute_of(moment) > start)
     on_date(days_after(date_of(start), if is_next_day { 1 } else { 0 }), to)
   } else {
     parse_time(to)
@@ -114,18 +118,26 @@ fn parse_date(word: Str) -> time.Date {
 
 fn on_date(date: time.Date, word: Str) -> Minute {
   (clock, offset) = word.cut('+')
-  choices = match amsterdam.to_moment(zone.LocalTime { date, time: parse_clock(clock) }) {
-    :unique(moment) => List.filled(1, moment)
-    :ambiguous(summer, winter) => [summer, winter]
-    :skipped(_, _) => fail Refusal(:time, "The clocks skip {clock} on {date}.")
-  }
+  choices = showings(date, parse_clock(clock))
+  if choices.is_empty() { fail Refusal(:time, "The clocks skip {clock} on {date}.") }
 
   matching = choices.filter(moment => offset is none or offset == offset_at(moment)[..])
   match matching[..] {
     [moment] => minute_of(moment)
     [] => fail Refusal(:time, "That isn't the Dutch offset at {clock} on {date}.")
-    else =>
-      fail Refusal(:time, "{clock} comes twice on {date}. Add +02:00, or +01:00 for the second.")
+    else => fail Refusal(
+      :time,
+      "{clock} comes twice. Write {date}T{clock}+02:00, or +01:00 for the second.",
+    )
+  }
+}
+
+// Returns each moment of that date at which the clock shows this time.
+fn showings(date: time.Date, clock: time.TimeOfDay) -> List<Moment> {
+  match amsterdam.to_moment(zone.LocalTime { date, time: clock }) {
+    :unique(moment) => [moment]
+    :ambiguous(summer, winter) => [summer, winter]
+    :skipped(_, _) => []
   }
 }
 

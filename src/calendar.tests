@@ -52,3 +52,30 @@ test "a span is at least a minute, and at most 400 days" {
   expect parse_span("now", "2028-04-03", now).minutes() == 399 * day - 60
   expect parse_span("now", each("now", "2027-02-28", "2028-04-05"), now) fails Refusal { .. }
 }
+
+// Watches the clock from one minute to the next, forward or back, until it shows a time. Returns
+// none if that time comes twice, or if the clocks skip it on the way.
+fn watch_for(clock: Str, shown: [Text], from: Int, step: Int) -> Int? {
+  var at = from
+  while not shown[at].contains("T{clock}") {
+    is_skipped = shown[min(at, at + step)].ends_with("T01:59")
+      and shown[max(at, at + step)].ends_with("T03:00")
+    if is_skipped and clock.starts_with("02") { return none }
+    at += step
+  }
+
+  if shown[at].contains("+") { none } else { at }
+}
+
+test "around a change of the clocks, a time with no date is the nearest one, or is refused" {
+  origin = parse_time(each("2027-03-26", "2027-10-29"))
+  shown = List.filled_by(5 * day, at => show_time(origin + at))
+  clock = each("01:59", "02:00", "02:30", "02:59", "03:00", "23:00")
+  for at in 2 * day - 120..3 * day + 240 by 30 {
+    now = origin + at
+    start: Int? = (parse_span(clock, "2028-01-01", now, :latest).start - origin) catch _ { none }
+    expect start == watch_for(clock, shown, at, -1)
+    end: Int? = (parse_span("now", clock, now).end - origin) catch _ { none }
+    expect end == watch_for(clock, shown, at + 1, 1)
+  }
+}

@@ -138,3 +138,11 @@ test "a midwife has at most 20 swaps waiting" {
   expect line.send("bea", "decline 7") == "OK Swap 7 was called off by bea."
   expect line.send("anna", "propose") == "OK Swap 21 is waiting for bea."
 }
+
+test "in the hour that comes twice, a report of 40 minutes isn't taken for a day's work" {
+  var line = planned([])
+  line.now = calendar.parse_time("2027-10-31T02:10+01:00")
+  expect line.send("anna", "report 02:30 now")
+    == "ERR time: 02:30 comes twice. Write 2027-10-31T02:30+02:00, or +01:00 for the second."
+  expect line.send("anna", "report 2027-10-31T02:30+02:00 now").contains("(0h40m)")
+}
