@@ -94,6 +94,42 @@ test "reported work survives a power failure" {
   })
 }
 
+// Returns the roster, its gaps and the waiting swaps, without any notices.
+fn everything() -> Text {
+  ["roster 12:00 20:00", "gaps 12:00 20:00", "swaps"]
+    .map(query => send("dewi", query).lines().filter(text => not text.starts_with("*")).join("\n"))
+    .join("\n")
+}
+
+test "each kind of change that was answered with OK survives a power failure" {
+  with_server(() => {
+    open_practice()
+    changes: List<(Str, List<Str>)> = [
+      ("planner", ["plan cor backup 12:00 20:00"]),
+      ("planner", ["unplan cor backup 18:00 20:00"]),
+      ("anna", ["swap", "give bea first 12:00 13:00", "take backup 16:00 17:00", "propose"]),
+      ("bea", ["confirm 1"]),
+      ("cor", ["confirm 1"]),
+      ("bea", ["swap", "give anna first 14:00 15:00", "propose"]),
+      ("anna", ["decline 2"]),
+      ("cor", ["report 01:00 06:00"]),
+      ("cor", ["unreport 05:00 06:00"]),
+    ]
+    for (user, lines) in changes {
+      before = everything()
+      run(user, lines)
+      confirmed = everything()
+      expect confirmed != before
+
+      power_loss()
+      start([])
+      for name in everyone { _ = sign_in(name) }
+
+      expect everything() == confirmed
+    }
+  })
+}
+
 test "a shutdown doesn't wait for an idle client" {
   with_server(() => {
     _ = sign_in("anna")
@@ -141,6 +177,40 @@ test "a confirmation can't cross with a withdrawal, or with a plan for the other
     )
     expect cor.starts_with("OK") != other.starts_with("OK")
     expect first_call() == if cor.starts_with("OK") { "cor bea" } else { "anna bea" }
+  })
+}
+
+test "of two swaps that are too much for a midwife together, one takes effect" {
+  with_server(["--max-stretch", "3"], () => {
+    open_practice()
+    run("cor", ["swap", "take first 12:00 14:00", "propose"])
+    run("cor", ["swap", "take first 14:00 16:00", "propose"])
+    (anna, bea) = simulate(
+      only: [],
+      () => tasks.all(() => status_of("anna", "confirm 1"), () => status_of("bea", "confirm 2")),
+    )
+    expect anna.starts_with("OK") != bea.starts_with("OK")
+    expect (anna + bea).contains("failed its last check: cor would get no rest")
+    expect first_call() == if anna.starts_with("OK") { "cor bea" } else { "anna cor" }
+  })
+}
+
+test "if a long night crosses with the last confirmation, the swap fails or the gap is reported" {
+  with_server(() => {
+    open_practice()
+    run("cor", ["swap", "take first 12:00 14:00", "propose"])
+    (anna, cor) = simulate(
+      only: [],
+      () => tasks.all(
+        () => status_of("anna", "confirm 1"),
+        () => status_of("cor", "report 01:00 06:00"),
+      ),
+    )
+    has_swapped = anna.starts_with("OK")
+    expect cor.starts_with("OK") and (has_swapped or anna.contains("cor is recovering"))
+    expect first_call() == if has_swapped { "cor bea" } else { "anna bea" }
+    expect receive("bea").contains("2h of her duty is uncovered") == has_swapped
+    expect send("bea", "gaps 12:00 14:00").contains("(2h), cor is recovering.") == has_swapped
   })
 }
 
