@@ -21,6 +21,7 @@ pub spec fn are_kept(
     and reports_only_for_user(before.roster, after.roster, context.user, command)
     and keeps_to_consent(before, after, context.now, command)
     and keeps_to_rest(before.roster, after.roster, context.practice.rules)
+    and keeps_cover(before.roster, after.roster, command)
 }
 
 pub spec fn takes_effect(before: State, after: State, number: Int) -> Bool {
@@ -61,6 +62,7 @@ pub spec fn swaps_whole_or_not(before: State, after: State, context: Context) ->
         after.stored_swap(number) is some(swap)
           and moves.are_made(swap.moves, context.now, before.roster, after.roster)
           and moves.are_rested(swap.moves, context.now, context.practice.rules, after.roster)
+          and every move in swap.moves { move.may_start_late or move.span.start >= context.now }
       }
     }
 }
@@ -181,8 +183,17 @@ pub spec fn keeps_to_rest(before: Roster, after: Roster, rules: Rules) -> Bool {
   }
 }
 
+// **No new gaps,** unless the planner takes someone off, or a midwife changes her reports.
+pub spec fn keeps_cover(before: Roster, after: Roster, command: Command) -> Bool {
+  command is :unplan(_, _, _) | :report(_) | :unreport(_) or every role: Role, minute: Int {
+    if before.is_covered(role, minute) { after.is_covered(role, minute) }
+  }
+}
+
 pub proof fn no_harm_follows(before: State, after: State, context: Context, command: Command) {
   require command.is_permitted(context), moves_just_its_hours(before, after, context, command)
+  require reports_only_for_user(before.roster, after.roster, context.user, command)
+  claim keeps_cover(before.roster, after.roster, command)
   claim keeps_to_consent(before, after, context.now, command)
   claim keeps_to_rest(before.roster, after.roster, context.practice.rules)
 }
