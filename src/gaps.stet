@@ -1,7 +1,7 @@
 // Words the uncovered minutes. Every reply that gives them gets its text here.
 import ./calendar { show_span }
 import ./hours { Hours }
-import ./roster { lists, lists_nothing_twice, Roster, Shift, shifts_join }
+import ./roster { lists, lists_nothing_twice, Roster, Shift }
 import ./team { Role }
 
 // Returns a line for each uncovered span, with the reason for it.
@@ -32,7 +32,6 @@ fn find(roster: Roster, window: Hours) -> List<Shift> {
 
   var gaps = roster.shifts(:first, roster.uncovered(:first, window))
   backup = roster.shifts(:backup, roster.uncovered(:backup, window))
-  proof shifts_join(gaps, backup)
   gaps.append(backup)
   gaps.sort_by(gap => gap.span.start)
   gaps

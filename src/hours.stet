@@ -226,8 +226,3 @@ pub proof fn count_by_spans(set: Hours, next: Int, at: Int) {
     count_by_spans(set, if has_just_ended { next - 1 } else { next }, at - 1)
   }
 }
-
-pub proof fn count_one_more(set: Hours, minute: Int) {
-  claim count_before(set.spans, minute + 1)
-    == count_before(set.spans, minute) + Int(set.has(minute))
-}

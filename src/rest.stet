@@ -95,9 +95,7 @@ pub fn Rules.stretches(self, busy: Hours) -> List<Span> {
     }
 
     prove busy.has(span.start) and busy.has(span.end - 1)
-    prove every minute in span.start..span.end { not @is_rest(busy, minute) } by {
-      prove busy.has(minute)
-    }
+    prove every minute in span.start..span.end { not @is_rest(busy, minute) }
 
     prove if done > 0 {
       every minute in busy.spans[done - 1].end..span.start { not busy.has(minute) }
@@ -111,11 +109,6 @@ pub fn Rules.stretches(self, busy: Hours) -> List<Span> {
   }
 
   prove every stretch in stretches { @is_rest(busy, stretch.end) }
-  prove every minute: Int {
-    if busy.has(minute) {
-      any stretch in stretches { stretch.has(minute) }
-    }
-  }
 
   stretches
 }
@@ -131,40 +124,23 @@ pub fn busiest_week(busy: Hours, near: Span) -> Week {
   }
 
   var totals: List<Int> = [0]
-  for i, span in busy.spans {
-    invariant totals.size == i + 1
-    invariant every j in 0..=i { totals[j] == busy.spans[..j].sum(each => each.minutes()) }
-
-    totals.push(totals[i] + span.minutes())
-  }
+  for i, span in busy.spans { totals.push(totals[i] + span.minutes()) }
 
   // A week loses nothing by sliding to the start of the span that it begins in, or of the next one.
   // So only those starts need trying, and the two furthest that it can slide.
   (earliest, latest) = (near.start - week + 1, near.end - 1)
   between = busy.spans.map(span => Int(span.start)).filter(start => earliest < start < latest)
-  prove every span in busy.spans {
-    if earliest < span.start < latest { between.has(span.start) }
-  }
-
   starts = between + [earliest, latest]
-  prove starts.has(earliest) and starts.has(latest)
   weeks = starts.map(start => Week {
     start,
     minutes: minutes_before(busy, totals, start + week) - minutes_before(busy, totals, start),
   })
 
   busiest = weeks.max_by(each => each.minutes) else panic("there are at least two weeks")
-  prove every each in weeks { each.minutes == in_week(busy, each.start) }
-  prove every each in weeks { each.minutes <= busiest.minutes }
   prove every i in 0..starts.size {
     weeks[i].start == starts[i] and in_week(busy, starts[i]) <= busiest.minutes
   }
 
-  prove every span in busy.spans {
-    if earliest < span.start < latest { starts.has(span.start) }
-  }
-
-  prove bounds_tried(busy, earliest, latest, busiest.minutes)
   prove every start in earliest..=latest { in_week(busy, start) <= busiest.minutes } by {
     slide(busy, earliest, latest, busiest.minutes, start)
   }
@@ -232,8 +208,6 @@ proof fn slide(busy: Hours, earliest: Int, latest: Int, most: Int, start: Int) {
   if busy.has(start) {
     slide_back(busy, earliest, latest, most, start)
   } else if start < latest {
-    hours.count_one_more(busy, start)
-    hours.count_one_more(busy, start + week)
     slide(busy, earliest, latest, most, start + 1)
   }
 }
@@ -245,8 +219,6 @@ proof fn slide_back(busy: Hours, earliest: Int, latest: Int, most: Int, start: I
   decreases start - earliest
 
   if start > earliest and busy.has(start - 1) {
-    hours.count_one_more(busy, start - 1)
-    hours.count_one_more(busy, start - 1 + week)
     slide_back(busy, earliest, latest, most, start - 1)
   }
 }

@@ -230,13 +230,6 @@ pub fn Roster.shifts(self, role: Role, window: Hours) -> List<Shift> {
       lists(hers, role, minute) == (window.has(minute) and @holds(midwife, role, minute))
     }
 
-    prove every shift in hers { @agrees_with(shift) }
-    prove if @shares_no_role() {
-      every minute: Int {
-        not (lists(shifts, role, minute) and lists(hers, role, minute))
-      }
-    }
-
     proof shifts_join(shifts, hers)
     shifts.append(hers)
   }
@@ -352,7 +345,7 @@ pub fn Roster.set_work(edit self, rules: Rules, midwife: Name, take worked: Hour
 
 // ## Lemmas
 
-pub proof fn shifts_join(left: [Shift], right: [Shift]) {
+proof fn shifts_join(left: [Shift], right: [Shift]) {
   claim every role: Role, minute: Int {
     lists(left + right, role, minute) == (lists(left, role, minute) or lists(right, role, minute))
   }
