@@ -124,3 +124,27 @@ pub fn make_checked(roster: Roster, moves: [Move], practice: Practice, now: Minu
 
   changed
 }
+
+// ## Lemmas
+
+// Whoever takes a minute isn't recovering in it, so she covers it.
+pub proof fn cover_is_kept(
+  moves: [Move],
+  now: Minute,
+  rules: Rules,
+  before: Roster,
+  after: Roster,
+) {
+  require are_made(moves, now, before, after), are_rested(moves, now, rules, after)
+  require after.has_reports_of(before)
+  claim every role: Role, minute: Int {
+    if before.is_covered(role, minute) { after.is_covered(role, minute) }
+  }
+
+  // Without this step, the proof needs a long search.
+  prove every move in moves, minute: Int {
+    if move.passes(move.role, minute, now) {
+      after.holds(move.to, move.role, minute) and not after.is_recovering(move.to, minute)
+    }
+  }
+}

@@ -196,4 +196,15 @@ pub proof fn no_harm_follows(before: State, after: State, context: Context, comm
   claim keeps_cover(before.roster, after.roster, command)
   claim keeps_to_consent(before, after, context.now, command)
   claim keeps_to_rest(before.roster, after.roster, context.practice.rules)
+
+  // Without this step, the proof needs a long search.
+  prove every number: Int {
+    if takes_effect(before, after, number) { keeps_cover(before.roster, after.roster, command) }
+  } by {
+    if after.stored_swap(number) is some(done) {
+      moves.cover_is_kept(
+        done.moves, context.now, context.practice.rules, before.roster, after.roster,
+      )
+    }
+  }
 }

@@ -102,6 +102,15 @@ pub fn Swap.confirm(edit self, midwife: Name, edit roster: Roster, practice: Pra
     return
   }
 
+  // These two steps save the proof a long search.
+  prove every name: Name, role: Role, minute: Int {
+    if moves.takes(@moves, name, role, minute, now)
+        or moves.gives(@moves, name, role, minute, now) {
+      @agreed.has(name) and minute >= now
+    }
+  }
+
+  proof moves.cover_is_kept(@moves, now, practice.rules, old roster, roster)
   @status = :done
 }
 
