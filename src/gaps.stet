@@ -48,6 +48,10 @@ fn line_for(gap: Shift) -> Text {
 }
 
 pub fn total(roster: Roster, window: Hours) -> Text {
+  spec first = roster.uncovered(:first, window).minutes()
+  spec backup = roster.uncovered(:backup, window).minutes()
+  claim result == "Uncovered minutes: first call {first}, backup {backup}."
+
   totals = Role.all.map(role => "{role.title} {roster.uncovered(role, window).minutes()}")
   "Uncovered minutes: {totals.join(", ")}."
 }
