@@ -84,22 +84,31 @@ First call, backup and reported work all count as duty. Each flag takes whole ho
 A minute is **uncovered** if nobody has the role, or the midwife who has it is recovering.
 
 ## How sure you can be
-**Proved,** trusting the library that stores the rows:
-- Nobody is first call and backup in the same minute, in any roster.
-- A swap takes effect only when everyone who gives or takes hours in it has agreed. Then every part
-  happens, and no other duty changes. Until then, and if it fails, the roster is untouched. A part
-  that may start late passes from that minute on.
-- It takes effect only if the rest check finds nothing in the roster that results. That the check
-  measures stretches and weeks rightly is only tested.
-- A swap never changes the past, gives anyone hours in her recovery, or leaves a covered minute
-  uncovered.
-- The minutes that are worked out as uncovered are exactly those that are, and their total counts
-  each once. Printing them, and working out when a recovery is, are only tested.
+### Proved
+The rules about changes cover everything that the server saves, and src/promises.stet states most of
+them. The proofs trust the libraries that store the rows and check the tokens.
 
-**Checked at every save:** two midwives never have the same role at once, and a swap that has ended
-never changes.
+| What's proved | Where the proof stops |
+|-|-|
+| Nobody is first call and backup in the same minute, and two midwives never share a role. | The second is proved of a new line, and to stay true. Nothing checks data at startup. |
+| A duty changes only by the planner's `plan` or `unplan`, or as a swap takes effect, and never in the past. A report, a decline or a lapse moves none. | Reading the clock, and the names and times in a request, is only tested. |
+| A swap takes effect only when everyone who gives or takes hours in it has agreed. Then every part happens, and no other duty changes. A part that may start late passes from that minute on. | That a plan or a swap which is allowed does go through is only tested. |
+| A midwife agrees only by proposing her own draft, or confirming that swap's number, on a connection where she signed in. A swap's parts never change, and once it has ended, nothing about it does. | That a draft holds what she typed, and that she's shown a swap's parts, are only tested. |
+| No plan or swap gives anyone a minute in her recovery, in a stretch that's too long or in 168 hours that are too heavy. The rest check refuses just those. | Working out when a recovery is, from the work that she reported, is only tested. |
+| Only her own reports change a midwife's work or her recovery. Only a change to those, or `unplan`, leaves a covered minute uncovered. | |
+| The `Uncovered` lines for a window have each of its uncovered minutes once and no other, with a true reason. Its totals count the same minutes. | Choosing the window, the order and wording of the lines, their Dutch times, and putting them in a reply are only tested. |
 
-**Only tested:** that a swap which is allowed does go through, that each command acts for the person
-who signed in, Dutch time and its clock changes, the ranking, the figures for rest and fairness,
-notices, people who act at the same moment, and that what was confirmed survives a crash. Plans,
-swaps, reports and gaps are also compared with an hour-by-hour model.
+### Checked at every save
+A midwife's quota of spans. Two proved rules are also checked: that nobody shares a role, and that a
+swap which has ended never changes.
+
+### Only tested
+- **Against an hour-by-hour model,** on two busy days and on ten days in which the clocks change:
+  which plans, swaps and reports are accepted, parts that start late, lapses, recovery, every line
+  of `roster` and `gaps`, the ranking and picks, and a draft's figures for rest and weekends. The
+  model has whole hours, so single minutes are left to the proofs and to smaller tests.
+- **On a simulated network and disk:** that what was answered with `OK` survives a power failure,
+  that a swap is whole whatever fails as it's saved, people who act at the same moment, wrong
+  tokens, and notices.
+- **By examples:** reading and showing Dutch time, and most quotas. test/run.py runs the built
+  server with 50 midwives and the largest requests.
