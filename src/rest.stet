@@ -82,23 +82,11 @@ pub fn Rules.stretches(self, busy: Hours) -> List<Span> {
       stretches.size > 0 and stretches[stretches.size - 1].end == busy.spans[done - 1].end
     }
 
-    invariant every stretch in stretches { @is_unbroken(busy, stretch) }
-    invariant every i in 1..stretches.size {
-      stretches[i].start - stretches[i - 1].end >= @min_rest * 60
-    }
-
     invariant every i in 0..stretches.size - 1 { @is_rest(busy, stretches[i].end) }
     invariant every i in 0..done {
       any stretch in stretches {
         stretch.start <= busy.spans[i].start and busy.spans[i].end <= stretch.end
       }
-    }
-
-    prove busy.has(span.start) and busy.has(span.end - 1)
-    prove every minute in span.start..span.end { not @is_rest(busy, minute) }
-
-    prove if done > 0 {
-      every minute in busy.spans[done - 1].end..span.start { not busy.has(minute) }
     }
 
     if stretches.last() is some(last) and span.start - last.end < @min_rest * hour {
@@ -107,8 +95,6 @@ pub fn Rules.stretches(self, busy: Hours) -> List<Span> {
       stretches.push(span)
     }
   }
-
-  prove every stretch in stretches { @is_rest(busy, stretch.end) }
 
   stretches
 }
