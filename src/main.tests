@@ -2,7 +2,7 @@
 // 2027-03-01 at 10:00, Dutch time.
 import tasks
 import server/scenarios {
-  checkpoint, move_clock, power_loss, send_sigterm, set_disk_fault, start, wait, write_bytes,
+  checkpoint, close, move_clock, power_loss, send_sigterm, set_disk_fault, start, wait, write_bytes,
 }
 
 with scenarios
@@ -221,10 +221,38 @@ test "whatever fails, a swap happens whole or not at all, and one that was confi
     run("anna", ["swap", "give bea first 12:00 14:00", "take first 14:00 16:00", "propose"])
     reply = simulate(() => status_of("bea", "confirm 1"))
 
+    // A save may still be on its way to a slow disk, and mustn't land between the reads of `seen`.
+    at_once = first_call()
+    wait(10s)
     seen = (first_call(), status_of("reader", "show 1"))
     was_saved = seen == ("bea anna", "OK Swap 1 by anna has taken effect.")
     was_dropped = seen == ("anna bea", "OK Swap 1 by anna is waiting for bea.")
     expect was_saved or (was_dropped and not reply.starts_with("OK"))
+    expect at_once == seen.0 or (at_once == "anna bea" and not reply.starts_with("OK"))
+  })
+}
+
+test "a confirmation that outlasts its connection shows only once it's on disk, and then whole" {
+  with_server(() => {
+    open_practice()
+    run("anna", ["swap", "give bea first 12:00 14:00", "take first 14:00 16:00", "propose"])
+    set_disk_fault(:slow(2s))
+    expect not write_bytes("bea", "confirm 1\n", 100ms).bytes().contains("OK")
+    close("bea")
+    expect first_call() == "anna bea"
+    wait(10s)
+    expect first_call() == "bea anna"
+  })
+}
+
+test "a line that's cut off by a lost connection isn't acted on" {
+  with_server(() => {
+    open_practice()
+    run("anna", ["swap", "give cor first 12:00 14:00", "propose"])
+    _ = write_bytes("cor", "confirm 1", 100ms)  // She may have been typing 12.
+    close("cor")
+    wait(10s)
+    expect first_call() == "anna bea"
   })
 }
 
