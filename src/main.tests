@@ -150,6 +150,24 @@ test "the practice sets its own rest rules" {
   })
 }
 
+// Starts the line again on the same data, with these flags, and signs everyone in.
+fn restart_with(flags: [Text]) {
+  var args: List<Text> = ["--listen", "127.0.0.1:8090"]
+  args.extend(flags)
+  start(args)
+  for name in everyone { _ = sign_in(name) }
+}
+
+test "a longer recovery applies to a night that's already reported" {
+  with_server(() => {
+    open_practice()
+    run("planner", ["plan bea first 18:00 20:00"])
+    run("cor", ["report 01:00 05:00", "swap", "take first 18:00 20:00", "propose"])
+    restart_with(["--recovery", "24"])
+    expect status_of("bea", "confirm 1").contains("failed its last check: cor is recovering")
+  })
+}
+
 test "of two colleagues who accept the same hours at once, one gets them" {
   with_server(() => {
     open_practice()
