@@ -168,6 +168,42 @@ test "a longer recovery applies to a night that's already reported" {
   })
 }
 
+type FewHours = Int where 1 <= it <= 6
+type ManyHours = Int where 1 <= it <= 30
+
+data Settings { long_night: FewHours, recovery: ManyHours }
+
+fn Settings.flags(self) -> List<Text> {
+  ["--long-night", "{@long_night}", "--recovery", "{@recovery}"]
+}
+
+// Returns Anna's recovery dialogue and the day's gaps, without any notices.
+fn after_her_night() -> List<Text> {
+  ["gaps now 10:00", "recover"]
+    .flat_map(request => send("anna", request).lines().map(text => copy text))
+    .filter(text => not text.starts_with("*"))
+}
+
+test "the line answers by today's settings, whatever they were when the work was reported" (
+  earlier: Settings,
+  today: Settings,
+  hours_worked: FewHours,
+) {
+  set_time_limit(120s)
+  reports = [("anna", "0{8 - hours_worked}:00 08:00"), ("cor", "02:00 05:00")]
+  with_server(earlier.flags().map(flag => flag[..]), () => {
+    for name in everyone { _ = sign_in(name) }
+    run("planner", ["plan anna first 12:00 09:00"])
+    for (name, work) in reports { run(name, ["report {work}"]) }
+
+    restart_with(today.flags())
+    seen = after_her_night()
+    for (name, work) in reports { run(name, ["unreport {work}", "report {work}"]) }
+
+    expect seen == after_her_night()
+  })
+}
+
 test "of two colleagues who accept the same hours at once, one gets them" {
   with_server(() => {
     open_practice()
