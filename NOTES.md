@@ -40,7 +40,8 @@
   one. She keeps whatever she doesn't give away.
 - A replacement is offered for one piece at a time, and can be picked again for another. The backup
   isn't offered for first call in the same minutes, since that would only move the gap.
-- A midwife's recovery is worked out again, with the settings of that day, whenever she reports.
+- Recovery always follows today's settings, for past nights too. If a restart with new ones leaves
+  hours uncovered, everyone is told. If that can't be saved, the line doesn't start.
 - Everyone who can sign in sees the whole roster and every swap.
 - A notice is shown at each sign-in until it's cleared. Everyone is told when a long night leaves
   hours uncovered.

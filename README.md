@@ -95,7 +95,7 @@ them. The proofs trust the libraries that store the rows and check the tokens.
 | A swap takes effect only when everyone who gives or takes hours in it has agreed. Then every part happens, and no other duty changes. A part that may start late passes from that minute on. | That a plan or a swap which is allowed does go through is only tested. |
 | A midwife agrees only by proposing her own draft, or confirming that swap's number, on a connection where she signed in. A swap's parts never change, and once it has ended, nothing about it does. | That a draft holds what she typed, and that she's shown a swap's parts, are only tested. |
 | No plan or swap gives anyone a minute in her recovery, in a stretch that's too long or in 168 hours that are too heavy. The rest check refuses just those. | Working out when a recovery is, from the work that she reported, is only tested. |
-| Only her own reports change a midwife's work or her recovery. Only a change to those, or `unplan`, leaves a covered minute uncovered. | |
+| Only her own reports change a midwife's work. While the line runs, only they change her recovery, and only they or `unplan` leave a covered minute uncovered. | That a restart brings every recovery into line with the settings is only tested. |
 | The `Uncovered` lines for a window have each of its uncovered minutes once and no other, with a true reason. Its totals count the same minutes. | Choosing the window, the order and wording of the lines, their Dutch times, and putting them in a reply are only tested. |
 
 ### Checked at every save

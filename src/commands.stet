@@ -1,6 +1,6 @@
 // The commands that write. Each one edits copies of the State and the user's draft, which are
 // discarded if the command is refused, so a command doesn't have to undo its earlier edits.
-import ./calendar { show_length, show_span }
+import ./calendar { show_span }
 import ./drafts { Draft }
 import ./hours { Span }
 import ./moves { Move }
@@ -9,7 +9,6 @@ import ./protocol { Command, Context }
 import ./refusal { Refusal }
 import ./state { State }
 import ./swaps { Swap }
-import ./team
 
 // Returns the reply. For a report that's only the start, and recovery.open gives the rest.
 pub fn run(edit state: State, edit draft: Draft?, context: Context, command: Command) -> Text {
@@ -95,14 +94,6 @@ fn report(edit state: State, context: Context, work: Span) -> Text {
   Context { user, now, practice, .. } = context
   before = state.roster.schedule(user)
   state.roster.set_work(practice.rules, user, before.worked.union(work.hours()))
-
-  uncovered = state.roster.schedule(user).duty_in_recovery(now)
-  if not uncovered.without(before.duty_in_recovery(now)).is_empty() {
-    warning = "{user} had a long night, so {show_length(uncovered.minutes())} of her duty is uncovered. Type: gaps"
-    for reader in practice.midwives + [team.planner] {
-      if reader != user { state.notices.tell(reader, now, warning) }
-    }
-  }
-
+  state.warn_of_new_gaps(before, user, user, practice, now)
   "You worked {show_span(work)}.\n"
 }

@@ -10,15 +10,17 @@ import server/listener
 import server/saved_state
 import ./lapses
 import ./rest { Rules }
+import ./startup
 import ./state { database }
 import ./talk
 import ./team { Name, Practice }
 
-// Only the two saves edit the stored data, and each claims to keep src/promises.stet. The rest of
+// Only the three saves edit the stored data, and each claims to keep src/promises.stet. The rest of
 // these are reads, and the library's own upkeep.
 claim never uses saved_state.Store except [
   talk.save,
   lapses.save,
+  startup.save,
   saved_state.Database.state,
   saved_state.Database.watch,
   saved_state.Database.attend,
@@ -54,6 +56,7 @@ fn midwives_among(tokens: config.Tokens) -> List<Name> {
 }
 
 fn serve(address: net.Address, tokens: config.Tokens, practice: Practice) {
+  startup.apply_settings(practice)
   has_listened = listener.serve(
     address.host,
     address.port,

@@ -168,6 +168,29 @@ test "a longer recovery applies to a night that's already reported" {
   })
 }
 
+test "everyone is told once if a new setting leaves hours uncovered" {
+  with_server(() => {
+    open_practice()
+    run("anna", ["report 02:00 05:00"])
+    for _ in 0..2 { restart_with(["--long-night", "3"]) }
+
+    for name in ["anna", "bea", "planner"] {
+      notices = send("{name}'s phone", "login {token_of(name)}")
+      expect notices.count("anna had a long night, so 2h of her duty is uncovered.") == 1
+    }
+  })
+}
+
+test "whatever fails as new settings are applied, the line never answers by the old ones" {
+  with_server(() => {
+    open_practice()
+    run("anna", ["report 02:00 05:00"])
+    simulate(() => start(["--listen", "127.0.0.1:8090", "--long-night", "3"]))
+    _ = sign_in("dewi")
+    expect send("dewi", "gaps 12:00 14:00").contains("(2h), anna is recovering.")
+  })
+}
+
 type FewHours = Int where 1 <= it <= 6
 type ManyHours = Int where 1 <= it <= 30
 

@@ -143,7 +143,14 @@ pub spec fn is_reported(
   }
 }
 
-// Without a command, all that happens is that swaps whose hours have begun lapse.
+// A start changes no duty, no swap and no reported work.
+pub spec fn only_reworks_recovery(before: State, after: State) -> Bool {
+  after.roster.has_duties_of(before.roster)
+    and after.roster.has_work_of(before.roster)
+    and after.has_swaps_of(before)
+}
+
+// While the line runs, all that happens without a command is that overdue swaps lapse.
 pub spec fn only_lapses(before: State, after: State, now: Minute) -> Bool {
   identical(after.roster, before.roster) and every number: Int {
     match (before.stored_swap(number), after.stored_swap(number)) {

@@ -75,6 +75,12 @@ pub spec fn Roster.has_duties_of(self, other: Roster) -> Bool {
   }
 }
 
+pub spec fn Roster.has_work_of(self, other: Roster) -> Bool {
+  every midwife: Name, minute: Int {
+    @has_worked(midwife, minute) == other.has_worked(midwife, minute)
+  }
+}
+
 // Everyone has the same reported work in both, and the same recovery.
 pub spec fn Roster.has_reports_of(self, other: Roster) -> Bool {
   every midwife: Name, minute: Int {
@@ -341,6 +347,18 @@ pub fn Roster.set_work(edit self, rules: Rules, midwife: Name, take worked: Hour
   schedule.recovery = rules.recovery_after(worked)
   schedule.worked = worked
   @schedules.put(midwife, schedule)
+}
+
+// Returns whether everyone's recovery is what her work earns by these rules.
+pub fn Roster.follows(self, rules: Rules) -> Bool {
+  @schedules.all().values().all(each => each.recovery == rules.recovery_after(each.worked))
+}
+
+// Works out everyone's recovery again.
+pub fn Roster.apply(edit self, rules: Rules) {
+  claim @has_duties_of(old self) and @has_work_of(old self)
+
+  for midwife in @midwives() { @set_work(rules, midwife, @schedule(midwife).worked) }
 }
 
 // ## Lemmas

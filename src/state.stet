@@ -1,12 +1,13 @@
 // The stored data, and the rules that every change to it has to follow.
 import server/saved_state
 import server/store
+import ./calendar { show_length }
 import ./hours { Minute }
 import ./notices { Notices }
 import ./refusal { Refusal }
-import ./roster { Roster }
+import ./roster { Roster, Schedule }
 import ./swaps { Swap }
-import ./team { Name, Role }
+import ./team { Name, Practice, Role }
 
 const max_spans = 10_000  // That's a shift every day for 27 years.
 const max_swaps = 100_000
@@ -57,6 +58,24 @@ pub State is saved_state.Stored {
 }
 
 pub proof fn a_new_line_shares_no_role() { claim State {}.roster.shares_no_role() }
+
+// If more of a midwife's duty is in her recovery than `before`, everyone but `by` is told.
+pub fn State.warn_of_new_gaps(
+  edit self,
+  before: Schedule,
+  midwife: Name,
+  by: Name?,
+  practice: Practice,
+  now: Minute,
+) {
+  uncovered = @roster.schedule(midwife).duty_in_recovery(now)
+  if uncovered.without(before.duty_in_recovery(now)).is_empty() { return }
+
+  warning = "{midwife} had a long night, so {show_length(uncovered.minutes())} of her duty is uncovered. Type: gaps"
+  for reader in practice.midwives + [team.planner] {
+    if by != some(reader) { @notices.tell(reader, now, warning) }
+  }
+}
 
 // ## Swaps
 
