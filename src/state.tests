@@ -1,5 +1,6 @@
 // These tests break the rules in `State.rules` on purpose.
 import ./hours { Hours, Span }
+import ./moves { Move }
 import ./rest { Rules }
 import ./sample { planned }
 
@@ -34,4 +35,22 @@ test "a midwife may have 10,000 separate reports, and no more" {
   expect is_allowed(State(), after)
   after.roster.set_work(Rules {}, "anna", worked.union(Span { start: -2, end: -1 }.hours()))
   expect not is_allowed(State(), after)
+}
+
+// Anna proposes swaps and calls each off, until she's refused. Returns how many she proposed.
+fn propose_without_end(edit state: State) -> Int {
+  move = Move { role: :first, span: Span { start: 0, end: 1 }, from: none, to: "anna" }
+  var proposed = 0
+  loop {
+    number = state.add_swap(Swap("anna", [move])) catch _ { return proposed }
+    _ = state.update_swap(number, "anna", 0, (swap, _) => swap.call_off("anna"))
+    proposed += 1
+  }
+}
+
+test "a midwife whose client proposes swaps without end doesn't stop a colleague's" {
+  var line = planned([])
+  _ = propose_without_end(edit line.state)
+  _ = line.run("bea", ["swap", "take first 08:00 09:00"])
+  expect line.send("bea", "propose").ends_with("has taken effect.")
 }
