@@ -49,5 +49,5 @@
   planner takes her off, or a swap that she had already agreed to moves them.
 - Anything but a right `login` as the first line closes the connection.
 - Quotas: a line has 1,024 bytes, a span 400 days, and a swap 100 parts. A midwife has 20 swaps
-  waiting, her latest 500 notices, and 10,000 separate spans in each role and of work. The line holds
-  100,000 swaps in all.
+  waiting, her latest 500 notices, and 10,000 separate spans in each role and of work. She can propose
+  10,000 swaps in all, and after that still confirm her colleagues'.

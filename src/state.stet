@@ -9,14 +9,16 @@ import ./roster { Roster, Schedule }
 import ./swaps { Swap }
 import ./team { Name, Practice, Role }
 
+// Each quota is for one midwife, so that nobody can use up a colleague's.
 const max_spans = 10_000  // That's a shift every day for 27 years.
-const max_swaps = 100_000
+const max_swaps_per_proposer = 10_000
 const max_waiting_per_proposer = 20
 
-data SwapIndexes { waiting_by_proposer: store.Index<Text> }
+data SwapIndexes { by_proposer: store.Index<Text>, waiting_by_proposer: store.Index<Text> }
 
 SwapIndexes is store.Indexes<Int, Swap> {
   fn add_keys(edit self, _number: Int, swap: Swap) {
+    @by_proposer.add(swap.proposer)
     if swap.status is :waiting { @waiting_by_proposer.add(swap.proposer) }
   }
 }
@@ -24,7 +26,7 @@ SwapIndexes is store.Indexes<Int, Swap> {
 pub type State {
   pub roster: Roster = Roster.new(),
   pub notices: Notices = Notices.new(),
-  swaps: store.Table<Int, Swap, store.InMemory, SwapIndexes> = store.Table(max_rows: max_swaps),
+  swaps: store.Table<Int, Swap, store.InMemory, SwapIndexes> = store.Table(),
 }
 
 pub State is store.Tables
@@ -96,7 +98,10 @@ pub fn State.waiting_swaps(self) -> List<(Int, Swap)> {
 
 // Returns the swap's number. Swaps are never removed, so a number is never used again.
 pub fn State.add_swap(edit self, take swap: Swap) -> Int {
-  if @swaps.size() >= max_swaps { fail Refusal(:full, "The line has no room for more swaps.") }
+  if @swaps.count_by(it => it.by_proposer, swap.proposer) >= max_swaps_per_proposer {
+    fail Refusal(:full, "You can't propose more swaps. Ask a colleague to propose this one.")
+  }
+
   if @swaps.count_by(it => it.waiting_by_proposer, swap.proposer) >= max_waiting_per_proposer {
     fail Refusal(:full, "You already have {max_waiting_per_proposer} swaps waiting.")
   }

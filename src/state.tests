@@ -54,9 +54,9 @@ fn propose_without_end(edit state: State, then: fn(edit Swap) fails Refusal) -> 
   }
 }
 
-test "a midwife whose client proposes swaps without end doesn't stop a colleague's" {
+test "a midwife may propose 10,000 swaps, and reaching that doesn't stop a colleague's" {
   var line = planned([])
-  _ = propose_without_end(edit line.state, swap => swap.call_off("anna"))
+  expect propose_without_end(edit line.state, swap => swap.call_off("anna")) == 10_000
   _ = line.run("bea", ["swap", "take first 08:00 09:00"])
   expect line.send("bea", "propose").ends_with("has taken effect.")
 }
