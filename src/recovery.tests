@@ -68,3 +68,10 @@ test "only a long night replaces a draft, and the dialogue can be opened again w
   line.now += 11 * 60
   expect line.send("anna", "recover") == "OK You have no recovery time ahead."
 }
+
+test "hours that her own draft gives her aren't offered to a replacement" {
+  var line = planned(["anna first 08:00 22:00", "bea backup 18:00 22:00"])
+  _ = line.run("anna", ["report 01:00 05:00", "give bea first 18:00 22:00"])
+  reply = line.run("anna", ["take backup 18:00 22:00", "pick cor"])
+  expect not reply.contains("Choice") and not reply.contains("No colleague can take")
+}
