@@ -75,3 +75,47 @@ test "hours that her own draft gives her aren't offered to a replacement" {
   reply = line.run("anna", ["take backup 18:00 22:00", "pick cor"])
   expect not reply.contains("Choice") and not reply.contains("No colleague can take")
 }
+
+type Hour = Int where 8 <= it <= 21
+type Length = Int where 1 <= it <= 6
+type Colleague = bea | cor | dewi
+
+// To `trade` is to give a colleague first call, and take the backup.
+type Edit =
+  | give(Colleague, Hour, Length)
+  | take_backup(Hour, Length)
+  | trade(Colleague, Hour, Length)
+  | pick(Colleague)
+  | drop_first
+
+fn typed(start: Hour, length: Length) -> Text {
+  "{start.zero_pad(2)}:00 {min(start + length, 23).zero_pad(2)}:00"
+}
+
+fn Edit.requests(self) -> List<Text> {
+  match self {
+    :give(to, start, length) => ["give {to} first {typed(start, length)}"]
+    :take_backup(start, length) => ["take backup {typed(start, length)}"]
+    :trade(to, start, length) =>
+      Edit.give(to, start, length).requests() + Edit.take_backup(start, length).requests()
+    :pick(colleague) => ["pick {colleague}"]
+    :drop_first => ["drop 1"]
+  }
+}
+
+test "whatever she does in the dialogue, each choice can be picked as shown, and proposed" (
+  edits: List<Edit>,
+) {
+  var line = planned(["anna first 08:00 22:00", "bea backup 10:00 16:00", "cor backup 16:00 20:00"])
+  _ = line.run("anna", ["report 21:00 02:00"])
+  for request in edits.first_items(6).flat_map(edit_made => edit_made.requests()) {
+    _ = line.send("anna", request)
+    for shown in line.send("anna", "swap").lines() {
+      if not shown.starts_with("Choice") { continue }
+      (name, piece) = (shown.cut_text(": ").1 else "").cut('.').0.cut(',')
+      var trial = copy line
+      expect trial.run("anna", ["pick {name}"]).contains("anna -> {name}:{piece else ""},")
+      _ = trial.run("anna", ["propose"])
+    }
+  }
+}
