@@ -39,7 +39,8 @@
 - Her next duty is what's left of each unbroken duty that reaches into her recovery, or else the next
   one. She keeps whatever she doesn't give away.
 - A replacement is offered for one piece at a time, and can be picked again for another. The backup
-  isn't offered for first call in the same minutes, since that would only move the gap.
+  isn't offered for first call in the same minutes, since that would only move the gap. Nobody is
+  offered hours that the draft itself gives her.
 - Recovery always follows today's settings, for past nights too. If a restart with new ones leaves
   hours uncovered, everyone is told. If that can't be saved, the line doesn't start.
 - Everyone who can sign in sees the whole roster and every swap.

@@ -54,11 +54,17 @@ pub fn review(edit draft: Draft, roster: Roster, context: Context) -> Text {
     return reply + gaps.list(roster, duty) + "OK {gaps.total(roster, duty)} Next: drop or cancel."
   }
 
-  offers = replacements.rank(after, practice, user, duty)
+  // A swap moves a minute only once, so she can't pass on the hours that this one gives her.
+  var to_offer = copy duty
+  for move in draft.moves {
+    if move.to == user { to_offer = to_offer.without(move.span.hours()) }
+  }
+
+  offers = replacements.rank(after, practice, user, to_offer)
   draft.offers = offers.map(offer => copy offer.move)
   for index, offer in offers { reply.add("Choice {index + 1}: {describe(offer)}\n") }
 
-  if offers.is_empty() and after.schedule(user).on_call().overlaps(duty) {
+  if offers.is_empty() and after.schedule(user).on_call().overlaps(to_offer) {
     reply.add("No colleague can take what's left.\n")
   }
 
