@@ -146,3 +146,22 @@ test "in the hour that comes twice, a report of 40 minutes isn't taken for a day
     == "ERR time: 02:30 comes twice. Write 2027-10-31T02:30+02:00, or +01:00 for the second."
   expect line.send("anna", "report 2027-10-31T02:30+02:00 now").contains("(0h40m)")
 }
+
+test "a swap that needs the answer of a midwife who has left is refused" {
+  var line = planned(["dewi first 08:00 20:00"])
+  line.practice.midwives = ["anna", "bea", "cor"]
+  _ = line.run("anna", ["swap", "take first 08:00 20:00"])
+  expect line.send("anna", "propose") == "ERR who: dewi has left the practice."
+
+  // The planner can free the hours.
+  _ = line.run("planner", ["unplan dewi first 08:00 20:00"])
+  expect line.run("anna", ["drop 1", "take first 08:00 20:00", "propose"])
+    == "OK Swap 1 has taken effect."
+}
+
+test "a swap that she agreed to before she left still moves her hours" {
+  var line = planned(["dewi first 08:00 20:00"])
+  _ = line.run("dewi", ["swap", "give anna first 08:00 20:00", "propose"])
+  line.practice.midwives = ["anna", "bea", "cor"]
+  expect line.send("anna", "confirm 1") == "OK Swap 1 has taken effect."
+}
