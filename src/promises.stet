@@ -18,6 +18,7 @@ pub spec fn are_kept(
 ) -> Bool {
   moves_just_its_hours(before, after, context, command)
     and agrees_only_for_user(before, after, context.user, draft, command)
+    and asks_only_midwives(before, after, context.practice.midwives)
     and reports_only_for_user(before.roster, after.roster, context.user, command)
     and keeps_to_consent(before, after, context.now, command)
     and keeps_to_rest(before.roster, after.roster, context.practice.rules)
@@ -107,6 +108,18 @@ pub spec fn agrees_only_for_user(
         and every name in swap.agreed { name == user }
       (some(_), none) => false
       (none, none) => true
+    }
+  }
+}
+
+// Everyone in a new swap is in the practice, so each of them can sign in and answer it.
+pub spec fn asks_only_midwives(before: State, after: State, midwives: [Name]) -> Bool {
+  every number: Int {
+    if before.stored_swap(number) is none and after.stored_swap(number) is some(swap) {
+      every move in swap.moves {
+        midwives.has(move.to)
+          and (if move.from is some(giver) { midwives.has(giver) } else { true })
+      }
     }
   }
 }
