@@ -46,8 +46,9 @@
 - Everyone who can sign in sees the whole roster and every swap.
 - A notice is shown at each sign-in until it's cleared. Everyone is told when a long night leaves
   hours uncovered.
-- A midwife who is removed from TOKENS gets no new hours. Those she has count as covered until the
-  planner takes her off, or a swap that she had already agreed to moves them.
+- A midwife who is removed from TOKENS gets no new hours, and no swap with her in it can be proposed.
+  The hours that she has count as covered until the planner takes her off, or a swap that she had
+  already agreed to moves them.
 - Anything but a right `login` as the first line closes the connection.
 - Quotas: a line has 1,024 bytes, a span 400 days, and a swap 100 parts. A midwife has 20 swaps
   waiting, her latest 500 notices, and 10,000 separate spans in each role and of work. She can propose

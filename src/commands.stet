@@ -4,6 +4,7 @@ import ./calendar { show_span }
 import ./drafts { Draft }
 import ./hours { Span }
 import ./moves { Move }
+import ./problems { Problem }
 import ./promises
 import ./protocol { Command, Context }
 import ./refusal { Refusal }
@@ -56,10 +57,15 @@ fn propose(edit state: State, context: Context, parts: [Move]) -> Text {
   if parts.is_empty() { fail Refusal(:draft, "The draft is empty.") }
 
   // Nobody is asked to agree to a swap that can't happen now.
+  parties = swaps.parties(parts)
+  if parties.first_where(name => not context.practice.midwives.has(name)) is some(gone) {
+    fail Problem.has_left(gone)
+  }
+
   _ = moves.make_checked(state.roster, parts, context.practice, context.now)
   number = state.add_swap(Swap(context.user, parts))
   request = "Swap {number} by {context.user} needs your answer. Type: show {number}"
-  for midwife in swaps.parties(parts) {
+  for midwife in parties {
     if midwife != context.user { state.notices.tell(midwife, context.now, request) }
   }
 
