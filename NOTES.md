@@ -1,6 +1,16 @@
 # Notes
 
 ## Open questions about the spec
+- **Are the hours of a midwife who has left uncovered?** Not here, since she may only have lost her
+  token. So once she's removed from TOKENS, `gaps` still counts her duties as covered, and nobody is
+  warned. The planner has to `unplan` them. They could instead be uncovered from the restart on.
+- **When does a recovery begin, if she's called out again?** Here, at the end of the night's last
+  work. If she works 00:00 to 04:00 and then 07:40 to 07:50, the hours between stop counting as
+  uncovered, though they were reported so at the time. It could begin once the night is long.
+- **Does work by day put off a recovery?** Not here, unless it runs on from the night without a
+  break. If she goes back to work from 08:00 to 17:50, that recovery still ends at 19:50.
+- **Should a late report open the recovery dialogue?** Here it opens only while she's recovering. If
+  she reports a long night after that, she's offered no replacements, and has to use `swap`.
 - **What are the practice's rest rules?** SPEC.md gives none, so they are settings. By default, a
   stretch of duty lasts at most 49 hours, only a break of 11 hours ends it, any 7 days hold at most
   96 hours, and a long night earns 12 hours of recovery.
@@ -12,6 +22,8 @@
 - **What if the last confirmation comes after the hours have begun?** Half a swap isn't what was
   agreed, so it lapses. But cover for a duty that's under way would then be impossible. So a part
   that's picked in the recovery dialogue, or that starts `now`, runs from the minute of agreement.
+  The other parts stay whole. So if she trades today's duty for a Sunday, and her colleague confirms
+  in its last minute, she works both, unless she has declined by then.
 
 ## Rules that must always hold
 1. I'm never first call and backup at the same moment, and nobody shares my role with me.
@@ -31,6 +43,7 @@
 - A start with no date is today, but in a report it's the last time that the clock showed it. An end
   with no date is the next time after the start. Either is refused if the clocks skip that time, or
   show it twice.
+- A night has 10 hours, so a `--long-night` above that all but turns recovery off.
 - Plans and swaps can't start in the past, and a report can't end in the future.
 - A draft belongs to its connection, and is lost with it. A recovery dialogue replaces it.
 - Proposing counts as agreeing, so a swap that only takes empty hours happens at once. Anyone in a

@@ -9,7 +9,7 @@ import ./roster { Roster, Schedule }
 import ./swaps { Swap }
 import ./team { Name, Practice, Role }
 
-// Each quota is for one midwife, so that nobody can use up a colleague's.
+// Each quota is for one midwife, so that one who reaches hers doesn't stop the others.
 const max_spans = 10_000  // That's a shift every day for 27 years.
 const max_swaps_per_proposer = 10_000
 const max_waiting_per_proposer = 20
