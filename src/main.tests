@@ -191,6 +191,21 @@ test "whatever fails as new settings are applied, the line never answers by the 
   })
 }
 
+test "on a full disk, the line starts with the same settings, but not with ones that it can't apply" {
+  with_server(() => {
+    open_practice()
+    run("anna", ["report 02:00 05:00"])
+    set_disk_fault(:full)
+    restart_with([])
+    expect first_call() == "anna bea"
+
+    send_sigterm()
+    since = checkpoint()
+    start(["--listen", "127.0.0.1:8090", "--long-night", "3"])
+    expect since.exit_codes() == [1]
+  })
+}
+
 type FewHours = Int where 1 <= it <= 6
 type ManyHours = Int where 1 <= it <= 30
 
