@@ -9,21 +9,6 @@
   uncovered, though they were reported so at the time. It could begin once the night is long.
 - **Does work by day put off a recovery?** Not here, unless it runs on from the night without a
   break. If she goes back to work from 08:00 to 17:50, that recovery still ends at 19:50.
-- **Should a late report open the recovery dialogue?** Here it opens only while she's recovering. If
-  she reports a long night after that, she's offered no replacements, and has to use `swap`.
-- **What are the practice's rest rules?** SPEC.md gives none, so they are settings. By default, a
-  stretch of duty lasts at most 49 hours, only a break of 11 hours ends it, any 7 days hold at most
-  96 hours, and a long night earns 12 hours of recovery.
-- **Who makes the roster in the first place?** Here it's a planner, who has an account that takes no
-  call. The planner can fill empty hours and take a midwife off, without asking her. She is told.
-- **Does a midwife come off the roster when she reports a long night?** Not here, since the phone
-  would then ring nowhere. She stays on it until someone agrees to take over, and her hours within
-  the recovery count as uncovered.
-- **What if the last confirmation comes after the hours have begun?** Half a swap isn't what was
-  agreed, so it lapses. But cover for a duty that's under way would then be impossible. So a part
-  that's picked in the recovery dialogue, or that starts `now`, runs from the minute of agreement.
-  The other parts stay whole. So if she trades today's duty for a Sunday, and her colleague confirms
-  in its last minute, she works both, unless she has declined by then.
 
 ## Rules that must always hold
 1. I'm never first call and backup at the same moment, and nobody shares my role with me.
@@ -34,6 +19,16 @@
 6. What the line has confirmed is still there after a crash.
 
 ## Other rules that a user would notice
+- The practice's rest rules are the defaults that README.md lists.
+- The planner has an account that takes no call. The planner can fill empty hours and take a midwife
+  off, without asking her. She is told.
+- A midwife who reports a long night stays on the roster until someone agrees to take over, and her
+  hours within the recovery count as uncovered.
+- A report opens the recovery dialogue only while she's recovering. After that she has to use `swap`.
+- A swap lapses if its hours begin before everyone has agreed. But a part that's picked in the
+  recovery dialogue, or that starts `now`, runs from the minute of agreement. The other parts stay
+  whole. So if she trades today's duty for a Sunday, and her colleague confirms in its last minute,
+  she works both, unless she has declined by then.
 - Only the hours that someone gains are held to the rest rules, so she can always give hours away.
   A report, or a stricter setting, never takes her off a duty.
 - Weekend fairness is advice, and never stops a swap. A weekend is Saturday 00:00 to Monday 00:00,
