@@ -4,6 +4,7 @@ import tasks
 import server/scenarios {
   checkpoint, close, move_clock, power_loss, send_sigterm, set_disk_fault, start, wait, write_bytes,
 }
+import ./calendar
 
 with scenarios
 
@@ -11,9 +12,12 @@ const everyone: List<Text> = ["anna", "bea", "cor", "dewi", "planner"]
 
 fn token_of(name: Str) -> Text { "the-secret-token-of-{name}" }
 
+fn tokens_for(names: [Text]) -> Text {
+  "TOKENS={names.map(name => "{name}:{token_of(name)}").join(",")}"
+}
+
 fn with_server(flags: [Str] = [], scene: fn()) {
-  tokens = everyone.map(name => "{name}:{token_of(name)}").join(",")
-  setting = "TOKENS={tokens}"
+  setting = tokens_for(everyone)
   var settings: List<Str> = ["--listen", "127.0.0.1:8090", setting]
   settings.extend(flags)
   scenarios.run(main, settings: settings, scene)
@@ -239,6 +243,74 @@ test "the line answers by today's settings, whatever they were when the work was
     for (name, work) in reports { run(name, ["unreport {work}", "report {work}"]) }
 
     expect seen == after_her_night()
+  })
+}
+
+fn set_clock(time: Str) {
+  move_clock(Moment.from_seconds(60 * calendar.parse_time(time)) - Clock.now())
+}
+
+// Starts the line again without these midwives in TOKENS, and signs the others in.
+fn restart_without(gone: [Text], flags: [Text] = []) {
+  staying = everyone.filter(name => not gone.has(name))
+  start(["--listen", "127.0.0.1:8090", tokens_for(staying)] + flags)
+  for name in staying { _ = sign_in(name) }
+}
+
+// Returns the reply, without any notices.
+fn ask(connection: Str, line: Str) -> Text {
+  send(connection, line).lines().filter(text => not text.starts_with("*")).join("\n")
+}
+
+// Returns the notices about uncovered duty that a reader gets at a sign-in, without their times.
+fn warnings_for(reader: Str) -> List<Text> {
+  notices = send("phone", "login {token_of(reader)}") + receive("phone")
+  close("phone")
+  notices.lines()
+    .filter(text => text.ends_with("Type: gaps"))
+    .map(text => copy text["* Mon 2027-03-01T10:00 ".size..])
+}
+
+const her_gaps = "gaps 2030-03-05T08:00 08:00"
+
+// Dewi is first call for a day, and leaves four hours into it.
+fn dewi_leaves() {
+  set_clock("2030-03-05T08:00")
+  _ = sign_in("planner")
+  run("planner", ["plan dewi first 08:00 08:00", "plan cor backup 08:00 08:00"])
+  set_clock("2030-03-05T12:00")
+  restart_without(["dewi"])
+}
+
+test "the duty of a midwife who has left is uncovered until she's back, and everyone is told once" {
+  with_server(() => {
+    dewi_leaves()
+    for is_second_start in [false, true] {
+      if is_second_start {
+        set_clock("2030-03-05T14:00")
+        restart_without(["dewi"])
+      }
+
+      expect ask("anna", her_gaps) == """
+        Uncovered: first call Tue 2030-03-05T12:00 to Wed 2030-03-06T08:00 (20h), dewi has left.
+        OK Uncovered minutes: first call 1200, backup 0.
+        """
+      expect ask("anna", "roster 2030-03-05T08:00 08:00") == """
+        first  Tue 2030-03-05T08:00 to Wed 2030-03-06T08:00 (24h) dewi
+        backup Tue 2030-03-05T08:00 to Wed 2030-03-06T08:00 (24h) cor
+        OK Uncovered minutes: first call 1200, backup 0.
+        """
+      for name in ["anna", "bea", "cor", "planner"] {
+        expect warnings_for(name) == ["dewi has left, so 20h of her duty is uncovered. Type: gaps"]
+      }
+    }
+
+    set_clock("2030-03-05T15:00")
+    restart_without([])
+    expect ask("anna", her_gaps) == """
+      Uncovered: first call Tue 2030-03-05T12:00 to Tue 2030-03-05T15:00 (3h), dewi has left.
+      OK Uncovered minutes: first call 180, backup 0.
+      """
   })
 }
 
