@@ -314,6 +314,59 @@ test "the duty of a midwife who has left is uncovered until she's back, and ever
   })
 }
 
+type ShortWait = Int where 0 <= it <= 2
+
+data Restart { after_hours: ShortWait, has_cor: Bool, has_dewi: Bool }
+
+// Returns the reason that `gaps` gives for each hour of a role from noon to midnight, or "".
+fn reasons_by_hour(role: Str) -> List<Text> {
+  var reasons = List.filled(12, Text(""))
+  for text in ask("anna", "gaps 2027-03-01T12:00 00:00").lines() {
+    gap = text.strip_prefix("Uncovered: {role} ") else continue
+    [_, from, _, _, to, ..] = gap.words().list() else panic("a gap has a start and an end")
+    noon = calendar.parse_time("2027-03-01T12:00")
+    for minute in calendar.parse_time(from)..calendar.parse_time(to) by 60 {
+      reasons[(minute - noon) / 60].add(gap.cut_text(", ").1 else "")
+    }
+  }
+
+  reasons
+}
+
+test "whoever leaves or comes back, an hour is covered just if its midwife is there and rested" (
+  restarts: List<Restart>,
+) {
+  set_time_limit(120s)
+  with_server(() => {
+    for name in everyone { _ = sign_in(name) }
+    run("planner", ["plan dewi first 12:00 00:00", "plan cor backup 12:00 00:00"])
+    run("dewi", ["report 01:00 05:00"])
+
+    // For each hour from noon, the midwives that the latest start until then was without.
+    var hour = 0, gone = List.filled(12, List<Text>())
+    for restart in restarts.first_items(5) {
+      hour += restart.after_hours
+      var names = List<Text>()
+      if not restart.has_cor { names.push("cor") }
+      if not restart.has_dewi { names.push("dewi") }
+      for later in hour..12 { gone[later] = names }
+
+      set_clock("2027-03-01T{12 + hour}:00")
+      restart_without(names)
+    }
+
+    for (role, name, rested_from) in [("first call", "dewi", 5), ("backup", "cor", 0)] {
+      for at, reason in reasons_by_hour(role) {
+        if gone[at].has(name) {
+          expect reason == "{name} has left."
+        } else {
+          expect reason == if at < rested_from { "{name} is recovering." } else { "" }
+        }
+      }
+    }
+  })
+}
+
 test "of two colleagues who accept the same hours at once, one gets them" {
   with_server(() => {
     open_practice()
