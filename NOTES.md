@@ -1,9 +1,6 @@
 # Notes
 
 ## Open questions about the spec
-- **Are the hours of a midwife who has left uncovered?** Not here, since she may only have lost her
-  token. So once she's removed from TOKENS, `gaps` still counts her duties as covered, and nobody is
-  warned. The planner has to `unplan` them. They could instead be uncovered from the restart on.
 - **When does a recovery begin, if she's called out again?** Here, at the end of the night's last
   work. If she works 00:00 to 04:00 and then 07:40 to 07:50, the hours between stop counting as
   uncovered, though they were reported so at the time. It could begin once the night is long.
@@ -17,6 +14,8 @@
 4. I'm never handed hours that break a rest rule, judged at the moment that I get them.
 5. Every uncovered minute is reported, and no covered one is, even when the clocks change.
 6. What the line has confirmed is still there after a crash.
+7. No minute counts as covered by a midwife who had left by then, and her leaving uncovers no earlier
+   minute.
 
 ## Other rules that a user would notice
 - The practice's rest rules are the defaults that README.md lists.
@@ -55,8 +54,12 @@
 - A notice is shown at each sign-in until it's cleared. Everyone is told when a long night leaves
   hours uncovered.
 - A midwife who is removed from TOKENS gets no new hours, and no swap with her in it can be proposed.
-  The hours that she has count as covered until the planner takes her off, or a swap that she had
-  already agreed to moves them.
+  She stays on the roster until the planner takes her off, or a swap that she had already agreed to
+  moves her hours.
+- If a midwife leaves with any duty ahead, everyone is told once, even if she was recovering for all
+  of it. If the line can't save that she has left or come back, it doesn't start.
+- An absence is dated by the clock at the start that begins or ends it. If the clock is later set
+  back, it stays where it is, and she's given no hours in it.
 - Anything but a right `login` as the first line closes the connection.
 - Quotas: a line has 1,024 bytes, a span 400 days, and a swap 100 parts. A midwife has 20 swaps
   waiting, her latest 500 notices, and 10,000 separate spans in each role and of work. She can propose

@@ -81,8 +81,9 @@ First call, backup and reported work all count as duty. Each flag takes whole ho
 | The work between 22:00 and 08:00, added up, that makes a night long | `--long-night` | 4 |
 | The recovery from the end of that work, in which she gets no new hours | `--recovery` | 12 |
 
-A minute is **uncovered** if nobody has the role, or the midwife who has it is recovering. A midwife
-who is removed from TOKENS still counts as cover, so have the planner `unplan` her hours.
+A minute is **uncovered** if nobody has the role, or the midwife who has it is recovering or has
+left. She has left from the minute that the line first starts without her in TOKENS, until it starts
+with her again. Have the planner `unplan` her hours, so that others can take them.
 
 ## How sure you can be
 ### Proved

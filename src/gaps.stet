@@ -1,7 +1,7 @@
 // Words the uncovered minutes. Every reply that gives them gets its text here.
 import ./calendar { show_span }
 import ./hours { Hours }
-import ./roster { lists, lists_nothing_twice, Roster, Shift }
+import ./roster { Roster, Shift }
 import ./team { Role }
 
 // Returns a line for each uncovered span, with the reason for it.
@@ -14,37 +14,64 @@ pub fn list(roster: Roster, window: Hours) -> Text {
   lines
 }
 
-fn find(roster: Roster, window: Hours) -> List<Shift> {
+// `has_left` is whether its midwife had left by then. If she hadn't, she's recovering.
+data Gap { shift: Shift, has_left: Bool }
+
+spec fn lists(gaps: [Gap], role: Role, minute: Int) -> Bool {
+  any gap in gaps { gap.shift.role == role and gap.shift.span.has(minute) }
+}
+
+spec fn lists_nothing_twice(gaps: [Gap]) -> Bool {
+  every i in 0..gaps.size, j in 0..gaps.size {
+    i == j or gaps[i].shift.is_apart_from(gaps[j].shift)
+  }
+}
+
+// The reason is true of every minute, and is that she has left whenever she had.
+spec fn Gap.is_true_of(self, roster: Roster) -> Bool {
+  roster.agrees_with(@shift) and every minute: Int {
+    if @shift.midwife is some(midwife) and @shift.span.has(minute) {
+      if @has_left {
+        if roster.shares_no_role() { roster.is_absent(midwife, minute) }
+      } else {
+        roster.is_recovering(midwife, minute) and not roster.is_absent(midwife, minute)
+      }
+    }
+  }
+}
+
+fn find(roster: Roster, window: Hours) -> List<Gap> {
   // **Uncovered minutes.** Each one in the window is listed, once, and no other is.
   claim every role: Role, minute: Int {
     lists(result, role, minute) == (window.has(minute) and not roster.is_covered(role, minute))
   }
 
   claim if roster.shares_no_role() { lists_nothing_twice(result) }
+  claim every gap in result { gap.is_true_of(roster) }
 
-  // The reason is true of every minute.
-  claim every gap in result { roster.agrees_with(gap) }
-  claim every gap in result, minute: Int {
-    if gap.midwife is some(midwife) and gap.span.has(minute) {
-      roster.is_recovering(midwife, minute)
-    }
-  }
-
-  var gaps = roster.shifts(:first, roster.uncovered(:first, window))
-  backup = roster.shifts(:backup, roster.uncovered(:backup, window))
-  gaps.append(backup)
-  gaps.sort_by(gap => gap.span.start)
+  var gaps = find_for(roster, :first, window) + find_for(roster, :backup, window)
+  gaps.sort_by(gap => gap.shift.span.start)
   gaps
 }
 
-fn line_for(gap: Shift) -> Text {
-  reason: Text = if gap.midwife is some(midwife) {
-    "{midwife} is recovering"
-  } else {
-    "nobody is on"
+// A gap has one reason, so it ends where its midwife leaves or comes back.
+fn find_for(roster: Roster, role: Role, window: Hours) -> List<Gap> {
+  (uncovered, abandoned) = (roster.uncovered(role, window), roster.abandoned(role))
+  left = roster.shifts(role, uncovered.intersection(abandoned))
+  others = roster.shifts(role, uncovered.without(abandoned))
+  left.map(shift => Gap { shift, has_left: true })
+    + others.map(shift => Gap { shift, has_left: false })
+}
+
+fn line_for(gap: Gap) -> Text {
+  Shift { role, span, midwife } = gap.shift
+  reason: Text = match midwife {
+    none => "nobody is on"
+    some(name) if gap.has_left => "{name} has left"
+    some(name) => "{name} is recovering"
   }
 
-  "Uncovered: {gap.role.title} {show_span(gap.span)}, {reason}.\n"
+  "Uncovered: {role.title} {show_span(span)}, {reason}.\n"
 }
 
 pub fn total(roster: Roster, window: Hours) -> Text {

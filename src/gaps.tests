@@ -18,3 +18,21 @@ test "uncovered minutes are real minutes when the clocks change" {
   expect line.send("bea", "gaps 2027-10-31 2027-11-01").ends_with("first call 1350, backup 1500.")
   expect line.send("bea", "gaps").ends_with("first call 10080, backup 10080.")
 }
+
+test "setting the clock back doesn't move an absence, and nobody is given hours in one" {
+  var line = planned(["dewi first now 09:00"])
+  line.now += 120
+  line.restart(["anna"])
+  line.now -= 60
+  line.restart(["anna"])
+  expect line.send("anna", "gaps 06:00 09:00").contains("first call 60,")
+
+  line.now += 180
+  line.restart(["anna", "dewi"])
+  line.now -= 180
+  line.restart(["anna", "dewi"])
+  expect line.send("anna", "gaps 06:00 09:00").contains("first call 60,")
+  expect line.send("planner", "plan dewi first 09:59 11:00")
+    == "ERR who: dewi has left the practice."
+  _ = line.run("planner", ["plan dewi first 10:00 11:00"])
+}

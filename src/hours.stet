@@ -98,6 +98,20 @@ pub fn Hours.without(self, other: Hours) -> Hours {
   combine(self, other, :only_left)
 }
 
+// Returns every minute from `start` on.
+pub fn onward(start: Minute) -> Hours {
+  claim every minute: Int { result.has(minute) == (start <= minute < last_minute) }
+
+  if start == last_minute { Hours() } else { Span { start, end: last_minute }.hours() }
+}
+
+// Returns whether the set runs to the end of time.
+pub fn Hours.is_endless(self) -> Bool {
+  claim result == @has(last_minute - 1)
+
+  @spans.last() is some(span) and span.end == last_minute
+}
+
 // Returns the minutes from `start` on.
 pub fn Hours.from(self, start: Minute) -> Hours {
   if start == first_minute { return self }

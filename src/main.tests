@@ -251,9 +251,9 @@ fn set_clock(time: Str) {
 }
 
 // Starts the line again without these midwives in TOKENS, and signs the others in.
-fn restart_without(gone: [Text], flags: [Text] = []) {
+fn restart_without(gone: [Text]) {
   staying = everyone.filter(name => not gone.has(name))
-  start(["--listen", "127.0.0.1:8090", tokens_for(staying)] + flags)
+  start([tokens_for(staying)])
   for name in staying { _ = sign_in(name) }
 }
 
@@ -311,6 +311,31 @@ test "the duty of a midwife who has left is uncovered until she's back, and ever
       Uncovered: first call Tue 2030-03-05T12:00 to Tue 2030-03-05T15:00 (3h), dewi has left.
       OK Uncovered minutes: first call 180, backup 0.
       """
+  })
+}
+
+test "whatever fails as a midwife leaves, she doesn't count as cover, and the warning comes once" {
+  with_server(() => {
+    open_practice()
+    simulate(() => start([tokens_for(["bea", "dewi", "planner"])]))
+    _ = sign_in("dewi")
+    expect ask("dewi", "gaps 12:00 14:00").contains("(2h), anna has left.")
+    expect warnings_for("bea") == ["anna has left, so 2h of her duty is uncovered. Type: gaps"]
+  })
+}
+
+test "on a full disk, the line starts without a midwife only if it has saved that she left" {
+  with_server(() => {
+    open_practice()
+    restart_without(["anna"])
+    set_disk_fault(:full)
+    restart_without(["anna"])
+    expect ask("dewi", "gaps 12:00 14:00").contains("(2h), anna has left.")
+
+    send_sigterm()
+    since = checkpoint()
+    start([tokens_for(each(everyone, ["dewi", "planner"]))])
+    expect since.exit_codes() == [1]
   })
 }
 

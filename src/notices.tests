@@ -45,3 +45,15 @@ test "a reader keeps her latest 500 notices, and clears only her own" {
   expect notices.clear("anna", 501) == 499
   expect notices.after("anna", 0).size == 1 and notices.after("ann", 0).size == 1
 }
+
+test "everyone is told of all the duty ahead of a midwife who leaves, and not of her recovery" {
+  var line = planned(["anna first now 12:00", "anna backup 13:00 14:30", "bea backup now 07:00"])
+  _ = line.run("anna", ["report 02:00 05:00"])
+  line.now += 60
+  line.practice.rules.long_night = 3
+  line.restart(["cor", "dewi"])
+  for reader in ["cor", "planner"] {
+    expect heard(line, Name(reader))
+      == ["anna has left, so 6h30m of her duty is uncovered. Type: gaps"]
+  }
+}

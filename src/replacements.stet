@@ -65,7 +65,7 @@ fn best_piece(
   colleague: Name,
   duty: Hours,
 ) -> (Role, Span)? {
-  free = duty.without(theirs.on_call()).without(theirs.recovery)
+  free = duty.without(theirs.on_call()).without(theirs.unavailable())
   recovery = hers.recovery.intersection(duty)
   busy = theirs.busy()
   pieces = Role.all.flat_map(role => {

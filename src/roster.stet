@@ -3,13 +3,14 @@ import server/store
 import ./hours { Hours, Minute, Span }
 import ./problems { Problem }
 import ./rest { Rules }
-import ./team { Name, Role }
+import ./team { Name, Practice, Role }
 
 pub type Schedule {
   pub readonly first: Hours = Hours(),
   pub readonly backup: Hours = Hours(),
   pub readonly worked: Hours = Hours(),    // The work that she has reported.
   pub readonly recovery: Hours = Hours(),  // The time off that it has earned her.
+  pub readonly absence: Hours = Hours(),   // When she had left. It's endless until she's back.
 }
   claim not @first.overlaps(@backup)
 
@@ -31,6 +32,15 @@ pub fn Schedule.busy(self) -> Hours {
   }
 
   @on_call().union(@worked)
+}
+
+// Returns the hours in which she's no cover.
+pub fn Schedule.unavailable(self) -> Hours {
+  claim every minute: Int {
+    result.has(minute) == (@recovery.has(minute) or @absence.has(minute))
+  }
+
+  @recovery.union(@absence)
 }
 
 // Returns the recovery that she's in, if any.
@@ -65,6 +75,15 @@ pub spec fn Roster.is_recovering(self, midwife: Name, minute: Int) -> Bool {
   @schedules.row(midwife) is some(schedule) and schedule.recovery.has(minute)
 }
 
+pub spec fn Roster.is_absent(self, midwife: Name, minute: Int) -> Bool {
+  @schedules.row(midwife) is some(schedule) and schedule.absence.has(minute)
+}
+
+// She has left, and hasn't come back.
+pub spec fn Roster.is_gone(self, midwife: Name) -> Bool {
+  @schedules.row(midwife) is some(schedule) and schedule.absence.is_endless()
+}
+
 pub spec fn Roster.has_worked(self, midwife: Name, minute: Int) -> Bool {
   @schedules.row(midwife) is some(schedule) and schedule.worked.has(minute)
 }
@@ -81,18 +100,26 @@ pub spec fn Roster.has_work_of(self, other: Roster) -> Bool {
   }
 }
 
-// Everyone has the same reported work in both, and the same recovery.
+pub spec fn Roster.has_absences_of(self, other: Roster) -> Bool {
+  every midwife: Name, minute: Int {
+    @is_absent(midwife, minute) == other.is_absent(midwife, minute)
+  }
+}
+
+// Everyone has the same reported work in both, the same recovery and the same absence.
 pub spec fn Roster.has_reports_of(self, other: Roster) -> Bool {
   every midwife: Name, minute: Int {
     @has_worked(midwife, minute) == other.has_worked(midwife, minute)
       and @is_recovering(midwife, minute) == other.is_recovering(midwife, minute)
+      and @is_absent(midwife, minute) == other.is_absent(midwife, minute)
   }
 }
 
-// None of these hours is in her recovery, in a stretch that's too long or in a week that's too
-// heavy.
+// None of these hours is in her recovery or her absence, in a stretch that's too long or in a week
+// that's too heavy.
 pub spec fn Roster.is_rested_for(self, rules: Rules, midwife: Name, taken: Span) -> Bool {
   (every minute: Int { not (taken.has(minute) and @is_recovering(midwife, minute)) })
+    and (every minute: Int { not (taken.has(minute) and @is_absent(midwife, minute)) })
     and rules.allows_stretches(@schedule(midwife).busy(), taken)
     and rules.allows_weeks(@schedule(midwife).busy(), taken)
 }
@@ -102,7 +129,9 @@ pub spec fn Roster.is_covered(self, role: Role, minute: Int) -> Bool {
 }
 
 spec fn Roster.covers(self, midwife: Name, role: Role, minute: Int) -> Bool {
-  @holds(midwife, role, minute) and not @is_recovering(midwife, minute)
+  @holds(midwife, role, minute)
+    and not @is_recovering(midwife, minute)
+    and not @is_absent(midwife, minute)
 }
 
 pub spec fn Roster.shares_no_role(self) -> Bool {
@@ -125,6 +154,8 @@ pub fn Roster.schedule(self, midwife: Name) -> Schedule {
   claim every minute: Int {
     result.recovery.has(minute) == @is_recovering(midwife, minute)
   }
+
+  claim every minute: Int { result.absence.has(minute) == @is_absent(midwife, minute) }
 
   @schedules.get(midwife) else Schedule {}
 }
@@ -161,7 +192,7 @@ pub fn Roster.filled(self, role: Role) -> Hours {
   filled
 }
 
-// A role is covered while the midwife who has it isn't recovering.
+// A role is covered while the midwife who has it hasn't left and isn't recovering.
 pub fn Roster.uncovered(self, role: Role, window: Hours) -> Hours {
   // **Uncovered minutes.** Each one in the window is reported, and no other.
   claim every minute: Int {
@@ -177,10 +208,34 @@ pub fn Roster.uncovered(self, role: Role, window: Hours) -> Hours {
     }
 
     schedule = @schedule(name)
-    uncovered = uncovered.without(schedule.duty(role).without(schedule.recovery))
+    uncovered = uncovered.without(schedule.duty(role).without(schedule.unavailable()))
   }
 
   uncovered
+}
+
+// Returns the hours for which the role is with a midwife who had left by then.
+pub fn Roster.abandoned(self, role: Role) -> Hours {
+  claim every minute: Int {
+    result.has(minute) == any midwife: Name {
+      @holds(midwife, role, minute) and @is_absent(midwife, minute)
+    }
+  }
+
+  var abandoned = Hours()
+  names = @midwives()
+  for done, name in names {
+    invariant every minute: Int {
+      abandoned.has(minute) == any i in 0..done {
+        @holds(names[i], role, minute) and @is_absent(names[i], minute)
+      }
+    }
+
+    schedule = @schedule(name)
+    abandoned = abandoned.union(schedule.duty(role).intersection(schedule.absence))
+  }
+
+  abandoned
 }
 
 // Hours in which a role is with one midwife, or with nobody.
@@ -273,7 +328,9 @@ pub fn Roster.breach(self, rules: Rules, midwife: Name, taken: Span) -> Problem?
     every minute: Int { not (taken.has(minute) and @is_recovering(midwife, minute)) }
   }
 
+  // Even a midwife who is back can have some absence ahead, if the clock has been set back.
   schedule = @schedule(midwife)
+  if schedule.absence.overlaps(taken.hours()) { return :has_left(midwife) }
   if schedule.recovery.intersection(taken.hours()).first() is some(span) {
     return :recovering(midwife, span)
   }
@@ -341,7 +398,7 @@ pub fn Roster.release(edit self, midwife: Name, role: Role, span: Span) fails Pr
 
 // Replaces the work that a midwife has reported. Her duties stay hers, even those in her recovery.
 pub fn Roster.set_work(edit self, rules: Rules, midwife: Name, take worked: Hours) {
-  claim @has_duties_of(old self)
+  claim @has_duties_of(old self) and @has_absences_of(old self)
 
   var schedule = @schedule(midwife)
   schedule.recovery = rules.recovery_after(worked)
@@ -349,16 +406,39 @@ pub fn Roster.set_work(edit self, rules: Rules, midwife: Name, take worked: Hour
   @schedules.put(midwife, schedule)
 }
 
-// Returns whether everyone's recovery is what her work earns by these rules.
-pub fn Roster.follows(self, rules: Rules) -> Bool {
-  @schedules.all().values().all(each => each.recovery == rules.recovery_after(each.worked))
+// Begins or ends her absence at `now`, unless it has begun or ended already. Her duties stay hers.
+fn Roster.set_presence(edit self, midwife: Name, is_present: Bool, now: Minute) {
+  var schedule = @schedule(midwife)
+  if schedule.absence.is_endless() != is_present { return }
+
+  ahead = hours.onward(now)
+  schedule.absence = if is_present {
+    schedule.absence.without(ahead)
+  } else {
+    schedule.absence.union(ahead)
+  }
+
+  @schedules.put(midwife, schedule)
 }
 
-// Works out everyone's recovery again.
-pub fn Roster.apply(edit self, rules: Rules) {
+// Returns whether everyone's recovery is what her work earns by the practice's rules, and just
+// those who aren't in the practice have left.
+pub fn Roster.follows(self, practice: Practice) -> Bool {
+  @midwives().all(midwife => {
+    schedule = @schedule(midwife)
+    schedule.recovery == practice.rules.recovery_after(schedule.worked)
+      and schedule.absence.is_endless() != practice.midwives.has(midwife)
+  })
+}
+
+// Works out everyone's recovery again, and notes who has left or come back.
+pub fn Roster.apply(edit self, practice: Practice, now: Minute) {
   claim @has_duties_of(old self) and @has_work_of(old self)
 
-  for midwife in @midwives() { @set_work(rules, midwife, @schedule(midwife).worked) }
+  for midwife in @midwives() {
+    @set_work(practice.rules, midwife, @schedule(midwife).worked)
+    @set_presence(midwife, practice.midwives.has(midwife), now)
+  }
 }
 
 // ## Lemmas

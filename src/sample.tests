@@ -8,6 +8,7 @@ import ./protocol { Context }
 import ./queries
 import ./recovery
 import ./refusal { Refusal }
+import ./startup
 import ./state { State }
 import ./team { Name, Practice }
 
@@ -54,6 +55,13 @@ pub fn Sample.run(edit self, user: Name, lines: [Str]) -> Text {
   }
 
   reply
+}
+
+// Does what a start does, with these midwives in TOKENS.
+pub fn Sample.restart(edit self, midwives: [Name]) {
+  @practice.midwives = copy midwives
+  @drafts.clear()
+  if not @state.roster.follows(@practice) { startup.update(edit @state, @practice, @now) }
 }
 
 // Returns a practice with these shifts, each written as for `plan`.

@@ -1,15 +1,15 @@
-// Each midwife's recovery is stored, but follows from her work and the settings. Those may have
-// changed since the last run, so it's brought up to date before anyone is served.
+// Each midwife's recovery and absence are stored, but follow from the settings and TOKENS. Those
+// may have changed since the last run, so they're brought up to date before anyone is served.
 import server/rules
 import ./calendar
 import ./hours { Minute }
 import ./promises
-import ./state { database }
+import ./state { database, State }
 import ./team { Practice }
 
 // This writes only if it has to, so that the line can still be read when the disk is full.
 pub fn apply_settings(practice: Practice) {
-  if database.state().roster.follows(practice.rules) { return }
+  if database.state().roster.follows(practice) { return }
   save(practice, calendar.minute_of(Clock.now()))
 }
 
@@ -17,10 +17,19 @@ fn save(practice: Practice, now: Minute) {
   database.change(rules.no_caller(), (state, _) => {
     claim promises.only_reworks_recovery(old state, state)
 
-    before = copy state.roster
-    state.roster.apply(practice.rules)
-    for midwife in state.roster.midwives() {
-      state.warn_of_new_gaps(before.schedule(midwife), midwife, none, practice, now)
-    }
+    update(edit state, practice, now)
   })
+}
+
+pub fn update(edit state: State, practice: Practice, now: Minute) {
+  before = copy state.roster
+  state.roster.apply(practice, now)
+  for midwife in state.roster.midwives() {
+    was = before.schedule(midwife)
+    if practice.midwives.has(midwife) {
+      state.warn_of_new_gaps(was, midwife, none, practice, now)
+    } else if not was.absence.is_endless() {
+      state.warn_of_leaving(midwife, practice, now)
+    }
+  }
 }

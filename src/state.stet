@@ -2,7 +2,7 @@
 import server/saved_state
 import server/store
 import ./calendar { show_length }
-import ./hours { Minute }
+import ./hours { Hours, Minute }
 import ./notices { Notices }
 import ./refusal { Refusal }
 import ./roster { Roster, Schedule }
@@ -73,7 +73,17 @@ pub fn State.warn_of_new_gaps(
   uncovered = @roster.schedule(midwife).duty_in_recovery(now)
   if uncovered.without(before.duty_in_recovery(now)).is_empty() { return }
 
-  warning = "{midwife} had a long night, so {show_length(uncovered.minutes())} of her duty is uncovered. Type: gaps"
+  @warn("{midwife} had a long night", uncovered, by, practice, now)
+}
+
+// If a midwife who has just left has any duty ahead, everyone is told.
+pub fn State.warn_of_leaving(edit self, midwife: Name, practice: Practice, now: Minute) {
+  uncovered = @roster.schedule(midwife).on_call().from(now)
+  if not uncovered.is_empty() { @warn("{midwife} has left", uncovered, none, practice, now) }
+}
+
+fn State.warn(edit self, cause: Str, uncovered: Hours, by: Name?, practice: Practice, now: Minute) {
+  warning = "{cause}, so {show_length(uncovered.minutes())} of her duty is uncovered. Type: gaps"
   for reader in practice.midwives + [team.planner] {
     if by != some(reader) { @notices.tell(reader, now, warning) }
   }
