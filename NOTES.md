@@ -53,9 +53,9 @@
 - Everyone who can sign in sees the whole roster and every swap.
 - A notice is shown at each sign-in until it's cleared. Everyone is told when a long night leaves
   hours uncovered.
-- A midwife who is removed from TOKENS gets no new hours, and no swap with her in it can be proposed.
-  She stays on the roster until the planner takes her off, or a swap that she had already agreed to
-  moves her hours.
+- A midwife who is removed from TOKENS gets no new hours, and a `take` of any of hers is refused at
+  once. She stays on the roster until the planner takes her off, or a swap that she had already
+  agreed to moves her hours.
 - If a midwife leaves with any duty ahead, everyone is told once, even if she was recovering for all
   of it. If the line can't save that she has left or come back, it doesn't start.
 - An absence is dated by the clock at the start that begins or ends it. If the clock is later set

@@ -149,8 +149,8 @@ test "in the hour that comes twice, a report of 40 minutes isn't taken for a day
 
 test "a swap that needs the answer of a midwife who has left is refused" {
   var line = planned(["dewi first 08:00 20:00"])
-  line.practice.midwives = ["anna", "bea", "cor"]
   _ = line.run("anna", ["swap", "take first 08:00 20:00"])
+  line.practice.midwives = ["anna", "bea", "cor"]
   expect line.send("anna", "propose") == "ERR who: dewi has left the practice."
 
   // The planner can free the hours.
@@ -162,6 +162,7 @@ test "a swap that needs the answer of a midwife who has left is refused" {
 test "a swap that she agreed to before she left still moves her hours" {
   var line = planned(["dewi first 08:00 20:00"])
   _ = line.run("dewi", ["swap", "give anna first 08:00 20:00", "propose"])
-  line.practice.midwives = ["anna", "bea", "cor"]
+  line.restart(["anna", "bea", "cor"])
   expect line.send("anna", "confirm 1") == "OK Swap 1 has taken effect."
+  expect line.send("anna", "gaps 08:00 20:00").contains("first call 0,")
 }

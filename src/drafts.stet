@@ -31,7 +31,14 @@ pub fn run(edit open: Draft?, roster: Roster, context: Context, step: Step) -> T
       draft.add(Move { role, span, from: context.user, to, may_start_late })
     }
     :take_over(role, span, may_start_late) => {
-      for shift in roster.shifts(role, span.hours()) {
+      shifts = roster.shifts(role, span.hours())
+      for shift in shifts {
+        if shift.midwife is some(holder) and not context.practice.midwives.has(holder) {
+          fail Refusal(:who, "{holder} has left the practice. Ask the planner to unplan her hours.")
+        }
+      }
+
+      for shift in shifts {
         draft.add(Move {
           role,
           span: shift.span,

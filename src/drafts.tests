@@ -50,3 +50,12 @@ test "a draft has at most 100 parts" {
     expect reply.starts_with("ERR full") == (part == 100)
   }
 }
+
+test "a take is refused whole if a minute of it is with a midwife who has left" {
+  var line = planned(["bea first 08:00 12:00", "dewi first 12:00 20:00"])
+  line.restart(["anna", "bea"])
+  before = line.run("anna", ["swap", "take first 08:00 09:00"])
+  expect line.send("anna", "take first 09:00 12:01").starts_with("ERR who: dewi has left")
+  expect line.send("anna", "swap") == before
+  _ = line.run("anna", ["take first 09:00 12:00"])
+}

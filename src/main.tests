@@ -314,6 +314,25 @@ test "the duty of a midwife who has left is uncovered until she's back, and ever
   })
 }
 
+test "the hours of a midwife who has left can be taken once the planner has freed them" {
+  with_server(() => {
+    dewi_leaves()
+    set_clock("2030-03-05T15:00")
+    run("anna", ["swap"])
+    expect ask("anna", "take first 18:00 08:00")
+      == "ERR who: dewi has left the practice. Ask the planner to unplan her hours."
+    expect ask("anna", "swap").starts_with("OK The draft is empty.")
+
+    run("planner", ["unplan dewi first 18:00 08:00"])
+    run("anna", ["take first 18:00 08:00"])
+    expect ask("anna", "propose") == "OK Swap 1 has taken effect."
+    expect ask("anna", her_gaps) == """
+      Uncovered: first call Tue 2030-03-05T12:00 to Tue 2030-03-05T18:00 (6h), dewi has left.
+      OK Uncovered minutes: first call 360, backup 0.
+      """
+  })
+}
+
 test "whatever fails as a midwife leaves, she doesn't count as cover, and the warning comes once" {
   with_server(() => {
     open_practice()
