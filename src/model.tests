@@ -24,13 +24,14 @@ type Model {
   holders: List<List<Int>>,
   worked: List<List<Bool>>,
   recovering: List<List<Bool>>,
+  absent: List<List<Bool>>,
   proposals: List<Proposal> = [],
 }
 
 fn Model.new(period: Period, rules: Rules) -> Model {
   never_so = List.filled(4, List.filled(period.size(), false))
   holders = List.filled(2, List.filled(period.size(), nobody))
-  Model { period, rules, holders, worked: never_so, recovering: never_so }
+  Model { period, rules, holders, worked: never_so, recovering: never_so, absent: never_so }
 }
 
 fn numbers(start: Int, end: Int) -> List<Int> { List.filled_by(end - start, i => start + i) }
@@ -54,6 +55,10 @@ fn Model.set_work(edit self, who: Int, start: Int, end: Int, has_worked: Bool) {
     for hour in home..min(home + @rules.recovery, @period.size()) { @recovering[who][hour] = true }
   }
 }
+
+fn Model.has_left(self, who: Int) -> Bool { who != nobody and @absent[who][@now] }
+
+fn Model.staying(self) -> List<Int> { numbers(0, 4).filter(who => not @has_left(who)) }
 
 fn Model.is_on_call(self, who: Int, hour: Int) -> Bool {
   @holders[0][hour] == who or @holders[1][hour] == who
@@ -110,6 +115,7 @@ fn Model.move_cells(edit self, agreed: [Cell]) -> Bool {
   if @is_late_for(agreed) { return false }
   cells = agreed.filter(cell => cell.hour >= @now)
   if cells.any(cell => @holders[cell.role][cell.hour] != cell.from) { return false }
+  if cells.any(cell => @has_left(cell.to)) { return false }
 
   before = copy @holders
   for cell in cells { @holders[cell.role][cell.hour] = cell.to }
@@ -180,6 +186,7 @@ fn propose(edit line: Sample, edit model: Model, who: Int) {
     })
 
     fits = part.all(cell => (cell.from == who) != (to == who))
+      and not part.any(cell => model.has_left(cell.from) or model.has_left(to))
       and not cells.any(cell => cell.role == role and hours.has(cell.hour))
     request: Text = if to == who { "take {words}" } else { "give {names[to]} {words}" }
     if fits {
@@ -229,6 +236,15 @@ fn report_or_unreport(edit line: Sample, edit model: Model, who: Int) {
   model.set_work(who, start, end, has_worked)
 }
 
+// Restarts the line with all four midwives, or with all but one.
+fn restart(edit line: Sample, edit model: Model, without: Int) {
+  for who in 0..4 {
+    for hour in model.now..model.period.size() { model.absent[who][hour] = who == without }
+  }
+
+  line.restart(model.staying().map(who => copy names[who]))
+}
+
 // Does what the server does every half minute.
 fn lapse(edit line: Sample, edit model: Model) {
   line.state.lapse_overdue_swaps(line.now)
@@ -247,13 +263,20 @@ fn lapse(edit line: Sample, edit model: Model) {
 // ## The roster and its gaps
 
 // Returns the role, start and end of each longest run of hours that are all picked and have one
-// holder, by their start.
-fn Model.runs(self, is_picked: fn(Int, Int) -> Bool) -> List<(Int, Int, Int)> {
+// holder, by their start. With `by_absence`, a run also ends where she leaves or comes back.
+fn Model.runs(
+  self,
+  by_absence: Bool = false,
+  is_picked: fn(Int, Int) -> Bool,
+) -> List<(Int, Int, Int)> {
   var runs = List<(Int, Int, Int)>()
   for role, holders in @holders {
     for hour, who in holders {
       if not is_picked(role, hour) { continue }
-      if hour > 0 and is_picked(role, hour - 1) and holders[hour - 1] == who {
+      if hour > 0
+          and is_picked(role, hour - 1)
+          and holders[hour - 1] == who
+          and not (by_absence and @is_abandoned(role, hour - 1) != @is_abandoned(role, hour)) {
         runs[runs.size - 1].2 = hour + 1
       } else {
         runs.push((role, hour, hour + 1))
@@ -264,18 +287,26 @@ fn Model.runs(self, is_picked: fn(Int, Int) -> Bool) -> List<(Int, Int, Int)> {
   runs.sorted_by(run => run.1)
 }
 
+fn Model.is_abandoned(self, role: Int, hour: Int) -> Bool {
+  @holders[role][hour] != nobody and @absent[@holders[role][hour]][hour]
+}
+
 fn Model.is_uncovered(self, role: Int, hour: Int) -> Bool {
-  @holders[role][hour] == nobody or @recovering[@holders[role][hour]][hour]
+  @holders[role][hour] == nobody
+    or @recovering[@holders[role][hour]][hour]
+    or @is_abandoned(role, hour)
 }
 
 // Returns the lines that list the uncovered hours among these, and the sentence with their totals.
 fn Model.gaps(self, is_in_window: fn(Int) -> Bool) -> (Text, Text) {
   var lines = "", totals = [0, 0]
   for (role, start, end) in @runs(
-    (role, hour) => is_in_window(hour) and @is_uncovered(role, hour)
+    by_absence: true,
+    (role, hour) => is_in_window(hour) and @is_uncovered(role, hour),
   ) {
     who = @holders[role][start]
-    reason: Text = if who == nobody { "nobody is on" } else { "{names[who]} is recovering" }
+    state = if @is_abandoned(role, start) { "has left" } else { "is recovering" }
+    reason: Text = if who == nobody { "nobody is on" } else { "{names[who]} {state}" }
     lines.add("Uncovered: {titles[role]} {@period.shown(start, end)}, {reason}.\n")
     totals[role] += 60 * (end - start)
   }
@@ -326,8 +357,8 @@ fn Model.rest_figures(self, who: Int, moved: [Int]) -> List<Text> {
 }
 
 fn Model.spread(self) -> Int {
-  totals = numbers(0, 4).map(who => @weekend_hours(who)).sorted()
-  totals[3] - totals[0]
+  totals = @staying().map(who => @weekend_hours(who)).sorted()
+  totals[totals.size - 1] - totals[0]
 }
 
 fn expect_same_effects(reply: Str, before: Model, cells: [Cell]) {
@@ -397,7 +428,7 @@ fn Model.best_choice(self, tired: Int, to: Int, duty: [Int]) -> Choice? {
 // ranking.
 fn expect_same_choices(reply: Str, model: Model, tired: Int, duty: [Int]) -> List<Choice> {
   has_weekend = duty.any(hour => model.period.is_weekend(hour))
-  choices = numbers(0, 4)
+  choices = model.staying()
     .filter_map(to => model.best_choice(tired, to, duty))
     .sorted_by(
       choice => (
@@ -461,13 +492,14 @@ fn compare(period: Period, rules: Rules, hours: Int) {
   for step in 1..=200 {
     model.now = 6 + (step - 1) * hours / 200
     line.now = midnight + 60 * model.now
-    who = Sim.below(4)
-    match Sim.below(30) {
-      0..=6 => plan_or_unplan(edit line, edit model, who)
+    who = sim.one_of(model.staying())
+    match Sim.below(31) {
+      0..=6 => plan_or_unplan(edit line, edit model, Sim.below(4))
       7..=11 => propose(edit line, edit model, who)
       12..=14 => report_or_unreport(edit line, edit model, who)
       15 => lapse(edit line, edit model)
       16..=18 => recover(edit line, edit model, who)
+      19 => restart(edit line, edit model, if model.staying().size == 4 { who } else { nobody })
       else => answer(edit line, edit model, who)
     }
 
