@@ -1,7 +1,7 @@
 // Words the uncovered minutes. Every reply that gives them gets its text here.
 import ./calendar { show_span }
 import ./hours { Hours }
-import ./roster { Roster, Shift }
+import ./roster { Roster, Shift, shifts_join }
 import ./team { Role }
 
 // Returns a line for each uncovered span, with the reason for it.
@@ -56,9 +56,17 @@ fn find(roster: Roster, window: Hours) -> List<Gap> {
 
 // A gap has one reason, so it ends where its midwife leaves or comes back.
 fn find_for(roster: Roster, role: Role, window: Hours) -> List<Gap> {
+  claim every minute: Int {
+    lists(result, role, minute) == (window.has(minute) and not roster.is_covered(role, minute))
+  }
+
+  claim if roster.shares_no_role() { lists_nothing_twice(result) }
+  claim every gap in result { gap.shift.role == role and gap.is_true_of(roster) }
+
   (uncovered, abandoned) = (roster.uncovered(role, window), roster.abandoned(role))
   left = roster.shifts(role, uncovered.intersection(abandoned))
   others = roster.shifts(role, uncovered.without(abandoned))
+  proof shifts_join(left, others)
   left.map(shift => Gap { shift, has_left: true })
     + others.map(shift => Gap { shift, has_left: false })
 }

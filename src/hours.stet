@@ -100,9 +100,10 @@ pub fn Hours.without(self, other: Hours) -> Hours {
 
 // Returns every minute from `start` on.
 pub fn onward(start: Minute) -> Hours {
+  require start < last_minute
   claim every minute: Int { result.has(minute) == (start <= minute < last_minute) }
 
-  if start == last_minute { Hours() } else { Span { start, end: last_minute }.hours() }
+  Span { start, end: last_minute }.hours()
 }
 
 // Returns whether the set runs to the end of time.

@@ -127,7 +127,7 @@ pub fn make_checked(roster: Roster, moves: [Move], practice: Practice, now: Minu
 
 // ## Lemmas
 
-// Whoever takes a minute isn't recovering in it, so she covers it.
+// Whoever takes a minute isn't recovering or absent in it, so she covers it.
 pub proof fn cover_is_kept(
   moves: [Move],
   now: Minute,
@@ -144,7 +144,9 @@ pub proof fn cover_is_kept(
   // Without this step, the proof needs a long search.
   prove every move in moves, minute: Int {
     if move.passes(move.role, minute, now) {
-      after.holds(move.to, move.role, minute) and not after.is_recovering(move.to, minute)
+      after.holds(move.to, move.role, minute)
+        and not after.is_recovering(move.to, minute)
+        and not after.is_absent(move.to, minute)
     }
   }
 }

@@ -124,7 +124,7 @@ pub spec fn asks_only_midwives(before: State, after: State, midwives: [Name]) ->
   }
 }
 
-// Only her own reports change a midwife's work or her recovery.
+// Only her own reports change a midwife's work or her recovery, and no command changes an absence.
 pub spec fn reports_only_for_user(
   before: Roster,
   after: Roster,
@@ -145,7 +145,7 @@ pub spec fn is_reported(
   span: Span,
   has_worked: Bool,
 ) -> Bool {
-  every name: Name, minute: Int {
+  after.has_absences_of(before) and every name: Name, minute: Int {
     after.has_worked(name, minute)
         == (if name == user and span.has(minute) {
           has_worked
@@ -157,10 +157,35 @@ pub spec fn is_reported(
 }
 
 // A start changes no duty, no swap and no reported work.
-pub spec fn only_reworks_recovery(before: State, after: State) -> Bool {
+pub spec fn only_reworks_cover(before: State, after: State) -> Bool {
   after.roster.has_duties_of(before.roster)
     and after.roster.has_work_of(before.roster)
     and after.has_swaps_of(before)
+}
+
+// **Leaving.** A start changes an absence only from its own minute on, and only if she has just
+// left or come back. All the duty ahead of one who has just left is then in her absence.
+pub spec fn follows_tokens(before: Roster, after: Roster, midwives: [Name], now: Minute) -> Bool {
+  after.knows_who_left(midwives)
+    and every name: Name { follows_token(before, after, name, midwives.has(name), now) }
+}
+
+pub spec fn follows_token(
+  before: Roster,
+  after: Roster,
+  name: Name,
+  has_token: Bool,
+  now: Minute,
+) -> Bool {
+  every role: Role, minute: Int {
+    if minute < now or before.is_gone(name) != has_token {
+      after.is_absent(name, minute) == before.is_absent(name, minute)
+    } else if has_token {
+      not after.is_absent(name, minute)
+    } else if after.holds(name, role, minute) {
+      after.is_absent(name, minute)
+    }
+  }
 }
 
 // While the line runs, all that happens without a command is that overdue swaps lapse.

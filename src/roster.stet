@@ -2,6 +2,7 @@
 import server/store
 import ./hours { Hours, Minute, Span }
 import ./problems { Problem }
+import ./promises
 import ./rest { Rules }
 import ./team { Name, Practice, Role }
 
@@ -82,6 +83,13 @@ pub spec fn Roster.is_absent(self, midwife: Name, minute: Int) -> Bool {
 // She has left, and hasn't come back.
 pub spec fn Roster.is_gone(self, midwife: Name) -> Bool {
   @schedules.row(midwife) is some(schedule) and schedule.absence.is_endless()
+}
+
+// Of those who have ever had hours, just the ones who aren't among `midwives` are gone.
+pub spec fn Roster.knows_who_left(self, midwives: [Name]) -> Bool {
+  every name: Name {
+    if @schedules.row(name) is not none { @is_gone(name) != midwives.has(name) }
+  }
 }
 
 pub spec fn Roster.has_worked(self, midwife: Name, minute: Int) -> Bool {
@@ -166,6 +174,7 @@ pub fn Roster.midwives(self) -> List<Name> {
     if @schedules.row(name) is not none { result.has(name) }
   }
 
+  claim every name in result { @schedules.row(name) is not none }
   claim every j in 0..result.size {
     every i in 0..j { result[i] != result[j] }
   }
@@ -424,6 +433,8 @@ fn Roster.set_presence(edit self, midwife: Name, is_present: Bool, now: Minute) 
 // Returns whether everyone's recovery is what her work earns by the practice's rules, and just
 // those who aren't in the practice have left.
 pub fn Roster.follows(self, practice: Practice) -> Bool {
+  claim if result { @knows_who_left(practice.midwives) }
+
   @midwives().all(midwife => {
     schedule = @schedule(midwife)
     schedule.recovery == practice.rules.recovery_after(schedule.worked)
@@ -434,8 +445,24 @@ pub fn Roster.follows(self, practice: Practice) -> Bool {
 // Works out everyone's recovery again, and notes who has left or come back.
 pub fn Roster.apply(edit self, practice: Practice, now: Minute) {
   claim @has_duties_of(old self) and @has_work_of(old self)
+  claim promises.follows_tokens(old self, self, practice.midwives, now)
 
-  for midwife in @midwives() {
+  spec before = self
+  names = @midwives()
+  for done, midwife in names {
+    invariant every name: Name {
+      (@schedules.row(name) is none) == (before.schedules.row(name) is none)
+    }
+
+    invariant every i in done..names.size {
+      identical(@schedules.row(names[i]), before.schedules.row(names[i]))
+    }
+
+    invariant every i in 0..done {
+      @is_gone(names[i]) != practice.midwives.has(names[i])
+        and promises.follows_token(before, self, names[i], practice.midwives.has(names[i]), now)
+    }
+
     @set_work(practice.rules, midwife, @schedule(midwife).worked)
     @set_presence(midwife, practice.midwives.has(midwife), now)
   }
@@ -443,7 +470,7 @@ pub fn Roster.apply(edit self, practice: Practice, now: Minute) {
 
 // ## Lemmas
 
-proof fn shifts_join(left: [Shift], right: [Shift]) {
+pub proof fn shifts_join(left: [Shift], right: [Shift]) {
   claim every role: Role, minute: Int {
     lists(left + right, role, minute) == (lists(left, role, minute) or lists(right, role, minute))
   }

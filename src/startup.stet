@@ -15,7 +15,8 @@ pub fn apply_settings(practice: Practice) {
 
 fn save(practice: Practice, now: Minute) {
   database.change(rules.no_caller(), (state, _) => {
-    claim promises.only_reworks_recovery(old state, state)
+    claim promises.only_reworks_cover(old state, state)
+    claim promises.follows_tokens((old state).roster, state.roster, practice.midwives, now)
 
     update(edit state, practice, now)
   })
