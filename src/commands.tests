@@ -91,6 +91,15 @@ test "nobody is planned in her recovery, and a mistaken report can be taken back
   _ = line.run("planner", ["plan anna backup 08:00 17:00"])
 }
 
+test "a midwife who works through her recovery isn't planned until she has had it" {
+  var line = planned([])
+  line.now = calendar.parse_time("2030-03-05T19:50")
+  expect line.run("bea", ["report 01:00 07:50", "report 08:00 19:50"])
+    .contains("You're recovering until Wed 2030-03-06T07:40.")
+  expect line.send("planner", "plan bea first 2030-03-06T07:39 12:00").starts_with("ERR rest")
+  _ = line.run("planner", ["plan bea first 2030-03-06T07:40 12:00"])
+}
+
 test "a swap waits for the colleagues in it" {
   var line = planned(["anna first 08:00 20:00", "cor backup 20:00 22:00"])
   expect line.run("anna", [

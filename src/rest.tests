@@ -79,3 +79,10 @@ test "a night's work is measured in real hours when the clocks change" {
   expect recovery_after(["2027-03-28T01:00 05:00"]) == []
   expect recovery_after(["2027-10-31T01:00 04:00"]).size == 1
 }
+
+test "work in a recovery puts its end off by as long, and work after it doesn't" {
+  expect recovery_after(["2030-03-05T01:00 05:00", "2030-03-05T17:00 18:00"])
+    == ["Tue 2030-03-05T05:00 to Tue 2030-03-05T17:00 (12h)"]
+  expect recovery_after(["2030-03-05T01:00 05:00", "2030-03-05T16:59 18:00"])
+    == ["Tue 2030-03-05T05:00 to Tue 2030-03-05T18:01 (13h01m)"]
+}
