@@ -52,7 +52,12 @@ fn Model.set_work(edit self, who: Int, start: Int, end: Int, has_worked: Bool) {
     var home = hours[hours.size - 1]
     while @worked[who].get(home) == true { home += 1 }
 
-    for hour in home..min(home + @rules.recovery, @period.size()) { @recovering[who][hour] = true }
+    var hours_off = 0
+    for hour in home..@period.size() {
+      if hours_off == @rules.recovery { break }
+      @recovering[who][hour] = true
+      if not @worked[who][hour] { hours_off += 1 }
+    }
   }
 }
 
