@@ -4,8 +4,6 @@
 - **When does a recovery begin, if she's called out again?** Here, at the end of the night's last
   work. If she works 00:00 to 04:00 and then 07:40 to 07:50, the hours between stop counting as
   uncovered, though they were reported so at the time. It could begin once the night is long.
-- **Does work by day put off a recovery?** Not here, unless it runs on from the night without a
-  break. If she goes back to work from 08:00 to 17:50, that recovery still ends at 19:50.
 
 ## Rules that must always hold
 1. I'm never first call and backup at the same moment, and nobody shares my role with me.

@@ -53,6 +53,11 @@ test "help lists only what the user may do" {
   expect not line.send("anna", "help").contains("unplan NAME")
 }
 
+test "the rules say that work doesn't count toward recovery" {
+  var line = planned([])
+  expect line.send("anna", "rules").contains("Work doesn't count toward recovery")
+}
+
 test "a stretch may be 49 hours, and takes in a break of under 11 hours" {
   var line = planned(["anna first 08:00 08:00", "anna backup 2027-03-02T08:00 2027-03-03T09:00"])
   expect line.send("planner", "plan anna first 2027-03-03T09:00 09:01")

@@ -38,6 +38,7 @@ fn list_rules(rules: Rules) -> Text {
     A stretch of duty lasts at most {rules.max_stretch}h, and only a break of {rules.min_rest}h ends it.
     Any 7 days hold at most {rules.max_week}h of duty.
     Work of {rules.long_night}h between 22:00 and 08:00 is a long night, and earns {rules.recovery}h of recovery.
+    Work doesn't count toward recovery, so it puts off the end.
     OK First call, backup and reported work all count as duty.
     """
 }

@@ -151,25 +151,37 @@ fn minutes_before(busy: Hours, totals: [Int], minute: Int) -> Int {
 
 // ## Long nights
 
-// `end` is when the last of the night's work ended, which may be later in the day.
-data NightsWork { minutes: Int, end: Minute }
-
-// Returns the time off that this work has earned. A night's call-outs add up.
+// Returns the time off that this work has earned.
 pub fn Rules.recovery_after(self, worked: Hours) -> Hours {
-  var nights = Map<Minute, NightsWork>()
-  for work in worked.spans {
-    for night in calendar.nights(work) {
-      edit total = nights.get_or_insert(night.start, NightsWork { minutes: 0, end: work.end })
-      total.minutes += work.hours().intersection(night.hours()).minutes()
-      total.end = work.end
-    }
+  var recovery = Hours()
+  for night in nights_of(worked) {
+    if @recovery_for(worked, night) is some(span) { recovery = recovery.union(span.hours()) }
   }
 
-  var recovery = Hours()
-  for _, night in nights {
-    if night.minutes >= @long_night * hour {
-      recovery =
-        recovery.union(Span { start: night.end, end: night.end + @recovery * hour }.hours())
+  recovery
+}
+
+// Returns each night in which she did any work.
+fn nights_of(worked: Hours) -> List<Span> {
+  var nights = worked.spans.flat_map(work => calendar.nights(work))
+  nights.dedup()
+  nights
+}
+
+// Returns the recovery that one night earns, if it's long. Its call-outs add up.
+fn Rules.recovery_for(self, worked: Hours, night: Span) -> Span? {
+  var minutes = 0, recovery: Span? = none
+  for i in worked.spans.partition_point(work => work.end <= night.start)..worked.spans.size {
+    work = worked.spans[i]
+    if work.start < night.end {
+      minutes += min(work.end, night.end) - max(work.start, night.start)
+      if minutes >= @long_night * hour {
+        recovery = Span { start: work.end, end: work.end + @recovery * hour }
+      }
+    } else if recovery is some(span) and work.start < span.end {
+      recovery = Span { ..span, end: span.end + work.minutes() }
+    } else {
+      break
     }
   }
 
