@@ -555,6 +555,40 @@ test "a long night ends in a replacement" {
   })
 }
 
+test "a second call-out and a day's work only add to the hours that a long night leaves uncovered" {
+  with_server(() => {
+    set_clock("2030-03-05T00:00")
+    for name in everyone { _ = sign_in(name) }
+    run("planner", ["plan anna first now 2030-03-06T12:00", "plan cor backup now 2030-03-06T12:00"])
+    request = "gaps 2030-03-05 2030-03-06T12:00"
+
+    set_clock("2030-03-05T04:00")
+    expect ask("anna", "report 00:00 04:00").contains("recovering until Tue 2030-03-05T16:00.")
+    set_clock("2030-03-05T07:50")
+    expect ask("anna", "report 07:40 07:50").contains("recovering until Tue 2030-03-05T19:50.")
+    after_night = ask("anna", request)
+    expect after_night == """
+      Uncovered: first call Tue 2030-03-05T04:00 to Tue 2030-03-05T19:50 (15h50m), anna is recovering.
+      OK Uncovered minutes: first call 950, backup 0.
+      """
+
+    set_clock("2030-03-05T17:50")
+    reply = ask("anna", "report 08:00 17:50")
+    expect reply.contains("recovering until Wed 2030-03-06T05:40.") and reply.contains("Choice 1")
+    for name in ["bea", "cor", "dewi", "planner"] {
+      expect warnings_for(name).last()
+        == "anna had a long night, so 11h50m of her duty is uncovered. Type: gaps"
+    }
+
+    expect ask("anna", request) == """
+      Uncovered: first call Tue 2030-03-05T04:00 to Wed 2030-03-06T05:40 (25h40m), anna is recovering.
+      OK Uncovered minutes: first call 1540, backup 0.
+      """
+    run("anna", ["unreport 08:00 17:50"])
+    expect ask("anna", request) == after_night
+  })
+}
+
 test "a swap that isn't agreed in time lapses by itself, and stays so if the clock goes back" {
   with_server(() => {
     open_practice()

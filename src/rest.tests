@@ -86,3 +86,11 @@ test "work in a recovery puts its end off by as long, and work after it doesn't"
   expect recovery_after(["2030-03-05T01:00 05:00", "2030-03-05T16:59 18:00"])
     == ["Tue 2030-03-05T05:00 to Tue 2030-03-05T18:01 (13h01m)"]
 }
+
+test "a recovery begins after the work that makes the night long, and takes in later call-outs" {
+  expect recovery_after([
+    "2030-03-04T22:00 01:00",
+    "2030-03-05T02:00 03:30",
+    "2030-03-05T06:00 06:30",
+  ]) == ["Tue 2030-03-05T03:30 to Tue 2030-03-05T18:30 (15h)"]
+}
