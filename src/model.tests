@@ -49,14 +49,14 @@ fn Model.set_work(edit self, who: Int, start: Int, end: Int, has_worked: Bool) {
   @recovering[who] = List.filled(@period.size(), false)
   for _, hours in nights {
     if hours.size < @rules.long_night { continue }
-    var home = hours[hours.size - 1]
+    var home = hours[@rules.long_night - 1]
     while @worked[who].get(home) == true { home += 1 }
 
     var hours_off = 0
     for hour in home..@period.size() {
       if hours_off == @rules.recovery { break }
       @recovering[who][hour] = true
-      if not @worked[who][hour] { hours_off += 1 }
+      if hour > hours[hours.size - 1] and not @worked[who][hour] { hours_off += 1 }
     }
   }
 }

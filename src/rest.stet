@@ -151,6 +151,30 @@ fn minutes_before(busy: Hours, totals: [Int], minute: Int) -> Int {
 
 // ## Long nights
 
+// By this minute she has had a break, before which the night's work already made it long.
+pub spec fn Rules.has_begun(self, worked: Hours, night: Span, minute: Int) -> Bool {
+  any home in night.start..=minute { @is_break_in_long_night(worked, night, home) }
+}
+
+pub spec fn Rules.is_break_in_long_night(self, worked: Hours, night: Span, minute: Int) -> Bool {
+  not worked.has(minute) and worked.count(night.start, min(minute, night.end)) >= @long_night * 60
+}
+
+// By this minute she has had `recovery` hours without work, since each minute of the night's work.
+pub spec fn Rules.has_ended(self, worked: Hours, night: Span, minute: Int) -> Bool {
+  every since in night.start..night.end {
+    if worked.has(since) { time_off(worked, since, minute) >= @recovery * 60 }
+  }
+}
+
+pub spec fn time_off(worked: Hours, start: Int, end: Int) -> Int {
+  end - start - worked.count(start, end)
+}
+
+pub spec fn Rules.earns(self, worked: Hours, night: Span, minute: Int) -> Bool {
+  @has_begun(worked, night, minute) and not @has_ended(worked, night, minute)
+}
+
 // Returns the time off that this work has earned.
 pub fn Rules.recovery_after(self, worked: Hours) -> Hours {
   var recovery = Hours()
@@ -170,6 +194,11 @@ fn nights_of(worked: Hours) -> List<Span> {
 
 // Returns the recovery that one night earns, if it's long. Its call-outs add up.
 fn Rules.recovery_for(self, worked: Hours, night: Span) -> Span? {
+  // **Recovery.** It's every minute from its beginning to its end, and no other.
+  claim every minute: Int {
+    (result is some(span) and span.has(minute)) == @earns(worked, night, minute)
+  }
+
   var minutes = 0, recovery: Span? = none
   for i in worked.spans.partition_point(work => work.end <= night.start)..worked.spans.size {
     work = worked.spans[i]
