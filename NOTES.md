@@ -1,9 +1,7 @@
 # Notes
 
 ## Open questions about the spec
-- **When does a recovery begin, if she's called out again?** Here, at the end of the night's last
-  work. If she works 00:00 to 04:00 and then 07:40 to 07:50, the hours between stop counting as
-  uncovered, though they were reported so at the time. It could begin once the night is long.
+None.
 
 ## Rules that must always hold
 1. I'm never first call and backup at the same moment, and nobody shares my role with me.
@@ -14,6 +12,8 @@
 6. What the line has confirmed is still there after a crash.
 7. No minute counts as covered by a midwife who had left by then, and her leaving uncovers no earlier
    minute.
+8. My recovery is exactly what my reported work earns under today's settings, after a report, an
+   unreport or a restart.
 
 ## Other rules that a user would notice
 - The practice's rest rules are the defaults that README.md lists.

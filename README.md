@@ -81,8 +81,10 @@ First call, backup and reported work all count as duty. Each flag takes whole ho
 | The work between 22:00 and 08:00, added up, that makes a night long | `--long-night` | 4 |
 | The hours without work that end her recovery from it, in which she gets no new hours | `--recovery` | 12 |
 
-Work doesn't count toward recovery. The hours are added up from the end of the night's last work, so
-ten minutes of work by day put the end off by ten minutes. Being on call puts nothing off.
+A **recovery** begins at the end of the unbroken work in which the night becomes long, and takes in
+everything from there to its end, later work included. Work doesn't count toward recovery. The hours
+are added up from the end of the night's last work, so ten minutes of work by day put the end off by
+ten minutes. Being on call puts nothing off.
 
 A minute is **uncovered** if nobody has the role, or the midwife who has it is recovering or has
 left. She has left from the minute that the line first starts without her in TOKENS, until it starts

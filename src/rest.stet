@@ -205,7 +205,7 @@ fn Rules.recovery_for(self, worked: Hours, night: Span) -> Span? {
     if work.start < night.end {
       minutes += min(work.end, night.end) - max(work.start, night.start)
       if minutes >= @long_night * hour {
-        recovery = Span { start: work.end, end: work.end + @recovery * hour }
+        recovery = Span { start: recovery?.start else work.end, end: work.end + @recovery * hour }
       }
     } else if recovery is some(span) and work.start < span.end {
       recovery = Span { ..span, end: span.end + work.minutes() }
