@@ -241,3 +241,14 @@ pub proof fn count_by_spans(set: Hours, next: Int, at: Int) {
     count_by_spans(set, if has_just_ended { next - 1 } else { next }, at - 1)
   }
 }
+
+// A count is between none of the minutes and all of them.
+pub proof fn count_is_bounded(set: Hours, start: Int, end: Int) {
+  require start <= end
+  claim 0 <= set.count(start, end) <= end - start
+  claim if (every minute in start..end { set.has(minute) }) { set.count(start, end) == end - start }
+  claim if (every minute in start..end { not set.has(minute) }) { set.count(start, end) == 0 }
+  decreases end - start
+
+  if start < end { count_is_bounded(set, start, end - 1) }
+}

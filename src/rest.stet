@@ -200,18 +200,57 @@ fn Rules.recovery_for(self, worked: Hours, night: Span) -> Span? {
   }
 
   var minutes = 0, recovery: Span? = none
+  spec var at: Int = night.start    // All the work before this has been looked at.
+  spec var last: Int = night.start  // The last minute of it that's in the night.
   for i in worked.spans.partition_point(work => work.end <= night.start)..worked.spans.size {
+    invariant night.start <= at and worked.is_next(i, at)
+    invariant minutes == worked.count(night.start, min(at, night.end))
+    invariant if recovery is some(span) {
+      minutes >= @long_night * 60
+        and @begins_at(worked, night, span.start)
+        and is_last_work(worked, night, at, last)
+        and at < span.end
+        and span.start <= at
+        and time_off(worked, last, at) + span.end - at == @recovery * 60
+    } else {
+      minutes < @long_night * 60
+    }
+
+    invariant i == worked.spans.size or at <= worked.spans[i].start or at == night.start
+
     work = worked.spans[i]
+    spec from = max(work.start, night.start)
+    proof hours.count_is_bounded(worked, at, from)
+    proof hours.count_is_bounded(worked, from, work.end)
     if work.start < night.end {
       minutes += min(work.end, night.end) - max(work.start, night.start)
+      proof hours.count_is_bounded(worked, from, min(work.end, night.end))
+      spec last = min(work.end, night.end) - 1
+      proof hours.count_is_bounded(worked, last, work.end)
       if minutes >= @long_night * hour {
+        if recovery is none {
+          proof first_break(self, worked, night, from, work.end)
+        }
+
         recovery = Span { start: recovery?.start else work.end, end: work.end + @recovery * hour }
       }
     } else if recovery is some(span) and work.start < span.end {
+      proof hours.count_is_bounded(worked, min(at, night.end), night.end)
       recovery = Span { ..span, end: span.end + work.minutes() }
     } else {
       break
     }
+
+    spec at = work.end
+  }
+
+  if recovery is some(span) {
+    proof hours.count_is_bounded(worked, at, span.end - 1)
+    proof hours.count_is_bounded(worked, at, span.end)
+    proof rest_is_over(self, worked, night, last, span.end)
+  } else {
+    proof hours.count_is_bounded(worked, min(at, night.end), night.end)
+    proof short_night(self, worked, night)
   }
 
   recovery
@@ -247,5 +286,61 @@ proof fn slide_back(busy: Hours, earliest: Int, latest: Int, most: Int, start: I
 
   if start > earliest and busy.has(start - 1) {
     slide_back(busy, earliest, latest, most, start - 1)
+  }
+}
+
+spec fn Rules.begins_at(self, worked: Hours, night: Span, start: Int) -> Bool {
+  every minute: Int { @has_begun(worked, night, minute) == (minute >= start) }
+}
+
+// `last` is the last minute of the night's work before `at`.
+spec fn is_last_work(worked: Hours, night: Span, at: Int, last: Int) -> Bool {
+  night.start <= last < min(at, night.end)
+    and worked.has(last)
+    and every minute in last + 1..min(at, night.end) { not worked.has(minute) }
+}
+
+// If the night becomes long in the unbroken work from `start` to `end`, recovery begins at `end`.
+proof fn first_break(rules: Rules, worked: Hours, night: Span, start: Int, end: Int) {
+  require night.start <= start < min(end, night.end),
+    every minute in start..end { worked.has(minute) }
+  require worked.count(night.start, start) < rules.long_night * 60
+  require rules.is_break_in_long_night(worked, night, end)
+  claim rules.begins_at(worked, night, end)
+
+  prove every minute in night.start..start {
+    not rules.is_break_in_long_night(worked, night, minute)
+  } by {
+    hours.count_is_bounded(worked, minute, start)
+  }
+}
+
+proof fn short_night(rules: Rules, worked: Hours, night: Span) {
+  require worked.count(night.start, night.end) < rules.long_night * 60
+  claim every minute: Int { not rules.has_begun(worked, night, minute) }
+
+  prove every minute: Int { not rules.is_break_in_long_night(worked, night, minute) } by {
+    hours.count_is_bounded(worked, min(minute, night.end), night.end)
+  }
+}
+
+// Time off only grows, so a recovery ends at the first minute by which there's enough of it.
+proof fn rest_is_over(rules: Rules, worked: Hours, night: Span, last: Int, end: Int) {
+  require is_last_work(worked, night, night.end, last)
+  require time_off(worked, last, end - 1) < rules.recovery * 60 <= time_off(worked, last, end)
+  claim every minute: Int { rules.has_ended(worked, night, minute) == (minute >= end) }
+
+  prove every minute: Int {
+    (time_off(worked, last, minute) >= rules.recovery * 60) == (minute >= end)
+  } by {
+    if minute >= end {
+      hours.count_is_bounded(worked, end, minute)
+    } else {
+      hours.count_is_bounded(worked, minute, end - 1)
+    }
+  }
+
+  prove every since in night.start..=last { time_off(worked, since, last) >= 0 } by {
+    hours.count_is_bounded(worked, since, last)
   }
 }
