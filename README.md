@@ -101,8 +101,9 @@ them. The proofs trust the libraries that store the rows and check the tokens.
 | A duty changes only by the planner's `plan` or `unplan`, or as a swap takes effect, and never in the past. A report, a decline or a lapse moves none. | Reading the clock, and the names and times in a request, is only tested. |
 | A swap takes effect only when everyone who gives or takes hours in it has agreed. Then every part happens, and no other duty changes. A part that may start late passes from that minute on. | That a plan or a swap which is allowed does go through, and which parts may start late, are only tested. |
 | A midwife agrees only by proposing her own draft, or confirming that swap's number, on a connection where she signed in. A new swap has only the practice's midwives in it. Its parts never change, and once it has ended, nothing about it does. | That a draft holds what she typed, that she's shown a swap's parts, and that only those in a swap can call it off, are only tested. |
-| No plan or swap gives anyone a minute in her recovery or her absence, in a stretch that's too long or in 168 hours that are too heavy. The rest check refuses just those. | Working out when a recovery is, from the work that she reported, is only tested. |
-| Only her own reports change a midwife's work. While the line runs, only they change her recovery, and only they or `unplan` leave a covered minute uncovered. | That a restart brings every recovery into line with the settings is only tested. |
+| No plan or swap gives anyone a minute in her recovery or her absence, in a stretch that's too long or in 168 hours that are too heavy. The rest check refuses just those. | Reading the settings is only tested. |
+| After a report, an unreport or a start that saves, her recovery is exactly the minutes that her reported work earns under today's settings. | Finding the nights that she worked in, from 22:00 to 08:00 Dutch time, is only tested. |
+| Only her own reports change a midwife's work. While the line runs, only they change her recovery, and only they or `unplan` leave a covered minute uncovered. | That a start saves whenever a recovery is out of date is only tested. |
 | When a start saves that a midwife has left, all her duty from that minute on is uncovered, and no earlier minute is. Nothing else changes her absence but a start with her again, which ends it from that minute. | That a start saves whenever it has to, the minute that it reads from the clock, and the warning are only tested. |
 | The `Uncovered` lines for a window have each of its uncovered minutes once and no other, with a true reason. Its totals count the same minutes. | Choosing the window, counting a draft's picks as cover, the order and wording of the lines, their Dutch times, and putting them in a reply are only tested. |
 

@@ -20,6 +20,7 @@ pub spec fn are_kept(
     and agrees_only_for_user(before, after, context.user, draft, command)
     and asks_only_midwives(before, after, context.practice.midwives)
     and reports_only_for_user(before.roster, after.roster, context.user, command)
+    and reworks_recovery(after.roster, context, command)
     and keeps_to_consent(before, after, context.now, command)
     and keeps_to_rest(before.roster, after.roster, context.practice.rules)
     and keeps_cover(before.roster, after.roster, command)
@@ -153,6 +154,13 @@ pub spec fn is_reported(
           before.has_worked(name, minute)
         })
       and (name == user or after.is_recovering(name, minute) == before.is_recovering(name, minute))
+  }
+}
+
+// **Her recovery follows her work,** whenever that changes.
+pub spec fn reworks_recovery(after: Roster, context: Context, command: Command) -> Bool {
+  if command is :report(_) | :unreport(_) {
+    after.has_earned_recovery(context.practice.rules, context.user)
   }
 }
 

@@ -177,8 +177,17 @@ pub spec fn Rules.earns(self, worked: Hours, night: Span, minute: Int) -> Bool {
 
 // Returns the time off that this work has earned.
 pub fn Rules.recovery_after(self, worked: Hours) -> Hours {
+  claim every minute: Int {
+    result.has(minute) == any night in nights_of(worked) { @earns(worked, night, minute) }
+  }
+
   var recovery = Hours()
-  for night in nights_of(worked) {
+  nights = nights_of(worked)
+  for done, night in nights {
+    invariant every minute: Int {
+      recovery.has(minute) == any i in 0..done { @earns(worked, nights[i], minute) }
+    }
+
     if @recovery_for(worked, night) is some(span) { recovery = recovery.union(span.hours()) }
   }
 

@@ -92,6 +92,13 @@ pub spec fn Roster.knows_who_left(self, midwives: [Name]) -> Bool {
   }
 }
 
+// Her recovery is exactly what her reported work earns by these rules.
+pub spec fn Roster.has_earned_recovery(self, rules: Rules, midwife: Name) -> Bool {
+  if @schedules.row(midwife) is some(schedule) {
+    schedule.recovery == rules.recovery_after(schedule.worked)
+  }
+}
+
 pub spec fn Roster.has_worked(self, midwife: Name, minute: Int) -> Bool {
   @schedules.row(midwife) is some(schedule) and schedule.worked.has(minute)
 }
@@ -408,6 +415,7 @@ pub fn Roster.release(edit self, midwife: Name, role: Role, span: Span) fails Pr
 // Replaces the work that a midwife has reported. Her duties stay hers, even those in her recovery.
 pub fn Roster.set_work(edit self, rules: Rules, midwife: Name, take worked: Hours) {
   claim @has_duties_of(old self) and @has_absences_of(old self)
+  claim @has_earned_recovery(rules, midwife)
 
   var schedule = @schedule(midwife)
   schedule.recovery = rules.recovery_after(worked)
@@ -434,6 +442,9 @@ fn Roster.set_presence(edit self, midwife: Name, is_present: Bool, now: Minute) 
 // those who aren't in the practice have left.
 pub fn Roster.follows(self, practice: Practice) -> Bool {
   claim if result { @knows_who_left(practice.midwives) }
+  claim if result {
+    every name: Name { @has_earned_recovery(practice.rules, name) }
+  }
 
   @midwives().all(midwife => {
     schedule = @schedule(midwife)
@@ -446,6 +457,7 @@ pub fn Roster.follows(self, practice: Practice) -> Bool {
 pub fn Roster.apply(edit self, practice: Practice, now: Minute) {
   claim @has_duties_of(old self) and @has_work_of(old self)
   claim promises.follows_tokens(old self, self, practice.midwives, now)
+  claim every name: Name { @has_earned_recovery(practice.rules, name) }
 
   spec before = self
   names = @midwives()
@@ -458,6 +470,7 @@ pub fn Roster.apply(edit self, practice: Practice, now: Minute) {
       identical(@schedules.row(names[i]), before.schedules.row(names[i]))
     }
 
+    invariant every i in 0..done { @has_earned_recovery(practice.rules, names[i]) }
     invariant every i in 0..done {
       @is_gone(names[i]) != practice.midwives.has(names[i])
         and promises.follows_token(before, self, names[i], practice.midwives.has(names[i]), now)

@@ -5,7 +5,7 @@ import ./calendar
 import ./hours { Minute }
 import ./promises
 import ./state { database, State }
-import ./team { Practice }
+import ./team { Name, Practice }
 
 // This writes only if it has to, so that the line can still be read when the disk is full.
 pub fn apply_settings(practice: Practice) {
@@ -17,6 +17,7 @@ fn save(practice: Practice, now: Minute) {
   database.change(rules.no_caller(), (state, _) => {
     claim promises.only_reworks_cover(old state, state)
     claim promises.follows_tokens((old state).roster, state.roster, practice.midwives, now)
+    claim every name: Name { state.roster.has_earned_recovery(practice.rules, name) }
 
     update(edit state, practice, now)
   })
