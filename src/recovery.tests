@@ -48,6 +48,17 @@ test "a pick that's no longer allowed covers nothing" {
   expect line.send("anna", "drop 1").contains("Choice 1: cor")
 }
 
+test "a draft that isn't allowed lists the gaps in all of her duty, and not just in her recovery" {
+  var line = planned(["anna first 2030-03-05T08:00 20:00", "cor backup 2030-03-05T08:00 12:00"])
+  line.now = calendar.parse_time("2030-03-05T06:00")
+  reply = line.run("anna", ["report 01:00 05:00", "give cor first 08:00 20:00"])
+  expect reply.contains("Not allowed: cor would be both") and reply.ends_with("""
+    Uncovered: first call Tue 2030-03-05T08:00 to Tue 2030-03-05T17:00 (9h), anna is recovering.
+    Uncovered: backup Tue 2030-03-05T12:00 to Tue 2030-03-05T20:00 (8h), nobody is on.
+    OK Uncovered minutes: first call 540, backup 480. Next: drop or cancel.
+    """)
+}
+
 test "replacements are ranked for a next duty that comes after the recovery too" {
   var line = planned(["anna first 2027-03-06 2027-03-07", "bea backup 2027-03-06 2027-03-07"])
   reply = line.send("anna", "report 01:00 05:00")
