@@ -105,7 +105,8 @@ them. The proofs trust the libraries that store the rows and check the tokens.
 | After a report, an unreport or a start that saves, her recovery is exactly the minutes that her reported work earns under today's settings. | Finding the nights that she worked in, from 22:00 to 08:00 Dutch time, is only tested. |
 | Only her own reports change a midwife's work. While the line runs, only they change her recovery, and only they or `unplan` leave a covered minute uncovered. | That a start saves whenever a recovery is out of date is only tested. |
 | When a start saves that a midwife has left, all her duty from that minute on is uncovered, and no earlier minute is. Nothing else changes her absence but a start with her again, which ends it from that minute. | That a start saves whenever it has to, the minute that it reads from the clock, and the warning are only tested. |
-| The `Uncovered` lines for a window have each of its uncovered minutes once and no other, with a true reason. Its totals count the same minutes. | Choosing the window, counting a draft's picks as cover, the order and wording of the lines, their Dutch times, and putting them in a reply are only tested. |
+| The `Uncovered` lines for a window have each of its uncovered minutes once and no other, with a true reason. Its totals count the same minutes. | The order and wording of the lines, their Dutch times, and the window and the reply of `gaps` and `roster` are only tested. |
+| Each review in the recovery dialogue has those lines and totals for her whole next duty, and takes her draft as cover only if it could be agreed. | Finding her next duty, and that the reply has no further such lines, are only tested. |
 
 ### Checked at every save
 A midwife's quota of spans. Two proved rules are also checked: that nobody shares a role, and that a

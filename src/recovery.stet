@@ -34,6 +34,17 @@ pub fn open(edit current: Draft?, roster: Roster, context: Context) -> Text {
 
 // Shows where the dialogue stands, and keeps the offers so that a pick gets just what was shown.
 pub fn review(edit draft: Draft, roster: Roster, context: Context) -> Text {
+  // **Uncovered minutes.** The reply lists and counts those of her whole next duty. It takes the
+  // draft as cover only if that could be agreed.
+  spec whole_duty = replacements.next_duty(roster.schedule(context.user), context.now)
+  claim if moves.make_checked(roster, draft.moves, context.practice, context.now) returns agreed {
+    result.contains(gaps.list(agreed, whole_duty))
+      and result.contains(gaps.total(agreed, whole_duty))
+  } else {
+    result.contains(gaps.list(roster, whole_duty))
+      and result.contains(gaps.total(roster, whole_duty))
+  }
+
   Context { user, now, practice, .. } = context
   schedule = roster.schedule(user)
   duty = replacements.next_duty(schedule, now)
