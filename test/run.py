@@ -16,8 +16,8 @@ def day(offset):
     return TODAY + datetime.timedelta(days=offset)
 
 
-def start_server():
-    tokens = ",".join(f"{name}:the-secret-token-of-{name}" for name in MIDWIVES + ["planner"])
+def start_server(midwives=MIDWIVES):
+    tokens = ",".join(f"{name}:the-secret-token-of-{name}" for name in midwives + ["planner"])
     server = subprocess.Popen(
         [os.environ["PROGRAM"], "--listen", f"127.0.0.1:{PORT}", "--max-stretch", "168", "--max-week", "168"],
         env={**os.environ, "TOKENS": tokens},
@@ -94,6 +94,13 @@ def recover_from_the_longest_duty(planner, consoles):
     consoles[0].timed("pick m01")
 
 
+def see_that_everyone_has_left(planner):
+    window = f"{day(20)}T08:00 {day(419)}T08:00"
+    shifts, gaps = planner.timed(f"roster {window}"), planner.timed(f"gaps {window}")
+    assert len(gaps) == len(shifts) and gaps[-1] == shifts[-1]
+    assert all(gap.endswith(" has left.") for gap in gaps[:-1])
+
+
 server = start_server()
 try:
     planner = Console("planner")
@@ -108,6 +115,11 @@ try:
     server.wait()
     server = start_server()
     assert Console("planner").run(listing) == before
+    server.terminate()
+    assert server.wait(10) == 0
+
+    server = start_server(midwives=[])
+    see_that_everyone_has_left(Console("planner"))
     server.terminate()
     assert server.wait(10) == 0
 finally:
