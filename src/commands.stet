@@ -16,7 +16,6 @@ pub fn run(edit state: State, edit draft: Draft?, context: Context, command: Com
   claim if succeeds and command.is_permitted(context) {
     promises.are_kept(old state, state, context, old draft, command)
   } by {
-    prove promises.moves_just_its_hours(old state, state, context, command)
     promises.no_harm_follows(old state, state, context, command)
   }
 

@@ -258,7 +258,6 @@ fn Rules.recovery_for(self, worked: Hours, night: Span) -> Span? {
     proof hours.count_is_bounded(worked, at, span.end)
     proof rest_is_over(self, worked, night, last, span.end)
   } else {
-    proof hours.count_is_bounded(worked, min(at, night.end), night.end)
     proof short_night(self, worked, night)
   }
 
@@ -316,21 +315,11 @@ proof fn first_break(rules: Rules, worked: Hours, night: Span, start: Int, end: 
   require worked.count(night.start, start) < rules.long_night * 60
   require rules.is_break_in_long_night(worked, night, end)
   claim rules.begins_at(worked, night, end)
-
-  prove every minute in night.start..start {
-    not rules.is_break_in_long_night(worked, night, minute)
-  } by {
-    hours.count_is_bounded(worked, minute, start)
-  }
 }
 
 proof fn short_night(rules: Rules, worked: Hours, night: Span) {
   require worked.count(night.start, night.end) < rules.long_night * 60
   claim every minute: Int { not rules.has_begun(worked, night, minute) }
-
-  prove every minute: Int { not rules.is_break_in_long_night(worked, night, minute) } by {
-    hours.count_is_bounded(worked, min(minute, night.end), night.end)
-  }
 }
 
 // Time off only grows, so a recovery ends at the first minute by which there's enough of it.
@@ -347,9 +336,5 @@ proof fn rest_is_over(rules: Rules, worked: Hours, night: Span, last: Int, end: 
     } else {
       hours.count_is_bounded(worked, minute, end - 1)
     }
-  }
-
-  prove every since in night.start..=last { time_off(worked, since, last) >= 0 } by {
-    hours.count_is_bounded(worked, since, last)
   }
 }
