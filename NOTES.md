@@ -58,6 +58,8 @@ None.
   of it. If the line can't save that she has left or come back, it doesn't start.
 - An absence is dated by the clock at the start that begins or ends it. If the clock is later set
   back, it stays where it is, and she's given no hours in it.
+- In data from a build that kept no absences, a midwife who was already missing from TOKENS has left
+  from this build's first start. Such a build won't start on data that has an absence.
 - Anything but a right `login` as the first line closes the connection.
 - Quotas: a line has 1,024 bytes, a span 400 days, and a swap 100 parts. A midwife has 20 swaps
   waiting, her latest 500 notices, and 10,000 separate spans in each role and of work. She can propose

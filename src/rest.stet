@@ -201,7 +201,8 @@ fn nights_of(worked: Hours) -> List<Span> {
   nights
 }
 
-// Returns the recovery that one night earns, if it's long. Its call-outs add up.
+// Returns the recovery that one night earns, if it's long. Its call-outs add up, and each one
+// starts the hours off again. Work after the night only puts off their end.
 fn Rules.recovery_for(self, worked: Hours, night: Span) -> Span? {
   // **Recovery.** It's every minute from its beginning to its end, and no other.
   claim every minute: Int {

@@ -426,7 +426,8 @@ pub fn Roster.set_work(edit self, rules: Rules, midwife: Name, take worked: Hour
 // Begins or ends her absence at `now`, unless it has begun or ended already. Her duties stay hers.
 fn Roster.set_presence(edit self, midwife: Name, is_present: Bool, now: Minute) {
   var schedule = @schedule(midwife)
-  if schedule.absence.is_endless() != is_present { return }
+  was_present = not schedule.absence.is_endless()
+  if is_present == was_present { return }
 
   ahead = hours.onward(now)
   schedule.absence = if is_present {
