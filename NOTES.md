@@ -14,6 +14,8 @@ None.
    minute.
 8. My recovery is exactly what my reported work earns under today's settings, after a report, an
    unreport or a restart.
+9. I'm never given a minute in which I'm away, and never count as cover in one.
+10. Only I or the planner can change my time away, never in the past, and that moves nobody's duty.
 
 ## Other rules that a user would notice
 - The practice's rest rules are the defaults that README.md lists.
@@ -22,8 +24,8 @@ None.
 - A midwife who reports a long night stays on the roster until someone agrees to take over, and her
   hours within the recovery count as uncovered.
 - A report opens the recovery dialogue only while she's recovering. After that she has to use `swap`.
-- A swap lapses if its hours begin before everyone has agreed. But a part that's picked in the
-  recovery dialogue, or that starts `now`, runs from the minute of agreement. The other parts stay
+- A swap lapses if its hours begin before everyone has agreed. But a part that's picked in
+  either dialogue, or that starts `now`, runs from the minute of agreement. The other parts stay
   whole. So if she trades today's duty for a Sunday, and her colleague confirms in its last minute,
   she works both, unless she has declined by then.
 - Only the hours that someone gains are held to the rest rules, so she can always give hours away.
@@ -37,7 +39,9 @@ None.
   show it twice.
 - A night has 10 hours, so a `--long-night` above that all but turns recovery off.
 - Plans and swaps can't start in the past, and a report can't end in the future.
-- A draft belongs to its connection, and is lost with it. A recovery dialogue replaces it.
+- A draft belongs to its connection, and is lost with it. A `cover` that finds any duty replaces it,
+  even if it's an earlier `cover` of the same span. A recovery dialogue replaces any draft but its
+  own. Each says so if parts are lost.
 - Proposing counts as agreeing, so a swap that only takes empty hours happens at once. Anyone in a
   swap can call it off while it waits. One that fails or lapses has to be proposed anew.
 - A waiting swap reserves nothing. Of two for the same hours, the first to be agreed gets them.
@@ -46,6 +50,18 @@ None.
 - A replacement is offered for one piece at a time, and can be picked again for another. The backup
   isn't offered for first call in the same minutes, since that would only move the gap. Nobody is
   offered hours that the draft itself gives her.
+- Time away needs nobody's agreement, and spans of it that touch or overlap join. It isn't duty or
+  work, and changes no figure for rest, recovery or weekends. A midwife who leaves keeps hers, but
+  `aways` lists it only while she's in TOKENS.
+- Only the planner puts a NAME in `away`, `unaway` or `cover`, and it has to be in TOKENS. The midwife
+  is told of each `away` or `unaway` by the planner, even an `away` that changes nothing.
+- A swap's parts are checked in their order. Within a part, time away comes before the rest rules,
+  and the refusal names the first span of it in that part.
+- If an `away` makes her away for more of her duty than before, everyone but whoever typed it is told,
+  even if she was recovering then. The notice counts all her duty in the span typed, and the notice of
+  a long night counts just her duty in the recovery.
+- A `cover` dialogue is about what's left of her duty in its span, as time passes. If that has
+  weekends in several quarters, the ranking counts the weekend hours of the first.
 - Recovery always follows today's settings, for past nights too. If a restart with new ones leaves
   hours uncovered, everyone is told. If that can't be saved, the line doesn't start.
 - Everyone who can sign in sees the whole roster and every swap.
@@ -62,5 +78,6 @@ None.
   from this build's first start. Such a build won't start on data that has an absence.
 - Anything but a right `login` as the first line closes the connection.
 - Quotas: a line has 1,024 bytes, a span 400 days, and a swap 100 parts. A midwife has 20 swaps
-  waiting, her latest 500 notices, and 10,000 separate spans in each role and of work. She can propose
-  10,000 swaps in all, and after that still confirm her colleagues'.
+  waiting, her latest 500 notices, and 10,000 separate spans in each role, of work and of time away,
+  past ones included. She can propose 10,000 swaps in all, and after that still confirm her
+  colleagues'.
