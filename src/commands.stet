@@ -10,6 +10,7 @@ import ./protocol { Command, Context }
 import ./refusal { Refusal }
 import ./state { State }
 import ./swaps { Swap }
+import ./team { Name }
 
 // Returns the reply. For a report that's only the start, and recovery.open gives the rest.
 pub fn run(edit state: State, edit draft: Draft?, context: Context, command: Command) -> Text {
@@ -49,6 +50,8 @@ pub fn run(edit state: State, edit draft: Draft?, context: Context, command: Com
       state.roster.set_work(practice.rules, user, worked.without(span.hours()))
       "OK You didn't work {show_span(span)}."
     }
+    :away(midwife, span) => mark_away(edit state, context, midwife, span)
+    :unaway(midwife, span) => unmark_away(edit state, context, midwife, span)
   }
 }
 
@@ -76,6 +79,7 @@ fn confirm(edit state: State, context: Context, number: Int) -> Text {
     promises.swaps_whole_or_not(old state, state, context)
       and promises.agrees_only_for_user(old state, state, context.user, none, :confirm(number))
       and state.roster.has_reports_of((old state).roster)
+      and state.roster.has_time_away_of((old state).roster)
   }
 
   claim if (old state).roster.shares_no_role() { state.roster.shares_no_role() }
@@ -101,4 +105,26 @@ fn report(edit state: State, context: Context, work: Span) -> Text {
   state.roster.set_work(practice.rules, user, before.worked.union(work.hours()))
   state.warn_of_new_gaps(before, user, user, practice, now)
   "You worked {show_span(work)}.\n"
+}
+
+fn mark_away(edit state: State, context: Context, midwife: Name, span: Span) -> Text {
+  Context { user, now, .. } = context
+  before = state.roster.schedule(midwife)
+  state.roster.set_away(midwife, before.away.union(span.hours()))
+  if user != midwife {
+    state.notices.tell(midwife, now, "The planner marked you away {show_span(span)}.")
+  }
+
+  "OK {midwife} is away {show_span(span)}."
+}
+
+fn unmark_away(edit state: State, context: Context, midwife: Name, span: Span) -> Text {
+  away = state.roster.schedule(midwife).away
+  if not away.overlaps(span.hours()) { fail Refusal(:time, "{midwife} isn't away then.") }
+  state.roster.set_away(midwife, away.without(span.hours()))
+  if context.user != midwife {
+    state.notices.tell(midwife, context.now, "The planner marked you not away {show_span(span)}.")
+  }
+
+  "OK {midwife} isn't away {show_span(span)}."
 }

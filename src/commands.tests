@@ -180,3 +180,49 @@ test "a swap that she agreed to before she left still moves her hours" {
   expect line.send("anna", "confirm 1") == "OK Swap 1 has taken effect."
   expect line.send("anna", "gaps 08:00 20:00").contains("first call 0,")
 }
+
+test "only a midwife herself or the planner changes her time away, and never in the past" {
+  var line = planned([])
+  line.now = calendar.parse_time("2030-03-04T12:00")
+  _ = line.run("bea", ["away 2030-03-05 2030-03-08"])
+  before = line.send("cor", "aways 2030-03-01 2030-04-01")
+  for (user, request, code) in [
+    ("bea", "away 11:59 18:00", "time"),
+    ("bea", "unaway 11:59 2030-03-06", "time"),
+    ("bea", "away 2030-03-05 2031-04-10", "time"),
+    ("bea", "away 13:00", "usage"),
+    ("bea", "away bea 13:00 18:00", "who"),
+    ("cor", "away bea 13:00 18:00", "who"),
+    ("cor", "unaway bea 2030-03-05 2030-03-06", "who"),
+    ("cor", "unaway 2030-03-05 2030-03-06", "time"),
+    ("planner", "away 13:00 18:00", "usage"),
+    ("planner", "away planner 13:00 18:00", "who"),
+    ("planner", "away eva 13:00 18:00", "who"),
+    ("planner", "away bea 11:59 18:00", "time"),
+    ("planner", "unaway bea 11:59 2030-03-06", "time"),
+  ] {
+    expect line.send(user, request).starts_with("ERR {code}: ")
+    expect line.send("cor", "aways 2030-03-01 2030-04-01") == before
+  }
+}
+
+test "aways lists the present midwives' time away, cut to the window, by start and then name" {
+  var line = planned([])
+  _ = line.run("dewi", ["away now 09:00"])
+  _ = line.run("cor", ["away 07:00 10:00", "away 2027-03-08 2027-03-09"])
+  _ = line.run("bea", ["away 07:30 09:00", "away 09:00 09:30"])
+  _ = line.run("anna", ["away 09:00 11:00"])
+  line.restart(["cor", "bea", "anna"])
+  line.now += 120
+  expect line.send("planner", "aways") == """
+    Away: bea Mon 2027-03-01T08:00 to Mon 2027-03-01T09:30 (1h30m)
+    Away: cor Mon 2027-03-01T08:00 to Mon 2027-03-01T10:00 (2h)
+    Away: anna Mon 2027-03-01T09:00 to Mon 2027-03-01T11:00 (2h)
+    Away: cor Mon 2027-03-08T00:00 to Mon 2027-03-08T08:00 (8h)
+    OK 4 listed.
+    """
+
+  line.restart(["anna", "bea", "cor", "dewi"])
+  expect line.send("anna", "aways 05:00 07:00")
+    == "Away: dewi Mon 2027-03-01T06:00 to Mon 2027-03-01T07:00 (1h)\nOK 1 listed."
+}

@@ -605,3 +605,25 @@ test "a swap that isn't agreed in time lapses by itself, and stays so if the clo
     expect status_of("cor", "confirm 2") == "OK Swap 2 has taken effect."
   })
 }
+
+test "time away joins up, can be taken back in part, and survives a power failure" {
+  with_server(() => {
+    set_clock("2030-03-04T12:00")
+    for name in everyone { _ = sign_in(name) }
+    expect send("bea", "away 2030-03-05 2030-03-06")
+      == "OK bea is away Tue 2030-03-05T00:00 to Wed 2030-03-06T00:00 (24h)."
+    run("bea", ["away 2030-03-06 2030-03-08"])
+    expect send("bea", "unaway 2030-03-06T08:00 20:00")
+      == "OK bea isn't away Wed 2030-03-06T08:00 to Wed 2030-03-06T20:00 (12h)."
+    expect send("bea", "unaway 2030-03-06T08:00 20:00") == "ERR time: bea isn't away then."
+    for name in everyone { expect receive(name) == "" }
+
+    power_loss()
+    restart_with([])
+    expect send("cor", "aways") == """
+      Away: bea Tue 2030-03-05T00:00 to Wed 2030-03-06T08:00 (32h)
+      Away: bea Wed 2030-03-06T20:00 to Fri 2030-03-08T00:00 (28h)
+      OK 2 listed.
+      """
+  })
+}

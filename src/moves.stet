@@ -66,7 +66,9 @@ pub spec fn are_rested(moves: [Move], now: Minute, rules: Rules, after: Roster) 
 // Returns the roster with all of the moves made. It doesn't look at the rest rules.
 pub fn make(roster: Roster, moves: [Move], now: Minute) -> Roster fails Problem {
   claim if succeeds {
-    are_made(moves, now, roster, result) and result.has_reports_of(roster)
+    are_made(moves, now, roster, result)
+      and result.has_reports_of(roster)
+      and result.has_time_away_of(roster)
   }
 
   claim if succeeds {
@@ -105,7 +107,9 @@ pub fn make(roster: Roster, moves: [Move], now: Minute) -> Roster fails Problem 
 pub fn make_checked(roster: Roster, moves: [Move], practice: Practice, now: Minute) -> Roster
     fails Problem {
   claim if succeeds {
-    are_made(moves, now, roster, result) and result.has_reports_of(roster)
+    are_made(moves, now, roster, result)
+      and result.has_reports_of(roster)
+      and result.has_time_away_of(roster)
   }
 
   claim if succeeds {

@@ -57,3 +57,14 @@ test "everyone is told of all the duty ahead of a midwife who leaves, and not of
       == ["anna has left, so 6h30m of her duty is uncovered. Type: gaps"]
   }
 }
+
+test "a midwife is told what the planner does to her time away, and nobody of what she does" {
+  var line = planned([])
+  _ = line.run("planner", ["away bea 08:00 12:00", "unaway bea 10:00 13:00"])
+  _ = line.run("bea", ["away 14:00 16:00", "unaway 08:00 15:00"])
+  expect heard(line, "bea") == [
+    "The planner marked you away Mon 2027-03-01T08:00 to Mon 2027-03-01T12:00 (4h).",
+    "The planner marked you not away Mon 2027-03-01T10:00 to Mon 2027-03-01T13:00 (3h).",
+  ]
+  expect heard(line, "anna") == [] and heard(line, "planner") == []
+}

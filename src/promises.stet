@@ -20,6 +20,8 @@ pub spec fn are_kept(
     and agrees_only_for_user(before, after, context.user, draft, command)
     and asks_only_midwives(before, after, context.practice.midwives)
     and reports_only_for_user(before.roster, after.roster, context.user, command)
+    and marks_just_its_time_away(before.roster, after.roster, command)
+    and keeps_her_time_away(before.roster, after.roster, context)
     and reworks_recovery(after.roster, context, command)
     and keeps_to_consent(before, after, context.now, command)
     and keeps_to_rest(before.roster, after.roster, context.practice.rules)
@@ -47,6 +49,7 @@ pub spec fn moves_just_its_hours(
     ) and after.has_swaps_of(before)
     :propose | :confirm(_) => swaps_whole_or_not(before, after, context)
     :decline(_) | :clear | :report(_) | :unreport(_) => moves_nothing(before, after)
+    :away(_, _) | :unaway(_, _) => moves_nothing(before, after)
   }
 }
 
@@ -157,6 +160,28 @@ pub spec fn is_reported(
   }
 }
 
+// An `away` or an `unaway` changes just the minutes that it names, and nothing else changes any.
+pub spec fn marks_just_its_time_away(before: Roster, after: Roster, command: Command) -> Bool {
+  match command {
+    :away(midwife, span) => is_marked(before, after, midwife, span, true)
+    :unaway(midwife, span) => is_marked(before, after, midwife, span, false)
+    else => after.has_time_away_of(before)
+  }
+}
+
+pub spec fn is_marked(
+  before: Roster,
+  after: Roster,
+  midwife: Name,
+  span: Span,
+  is_away: Bool,
+) -> Bool {
+  every name: Name, minute: Int {
+    after.is_away(name, minute)
+      == if name == midwife and span.has(minute) { is_away } else { before.is_away(name, minute) }
+  }
+}
+
 // **Her recovery follows her work,** whenever that changes.
 pub spec fn reworks_recovery(after: Roster, context: Context, command: Command) -> Bool {
   if command is :report(_) | :unreport(_) {
@@ -164,10 +189,11 @@ pub spec fn reworks_recovery(after: Roster, context: Context, command: Command) 
   }
 }
 
-// A start changes no duty, no swap and no reported work.
+// A start changes no duty, no swap, no reported work and no time away.
 pub spec fn only_reworks_cover(before: State, after: State) -> Bool {
   after.roster.has_duties_of(before.roster)
     and after.roster.has_work_of(before.roster)
+    and after.roster.has_time_away_of(before.roster)
     and after.has_swaps_of(before)
 }
 
@@ -225,6 +251,18 @@ pub spec fn keeps_to_consent(before: State, after: State, now: Minute, command: 
   }
 }
 
+// **Her time is hers.** Only she or the planner changes a minute of her time away, never in the
+// past, and that moves nobody's duty.
+pub spec fn keeps_her_time_away(before: Roster, after: Roster, context: Context) -> Bool {
+  every name: Name, minute: Int {
+    if after.is_away(name, minute) != before.is_away(name, minute) {
+      (context.user == name or context.user == "planner")
+        and minute >= context.now
+        and after.has_duties_of(before)
+    }
+  }
+}
+
 // **Nobody is overworked.** However she came by a new minute, it's in hours that she's rested for.
 pub spec fn keeps_to_rest(before: Roster, after: Roster, rules: Rules) -> Bool {
   every name: Name, role: Role, minute: Int {
@@ -246,6 +284,8 @@ pub spec fn keeps_cover(before: Roster, after: Roster, command: Command) -> Bool
 pub proof fn no_harm_follows(before: State, after: State, context: Context, command: Command) {
   require command.is_permitted(context), moves_just_its_hours(before, after, context, command)
   require reports_only_for_user(before.roster, after.roster, context.user, command)
+  require marks_just_its_time_away(before.roster, after.roster, command)
+  claim keeps_her_time_away(before.roster, after.roster, context)
   claim keeps_cover(before.roster, after.roster, command)
   claim keeps_to_consent(before, after, context.now, command)
   claim keeps_to_rest(before.roster, after.roster, context.practice.rules)

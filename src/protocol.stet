@@ -14,6 +14,7 @@ pub type Query =
   | help
   | roster(Span)
   | gaps(Span)
+  | aways(Span)
   | fairness(Quarter)
   | rules
   | swaps
@@ -39,13 +40,18 @@ pub type Command =
   | clear
   | report(Span)
   | unreport(Span)
+  | away(midwife: Name, span: Span)
+  | unaway(midwife: Name, span: Span)
 
-// Only the planner plans, and only ahead. Only work that's over is reported.
+// Only the planner plans, and only ahead. Only work that's over is reported. Only she or the
+// planner changes a midwife's time away, and only ahead.
 pub spec fn Command.is_permitted(self, context: Context) -> Bool {
   match self {
     :plan(_, _, span) | :unplan(_, _, span) =>
       context.user == "planner" and span.start >= context.now
     :report(span) | :unreport(span) => context.user != "planner" and span.end <= context.now
+    :away(midwife, span) | :unaway(midwife, span) =>
+      (context.user == midwife or context.user == "planner") and span.start >= context.now
     :propose | :confirm(_) | :decline(_) => context.user != "planner"
     :clear => true
   }
@@ -57,6 +63,7 @@ type Audience = everyone | midwives | planner
 pub table Verb | audience: Audience | arguments: Str      | purpose: Str {
   roster       | :everyone          | "[FROM TO]"         | "who is on call, by default for 7 days"
   gaps         | :everyone          | "[FROM TO]"         | "the uncovered hours, by default for 7 days"
+  aways        | :everyone          | "[FROM TO]"         | "who is away, by default for 7 days"
   fairness     | :everyone          | "[DATE]"            | "everyone's weekend hours in a quarter"
   rules        | :everyone          | ""                  | "the practice's rest rules"
   swap         | :midwives          | ""                  | "open a draft of a swap, or review it"
@@ -71,6 +78,8 @@ pub table Verb | audience: Audience | arguments: Str      | purpose: Str {
   decline      | :midwives          | "NUMBER"            | "call off a waiting swap that you're in"
   report       | :midwives          | "FROM TO"           | "report time that you spent working"
   unreport     | :midwives          | "FROM TO"           | "take back work that you reported by mistake"
+  away         | :everyone          | "[NAME] FROM TO"    | "mark time away (NAME is for the planner)"
+  unaway       | :everyone          | "[NAME] FROM TO"    | "take back time away (NAME is for the planner)"
   recover      | :midwives          | ""                  | "after a long night, find cover for your next duty"
   pick         | :midwives          | "NAME"              | "put one of those replacements in the draft"
   plan         | :planner           | "NAME ROLE FROM TO" | "put a midwife on empty hours"
@@ -106,6 +115,8 @@ pub fn parse(line: Str, context: Context) -> Request {
     (:roster, [from, to]) => :query(:roster(parse_span(from, to, now)))
     (:gaps, []) => :query(:gaps(Span { start: now, end: now + week }))
     (:gaps, [from, to]) => :query(:gaps(parse_span(from, to, now)))
+    (:aways, []) => :query(:aways(Span { start: now, end: now + week }))
+    (:aways, [from, to]) => :query(:aways(parse_span(from, to, now)))
     (:fairness, []) => :query(:fairness(quarter_of(now)))
     (:fairness, [date]) => :query(:fairness(quarter_of(calendar.parse_time(date))))
     (:swap, []) => :step(:open)
@@ -128,6 +139,14 @@ pub fn parse(line: Str, context: Context) -> Request {
     (:decline, [number]) => :command(:decline(parse_number(number)))
     (:report, [from, to]) => :command(:report(parse_past(from, to, now)))
     (:unreport, [from, to]) => :command(:unreport(parse_past(from, to, now)))
+    (:away, arguments) => {
+      (midwife, span) = parse_her_time(verb, arguments, context)
+      :command(:away(midwife, span))
+    }
+    (:unaway, arguments) => {
+      (midwife, span) = parse_her_time(verb, arguments, context)
+      :command(:unaway(midwife, span))
+    }
     (:recover, []) => :step(:recover)
     (:pick, [name]) => :step(:pick(practice.midwife_named(name)))
     (:plan, [name, role, from, to]) =>
@@ -140,6 +159,18 @@ pub fn parse(line: Str, context: Context) -> Request {
     (:help, []) => :query(:help)
     (:quit, []) => :quit
     else => fail Refusal(:usage, verb.usage())
+  }
+}
+
+// Reads a midwife's own FROM TO, or the planner's NAME FROM TO.
+fn parse_her_time(verb: Verb, arguments: [Str], context: Context) -> (Name, Span) {
+  Context { user, now, practice, .. } = context
+  match (user == team.planner, arguments) {
+    (false, [from, to]) => (user, parse_ahead(from, to, now))
+    (true, [name, from, to]) => (practice.midwife_named(name), parse_ahead(from, to, now))
+    (false, [_, _, _]) => fail Refusal(:who, "Only the planner can use {verb.name} with a name.")
+    (false, _) => fail Refusal(:usage, "{verb.name} FROM TO")
+    (true, _) => fail Refusal(:usage, "{verb.name} NAME FROM TO")
   }
 }
 

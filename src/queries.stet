@@ -19,6 +19,7 @@ pub fn run(state: State, context: Context, query: Query) -> Text {
     :show(number) => show_swap(state, context, number)
     :rules => list_rules(context.practice.rules)
     :roster(window) => list_shifts(state.roster, window.hours())
+    :aways(window) => list_time_away(state.roster, context.practice.midwives, window.hours())
     :gaps(window) =>
       gaps.list(state.roster, window.hours()) + "OK {gaps.total(state.roster, window.hours())}"
   }
@@ -54,6 +55,19 @@ fn list_shifts(roster: Roster, window: Hours) -> Text {
   }
 
   reply + "OK {gaps.total(roster, window)}"
+}
+
+fn list_time_away(roster: Roster, midwives: [Name], window: Hours) -> Text {
+  found = midwives.flat_map(midwife => {
+    roster.schedule(midwife).away.intersection(window).spans.map(span => (copy midwife, span))
+  })
+
+  var reply = ""
+  for (midwife, span) in found.sorted_by(((midwife, span)) => (span.start, midwife[..])) {
+    reply.add("Away: {midwife} {show_span(span)}\n")
+  }
+
+  reply + "OK {found.size} listed."
 }
 
 fn list_swaps(state: State) -> Text {

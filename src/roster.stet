@@ -12,6 +12,7 @@ pub type Schedule {
   pub readonly worked: Hours = Hours(),    // The work that she has reported.
   pub readonly recovery: Hours = Hours(),  // The time off that it has earned her.
   pub readonly absence: Hours = Hours(),   // When she had left. It's endless until she's back.
+  pub readonly away: Hours = Hours(),      // Her holidays, sickness and clinic days.
 }
   claim not @first.overlaps(@backup)
 
@@ -80,6 +81,10 @@ pub spec fn Roster.is_absent(self, midwife: Name, minute: Int) -> Bool {
   @schedules.row(midwife) is some(schedule) and schedule.absence.has(minute)
 }
 
+pub spec fn Roster.is_away(self, midwife: Name, minute: Int) -> Bool {
+  @schedules.row(midwife) is some(schedule) and schedule.away.has(minute)
+}
+
 // She has left, and hasn't come back.
 pub spec fn Roster.is_gone(self, midwife: Name) -> Bool {
   @schedules.row(midwife) is some(schedule) and schedule.absence.is_endless()
@@ -119,6 +124,10 @@ pub spec fn Roster.has_absences_of(self, other: Roster) -> Bool {
   every midwife: Name, minute: Int {
     @is_absent(midwife, minute) == other.is_absent(midwife, minute)
   }
+}
+
+pub spec fn Roster.has_time_away_of(self, other: Roster) -> Bool {
+  every midwife: Name, minute: Int { @is_away(midwife, minute) == other.is_away(midwife, minute) }
 }
 
 // Everyone has the same reported work in both, the same recovery and the same absence.
@@ -171,6 +180,7 @@ pub fn Roster.schedule(self, midwife: Name) -> Schedule {
   }
 
   claim every minute: Int { result.absence.has(minute) == @is_absent(midwife, minute) }
+  claim every minute: Int { result.away.has(minute) == @is_away(midwife, minute) }
 
   @schedules.get(midwife) else Schedule {}
 }
@@ -337,6 +347,11 @@ pub fn Roster.most_spans(self) -> Int {
   sizes.max() else 0
 }
 
+// Returns the most separate spans of time away that anyone has.
+pub fn Roster.most_spans_away(self) -> Int {
+  @schedules.all().values().map(schedule => schedule.away.spans.size).max() else 0
+}
+
 // Returns a rest rule that a midwife breaks with these hours, which she has just been given.
 pub fn Roster.breach(self, rules: Rules, midwife: Name, taken: Span) -> Problem? {
   claim (result is none) == @is_rested_for(rules, midwife, taken)
@@ -370,7 +385,7 @@ pub fn Roster.assign(edit self, midwife: Name, role: Role, span: Span) fails Pro
     }
   }
 
-  claim @has_reports_of(old self)
+  claim @has_reports_of(old self) and @has_time_away_of(old self)
   claim if (old self).shares_no_role() { @shares_no_role() }
 
   if @filled(role).intersection(span.hours()).first() is some(filled) {
@@ -400,7 +415,7 @@ pub fn Roster.release(edit self, midwife: Name, role: Role, span: Span) fails Pr
     }
   }
 
-  claim @has_reports_of(old self)
+  claim @has_reports_of(old self) and @has_time_away_of(old self)
   claim if (old self).shares_no_role() { @shares_no_role() }
 
   var schedule = @schedule(midwife)
@@ -414,12 +429,21 @@ pub fn Roster.release(edit self, midwife: Name, role: Role, span: Span) fails Pr
 
 // Replaces the work that a midwife has reported. Her duties stay hers, even those in her recovery.
 pub fn Roster.set_work(edit self, rules: Rules, midwife: Name, take worked: Hours) {
-  claim @has_duties_of(old self) and @has_absences_of(old self)
+  claim @has_duties_of(old self) and @has_absences_of(old self) and @has_time_away_of(old self)
   claim @has_earned_recovery(rules, midwife)
 
   var schedule = @schedule(midwife)
   schedule.recovery = rules.recovery_after(worked)
   schedule.worked = worked
+  @schedules.put(midwife, schedule)
+}
+
+// Replaces a midwife's time away. Her duties stay hers, even those in it.
+pub fn Roster.set_away(edit self, midwife: Name, take away: Hours) {
+  claim @has_duties_of(old self) and @has_reports_of(old self)
+
+  var schedule = @schedule(midwife)
+  schedule.away = away
   @schedules.put(midwife, schedule)
 }
 
@@ -456,7 +480,7 @@ pub fn Roster.follows(self, practice: Practice) -> Bool {
 
 // Works out everyone's recovery again, and notes who has left or come back.
 pub fn Roster.apply(edit self, practice: Practice, now: Minute) {
-  claim @has_duties_of(old self) and @has_work_of(old self)
+  claim @has_duties_of(old self) and @has_work_of(old self) and @has_time_away_of(old self)
   claim promises.follows_tokens(old self, self, practice.midwives, now)
   claim every name: Name { @has_earned_recovery(practice.rules, name) }
 

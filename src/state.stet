@@ -48,6 +48,12 @@ pub State is saved_state.Stored {
       message: "A midwife would have too many separate shifts or reports.",
     )
 
+    tx.guard_rule(
+      "a midwife's time away fits her quota",
+      after.roster.most_spans_away() <= max_spans,
+      message: "A midwife would have too many separate spans of time away.",
+    )
+
     endings_are_final = after.swaps.all_old_rows(before.swaps, swap => swap.status is :waiting)
     kept_endings = tx.keeps_rule("a swap that has ended never changes", endings_are_final)
     proved require kept_endings

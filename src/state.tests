@@ -43,6 +43,15 @@ test "a midwife may have 10,000 separate reports, and no more" {
   expect not is_allowed(State(), after)
 }
 
+test "a midwife may have 10,000 separate spans of time away, and no more" {
+  away = ten_thousand_spans()
+  var after = State()
+  after.roster.set_away("anna", away)
+  expect is_allowed(State(), after)
+  after.roster.set_away("anna", away.union(Span { start: -2, end: -1 }.hours()))
+  expect not is_allowed(State(), after)
+}
+
 // Anna proposes swaps until she's refused, and does `then` to each. Returns how many she proposed.
 fn propose_without_end(edit state: State, then: fn(edit Swap) fails Refusal) -> Int {
   move = Move { role: :first, span: Span { start: 0, end: 1 }, from: none, to: "anna" }
@@ -61,7 +70,7 @@ test "a midwife may propose 10,000 swaps, and reaching that doesn't stop a colle
   expect line.send("bea", "propose").ends_with("has taken effect.")
 }
 
-type Excess = waiting_swaps | lapsed_swaps | reports | notices
+type Excess = waiting_swaps | lapsed_swaps | reports | time_away | notices
 
 test "whichever quota a midwife uses up, her colleagues can still cover a long night" {
   var line = planned(["bea first 08:00 20:00"])
@@ -69,6 +78,7 @@ test "whichever quota a midwife uses up, her colleagues can still cover a long n
     :waiting_swaps => _ = propose_without_end(edit line.state, _ => {})
     :lapsed_swaps => _ = propose_without_end(edit line.state, swap => swap.lapse())
     :reports => line.state.roster.set_work(Rules {}, "anna", ten_thousand_spans())
+    :time_away => line.state.roster.set_away("anna", ten_thousand_spans())
     :notices => {
       for _ in 0..1_000 { line.state.notices.tell("anna", 0, "more") }
     }
