@@ -1,4 +1,4 @@
-import ./sample { planned }
+import ./sample { planned, with_the_week }
 
 test "the planner fills the roster, and a midwife's shifts that touch are one" {
   var line = planned([
@@ -225,4 +225,46 @@ test "aways lists the present midwives' time away, cut to the window, by start a
   line.restart(["anna", "bea", "cor", "dewi"])
   expect line.send("anna", "aways 05:00 07:00")
     == "Away: dewi Mon 2027-03-01T06:00 to Mon 2027-03-01T07:00 (1h)\nOK 1 listed."
+}
+
+test "no plan gives a midwife a minute in which she's away" {
+  var line = planned([])
+  _ = line.run("bea", ["away 2030-03-05 2030-03-08", "unaway 2030-03-06T08:00 20:00"])
+  expect line.send("planner", "plan bea first 2030-03-06T08:00 20:01")
+    == "ERR away: bea is away Wed 2030-03-06T20:00 to Wed 2030-03-06T20:01 (0h01m)."
+  _ = line.run("planner", ["plan bea first 2030-03-06T08:00 20:00"])
+}
+
+test "a refusal names her first time away in the hours, before any rest rule" {
+  var line = planned([])
+  _ = line.run("bea", ["report 01:00 05:00", "away 20:00 21:00", "away 22:00 23:00"])
+  expect line.send("planner", "plan bea first 08:00 2027-03-09")
+    == "ERR away: bea is away Mon 2027-03-01T20:00 to Mon 2027-03-01T21:00 (1h)."
+}
+
+test "a midwife can't take hours in which she's away, even in trade for the other role" {
+  var line = planned(["anna first 08:00 20:00", "bea backup 08:00 20:00"])
+  _ = line.run("anna", ["away 19:00 22:00", "swap", "give bea first 08:00 20:00"])
+  reason = "anna is away Mon 2027-03-01T19:00 to Mon 2027-03-01T20:00 (1h)."
+  expect line.send("anna", "take backup 08:00 20:00").contains("Not allowed: {reason}\n")
+  expect line.send("anna", "propose") == "ERR away: {reason}"
+}
+
+test "a waiting swap fails its last check if its taker is away by then" {
+  var line = with_the_week()
+  _ = line.run("anna", ["swap", "give bea first 2030-03-05T08:00 08:00", "propose"])
+  _ = line.run("bea", ["away 2030-03-06 2030-03-07"])
+  reason = "bea is away Wed 2030-03-06T00:00 to Wed 2030-03-06T08:00 (8h)."
+  expect line.send("bea", "show 1").lines().has("Not allowed: {reason}")
+  expect line.send("bea", "confirm 1") == "ERR swap: Swap 1 failed its last check: {reason}"
+  expect line.send("bea", "roster 2030-03-05T08:00 08:00")
+    .starts_with("first  Tue 2030-03-05T08:00 to Wed 2030-03-06T08:00 (24h) anna\n")
+}
+
+test "a part that starts late can pass once her time away is over" {
+  var line = planned(["anna first now 20:00"])
+  _ = line.run("anna", ["swap", "give bea first now 20:00", "propose"])
+  _ = line.run("bea", ["away now 07:00"])
+  line.now += 60
+  expect line.send("bea", "confirm 1") == "OK Swap 1 has taken effect."
 }

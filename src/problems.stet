@@ -10,6 +10,7 @@ pub type Problem =
   | both_roles(midwife: Name, span: Span)
   | too_late(span: Span)
   | has_left(midwife: Name)
+  | away(midwife: Name, span: Span)
   | recovering(midwife: Name, span: Span)
   | long_stretch(midwife: Name, stretch: Span, max_hours: Int)
   | heavy_week(midwife: Name, start: Minute, minutes: Int, max_hours: Int)
@@ -23,6 +24,7 @@ pub fn Problem.refusal(self) -> Refusal {
       Refusal(:roster, "{midwife} would be both first call and backup {show_span(span)}.")
     :too_late(span) => Refusal(:time, "It's too late for {show_span(span)}.")
     :has_left(midwife) => Refusal(:who, "{midwife} has left the practice.")
+    :away(midwife, span) => Refusal(:away, "{midwife} is away {show_span(span)}.")
     :recovering(midwife, span) =>
       Refusal(:rest, "{midwife} is recovering from a long night {show_span(span)}.")
     :long_stretch(midwife, stretch, max_hours) => Refusal(

@@ -25,6 +25,7 @@ pub spec fn are_kept(
     and reworks_recovery(after.roster, context, command)
     and keeps_to_consent(before, after, context.now, command)
     and keeps_to_rest(before.roster, after.roster, context.practice.rules)
+    and gives_no_time_away(before.roster, after.roster)
     and keeps_cover(before.roster, after.roster, command)
 }
 
@@ -274,6 +275,15 @@ pub spec fn keeps_to_rest(before: Roster, after: Roster, rules: Rules) -> Bool {
   }
 }
 
+// **Her holiday is safe.** However she came by a new minute, she wasn't away in it, and isn't now.
+pub spec fn gives_no_time_away(before: Roster, after: Roster) -> Bool {
+  every name: Name, role: Role, minute: Int {
+    if after.holds(name, role, minute) and not before.holds(name, role, minute) {
+      not before.is_away(name, minute) and not after.is_away(name, minute)
+    }
+  }
+}
+
 // **No new gaps,** unless the planner takes someone off, or a midwife changes her reports.
 pub spec fn keeps_cover(before: Roster, after: Roster, command: Command) -> Bool {
   command is :unplan(_, _, _) | :report(_) | :unreport(_) or every role: Role, minute: Int {
@@ -286,6 +296,7 @@ pub proof fn no_harm_follows(before: State, after: State, context: Context, comm
   require reports_only_for_user(before.roster, after.roster, context.user, command)
   require marks_just_its_time_away(before.roster, after.roster, command)
   claim keeps_her_time_away(before.roster, after.roster, context)
+  claim gives_no_time_away(before.roster, after.roster)
   claim keeps_cover(before.roster, after.roster, command)
   claim keeps_to_consent(before, after, context.now, command)
   claim keeps_to_rest(before.roster, after.roster, context.practice.rules)

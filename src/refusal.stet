@@ -4,6 +4,7 @@ pub type Code =
   | time    // A time doesn't exist, or the command can't apply to it.
   | who     // There's no such midwife, or the user may not do that.
   | roster  // The hours aren't hers, or are filled, or she'd have both roles.
+  | away    // She'd be given hours in which she's away.
   | rest    // A rest rule would be broken.
   | swap    // There's no such swap, or it has ended.
   | draft   // No draft is open, or the step doesn't fit it.

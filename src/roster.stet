@@ -139,11 +139,12 @@ pub spec fn Roster.has_reports_of(self, other: Roster) -> Bool {
   }
 }
 
-// None of these hours is in her recovery or her absence, in a stretch that's too long or in a week
-// that's too heavy.
+// None of these hours is in her recovery, her absence or her time away, in a stretch that's too
+// long or in a week that's too heavy.
 pub spec fn Roster.is_rested_for(self, rules: Rules, midwife: Name, taken: Span) -> Bool {
   (every minute: Int { not (taken.has(minute) and @is_recovering(midwife, minute)) })
     and (every minute: Int { not (taken.has(minute) and @is_absent(midwife, minute)) })
+    and (every minute: Int { not (taken.has(minute) and @is_away(midwife, minute)) })
     and rules.allows_stretches(@schedule(midwife).busy(), taken)
     and rules.allows_weeks(@schedule(midwife).busy(), taken)
 }
@@ -352,7 +353,7 @@ pub fn Roster.most_spans_away(self) -> Int {
   @schedules.all().values().map(schedule => schedule.away.spans.size).max() else 0
 }
 
-// Returns a rest rule that a midwife breaks with these hours, which she has just been given.
+// Returns why a midwife can't have these hours, which she has just been given.
 pub fn Roster.breach(self, rules: Rules, midwife: Name, taken: Span) -> Problem? {
   claim (result is none) == @is_rested_for(rules, midwife, taken)
   claim if result is none {
@@ -362,6 +363,7 @@ pub fn Roster.breach(self, rules: Rules, midwife: Name, taken: Span) -> Problem?
   // Even a midwife who is back can have some absence ahead, if the clock has been set back.
   schedule = @schedule(midwife)
   if schedule.absence.overlaps(taken.hours()) { return :has_left(midwife) }
+  if schedule.away.intersection(taken.hours()).first() is some(span) { return :away(midwife, span) }
   if schedule.recovery.intersection(taken.hours()).first() is some(span) {
     return :recovering(midwife, span)
   }

@@ -64,6 +64,20 @@ pub fn Sample.restart(edit self, midwives: [Name]) {
   if not @state.roster.follows(@practice) { startup.update(edit @state, @practice, @now) }
 }
 
+// Returns a practice on Monday 2030-03-04 at noon, in which Anna has a day in each role.
+pub fn with_the_week() -> Sample {
+  var sample = planned([
+    "anna first 2030-03-05T08:00 08:00",
+    "cor backup 2030-03-05T08:00 08:00",
+    "dewi first 2030-03-07T08:00 08:00",
+    "anna backup 2030-03-07T08:00 08:00",
+  ])
+  sample.now = calendar.parse_time("2030-03-04T12:00")
+  for name in sample.practice.midwives { _ = sample.state.notices.clear(name, Int.max_value()) }
+
+  sample
+}
+
 // Returns a practice with these shifts, each written as for `plan`.
 pub fn planned(shifts: [Str]) -> Sample {
   var sample = Sample {}
