@@ -1,7 +1,7 @@
 // Words the uncovered minutes. Every reply that gives them gets its text here.
 import ./calendar { show_span }
 import ./hours { Hours }
-import ./roster { Roster, Shift, shifts_join }
+import ./roster { Cause, Roster, Shift, shifts_join }
 import ./team { Role }
 
 // Returns a line for each uncovered span, with the reason for it.
@@ -14,8 +14,8 @@ pub fn list(roster: Roster, window: Hours) -> Text {
   lines
 }
 
-// `has_left` is whether its midwife had left by then. If she hadn't, she's recovering.
-data Gap { shift: Shift, has_left: Bool }
+// `cause` only matters if the shift has a midwife.
+data Gap { shift: Shift, cause: Cause }
 
 spec fn lists(gaps: [Gap], role: Role, minute: Int) -> Bool {
   any gap in gaps { gap.shift.role == role and gap.shift.span.has(minute) }
@@ -27,14 +27,17 @@ spec fn lists_nothing_twice(gaps: [Gap]) -> Bool {
   }
 }
 
-// The reason is true of every minute, and is that she has left whenever she had.
+// The reason is true of every minute, and is the first that's true of left, away and recovering.
 spec fn Gap.is_true_of(self, roster: Roster) -> Bool {
   roster.agrees_with(@shift) and every minute: Int {
     if @shift.midwife is some(midwife) and @shift.span.has(minute) {
-      if @has_left {
-        if roster.shares_no_role() { roster.is_absent(midwife, minute) }
-      } else {
-        roster.is_recovering(midwife, minute) and not roster.is_absent(midwife, minute)
+      match @cause {
+        :left => if roster.shares_no_role() { roster.is_absent(midwife, minute) }
+        :away => not roster.is_absent(midwife, minute)
+          and if roster.shares_no_role() { roster.is_away(midwife, minute) }
+        :recovering => roster.is_recovering(midwife, minute)
+          and not roster.is_absent(midwife, minute)
+          and not roster.is_away(midwife, minute)
       }
     }
   }
@@ -54,7 +57,7 @@ fn find(roster: Roster, window: Hours) -> List<Gap> {
   gaps
 }
 
-// A gap has one reason, so it ends where its midwife leaves or comes back.
+// A gap has one reason, so it ends where that changes.
 fn find_for(roster: Roster, role: Role, window: Hours) -> List<Gap> {
   claim every minute: Int {
     lists(result, role, minute) == (window.has(minute) and not roster.is_covered(role, minute))
@@ -63,20 +66,23 @@ fn find_for(roster: Roster, role: Role, window: Hours) -> List<Gap> {
   claim if roster.shares_no_role() { lists_nothing_twice(result) }
   claim every gap in result { gap.shift.role == role and gap.is_true_of(roster) }
 
-  (uncovered, abandoned) = (roster.uncovered(role, window), roster.abandoned(role))
-  left = roster.shifts(role, uncovered.intersection(abandoned))
-  others = roster.shifts(role, uncovered.without(abandoned))
-  proof shifts_join(left, others)
-  left.map(shift => Gap { shift, has_left: true })
-    + others.map(shift => Gap { shift, has_left: false })
+  uncovered = roster.uncovered(role, window)
+  (by_leaving, by_time_away) = (roster.lost_to(:left, role), roster.lost_to(:away, role))
+  left = roster.shifts(role, uncovered.intersection(by_leaving))
+  away = roster.shifts(role, uncovered.without(by_leaving).intersection(by_time_away))
+  others = roster.shifts(role, uncovered.without(by_leaving).without(by_time_away))
+  proof shifts_join(left, away)
+  proof shifts_join(left + away, others)
+  left.map(shift => Gap { shift, cause: :left })
+    + away.map(shift => Gap { shift, cause: :away })
+    + others.map(shift => Gap { shift, cause: :recovering })
 }
 
 fn line_for(gap: Gap) -> Text {
   Shift { role, span, midwife } = gap.shift
   reason: Text = match midwife {
     none => "nobody is on"
-    some(name) if gap.has_left => "{name} has left"
-    some(name) => "{name} is recovering"
+    some(name) => "{name} {gap.cause.phrase}"
   }
 
   "Uncovered: {role.title} {show_span(span)}, {reason}.\n"

@@ -1,4 +1,4 @@
-import ./sample { planned }
+import ./sample { planned, with_the_week }
 
 test "an empty minute is uncovered, and so is one whose midwife is recovering" {
   var line = planned(["anna first now 20:00", "bea backup now 12:00", "cor backup 12:01 22:00"])
@@ -35,4 +35,34 @@ test "setting the clock back doesn't move an absence, and nobody is given hours 
   expect line.send("planner", "plan dewi first 09:59 11:00")
     == "ERR who: dewi has left the practice."
   _ = line.run("planner", ["plan dewi first 10:00 11:00"])
+}
+
+test "a gap's reason is that she has left, or else that she's away, or else that she's recovering" {
+  var line = with_the_week()
+  line.now = calendar.parse_time("2030-03-05T06:00")
+  _ = line.run("anna", ["report 01:00 05:00"])
+  _ = line.run("planner", ["away anna 12:00 20:00"])
+  expect line.send("bea", "roster 08:00 08:00").ends_with("first call 720, backup 0.")
+
+  line.now += 12 * 60
+  line.restart(["bea", "cor", "dewi"])
+  expect line.send("bea", "gaps 2030-03-05T08:00 08:00") == """
+    Uncovered: first call Tue 2030-03-05T08:00 to Tue 2030-03-05T12:00 (4h), anna is recovering.
+    Uncovered: first call Tue 2030-03-05T12:00 to Tue 2030-03-05T18:00 (6h), anna is away.
+    Uncovered: first call Tue 2030-03-05T18:00 to Wed 2030-03-06T08:00 (14h), anna has left.
+    OK Uncovered minutes: first call 1440, backup 0.
+    """
+  expect line.send("bea", "aways") == "OK 0 listed."
+}
+
+test "time away is counted in real minutes, and what's past stays uncovered" {
+  var line = planned(["anna first 2030-03-31 2030-04-01", "cor backup 2030-03-31 2030-04-01"])
+  _ = line.run("anna", ["away 2030-03-31 2030-04-01"])
+  line.now = calendar.parse_time("2030-03-31T12:00")
+  expect line.send("anna", "unaway 2030-03-31 2030-04-01").starts_with("ERR time")
+  _ = line.run("anna", ["unaway now 2030-04-01"])
+  expect line.send("anna", "gaps 2030-03-31 2030-04-01") == """
+    Uncovered: first call Sun 2030-03-31T00:00 to Sun 2030-03-31T12:00 (11h), anna is away.
+    OK Uncovered minutes: first call 660, backup 0.
+    """
 }

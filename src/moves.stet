@@ -131,7 +131,7 @@ pub fn make_checked(roster: Roster, moves: [Move], practice: Practice, now: Minu
 
 // ## Lemmas
 
-// Whoever takes a minute isn't recovering or absent in it, so she covers it.
+// Whoever takes a minute isn't recovering, absent or away in it, so she covers it.
 pub proof fn cover_is_kept(
   moves: [Move],
   now: Minute,
@@ -140,7 +140,7 @@ pub proof fn cover_is_kept(
   after: Roster,
 ) {
   require are_made(moves, now, before, after), are_rested(moves, now, rules, after)
-  require after.has_reports_of(before)
+  require after.has_reports_of(before), after.has_time_away_of(before)
   claim every role: Role, minute: Int {
     if before.is_covered(role, minute) { after.is_covered(role, minute) }
   }
@@ -151,6 +151,7 @@ pub proof fn cover_is_kept(
       after.holds(move.to, move.role, minute)
         and not after.is_recovering(move.to, minute)
         and not after.is_absent(move.to, minute)
+        and not after.is_away(move.to, minute)
     }
   }
 }

@@ -284,10 +284,16 @@ pub spec fn gives_no_time_away(before: Roster, after: Roster) -> Bool {
   }
 }
 
-// **No new gaps,** unless the planner takes someone off, or a midwife changes her reports.
+// **No new gaps,** unless the planner takes someone off, a midwife changes her reports, or it's a
+// minute of an `away` in which she has the role.
 pub spec fn keeps_cover(before: Roster, after: Roster, command: Command) -> Bool {
   command is :unplan(_, _, _) | :report(_) | :unreport(_) or every role: Role, minute: Int {
-    if before.is_covered(role, minute) { after.is_covered(role, minute) }
+    if before.is_covered(role, minute) {
+      after.is_covered(role, minute)
+        or (command is :away(midwife, span)
+          and span.has(minute)
+          and before.holds(midwife, role, minute))
+    }
   }
 }
 

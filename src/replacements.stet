@@ -23,7 +23,7 @@ pub fn next_duty(schedule: Schedule, now: Minute) -> Hours {
 // The most that one colleague can take over in one piece.
 pub data Offer {
   move: Move,
-  uncovered_minutes: Int,  // How much of it is in the tired midwife's recovery.
+  uncovered_minutes: Int,  // How much of it its holder doesn't cover.
   weekend_minutes: Int?,   // The colleague's total for the quarter, if the duty has weekend hours.
   week_minutes: Int,       // Her busiest 7 days, if she takes it.
 }
@@ -39,7 +39,7 @@ pub fn rank(roster: Roster, practice: Practice, tired: Name, duty: Hours) -> Lis
     (role, span) = best_piece(hers, theirs, practice.rules, colleague, duty) else continue
     offers.push(Offer {
       move: Move { role, span, from: tired, to: colleague, may_start_late: true },
-      uncovered_minutes: hers.recovery.intersection(span.hours()).minutes(),
+      uncovered_minutes: hers.unavailable().intersection(span.hours()).minutes(),
       weekend_minutes: weekends.map(
         quarter => fairness.weekend_minutes(roster, colleague, quarter)
       ),
@@ -57,7 +57,7 @@ pub fn rank(roster: Roster, practice: Practice, tired: Name, duty: Hours) -> Lis
   )
 }
 
-// Returns the piece that covers the most of her recovery, and of those the longest.
+// Returns the piece that fills the most uncovered minutes, and of those the longest.
 fn best_piece(
   hers: Schedule,
   theirs: Schedule,
@@ -66,7 +66,7 @@ fn best_piece(
   duty: Hours,
 ) -> (Role, Span)? {
   free = duty.without(theirs.on_call()).without(theirs.unavailable())
-  recovery = hers.recovery.intersection(duty)
+  uncovered = hers.unavailable().intersection(duty)
   busy = theirs.busy()
   pieces = Role.all.flat_map(role => {
     hers.duty(role)
@@ -76,7 +76,7 @@ fn best_piece(
   })
 
   pieces.min_by(
-    ((_, span)) => (-recovery.intersection(span.hours()).minutes(), -span.minutes(), span.start)
+    ((_, span)) => (-uncovered.intersection(span.hours()).minutes(), -span.minutes(), span.start)
   )
 }
 

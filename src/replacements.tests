@@ -74,3 +74,22 @@ test "the search finds exactly the pieces that trying them all does" (
   )
   expect allowed_pieces(rules, "bea", busy, free) == longest
 }
+
+test "a colleague is offered only a piece outside her time away" {
+  var line = planned(["anna first 08:00 20:00"])
+  _ = line.run("bea", ["away 11:00 11:01"])
+  _ = line.run("cor", ["away now 20:00"])
+  expect offers(edit line)
+    == ["dewi Mon 01T08:00 to Mon 01T20:00 (12h)", "bea Mon 01T11:01 to Mon 01T20:00 (8h59m)"]
+}
+
+test "the piece and the ranking count a minute once, whether she's away, recovering or both" {
+  var line = planned(["anna first 08:00 08:00", "bea backup 17:00 20:00", "cor backup 08:00 15:00"])
+  _ = line.run("anna", ["away 08:00 17:00", "away 20:00 06:00"])
+  _ = line.run("dewi", ["away 19:00 08:00"])
+  expect offers(edit line) == [
+    "cor Mon 01T15:00 to Tue 02T08:00 (17h)",  // It fills 2h and 10h.
+    "bea Mon 01T20:00 to Tue 02T08:00 (12h)",  // It fills 10h, and her other piece 9h.
+    "dewi Mon 01T08:00 to Mon 01T19:00 (11h)",
+  ]
+}

@@ -39,10 +39,25 @@ pub fn Schedule.busy(self) -> Hours {
 // Returns the hours in which she's no cover.
 pub fn Schedule.unavailable(self) -> Hours {
   claim every minute: Int {
-    result.has(minute) == (@recovery.has(minute) or @absence.has(minute))
+    result.has(minute) == (@recovery.has(minute) or @absence.has(minute) or @away.has(minute))
   }
 
-  @recovery.union(@absence)
+  @recovery.union(@absence.union(@away))
+}
+
+// Why a midwife is no cover.
+pub table Cause | phrase: Str {
+  left          | "has left"
+  away          | "is away"
+  recovering    | "is recovering"
+}
+
+fn Schedule.out_by(self, cause: Cause) -> Hours {
+  match cause {
+    :left => @absence
+    :away => @away
+    :recovering => @recovery
+  }
 }
 
 // Returns the recovery that she's in, if any.
@@ -83,6 +98,14 @@ pub spec fn Roster.is_absent(self, midwife: Name, minute: Int) -> Bool {
 
 pub spec fn Roster.is_away(self, midwife: Name, minute: Int) -> Bool {
   @schedules.row(midwife) is some(schedule) and schedule.away.has(minute)
+}
+
+pub spec fn Roster.is_out_by(self, cause: Cause, midwife: Name, minute: Int) -> Bool {
+  match cause {
+    :left => @is_absent(midwife, minute)
+    :away => @is_away(midwife, minute)
+    :recovering => @is_recovering(midwife, minute)
+  }
 }
 
 // She has left, and hasn't come back.
@@ -157,6 +180,7 @@ spec fn Roster.covers(self, midwife: Name, role: Role, minute: Int) -> Bool {
   @holds(midwife, role, minute)
     and not @is_recovering(midwife, minute)
     and not @is_absent(midwife, minute)
+    and not @is_away(midwife, minute)
 }
 
 pub spec fn Roster.shares_no_role(self) -> Bool {
@@ -219,7 +243,7 @@ pub fn Roster.filled(self, role: Role) -> Hours {
   filled
 }
 
-// A role is covered while the midwife who has it hasn't left and isn't recovering.
+// A role is covered while the midwife who has it hasn't left, isn't away and isn't recovering.
 pub fn Roster.uncovered(self, role: Role, window: Hours) -> Hours {
   // **Uncovered minutes.** Each one in the window is reported, and no other.
   claim every minute: Int {
@@ -241,28 +265,28 @@ pub fn Roster.uncovered(self, role: Role, window: Hours) -> Hours {
   uncovered
 }
 
-// Returns the hours for which the role is with a midwife who had left by then.
-pub fn Roster.abandoned(self, role: Role) -> Hours {
+// Returns the hours for which the role is with a midwife who is no cover, for this cause.
+pub fn Roster.lost_to(self, cause: Cause, role: Role) -> Hours {
   claim every minute: Int {
     result.has(minute) == any midwife: Name {
-      @holds(midwife, role, minute) and @is_absent(midwife, minute)
+      @holds(midwife, role, minute) and @is_out_by(cause, midwife, minute)
     }
   }
 
-  var abandoned = Hours()
+  var lost = Hours()
   names = @midwives()
   for done, name in names {
     invariant every minute: Int {
-      abandoned.has(minute) == any i in 0..done {
-        @holds(names[i], role, minute) and @is_absent(names[i], minute)
+      lost.has(minute) == any i in 0..done {
+        @holds(names[i], role, minute) and @is_out_by(cause, names[i], minute)
       }
     }
 
     schedule = @schedule(name)
-    abandoned = abandoned.union(schedule.duty(role).intersection(schedule.absence))
+    lost = lost.union(schedule.duty(role).intersection(schedule.out_by(cause)))
   }
 
-  abandoned
+  lost
 }
 
 // Hours in which a role is with one midwife, or with nobody.
