@@ -158,9 +158,17 @@ fn offset_at(moment: Moment) -> Text {
 }
 
 // Shows the weekday, and then the time as it can be typed.
-pub fn show_time(minute: Minute) -> Text {
+pub fn show_time(minute: Minute) -> Text { format_time("%a %Y-%m-%dT%H:%M", minute) }
+
+// Returns a FROM and a TO that mean this span on any day.
+pub fn spell_out(span: Span) -> Text {
+  [span.start, span.end].map(minute => format_time("%Y-%m-%dT%H:%M", minute)).join(" ")
+}
+
+// Adds the offset in the hour that comes twice.
+fn format_time(pattern: Str, minute: Minute) -> Text {
   moment = moment_of(minute)
-  shown = amsterdam.format("%a %Y-%m-%dT%H:%M", moment)
+  shown = amsterdam.format(pattern, moment)
   comes_twice = amsterdam.to_moment(local(minute)) is :ambiguous(_, _)
   if comes_twice { "{shown}+{offset_at(moment)}" } else { shown }
 }

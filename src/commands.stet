@@ -108,13 +108,14 @@ fn report(edit state: State, context: Context, work: Span) -> Text {
 }
 
 fn mark_away(edit state: State, context: Context, midwife: Name, span: Span) -> Text {
-  Context { user, now, .. } = context
+  Context { user, now, practice, .. } = context
   before = state.roster.schedule(midwife)
   state.roster.set_away(midwife, before.away.union(span.hours()))
   if user != midwife {
     state.notices.tell(midwife, now, "The planner marked you away {show_span(span)}.")
   }
 
+  state.warn_of_time_away(before, midwife, span, user, practice, now)
   "OK {midwife} is away {show_span(span)}."
 }
 

@@ -1,4 +1,5 @@
-import ./sample { planned, Sample }
+import ./calendar
+import ./sample { planned, Sample, with_the_week }
 
 // Returns a reader's notices, without their times.
 fn heard(line: Sample, reader: Name) -> List<Text> {
@@ -67,4 +68,47 @@ test "a midwife is told what the planner does to her time away, and nobody of wh
     "The planner marked you not away Mon 2027-03-01T10:00 to Mon 2027-03-01T13:00 (3h).",
   ]
   expect heard(line, "anna") == [] and heard(line, "planner") == []
+}
+
+test "everyone else is told when she's away for more of her duty, and of all of it in the span" {
+  var line = with_the_week()
+  _ = line.run("anna", [
+    "away 2030-03-05T12:00 2030-03-09",
+    "away 2030-03-05T12:00 2030-03-09",
+    "away 2030-03-07 2030-03-12",
+    "away 2030-03-05T11:59 13:00",
+  ])
+  for reader in ["bea", "cor", "dewi", "planner"] {
+    expect heard(line, Name(reader)) == [
+      "anna is away, so 44h of her duty is uncovered. Type: gaps 2030-03-05T12:00 2030-03-09T00:00",
+      "anna is away, so 1h01m of her duty is uncovered. Type: gaps 2030-03-05T11:59 2030-03-05T13:00",
+    ]
+  }
+
+  expect heard(line, "anna") == []
+}
+
+test "she hears what the planner did, and then the warning, even if she was recovering then" {
+  var line = with_the_week()
+  line.now = calendar.parse_time("2030-03-05T06:00")
+  _ = line.run("anna", ["report 01:00 05:00"])
+  (to, length) = each(("20:00", "8h"), ("13:00", "1h"))
+  _ = line.run("planner", ["away anna 12:00 {to}"])
+  warning = "anna is away, so {length} of her duty is uncovered. Type: gaps 2030-03-05T12:00 2030-03-05T{to}"
+  expect heard(line, "anna") == [
+    "The planner marked you away Tue 2030-03-05T12:00 to Tue 2030-03-05T{to} ({length}).",
+    warning,
+  ]
+  for reader in ["bea", "cor", "dewi"] { expect heard(line, Name(reader))[1..] == [warning] }
+  expect heard(line, "planner").size == 1
+}
+
+test "the warning's request works on a later day, even for the hour that comes twice" {
+  var line = planned(["anna first 2027-10-31 08:00", "bea backup 2027-10-31 08:00"])
+  line.now = calendar.parse_time("2027-10-31T02:30+02:00")
+  _ = line.run("anna", ["away now 2027-10-31T02:10+01:00"])
+  line.now += 3 * 24 * 60
+  request = copy (heard(line, "cor")[0].cut_text("Type: ").1 else "")
+  expect request == "gaps 2027-10-31T02:30+02:00 2027-10-31T02:10+01:00"
+  expect line.send("cor", request).ends_with("first call 40, backup 0.")
 }

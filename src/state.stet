@@ -2,7 +2,7 @@
 import server/saved_state
 import server/store
 import ./calendar { show_length }
-import ./hours { Hours, Minute }
+import ./hours { Hours, Minute, Span }
 import ./notices { Notices }
 import ./refusal { Refusal }
 import ./roster { Roster, Schedule }
@@ -79,17 +79,45 @@ pub fn State.warn_of_new_gaps(
   uncovered = @roster.schedule(midwife).duty_in_recovery(now)
   if uncovered.without(before.duty_in_recovery(now)).is_empty() { return }
 
-  @warn("{midwife} had a long night", uncovered, by, practice, now)
+  @warn("{midwife} had a long night", uncovered, "gaps", by, practice, now)
 }
 
 // If a midwife who has just left has any duty ahead, everyone is told.
 pub fn State.warn_of_leaving(edit self, midwife: Name, practice: Practice, now: Minute) {
   uncovered = @roster.schedule(midwife).on_call().from(now)
-  if not uncovered.is_empty() { @warn("{midwife} has left", uncovered, none, practice, now) }
+  if not uncovered.is_empty() {
+    @warn("{midwife} has left", uncovered, "gaps", none, practice, now)
+  }
 }
 
-fn State.warn(edit self, cause: Str, uncovered: Hours, by: Name?, practice: Practice, now: Minute) {
-  warning = "{cause}, so {show_length(uncovered.minutes())} of her duty is uncovered. Type: gaps"
+// If she wasn't away `before` for all her duty in this span of time away, everyone but `by` is
+// told.
+pub fn State.warn_of_time_away(
+  edit self,
+  before: Schedule,
+  midwife: Name,
+  span: Span,
+  by: Name,
+  practice: Practice,
+  now: Minute,
+) {
+  uncovered = before.on_call().intersection(span.hours())
+  if uncovered.without(before.away).is_empty() { return }
+
+  @warn("{midwife} is away", uncovered, "gaps {calendar.spell_out(span)}", by, practice, now)
+}
+
+fn State.warn(
+  edit self,
+  cause: Str,
+  uncovered: Hours,
+  request: Str,
+  by: Name?,
+  practice: Practice,
+  now: Minute,
+) {
+  length = show_length(uncovered.minutes())
+  warning = "{cause}, so {length} of her duty is uncovered. Type: {request}"
   for reader in practice.midwives + [team.planner] {
     if by != some(reader) { @notices.tell(reader, now, warning) }
   }
