@@ -12,7 +12,7 @@ import ./state { State }
 import ./swaps { Swap }
 import ./team { Name }
 
-// Returns the reply. For a report that's only the start, and recovery.open gives the rest.
+// Returns the reply. For a report that's only the start, and dialogue.open_recovery gives the rest.
 pub fn run(edit state: State, edit draft: Draft?, context: Context, command: Command) -> Text {
   claim if succeeds and command.is_permitted(context) {
     promises.are_kept(old state, state, context, old draft, command)

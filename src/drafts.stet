@@ -1,9 +1,9 @@
 // A swap that a midwife is putting together. It belongs to her connection, and binds nobody.
+import ./dialogue
 import ./moves { Move }
 import ./preview
 import ./problems { Problem }
 import ./protocol { Context, Step }
-import ./recovery
 import ./refusal { Refusal }
 import ./roster { Roster }
 
@@ -18,7 +18,7 @@ pub fn no_draft() -> Refusal { Refusal(:draft, "You have no draft. Open one with
 
 // Returns the reply. A step that's refused leaves the draft as it was.
 pub fn run(edit open: Draft?, roster: Roster, context: Context, step: Step) -> Text {
-  if step is :recover { return recovery.open(edit open, roster, context) }
+  if step is :recover { return dialogue.open_recovery(edit open, roster, context) }
   if step is :open and open is none { open = Draft {} }
   var draft = copy (open else fail no_draft())
   match step {
@@ -84,7 +84,7 @@ fn Draft.add(edit self, take move: Move) {
 }
 
 fn Draft.review(edit self, roster: Roster, context: Context) -> Text {
-  if @offers is not none { return recovery.review(edit self, roster, context) }
+  if @offers is not none { return dialogue.review(edit self, roster, context) }
   if @moves.is_empty() { return "OK The draft is empty. Next: give, take or cancel." }
 
   preview.parts(@moves)

@@ -1,12 +1,12 @@
 // A practice for tests, which answers lines as the server does, with no network and no disk.
 import ./calendar
 import ./commands
+import ./dialogue
 import ./drafts { Draft }
 import ./hours { Minute }
 import ./problems { Problem }
 import ./protocol { Context }
 import ./queries
-import ./recovery
 import ./refusal { Refusal }
 import ./startup
 import ./state { State }
@@ -41,7 +41,7 @@ fn Sample.respond(edit self, user: Name, line: Str) -> Text {
       draft = new_draft
       @state = changed
       if command is not :report(_) { return reply }
-      reply + recovery.open(edit draft, @state.roster, context)
+      reply + dialogue.open_recovery(edit draft, @state.roster, context)
     }
   }
 }

@@ -9,12 +9,12 @@ import server/listener
 import server/rules
 import ./calendar
 import ./commands
+import ./dialogue
 import ./drafts { Draft }
 import ./problems { Problem }
 import ./promises
 import ./protocol { Command, Context }
 import ./queries
-import ./recovery
 import ./refusal { Refusal }
 import ./state { database }
 import ./team { Name, Practice }
@@ -114,7 +114,7 @@ fn respond(edit draft: Draft?, context: Context, line: Str) -> Text? {
 
       // The search for replacements comes after the save, so that it can't delay or lose a report.
       if command is not :report(_) { return reply }
-      reply + recovery.open(edit draft, database.state().roster, context)
+      reply + dialogue.open_recovery(edit draft, database.state().roster, context)
     }
   }
 }

@@ -10,7 +10,7 @@ import ./roster { Roster }
 import ./team { Role }
 
 // Opens the dialogue in place of any other draft, if she's recovering and has a duty ahead.
-pub fn open(edit current: Draft?, roster: Roster, context: Context) -> Text {
+pub fn open_recovery(edit current: Draft?, roster: Roster, context: Context) -> Text {
   schedule = roster.schedule(context.user)
   recovery = schedule.recovery_at(context.now) else return "OK You have no recovery time ahead."
   var reply = "You're recovering until {show_time(recovery.end)}.\n"
