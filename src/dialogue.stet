@@ -1,42 +1,76 @@
-// The dialogue after a long night. It's a draft, to which a midwife adds by picking replacements.
+// The dialogue that finds cover. It's a draft, to which a midwife adds by picking replacements.
 import ./calendar { show_length, show_span, show_time }
 import ./drafts { Draft }
 import ./gaps
+import ./hours { Hours, Minute, Span }
 import ./moves
 import ./preview
 import ./protocol { Context }
 import ./replacements { Offer }
-import ./roster { Roster }
+import ./roster { Roster, Schedule }
 import ./team { Role }
+
+// What a dialogue finds cover for: her next duty after a long night, or all her duty in a span.
+pub type Topic = recovery | cover(Span)
+
+pub fn Topic.duty(self, schedule: Schedule, now: Minute) -> Hours {
+  claim if self is :cover(span) {
+    every minute: Int {
+      result.has(minute)
+        == (span.has(minute)
+          and minute >= now
+          and (schedule.first.has(minute) or schedule.backup.has(minute)))
+    }
+  }
+
+  match self {
+    :recovery => replacements.next_duty(schedule, now)
+    :cover(span) => schedule.on_call().intersection(span.hours()).from(now)
+  }
+}
 
 // Opens the dialogue in place of any other draft, if she's recovering and has a duty ahead.
 pub fn open_recovery(edit current: Draft?, roster: Roster, context: Context) -> Text {
   schedule = roster.schedule(context.user)
   recovery = schedule.recovery_at(context.now) else return "OK You have no recovery time ahead."
-  var reply = "You're recovering until {show_time(recovery.end)}.\n"
+  reply = "You're recovering until {show_time(recovery.end)}.\n"
   if replacements.next_duty(schedule, context.now).is_empty() {
     return reply + "OK You have no duty ahead."
   }
 
-  var draft = Draft { offers: [] }
+  reply + open(edit current, :recovery, roster, context)
+}
+
+// Opens the dialogue in place of any draft, if she has duty in the span.
+pub fn open_cover(edit current: Draft?, roster: Roster, context: Context, span: Span) -> Text {
+  if not roster.schedule(context.user).on_call().overlaps(span.hours()) {
+    return "OK {context.user} has no duty then."
+  }
+
+  open(edit current, :cover(span), roster, context)
+}
+
+// Only a recovery dialogue that's opened again keeps its parts.
+fn open(edit current: Draft?, topic: Topic, roster: Roster, context: Context) -> Text {
+  var draft = Draft { topic }, reply = ""
   if current is some(earlier) and not earlier.moves.is_empty() {
-    if earlier.offers is none {
-      reply.add("This replaces the draft that you had open.\n")
-    } else {
+    if topic is :recovery and earlier.topic is some(:recovery) {
       draft.moves = earlier.moves
+    } else {
+      reply.add("This replaces the draft that you had open.\n")
     }
   }
 
-  reply.add(review(edit draft, roster, context))
+  reply.add(review(edit draft, topic, roster, context))
   current = draft
   reply
 }
 
 // Shows where the dialogue stands, and keeps the offers so that a pick gets just what was shown.
-pub fn review(edit draft: Draft, roster: Roster, context: Context) -> Text {
-  // **Uncovered minutes.** The reply lists and counts those of her whole next duty. It takes the
-  // draft as cover only if that could be agreed.
-  spec whole_duty = replacements.next_duty(roster.schedule(context.user), context.now)
+pub fn review(edit draft: Draft, topic: Topic, roster: Roster, context: Context) -> Text {
+  // **Uncovered minutes.** The reply lists and counts those of the topic's whole duty. It takes
+  // the draft as cover only if that could be agreed.
+  spec whole_duty = topic.duty(roster.schedule(context.user), context.now)
   claim if moves.make_checked(roster, draft.moves, context.practice, context.now) returns agreed {
     result.contains(gaps.list(agreed, whole_duty))
       and result.contains(gaps.total(agreed, whole_duty))
@@ -47,14 +81,8 @@ pub fn review(edit draft: Draft, roster: Roster, context: Context) -> Text {
 
   Context { user, now, practice, .. } = context
   schedule = roster.schedule(user)
-  duty = replacements.next_duty(schedule, now)
-  var reply = ""
-  for role in Role.all {
-    for span in schedule.duty(role).intersection(duty).spans {
-      reply.add("Next duty: {role.title} {show_span(span)}\n")
-    }
-  }
-
+  duty = topic.duty(schedule, now)
+  var reply = list_duty(topic, schedule, duty)
   if not draft.moves.is_empty() {
     reply.add(preview.parts(draft.moves) + preview.effects(roster, draft.moves, context))
   }
@@ -85,6 +113,16 @@ pub fn review(edit draft: Draft, roster: Roster, context: Context) -> Text {
   } else {
     reply + "OK If all agree: {gaps.total(after, duty)} Next: pick NAME, drop, propose or cancel."
   }
+}
+
+fn list_duty(topic: Topic, schedule: Schedule, duty: Hours) -> Text {
+  var shifts = Role.all.flat_map(
+    role => schedule.duty(role).intersection(duty).spans.map(span => (role, span))
+  )
+  if topic is :cover(_) { shifts.sort_by(((_, span)) => span.start) }
+
+  label = if topic is :recovery { "Next duty" } else { "To cover" }
+  shifts.map(((role, span)) => "{label}: {role.title} {show_span(span)}\n").join("")
 }
 
 fn describe(offer: Offer) -> Text {

@@ -1,4 +1,4 @@
-import ./sample { planned }
+import ./sample { planned, with_the_week }
 
 test "a long night opens a dialogue, whose picks become a swap" {
   var line = planned(["anna first now 20:00", "bea backup now 12:00", "cor backup 12:00 20:00"])
@@ -129,4 +129,51 @@ test "whatever she does in the dialogue, each choice can be picked as shown, and
       _ = trial.run("anna", ["propose"])
     }
   }
+}
+
+test "cover finds replacements for her duty in a span, though she isn't away" {
+  var line = with_the_week()
+  draft = line.run("anna", ["swap", "give bea backup 2030-03-07T08:00 08:00"])
+  expect line.send("anna", "cover 2030-03-09 2030-03-10") == "OK anna has no duty then."
+  expect line.send("anna", "cover 11:59 2030-03-10").starts_with("ERR time")
+  expect line.send("anna", "swap") == draft
+  expect line.send("anna", "cover 2030-03-05T20:00 2030-03-07") == """
+    This replaces the draft that you had open.
+    To cover: first call Tue 2030-03-05T20:00 to Wed 2030-03-06T08:00 (12h)
+    Choice 1: bea, first call Tue 2030-03-05T20:00 to Wed 2030-03-06T08:00 (12h). Fills 0h uncovered, busiest 7 days 12h.
+    Choice 2: dewi, first call Tue 2030-03-05T20:00 to Wed 2030-03-06T08:00 (12h). Fills 0h uncovered, busiest 7 days 36h.
+    OK Uncovered minutes: first call 0, backup 0. Next: pick NAME, give or cancel.
+    """
+  for reader in line.practice.midwives + ["planner"] {
+    expect line.state.notices.after(reader, 0).is_empty()
+  }
+}
+
+test "cover lists what's left of her duty in order of time, and a pick may start late" {
+  var line = planned(["anna backup 08:00 12:00", "anna first 12:00 14:00", "cor first 08:00 12:00"])
+  _ = line.run("anna", ["cover now 13:00", "pick bea"])
+  line.now += 150
+  expect line.send("anna", "swap").starts_with("""
+    To cover: backup Mon 2027-03-01T08:30 to Mon 2027-03-01T12:00 (3h30m)
+    To cover: first call Mon 2027-03-01T12:00 to Mon 2027-03-01T13:00 (1h)
+    Part 1: anna -> bea: backup Mon 2027-03-01T08:00 to Mon 2027-03-01T12:00 (4h), or what's left once agreed
+    """)
+  _ = line.run("anna", ["propose"])
+  expect line.send("bea", "confirm 1") == "OK Swap 1 has taken effect."
+}
+
+test "each dialogue replaces the other, and cover its own, saying so only if parts are lost" {
+  var line = planned(["anna first 08:00 20:00"])
+  _ = line.run("anna", ["report 01:00 05:00"])
+  (earlier, later) = each(
+    ("recover", "cover 08:00 20:00"),
+    ("cover 08:00 20:00", "recover"),
+    ("cover 08:00 20:00", "cover 08:00 20:00"),
+  )
+  afresh = line.run("anna", [earlier, later])
+  expect not afresh.contains("This replaces")
+
+  reply = line.run("anna", [earlier, "pick bea", later])
+  expect reply != afresh
+    and reply.replace("This replaces the draft that you had open.\n", "") == afresh
 }

@@ -1,5 +1,5 @@
 // A swap that a midwife is putting together. It belongs to her connection, and binds nobody.
-import ./dialogue
+import ./dialogue { Topic }
 import ./moves { Move }
 import ./preview
 import ./problems { Problem }
@@ -11,7 +11,8 @@ const max_moves = 100
 
 pub data Draft {
   moves: List<Move> = [],
-  offers: List<Move>? = none,  // In a recovery dialogue, the replacements that she was last shown.
+  topic: Topic? = none,     // It has one if it's a dialogue.
+  offers: List<Move> = [],  // The replacements that she was last shown in it.
 }
 
 pub fn no_draft() -> Refusal { Refusal(:draft, "You have no draft. Open one with: swap") }
@@ -19,10 +20,11 @@ pub fn no_draft() -> Refusal { Refusal(:draft, "You have no draft. Open one with
 // Returns the reply. A step that's refused leaves the draft as it was.
 pub fn run(edit open: Draft?, roster: Roster, context: Context, step: Step) -> Text {
   if step is :recover { return dialogue.open_recovery(edit open, roster, context) }
+  if step is :cover(span) { return dialogue.open_cover(edit open, roster, context, span) }
   if step is :open and open is none { open = Draft {} }
   var draft = copy (open else fail no_draft())
   match step {
-    :open | :recover => {}
+    :open | :recover | :cover(_) => {}
     :give(to, role, span, may_start_late) => {
       if span.hours().without(roster.schedule(context.user).duty(role)).first() is some(missing) {
         fail Problem.not_hers(context.user, role, missing)
@@ -49,7 +51,7 @@ pub fn run(edit open: Draft?, roster: Roster, context: Context, step: Step) -> T
       }
     }
     :pick(colleague) => {
-      offer = (draft.offers else []).first_where(move => move.to == colleague)
+      offer = draft.offers.first_where(move => move.to == colleague)
         else fail Refusal(:draft, "{colleague} isn't among your choices of replacement.")
       draft.add(offer)
     }
@@ -84,7 +86,7 @@ fn Draft.add(edit self, take move: Move) {
 }
 
 fn Draft.review(edit self, roster: Roster, context: Context) -> Text {
-  if @offers is not none { return dialogue.review(edit self, roster, context) }
+  if @topic is some(topic) { return dialogue.review(edit self, topic, roster, context) }
   if @moves.is_empty() { return "OK The draft is empty. Next: give, take or cancel." }
 
   preview.parts(@moves)

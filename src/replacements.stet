@@ -1,4 +1,4 @@
-// Finds and ranks the colleagues who could take over a tired midwife's next duty. These are only
+// Finds and ranks the colleagues who could take over some of a midwife's duty. These are only
 // suggestions, and the swap that's made of them is checked like any other.
 import ./calendar
 import ./fairness
@@ -29,16 +29,16 @@ pub data Offer {
 }
 
 // Returns an offer from each colleague who can take any of the duty, best first.
-pub fn rank(roster: Roster, practice: Practice, tired: Name, duty: Hours) -> List<Offer> {
+pub fn rank(roster: Roster, practice: Practice, holder: Name, duty: Hours) -> List<Offer> {
   weekend = duty.spans.filter_map(span => calendar.weekends(span).first()).first()
   weekends = weekend.map(span => calendar.quarter_of(span.start).weekends())
-  hers = roster.schedule(tired)
+  hers = roster.schedule(holder)
   var offers = List<Offer>()
   for colleague in practice.midwives {
     theirs = roster.schedule(colleague)
     (role, span) = best_piece(hers, theirs, practice.rules, colleague, duty) else continue
     offers.push(Offer {
-      move: Move { role, span, from: tired, to: colleague, may_start_late: true },
+      move: Move { role, span, from: holder, to: colleague, may_start_late: true },
       uncovered_minutes: hers.unavailable().intersection(span.hours()).minutes(),
       weekend_minutes: weekends.map(
         quarter => fairness.weekend_minutes(roster, colleague, quarter)
