@@ -12,7 +12,7 @@ import ./state { State }
 import ./swaps { Swap }
 import ./team { Name }
 
-// Returns the reply. For a report that's only the start, and dialogue.open_recovery gives the rest.
+// Returns the reply. For a report or an `away` that's only the start, and dialogue.follow ends it.
 pub fn run(edit state: State, edit draft: Draft?, context: Context, command: Command) -> Text {
   claim if succeeds and command.is_permitted(context) {
     promises.are_kept(old state, state, context, old draft, command)
@@ -104,7 +104,7 @@ fn report(edit state: State, context: Context, work: Span) -> Text {
   before = state.roster.schedule(user)
   state.roster.set_work(practice.rules, user, before.worked.union(work.hours()))
   state.warn_of_new_gaps(before, user, user, practice, now)
-  "You worked {show_span(work)}.\n"
+  "You worked {show_span(work)}."
 }
 
 fn mark_away(edit state: State, context: Context, midwife: Name, span: Span) -> Text {
@@ -116,7 +116,7 @@ fn mark_away(edit state: State, context: Context, midwife: Name, span: Span) -> 
   }
 
   state.warn_of_time_away(before, midwife, span, user, practice, now)
-  "OK {midwife} is away {show_span(span)}."
+  "{midwife} is away {show_span(span)}."
 }
 
 fn unmark_away(edit state: State, context: Context, midwife: Name, span: Span) -> Text {

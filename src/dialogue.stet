@@ -5,10 +5,10 @@ import ./gaps
 import ./hours { Hours, Minute, Span }
 import ./moves
 import ./preview
-import ./protocol { Context }
+import ./protocol { Command, Context }
 import ./replacements { Offer }
 import ./roster { Roster, Schedule }
-import ./team { Role }
+import ./team { Name, Role }
 
 // What a dialogue finds cover for: her next duty after a long night, or all her duty in a span.
 pub type Topic = recovery | cover(Span)
@@ -41,13 +41,40 @@ pub fn open_recovery(edit current: Draft?, roster: Roster, context: Context) -> 
   reply + open(edit current, :recovery, roster, context)
 }
 
-// Opens the dialogue in place of any draft, if she has duty in the span.
-pub fn open_cover(edit current: Draft?, roster: Roster, context: Context, span: Span) -> Text {
-  if not roster.schedule(context.user).on_call().overlaps(span.hours()) {
-    return "OK {context.user} has no duty then."
-  }
+// Opens the dialogue in place of any draft, if she has duty in the span. The planner only sees it.
+pub fn open_cover(
+  edit current: Draft?,
+  midwife: Name,
+  span: Span,
+  roster: Roster,
+  context: Context,
+) -> Text {
+  if not has_duty(roster, midwife, span) { return "OK {midwife} has no duty then." }
+  if midwife == context.user { return open(edit current, :cover(span), roster, context) }
 
-  open(edit current, :cover(span), roster, context)
+  var unkept = Draft {}
+  review(edit unkept, :cover(span), midwife, roster, context)
+}
+
+fn has_duty(roster: Roster, midwife: Name, span: Span) -> Bool {
+  roster.schedule(midwife).on_call().overlaps(span.hours())
+}
+
+// Completes the reply to a command that has been saved, which may lead into a dialogue.
+pub fn follow(
+  edit current: Draft?,
+  command: Command,
+  reply: Str,
+  roster: Roster,
+  context: Context,
+) -> Text {
+  match command {
+    :report(_) => "{reply}\n{open_recovery(edit current, roster, context)}"
+    :away(midwife, span) if has_duty(roster, midwife, span) =>
+      "{reply}\n{open_cover(edit current, midwife, span, roster, context)}"
+    :away(_, _) => "OK {reply}"
+    else => reply
+  }
 }
 
 // Only a recovery dialogue that's opened again keeps its parts.
@@ -61,16 +88,22 @@ fn open(edit current: Draft?, topic: Topic, roster: Roster, context: Context) ->
     }
   }
 
-  reply.add(review(edit draft, topic, roster, context))
+  reply.add(review(edit draft, topic, context.user, roster, context))
   current = draft
   reply
 }
 
 // Shows where the dialogue stands, and keeps the offers so that a pick gets just what was shown.
-pub fn review(edit draft: Draft, topic: Topic, roster: Roster, context: Context) -> Text {
+pub fn review(
+  edit draft: Draft,
+  topic: Topic,
+  midwife: Name,
+  roster: Roster,
+  context: Context,
+) -> Text {
   // **Uncovered minutes.** The reply lists and counts those of the topic's whole duty. It takes
   // the draft as cover only if that could be agreed.
-  spec whole_duty = topic.duty(roster.schedule(context.user), context.now)
+  spec whole_duty = topic.duty(roster.schedule(midwife), context.now)
   claim if moves.make_checked(roster, draft.moves, context.practice, context.now) returns agreed {
     result.contains(gaps.list(agreed, whole_duty))
       and result.contains(gaps.total(agreed, whole_duty))
@@ -80,7 +113,7 @@ pub fn review(edit draft: Draft, topic: Topic, roster: Roster, context: Context)
   }
 
   Context { user, now, practice, .. } = context
-  schedule = roster.schedule(user)
+  schedule = roster.schedule(midwife)
   duty = topic.duty(schedule, now)
   var reply = list_duty(topic, schedule, duty)
   if not draft.moves.is_empty() {
@@ -96,19 +129,21 @@ pub fn review(edit draft: Draft, topic: Topic, roster: Roster, context: Context)
   // A swap moves a minute only once, so she can't pass on the hours that this one gives her.
   var to_offer = copy duty
   for move in draft.moves {
-    if move.to == user { to_offer = to_offer.without(move.span.hours()) }
+    if move.to == midwife { to_offer = to_offer.without(move.span.hours()) }
   }
 
-  offers = replacements.rank(after, practice, user, to_offer)
+  offers = replacements.rank(after, practice, midwife, to_offer)
   draft.offers = offers.map(offer => copy offer.move)
   for index, offer in offers { reply.add("Choice {index + 1}: {describe(offer)}\n") }
 
-  if offers.is_empty() and after.schedule(user).on_call().overlaps(to_offer) {
+  if offers.is_empty() and after.schedule(midwife).on_call().overlaps(to_offer) {
     reply.add("No colleague can take what's left.\n")
   }
 
   reply.add(gaps.list(after, duty))
-  if draft.moves.is_empty() {
+  if user != midwife {
+    reply + "OK {gaps.total(after, duty)} Next: unplan, then plan."
+  } else if draft.moves.is_empty() {
     reply + "OK {gaps.total(after, duty)} Next: pick NAME, give or cancel."
   } else {
     reply + "OK If all agree: {gaps.total(after, duty)} Next: pick NAME, drop, propose or cancel."

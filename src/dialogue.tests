@@ -177,3 +177,92 @@ test "each dialogue replaces the other, and cover its own, saying so only if par
   expect reply != afresh
     and reply.replace("This replaces the draft that you had open.\n", "") == afresh
 }
+
+test "time away over her duty opens the dialogue, whose picks become a swap" {
+  var line = with_the_week()
+  _ = line.run("bea", ["away 2030-03-05T08:00 17:00"])
+  for _ in 0..2 {
+    expect line.send("anna", "away 2030-03-05T12:00 2030-03-09") == """
+      anna is away Tue 2030-03-05T12:00 to Sat 2030-03-09T00:00 (84h).
+      To cover: first call Tue 2030-03-05T12:00 to Wed 2030-03-06T08:00 (20h)
+      To cover: backup Thu 2030-03-07T08:00 to Fri 2030-03-08T08:00 (24h)
+      Choice 1: bea, backup Thu 2030-03-07T08:00 to Fri 2030-03-08T08:00 (24h). Fills 24h uncovered, busiest 7 days 24h.
+      Choice 2: cor, backup Thu 2030-03-07T08:00 to Fri 2030-03-08T08:00 (24h). Fills 24h uncovered, busiest 7 days 48h.
+      Choice 3: dewi, first call Tue 2030-03-05T12:00 to Wed 2030-03-06T08:00 (20h). Fills 20h uncovered, busiest 7 days 44h.
+      Uncovered: first call Tue 2030-03-05T12:00 to Wed 2030-03-06T08:00 (20h), anna is away.
+      Uncovered: backup Thu 2030-03-07T08:00 to Fri 2030-03-08T08:00 (24h), anna is away.
+      OK Uncovered minutes: first call 1200, backup 1440. Next: pick NAME, give or cancel.
+      """
+  }
+
+  expect choices_in(line.send("anna", "pick cor")) == """
+    Choice 1: dewi, first call Tue 2030-03-05T12:00 to Wed 2030-03-06T08:00 (20h). Fills 20h uncovered, busiest 7 days 44h.
+    Choice 2: bea, first call Tue 2030-03-05T17:00 to Wed 2030-03-06T08:00 (15h). Fills 15h uncovered, busiest 7 days 15h.
+    """
+  _ = line.run("anna", ["pick bea", "propose"])
+  for name in ["bea", "cor"] { _ = line.run(Name(name), ["confirm 1"]) }
+  expect line.send("anna", "gaps 2030-03-05T08:00 08:00") == """
+    Uncovered: first call Tue 2030-03-05T12:00 to Tue 2030-03-05T17:00 (5h), anna is away.
+    OK Uncovered minutes: first call 300, backup 0.
+    """
+
+  _ = line.run("anna", ["unaway 2030-03-05T12:00 17:00"])
+  for day in ["2030-03-05", "2030-03-07"] {
+    expect line.send("anna", "gaps {day}T08:00 08:00")
+      == "OK Uncovered minutes: first call 0, backup 0."
+  }
+}
+
+fn choices_in(reply: Str) -> Text {
+  reply.lines().filter(text => text.starts_with("Choice")).join("\n")
+}
+
+test "time away replaces her draft only if she has duty in it" {
+  var line = with_the_week()
+  draft = line.run("anna", ["swap", "give bea backup 2030-03-07T08:00 08:00"])
+  expect line.send("anna", "away 2030-03-06T08:00 08:00").starts_with("OK anna is away")
+  _ = line.run("planner", ["away anna 2030-03-05T08:00 09:00"])
+  expect line.send("anna", "swap") == draft
+  expect line.send("anna", "away 2030-03-06T07:59 08:00").starts_with("""
+    anna is away Wed 2030-03-06T07:59 to Wed 2030-03-06T08:00 (0h01m).
+    This replaces the draft that you had open.
+    To cover:
+    """)
+}
+
+test "the planner is shown a midwife's choices, and gets no draft" {
+  var line = with_the_week()
+  line.now = calendar.parse_time("2030-03-05T06:00")
+  _ = line.run("anna", ["report 01:00 05:00"])
+  shown = """
+    To cover: first call Tue 2030-03-05T12:00 to Tue 2030-03-05T20:00 (8h)
+    Choice 1: bea, first call Tue 2030-03-05T12:00 to Tue 2030-03-05T20:00 (8h). Fills 8h uncovered, busiest 7 days 8h.
+    Choice 2: dewi, first call Tue 2030-03-05T12:00 to Tue 2030-03-05T20:00 (8h). Fills 8h uncovered, busiest 7 days 32h.
+    Uncovered: first call Tue 2030-03-05T12:00 to Tue 2030-03-05T20:00 (8h), anna is away.
+    OK Uncovered minutes: first call 480, backup 0. Next: unplan, then plan.
+    """
+  expect line.send("planner", "away anna 12:00 20:00")
+    == "anna is away Tue 2030-03-05T12:00 to Tue 2030-03-05T20:00 (8h).\n{shown}"
+  expect line.send("planner", "cover anna 12:00 20:00") == shown
+  expect line.drafts["planner"] is none
+
+  expect line.send("planner", "cover bea 12:00 20:00") == "OK bea has no duty then."
+  expect line.send("planner", "cover 12:00 20:00") == "ERR usage: cover NAME FROM TO"
+  expect line.send("bea", "cover anna 12:00 20:00").starts_with("ERR who")
+}
+
+test "the recovery dialogue counts her time away too, and each uncovered minute once" {
+  var line = with_the_week()
+  line.now = calendar.parse_time("2030-03-05T06:00")
+  _ = line.run("anna", ["report 01:00 05:00"])
+  _ = line.run("planner", ["away anna 12:00 20:00"])
+  expect line.send("anna", "recover") == """
+    You're recovering until Tue 2030-03-05T17:00.
+    Next duty: first call Tue 2030-03-05T08:00 to Wed 2030-03-06T08:00 (24h)
+    Choice 1: bea, first call Tue 2030-03-05T08:00 to Wed 2030-03-06T08:00 (24h). Fills 12h uncovered, busiest 7 days 24h.
+    Choice 2: dewi, first call Tue 2030-03-05T08:00 to Wed 2030-03-06T08:00 (24h). Fills 12h uncovered, busiest 7 days 48h.
+    Uncovered: first call Tue 2030-03-05T08:00 to Tue 2030-03-05T12:00 (4h), anna is recovering.
+    Uncovered: first call Tue 2030-03-05T12:00 to Tue 2030-03-05T20:00 (8h), anna is away.
+    OK Uncovered minutes: first call 720, backup 0. Next: pick NAME, give or cancel.
+    """
+}

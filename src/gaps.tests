@@ -57,7 +57,7 @@ test "a gap's reason is that she has left, or else that she's away, or else that
 
 test "time away is counted in real minutes, and what's past stays uncovered" {
   var line = planned(["anna first 2030-03-31 2030-04-01", "cor backup 2030-03-31 2030-04-01"])
-  _ = line.run("anna", ["away 2030-03-31 2030-04-01"])
+  expect line.send("anna", "away 2030-03-31 2030-04-01").contains("first call 1380, backup 0.")
   line.now = calendar.parse_time("2030-03-31T12:00")
   expect line.send("anna", "unaway 2030-03-31 2030-04-01").starts_with("ERR time")
   _ = line.run("anna", ["unaway now 2030-04-01"])

@@ -26,7 +26,7 @@ pub type Step =
   | give(to: Name, role: Role, span: Span, may_start_late: Bool)
   | take_over(role: Role, span: Span, may_start_late: Bool)
   | recover
-  | cover(Span)
+  | cover(midwife: Name, span: Span)
   | pick(colleague: Name)
   | drop(part: Int)
   | cancel
@@ -82,7 +82,7 @@ pub table Verb | audience: Audience | arguments: Str      | purpose: Str {
   away         | :everyone          | "[NAME] FROM TO"    | "mark time away (NAME is for the planner)"
   unaway       | :everyone          | "[NAME] FROM TO"    | "take back time away (NAME is for the planner)"
   recover      | :midwives          | ""                  | "after a long night, find cover for your next duty"
-  cover        | :midwives          | "FROM TO"           | "find cover for your duty then"
+  cover        | :everyone          | "[NAME] FROM TO"    | "find cover for duty then (NAME is for the planner)"
   pick         | :midwives          | "NAME"              | "put one of those replacements in the draft"
   plan         | :planner           | "NAME ROLE FROM TO" | "put a midwife on empty hours"
   unplan       | :planner           | "NAME ROLE FROM TO" | "take a midwife off her hours"
@@ -150,7 +150,10 @@ pub fn parse(line: Str, context: Context) -> Request {
       :command(:unaway(midwife, span))
     }
     (:recover, []) => :step(:recover)
-    (:cover, [from, to]) => :step(:cover(parse_ahead(from, to, now)))
+    (:cover, arguments) => {
+      (midwife, span) = parse_her_time(verb, arguments, context)
+      :step(:cover(midwife, span))
+    }
     (:pick, [name]) => :step(:pick(practice.midwife_named(name)))
     (:plan, [name, role, from, to]) =>
       :command(:plan(practice.midwife_named(name), parse_role(role), parse_ahead(from, to, now)))

@@ -40,8 +40,7 @@ fn Sample.respond(edit self, user: Name, line: Str) -> Text {
       reply = commands.run(edit changed, edit new_draft, context, command)
       draft = new_draft
       @state = changed
-      if command is not :report(_) { return reply }
-      reply + dialogue.open_recovery(edit draft, @state.roster, context)
+      dialogue.follow(edit draft, command, reply, @state.roster, context)
     }
   }
 }

@@ -112,9 +112,8 @@ fn respond(edit draft: Draft?, context: Context, line: Str) -> Text? {
     :command(command) => {
       reply = save(edit draft, context, command)
 
-      // The search for replacements comes after the save, so that it can't delay or lose a report.
-      if command is not :report(_) { return reply }
-      reply + dialogue.open_recovery(edit draft, database.state().roster, context)
+      // The search for replacements comes after the save, so that it can't delay or lose that.
+      dialogue.follow(edit draft, command, reply, database.state().roster, context)
     }
   }
 }
