@@ -25,13 +25,22 @@ type Model {
   worked: List<List<Bool>>,
   recovering: List<List<Bool>>,
   absent: List<List<Bool>>,
+  away: List<List<Bool>>,
   proposals: List<Proposal> = [],
 }
 
 fn Model.new(period: Period, rules: Rules) -> Model {
   never_so = List.filled(4, List.filled(period.size(), false))
   holders = List.filled(2, List.filled(period.size(), nobody))
-  Model { period, rules, holders, worked: never_so, recovering: never_so, absent: never_so }
+  Model {
+    period,
+    rules,
+    holders,
+    worked: never_so,
+    recovering: never_so,
+    absent: never_so,
+    away: never_so,
+  }
 }
 
 fn numbers(start: Int, end: Int) -> List<Int> { List.filled_by(end - start, i => start + i) }
@@ -100,11 +109,11 @@ fn busiest_week(busy: [Bool], hours: [Int]) -> Int {
   most
 }
 
-// Returns whether these hours, which `busy` includes, keep the rest rules.
+// Returns whether these hours, which `busy` includes, keep the rest rules and her time away.
 fn Model.is_rested(self, who: Int, busy: [Bool], hours: [Int]) -> Bool {
   busiest_week(busy, hours) <= @rules.max_week and hours.all(hour => {
     (start, end) = @stretch_at(busy, hour)
-    not @recovering[who][hour] and end - start <= @rules.max_stretch
+    not @recovering[who][hour] and not @away[who][hour] and end - start <= @rules.max_stretch
   })
 }
 
@@ -268,10 +277,10 @@ fn lapse(edit line: Sample, edit model: Model) {
 // ## The roster and its gaps
 
 // Returns the role, start and end of each longest run of hours that are all picked and have one
-// holder, by their start. With `by_absence`, a run also ends where she leaves or comes back.
+// holder, by their start. With `by_reason`, a run also ends where its reason for being a gap does.
 fn Model.runs(
   self,
-  by_absence: Bool = false,
+  by_reason: Bool = false,
   is_picked: fn(Int, Int) -> Bool,
 ) -> List<(Int, Int, Int)> {
   var runs = List<(Int, Int, Int)>()
@@ -281,7 +290,7 @@ fn Model.runs(
       if hour > 0
           and is_picked(role, hour - 1)
           and holders[hour - 1] == who
-          and not (by_absence and @is_abandoned(role, hour - 1) != @is_abandoned(role, hour)) {
+          and not (by_reason and @reason(role, hour - 1) != @reason(role, hour)) {
         runs[runs.size - 1].2 = hour + 1
       } else {
         runs.push((role, hour, hour + 1))
@@ -292,26 +301,26 @@ fn Model.runs(
   runs.sorted_by(run => run.1)
 }
 
-fn Model.is_abandoned(self, role: Int, hour: Int) -> Bool {
-  @holders[role][hour] != nobody and @absent[@holders[role][hour]][hour]
+// Returns why an hour is uncovered, if it is.
+fn Model.reason(self, role: Int, hour: Int) -> Text? {
+  who = @holders[role][hour]
+  if who == nobody { return "nobody is on" }
+  if @absent[who][hour] { return "{names[who]} has left" }
+  if @away[who][hour] { return "{names[who]} is away" }
+  if @recovering[who][hour] { return "{names[who]} is recovering" }
+  none
 }
 
-fn Model.is_uncovered(self, role: Int, hour: Int) -> Bool {
-  @holders[role][hour] == nobody
-    or @recovering[@holders[role][hour]][hour]
-    or @is_abandoned(role, hour)
-}
+fn Model.is_uncovered(self, role: Int, hour: Int) -> Bool { @reason(role, hour) is not none }
 
 // Returns the lines that list the uncovered hours among these, and the sentence with their totals.
 fn Model.gaps(self, is_in_window: fn(Int) -> Bool) -> (Text, Text) {
   var lines = "", totals = [0, 0]
   for (role, start, end) in @runs(
-    by_absence: true,
+    by_reason: true,
     (role, hour) => is_in_window(hour) and @is_uncovered(role, hour),
   ) {
-    who = @holders[role][start]
-    state = if @is_abandoned(role, start) { "has left" } else { "is recovering" }
-    reason: Text = if who == nobody { "nobody is on" } else { "{names[who]} {state}" }
+    reason = @reason(role, start) else panic("the hour is uncovered")
     lines.add("Uncovered: {titles[role]} {@period.shown(start, end)}, {reason}.\n")
     totals[role] += 60 * (end - start)
   }
@@ -330,6 +339,20 @@ fn expect_same_roster(edit line: Sample, model: Model, from: Int, to: Int) {
   window = "{model.period.typed(from)} {model.period.typed(to)}"
   expect line.send("planner", "roster {window}") == "{shifts}OK {totals}"
   expect line.send("planner", "gaps {window}") == "{gaps}OK {totals}"
+  expect line.send("planner", "aways {window}") == model.aways(from, to)
+}
+
+fn Model.aways(self, from: Int, to: Int) -> Text {
+  var lines = List<Text>()
+  for start in from..to {
+    for who in @staying() {
+      if not @away[who][start] or (start > from and @away[who][start - 1]) { continue }
+      end = numbers(start, to).first_where(hour => not @away[who][hour]) else to
+      lines.push("Away: {names[who]} {@period.shown(start, end)}\n")
+    }
+  }
+
+  "{lines.join("")}OK {lines.size} listed."
 }
 
 // ## A draft's effects
@@ -392,7 +415,7 @@ fn expect_same_effects(reply: Str, before: Model, cells: [Cell]) {
   }
 }
 
-// ## The recovery dialogue
+// ## The dialogues
 
 fn Model.weekend_hours(self, who: Int) -> Int {
   numbers(0, @period.size()).count(hour => @period.is_weekend(hour) and @is_on_call(who, hour))
@@ -409,10 +432,10 @@ fn Model.next_duty(self, who: Int) -> List<Int> {
 data Choice { to: Int, role: Int, start: Int, end: Int, fills: Int, week: Int }
 
 // Tries every piece of the duty on a colleague, and returns the best that she may take.
-fn Model.best_choice(self, tired: Int, to: Int, duty: [Int]) -> Choice? {
+fn Model.best_choice(self, holder: Int, to: Int, duty: [Int]) -> Choice? {
   var choices = List<Choice>()
   for (role, first, last) in @runs(
-    (role, hour) => @holders[role][hour] == tired and duty.has(hour)
+    (role, hour) => @holders[role][hour] == holder and duty.has(hour)
   ) {
     for start in first..last {
       var busy = @busy(to)
@@ -420,7 +443,7 @@ fn Model.best_choice(self, tired: Int, to: Int, duty: [Int]) -> Choice? {
         busy[end - 1] = true
         hours = numbers(start, end)
         if @is_on_call(to, end - 1) or not @is_rested(to, busy, hours) { break }
-        fills = hours.count(hour => @recovering[tired][hour])
+        fills = hours.count(hour => @is_uncovered(role, hour))
         choices.push(Choice { to, role, start, end, fills, week: busiest_week(busy, hours) })
       }
     }
@@ -431,10 +454,10 @@ fn Model.best_choice(self, tired: Int, to: Int, duty: [Int]) -> Choice? {
 
 // Expects a reply to rank the colleagues and list the gaps as the model does, and returns that
 // ranking.
-fn expect_same_choices(reply: Str, model: Model, tired: Int, duty: [Int]) -> List<Choice> {
+fn expect_same_choices(reply: Str, model: Model, holder: Int, duty: [Int]) -> List<Choice> {
   has_weekend = duty.any(hour => model.period.is_weekend(hour))
   choices = model.staying()
-    .filter_map(to => model.best_choice(tired, to, duty))
+    .filter_map(to => model.best_choice(holder, to, duty))
     .sorted_by(
       choice => (
         -choice.fills,
@@ -466,13 +489,15 @@ fn lines_from(reply: Str, first_word: Str) -> Text {
 }
 
 fn recover(edit line: Sample, edit model: Model, who: Int) {
-  var reply = line.run(names[who], ["swap", "cancel", "recover"])
+  reply = line.run(names[who], ["swap", "cancel", "recover"])
   duty = model.next_duty(who)
   is_open = model.recovering[who][model.now] and not duty.is_empty()
   expect reply.contains("Next duty") == is_open
-  if not is_open { return }
+  if is_open { pick_and_propose(edit line, edit model, who, duty, reply) }
+}
 
-  var if_agreed = copy model, cells = List<Cell>()
+fn pick_and_propose(edit line: Sample, edit model: Model, who: Int, duty: [Int], opening: Str) {
+  var if_agreed = copy model, cells = List<Cell>(), reply = copy opening
   loop {
     choices = expect_same_choices(reply, if_agreed, who, duty)
     if choices.is_empty() or Sim.below(4) == 0 { break }
@@ -487,24 +512,74 @@ fn recover(edit line: Sample, edit model: Model, who: Int) {
   send_draft(edit line, edit model, who, cells)
 }
 
+// The midwife, or the planner for her, types `away`, `unaway` or `cover` for some hours ahead.
+fn mark_or_cover(edit line: Sample, edit model: Model, who: Int, verb: Str) {
+  start = model.now + Sim.below(min(model.period.size() - model.now, 12))
+  end = min(start + 1 + Sim.below(if verb == "away" { 6 } else { 16 }), model.period.size())
+  times = "{model.period.typed(start)} {model.period.typed(end)}"
+  is_planner = Sim.below(3) == 0
+  (user, request) = if is_planner {
+    (Name("planner"), "{verb} {names[who]} {times}")
+  } else {
+    (copy names[who], "{verb} {times}")
+  }
+
+  if verb == "unaway" {
+    expect is_accepted(edit line, user, request) == model.away[who][start..end].has(true)
+    for hour in start..end { model.away[who][hour] = false }
+    return
+  }
+
+  duty = numbers(start, end).filter(hour => model.is_on_call(who, hour))
+  is_news = verb == "away" and duty.any(hour => not model.away[who][hour])
+  if verb == "away" {
+    for hour in start..end { model.away[who][hour] = true }
+  }
+
+  readers = model.staying().map(each => copy names[each]) + ["planner"]
+  for reader in readers { _ = line.state.notices.clear(reader, Int.max_value()) }
+
+  reply = line.run(user, [request])
+  warning = "{names[who]} is away, so {duty.size}h of her duty is uncovered. Type: gaps {times}\n"
+  for reader in readers {
+    warnings = line.state.notices.after(reader, 0).count(((_, text)) => text.ends_with(warning))
+    expect warnings == Int(is_news and reader != user)
+  }
+
+  expect lines_from(reply, "To cover")
+    == model
+      .runs((role, hour) => model.holders[role][hour] == who and duty.has(hour))
+      .map(((role, from, to)) => "To cover: {titles[role]} {model.period.shown(from, to)}\n")
+      .join("")
+  if duty.is_empty() { return }
+
+  if is_planner {
+    _ = expect_same_choices(reply, model, who, duty)
+  } else {
+    pick_and_propose(edit line, edit model, who, duty, reply)
+  }
+}
+
 // ## Comparing
 
-// Takes 200 random steps, in which this many hours pass.
+// Takes 240 random steps, in which this many hours pass.
 fn compare(period: Period, rules: Rules, hours: Int) {
   var line = Sample {}, model = Model(period, rules)
   line.practice.rules = rules
   midnight = calendar.parse_time(period.typed(0))
-  for step in 1..=200 {
-    model.now = 6 + (step - 1) * hours / 200
+  for step in 1..=240 {
+    model.now = 6 + (step - 1) * hours / 240
     line.now = midnight + 60 * model.now
     who = sim.one_of(model.staying())
-    match Sim.below(31) {
+    match Sim.below(35) {
       0..=6 => plan_or_unplan(edit line, edit model, Sim.below(4))
       7..=11 => propose(edit line, edit model, who)
       12..=14 => report_or_unreport(edit line, edit model, who)
       15 => lapse(edit line, edit model)
       16..=18 => recover(edit line, edit model, who)
       19 => restart(edit line, edit model, if model.staying().size == 4 { who } else { nobody })
+      20..=23 =>
+        mark_or_cover(edit line, edit model, who, sim.one_of(["away", "away", "unaway", "cover"]))
       else => answer(edit line, edit model, who)
     }
 
