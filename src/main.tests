@@ -118,6 +118,8 @@ test "each kind of change that was answered with OK survives a power failure" {
       ("anna", ["decline 2"]),
       ("cor", ["report 01:00 06:00"]),
       ("cor", ["unreport 05:00 06:00"]),
+      ("bea", ["away 12:00 15:00"]),
+      ("planner", ["unaway bea 14:00 15:00"]),
     ]
     for (user, lines) in changes {
       before = everything()
@@ -625,5 +627,50 @@ test "time away joins up, can be taken back in part, and survives a power failur
       Away: bea Wed 2030-03-06T20:00 to Fri 2030-03-08T00:00 (28h)
       OK 2 listed.
       """
+  })
+}
+
+test "if time away crosses with the last confirmation, the swap fails or the gap is reported" {
+  with_server(() => {
+    open_practice()
+    run("cor", ["swap", "take first 12:00 14:00", "propose"])
+    (user, request) = each(("cor", "away 13:00 15:00"), ("planner", "away cor 13:00 15:00"))
+    (anna, away) = simulate(
+      only: [],
+      () => tasks.all(() => status_of("anna", "confirm 1"), () => status_of(user, request)),
+    )
+    has_swapped = anna.starts_with("OK")
+    expect away.starts_with("OK") and (has_swapped or anna.contains("cor is away"))
+    expect first_call() == if has_swapped { "cor bea" } else { "anna bea" }
+    expect receive("bea").contains("cor is away, so 1h of her duty is uncovered") == has_swapped
+    expect send("bea", "gaps 12:00 14:00").contains("(1h), cor is away.") == has_swapped
+  })
+}
+
+test "if she and the planner mark her away at once, both spans are kept and one warning is sent" {
+  with_server(() => {
+    open_practice()
+    _ = simulate(
+      only: [],
+      () => tasks.all(
+        () => run("anna", ["away 11:00 14:00"]),
+        () => run("planner", ["away anna 12:00 15:00"]),
+      ),
+    )
+    expect receive("cor").count("anna is away, so 2h of her duty is uncovered") == 1
+    expect ask("cor", "aways")
+      == "Away: anna Mon 2027-03-01T11:00 to Mon 2027-03-01T15:00 (4h)\nOK 1 listed."
+  })
+}
+
+test "whatever fails, time away is saved with its warning or not at all, and is kept if answered" {
+  with_server(() => {
+    open_practice()
+    reply = simulate(() => status_of("anna", "away 12:00 14:00"))
+    wait(10s)
+    notices = send("reader", "login {token_of("dewi")}") + receive("reader")
+    was_saved = ask("reader", "gaps 12:00 14:00").contains("(2h), anna is away.")
+    expect notices.count("anna is away, so 2h of her duty is uncovered") == Int(was_saved)
+    expect was_saved or not reply.starts_with("OK")
   })
 }
