@@ -325,6 +325,8 @@ pub fn Roster.shifts(self, role: Role, window: Hours) -> List<Shift> {
   claim every shift in result { shift.role == role and @agrees_with(shift) }
   claim if @shares_no_role() { lists_nothing_twice(result) }
 
+  if window.is_empty() { return [] }
+
   var shifts = as_shifts(role, window.without(@filled(role)), none)
   names = @midwives()
   for done, midwife in names {
