@@ -98,6 +98,15 @@ pub fn Hours.without(self, other: Hours) -> Hours {
   combine(self, other, :only_left)
 }
 
+// Returns the minutes that are in a span. Its time doesn't grow with the spans outside that.
+pub fn Hours.within(self, span: Span) -> Hours {
+  claim every minute: Int { result.has(minute) == (@has(minute) and span.has(minute)) }
+
+  first = @spans.partition_point(each => each.end <= span.start)
+  after_last = @spans.partition_point(each => each.start < span.end)
+  Hours { spans: copy @spans[first..after_last] }.intersection(span.hours())
+}
+
 // Returns every minute from `start` on.
 pub fn onward(start: Minute) -> Hours {
   require start < last_minute

@@ -24,6 +24,17 @@ test "every pair of small sets combines as their bits do" {
   }
 }
 
+test "every small set is cut to a span as its bits are" {
+  for bits in 0..64 {
+    for start in 0..6 {
+      for end in start + 1..=6 {
+        expect from_bits(bits).within(Span { start, end })
+          == from_bits(bits & ((1 << end) - (1 << start)))
+      }
+    }
+  }
+}
+
 test "a set may reach both ends of time" {
   all_time = Span { start: first_minute, end: last_minute }.hours()
   expect all_time.without(from_bits(1)).union(from_bits(1)) == all_time

@@ -68,23 +68,33 @@ fn best_piece(
   free = duty.without(theirs.on_call()).without(theirs.unavailable())
   uncovered = hers.unavailable().intersection(duty)
   busy = theirs.busy()
-  pieces = Role.all.flat_map(role => {
-    hers.duty(role)
-      .intersection(free).spans
-      .flat_map(span => allowed_pieces(rules, colleague, busy, span))
-      .map(span => (role, span))
-  })
+  var best: (Role, Span)? = none
+  for role in Role.all {
+    for span in hers.duty(role).intersection(free).spans {
+      // No piece beats the whole span, so most of a long cover needs no search.
+      if not beats(span, best?.1, uncovered) { continue }
+      for piece in allowed_pieces(rules, colleague, busy, span) {
+        if beats(piece, best?.1, uncovered) { best = (role, piece) }
+      }
+    }
+  }
 
-  pieces.min_by(
-    ((_, span)) => (-uncovered.intersection(span.hours()).minutes(), -span.minutes(), span.start)
-  )
+  best
+}
+
+fn beats(piece: Span, rival: Span?, uncovered: Hours) -> Bool {
+  merit(piece, uncovered) > merit(rival else return true, uncovered)
+}
+
+fn merit(piece: Span, uncovered: Hours) -> (Int, Int, Int) {
+  (uncovered.within(piece).minutes(), piece.minutes(), -piece.start)
 }
 
 // Returns each piece of `free` that keeps the rest rules and can't be made longer. Any part of an
 // allowed piece is allowed too, so neither end of the search ever has to move back.
 fn allowed_pieces(rules: Rules, colleague: Name, busy: Hours, free: Span) -> List<Span> {
   // A stretch and a rest are each at most a week, so nothing further off can matter.
-  near = busy.intersection(Span { start: free.start - 2 * week, end: free.end + 2 * week }.hours())
+  near = busy.within(Span { start: free.start - 2 * week, end: free.end + 2 * week })
   if is_allowed(rules, colleague, near, free) { return [free] }
 
   var pieces = List<Span>(), end = free.start

@@ -9,6 +9,7 @@ import time
 
 PORT = int(os.environ["PORT"])
 MIDWIVES = [f"m{number:02}" for number in range(50)]
+LOOSEST_RULES = ["--max-stretch", "168", "--max-week", "168"]
 TODAY = datetime.datetime.now(datetime.timezone.utc).date()
 
 
@@ -16,10 +17,10 @@ def day(offset):
     return TODAY + datetime.timedelta(days=offset)
 
 
-def start_server(midwives=MIDWIVES):
+def start_server(midwives=MIDWIVES, data="data"):
     tokens = ",".join(f"{name}:the-secret-token-of-{name}" for name in midwives + ["planner"])
     server = subprocess.Popen(
-        [os.environ["PROGRAM"], "--listen", f"127.0.0.1:{PORT}", "--max-stretch", "168", "--max-week", "168"],
+        [os.environ["PROGRAM"], "--listen", f"127.0.0.1:{PORT}", "--data", data, *LOOSEST_RULES],
         env={**os.environ, "TOKENS": tokens},
         stdout=subprocess.PIPE,
     )
@@ -94,6 +95,24 @@ def recover_from_the_longest_duty(planner, consoles):
     consoles[0].timed("pick m01")
 
 
+def cover_10_000_shifts(planner, consoles):
+    # m00 has 25 shifts a day for 400 days, and m01 is away for a minute of each.
+    for number in range(10_000):
+        start = f"{day(500 + number // 25)}T{8 + number % 25 // 2:02}:{number % 25 % 2 * 3}"
+        planner.run(f"plan m00 first {start}0 {start}5")
+        consoles[1].run(f"away {start}2 {start}3")
+    assert consoles[1].send(f"away {day(901)} {day(902)}")[-1].startswith("ERR full")
+    window = f"{day(500)}T08:00 {day(899)}T21:00"
+    assert planner.timed(f"aways {window}")[-1] == "OK 10000 listed."
+    reply = consoles[0].timed(f"away {window}")
+    assert sum(line.startswith("To cover") for line in reply) == 10_000
+    assert sum(line.startswith("Choice") for line in reply) == 49
+    assert "first call 50000, backup 50000." in reply[-1]
+    assert "first call 49998," in consoles[0].timed("pick m01")[-1]
+    assert "first call 50000," in planner.timed(f"cover m00 {window}")[-1]
+    consoles[1].timed(f"unaway {window}")
+
+
 def see_that_everyone_has_left(planner):
     window = f"{day(20)}T08:00 {day(419)}T08:00"
     shifts, gaps = planner.timed(f"roster {window}"), planner.timed(f"gaps {window}")
@@ -122,5 +141,8 @@ try:
     see_that_everyone_has_left(Console("planner"))
     server.terminate()
     assert server.wait(10) == 0
+
+    server = start_server(data="more-data")
+    cover_10_000_shifts(Console("planner"), [Console(name) for name in MIDWIVES[:2]])
 finally:
     server.kill()
