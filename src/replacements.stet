@@ -1,5 +1,6 @@
 // Finds and ranks the colleagues who could take over some of a midwife's duty. These are only
 // suggestions, and the swap that's made of them is checked like any other.
+import tasks
 import ./calendar
 import ./fairness
 import ./hours { Hours, Minute, Span, week }
@@ -73,6 +74,10 @@ fn best_piece(
     for span in hers.duty(role).intersection(free).spans {
       // No piece beats the whole span, so most of a long cover needs no search.
       if not beats(span, best?.1, uncovered) { continue }
+
+      // Months of duty can take seconds, and nobody else should wait for that. The roster is a
+      // snapshot, so it doesn't change meanwhile.
+      _ = tasks.yield_now()
       for piece in allowed_pieces(rules, colleague, busy, span) {
         if beats(piece, best?.1, uncovered) { best = (role, piece) }
       }

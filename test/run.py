@@ -82,17 +82,35 @@ def swap_100_parts_with_everyone(consoles):
         assert list(replies).count("OK Swap 1 has taken effect.") == 1
 
 
-def recover_from_the_longest_duty(planner, consoles):
+def plan_the_longest_duty(planner, start, last_day):
     # Each colleague has three days without a rest after m00's week. So none can take all of that
     # week, and it has to be searched by the minute.
-    planner.run(f"plan m00 first now {day(6)}T08:00")
+    planner.run(f"plan m00 first {start} {day(last_day)}T08:00")
     for index, name in enumerate(MIDWIVES[1:]):
-        for offset in range(6, 9):
+        for offset in range(last_day, last_day + 3):
             for hour in [8, 15, 22]:
                 planner.run(f"plan {name} backup {day(offset)}T{hour:02}:{index:02} {hour:02}:{index + 1:02}")
+
+
+def recover_from_the_longest_duty(planner, consoles):
+    plan_the_longest_duty(planner, "now", 6)
     choices = [line for line in consoles[0].timed(f"report {day(-398)} now") if line.startswith("Choice")]
     assert len(choices) == 49
     consoles[0].timed("pick m01")
+
+
+def answer_others_during_a_long_search(planner, consoles):
+    for offset in range(500, 600, 14):
+        plan_the_longest_duty(planner, f"{day(offset)}T08:00", offset + 6)
+    with concurrent.futures.ThreadPoolExecutor(1) as pool:
+        began, waits = time.monotonic(), []
+        search = pool.submit(consoles[0].timed, f"away {day(500)} {day(899)}")
+        while not search.done():
+            asked = time.monotonic()
+            planner.run("rules")
+            waits.append(time.monotonic() - asked)
+        assert max(waits) < (time.monotonic() - began) / 2
+        assert sum(line.startswith("Choice") for line in search.result()) == 49
 
 
 def cover_10_000_shifts(planner, consoles):
@@ -127,6 +145,7 @@ try:
     fill_400_days(planner)
     swap_100_parts_with_everyone(consoles)
     recover_from_the_longest_duty(planner, consoles)
+    answer_others_during_a_long_search(planner, consoles)
 
     listing = f"roster {day(2)} {day(401)}"
     before = planner.run(listing)
