@@ -8,7 +8,7 @@ import ./preview
 import ./protocol { Command, Context }
 import ./replacements { Offer }
 import ./roster { Roster, Schedule }
-import ./team { Name, Role }
+import ./team { Name, Practice, Role }
 
 // What a dialogue finds cover for: her next duty after a long night, or all her duty in a span.
 pub type Topic = recovery | cover(Span)
@@ -123,9 +123,27 @@ pub fn review(
   // Parts that can't be agreed cover nothing.
   after = moves.make_checked(roster, draft.moves, practice, now) catch _ {
     draft.offers = []
-    return reply + gaps.list(roster, duty) + "OK {gaps.total(roster, duty)} Next: drop or cancel."
+    return conclude(reply, roster, duty, "OK", "drop or cancel")
   }
 
+  reply.add(offer_choices(edit draft, midwife, duty, after, practice))
+  if user != midwife {
+    conclude(reply, after, duty, "OK", "unplan, then plan")
+  } else if draft.moves.is_empty() {
+    conclude(reply, after, duty, "OK", "pick NAME, give or cancel")
+  } else {
+    conclude(reply, after, duty, "OK If all agree:", "pick NAME, drop, propose or cancel")
+  }
+}
+
+// `after` is the roster if the draft is agreed.
+fn offer_choices(
+  edit draft: Draft,
+  midwife: Name,
+  duty: Hours,
+  after: Roster,
+  practice: Practice,
+) -> Text {
   // A swap moves a minute only once, so she can't pass on the hours that this one gives her.
   var to_offer = copy duty
   for move in draft.moves {
@@ -134,20 +152,20 @@ pub fn review(
 
   offers = replacements.rank(after, practice, midwife, to_offer)
   draft.offers = offers.map(offer => copy offer.move)
-  for index, offer in offers { reply.add("Choice {index + 1}: {describe(offer)}\n") }
+  var lines = ""
+  for index, offer in offers { lines.add("Choice {index + 1}: {describe(offer)}\n") }
 
   if offers.is_empty() and after.schedule(midwife).on_call().overlaps(to_offer) {
-    reply.add("No colleague can take what's left.\n")
+    lines.add("No colleague can take what's left.\n")
   }
 
-  reply.add(gaps.list(after, duty))
-  if user != midwife {
-    reply + "OK {gaps.total(after, duty)} Next: unplan, then plan."
-  } else if draft.moves.is_empty() {
-    reply + "OK {gaps.total(after, duty)} Next: pick NAME, give or cancel."
-  } else {
-    reply + "OK If all agree: {gaps.total(after, duty)} Next: pick NAME, drop, propose or cancel."
-  }
+  lines
+}
+
+fn conclude(reply: Str, roster: Roster, duty: Hours, status: Str, next: Str) -> Text {
+  claim result.contains(gaps.list(roster, duty)) and result.contains(gaps.total(roster, duty))
+
+  "{reply}{gaps.list(roster, duty)}{status} {gaps.total(roster, duty)} Next: {next}."
 }
 
 fn list_duty(topic: Topic, schedule: Schedule, duty: Hours) -> Text {
