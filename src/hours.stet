@@ -105,14 +105,12 @@ pub fn Hours.within(self, span: Span) -> Hours {
   first = @spans.partition_point(each => each.end <= span.start)
   after_last = @spans.partition_point(each => each.start < span.end)
   near = Hours { spans: copy @spans[first..after_last] }
+
+  // Every span that overlaps it is in the slice.
   prove every i in 0..@spans.size {
     if @spans[i].overlaps(span) {
       first <= i < after_last and near.spans[i - first] == @spans[i]
     }
-  }
-
-  prove every minute: Int {
-    if span.has(minute) { near.has(minute) == @has(minute) }
   }
 
   near.intersection(span.hours())

@@ -259,6 +259,7 @@ fn Rules.recovery_for(self, worked: Hours, night: Span) -> Span? {
     proof hours.count_is_bounded(worked, at, span.end)
     proof rest_is_over(self, worked, night, last, span.end)
   } else {
+    // The night never became long, so no minute earns recovery.
     proof short_night(self, worked, night)
   }
 
