@@ -76,6 +76,9 @@ None.
   back, it stays where it is, and she's given no hours in it.
 - In data from a build that kept no absences, a midwife who was already missing from TOKENS has left
   from this build's first start. Such a build won't start on data that has an absence.
+- A build from before time away won't start on data that has any.
+- A long search for replacements lets other requests go on, and answers by the roster as it was when
+  it began.
 - Anything but a right `login` as the first line closes the connection.
 - Quotas: a line has 1,024 bytes, a span 400 days, and a swap 100 parts. A midwife has 20 swaps
   waiting, her latest 500 notices, and 10,000 separate spans in each role, of work and of time away,

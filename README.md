@@ -47,10 +47,20 @@ colleagues who can take it or a piece of it, and lists the minutes that are unco
 Whoever fills the most uncovered minutes ranks first, and then whoever takes the most of the duty.
 After that it's the fewest weekend hours, if the duty has any, and then the lightest week.
 
+## Time away
+Anna types `away 2030-03-05T12:00 2030-03-09` for a holiday, sickness or a clinic day, and `unaway`
+to take any of it back. Nobody has to agree, and no plan or swap gives her a minute of that time.
+Duty that she already has stays hers, but is uncovered, and everyone else is told.
+
+If she has duty then, the same dialogue opens for all of it. `cover FROM TO` opens it for any span
+ahead, whether or not she's away. The planner can type any of the three with her name before the
+times, and sees her choices without a draft.
+
 ## Commands
 | Who | Command | What it does |
 |-|-|-|
 | everyone | `roster [FROM TO]`, `gaps [FROM TO]` | The shifts, or the uncovered hours, by default for 7 days |
+| | `aways [FROM TO]` | The midwives' time away, by default for 7 days |
 | | `fairness [DATE]` | Everyone's weekend hours in a quarter, and the spread from most to fewest |
 | | `swaps`, `show NUMBER` | The swaps that are waiting, or one swap |
 | | `clear` | Forgets the notices that you've been shown |
@@ -61,9 +71,13 @@ After that it's the fewest weekend hours, if the duty has any, and then the ligh
 | | `drop PART`, `propose` | Removes a part of the draft, or sends it to the others in it |
 | | `confirm NUMBER`, `decline NUMBER` | Agrees to a swap, or calls it off |
 | | `report FROM TO`, `unreport FROM TO` | Reports work, or takes it back |
-| | `recover`, `pick NAME` | Opens the recovery dialogue again, or picks a replacement |
+| | `away FROM TO`, `unaway FROM TO` | Marks time away, or takes it back |
+| | `recover`, `cover FROM TO` | Opens the recovery dialogue again, or one for your duty in a span |
+| | `pick NAME` | Picks a replacement in either dialogue |
 | planner | `plan NAME ROLE FROM TO` | Puts a midwife on empty hours, within the rest rules |
 | | `unplan NAME ROLE FROM TO` | Takes her off |
+| | `away NAME FROM TO`, `unaway NAME FROM TO` | Marks her time away, or takes it back |
+| | `cover NAME FROM TO` | Shows who could take her duty in a span |
 
 A ROLE is `first` or `backup`. Times are Dutch: `2030-03-02T08:00`, `2030-03-02` for its midnight,
 `08:00` or `now`. In the hour that comes twice in October, write the date and add `+02:00` or
@@ -86,9 +100,10 @@ everything from there to its end, later work included. Work doesn't count toward
 are added up from the end of the night's last work, so ten minutes of work by day put the end off by
 ten minutes. Being on call puts nothing off.
 
-A minute is **uncovered** if nobody has the role, or the midwife who has it is recovering or has
-left. She has left from the minute that the line first starts without her in TOKENS, until it starts
-with her again. Have the planner `unplan` her hours, so that others can take them.
+A minute is **uncovered** if nobody has the role, or the midwife who has it has left, is away or is
+recovering. The reason that's given is the first of those that's true. She has left from the minute
+that the line first starts without her in TOKENS, until it starts with her again. Have the planner
+`unplan` her hours then, so that others can take them.
 
 ## How sure you can be
 ### Proved
@@ -98,30 +113,31 @@ them. The proofs trust the libraries that store the rows and check the tokens.
 | What's proved | Where the proof stops |
 |-|-|
 | Nobody is first call and backup in the same minute, and two midwives never share a role. | The second is proved of a new line, and to stay true. Nothing checks data at startup. |
-| A duty changes only by the planner's `plan` or `unplan`, or as a swap takes effect, and never in the past. A report, a decline or a lapse moves none. | Reading the clock, and the names and times in a request, is only tested. |
+| A duty changes only by the planner's `plan` or `unplan`, or as a swap takes effect, and never in the past. A report, time away, a decline or a lapse moves none. | Reading the clock, and the names and times in a request, is only tested. |
 | A swap takes effect only when everyone who gives or takes hours in it has agreed. Then every part happens, and no other duty changes. A part that may start late passes from that minute on. | That a plan or a swap which is allowed does go through, and which parts may start late, are only tested. |
 | A midwife agrees only by proposing her own draft, or confirming that swap's number, on a connection where she signed in. A new swap has only the practice's midwives in it. Its parts never change, and once it has ended, nothing about it does. | That a draft holds what she typed, that she's shown a swap's parts, and that only those in a swap can call it off, are only tested. |
-| No plan or swap gives anyone a minute in her recovery or her absence, in a stretch that's too long or in 168 hours that are too heavy. The rest check refuses just those. | Reading the settings is only tested. |
+| No plan or swap gives anyone a minute in her recovery, her absence or her time away, in a stretch that's too long or in 168 hours that are too heavy. The rest check refuses just those. | Reading the settings, and which reason and span a refusal names, are only tested. |
+| Only she or the planner changes a midwife's time away, and never in the past. An `away` or `unaway` changes just the minutes that it names, and nothing else changes any. | That one which is allowed does go through, the list from `aways`, and who is told are only tested. |
 | After a report, an unreport or a start that saves, her recovery is exactly the minutes that her reported work earns under today's settings. | Finding the nights that she worked in, from 22:00 to 08:00 Dutch time, is only tested. |
-| Only her own reports change a midwife's work. While the line runs, only they change her recovery, and only they or `unplan` leave a covered minute uncovered. | That a start saves whenever a recovery is out of date is only tested. |
+| Only her own reports change a midwife's work. While the line runs, only they change her recovery, and only they, `unplan` or an `away` leave a covered minute uncovered. An `away` uncovers only her own duty in its span. | That a start saves whenever a recovery is out of date is only tested. |
 | When a start saves that a midwife has left, all her duty from that minute on is uncovered, and no earlier minute is. Nothing else changes her absence but a start with her again, which ends it from that minute. | That a start saves whenever it has to, the minute that it reads from the clock, and the warning are only tested. |
 | The `Uncovered` lines for a window have each of its uncovered minutes once and no other, with a true reason. Its totals count the same minutes. | The order and wording of the lines, their Dutch times, and the window and the reply of `gaps` and `roster` are only tested. |
-| Each review in the recovery dialogue has those lines and totals for her whole next duty, and takes her draft as cover only if it could be agreed. | Finding her next duty, and that the reply has no further such lines, are only tested. |
+| Each review in a dialogue has those lines and totals for her whole next duty, or in `cover` for all that's left of her duty in the span. It takes her draft as cover only if it could be agreed. | Finding her next duty, that a `cover` keeps the span that was typed, the choices, and that the reply has no further such lines, are only tested. |
 
 ### Checked at every save
-A midwife's quota of spans. Two proved rules are also checked: that nobody shares a role, and that a
+A midwife's quotas of spans. Two proved rules are also checked: that nobody shares a role, and that a
 swap which has ended never changes.
 
 ### Only tested
 - **Against an hour-by-hour model,** on two busy days and on ten days in which the clocks change:
   which plans, swaps and reports are accepted, parts that start late, lapses, recovery, midwives who
-  leave and come back, every line of `roster` and `gaps`, the ranking and picks, and a draft's
-  figures for rest and weekends. The model has whole hours, so single minutes are left to the proofs
-  and to smaller tests.
+  leave and come back, time away and its warning, every line of `roster`, `gaps` and `aways`, the
+  ranking and picks in both dialogues, and a draft's figures for rest and weekends. The model has
+  whole hours, so single minutes are left to the proofs and to smaller tests.
 - **On a simulated network and disk:** that what was answered with `OK` survives a power failure,
-  that a swap is whole whatever fails as it's saved, people who act at the same moment, wrong
-  tokens, notices, and a restart with other settings or other midwives.
+  that a swap, or time away with its warning, is whole whatever fails as it's saved, people who act
+  at the same moment, wrong tokens, notices, and a restart with other settings or other midwives.
 - **On drawn edits** in the recovery dialogue: that every choice can be picked and proposed.
 - **By examples:** reading and showing Dutch time, most quotas, and that a midwife who uses up hers
   doesn't stop the others. test/run.py runs the built server with 50 midwives and the largest
-  requests.
+  requests, and checks that a long search for cover doesn't hold up the other consoles.
