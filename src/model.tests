@@ -595,6 +595,11 @@ test "the line accepts what the model does, and has the same roster and gaps, on
   simulate(() => compare(model_clock.two_days(), tight, 29))
 }
 
+test "the line agrees with the model on two busy days when the rest rules are seldom in the way" {
+  set_time_limit(120s)
+  simulate(() => compare(model_clock.two_days(), Rules {}, 29))
+}
+
 // Settings that a few shifts of a few hours run into.
 type Short = Int where 1 <= it <= 4
 type Long = Int where 4 <= it <= 14
