@@ -23,7 +23,8 @@ None.
   off, without asking her. She is told.
 - A midwife who reports a long night stays on the roster until someone agrees to take over, and her
   hours within the recovery count as uncovered.
-- A report opens the recovery dialogue only while she's recovering. After that she has to use `swap`.
+- A report opens the recovery dialogue only while she's recovering. After that she has to use
+  `cover` or `swap`.
 - A swap lapses if its hours begin before everyone has agreed. But a part that's picked in
   either dialogue, or that starts `now`, runs from the minute of agreement. The other parts stay
   whole. So if she trades today's duty for a Sunday, and her colleague confirms in its last minute,
