@@ -1,7 +1,10 @@
 # Notes
 
 ## Open questions about the spec
-None.
+- Should a confirmation outlast a `withdraw`? The ticket doesn't say, and rule 3 says no: Bea may
+  have taken Tuesday only because Anna took her Sunday. So every colleague who is left has to `show`
+  the swap and confirm it again, even if her own parts are the same. She gets only the ticket's
+  notice, which doesn't say so, though `show` does. Should the notice say it too?
 
 ## Rules that must always hold
 1. I'm never first call and backup at the same moment, and nobody shares my role with me.
@@ -16,6 +19,8 @@ None.
    unreport or a restart.
 9. I'm never given a minute in which I'm away, and never count as cover in one.
 10. Only I or the planner can change my time away, never in the past, and that moves nobody's duty.
+11. Only I can withdraw a part of a swap that I proposed, and only while it waits.
+12. A part that I've withdrawn never moves anyone's hours.
 
 ## Other rules that a user would notice
 - The practice's rest rules are the defaults that README.md lists.
@@ -45,6 +50,13 @@ None.
   own. Each says so if parts are lost.
 - Proposing counts as agreeing, so a swap that only takes empty hours happens at once. Anyone in a
   swap can call it off while it waits. One that fails or lapses has to be proposed anew.
+- Withdrawing a part counts as agreeing to what's left, and clears everyone else's agreement, even
+  that of a midwife who has left and can't give it again.
+- After a `withdraw`, a colleague's `confirm` is refused until `show` has given her the swap as it now
+  is, on that same connection. So a `confirm` that crosses with a `withdraw` agrees to nothing. She
+  can `decline` without looking.
+- The proposer's `withdraw` makes an overdue swap lapse even if she names an unknown part, or its
+  only one. Nothing is withdrawn then.
 - A waiting swap reserves nothing. Of two for the same hours, the first to be agreed gets them.
 - Her next duty is what's left of each unbroken duty that reaches into her recovery, or else the next
   one. She keeps whatever she doesn't give away.
