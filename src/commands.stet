@@ -42,6 +42,7 @@ pub fn run(edit state: State, edit draft: Draft?, context: Context, command: Com
       swap = state.update_swap(number, user, now, (waiting, _) => waiting.call_off(user))
       "OK Swap {number} {swap.outcome()}"
     }
+    :withdraw(number, part) => withdraw(edit state, context, number, part)
     :clear => "OK {state.notices.clear(user, context.last_notice_shown)} cleared."
     :report(span) => report(edit state, context, span)
     :unreport(span) => {
@@ -91,6 +92,29 @@ fn confirm(edit state: State, context: Context, number: Int) -> Text {
     now,
     (waiting, roster) => waiting.confirm(user, edit roster, practice, now),
   )
+  reply_for(number, swap)
+}
+
+// The proposer agrees to what's left, as she did when she proposed it.
+fn withdraw(edit state: State, context: Context, number: Int, part: Int) -> Text {
+  Context { user, now, .. } = context
+  before = state.swap(number)
+  swap = state.update_swap(number, user, now, (waiting, _) => waiting.withdraw(user, part, now))
+  if swap.status is :lapsed { return reply_for(number, swap) }
+  if swap.moves.is_empty() {
+    fail Refusal(:swap, "That's its only part. Type: decline {number}")
+  }
+
+  withdrawn = before.moves[part - 1].text()
+  notice = "{user} withdrew a part of swap {number}: {withdrawn}. Type: show {number}"
+  for midwife in swaps.parties(before.moves) {
+    if midwife != user { state.notices.tell(midwife, now, notice) }
+  }
+
+  confirm(edit state, context, number)
+}
+
+fn reply_for(number: Int, swap: Swap) -> Text {
   message = "Swap {number} {swap.outcome()}"
   match swap.status {
     :waiting | :done => "OK {message}"

@@ -51,6 +51,8 @@ test "help lists only what the user may do" {
   var line = planned([])
   expect line.send("planner", "help").contains("unplan NAME")
   expect not line.send("anna", "help").contains("unplan NAME")
+  expect line.send("anna", "help").contains("withdraw NUMBER PART")
+  expect not line.send("planner", "help").contains("withdraw")
 }
 
 test "the rules say that work doesn't count toward recovery" {

@@ -1,11 +1,5 @@
 import ./calendar
-import ./sample { planned, Sample, with_the_week }
-
-// Returns a reader's notices, without their times.
-fn heard(line: Sample, reader: Name) -> List<Text> {
-  line.state.notices.after(reader, 0)
-    .map(((_, text)) => copy text["* Mon 2027-03-01T06:00 ".size..].trim_end())
-}
+import ./sample { planned, with_the_week }
 
 test "those in a swap are asked, and are told how it ends" {
   var line = planned(["anna first 08:00 20:00"])
@@ -20,12 +14,12 @@ test "those in a swap are asked, and are told how it ends" {
     each(("confirm 1", "has taken effect."), ("decline 1", "was called off by cor."))
   _ = line.run("cor", [answer])
 
-  expect heard(line, "anna") == [
+  expect line.heard("anna") == [
     "The planner made you first call Mon 2027-03-01T08:00 to Mon 2027-03-01T20:00 (12h).",
     "Swap 1 {ending}",
   ]
-  expect heard(line, "bea") == ["Swap 1 by anna needs your answer. Type: show 1", "Swap 1 {ending}"]
-  expect heard(line, "cor").size == 1 and heard(line, "dewi") == []
+  expect line.heard("bea") == ["Swap 1 by anna needs your answer. Type: show 1", "Swap 1 {ending}"]
+  expect line.heard("cor").size == 1 and line.heard("dewi") == []
 }
 
 test "everyone else is told when a long night leaves hours uncovered" {
@@ -33,7 +27,7 @@ test "everyone else is told when a long night leaves hours uncovered" {
   _ = line.run("bea", ["report 01:00 05:00"])
   _ = line.run("anna", ["report 01:00 05:00", "report 01:00 05:00"])
   for reader in ["bea", "planner"] {
-    expect heard(line, Name(reader))
+    expect line.heard(Name(reader))
       == ["anna had a long night, so 9h of her duty is uncovered. Type: gaps"]
   }
 }
@@ -54,7 +48,7 @@ test "everyone is told of all the duty ahead of a midwife who leaves, and not of
   line.practice.rules.long_night = 3
   line.restart(["cor", "dewi"])
   for reader in ["cor", "planner"] {
-    expect heard(line, Name(reader))
+    expect line.heard(Name(reader))
       == ["anna has left, so 6h30m of her duty is uncovered. Type: gaps"]
   }
 }
@@ -63,11 +57,11 @@ test "a midwife is told what the planner does to her time away, and nobody of wh
   var line = planned([])
   _ = line.run("planner", ["away bea 08:00 12:00", "unaway bea 10:00 13:00"])
   _ = line.run("bea", ["away 14:00 16:00", "unaway 08:00 15:00"])
-  expect heard(line, "bea") == [
+  expect line.heard("bea") == [
     "The planner marked you away Mon 2027-03-01T08:00 to Mon 2027-03-01T12:00 (4h).",
     "The planner marked you not away Mon 2027-03-01T10:00 to Mon 2027-03-01T13:00 (3h).",
   ]
-  expect heard(line, "anna") == [] and heard(line, "planner") == []
+  expect line.heard("anna") == [] and line.heard("planner") == []
 }
 
 test "everyone else is told when she's away for more of her duty, and of all of it in the span" {
@@ -79,13 +73,13 @@ test "everyone else is told when she's away for more of her duty, and of all of 
     "away 2030-03-05T11:59 13:00",
   ])
   for reader in ["bea", "cor", "dewi", "planner"] {
-    expect heard(line, Name(reader)) == [
+    expect line.heard(Name(reader)) == [
       "anna is away, so 44h of her duty is uncovered. Type: gaps 2030-03-05T12:00 2030-03-09T00:00",
       "anna is away, so 1h01m of her duty is uncovered. Type: gaps 2030-03-05T11:59 2030-03-05T13:00",
     ]
   }
 
-  expect heard(line, "anna") == []
+  expect line.heard("anna") == []
 }
 
 test "she hears what the planner did, and then the warning, even if she was recovering then" {
@@ -95,12 +89,12 @@ test "she hears what the planner did, and then the warning, even if she was reco
   (to, length) = each(("20:00", "8h"), ("13:00", "1h"))
   _ = line.run("planner", ["away anna 12:00 {to}"])
   warning = "anna is away, so {length} of her duty is uncovered. Type: gaps 2030-03-05T12:00 2030-03-05T{to}"
-  expect heard(line, "anna") == [
+  expect line.heard("anna") == [
     "The planner marked you away Tue 2030-03-05T12:00 to Tue 2030-03-05T{to} ({length}).",
     warning,
   ]
-  for reader in ["bea", "cor", "dewi"] { expect heard(line, Name(reader))[1..] == [warning] }
-  expect heard(line, "planner").size == 1
+  for reader in ["bea", "cor", "dewi"] { expect line.heard(Name(reader))[1..] == [warning] }
+  expect line.heard("planner").size == 1
 }
 
 test "the warning's request works on a later day, even for the hour that comes twice" {
@@ -108,7 +102,7 @@ test "the warning's request works on a later day, even for the hour that comes t
   line.now = calendar.parse_time("2027-10-31T02:30+02:00")
   _ = line.run("anna", ["away now 2027-10-31T02:10+01:00"])
   line.now += 3 * 24 * 60
-  request = copy (heard(line, "cor")[0].cut_text("Type: ").1 else "")
+  request = copy (line.heard("cor")[0].cut_text("Type: ").1 else "")
   expect request == "gaps 2027-10-31T02:30+02:00 2027-10-31T02:10+01:00"
   expect line.send("cor", request).ends_with("first call 40, backup 0.")
 }

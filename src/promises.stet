@@ -48,7 +48,7 @@ pub spec fn moves_just_its_hours(
     :unplan(midwife, role, span) => differs_by(
       before.roster, after.roster, midwife, role, span, false,
     ) and after.has_swaps_of(before)
-    :propose | :confirm(_) => swaps_whole_or_not(before, after, context)
+    :propose | :confirm(_) | :withdraw(_, _) => swaps_whole_or_not(before, after, context)
     :decline(_) | :clear | :report(_) | :unreport(_) => moves_nothing(before, after)
     :away(_, _) | :unaway(_, _) => moves_nothing(before, after)
   }

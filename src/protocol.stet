@@ -38,6 +38,7 @@ pub type Command =
   | propose
   | confirm(swap: Int)
   | decline(swap: Int)
+  | withdraw(swap: Int, part: Int)
   | clear
   | report(Span)
   | unreport(Span)
@@ -53,7 +54,7 @@ pub spec fn Command.is_permitted(self, context: Context) -> Bool {
     :report(span) | :unreport(span) => context.user != "planner" and span.end <= context.now
     :away(midwife, span) | :unaway(midwife, span) =>
       (context.user == midwife or context.user == "planner") and span.start >= context.now
-    :propose | :confirm(_) | :decline(_) => context.user != "planner"
+    :propose | :confirm(_) | :decline(_) | :withdraw(_, _) => context.user != "planner"
     :clear => true
   }
 }
@@ -77,6 +78,7 @@ pub table Verb | audience: Audience | arguments: Str      | purpose: Str {
   show         | :everyone          | "NUMBER"            | "a swap, and what it would do"
   confirm      | :midwives          | "NUMBER"            | "agree to a swap"
   decline      | :midwives          | "NUMBER"            | "call off a waiting swap that you're in"
+  withdraw     | :midwives          | "NUMBER PART"       | "remove a part of a waiting swap that you proposed"
   report       | :midwives          | "FROM TO"           | "report time that you spent working"
   unreport     | :midwives          | "FROM TO"           | "take back work that you reported by mistake"
   away         | :everyone          | "[NAME] FROM TO"    | "mark time away (NAME is for the planner)"
@@ -139,6 +141,7 @@ pub fn parse(line: Str, context: Context) -> Request {
     (:show, [number]) => :query(:show(parse_number(number)))
     (:confirm, [number]) => :command(:confirm(parse_number(number)))
     (:decline, [number]) => :command(:decline(parse_number(number)))
+    (:withdraw, [number, part]) => :command(:withdraw(parse_number(number), parse_number(part)))
     (:report, [from, to]) => :command(:report(parse_past(from, to, now)))
     (:unreport, [from, to]) => :command(:unreport(parse_past(from, to, now)))
     (:away, arguments) => {

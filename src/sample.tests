@@ -56,6 +56,16 @@ pub fn Sample.run(edit self, user: Name, lines: [Str]) -> Text {
   reply
 }
 
+// Returns a reader's notices, without their times.
+pub fn Sample.heard(self, reader: Name) -> List<Text> {
+  @state.notices.after(reader, 0)
+    .map(((_, text)) => copy text["* Mon 2027-03-01T06:00 ".size..].trim_end())
+}
+
+pub fn Sample.clear_notices(edit self) {
+  for name in @practice.midwives { _ = @state.notices.clear(name, Int.max_value()) }
+}
+
 // Does what a start does, with these midwives in TOKENS.
 pub fn Sample.restart(edit self, midwives: [Name]) {
   @practice.midwives = copy midwives
@@ -72,8 +82,21 @@ pub fn with_the_week() -> Sample {
     "anna backup 2030-03-07T08:00 08:00",
   ])
   sample.now = calendar.parse_time("2030-03-04T12:00")
-  for name in sample.practice.midwives { _ = sample.state.notices.clear(name, Int.max_value()) }
+  sample.clear_notices()
+  sample
+}
 
+// Returns that week with a swap of three parts, which waits for Cor, Bea and Dewi.
+pub fn with_the_swap() -> Sample {
+  var sample = with_the_week()
+  expect sample.run("anna", [
+    "swap",
+    "give cor backup 2030-03-07T08:00 08:00",
+    "give bea first 2030-03-05T08:00 20:00",
+    "give dewi first 2030-03-05T20:00 08:00",
+    "propose",
+  ]) == "OK Swap 1 is waiting for cor, bea, dewi."
+  sample.clear_notices()
   sample
 }
 

@@ -1,4 +1,5 @@
-// A proposed swap, and how it ends. Its moves never change, so an agreement is to exactly those.
+// A proposed swap, and how it ends. An agreement is to exactly its moves, so it's cleared if one of
+// them is withdrawn.
 import server/store
 import ./hours { Minute }
 import ./moves { Move }
@@ -112,6 +113,20 @@ pub fn Swap.confirm(edit self, midwife: Name, edit roster: Roster, practice: Pra
 
   proof moves.cover_is_kept(@moves, now, practice.rules, old roster, roster)
   @status = :done
+}
+
+// Removes a part, counted from 1, unless the swap lapses first. Nobody has agreed to what's left.
+pub fn Swap.withdraw(edit self, midwife: Name, part: Int, now: Minute) fails Refusal {
+  if midwife != @proposer {
+    fail Refusal(:who, "Only {@proposer} can withdraw a part of that swap.")
+  }
+
+  @check_open_to(midwife)
+  if @is_overdue(now) { return @lapse() }
+
+  if not (1 <= part <= @moves.size) { fail Refusal(:swap, "There's no such part.") }
+  _ = @moves.remove(part - 1)
+  @agreed.clear()
 }
 
 pub fn Swap.lapse(edit self) { @status = :lapsed }

@@ -1,5 +1,5 @@
 import ./calendar
-import ./sample { planned, Sample }
+import ./sample { planned, Sample, with_the_swap, with_the_week }
 
 fn handing(from: Name, to: Name, role: Role, start: Str, end: Str) -> Move {
   Move { role, span: calendar.parse_span(start, end, Sample {}.now), from, to }
@@ -84,4 +84,172 @@ test "a midwife who has agreed can still call the swap off" {
   confirm(edit line, edit swap, ["anna"])
   swap.call_off("anna")
   expect confirm(edit line, edit swap, ["bea"]) fails Refusal { code: :swap, .. }
+}
+
+// ## Withdrawing a part
+
+const thursday = "anna -> cor: backup Thu 2030-03-07T08:00 to Fri 2030-03-08T08:00 (24h)"
+const tuesday = "anna -> bea: first call Tue 2030-03-05T08:00 to Tue 2030-03-05T20:00 (12h)"
+const tuesday_night = "anna -> dewi: first call Tue 2030-03-05T20:00 to Wed 2030-03-06T08:00 (12h)"
+
+fn withdrawal_of(part: Str) -> Text { "anna withdrew a part of swap 1: {part}. Type: show 1" }
+
+// Returns the parts that `show 1` lists, and its last line.
+fn parts_and_status(edit line: Sample) -> List<Text> {
+  line.send("planner", "show 1")
+    .lines()
+    .filter(text => text.starts_with("Part") or text.starts_with("OK"))
+    .map(text => copy text)
+}
+
+test "a part that's withdrawn is gone, and so is a colleague who has no other" {
+  var line = with_the_swap()
+  expect line.send("anna", "withdraw 1 1") == "OK Swap 1 is waiting for bea, dewi."
+  for name in ["bea", "cor", "dewi"] { expect line.heard(Name(name)) == [withdrawal_of(thursday)] }
+  expect line.heard("anna") == [] and line.heard("planner") == []
+  expect parts_and_status(edit line) == [
+    "Part 1: {tuesday}",
+    "Part 2: {tuesday_night}",
+    "OK Swap 1 by anna is waiting for bea, dewi.",
+  ]
+
+  for request in ["confirm 1", "decline 1"] {
+    expect line.send("cor", request) == "ERR who: You aren't involved in that swap."
+  }
+
+  _ = line.run("bea", ["show 1", "confirm 1"])
+  expect line.run("dewi", ["show 1", "confirm 1"]) == "OK Swap 1 has taken effect."
+  expect line.heard("cor").size == 1
+  expect on_call(edit line, "2030-03-05T08:00 20:00") == "bea cor"
+  expect on_call(edit line, "2030-03-05T20:00 08:00") == "dewi cor"
+  expect on_call(edit line, "2030-03-07T08:00 08:00") == "dewi anna"
+  expect line.send("anna", "withdraw 1 1") == "ERR swap: That swap has taken effect."
+}
+
+test "a withdrawal that's refused changes nothing, and gets the first refusal that applies" {
+  var line = with_the_swap()
+  _ = line.run("cor", ["confirm 1"])
+  before = parts_and_status(edit line)
+  for (user, request, refusal) in [
+    ("bea", "withdraw 1 2", "who: Only anna can withdraw a part of that swap."),
+    ("bea", "withdraw 1 4", "who: Only anna can withdraw a part of that swap."),
+    ("planner", "withdraw 1 2", "who: Only the midwives can use withdraw."),
+    ("planner", "withdraw 2 1", "who: Only the midwives can use withdraw."),
+    ("anna", "withdraw 2 1", "swap: There's no such swap."),
+    ("anna", "withdraw 1 0", "swap: There's no such part."),
+    ("anna", "withdraw 1 4", "swap: There's no such part."),
+    ("anna", "withdraw 1", "usage: withdraw NUMBER PART"),
+  ] {
+    expect line.send(user, request) == "ERR {refusal}"
+    expect parts_and_status(edit line) == before
+  }
+
+  expect line.practice.midwives.all(name => line.heard(name) == [])
+
+  _ = line.run("cor", ["decline 1"])
+  expect line.send("bea", "withdraw 1 1").starts_with("ERR who: Only anna")
+  expect line.send("anna", "withdraw 1 4") == "ERR swap: That swap was called off by cor."
+}
+
+test "what's left may be not allowed while it waits, and the last part can't be withdrawn" {
+  var line = with_the_swap()
+  _ = line.run("cor", ["away 2030-03-07T12:00 18:00"])
+  expect line.send("anna", "withdraw 1 3") == "OK Swap 1 is waiting for cor, bea."
+  expect line.send("anna", "show 1")
+    .contains("Not allowed: cor is away Thu 2030-03-07T12:00 to Thu 2030-03-07T18:00 (6h).\n")
+
+  line.clear_notices()
+  expect line.send("anna", "withdraw 1 1") == "OK Swap 1 is waiting for bea."
+  expect line.send("anna", "show 1").contains("The rest rules hold.\n")
+  expect line.send("anna", "withdraw 1 1") == "ERR swap: That's its only part. Type: decline 1"
+  expect line.send("anna", "withdraw 1 2") == "ERR swap: There's no such part."
+  expect parts_and_status(edit line)
+    == ["Part 1: {tuesday}", "OK Swap 1 by anna is waiting for bea."]
+  for name in ["bea", "cor"] { expect line.heard(Name(name)) == [withdrawal_of(thursday)] }
+  expect line.heard("dewi") == []
+}
+
+// Anna has proposed to give Tuesday to Bea and take an empty Monday, and has another draft open.
+fn with_an_empty_monday() -> Sample {
+  var line = with_the_week()
+  _ = line.run("anna", [
+    "swap",
+    "give bea first 2030-03-05T08:00 08:00",
+    "take first 2030-03-11T08:00 08:00",
+    "propose",
+    "swap",
+    "give cor backup 2030-03-07T08:00 08:00",
+  ])
+  line.clear_notices()
+  line
+}
+
+test "with nobody left to wait for, a swap takes effect at once, and her draft is left alone" {
+  var line = with_an_empty_monday()
+  expect line.send("anna", "withdraw 1 1") == "OK Swap 1 has taken effect."
+  expect on_call(edit line, "2030-03-05T08:00 08:00") == "anna cor"
+  expect on_call(edit line, "2030-03-11T08:00 08:00") == "anna (nobody)"
+  expect line.heard("bea")
+    == [withdrawal_of("anna -> bea: first call Tue 2030-03-05T08:00 to Wed 2030-03-06T08:00 (24h)")]
+  expect line.send("anna", "swap").starts_with("Part 1: {thursday}\n")
+}
+
+test "with nobody left to wait for, a swap can fail its last check" {
+  var line = with_an_empty_monday()
+  _ = line.run("anna", ["away 2030-03-11T12:00 13:00"])
+  before = line.send("anna", "roster now 2030-03-13")
+  expect line.send("anna", "withdraw 1 1")
+    == "ERR swap: Swap 1 failed its last check: anna is away Mon 2030-03-11T12:00 to Mon 2030-03-11T13:00 (1h)."
+  expect line.send("anna", "roster now 2030-03-13") == before
+  expect line.send("anna", "swaps") == "OK 0 waiting."
+  expect line.heard("bea").size == 1
+}
+
+test "a swap doesn't lapse for the hours of a part that was withdrawn" {
+  var line = with_the_swap()
+  expect line.run("anna", ["withdraw 1 2", "withdraw 1 2"]) == "OK Swap 1 is waiting for cor."
+  line.now = calendar.parse_time("2030-03-05T21:00")
+  line.state.lapse_overdue_swaps(line.now)
+  _ = line.run("cor", ["show 1", "confirm 1"])
+  expect on_call(edit line, "2030-03-07T08:00 08:00") == "dewi cor"
+}
+
+test "a withdrawal makes an overdue swap lapse, whichever part it names" {
+  var line = with_the_swap()
+  line.now = calendar.parse_time("2030-03-05T08:01")
+  lapsed = "lapsed, as it wasn't agreed in time."
+  expect line.send("bea", "withdraw 1 2").starts_with("ERR who")
+  expect line.send("anna", "withdraw 1 {each(0..5)}") == "ERR swap: Swap 1 {lapsed}"
+  expect parts_and_status(edit line) == [
+    "Part 1: {thursday}",
+    "Part 2: {tuesday}",
+    "Part 3: {tuesday_night}",
+    "OK Swap 1 by anna {lapsed}",
+  ]
+  for name in ["bea", "cor", "dewi"] { expect line.heard(Name(name)) == ["Swap 1 {lapsed}"] }
+}
+
+// Anna has proposed to trade her Tuesday for Dewi's Thursday, and to make Bea backup then.
+fn with_a_trade() -> Sample {
+  var line = with_the_week()
+  _ = line.run("anna", [
+    "swap",
+    "give dewi first 2030-03-05T08:00 08:00",
+    "take first 2030-03-07T08:00 08:00",
+    "give bea backup 2030-03-07T08:00 08:00",
+    "propose",
+  ])
+  line
+}
+
+test "a colleague who agreed to a trade isn't held to half of it" {
+  var line = with_a_trade()
+  expect line.send("dewi", "confirm 1") == "OK Swap 1 is waiting for bea."
+  expect line.send("anna", "withdraw 1 2") == "OK Swap 1 is waiting for dewi, bea."
+  expect line.run("bea", ["show 1", "confirm 1"]) == "OK Swap 1 is waiting for dewi."
+
+  // Nor does it take effect once the only one who hasn't answered is taken out.
+  expect line.send("anna", "withdraw 1 1") == "OK Swap 1 is waiting for bea."
+  expect on_call(edit line, "2030-03-05T08:00 08:00") == "anna cor"
+  expect on_call(edit line, "2030-03-07T08:00 08:00") == "dewi anna"
 }
