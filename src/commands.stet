@@ -37,7 +37,10 @@ pub fn run(edit state: State, edit draft: Draft?, context: Context, command: Com
       proposed = draft.take() else fail drafts.no_draft()
       propose(edit state, context, proposed.moves)
     }
-    :confirm(number) => confirm(edit state, context, number)
+    :confirm(number) => {
+      check_shown(state.swap(number), context, number)
+      confirm(edit state, context, number)
+    }
     :decline(number) => {
       swap = state.update_swap(number, user, now, (waiting, _) => waiting.call_off(user))
       "OK Swap {number} {swap.outcome()}"
@@ -73,6 +76,14 @@ fn propose(edit state: State, context: Context, parts: [Move]) -> Text {
   }
 
   confirm(edit state, context, number)
+}
+
+// A `confirm` names only a number, so it could be meant for the swap as it was before a withdrawal.
+fn check_shown(swap: Swap, context: Context, number: Int) {
+  is_as_shown = swap.version == 0 or context.versions_shown.get(number) == some(swap.version)
+  if not is_as_shown and swap.awaits(context.user, context.now) {
+    fail Refusal(:swap, "A part of that swap was withdrawn, so read it first. Type: show {number}")
+  }
 }
 
 fn confirm(edit state: State, context: Context, number: Int) -> Text {

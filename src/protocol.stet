@@ -4,8 +4,17 @@ import ./hours { Minute, Span, week }
 import ./refusal { Refusal }
 import ./team { Name, Practice, Role }
 
-// Who is asking, and when.
-pub data Context { user: Name, now: Minute, practice: read Practice, last_notice_shown: Int = 0 }
+// Who is asking, when, and what her connection has shown her.
+pub data Context {
+  user: Name,
+  now: Minute,
+  practice: read Practice,
+  last_notice_shown: Int = 0,
+  versions_shown: VersionsShown = Map(),
+}
+
+// The version of each swap that `show` last gave, by its number. Version 0 is left out.
+pub type VersionsShown = Map<Int, Int>
 
 pub type Request = quit | query(Query) | step(Step) | command(Command)
 

@@ -6,7 +6,7 @@ pub type Code =
   | roster  // The hours aren't hers, or are filled, or she'd have both roles.
   | away    // She'd be given hours in which she's away.
   | rest    // A rest rule would be broken.
-  | swap    // There's no such swap, or it has ended.
+  | swap    // There's no such swap or part, or the swap has ended or changed.
   | draft   // No draft is open, or the step doesn't fit it.
   | full    // A quota is used up.
 

@@ -5,7 +5,7 @@ import ./dialogue
 import ./drafts { Draft }
 import ./hours { Minute }
 import ./problems { Problem }
-import ./protocol { Context }
+import ./protocol { Context, VersionsShown }
 import ./queries
 import ./refusal { Refusal }
 import ./startup
@@ -15,6 +15,7 @@ import ./team { Name, Practice }
 pub data Sample {
   state: State = State.new(),
   drafts: Map<Name, Draft?> = Map(),
+  shown: Map<Name, VersionsShown> = Map(),
   now: Minute = calendar.parse_time("2027-03-01T06:00"),  // It's a Monday.
   practice: Practice = Practice { midwives: ["anna", "bea", "cor", "dewi"] },
 }
@@ -29,11 +30,12 @@ pub fn Sample.send(edit self, user: Name, line: Str) -> Text {
 }
 
 fn Sample.respond(edit self, user: Name, line: Str) -> Text {
-  context = Context { user, now: @now, practice: @practice }
+  edit shown = @shown.get_or_insert(user, Map())
+  context = Context { user, now: @now, practice: @practice, versions_shown: shown }
   edit draft = @drafts.get_or_insert(user, none)
   match protocol.parse(line, context) {
     :quit => "OK"
-    :query(query) => queries.run(@state, context, query)
+    :query(query) => queries.run(edit shown, @state, context, query)
     :step(step) => drafts.run(edit draft, @state.roster, context, step)
     :command(command) => {
       var changed = copy @state, new_draft = copy draft
@@ -70,6 +72,7 @@ pub fn Sample.clear_notices(edit self) {
 pub fn Sample.restart(edit self, midwives: [Name]) {
   @practice.midwives = copy midwives
   @drafts.clear()
+  @shown.clear()
   if not @state.roster.follows(@practice) { startup.update(edit @state, @practice, @now) }
 }
 

@@ -19,6 +19,7 @@ pub type Swap {
   pub readonly moves: List<Move>,
   pub readonly agreed: List<Name> = [],
   pub readonly status: Status = :waiting,
+  pub readonly version: Int = 0,  // The number of parts that have been withdrawn.
 }
   // **Consent.** A swap is done only if everyone who gives or takes hours in it has agreed.
   // allow(slow-guard): a draft limits the number of moves.
@@ -52,6 +53,11 @@ pub fn Swap.awaited(self) -> List<Name> { parties(@moves).filter(name => not @ag
 
 pub fn Swap.is_overdue(self, now: Minute) -> Bool {
   @status is :waiting and @moves.any(move => move.is_too_late(now))
+}
+
+// Returns whether her confirmation would count as a new agreement.
+pub fn Swap.awaits(self, midwife: Name, now: Minute) -> Bool {
+  @status is :waiting and not @is_overdue(now) and @awaited().has(midwife)
 }
 
 // Records that a midwife agrees. If she's the last, the swap is checked against the roster as it is
@@ -127,6 +133,7 @@ pub fn Swap.withdraw(edit self, midwife: Name, part: Int, now: Minute) fails Ref
   if not (1 <= part <= @moves.size) { fail Refusal(:swap, "There's no such part.") }
   _ = @moves.remove(part - 1)
   @agreed.clear()
+  @version += 1
 }
 
 pub fn Swap.lapse(edit self) { @status = :lapsed }

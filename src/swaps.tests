@@ -253,3 +253,30 @@ test "a colleague who agreed to a trade isn't held to half of it" {
   expect on_call(edit line, "2030-03-05T08:00 08:00") == "anna cor"
   expect on_call(edit line, "2030-03-07T08:00 08:00") == "dewi anna"
 }
+
+test "a confirmation counts only once she has been shown the swap since its latest withdrawal" {
+  var line = with_a_trade()
+  unread = "ERR swap: A part of that swap was withdrawn, so read it first. Type: show 1"
+  for part in [3, 2] {
+    _ = line.run("dewi", ["show 1"])
+    _ = line.run("anna", ["withdraw 1 {part}", "show 1"])
+    _ = line.run("dewi", ["swaps"])
+    for _ in 0..2 { expect line.send("dewi", "confirm 1") == unread }
+  }
+
+  expect on_call(edit line, "2030-03-05T08:00 08:00") == "anna cor"
+  expect line.run("dewi", ["show 1", "confirm 1"]) == "OK Swap 1 has taken effect."
+}
+
+test "a swap that she hasn't read can still be declined, lapse, or be confirmed by its proposer" {
+  var line = with_the_swap()
+  _ = line.run("anna", ["withdraw 1 1"])
+  expect line.send("anna", "confirm 1") == "OK Swap 1 is waiting for bea, dewi."
+  if each(false, true) {
+    expect line.send("bea", "decline 1") == "OK Swap 1 was called off by bea."
+    expect line.send("dewi", "confirm 1") == "ERR swap: That swap was called off by bea."
+  } else {
+    line.now = calendar.parse_time("2030-03-05T08:01")
+    expect line.send("bea", "confirm 1") == "ERR swap: Swap 1 lapsed, as it wasn't agreed in time."
+  }
+}

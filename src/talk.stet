@@ -13,7 +13,7 @@ import ./dialogue
 import ./drafts { Draft }
 import ./problems { Problem }
 import ./promises
-import ./protocol { Command, Context }
+import ./protocol { Command, Context, VersionsShown }
 import ./queries
 import ./refusal { Refusal }
 import ./state { database }
@@ -36,7 +36,7 @@ pub fn handle_connection(
   user = sign_in(edit connection, tokens) else return
   connection.send("OK Hello, {user}. Type help for the commands.\n")
   connection.idle_timeout = forever  // A console is left open. TCP keepalive drops a dead one.
-  var draft: Draft? = none, last_notice_shown = 0
+  var draft: Draft? = none, last_notice_shown = 0, versions_shown: VersionsShown = Map()
   loop {
     for (number, notice) in database.state().notices.after(user, last_notice_shown) {
       connection.send(notice)
@@ -46,8 +46,16 @@ pub fn handle_connection(
     line = read_line_or_notice(edit connection, user, last_notice_shown) else continue
     if line.is_blank() { continue }
 
-    context = Context { user, now: calendar.minute_of(Clock.now()), practice, last_notice_shown }
-    reply = respond(edit draft, context, line) catch e {
+    now = calendar.minute_of(Clock.now())
+    context = Context {
+      user,
+      now,
+      practice,
+      last_notice_shown,
+      versions_shown: copy versions_shown,
+    }
+
+    reply = respond(edit draft, edit versions_shown, context, line) catch e {
       match e {
         Refusal(refused) => refused.reply()
         Problem(problem) => problem.refusal().reply()
@@ -104,10 +112,10 @@ fn sign_in(edit connection: listener.Connection, tokens: config.Tokens) -> Name?
 }
 
 // Returns none if the user has quit.
-fn respond(edit draft: Draft?, context: Context, line: Str) -> Text? {
+fn respond(edit draft: Draft?, edit shown: VersionsShown, context: Context, line: Str) -> Text? {
   match protocol.parse(line, context) {
     :quit => none
-    :query(query) => queries.run(database.state(), context, query)
+    :query(query) => queries.run(edit shown, database.state(), context, query)
     :step(step) => drafts.run(edit draft, database.state().roster, context, step)
     :command(command) => {
       reply = save(edit draft, context, command)
