@@ -15,7 +15,17 @@ const tight = Rules { max_stretch: 9, min_rest: 3, max_week: 22, long_night: 3, 
 
 // A swap with this cell has to be agreed by the hour `deadline`.
 data Cell { role: Int, hour: Int, from: Int, to: Int, deadline: Int }
-data Proposal { cells: List<Cell>, agreed: List<Int> = [], has_ended: Bool = false }
+
+data Proposal {
+  proposer: Int,
+  parts: List<List<Cell>>,
+  agreed: List<Int> = [],
+  has_ended: Bool = false,
+  has_lost_part: Bool = false,
+  readers: List<Int> = [],  // Who has seen it since it last lost a part, and since the last start.
+}
+
+fn cells_of(parts: [List<Cell>]) -> List<Cell> { parts.flat_map(part => copy part) }
 
 type Model {
   period: Period,
@@ -143,18 +153,39 @@ fn Model.move_cells(edit self, agreed: [Cell]) -> Bool {
 }
 
 fn Proposal.is_open_to(self, who: Int) -> Bool {
-  not @has_ended and @cells.any(cell => cell.from == who or cell.to == who)
+  not @has_ended and cells_of(@parts).any(cell => cell.from == who or cell.to == who)
+}
+
+fn Proposal.has_to_be_read_by(self, who: Int) -> Bool {
+  @has_lost_part and not @readers.has(who) and not @agreed.has(who)
 }
 
 fn Model.confirm(edit self, who: Int, index: Int) -> Bool {
   if not @proposals[index].is_open_to(who) { return false }
+  cells = cells_of(@proposals[index].parts)
+  if @proposals[index].has_to_be_read_by(who) and not @is_late_for(cells) { return false }
   @proposals[index].agreed.push(who)
-  Proposal { cells, agreed, .. } = copy @proposals[index]
+  agreed = copy @proposals[index].agreed
   have_all_agreed =
     cells.all(cell => agreed.has(cell.to) and (cell.from == nobody or agreed.has(cell.from)))
   if not have_all_agreed and not @is_late_for(cells) { return true }
   @proposals[index].has_ended = true
   @move_cells(cells)
+}
+
+// Returns whether the part was taken out. Only the proposer has then agreed to the rest.
+fn Model.withdraw(edit self, who: Int, index: Int, part: Int) -> Bool {
+  is_late = @is_late_for(cells_of(@proposals[index].parts))
+  edit proposal = @proposals[index]
+  if who != proposal.proposer or proposal.has_ended { return false }
+  if is_late { proposal.has_ended = true }
+  if is_late or part > proposal.parts.size or proposal.parts.size == 1 { return false }
+
+  _ = proposal.parts.remove(part - 1)
+  proposal.has_lost_part = true
+  proposal.agreed = [who]
+  proposal.readers = []
+  true
 }
 
 // ## Requests
@@ -182,7 +213,7 @@ fn plan_or_unplan(edit line: Sample, edit model: Model, who: Int) {
 
 fn propose(edit line: Sample, edit model: Model, who: Int) {
   _ = line.run(names[who], ["swap", "cancel", "swap"])
-  var cells = List<Cell>(), review = ""
+  var parts = List<List<Cell>>(), review = ""
   for _ in 0..1 + Sim.below(3) {
     (role, hours, words) = some_hours(model)
     to = if model.holders[role][hours[0]] == who { (who + 1 + Sim.below(3)) % 4 } else { who }
@@ -201,26 +232,26 @@ fn propose(edit line: Sample, edit model: Model, who: Int) {
 
     fits = part.all(cell => (cell.from == who) != (to == who))
       and not part.any(cell => model.has_left(cell.from) or model.has_left(to))
-      and not cells.any(cell => cell.role == role and hours.has(cell.hour))
+      and not cells_of(parts).any(cell => cell.role == role and hours.has(cell.hour))
     request: Text = if to == who { "take {words}" } else { "give {names[to]} {words}" }
     if fits {
       review = line.run(names[who], [request])
-      cells.append(part)
+      for from_one_holder in part.chunks_by(cell => cell.from) { parts.push(copy from_one_holder) }
     } else {
       expect not is_accepted(edit line, names[who], request)
     }
   }
 
-  expect_same_effects(review, model, cells)
-  send_draft(edit line, edit model, who, cells)
+  expect_same_effects(review, model, cells_of(parts))
+  send_draft(edit line, edit model, who, parts)
 }
 
-fn send_draft(edit line: Sample, edit model: Model, who: Int, cells: [Cell]) {
+fn send_draft(edit line: Sample, edit model: Model, who: Int, parts: [List<Cell>]) {
   var trial = copy model
-  is_allowed = not cells.is_empty() and trial.move_cells(cells)
+  is_allowed = not parts.is_empty() and trial.move_cells(cells_of(parts))
   expect is_accepted(edit line, names[who], "propose") == is_allowed
   if is_allowed {
-    model.proposals.push(Proposal { cells: copy cells })
+    model.proposals.push(Proposal { proposer: who, parts: copy parts })
     expect model.confirm(who, model.proposals.size - 1)
   }
 }
@@ -228,12 +259,36 @@ fn send_draft(edit line: Sample, edit model: Model, who: Int, cells: [Cell]) {
 fn answer(edit line: Sample, edit model: Model, who: Int) {
   if model.proposals.is_empty() { return }
   index = model.proposals.size - 1 - Sim.below(min(model.proposals.size, 3))
+  if model.proposals[index].has_lost_part and Sim.below(3) > 0 {
+    _ = line.run(names[who], ["show {index + 1}"])
+    model.proposals[index].readers.push(who)
+  }
+
   if Sim.below(8) > 0 {
     expect is_accepted(edit line, names[who], "confirm {index + 1}") == model.confirm(who, index)
   } else {
     is_open = model.proposals[index].is_open_to(who)
     expect is_accepted(edit line, names[who], "decline {index + 1}") == is_open
     if is_open { model.proposals[index].has_ended = true }
+  }
+}
+
+// Mostly, it's the proposer who asks, of the latest swap that has a part to spare.
+fn withdraw(edit line: Sample, edit model: Model, anyone: Int) {
+  if model.proposals.is_empty() { return }
+  index = model.proposals.find_last_where(each => not each.has_ended and each.parts.size > 1)
+    else model.proposals.size - 1
+  before = copy model.proposals[index]
+  who = if model.has_left(before.proposer) or Sim.below(6) == 0 { anyone } else { before.proposer }
+  part = 1 + Sim.below(before.parts.size + 1)
+
+  line.clear_notices()
+  is_withdrawn = model.withdraw(who, index, part)
+  expect is_accepted(edit line, names[who], "withdraw {index + 1} {part}")
+    == (is_withdrawn and model.confirm(who, index))
+  for reader in model.staying() {
+    expect line.heard(names[reader]).count(text => text.contains("withdrew a part"))
+      == Int(is_withdrawn and reader != who and before.is_open_to(reader))
   }
 }
 
@@ -256,6 +311,8 @@ fn restart(edit line: Sample, edit model: Model, without: Int) {
     for hour in model.now..model.period.size() { model.absent[who][hour] = who == without }
   }
 
+  for edit proposal in model.proposals { proposal.readers = [] }
+
   line.restart(model.staying().map(who => copy names[who]))
 }
 
@@ -264,7 +321,10 @@ fn lapse(edit line: Sample, edit model: Model) {
   line.state.lapse_overdue_swaps(line.now)
   var waiting = List<Int>()
   for index in 0..model.proposals.size {
-    if model.is_late_for(model.proposals[index].cells) { model.proposals[index].has_ended = true }
+    if model.is_late_for(cells_of(model.proposals[index].parts)) {
+      model.proposals[index].has_ended = true
+    }
+
     if not model.proposals[index].has_ended { waiting.push(index + 1) }
   }
 
@@ -497,7 +557,7 @@ fn recover(edit line: Sample, edit model: Model, who: Int) {
 }
 
 fn pick_and_propose(edit line: Sample, edit model: Model, who: Int, duty: [Int], opening: Str) {
-  var if_agreed = copy model, cells = List<Cell>(), reply = copy opening
+  var if_agreed = copy model, parts = List<List<Cell>>(), reply = copy opening
   loop {
     choices = expect_same_choices(reply, if_agreed, who, duty)
     if choices.is_empty() or Sim.below(4) == 0 { break }
@@ -505,11 +565,11 @@ fn pick_and_propose(edit line: Sample, edit model: Model, who: Int, duty: [Int],
     Choice { to, role, start, end, .. } = sim.one_of(choices)
     part = numbers(start, end).map(hour => Cell { role, hour, from: who, to, deadline: end - 1 })
     expect if_agreed.move_cells(part)
-    cells.append(part)
+    parts.push(part)
     reply = line.run(names[who], ["pick {names[to]}"])
   }
 
-  send_draft(edit line, edit model, who, cells)
+  send_draft(edit line, edit model, who, parts)
 }
 
 // The midwife, or the planner for her, types `away`, `unaway` or `cover` for some hours ahead.
@@ -562,16 +622,16 @@ fn mark_or_cover(edit line: Sample, edit model: Model, who: Int, verb: Str) {
 
 // ## Comparing
 
-// Takes 240 random steps, in which this many hours pass.
+// Takes 260 random steps, in which this many hours pass.
 fn compare(period: Period, rules: Rules, hours: Int) {
   var line = Sample {}, model = Model(period, rules)
   line.practice.rules = rules
   midnight = calendar.parse_time(period.typed(0))
-  for step in 1..=240 {
-    model.now = 6 + (step - 1) * hours / 240
+  for step in 1..=260 {
+    model.now = 6 + (step - 1) * hours / 260
     line.now = midnight + 60 * model.now
     who = sim.one_of(model.staying())
-    match Sim.below(35) {
+    match Sim.below(38) {
       0..=6 => plan_or_unplan(edit line, edit model, Sim.below(4))
       7..=11 => propose(edit line, edit model, who)
       12..=14 => report_or_unreport(edit line, edit model, who)
@@ -580,10 +640,11 @@ fn compare(period: Period, rules: Rules, hours: Int) {
       19 => restart(edit line, edit model, if model.staying().size == 4 { who } else { nobody })
       20..=23 =>
         mark_or_cover(edit line, edit model, who, sim.one_of(["away", "away", "unaway", "cover"]))
+      24..=26 => withdraw(edit line, edit model, who)
       else => answer(edit line, edit model, who)
     }
 
-    if step % 40 == 0 {
+    if step % 40 == 20 {
       expect_same_roster(edit line, model, 0, period.size())
       expect_same_roster(edit line, model, Sim.below(model.now), model.now + Sim.below(8))
     }
