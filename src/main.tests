@@ -429,7 +429,7 @@ test "of two colleagues who accept the same hours at once, one gets them" {
   })
 }
 
-test "a confirmation can't cross with a withdrawal, or with a plan for the other role" {
+test "a confirmation can't cross with a decline, or with a plan for the other role" {
   with_server(() => {
     open_practice()
     run("anna", ["swap", "give cor first 12:00 14:00", "propose"])
@@ -672,5 +672,90 @@ test "whatever fails, time away is saved with its warning or not at all, and is 
     was_saved = ask("reader", "gaps 12:00 14:00").contains("(2h), anna is away.")
     expect notices.count("anna is away, so 2h of her duty is uncovered") == Int(was_saved)
     expect was_saved or not reply.starts_with("OK")
+  })
+}
+
+test "a withdrawal survives a power failure, and so does the need to read what's left" {
+  with_server(() => {
+    set_clock("2030-03-04T12:00")
+    for name in everyone { _ = sign_in(name) }
+    run("planner", [
+      "plan anna first 2030-03-05T08:00 08:00",
+      "plan cor backup 2030-03-05T08:00 08:00",
+      "plan dewi first 2030-03-07T08:00 08:00",
+      "plan anna backup 2030-03-07T08:00 08:00",
+    ])
+    run("anna", [
+      "swap",
+      "give cor backup 2030-03-07T08:00 08:00",
+      "give bea first 2030-03-05T08:00 20:00",
+      "give dewi first 2030-03-05T20:00 08:00",
+      "propose",
+    ])
+    run("bea", ["show 1", "confirm 1"])
+    for name in everyone { _ = receive(name) }
+
+    expect send("anna", "withdraw 1 1") == "OK Swap 1 is waiting for bea, dewi."
+    notice = "* Mon 2030-03-04T12:00 anna withdrew a part of swap 1: anna -> cor: backup Thu 2030-03-07T08:00 to Fri 2030-03-08T08:00 (24h). Type: show 1"
+    for name in ["bea", "cor", "dewi"] { expect receive(name) == notice }
+    for name in ["anna", "planner"] { expect receive(name) == "" }
+
+    power_loss()
+    restart_with([])
+    expect status_of("bea", "confirm 1").starts_with("ERR swap: A part of that swap was withdrawn")
+    shown = ask("bea", "show 1")
+    expect shown.lines().filter(text => text.starts_with("Part")).join("\n") == """
+      Part 1: anna -> bea: first call Tue 2030-03-05T08:00 to Tue 2030-03-05T20:00 (12h)
+      Part 2: anna -> dewi: first call Tue 2030-03-05T20:00 to Wed 2030-03-06T08:00 (12h)
+      """
+    expect shown.ends_with("OK Swap 1 by anna is waiting for bea, dewi.")
+    expect status_of("bea", "confirm 1") == "OK Swap 1 is waiting for dewi."
+  })
+}
+
+test "if a confirmation crosses with a withdrawal, she gets the trade that she read or nothing" {
+  with_server(() => {
+    open_practice()
+    run("anna", ["swap", "give bea first 12:00 14:00", "take first 14:00 16:00", "propose"])
+    run("bea", ["show 1"])
+    (bea, anna) = simulate(
+      only: [],
+      () => tasks.all(() => status_of("bea", "confirm 1"), () => status_of("anna", "withdraw 1 2")),
+    )
+    expect bea.starts_with("OK") != anna.starts_with("OK")
+    expect first_call() == if bea.starts_with("OK") { "bea anna" } else { "anna bea" }
+  })
+}
+
+test "of two withdrawals at once, from her phone and her desk, only one takes out a part of two" {
+  with_server(() => {
+    open_practice()
+    run("anna", ["swap", "give cor first 12:00 13:00", "give dewi first 13:00 14:00", "propose"])
+    _ = send("phone", "login {token_of("anna")}")
+    (desk, phone) = simulate(
+      only: [],
+      () => tasks.all(
+        () => status_of("anna", "withdraw 1 1"),
+        () => status_of("phone", "withdraw 1 1"),
+      ),
+    )
+    expect [desk, phone].sorted()
+      == ["ERR swap: That's its only part. Type: decline 1", "OK Swap 1 is waiting for dewi."]
+  })
+}
+
+test "whatever fails, a withdrawal is saved with its notice and its last check or not at all" {
+  with_server(() => {
+    open_practice()
+    run("planner", ["unplan bea first 14:00 16:00"])
+    run("anna", ["swap", "give dewi first 12:00 14:00", "take first 14:00 16:00", "propose"])
+    reply = simulate(() => status_of("anna", "withdraw 1 1"))
+    wait(10s)
+    notices = send("phone", "login {token_of("dewi")}") + receive("phone")
+    shown = ask("phone", "show 1")
+    seen = (first_call(), shown.count("Part "), notices.count("anna withdrew a part"))
+    was_saved = seen == ("anna", 1, 1) and shown.ends_with("has taken effect.")
+    was_dropped = seen == ("anna (nobody)", 2, 0) and shown.ends_with("is waiting for dewi.")
+    expect was_saved or (was_dropped and not reply.starts_with("OK"))
   })
 }

@@ -70,16 +70,31 @@ def fill_400_days(planner):
     assert len(planner.timed(f"fairness {day(200)}")) == 50 + 1
 
 
-def swap_100_parts_with_everyone(consoles):
+def propose_100_parts(consoles, hour):
     consoles[0].run("swap")
     for offset in [offset for offset in range(105) if offset % 25 != 0]:  # The others are m00's days.
         role = "first" if offset < 50 else "backup"
-        consoles[0].run(f"take {role} {day(offset + 20)}T12:00 13:00")
+        consoles[0].run(f"take {role} {day(offset + 20)}T{hour}:00 {hour + 1}:00")
     assert sum(line.startswith("Part") for line in consoles[0].timed("swap")) == 100
-    awaited = consoles[0].timed("propose")[-1].rstrip(".").split("waiting for ")[1].split(", ")
+    return consoles[0].timed("propose")[-1].rstrip(".").split("waiting for ")[1].split(", ")
+
+
+def swap_100_parts_with_everyone(consoles):
+    awaited = propose_100_parts(consoles, 12)
     with concurrent.futures.ThreadPoolExecutor(len(awaited)) as pool:
         replies = pool.map(lambda name: consoles[MIDWIVES.index(name)].run("confirm 1")[-1], awaited)
         assert list(replies).count("OK Swap 1 has taken effect.") == 1
+
+
+def withdraw_99_parts(consoles):
+    propose_100_parts(consoles, 14)
+    consoles[0].timed("withdraw 2 100")
+    for _ in range(98):
+        reply = consoles[0].run("withdraw 2 2")
+    assert reply == ["OK Swap 2 is waiting for m02."]
+    assert consoles[0].send("withdraw 2 1") == ["ERR swap: That's its only part. Type: decline 2"]
+    assert sum(line.startswith("Part") for line in consoles[2].run("show 2")) == 1
+    assert consoles[2].run("confirm 2") == ["OK Swap 2 has taken effect."]
 
 
 def plan_the_longest_duty(planner, start, last_day):
@@ -144,6 +159,7 @@ try:
     consoles = [Console(name) for name in MIDWIVES]
     fill_400_days(planner)
     swap_100_parts_with_everyone(consoles)
+    withdraw_99_parts(consoles)
     recover_from_the_longest_duty(planner, consoles)
     answer_others_during_a_long_search(planner, consoles)
 
