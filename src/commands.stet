@@ -18,6 +18,7 @@ pub fn run(edit state: State, edit draft: Draft?, context: Context, command: Com
     promises.are_kept(old state, state, context, old draft, command)
   } by {
     promises.no_harm_follows(old state, state, context, command)
+    promises.no_harm_follows_a_withdrawal(old state, state, context, old draft, command)
   }
 
   Context { user, now, practice, .. } = context
@@ -96,6 +97,11 @@ fn confirm(edit state: State, context: Context, number: Int) -> Text {
 
   claim if (old state).roster.shares_no_role() { state.roster.shares_no_role() }
 
+  claim if (old state).stored_swap(number) is some(was)
+      and not was.awaits(context.user, context.now) {
+    state.stored_swap(number) is some(swap) and swap.agreed == was.agreed
+  }
+
   Context { user, now, practice, .. } = context
   swap = state.update_swap(
     number,
@@ -108,6 +114,22 @@ fn confirm(edit state: State, context: Context, number: Int) -> Text {
 
 // The proposer agrees to what's left, as she did when she proposed it.
 fn withdraw(edit state: State, context: Context, number: Int, part: Int) -> Text {
+  claim if succeeds {
+    promises.swaps_whole_or_not(old state, state, context)
+      and promises.agrees_only_for_user(
+        old state,
+        state,
+        context.user,
+        none,
+        :withdraw(number, part),
+      )
+      and promises.withdraws_just_its_part(old state, state, context, :withdraw(number, part))
+      and state.roster.has_reports_of((old state).roster)
+      and state.roster.has_time_away_of((old state).roster)
+  }
+
+  claim if (old state).roster.shares_no_role() { state.roster.shares_no_role() }
+
   Context { user, now, .. } = context
   before = state.swap(number)
   swap = state.update_swap(number, user, now, (waiting, _) => waiting.withdraw(user, part, now))

@@ -6,6 +6,7 @@ import ./protocol { Command, Context }
 import ./rest { Rules }
 import ./roster { Roster }
 import ./state { State }
+import ./swaps { Swap }
 import ./team { Name, Role }
 
 // All that a command promises if it's saved. `draft` is the one that its user had open.
@@ -18,12 +19,16 @@ pub spec fn are_kept(
 ) -> Bool {
   moves_just_its_hours(before, after, context, command)
     and agrees_only_for_user(before, after, context.user, draft, command)
+    and agrees_only_as_shown(before, after, context, command)
+    and withdraws_just_its_part(before, after, context, command)
     and asks_only_midwives(before, after, context.practice.midwives)
     and reports_only_for_user(before.roster, after.roster, context.user, command)
     and marks_just_its_time_away(before.roster, after.roster, command)
     and keeps_her_time_away(before.roster, after.roster, context)
     and reworks_recovery(after.roster, context, command)
     and keeps_to_consent(before, after, context.now, command)
+    and holds_nobody_to_half(before, after, context.user)
+    and moves_no_withdrawn_part(before, after, context.now, command)
     and keeps_to_rest(before.roster, after.roster, context.practice.rules)
     and gives_no_time_away(before.roster, after.roster)
     and keeps_cover(before.roster, after.roster, command)
@@ -92,8 +97,9 @@ pub spec fn differs_by(
   }
 }
 
-// **That very swap.** No swap is lost or given other parts. A midwife comes to have agreed to one
-// only by confirming its number herself, or by proposing it as her own draft.
+// **That very swap.** No swap is lost, and only a `withdraw` changes its parts. That makes a new
+// version, which nobody else has agreed to. Otherwise a midwife comes to have agreed to a swap only
+// by confirming its number herself, or by proposing it as her own draft.
 pub spec fn agrees_only_for_user(
   before: State,
   after: State,
@@ -103,18 +109,71 @@ pub spec fn agrees_only_for_user(
 ) -> Bool {
   every number: Int {
     match (before.stored_swap(number), after.stored_swap(number)) {
-      (some(was), some(swap)) => swap.moves == was.moves and every name in swap.agreed {
-        was.agreed.has(name)
-          or (name == user and command is :confirm(confirmed) and confirmed == number)
-      }
+      (some(was), some(swap)) => swap.proposer == was.proposer
+        and if swap.moves == was.moves {
+          swap.version == was.version and every name in swap.agreed {
+            was.agreed.has(name)
+              or (name == user and command is :confirm(confirmed) and confirmed == number)
+          }
+        } else {
+          command is :withdraw(changed, _)
+            and changed == number
+            and swap.version == was.version + 1
+            and every name in swap.agreed { name == user }
+        }
       (none, some(swap)) => command is :propose
         and draft is some(proposed)
         and swap.moves == proposed.moves
+        and swap.proposer == user
+        and swap.version == 0
         and every name in swap.agreed { name == user }
       (some(_), none) => false
       (none, none) => true
     }
   }
+}
+
+// Once a swap has lost a part, a `confirm` adds an agreement only to the version that she was
+// shown.
+pub spec fn agrees_only_as_shown(
+  before: State,
+  after: State,
+  context: Context,
+  command: Command,
+) -> Bool {
+  if command is :confirm(number)
+      and before.stored_swap(number) is some(was)
+      and after.stored_swap(number) is some(swap)
+      and swap.agreed.has(context.user)
+      and not was.agreed.has(context.user) {
+    swap.version == 0 or context.versions_shown.get(number) == some(swap.version)
+  }
+}
+
+// **Only its proposer, while it waits.** A `withdraw` takes out just the part that it names, and
+// leaves at least one. If the swap is overdue, it lapses with all its parts.
+pub spec fn withdraws_just_its_part(
+  before: State,
+  after: State,
+  context: Context,
+  command: Command,
+) -> Bool {
+  if command is :withdraw(number, part) {
+    before.stored_swap(number) is some(was)
+      and after.stored_swap(number) is some(swap)
+      and was.proposer == context.user
+      and was.status is :waiting
+      and (every other: Int { other == number or not takes_effect(before, after, other) })
+      and if was.is_overdue(context.now) {
+        swap.status is :lapsed and swap.moves == was.moves
+      } else {
+        lacks_just(swap, was, part) and not swap.moves.is_empty()
+      }
+  }
+}
+
+pub spec fn lacks_just(swap: Swap, was: Swap, part: Int) -> Bool {
+  1 <= part <= was.moves.size and swap.moves == was.moves[..part - 1] + was.moves[part..]
 }
 
 // Everyone in a new swap is in the practice, so each of them can sign in and answer it.
@@ -229,6 +288,8 @@ pub spec fn only_lapses(before: State, after: State, now: Minute) -> Bool {
     match (before.stored_swap(number), after.stored_swap(number)) {
       (some(was), some(swap)) => swap.moves == was.moves
         and swap.agreed == was.agreed
+        and swap.proposer == was.proposer
+        and swap.version == was.version
         and (swap.status == was.status or (swap.status is :lapsed and was.is_overdue(now)))
       (was, swap) => was is none and swap is none
     }
@@ -250,6 +311,44 @@ pub spec fn keeps_to_consent(before: State, after: State, now: Minute, command: 
         })
     }
   }
+}
+
+// **No half of a trade.** Whatever takes a part out of a swap moves no colleague's hours, and
+// leaves no colleague having agreed to the rest.
+pub spec fn holds_nobody_to_half(before: State, after: State, user: Name) -> Bool {
+  every number: Int {
+    if before.stored_swap(number) is some(was)
+        and after.stored_swap(number) is some(swap)
+        and swap.moves != was.moves {
+      every name: Name, role: Role, minute: Int {
+        name == user
+          or (not swap.agreed.has(name)
+            and after.roster.holds(name, role, minute) == before.roster.holds(name, role, minute))
+      }
+    }
+  }
+}
+
+// **A withdrawn part stays out.** No swap ever gains a part, and a minute that moves at a
+// `withdraw` is in one of the parts that she didn't name.
+pub spec fn moves_no_withdrawn_part(
+  before: State,
+  after: State,
+  now: Minute,
+  command: Command,
+) -> Bool {
+  (every number: Int {
+    if before.stored_swap(number) is some(was) and after.stored_swap(number) is some(swap) {
+      every move in swap.moves { was.moves.has(move) }
+    }
+  })
+    and if command is :withdraw(number, part) and before.stored_swap(number) is some(was) {
+      every name: Name, role: Role, minute: Int {
+        if after.roster.holds(name, role, minute) != before.roster.holds(name, role, minute) {
+          any i in 0..was.moves.size { i != part - 1 and was.moves[i].passes(role, minute, now) }
+        }
+      }
+    }
 }
 
 // **Her time is hers.** Only she or the planner changes a minute of her time away, never in the
@@ -317,4 +416,18 @@ pub proof fn no_harm_follows(before: State, after: State, context: Context, comm
       )
     }
   }
+}
+
+pub proof fn no_harm_follows_a_withdrawal(
+  before: State,
+  after: State,
+  context: Context,
+  draft: Draft?,
+  command: Command,
+) {
+  require moves_just_its_hours(before, after, context, command)
+  require agrees_only_for_user(before, after, context.user, draft, command)
+  require withdraws_just_its_part(before, after, context, command)
+  claim holds_nobody_to_half(before, after, context.user)
+  claim moves_no_withdrawn_part(before, after, context.now, command)
 }

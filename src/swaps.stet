@@ -66,7 +66,8 @@ pub fn Swap.confirm(edit self, midwife: Name, edit roster: Roster, practice: Pra
     fails Refusal {
   // She agrees only for herself, and only to the moves that were proposed.
   claim every name in @agreed { name == midwife or (old @agreed).has(name) }
-  claim @moves == old @moves
+  claim @moves == old @moves and @version == old @version and @proposer == old @proposer
+  claim if not (old self).awaits(midwife, now) { @agreed == old @agreed }
 
   // **Whole or not at all,** and only if the rest rules hold in the roster that results.
   claim if succeeds and @status is :done {
