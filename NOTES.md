@@ -89,7 +89,8 @@
   back, it stays where it is, and she's given no hours in it.
 - In data from a build that kept no absences, a midwife who was already missing from TOKENS has left
   from this build's first start. Such a build won't start on data that has an absence.
-- A build from before time away won't start on data that has any.
+- A build from before time away won't start on data that has any, nor one from before `withdraw` on
+  data in which a part was withdrawn.
 - A long search for replacements lets other requests go on, and answers by the roster as it was when
   it began.
 - Anything but a right `login` as the first line closes the connection.

@@ -39,6 +39,11 @@ She sees what that would do:
 She types `propose`. Bea gets a notice, and can `show 1`, and then `confirm 1` or `decline 1`. At
 the last confirmation the swap is checked again, and takes effect whole or fails.
 
+While a swap of several parts waits, its proposer can take one out, as in `withdraw 1 2`. The later
+parts move up, and every colleague who was in it is told. What's left isn't what they agreed to, so
+each one who still has a part types `show 1` and then `confirm 1`, even if she had confirmed before.
+If no colleague is left, it has its last check at once.
+
 ## A long night
 Anna types `report 01:00 05:30`. While she's recovering, the line shows her next duty, ranks the
 colleagues who can take it or a piece of it, and lists the minutes that are uncovered. Each
@@ -70,6 +75,7 @@ times, and sees her choices without a draft.
 | | `take ROLE FROM TO` | Drafts taking hours from whoever has them, or empty ones |
 | | `drop PART`, `propose` | Removes a part of the draft, or sends it to the others in it |
 | | `confirm NUMBER`, `decline NUMBER` | Agrees to a swap, or calls it off |
+| | `withdraw NUMBER PART` | Removes a part of a waiting swap that you proposed |
 | | `report FROM TO`, `unreport FROM TO` | Reports work, or takes it back |
 | | `away FROM TO`, `unaway FROM TO` | Marks time away, or takes it back |
 | | `recover`, `cover FROM TO` | Opens the recovery dialogue again, or one for your duty in a span |
@@ -115,7 +121,9 @@ them. The proofs trust the libraries that store the rows and check the tokens.
 | Nobody is first call and backup in the same minute, and two midwives never share a role. | The second is proved of a new line, and to stay true. Nothing checks data at startup. |
 | A duty changes only by the planner's `plan` or `unplan`, or as a swap takes effect, and never in the past. A report, time away, a decline or a lapse moves none. | Reading the clock, and the names and times in a request, is only tested. |
 | A swap takes effect only when everyone who gives or takes hours in it has agreed. Then every part happens, and no other duty changes. A part that may start late passes from that minute on. | That a plan or a swap which is allowed does go through, and which parts may start late, are only tested. |
-| A midwife agrees only by proposing her own draft, or confirming that swap's number, on a connection where she signed in. A new swap has only the practice's midwives in it. Its parts never change, and once it has ended, nothing about it does. | That a draft holds what she typed, that she's shown a swap's parts, and that only those in a swap can call it off, are only tested. |
+| A midwife agrees only by proposing her own draft, withdrawing a part of it, or confirming that swap's number, on a connection where she signed in. A new swap has only the practice's midwives in it. Its parts change only by `withdraw`, and once it has ended, nothing about it changes. | That a draft holds what she typed, that she's shown a swap's parts, and that only those in a swap can call it off, are only tested. |
+| Only its proposer withdraws a part of a swap, and only while it waits. That takes out just the part that she names, and leaves at least one. No swap ever gains a part, so the withdrawn one never moves anyone's hours. | That a withdrawal which is allowed does go through, the minute from which a swap lapses instead, which refusal is given, who is told, and that her draft is left alone are only tested. |
+| A withdrawal moves no colleague's hours, and leaves no colleague having agreed. Her `confirm` then counts only if her connection has noted the swap's latest version as shown. | That only `show` notes a version, and that it's the one in its reply, is only tested. |
 | No plan or swap gives anyone a minute in her recovery, her absence or her time away, in a stretch that's too long or in 168 hours that are too heavy. The rest check refuses just those. | Reading the settings, and which reason and span a refusal names, are only tested. |
 | Only she or the planner changes a midwife's time away, and never in the past. An `away` or `unaway` changes just the minutes that it names, and nothing else changes any. | That one which is allowed does go through, the list from `aways`, and who is told are only tested. |
 | After a report, an unreport or a start that saves, her recovery is exactly the minutes that her reported work earns under today's settings. | Finding the nights that she worked in, from 22:00 to 08:00 Dutch time, is only tested. |
@@ -130,13 +138,14 @@ swap which has ended never changes.
 
 ### Only tested
 - **Against an hour-by-hour model,** on two busy days and on ten days in which the clocks change:
-  which plans, swaps and reports are accepted, parts that start late, lapses, recovery, midwives who
-  leave and come back, time away and its warning, every line of `roster`, `gaps` and `aways`, the
-  ranking and picks in both dialogues, and a draft's figures for rest and weekends. The model has
-  whole hours, so single minutes are left to the proofs and to smaller tests.
+  which plans, swaps, withdrawals and reports are accepted, parts that start late, lapses, recovery,
+  midwives who leave and come back, time away and its warning, every line of `roster`, `gaps` and
+  `aways`, the ranking and picks in both dialogues, and a draft's figures for rest and weekends. The
+  model has whole hours, so single minutes are left to the proofs and to smaller tests.
 - **On a simulated network and disk:** that what was answered with `OK` survives a power failure,
-  that a swap, or time away with its warning, is whole whatever fails as it's saved, people who act
-  at the same moment, wrong tokens, notices, and a restart with other settings or other midwives.
+  that a swap, a withdrawal with its notices, or time away with its warning, is whole whatever fails
+  as it's saved, people who act at the same moment, wrong tokens, notices, and a restart with other
+  settings or other midwives.
 - **On drawn edits** in the recovery dialogue: that every choice can be picked and proposed.
 - **By examples:** reading and showing Dutch time, most quotas, and that a midwife who uses up hers
   doesn't stop the others. test/run.py runs the built server with 50 midwives and the largest
