@@ -113,24 +113,30 @@ that the line first starts without her in TOKENS, until it starts with her again
 
 ## How sure you can be
 ### Proved
-The rules about changes cover everything that the server saves, and src/promises.stet states most of
-them. The proofs trust the libraries that store the rows and check the tokens.
+The rules about changes hold for every save that the server makes, and src/promises.stet states most
+of them. The proofs trust the libraries that store the data and check the tokens.
+
+These jobs are only tested, for all of the rules below:
+- Reading the clock, the settings and what was typed, with its names, numbers and times.
+- That a request which is allowed does go through, and which refusal is given if it isn't.
+- Who gets a notice, and the words and Dutch times of notices and replies.
+- That the server, as it starts, saves whatever a change to TOKENS or the settings calls for.
 
 | What's proved | Where the proof stops |
 |-|-|
-| Nobody is first call and backup in the same minute, and two midwives never share a role. | The second is proved of a new line, and to stay true. Nothing checks data at startup. |
-| A duty changes only by the planner's `plan` or `unplan`, or as a swap takes effect, and never in the past. A report, time away, a decline or a lapse moves none. | Reading the clock, and the names and times in a request, is only tested. |
-| A swap takes effect only when everyone who gives or takes hours in it has agreed. Then every part happens, and no other duty changes. A part that may start late passes from that minute on. | That a plan or a swap which is allowed does go through, and which parts may start late, are only tested. |
-| A midwife agrees only by proposing her own draft, withdrawing a part of it, or confirming that swap's number, on a connection where she signed in. A new swap has only the practice's midwives in it. Its parts change only by `withdraw`, and once it has ended, nothing about it changes. | That a draft holds what she typed, that she's shown a swap's parts, and that only those in a swap can call it off, are only tested. |
-| Only its proposer withdraws a part of a swap, and only while it waits. That takes out just the part that she names, and leaves at least one. No swap ever gains a part, so the withdrawn one never moves anyone's hours. | That a withdrawal which is allowed does go through, the minute from which a swap lapses instead, which refusal is given, who is told, and that her draft is left alone are only tested. |
-| A withdrawal moves no colleague's hours, and leaves no colleague having agreed. Her `confirm` then counts only if her connection has noted the swap's latest version as shown. | That only `show` notes a version, and that it's the one in its reply, is only tested. |
-| No plan or swap gives anyone a minute in her recovery, her absence or her time away, in a stretch that's too long or in 168 hours that are too heavy. The rest check refuses just those. | Reading the settings, and which reason and span a refusal names, are only tested. |
-| Only she or the planner changes a midwife's time away, and never in the past. An `away` or `unaway` changes just the minutes that it names, and nothing else changes any. | That one which is allowed does go through, the list from `aways`, and who is told are only tested. |
-| After a report, an unreport or a start that saves, her recovery is exactly the minutes that her reported work earns under today's settings. | Finding the nights that she worked in, from 22:00 to 08:00 Dutch time, is only tested. |
-| Only her own reports change a midwife's work. While the line runs, only they change her recovery, and only they, `unplan` or an `away` leave a covered minute uncovered. An `away` uncovers only her own duty in its span. | That a start saves whenever a recovery is out of date is only tested. |
-| When a start saves that a midwife has left, all her duty from that minute on is uncovered, and no earlier minute is. Nothing else changes her absence but a start with her again, which ends it from that minute. | That a start saves whenever it has to, the minute that it reads from the clock, and the warning are only tested. |
-| The `Uncovered` lines for a window have each of its uncovered minutes once and no other, with a true reason. Its totals count the same minutes. | The order and wording of the lines, their Dutch times, and the window and the reply of `gaps` and `roster` are only tested. |
-| Each review in a dialogue has those lines and totals for her whole next duty, or in `cover` for all that's left of her duty in the span. It takes her draft as cover only if it could be agreed. | Finding her next duty, that a `cover` keeps the span that was typed, the choices, and that the reply has no further such lines, are only tested. |
+| Nobody is first call and backup in the same minute, and two midwives never share a role. | The second is proved of an empty roster and of every change to it. Stored data isn't checked at startup. |
+| A duty changes only by the planner's `plan` or `unplan`, or as a swap takes effect, and never in the past. | |
+| A swap takes effect only when everyone who gives or takes hours in it has agreed. Then every part happens, and no other duty changes. A part that may start late moves only the hours that are still ahead. | Which parts may start late, and when a swap lapses, are only tested. |
+| A midwife agrees to a swap only by her own `propose`, `withdraw` or `confirm` of it, on a connection where she signed in. A new swap has only the practice's midwives in it. Its parts change only by `withdraw`, and once it has ended, nothing about it changes. | That a draft holds what she typed, that she's shown a swap's parts, and that only those in a swap can call it off, are only tested. |
+| Only its proposer withdraws a part of a swap, and only while it waits. That takes out just the part that she names, and leaves at least one. The withdrawn part never moves anyone's hours. | That her open draft is left alone is only tested. |
+| A withdrawal moves no colleague's hours, and clears every colleague's agreement. A colleague's `confirm` then counts only if her connection records that she has seen what's left. | That it records this only when `show` gives her those very parts is only tested. |
+| No plan or swap gives a midwife a minute in which she's recovering, is away or has left. Nor does it give her one in a stretch that's too long, or in 168 hours that are too heavy. The rest check refuses nothing else. | That's judged as she gets the hours, so work that she reports later can take her over a limit. If she left before she ever had duty, work or time away, it's only tested that she gets no hours. |
+| Only she or the planner changes a midwife's time away, and never in the past. An `away` or `unaway` changes just the minutes that it names, and nothing else changes any. | The list from `aways` is only tested. |
+| After a `report`, an `unreport` or a save at startup, a midwife's recovery is exactly what her reported work earns under today's settings. | Finding the nights that she worked in, from 22:00 to 08:00 Dutch time, is only tested. |
+| Only her own `report` and `unreport` change a midwife's work or, between restarts, her recovery. Between restarts, a covered minute becomes uncovered only by those two, `unplan` or `away`. An `away` uncovers only her own duty in its span. | |
+| Once the server has saved that a midwife has left, all her duty from that minute on is uncovered. Her leaving uncovers no earlier minute. Only a start with her in TOKENS again brings her back, from that minute on. | |
+| The `Uncovered` lines for a span of time have each of its uncovered minutes once and no other, with a true reason. The totals count the same minutes. | Turning each gap into a line of text, and that `gaps` and `roster` reply with those for the span that was asked for, are only tested. |
+| Each step of a dialogue gives those lines and totals for all the duty that it's about. It counts her draft as cover only if that could be agreed. | Finding her next duty, that a `cover` keeps the span that was typed, the choices, and that the reply has no other `Uncovered` lines, are only tested. |
 
 ### Checked at every save
 A midwife's quotas of spans. Two proved rules are also checked: that nobody shares a role, and that a
