@@ -50,3 +50,54 @@ Each of these was seen, and looks deliberate.
    `recover` keeps them.
 8. **`fairness now` is refused with a hint to write `now`:** `Write a time as 2027-03-01T08:00,
    2027-03-01, 08:00 or now.` It takes only a date.
+
+## 2027-01-07, a second look (154dbdd)
+One very small bug, in a figure that's only advice. No panic, wrong recovery or wrong count of
+uncovered minutes. The bug and the questions above are still open.
+
+### What was tried
+This looked where the first review didn't.
+- 400 random runs of 150 steps against a new minute-by-minute model, **with reports and passing
+  time**, over both clock changes, New Year and a leap day. They had about 11,800 reports, 1,400
+  recovery dialogues, 1,100 picks, 260 lapses, and 1,800 kills with a restart under other rules. They
+  always agreed. These runs used a scratch build that reads its clock from a file and looks for lapses
+  more often. Everything below was seen on the program as it's committed.
+- Data from four earlier builds, and going back to them. Nothing was lost, and each old build refused
+  just the data that NOTES.md says.
+- Writes that fail, by a limit on file size. Reading went on, and a draft could be proposed afterward.
+- The data removed, moved or replaced while in use (question 4).
+- 900 consoles, one that never reads, half a line left for two minutes, 390 requests sent at once and
+  then a half-close or SIGTERM, more than 500 notices, and 100,000 requests with no growth in memory.
+- Ten years of shifts and reports, for 3, 6 and 50 midwives, and a draft of 99 parts of 13 months each.
+  Each start and reply that was timed took under 0.3 seconds.
+
+### Bugs
+1. **Once a late part has begun, its figures for rest can be about the wrong stretch.**
+   - Input, on Thu at 23:27: Bea reports work on Wed from 13:27 to 23:27. Anna is first call until
+     03:27, and types `swap`, `give bea first now 03:27` and `propose`. At 23:29 Bea types `show 1`.
+   - Right answer: `Rest for bea: longest stretch 0h -> 3h58m`, which a new draft of the same hours
+     gave in that minute. NOTES.md counts "the stretches within a day of the hours that move", and
+     those now start 24h02m after her work.
+   - What it did: `longest stretch 10h -> 10h, shortest rest over a week -> 24h02m`.
+   - The harm is slight, as the other figures and `The rest rules hold.` were right.
+
+### For the owner to decide
+1. **Undoing a mistyped report also erases the true ones under it.** Anna is on call, and a true
+   report leaves 153 minutes of her duty uncovered. On 2027-01-07 she then types last year by mistake,
+   `report 2026-01-07T20:00 now`, and 8763h27m of work is accepted. She takes back that same span by
+   `unreport`, which erases all her work in it. `gaps` now counts her as cover while she should be
+   recovering, and nobody is told. No command lists reported work, so she can't see what to enter
+   again. Should a report have a limit well under 400 days, or should work be listed?
+2. **A request for cover stays open after someone else has taken the hours.** Anna asks Bea, types
+   `recover`, which doesn't mention that swap, and asks Cor too. Bea confirms. Cor isn't told, and
+   `swaps` still says that it's waiting for her. Her `confirm` then fails. Should she be told sooner?
+3. **An old pick hides the choices after a new report.** Anna picks Bea, never proposes, and leaves
+   her console open until that shift is over. Her next `report` or `recover` shows her next duty, but
+   `Not allowed: It's too late for …` and no choices, until she drops the old part. Should a pick
+   that's over drop out by itself?
+4. **A backup that's put in place under a running line can go unnoticed.** That took a replacement and
+   a new save within 5 ms of the last save. At 24 ms or more, the save was always refused. With the
+   folder swapped, one `plan` got `OK` and wasn't there after a restart. With the files copied over,
+   saves went on getting `OK`, and the line then refused to start on damaged data. This looks like the
+   store library's way. README.md says nothing of backups. Should it say how to make one, and to stop
+   the line before restoring it?
