@@ -1,4 +1,4 @@
-import ./sample { planned, with_the_week }
+import ./sample { at_noon, planned, with_the_week }
 
 test "the planner fills the roster, and a midwife's shifts that touch are one" {
   var line = planned([
@@ -269,4 +269,28 @@ test "a part that starts late can pass once her time away is over" {
   _ = line.run("bea", ["away now 07:00"])
   line.now += 60
   expect line.send("bea", "confirm 1") == "OK Swap 1 has taken effect."
+}
+
+// ## Reporting work
+
+const too_long = "ERR time: A report covers at most 24h. Check the dates, or report it in parts."
+
+test "a report of more than 24 hours is refused, and changes nothing" {
+  var line = at_noon(["anna first now 08:00"])
+  expect not line.run("anna", ["report 01:00 05:30"]).contains("Warning")
+  line.clear_notices()
+  expect line.send("anna", "report {each("2029-03-04T08:00", "2030-03-03T11:59")} now") == too_long
+  expect line.send("anna", "gaps now 2030-03-05T08:00").contains("first call 330,")
+  expect line.send("anna", "swap").starts_with("Next duty")
+  expect line.everyone().all(name => line.heard(name) == [])
+  _ = line.run("bea", ["report 2030-03-03T12:00 now"])
+}
+
+test "a report's 24 hours are real ones, and its times have their other checks first" {
+  var line = at_noon([])
+  expect line.send("anna", "report 2029-10-27T08:00 07:01") == too_long
+  expect line.run("anna", ["report 2029-03-24T08:00 2029-03-25T09:00"]).contains("(24h).")
+  expect line.send("anna", "report 2028-03-04 now") == "ERR time: That's more than 400 days."
+  expect line.send("anna", "report 2030-03-01 2030-03-05")
+    == "ERR time: Work that's reported has to be over. End at now, or earlier."
 }

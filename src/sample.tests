@@ -64,8 +64,10 @@ pub fn Sample.heard(self, reader: Name) -> List<Text> {
     .map(((_, text)) => copy text["* Mon 2027-03-01T06:00 ".size..].trim_end())
 }
 
+pub fn Sample.everyone(self) -> List<Name> { @practice.midwives + ["planner"] }
+
 pub fn Sample.clear_notices(edit self) {
-  for name in @practice.midwives { _ = @state.notices.clear(name, Int.max_value()) }
+  for name in @everyone() { _ = @state.notices.clear(name, Int.max_value()) }
 }
 
 // Does what a start does, with these midwives in TOKENS.
@@ -78,15 +80,12 @@ pub fn Sample.restart(edit self, midwives: [Name]) {
 
 // Returns a practice on Monday 2030-03-04 at noon, in which Anna has a day in each role.
 pub fn with_the_week() -> Sample {
-  var sample = planned([
+  at_noon([
     "anna first 2030-03-05T08:00 08:00",
     "cor backup 2030-03-05T08:00 08:00",
     "dewi first 2030-03-07T08:00 08:00",
     "anna backup 2030-03-07T08:00 08:00",
   ])
-  sample.now = calendar.parse_time("2030-03-04T12:00")
-  sample.clear_notices()
-  sample
 }
 
 // Returns that week with a swap of three parts, which waits for Cor, Bea and Dewi.
@@ -99,6 +98,15 @@ pub fn with_the_swap() -> Sample {
     "give dewi first 2030-03-05T20:00 08:00",
     "propose",
   ]) == "OK Swap 1 is waiting for cor, bea, dewi."
+  sample.clear_notices()
+  sample
+}
+
+// Returns a practice on Monday 2030-03-04 at noon, with these shifts and no notices.
+pub fn at_noon(shifts: [Str]) -> Sample {
+  var sample = Sample { now: calendar.parse_time("2030-03-04T12:00") }
+  for shift in shifts { _ = sample.run("planner", ["plan {shift}"]) }
+
   sample.clear_notices()
   sample
 }
