@@ -32,6 +32,7 @@ pub spec fn are_kept(
     and keeps_to_rest(before.roster, after.roster, context.practice.rules)
     and gives_no_time_away(before.roster, after.roster)
     and keeps_cover(before.roster, after.roster, command)
+    and adds_at_most_a_day(before.roster, after.roster)
 }
 
 pub spec fn takes_effect(before: State, after: State, number: Int) -> Bool {
@@ -396,6 +397,17 @@ pub spec fn keeps_cover(before: Roster, after: Roster, command: Command) -> Bool
   }
 }
 
+// **A typo can't bury her reports.** All the work that one command adds lies within 24 hours.
+pub spec fn adds_at_most_a_day(before: Roster, after: Roster) -> Bool {
+  every name: Name, minute: Int, later: Int {
+    if after.has_worked(name, minute)
+        and not before.has_worked(name, minute)
+        and later - minute >= 24 * 60 {
+      after.has_worked(name, later) == before.has_worked(name, later)
+    }
+  }
+}
+
 pub proof fn no_harm_follows(before: State, after: State, context: Context, command: Command) {
   require command.is_permitted(context), moves_just_its_hours(before, after, context, command)
   require reports_only_for_user(before.roster, after.roster, context.user, command)
@@ -405,6 +417,7 @@ pub proof fn no_harm_follows(before: State, after: State, context: Context, comm
   claim keeps_cover(before.roster, after.roster, command)
   claim keeps_to_consent(before, after, context.now, command)
   claim keeps_to_rest(before.roster, after.roster, context.practice.rules)
+  claim adds_at_most_a_day(before.roster, after.roster)
 
   // Without this step, the proof needs a long search.
   prove every number: Int {

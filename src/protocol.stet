@@ -54,13 +54,15 @@ pub type Command =
   | away(midwife: Name, span: Span)
   | unaway(midwife: Name, span: Span)
 
-// Only the planner plans, and only ahead. Only work that's over is reported. Only she or the
-// planner changes a midwife's time away, and only ahead.
+// Only the planner plans, and only ahead. Only work that's over is reported, and at most 24 hours
+// at a time. Only she or the planner changes a midwife's time away, and only ahead.
 pub spec fn Command.is_permitted(self, context: Context) -> Bool {
   match self {
     :plan(_, _, span) | :unplan(_, _, span) =>
       context.user == "planner" and span.start >= context.now
-    :report(span) | :unreport(span) => context.user != "planner" and span.end <= context.now
+    :report(span) =>
+      context.user != "planner" and span.end <= context.now and span.end - span.start <= 24 * 60
+    :unreport(span) => context.user != "planner" and span.end <= context.now
     :away(midwife, span) | :unaway(midwife, span) =>
       (context.user == midwife or context.user == "planner") and span.start >= context.now
     :propose | :confirm(_) | :decline(_) | :withdraw(_, _) => context.user != "planner"
