@@ -21,6 +21,7 @@
 10. Only I or the planner can change my time away, never in the past, and that moves nobody's duty.
 11. Only I can withdraw a part of a swap that I proposed, and only while it waits.
 12. A part that I've withdrawn never moves anyone's hours.
+13. No report of more than 24 hours is accepted.
 
 ## Other rules that a user would notice
 - The practice's rest rules are the defaults that README.md lists.
@@ -45,6 +46,8 @@
   show it twice.
 - A night has 10 hours, so a `--long-night` above that all but turns recovery off.
 - Plans and swaps can't start in the past, and a report can't end in the future.
+- A report's 24 hours are elapsed ones, and are checked after all else about its times. Longer
+  reports that an earlier build saved still count.
 - A draft belongs to its connection, and is lost with it. A `cover` that finds any duty replaces it,
   even if it's an earlier `cover` of the same span. A recovery dialogue replaces any draft but its
   own. Each says so if parts are lost.

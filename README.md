@@ -52,6 +52,9 @@ colleagues who can take it or a piece of it, and lists the minutes that are unco
 Whoever fills the most uncovered minutes ranks first, and then whoever takes the most of the duty.
 After that it's the fewest weekend hours, if the duty has any, and then the lightest week.
 
+A report covers at most 24 hours, so longer work is reported in parts. `unreport` erases all her work
+in its span, whichever reports it came from.
+
 ## Time away
 Anna types `away 2030-03-05T12:00 2030-03-09` for a holiday, sickness or a clinic day, and `unaway`
 to take any of it back. Nobody has to agree, and no plan or swap gives her a minute of that time.
@@ -76,7 +79,7 @@ times, and sees her choices without a draft.
 | | `drop PART`, `propose` | Removes a part of the draft, or sends it to the others in it |
 | | `confirm NUMBER`, `decline NUMBER` | Agrees to a swap, or calls it off |
 | | `withdraw NUMBER PART` | Removes a part of a waiting swap that you proposed |
-| | `report FROM TO`, `unreport FROM TO` | Reports work, or takes it back |
+| | `report FROM TO`, `unreport FROM TO` | Reports up to 24 hours of work, or erases all work in a span |
 | | `away FROM TO`, `unaway FROM TO` | Marks time away, or takes it back |
 | | `recover`, `cover FROM TO` | Opens the recovery dialogue again, or one for your duty in a span |
 | | `pick NAME` | Picks a replacement in either dialogue |

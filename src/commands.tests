@@ -294,3 +294,14 @@ test "a report's 24 hours are real ones, and its times have their other checks f
   expect line.send("anna", "report 2030-03-01 2030-03-05")
     == "ERR time: Work that's reported has to be over. End at now, or earlier."
 }
+
+test "a longer report that's already saved stays, and can be taken back whole" {
+  var line = at_noon([])
+  year = calendar.parse_span("2029-03-04", "now", line.now)
+  line.state.roster.set_work(line.practice.rules, "anna", year.hours())
+  line.restart(["anna"])
+  _ = line.run("anna", ["report 11:00 now"])
+  expect line.state.roster.schedule("anna").worked == year.hours()
+  expect line.run("anna", ["unreport 2029-03-04 now", "recover"])
+    == "OK You have no recovery time ahead."
+}

@@ -1,6 +1,6 @@
 // Parses a line into a request, and decides who may make it.
 import ./calendar { parse_span, Quarter, quarter_of }
-import ./hours { Minute, Span, week }
+import ./hours { day, Minute, Span, week }
 import ./refusal { Refusal }
 import ./team { Name, Practice, Role }
 
@@ -153,7 +153,7 @@ pub fn parse(line: Str, context: Context) -> Request {
     (:confirm, [number]) => :command(:confirm(parse_number(number)))
     (:decline, [number]) => :command(:decline(parse_number(number)))
     (:withdraw, [number, part]) => :command(:withdraw(parse_number(number), parse_number(part)))
-    (:report, [from, to]) => :command(:report(parse_past(from, to, now)))
+    (:report, [from, to]) => :command(:report(parse_report(from, to, now)))
     (:unreport, [from, to]) => :command(:unreport(parse_past(from, to, now)))
     (:away, arguments) => {
       (midwife, span) = parse_her_time(verb, arguments, context)
@@ -215,6 +215,16 @@ fn parse_past(from: Str, to: Str, now: Minute) -> Span {
   span = parse_span(from, to, now, :latest)
   if span.end > now {
     fail Refusal(:time, "Work that's reported has to be over. End at now, or earlier.")
+  }
+
+  span
+}
+
+// Taking back a span with a mistyped date would erase all the true work in it too.
+fn parse_report(from: Str, to: Str, now: Minute) -> Span {
+  span = parse_past(from, to, now)
+  if span.minutes() > day {
+    fail Refusal(:time, "A report covers at most 24h. Check the dates, or report it in parts.")
   }
 
   span

@@ -107,9 +107,18 @@ def plan_the_longest_duty(planner, start, last_day):
                 planner.run(f"plan {name} backup {day(offset)}T{hour:02}:{index:02} {hour:02}:{index + 1:02}")
 
 
+def report_398_days(console):
+    times = [f"{day(offset)}T{hour:02}:00" for offset in range(-398, 3) for hour in [0, 8, 16]]
+    for earlier, start, end in zip(times, times[1:], times[2:]):
+        status = console.send(f"report {start} {end}")[-1]
+        if status == "ERR time: Work that's reported has to be over. End at now, or earlier.":
+            return console.timed(f"report {earlier} now")
+        assert status.startswith("OK"), status
+
+
 def recover_from_the_longest_duty(planner, consoles):
     plan_the_longest_duty(planner, "now", 6)
-    choices = [line for line in consoles[0].timed(f"report {day(-398)} now") if line.startswith("Choice")]
+    choices = [line for line in report_398_days(consoles[0]) if line.startswith("Choice")]
     assert len(choices) == 49
     consoles[0].timed("pick m01")
 
