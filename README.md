@@ -53,7 +53,8 @@ Whoever fills the most uncovered minutes ranks first, and then whoever takes the
 After that it's the fewest weekend hours, if the duty has any, and then the lightest week.
 
 A report covers at most 24 hours, so longer work is reported in parts. `unreport` erases all her work
-in its span, whichever reports it came from.
+in its span, whichever reports it came from. So the reply to a report lists any earlier work that it
+overlaps, which she can enter again if she takes that report back.
 
 ## Time away
 Anna types `away 2030-03-05T12:00 2030-03-09` for a holiday, sickness or a clinic day, and `unaway`

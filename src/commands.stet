@@ -161,7 +161,13 @@ fn report(edit state: State, context: Context, work: Span) -> Text {
   before = state.roster.schedule(user)
   state.roster.set_work(practice.rules, user, before.worked.union(work.hours()))
   state.warn_of_new_gaps(before, user, user, practice, now)
-  "You worked {show_span(work)}."
+
+  var reply = "You worked {show_span(work)}."
+  for span in before.worked.within(work).spans {
+    reply.add("\nYou had already reported {show_span(span)}.")
+  }
+
+  reply
 }
 
 fn mark_away(edit state: State, context: Context, midwife: Name, span: Span) -> Text {

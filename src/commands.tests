@@ -305,3 +305,16 @@ test "a longer report that's already saved stays, and can be taken back whole" {
   expect line.run("anna", ["unreport 2029-03-04 now", "recover"])
     == "OK You have no recovery time ahead."
 }
+
+test "a report lists the earlier work in its span, all of which an unreport would erase" {
+  var line = at_noon(["anna first now 08:00"])
+  _ = line.run("anna", ["report 01:00 05:30", "report 07:00 07:30"])
+  expect line.send("anna", "report 05:00 08:00").starts_with("""
+    You worked Mon 2030-03-04T05:00 to Mon 2030-03-04T08:00 (3h).
+    You had already reported Mon 2030-03-04T05:00 to Mon 2030-03-04T05:30 (0h30m).
+    You had already reported Mon 2030-03-04T07:00 to Mon 2030-03-04T07:30 (0h30m).
+    You're recovering until Mon 2030-03-04T20:00.
+    """)
+  _ = line.run("anna", ["unreport 2029-03-04T08:00 now"])
+  expect line.send("anna", "gaps now 2030-03-05T08:00").contains("first call 0,")
+}

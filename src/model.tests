@@ -55,6 +55,13 @@ fn Model.new(period: Period, rules: Rules) -> Model {
 
 fn numbers(start: Int, end: Int) -> List<Int> { List.filled_by(end - start, i => start + i) }
 
+// Returns the start and the end of each longest run of hours that are all picked.
+fn unbroken(start: Int, end: Int, is_picked: fn(Int) -> Bool) -> List<(Int, Int)> {
+  numbers(start, end)
+    .split_where(hour => not is_picked(hour))
+    .filter_map(hours => (try hours.first(), (try hours.last()) + 1))
+}
+
 fn Model.set_work(edit self, who: Int, start: Int, end: Int, has_worked: Bool) {
   for hour in start..end { @worked[who][hour] = has_worked }
 
@@ -296,13 +303,21 @@ fn report_or_unreport(edit line: Sample, edit model: Model, who: Int) {
   end = model.now - Sim.below(3)
   start = end - 1 - Sim.below(4)
   has_worked = Sim.below(3) > 0
-  verb = if has_worked { "report" } else { "unreport" }
-  expect is_accepted(
-    edit line,
-    names[who],
-    "{verb} {model.period.typed(start)} {model.period.typed(end)}",
-  ) == (has_worked or model.worked[who][start..end].has(true))
+  times = "{model.period.typed(start)} {model.period.typed(end)}"
+  overlaps = unbroken(start, end, hour => model.worked[who][hour])
   model.set_work(who, start, end, has_worked)
+  if not has_worked {
+    expect is_accepted(edit line, names[who], "unreport {times}") == not overlaps.is_empty()
+    return
+  }
+
+  var opening = "You worked {model.period.shown(start, end)}.\n"
+  for (from, to) in overlaps {
+    opening.add("You had already reported {model.period.shown(from, to)}.\n")
+  }
+
+  opening.add(if model.recovering[who][model.now] { "You're recovering" } else { "OK" })
+  expect line.run(names[who], ["report {times}"]).starts_with(opening)
 }
 
 // Restarts the line with all four midwives, or with all but one.
