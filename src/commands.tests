@@ -1,4 +1,4 @@
-import ./sample { at_noon, planned, with_the_week }
+import ./sample { at_noon, planned, Sample, with_the_week }
 
 test "the planner fills the roster, and a midwife's shifts that touch are one" {
   var line = planned([
@@ -317,4 +317,71 @@ test "a report lists the earlier work in its span, all of which an unreport woul
     """)
   _ = line.run("anna", ["unreport 2029-03-04T08:00 now"])
   expect line.send("anna", "gaps now 2030-03-05T08:00").contains("first call 0,")
+}
+
+test "a report that makes her stretch too long says so, and tells nobody else" {
+  var line = at_noon(["anna first now 2030-03-06T12:00"])
+  expect warnings_after(edit line, "11:00 now") == []
+  expect line.send("anna", "report 09:00 11:00") == """
+    You worked Mon 2030-03-04T09:00 to Mon 2030-03-04T11:00 (2h).
+    Warning: anna would get no rest Mon 2030-03-04T09:00 to Wed 2030-03-06T12:00 (51h), and the limit is 49h.
+    OK You have no recovery time ahead.
+    """
+  expect line.everyone().all(name => line.heard(name) == [])
+
+  expect line.send("anna", "report 01:00 05:30").starts_with("""
+    You worked Mon 2030-03-04T01:00 to Mon 2030-03-04T05:30 (4h30m).
+    Warning: anna would get no rest Mon 2030-03-04T01:00 to Wed 2030-03-06T12:00 (59h), and the limit is 49h.
+    You're recovering until Mon 2030-03-04T20:30.
+    Next duty:
+    """)
+  expect line.send("anna", "report 11:00 now").lines()[1..3].map(text => text.cut(' ').0)
+    == ["You", "Warning:"]
+}
+
+// Anna reports this work. Returns the warnings in her reply, without their label.
+fn warnings_after(edit line: Sample, work: Str) -> List<Text> {
+  line.run("anna", ["report {work}"])
+    .lines()
+    .filter_map(text => copy text.strip_prefix("Warning: "))
+}
+
+test "a report that makes her 7 days too heavy says so once, and she keeps her duties" {
+  var line = at_noon([
+    "anna first 2030-03-05T08:00 2030-03-07T08:00",
+    "anna backup 2030-03-08T08:00 2030-03-10T08:00",
+  ])
+  roster = line.send("anna", "roster")
+  expect warnings_after(edit line, "09:00 now")
+    == ["anna would have 99h in the 7 days from Mon 2030-03-04T09:00, and the limit is 96h."]
+  expect line.send("anna", "roster") == roster and not line.send("anna", "gaps").contains("anna")
+}
+
+test "the warning is about her earliest duty that breaks a limit, even if she's away for it" {
+  var line = at_noon([
+    "anna first 2030-03-05T08:00 12:00",
+    "anna first 2030-03-06T08:00 16:00",
+    "anna backup 2030-03-06T16:00 20:00",
+  ])
+  _ = line.run("anna", ["away now 2030-03-09"])
+  long_day = "anna would get no rest Wed 2030-03-06T08:00 to Wed 2030-03-06T20:00 (12h), and the limit is 10h."
+  line.practice.rules.max_stretch = 10
+  expect warnings_after(edit line, "11:00 now") == [long_day]
+
+  line.practice.rules.max_week = 16
+  heavy = "anna would have 17h in the 7 days from Mon 2030-03-04T11:00, and the limit is 16h."
+  expect warnings_after(edit line, "11:00 now") == [heavy]
+
+  // Only Wednesday is then ahead, and it breaks both limits.
+  line.now += 24 * 60
+  expect warnings_after(edit line, "2030-03-04T11:00 12:00") == [long_day]
+}
+
+test "the warning looks at just the 168 hours from now" {
+  (duty, warnings) = each(("2030-03-11T12:59 23:00", 1), ("2030-03-11T13:00 23:00", 0))
+  var line = at_noon(["anna first now 13:00", "anna first {duty}"])
+  line.practice.rules.max_stretch = 9
+  line.now += 60
+  expect warnings_after(edit line, "2030-03-03T08:00 20:00").size == warnings
+  expect warnings_after(edit line, "2030-03-03T20:00 12:00").size == warnings
 }
