@@ -21,6 +21,10 @@ pub fn run(edit state: State, edit draft: Draft?, context: Context, command: Com
     promises.no_harm_follows_a_withdrawal(old state, state, context, old draft, command)
   }
 
+  claim if succeeds {
+    promises.warns_of_overwork(state.roster, context, command, result)
+  }
+
   Context { user, now, practice, .. } = context
   match command {
     :plan(midwife, role, span) => {

@@ -68,6 +68,8 @@ pub fn follow(
   roster: Roster,
   context: Context,
 ) -> Text {
+  claim result.contains(reply)
+
   match command {
     :report(_) => "{reply}\n{open_recovery(edit current, roster, context)}"
     :away(midwife, span) if has_duty(roster, midwife, span) =>

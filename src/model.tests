@@ -316,8 +316,30 @@ fn report_or_unreport(edit line: Sample, edit model: Model, who: Int) {
     opening.add("You had already reported {model.period.shown(from, to)}.\n")
   }
 
-  opening.add(if model.recovering[who][model.now] { "You're recovering" } else { "OK" })
-  expect line.run(names[who], ["report {times}"]).starts_with(opening)
+  reply = line.run(names[who], ["report {times}"])
+  (warnings, expected) = (lines_from(reply, "Warning"), model.warning(who))
+  expect warnings.starts_with(expected) and warnings.count("\n") == Int(not expected.is_empty())
+  next = if model.recovering[who][model.now] { "You're recovering" } else { "OK" }
+  expect reply.starts_with(opening + warnings + next)
+}
+
+// Returns how the warning after her report begins, or "". It stops short of a week's start, as
+// several weeks can be the busiest.
+fn Model.warning(self, who: Int) -> Text {
+  busy = @busy(who)
+  for (from, to) in unbroken(@now, min(@now + 168, busy.size), hour => @is_on_call(who, hour)) {
+    (start, end) = @stretch_at(busy, from)
+    if end - start > @rules.max_stretch {
+      return "Warning: {names[who]} would get no rest {@period.shown(start, end)}, and the limit"
+    }
+
+    most = busiest_week(busy, numbers(from, to))
+    if most > @rules.max_week {
+      return "Warning: {names[who]} would have {most}h in the 7 days"
+    }
+  }
+
+  ""
 }
 
 // Restarts the line with all four midwives, or with all but one.

@@ -250,6 +250,19 @@ pub spec fn reworks_recovery(after: Roster, context: Context, command: Command) 
   }
 }
 
+// **She's told of overwork.** If her duty ahead breaks a limit after her report, the reply says so.
+pub spec fn warns_of_overwork(
+  after: Roster,
+  context: Context,
+  command: Command,
+  reply: Str,
+) -> Bool {
+  if command is :report(_)
+      and after.is_overworked(context.practice.rules, context.user, context.now) {
+    reply.contains("\nWarning: ")
+  }
+}
+
 // A start changes no duty, no swap, no reported work and no time away.
 pub spec fn only_reworks_cover(before: State, after: State) -> Bool {
   after.roster.has_duties_of(before.roster)

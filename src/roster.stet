@@ -172,6 +172,18 @@ pub spec fn Roster.is_rested_for(self, rules: Rules, midwife: Name, taken: Span)
     and rules.allows_weeks(@schedule(midwife).busy(), taken)
 }
 
+// A minute of her duty in the 168 hours from `now` is in a stretch that's too long, or in a week
+// that's too heavy.
+pub spec fn Roster.is_overworked(self, rules: Rules, midwife: Name, now: Minute) -> Bool {
+  any minute: Span {
+    minute.end == minute.start + 1
+      and now <= minute.start < now + 168 * 60
+      and (@holds(midwife, :first, minute.start) or @holds(midwife, :backup, minute.start))
+      and not (rules.allows_stretches(@schedule(midwife).busy(), minute)
+        and rules.allows_weeks(@schedule(midwife).busy(), minute))
+  }
+}
+
 pub spec fn Roster.is_covered(self, role: Role, minute: Int) -> Bool {
   any midwife: Name { @covers(midwife, role, minute) }
 }

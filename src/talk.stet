@@ -133,6 +133,7 @@ fn save(edit draft: Draft?, context: Context, command: Command) -> Text {
   (reply, new_draft) = database.change(rules.no_caller(), (state, _) => {
     claim if succeeds and command.is_permitted(context) {
       promises.are_kept(old state, state, context, draft, command)
+        and promises.warns_of_overwork(state.roster, context, command, result.0)
     }
 
     var changed = copy draft  // This may run twice, or fail to be saved.
