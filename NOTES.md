@@ -22,6 +22,8 @@
 11. Only I can withdraw a part of a swap that I proposed, and only while it waits.
 12. A part that I've withdrawn never moves anyone's hours.
 13. No report of more than 24 hours is accepted.
+14. If my duty in the coming 168 hours breaks a stretch or 7-day limit after my report, its reply
+    tells me.
 
 ## Other rules that a user would notice
 - The practice's rest rules are the defaults that README.md lists.
@@ -37,6 +39,9 @@
   she works both, unless she has declined by then.
 - Only the hours that someone gains are held to the rest rules, so she can always give hours away.
   A report, or a stricter setting, never takes her off a duty.
+- A report's warning is about the earliest unbroken duty that breaks a limit, in both roles together
+  and cut to the next 168 hours. It names the stretch if that duty breaks both. It comes even if the
+  report isn't the cause, or she's recovering or away for that duty.
 - Weekend fairness is advice, and never stops a swap. A weekend is Saturday 00:00 to Monday 00:00,
   both roles count alike, and the totals are for a calendar quarter.
 - A draft's figures for rest are about the stretches within a day of the hours that move, the

@@ -56,6 +56,9 @@ A report covers at most 24 hours, so longer work is reported in parts. `unreport
 in its span, whichever reports it came from. So the reply to a report lists any earlier work that it
 overlaps, which she can enter again if she takes that report back.
 
+If her duty in the next 168 hours then breaks the limit for a stretch or for 7 days, the reply has a
+`Warning` line. The report is saved, she stays on duty, and nobody else gets that warning.
+
 ## Time away
 Anna types `away 2030-03-05T12:00 2030-03-09` for a holiday, sickness or a clinic day, and `unaway`
 to take any of it back. Nobody has to agree, and no plan or swap gives her a minute of that time.

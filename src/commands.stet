@@ -171,6 +171,10 @@ fn report(edit state: State, context: Context, work: Span) -> Text {
     reply.add("\nYou had already reported {show_span(span)}.")
   }
 
+  if state.roster.overwork(practice.rules, user, now) is some(breach) {
+    reply.add("\nWarning: {breach.refusal().message}")
+  }
+
   reply
 }
 

@@ -1,6 +1,6 @@
 // Each midwife's hours. Other modules can change them only through the methods here.
 import server/store
-import ./hours { Hours, Minute, Span }
+import ./hours { Hours, Minute, Span, week }
 import ./problems { Problem }
 import ./promises
 import ./rest { Rules }
@@ -407,6 +407,20 @@ pub fn Roster.breach(self, rules: Rules, midwife: Name, taken: Span) -> Problem?
   }
 
   rules.breach(midwife, schedule.busy(), taken)
+}
+
+// Returns the limit that's broken by her earliest unbroken duty in the next 168 hours that breaks
+// one. It counts even duty for which she's no cover.
+pub fn Roster.overwork(self, rules: Rules, midwife: Name, now: Minute) -> Problem? {
+  claim (result is not none) == @is_overworked(rules, midwife, now)
+
+  schedule = @schedule(midwife)
+  busy = schedule.busy()
+  for duty in schedule.on_call().within(Span { start: now, end: now + week }).spans {
+    if rules.breach(midwife, busy, duty) is some(breach) { return breach }
+  }
+
+  none
 }
 
 // Puts a midwife on hours for which nobody has the role. It doesn't look at the rest rules.
