@@ -696,8 +696,10 @@ test "a withdrawal survives a power failure, and so does the need to read what's
     for name in everyone { _ = receive(name) }
 
     expect send("anna", "withdraw 1 1") == "OK Swap 1 is waiting for bea, dewi."
-    notice = "* Mon 2030-03-04T12:00 anna withdrew a part of swap 1: anna -> cor: backup Thu 2030-03-07T08:00 to Fri 2030-03-08T08:00 (24h). Type: show 1"
-    for name in ["bea", "cor", "dewi"] { expect receive(name) == notice }
+    notice = "* Mon 2030-03-04T12:00 anna withdrew a part of swap 1: anna -> cor: backup Thu 2030-03-07T08:00 to Fri 2030-03-08T08:00 (24h)."
+    expect receive("bea")
+      == "{notice} Your confirmation no longer counts. Type: show 1, then confirm 1"
+    for name in ["cor", "dewi"] { expect receive(name) == "{notice} Type: show 1" }
     for name in ["anna", "planner"] { expect receive(name) == "" }
 
     power_loss()

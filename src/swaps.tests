@@ -1,5 +1,5 @@
 import ./calendar
-import ./sample { planned, Sample, with_the_swap, with_the_week }
+import ./sample { at_noon, planned, Sample, with_the_swap, with_the_week }
 
 fn handing(from: Name, to: Name, role: Role, start: Str, end: Str) -> Move {
   Move { role, span: calendar.parse_span(start, end, Sample {}.now), from, to }
@@ -279,4 +279,30 @@ test "a swap that she hasn't read can still be declined, lapse, or be confirmed 
     line.now = calendar.parse_time("2030-03-05T08:01")
     expect line.send("bea", "confirm 1") == "ERR swap: Swap 1 lapsed, as it wasn't agreed in time."
   }
+}
+
+test "a colleague who still has a part is told when her confirmation is cleared" {
+  var line = at_noon(["anna first 2030-03-05T08:00 08:00"])
+  _ = line.run("anna", [
+    "swap",
+    "give bea first 2030-03-05T08:00 16:00",
+    "give cor first 2030-03-05T16:00 00:00",
+    "give dewi first 2030-03-06T00:00 08:00",
+    "propose",
+  ])
+  for name in ["bea", "dewi"] { _ = line.run(Name(name), ["confirm 1"]) }
+
+  line.clear_notices()
+  _ = line.run("anna", ["withdraw 1 3"])
+  night = "anna -> dewi: first call Wed 2030-03-06T00:00 to Wed 2030-03-06T08:00 (8h)"
+  expect line.heard("bea") == [
+    "anna withdrew a part of swap 1: {night}. Your confirmation no longer counts. Type: show 1, then confirm 1",
+  ]
+  for name in ["cor", "dewi"] { expect line.heard(Name(name)) == [withdrawal_of(night)] }
+
+  // She has no confirmation to lose the second time.
+  line.clear_notices()
+  _ = line.run("anna", ["withdraw 1 2"])
+  expect line.heard("bea")
+    == [withdrawal_of("anna -> cor: first call Tue 2030-03-05T16:00 to Wed 2030-03-06T00:00 (8h)")]
 }
