@@ -132,6 +132,10 @@ fn withdraw(edit state: State, context: Context, number: Int, part: Int) -> Text
       and state.roster.has_time_away_of((old state).roster)
   }
 
+  claim if succeeds {
+    promises.tells_whom_it_awaits_again(old state, state, :withdraw(number, part))
+  }
+
   claim if (old state).roster.shares_no_role() { state.roster.shares_no_role() }
 
   Context { user, now, .. } = context

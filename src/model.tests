@@ -294,8 +294,15 @@ fn withdraw(edit line: Sample, edit model: Model, anyone: Int) {
   expect is_accepted(edit line, names[who], "withdraw {index + 1} {part}")
     == (is_withdrawn and model.confirm(who, index))
   for reader in model.staying() {
-    expect line.heard(names[reader]).count(text => text.contains("withdrew a part"))
-      == Int(is_withdrawn and reader != who and before.is_open_to(reader))
+    notices = line.heard(names[reader]).filter(text => text.contains("withdrew a part"))
+    expect notices.size == Int(is_withdrawn and reader != who and before.is_open_to(reader))
+    ending: Text = if before.agreed.has(reader) and model.proposals[index].is_open_to(reader) {
+      "Your confirmation no longer counts. Type: show {index + 1}, then confirm {index + 1}"
+    } else {
+      "Type: show {index + 1}"
+    }
+
+    expect notices.all(text => text.cut_text(". ").1 == some(ending))
   }
 }
 

@@ -18,6 +18,15 @@ pub Notices is store.Tables
 
 pub fn Notices.new() -> Notices { Notices {} }
 
+// She has a notice with these words that's newer than all of `earlier`.
+pub spec fn Notices.has_told(self, reader: Name, words: Str, earlier: Notices) -> Bool {
+  any number: Int {
+    number > earlier.last_number
+      and @by_reader.row((reader, number)) is some(notice)
+      and notice.text.contains(words)
+  }
+}
+
 pub fn Notices.tell(edit self, reader: Name, now: Minute, text: Str) {
   if @by_reader.count_under(reader) >= max_per_reader {
     for key in @by_reader.all().under(reader).limit(1).keys() { @by_reader.remove(key) }

@@ -21,6 +21,7 @@ pub spec fn are_kept(
     and agrees_only_for_user(before, after, context.user, draft, command)
     and agrees_only_as_shown(before, after, context, command)
     and withdraws_just_its_part(before, after, context, command)
+    and tells_whom_it_awaits_again(before, after, command)
     and asks_only_midwives(before, after, context.practice.midwives)
     and reports_only_for_user(before.roster, after.roster, context.user, command)
     and marks_just_its_time_away(before.roster, after.roster, command)
@@ -175,6 +176,20 @@ pub spec fn withdraws_just_its_part(
 
 pub spec fn lacks_just(swap: Swap, was: Swap, part: Int) -> Bool {
   1 <= part <= was.moves.size and swap.moves == was.moves[..part - 1] + was.moves[part..]
+}
+
+// **No silent wait.** If a withdrawal leaves a swap waiting for someone who had agreed, she's told.
+pub spec fn tells_whom_it_awaits_again(before: State, after: State, command: Command) -> Bool {
+  if command is :withdraw(number, _)
+      and before.stored_swap(number) is some(was)
+      and after.stored_swap(number) is some(swap)
+      and swap.status is :waiting {
+    every name in was.agreed {
+      if swap.awaited().has(name) {
+        after.notices.has_told(name, "Your confirmation no longer counts.", before.notices)
+      }
+    }
+  }
 }
 
 // Everyone in a new swap is in the practice, so each of them can sign in and answer it.
