@@ -1,10 +1,7 @@
 # Notes
 
 ## Open questions about the spec
-- Should a confirmation outlast a `withdraw`? The ticket doesn't say, and rule 3 says no: Bea may
-  have taken Tuesday only because Anna took her Sunday. So every colleague who is left has to `show`
-  the swap and confirm it again, even if her own parts are the same. She gets only the ticket's
-  notice, which doesn't say so, though `show` does. Should the notice say it too?
+None.
 
 ## Rules that must always hold
 1. I'm never first call and backup at the same moment, and nobody shares my role with me.
@@ -24,6 +21,7 @@
 13. No report of more than 24 hours is accepted.
 14. If my duty in the coming 168 hours breaks a stretch or 7-day limit after my report, its reply
     tells me.
+15. Whenever a withdrawal leaves a swap waiting for me again, I'm told so.
 
 ## Other rules that a user would notice
 - The practice's rest rules are the defaults that README.md lists.
@@ -59,7 +57,8 @@
 - Proposing counts as agreeing, so a swap that only takes empty hours happens at once. Anyone in a
   swap can call it off while it waits. One that fails or lapses has to be proposed anew.
 - Withdrawing a part counts as agreeing to what's left, and clears everyone else's agreement, even
-  that of a midwife who has left and can't give it again.
+  that of a midwife who has left and can't give it again. A colleague's notice says so only if she
+  had confirmed since any earlier withdrawal, and still has a part.
 - After a `withdraw`, a colleague's `confirm` is refused until `show` has given her the swap as it now
   is, on that same connection. So a `confirm` that crosses with a `withdraw` agrees to nothing. She
   can `decline` without looking.

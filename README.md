@@ -42,7 +42,8 @@ the last confirmation the swap is checked again, and takes effect whole or fails
 While a swap of several parts waits, its proposer can take one out, as in `withdraw 1 2`. The later
 parts move up, and every colleague who was in it is told. What's left isn't what they agreed to, so
 each one who still has a part types `show 1` and then `confirm 1`, even if she had confirmed before.
-If no colleague is left, it has its last check at once.
+In that case her notice says that her confirmation no longer counts. If no colleague is left, the
+swap has its last check at once.
 
 ## A long night
 Anna types `report 01:00 05:30`. While she's recovering, the line shows her next duty, ranks the

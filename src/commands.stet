@@ -146,10 +146,18 @@ fn withdraw(edit state: State, context: Context, number: Int, part: Int) -> Text
     fail Refusal(:swap, "That's its only part. Type: decline {number}")
   }
 
-  withdrawn = before.moves[part - 1].text()
-  notice = "{user} withdrew a part of swap {number}: {withdrawn}. Type: show {number}"
+  news = "{user} withdrew a part of swap {number}: {before.moves[part - 1].text()}."
+  awaited = swap.awaited()
   for midwife in swaps.parties(before.moves) {
-    if midwife != user { state.notices.tell(midwife, now, notice) }
+    if midwife == user { continue }
+
+    advice = if before.agreed.has(midwife) and awaited.has(midwife) {
+      "Your confirmation no longer counts. Type: show {number}, then confirm {number}"
+    } else {
+      "Type: show {number}"
+    }
+
+    state.notices.tell(midwife, now, "{news} {advice}")
   }
 
   confirm(edit state, context, number)
