@@ -271,6 +271,18 @@ test "a part that starts late can pass once her time away is over" {
   expect line.send("bea", "confirm 1") == "OK Swap 1 has taken effect."
 }
 
+test "an end with no date can't fall in the year 3000" {
+  var line = at_noon([])
+  (user, request, end) = each(
+    (Name("planner"), "plan anna first", "08:00"),
+    (Name("anna"), "away", "08:00"),
+    (Name("anna"), "gaps", "00:00"),
+  )
+  expect line.send(user, "{request} 2999-12-31T08:00 {end}")
+    == "ERR time: The year has to be 2000 to 2999."
+  _ = line.run(user, ["{request} 2999-12-31T08:00 23:59"])
+}
+
 // ## Reporting work
 
 const too_long = "ERR time: A report covers at most 24h. Check the dates, or report it in parts."

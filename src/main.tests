@@ -269,7 +269,7 @@ fn warnings_for(reader: Str) -> List<Text> {
   notices = send("phone", "login {token_of(reader)}") + receive("phone")
   close("phone")
   notices.lines()
-    .filter(text => text.ends_with("Type: gaps"))
+    .filter(text => text.contains("Type: gaps"))
     .map(text => copy text["* Mon 2027-03-01T10:00 ".size..])
 }
 
@@ -303,7 +303,9 @@ test "the duty of a midwife who has left is uncovered until she's back, and ever
         OK Uncovered minutes: first call 1200, backup 0.
         """
       for name in ["anna", "bea", "cor", "planner"] {
-        expect warnings_for(name) == ["dewi has left, so 20h of her duty is uncovered. Type: gaps"]
+        expect warnings_for(name) == [
+          "dewi has left, so 20h of her duty is uncovered. Type: gaps 2030-03-05T12:00 2030-03-06T08:00",
+        ]
       }
     }
 
@@ -341,7 +343,9 @@ test "whatever fails as a midwife leaves, she doesn't count as cover, and the wa
     simulate(() => start([tokens_for(["bea", "dewi", "planner"])]))
     _ = sign_in("dewi")
     expect ask("dewi", "gaps 12:00 14:00").contains("(2h), anna has left.")
-    expect warnings_for("bea") == ["anna has left, so 2h of her duty is uncovered. Type: gaps"]
+    expect warnings_for("bea") == [
+      "anna has left, so 2h of her duty is uncovered. Type: gaps 2027-03-01T12:00 2027-03-01T14:00",
+    ]
   })
 }
 

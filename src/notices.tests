@@ -1,5 +1,5 @@
 import ./calendar
-import ./sample { planned, with_the_week }
+import ./sample { at_noon, planned, with_the_week }
 
 test "those in a swap are asked, and are told how it ends" {
   var line = planned(["anna first 08:00 20:00"])
@@ -48,8 +48,9 @@ test "everyone is told of all the duty ahead of a midwife who leaves, and not of
   line.practice.rules.long_night = 3
   line.restart(["cor", "dewi"])
   for reader in ["cor", "planner"] {
-    expect line.heard(Name(reader))
-      == ["anna has left, so 6h30m of her duty is uncovered. Type: gaps"]
+    expect line.heard(Name(reader)) == [
+      "anna has left, so 6h30m of her duty is uncovered. Type: gaps 2027-03-01T07:00 2027-03-01T14:30",
+    ]
   }
 }
 
@@ -105,4 +106,24 @@ test "the warning's request works on a later day, even for the hour that comes t
   request = copy (line.heard("cor")[0].cut_text("Type: ").1 else "")
   expect request == "gaps 2027-10-31T02:30+02:00 2027-10-31T02:10+01:00"
   expect line.send("cor", request).ends_with("first call 40, backup 0.")
+}
+
+test "the warning that she has left names the span of her duty ahead, cut to 400 days" {
+  var line = at_noon(["anna first 2030-03-29T08:00 08:00", "anna backup 2030-04-02T08:00 20:00"])
+  (length, end) = each(("36h", "2030-04-02T20:00"), ("48h", "2031-05-03T09:00"))
+  if length == "48h" {
+    _ = line.run("planner", ["plan anna first 2032-01-05T08:00 20:00"])
+  }
+
+  line.restart(["bea", "cor", "dewi"])
+  request = "gaps 2030-03-29T08:00 {end}"
+  for reader in line.everyone() {
+    expect line.heard(reader)
+      == ["anna has left, so {length} of her duty is uncovered. Type: {request}"]
+  }
+
+  expect line.run("bea", [request]).lines().filter(text => text.contains("anna")).join("\n") == """
+    Uncovered: first call Fri 2030-03-29T08:00 to Sat 2030-03-30T08:00 (24h), anna has left.
+    Uncovered: backup Tue 2030-04-02T08:00 to Tue 2030-04-02T20:00 (12h), anna has left.
+    """
 }
