@@ -79,3 +79,12 @@ test "around a change of the clocks, a time with no date is the nearest one, or 
     expect end == watch_for(clock, shown, at + 1, 1)
   }
 }
+
+test "any span that's accepted can be spelled out, and reads back the same" {
+  now = parse_time(each("2000-01-01T00:30", "2027-10-31T02:30+02:00", "2999-12-31T12:00"))
+  from = each("now", "00:00", "23:00", "2000-01-01", "2999-12-31T23:59")
+  to = each("now", "00:00", "08:00", "23:59", "2999-12-31T23:59")
+  span = parse_span(from, to, now, each(BareStart.all)) catch _ { return }
+  [start, end] = spell_out(span).words().list() else panic("a span is two words")
+  expect parse_span(start, end, now) == span
+}

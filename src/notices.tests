@@ -1,5 +1,6 @@
 import ./calendar
-import ./sample { at_noon, planned, with_the_week }
+import ./hours { day, Span }
+import ./sample { at_noon, planned, Sample, with_the_week }
 
 test "those in a swap are asked, and are told how it ends" {
   var line = planned(["anna first 08:00 20:00"])
@@ -126,4 +127,40 @@ test "the warning that she has left names the span of her duty ahead, cut to 400
     Uncovered: first call Fri 2030-03-29T08:00 to Sat 2030-03-30T08:00 (24h), anna has left.
     Uncovered: backup Tue 2030-04-02T08:00 to Tue 2030-04-02T20:00 (12h), anna has left.
     """
+}
+
+type DaysAhead = Int where 0 <= it <= 900
+
+// Returns the lines in which a request shows that Anna is no cover.
+fn her_gaps(edit line: Sample, request: Str) -> List<Text> {
+  line.run("bea", [request]).lines().filter(text => text.contains("anna")).map(text => copy text)
+}
+
+test "whatever uncovers her duty, the warning's request lists it, as far as 400 days reach" (
+  first: DaysAhead,
+  others: List<DaysAhead>,
+) {
+  var line = at_noon([])
+  days = Set.of([first] + others.first_items(5)).keys().sorted()
+  shifts = days.map(ahead => {
+    start = line.now + ahead * day
+    calendar.spell_out(Span { start, end: start + 60 })
+  })
+
+  for shift in shifts { _ = line.run("planner", ["plan anna first {shift}"]) }
+
+  line.practice.rules.recovery = 168
+  match each("leaving", "time away", "a long night") {
+    "leaving" => line.restart(["bea"])
+    "time away" => _ = line.run("anna", ["away now 2031-04-08T13:00"])
+    else => _ = line.run("anna", ["report 01:00 now"])
+  }
+
+  var uncovered = List<Text>()
+  for index, shift in shifts {
+    if days[index] < days[0] + 400 { uncovered.append(her_gaps(edit line, "gaps {shift}")) }
+  }
+
+  requests = line.heard("bea").filter_map(text => copy text.cut_text("Type: ").1)
+  expect requests.flat_map(request => her_gaps(edit line, request)) == uncovered
 }
