@@ -1,7 +1,9 @@
 # Notes
 
 ## Open questions about the spec
-None.
+- Does any real data have duty or time away in the year 3000? An earlier build could save up to a day
+  of it, by an end with no date. It still opens, but no command can name those hours now. If that
+  midwife leaves, and they're within her warning's 400 days, the `gaps` that it names is refused.
 
 ## Rules that must always hold
 1. I'm never first call and backup at the same moment, and nobody shares my role with me.
@@ -46,7 +48,7 @@ None.
   rests beside them, and any rest that those hours fall in.
 - A start with no date is today, but in a report it's the last time that the clock showed it. An end
   with no date is the next time after the start. Either is refused if the clocks skip that time, or
-  show it twice.
+  show it twice, or if it falls outside the years 2000 to 2999.
 - A night has 10 hours, so a `--long-night` above that all but turns recovery off.
 - Plans and swaps can't start in the past, and a report can't end in the future.
 - A report's 24 hours are elapsed ones, and are checked after all else about its times. Longer
@@ -91,7 +93,9 @@ None.
   once. She stays on the roster until the planner takes her off, or a swap that she had already
   agreed to moves her hours.
 - If a midwife leaves with any duty ahead, everyone is told once, even if she was recovering for all
-  of it. If the line can't save that she has left or come back, it doesn't start.
+  of it. The warning counts all that duty, and names a `gaps` from its start to its last end, cut to
+  the first 400 days of 24 hours. If the line can't save that she has left or come back, it doesn't
+  start.
 - An absence is dated by the clock at the start that begins or ends it. If the clock is later set
   back, it stays where it is, and she's given no hours in it.
 - In data from a build that kept no absences, a midwife who was already missing from TOKENS has left

@@ -107,16 +107,12 @@ fn is_bare(word: Str) -> Bool { word.size == "HH:MM".size }
 // Reads 2027-03-01T08:00, which may end in its offset, or 2027-03-01 for the start of that day.
 pub fn parse_time(word: Str) -> Minute {
   (date, rest) = word.cut('T')
-  on_date(parse_date(date), rest else "00:00")
-}
-
-fn parse_date(word: Str) -> time.Date {
-  date = time.Date.parse(word) else fail malformed()
-  if not (2000 <= date.year <= 2999) { fail Refusal(:time, "The year has to be 2000 to 2999.") }
-  date
+  on_date(time.Date.parse(date) else fail malformed(), rest else "00:00")
 }
 
 fn on_date(date: time.Date, word: Str) -> Minute {
+  if not (2000 <= date.year <= 2999) { fail Refusal(:time, "The year has to be 2000 to 2999.") }
+
   (clock, offset) = word.cut('+')
   choices = showings(date, parse_clock(clock))
   if choices.is_empty() { fail Refusal(:time, "The clocks skip {clock} on {date}.") }
@@ -163,6 +159,11 @@ pub fn show_time(minute: Minute) -> Text { format_time("%a %Y-%m-%dT%H:%M", minu
 // Returns a FROM and a TO that mean this span on any day.
 pub fn spell_out(span: Span) -> Text {
   [span.start, span.end].map(minute => format_time("%Y-%m-%dT%H:%M", minute)).join(" ")
+}
+
+// Returns as much of a span, from its start, as a command takes.
+pub fn cut_to_fit(span: Span) -> Span {
+  Span { start: span.start, end: min(span.end, span.start + max_days * day) }
 }
 
 // Adds the offset in the hour that comes twice.

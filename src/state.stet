@@ -85,9 +85,9 @@ pub fn State.warn_of_new_gaps(
 // If a midwife who has just left has any duty ahead, everyone is told.
 pub fn State.warn_of_leaving(edit self, midwife: Name, practice: Practice, now: Minute) {
   uncovered = @roster.schedule(midwife).on_call().from(now)
-  if not uncovered.is_empty() {
-    @warn("{midwife} has left", uncovered, "gaps", none, practice, now)
-  }
+  (some(first), some(last)) = (uncovered.spans.first(), uncovered.spans.last()) else return
+  span = calendar.cut_to_fit(Span { start: first.start, end: last.end })
+  @warn("{midwife} has left", uncovered, "gaps {calendar.spell_out(span)}", none, practice, now)
 }
 
 // If she wasn't away `before` for all her duty in this span of time away, everyone but `by` is
