@@ -1,4 +1,4 @@
-import ./sample { planned }
+import ./sample { at_noon, planned }
 
 test "a draft shows its effect on rest and on the weekends" {
   var line = planned([
@@ -51,4 +51,26 @@ test "the rest that the hours fall in counts, even if its stretches are over a d
   var line = planned(["anna first 2027-03-06 08:00", "anna first 2027-03-11 08:00"])
   expect line.run("anna", ["swap", "take first 2027-03-09 01:00"])
     .contains("longest stretch 0h -> 1h, shortest rest 112h -> 47h")
+}
+
+test "once a part has begun, its figures for rest are about the hours that are left" {
+  var line = at_noon(["anna first now 14:00"])
+  _ = line.run("bea", ["report 2030-03-03T09:00 12:00"])
+  _ = line.run("anna", ["swap", "give bea first now 14:00", "propose"])
+  line.now += 2
+  figures = "Rest for bea: longest stretch 0h -> 1h58m, shortest rest over a week -> 24h02m, busiest 7 days 3h -> 4h58m."
+  shown = line.send("bea", "show 1")
+  expect shown.starts_with("Part 1: anna -> bea: first call Mon 2030-03-04T12:00 to")
+  expect shown.lines().has(figures)
+  expect line.run("anna", ["swap", "give bea first now 14:00"]).lines().has(figures)
+}
+
+test "once a part's weekend is over, no weekend hours move" {
+  var line = planned(["anna first 2027-03-07T23:00 08:00"])
+  line.now = calendar.parse_time("2027-03-07T23:00")
+  _ = line.run("anna", ["swap", "give bea first now 08:00"])
+  line.now += 59
+  expect line.send("anna", "swap").contains("Weekends in 2027 Q1: anna 1h -> 0h59m")
+  line.now += 1
+  expect line.send("anna", "swap").contains("No weekend hours move.")
 }
