@@ -369,7 +369,9 @@ fn lapse(edit line: Sample, edit model: Model) {
       model.proposals[index].has_ended = true
     }
 
-    if not model.proposals[index].has_ended { waiting.push(index + 1) }
+    if model.proposals[index].has_ended { continue }
+    waiting.push(index + 1)
+    expect_shown_as_of_now(edit line, model, index)
   }
 
   listed = line.send("planner", "swaps")
@@ -516,6 +518,14 @@ fn expect_same_effects(reply: Str, before: Model, cells: [Cell]) {
       == "Rest for {name}: longest stretch {changes[0]}, shortest rest {changes[1]}, busiest 7 days {changes[2]}.\n"
     expect weekends.contains("{name} {before.weekend_hours(who)}h -> {after.weekend_hours(who)}h")
       == has_weekend
+  }
+}
+
+// A waiting swap's figures are about the hours that would move now, if its givers still have them.
+fn expect_shown_as_of_now(edit line: Sample, model: Model, index: Int) {
+  cells = cells_of(model.proposals[index].parts).filter(cell => cell.hour >= model.now)
+  if cells.all(cell => model.holders[cell.role][cell.hour] == cell.from) {
+    expect_same_effects(line.run("planner", ["show {index + 1}"]), model, cells)
   }
 }
 

@@ -74,3 +74,31 @@ test "once a part's weekend is over, no weekend hours move" {
   line.now += 1
   expect line.send("anna", "swap").contains("No weekend hours move.")
 }
+
+type HoursBefore = Int where 1 <= it <= 200
+type MinutesLate = Int where 0 <= it < 20 * 60
+
+fn figures_in(reply: Str) -> List<Text> {
+  reply.lines()
+    .filter(text => not text.starts_with("Part") and not text.starts_with("OK"))
+    .map(text => copy text)
+}
+
+test "at any minute, a swap and an old draft have the figures of a new draft of what's left" (
+  work: List<HoursBefore>,
+  late: MinutesLate,
+) {
+  var line = planned(["anna first 2027-03-14T20:00 16:00"])
+  line.now = calendar.parse_time("2027-03-14T20:00")
+  for hours in work.first_items(6) {
+    end = line.now - hours * 60
+    _ = line.run("bea", ["report {calendar.spell_out(Span { start: end - 30, end })}"])
+  }
+
+  part = "give bea first now 2027-03-15T16:00"
+  _ = line.run("anna", ["swap", part, "propose", "swap", part])
+  line.now += late
+  (shown, earlier) = (line.run("bea", ["show 1"]), line.run("anna", ["swap"]))
+  figures = figures_in(line.run("anna", ["drop 1", part]))
+  expect figures_in(shown) == figures and figures_in(earlier) == figures
+}
