@@ -46,6 +46,8 @@
   both roles count alike, and the totals are for a calendar quarter.
 - A draft's figures for rest are about the stretches within a day of the hours that move, the
   rests beside them, and any rest that those hours fall in.
+- A draft's or a waiting swap's figures, for rest and for weekends, are about the hours that would
+  move in that minute. Its `Part` lines give the hours as they were drafted.
 - A start with no date is today, but in a report it's the last time that the clock showed it. An end
   with no date is the next time after the start. Either is refused if the clocks skip that time, or
   show it twice, or if it falls outside the years 2000 to 2999.

@@ -22,11 +22,12 @@ pub fn effects(before: Roster, parts: [Move], context: Context) -> Text {
   {
     // The figures are shown for a swap that breaks a rest rule too.
     after = moves.make(before, parts, now)
-    for midwife in swaps.parties(parts) {
-      lines.add(effect_on_rest(before, after, practice.rules, midwife, parts))
+    ahead = parts.map(part => Move { ..part, span: part.span_at(now) })
+    for midwife in swaps.parties(ahead) {
+      lines.add(effect_on_rest(before, after, practice.rules, midwife, ahead))
     }
 
-    lines.add(effect_on_weekends(before, after, practice.midwives, parts))
+    lines.add(effect_on_weekends(before, after, practice.midwives, ahead))
     _ = moves.make_checked(before, parts, practice, now)
   } catch problem {
     return lines + "Not allowed: {problem.refusal().message}\n"
