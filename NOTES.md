@@ -34,9 +34,10 @@
 - A report opens the recovery dialogue only while she's recovering. After that she has to use
   `cover` or `swap`.
 - A swap lapses if its hours begin before everyone has agreed. But a part that's picked in
-  either dialogue, or that starts `now`, runs from the minute of agreement. The other parts stay
-  whole. So if she trades today's duty for a Sunday, and her colleague confirms in its last minute,
-  she works both, unless she has declined by then.
+  either dialogue, or that starts `now`, runs from the minute of agreement. So may every part of a
+  `take` that starts `now`, even one that itself begins later. The other parts stay whole. So if she
+  trades today's duty for a Sunday, and her colleague confirms in its last minute, she works both,
+  unless she has declined by then.
 - Only the hours that someone gains are held to the rest rules, so she can always give hours away.
   A report, or a stricter setting, never takes her off a duty.
 - A report's warning is about the earliest unbroken duty that breaks a limit, in both roles together

@@ -78,6 +78,15 @@ test "a swap whose hours have begun lapses, unless they may start late" {
     == if may_start_late { "bea (nobody)" } else { "anna (nobody)" }
 }
 
+test "every part of a take that starts now may start late, even one that begins later" {
+  var line = at_noon(["bea first now 12:01", "cor first 12:01 13:00"])
+  _ = line.run("anna", ["swap", "take first now 13:00", "propose", "withdraw 1 1"])
+  line.now += 3
+  expect line.run("cor", ["show 1", "confirm 1"]) == "OK Swap 1 has taken effect."
+  expect on_call(edit line, "12:01 12:03") == "cor (nobody)"
+  expect on_call(edit line, "12:03 13:00") == "anna (nobody)"
+}
+
 test "a midwife who has agreed can still call the swap off" {
   var line = planned(["anna first 08:00 10:00"])
   var swap = Swap("anna", [handing("anna", "bea", :first, "08:00", "10:00")])
