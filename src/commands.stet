@@ -2,8 +2,9 @@
 // discarded if the command is refused, so a command doesn't have to undo its earlier edits.
 import ./calendar { show_span }
 import ./drafts { Draft }
-import ./hours { Span }
+import ./hours { Minute, Span }
 import ./moves { Move }
+import ./notices { Notices }
 import ./problems { Problem }
 import ./promises
 import ./protocol { Command, Context }
@@ -106,6 +107,20 @@ fn confirm(edit state: State, context: Context, number: Int) -> Text {
     state.stored_swap(number) is some(swap) and swap.agreed == was.agreed
   }
 
+  // It changes no part and no other swap. If this one goes on waiting, nobody is told anything.
+  claim every other: Int {
+    other == number or state.stored_swap(other) == (old state).stored_swap(other)
+  }
+
+  claim if succeeds {
+    (old state).stored_swap(number) is some(was)
+      and state.stored_swap(number) is some(swap)
+      and swap.moves == was.moves
+      and if swap.status is :waiting {
+        swap.agreed.has(context.user) and identical(state.notices, (old state).notices)
+      }
+  }
+
   Context { user, now, practice, .. } = context
   swap = state.update_swap(
     number,
@@ -147,20 +162,49 @@ fn withdraw(edit state: State, context: Context, number: Int, part: Int) -> Text
   }
 
   news = "{user} withdrew a part of swap {number}: {before.moves[part - 1].text()}."
-  awaited = swap.awaited()
-  for midwife in swaps.parties(before.moves) {
-    if midwife == user { continue }
+  colleagues = swaps.parties(before.moves).filter(midwife => midwife != user)
+  cleared = swap.awaited().filter(midwife => before.agreed.has(midwife))
+  tell_of_withdrawal(edit state.notices, colleagues, cleared, news, number, now)
+  prove promises.lacks_just(swap, before, part)
+  prove every name in before.agreed {
+    if name != user and swaps.parties(swap.moves).has(name) {
+      colleagues.has(name) and cleared.has(name)
+    }
+  }
 
-    advice = if before.agreed.has(midwife) and awaited.has(midwife) {
+  confirm(edit state, context, number)
+}
+
+// Those in `cleared` had confirmed, and have to do so again.
+fn tell_of_withdrawal(
+  edit notices: Notices,
+  readers: [Name],
+  cleared: [Name],
+  news: Str,
+  number: Int,
+  now: Minute,
+) {
+  claim every reader in readers {
+    if cleared.has(reader) {
+      notices.has_told(reader, "Your confirmation no longer counts.", old notices)
+    }
+  }
+
+  for done, reader in readers {
+    invariant every i in 0..done {
+      if cleared.has(readers[i]) {
+        notices.has_told(readers[i], "Your confirmation no longer counts.", old notices)
+      }
+    }
+
+    advice = if cleared.has(reader) {
       "Your confirmation no longer counts. Type: show {number}, then confirm {number}"
     } else {
       "Type: show {number}"
     }
 
-    state.notices.tell(midwife, now, "{news} {advice}")
+    notices.tell(reader, now, "{news} {advice}")
   }
-
-  confirm(edit state, context, number)
 }
 
 fn reply_for(number: Int, swap: Swap) -> Text {

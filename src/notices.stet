@@ -28,6 +28,13 @@ pub spec fn Notices.has_told(self, reader: Name, words: Str, earlier: Notices) -
 }
 
 pub fn Notices.tell(edit self, reader: Name, now: Minute, text: Str) {
+  // The notice is kept, and nobody else loses one.
+  claim @last_number == old @last_number + 1
+  claim @by_reader.row((reader, @last_number)) is some(notice) and notice.text == text
+  claim every other: Name, number: Int {
+    other == reader or @by_reader.row((other, number)) == (old @by_reader).row((other, number))
+  }
+
   if @by_reader.count_under(reader) >= max_per_reader {
     for key in @by_reader.all().under(reader).limit(1).keys() { @by_reader.remove(key) }
   }

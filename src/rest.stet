@@ -268,6 +268,38 @@ fn Rules.recovery_for(self, worked: Hours, night: Span) -> Span? {
 
 // ## Lemmas
 
+pub spec fn Rules.refuses_a_minute(self, busy: Hours, taken: Span) -> Bool {
+  any minute: Span {
+    minute.end == minute.start + 1
+      and taken.has(minute.start)
+      and not (@allows_stretches(busy, minute) and @allows_weeks(busy, minute))
+  }
+}
+
+// If some hours break a limit, then so does the first of their minutes in that stretch or week.
+pub proof fn some_minute_breaks(rules: Rules, busy: Hours, taken: Span) {
+  require not (rules.allows_stretches(busy, taken) and rules.allows_weeks(busy, taken))
+  claim rules.refuses_a_minute(busy, taken)
+
+  prove every span: Span {
+    if span.overlaps(taken)
+        and rules.is_unbroken(busy, span)
+        and span.minutes() > rules.max_stretch * 60 {
+      rules.refuses_a_minute(busy, taken)
+    }
+  } by {
+    first = Span { start: max(span.start, taken.start), end: max(span.start, taken.start) + 1 }
+    prove not rules.allows_stretches(busy, first)
+  }
+
+  prove every start in taken.start - 168 * 60 + 1..taken.end {
+    if in_week(busy, start) > rules.max_week * 60 { rules.refuses_a_minute(busy, taken) }
+  } by {
+    first = Span { start: max(start, taken.start), end: max(start, taken.start) + 1 }
+    prove not rules.allows_weeks(busy, first)
+  }
+}
+
 // The weeks that `busiest_week` tries hold at most `most` minutes each.
 spec fn bounds_tried(busy: Hours, earliest: Int, latest: Int, most: Int) -> Bool {
   in_week(busy, earliest) <= most and in_week(busy, latest) <= most and every span in busy.spans {

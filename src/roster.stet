@@ -417,7 +417,10 @@ pub fn Roster.overwork(self, rules: Rules, midwife: Name, now: Minute) -> Proble
   schedule = @schedule(midwife)
   busy = schedule.busy()
   for duty in schedule.on_call().within(Span { start: now, end: now + week }).spans {
-    if rules.breach(midwife, busy, duty) is some(breach) { return breach }
+    if rules.breach(midwife, busy, duty) is some(breach) {
+      proof rest.some_minute_breaks(rules, busy, duty)
+      return breach
+    }
   }
 
   none

@@ -40,6 +40,10 @@ pub fn parties(moves: [Move]) -> List<Name> {
     result.has(move.to) and (if move.from is some(giver) { result.has(giver) } else { true })
   }
 
+  claim every name in result {
+    any move in moves { move.to == name or move.from == some(name) }
+  }
+
   var names = List<Name>()
   for move in moves {
     if move.from is some(giver) { names.push_unique(giver) }
@@ -124,6 +128,12 @@ pub fn Swap.confirm(edit self, midwife: Name, edit roster: Roster, practice: Pra
 
 // Removes a part, counted from 1, unless the swap lapses first. Nobody has agreed to what's left.
 pub fn Swap.withdraw(edit self, midwife: Name, part: Int, now: Minute) fails Refusal {
+  claim if succeeds and @status is not :lapsed {
+    1 <= part <= (old @moves).size
+      and @moves == (old @moves)[..part - 1] + (old @moves)[part..]
+      and @agreed.is_empty()
+  }
+
   if midwife != @proposer {
     fail Refusal(:who, "Only {@proposer} can withdraw a part of that swap.")
   }
