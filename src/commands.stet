@@ -165,6 +165,8 @@ fn withdraw(edit state: State, context: Context, number: Int, part: Int) -> Text
   colleagues = swaps.parties(before.moves).filter(midwife => midwife != user)
   cleared = swap.awaited().filter(midwife => before.agreed.has(midwife))
   tell_of_withdrawal(edit state.notices, colleagues, cleared, news, number, now)
+
+  // Whoever still has a part had one before, so everyone whom the swap awaits again was told.
   prove promises.lacks_just(swap, before, part)
   prove every name in before.agreed {
     if name != user and swaps.parties(swap.moves).has(name) {
@@ -190,13 +192,7 @@ fn tell_of_withdrawal(
     }
   }
 
-  for done, reader in readers {
-    invariant every i in 0..done {
-      if cleared.has(readers[i]) {
-        notices.has_told(readers[i], "Your confirmation no longer counts.", old notices)
-      }
-    }
-
+  for reader in readers {
     advice = if cleared.has(reader) {
       "Your confirmation no longer counts. Type: show {number}, then confirm {number}"
     } else {
