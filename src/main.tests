@@ -481,6 +481,26 @@ test "if a long night crosses with the last confirmation, the swap fails or the 
   })
 }
 
+test "of two reports at once, the later lists their overlap and warns of what they add up to" {
+  with_server(["--max-week", "4"], () => {
+    open_practice()
+    _ = send("phone", "login {token_of("anna")}")
+    (desk, phone) = simulate(
+      only: [],
+      () => tasks.all(
+        () => ask("anna", "report 07:00 09:00"),
+        () => ask("phone", "report 08:00 10:00"),
+      ),
+    )
+    news = """
+      You had already reported Mon 2027-03-01T08:00 to Mon 2027-03-01T09:00 (1h).
+      Warning: anna would have 5h in the 7 days from Mon 2027-03-01T07:00, and the limit is 4h.
+      """
+    expect desk.contains(news) != phone.contains(news)
+    expect desk.lines().size + phone.lines().size == 6
+  })
+}
+
 // This runs many times, with a crash, a power loss or a bad disk at each step in turn.
 test "whatever fails, a swap happens whole or not at all, and one that was confirmed is kept" {
   with_server(() => {

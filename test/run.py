@@ -155,6 +155,23 @@ def cover_10_000_shifts(planner, consoles):
     consoles[1].timed(f"unaway {window}")
 
 
+def every_other_minute(offsets):
+    for offset in offsets:
+        for hour in range(3, 24):  # The clocks change before 03:00.
+            for minute in range(0, 60, 2):
+                yield f"{day(offset)}T{hour:02}:{minute:02} {hour:02}:{minute + 1:02}"
+
+
+def report_before_3150_shifts(planner, console):
+    for span in every_other_minute([-30]):
+        console.run(f"report {span}")
+    for span in every_other_minute(range(2, 7)):
+        planner.run(f"plan m02 first {span}")
+    reply = console.timed(f"report {day(-30)}T03:00 00:00")
+    assert sum(line.startswith("You had already") for line in reply) == 630
+    assert not any(line.startswith("Warning") for line in reply)
+
+
 def see_that_everyone_has_left(planner):
     window = f"{day(20)}T08:00 {day(419)}T08:00"
     shifts, gaps = planner.timed(f"roster {window}"), planner.timed(f"gaps {window}")
@@ -183,6 +200,11 @@ try:
 
     server = start_server(midwives=[])
     see_that_everyone_has_left(Console("planner"))
+    server.terminate()
+    assert server.wait(10) == 0
+
+    server = start_server(data="busy-week")
+    report_before_3150_shifts(Console("planner"), Console("m02"))
     server.terminate()
     assert server.wait(10) == 0
 
