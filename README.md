@@ -117,7 +117,7 @@ ten minutes. Being on call puts nothing off.
 A minute is **uncovered** if nobody has the role, or the midwife who has it has left, is away or is
 recovering. The reason that's given is the first of those that's true. She has left from the minute
 that the line first starts without her in TOKENS, until it starts with her again. Have the planner
-`unplan` her hours then, so that others can take them.
+`unplan` her hours then, so that others can take them. Everyone is told which `gaps` lists them.
 
 ## How sure you can be
 ### Proved
@@ -127,7 +127,8 @@ of them. The proofs trust the libraries that store the data and check the tokens
 These jobs are only tested, for all of the rules below:
 - Reading the clock, the settings and what was typed, with its names, numbers and times.
 - That a request which is allowed does go through, and which refusal is given if it isn't.
-- Who gets a notice, and the words and Dutch times of notices and replies.
+- Who gets a notice, and the words and Dutch times of notices and replies, except where the table
+  says more.
 - That the server, as it starts, saves whatever a change to TOKENS or the settings calls for.
 
 | What's proved | Where the proof stops |
@@ -138,8 +139,11 @@ These jobs are only tested, for all of the rules below:
 | A midwife agrees to a swap only by her own `propose`, `withdraw` or `confirm` of it, on a connection where she signed in. A new swap has only the practice's midwives in it. Its parts change only by `withdraw`, and once it has ended, nothing about it changes. | That a draft holds what she typed, that she's shown a swap's parts, and that only those in a swap can call it off, are only tested. |
 | Only its proposer withdraws a part of a swap, and only while it waits. That takes out just the part that she names, and leaves at least one. The withdrawn part never moves anyone's hours. | That her open draft is left alone is only tested. |
 | A withdrawal moves no colleague's hours, and clears every colleague's agreement. A colleague's `confirm` then counts only if her connection records that she has seen what's left. | That it records this only when `show` gives her those very parts is only tested. |
-| No plan or swap gives a midwife a minute in which she's recovering, is away or has left. Nor does it give her one in a stretch that's too long, or in 168 hours that are too heavy. The rest check refuses nothing else. | That's judged as she gets the hours, so work that she reports later can take her over a limit. If she left before she ever had duty, work or time away, it's only tested that she gets no hours. |
+| If a withdrawal leaves a swap waiting for a colleague who had agreed, the same save gives her a notice that her confirmation no longer counts. | The rest of that notice, that nobody else's says so, and that her console shows it, are only tested. |
+| No plan or swap gives a midwife a minute in which she's recovering, is away or has left. Nor does it give her one in a stretch that's too long, or in 168 hours that are too heavy. The rest check refuses nothing else. | That's judged as she gets the hours, so work that she reports later can take her over a limit, and then she's warned. If she left before she ever had duty, work or time away, it's only tested that she gets no hours. |
 | Only she or the planner changes a midwife's time away, and never in the past. An `away` or `unaway` changes just the minutes that it names, and nothing else changes any. | The list from `aways` is only tested. |
+| No report of more than 24 hours is accepted, and the work that any one command adds lies within 24 hours. | The list of work that she had already reported is only tested. |
+| If any of her duty in the next 168 hours is in a stretch that's too long, or in 168 hours that are too heavy, once her report is saved, its reply has a `Warning` line. The check behind that line finds a breach in no other case. | Which duty and limit the line names, that there's at most one, and that the reply is sent as it was made, are only tested. |
 | After a `report`, an `unreport` or a save at startup, a midwife's recovery is exactly what her reported work earns under today's settings. | Finding the nights that she worked in, from 22:00 to 08:00 Dutch time, is only tested. |
 | Only her own `report` and `unreport` change a midwife's work or, between restarts, her recovery. Between restarts, a covered minute becomes uncovered only by those two, `unplan` or `away`. An `away` uncovers only her own duty in its span. | |
 | Once the server has saved that a midwife has left, all her duty from that minute on is uncovered. Her leaving uncovers no earlier minute. Only a start with her in TOKENS again brings her back, from that minute on. | |
@@ -153,14 +157,17 @@ swap which has ended never changes.
 ### Only tested
 - **Against an hour-by-hour model,** on two busy days and on ten days in which the clocks change:
   which plans, swaps, withdrawals and reports are accepted, parts that start late, lapses, recovery,
-  midwives who leave and come back, time away and its warning, every line of `roster`, `gaps` and
-  `aways`, the ranking and picks in both dialogues, and a draft's figures for rest and weekends. The
-  model has whole hours, so single minutes are left to the proofs and to smaller tests.
+  a report's overlaps and warning, midwives who leave and come back, time away and its warning, every
+  line of `roster`, `gaps` and `aways`, the ranking and picks in both dialogues, and the figures for
+  rest and weekends of a draft or a waiting swap. The model has whole hours, so single minutes are
+  left to the proofs and to smaller tests.
 - **On a simulated network and disk:** that what was answered with `OK` survives a power failure,
   that a swap, a withdrawal with its notices, or time away with its warning, is whole whatever fails
   as it's saved, people who act at the same moment, wrong tokens, notices, and a restart with other
   settings or other midwives.
 - **On drawn edits** in the recovery dialogue: that every choice can be picked and proposed.
+- **On drawn shifts and minutes:** that the `gaps` which a warning names lists her uncovered duty, as
+  far as 400 days reach, and that a part which has begun has the figures of a new draft of what's left.
 - **By examples:** reading and showing Dutch time, most quotas, and that a midwife who uses up hers
   doesn't stop the others. test/run.py runs the built server with 50 midwives and the largest
   requests, and checks that a long search for cover doesn't hold up the other consoles.

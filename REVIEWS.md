@@ -101,3 +101,8 @@ This looked where the first review didn't.
    saves went on getting `OK`, and the line then refused to start on damaged data. This looks like the
    store library's way. README.md says nothing of backups. Should it say how to make one, and to stop
    the line before restoring it?
+
+## Since those reviews
+The ticket "Don't lose my reported work, and tell me what I need to act on" dealt with both bugs, the
+first review's questions 3, 4 and 5, and the second's question 1. For the first bug, the owner changed
+the rule. The other questions are still open.
