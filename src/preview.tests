@@ -90,13 +90,13 @@ test "at any minute, a swap and an old draft have the figures of a new draft of 
 ) {
   var line = planned(["anna first 2027-03-14T20:00 16:00"])
   line.now = calendar.parse_time("2027-03-14T20:00")
+  part = "give bea first now 2027-03-15T16:00"
+  _ = line.run("anna", ["swap", part, "propose", "swap", part])
   for hours in work.first_items(6) {
     end = line.now - hours * 60
     _ = line.run("bea", ["report {calendar.spell_out(Span { start: end - 30, end })}"])
   }
 
-  part = "give bea first now 2027-03-15T16:00"
-  _ = line.run("anna", ["swap", part, "propose", "swap", part])
   line.now += late
   (shown, earlier) = (line.run("bea", ["show 1"]), line.run("anna", ["swap"]))
   figures = figures_in(line.run("anna", ["drop 1", part]))
