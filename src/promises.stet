@@ -425,7 +425,7 @@ pub spec fn keeps_cover(before: Roster, after: Roster, command: Command) -> Bool
   }
 }
 
-// **A typo can't bury her reports.** All the work that one command adds lies within 24 hours.
+// **No mistyped year.** All the work that one command adds lies within 24 hours.
 pub spec fn adds_at_most_a_day(before: Roster, after: Roster) -> Bool {
   every name: Name, minute: Int, later: Int {
     if after.has_worked(name, minute)
