@@ -1,3 +1,4 @@
+import ./replies { lines_starting }
 import ./sample { at_noon, planned, Sample, with_the_week }
 
 test "the planner fills the roster, and a midwife's shifts that touch are one" {
@@ -353,9 +354,8 @@ test "a report that makes her stretch too long says so, and tells nobody else" {
 
 // Anna reports this work. Returns the warnings in her reply, without their label.
 fn warnings_after(edit line: Sample, work: Str) -> List<Text> {
-  line.run("anna", ["report {work}"])
-    .lines()
-    .filter_map(text => copy text.strip_prefix("Warning: "))
+  lines_starting(line.run("anna", ["report {work}"]), ["Warning: "])
+    .map(text => copy text.trim_prefix("Warning: "))
 }
 
 test "a report that makes her 7 days too heavy says so once, and she keeps her duties" {

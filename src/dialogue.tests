@@ -1,3 +1,4 @@
+import ./replies { lines_starting }
 import ./sample { planned, with_the_week }
 
 test "a long night opens a dialogue, whose picks become a swap" {
@@ -121,8 +122,7 @@ test "whatever she does in the dialogue, each choice can be picked as shown, and
   _ = line.run("anna", ["report 21:00 02:00"])
   for request in edits.first_items(6).flat_map(edit_made => edit_made.requests()) {
     _ = line.send("anna", request)
-    for shown in line.send("anna", "swap").lines() {
-      if not shown.starts_with("Choice") { continue }
+    for shown in lines_starting(line.send("anna", "swap"), ["Choice"]) {
       (name, piece) = (shown.cut_text(": ").1 else "").cut('.').0.cut(',')
       var trial = copy line
       expect trial.run("anna", ["pick {name}"]).contains("anna -> {name}:{piece else ""},")
@@ -195,7 +195,7 @@ test "time away over her duty opens the dialogue, whose picks become a swap" {
       """
   }
 
-  expect choices_in(line.send("anna", "pick cor")) == """
+  expect lines_starting(line.send("anna", "pick cor"), ["Choice"]).join("\n") == """
     Choice 1: dewi, first call Tue 2030-03-05T12:00 to Wed 2030-03-06T08:00 (20h). Fills 20h uncovered, busiest 7 days 44h.
     Choice 2: bea, first call Tue 2030-03-05T17:00 to Wed 2030-03-06T08:00 (15h). Fills 15h uncovered, busiest 7 days 15h.
     """
@@ -211,10 +211,6 @@ test "time away over her duty opens the dialogue, whose picks become a swap" {
     expect line.send("anna", "gaps {day}T08:00 08:00")
       == "OK Uncovered minutes: first call 0, backup 0."
   }
-}
-
-fn choices_in(reply: Str) -> Text {
-  reply.lines().filter(text => text.starts_with("Choice")).join("\n")
 }
 
 test "time away replaces her draft only if she has duty in it" {

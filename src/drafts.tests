@@ -1,10 +1,11 @@
+import ./replies { lines_starting }
 import ./sample { planned }
 
 test "a draft gives and takes parts of shifts, from whoever has them" {
   var line = planned(["anna first 08:00 20:00", "cor backup 20:00 22:00"])
   before = line.send("anna", "roster")
   reply = line.run("anna", ["swap", "give bea first 12:00 14:30", "take backup 21:00 23:00"])
-  expect reply.lines().filter(text => text.starts_with("Part")).join("\n") == """
+  expect lines_starting(reply, ["Part"]).join("\n") == """
     Part 1: anna -> bea: first call Mon 2027-03-01T12:00 to Mon 2027-03-01T14:30 (2h30m)
     Part 2: cor -> anna: backup Mon 2027-03-01T21:00 to Mon 2027-03-01T22:00 (1h)
     Part 3: (nobody) -> anna: backup Mon 2027-03-01T22:00 to Mon 2027-03-01T23:00 (1h)

@@ -5,6 +5,7 @@ import server/scenarios {
   checkpoint, close, move_clock, power_loss, send_sigterm, set_disk_fault, start, wait, write_bytes,
 }
 import ./calendar
+import ./replies { lines_not_starting, lines_starting }
 
 with scenarios
 
@@ -40,10 +41,7 @@ fn sign_in(name: Str) -> Text {
 
 // Returns the reply's last line, which begins with OK or ERR.
 fn status_of(connection: Str, line: Str) -> Text {
-  send(connection, line)
-      .lines()
-      .last_where(text => text.starts_with("OK") or text.starts_with("ERR"))
-    else ""
+  lines_starting(send(connection, line), ["OK", "ERR"]).last() else ""
 }
 
 fn run(connection: Str, lines: [Str]) {
@@ -59,9 +57,7 @@ fn open_practice() {
 // Returns who is first call in each shift from 12:00 to 16:00, as a new connection sees it.
 fn first_call() -> Text {
   _ = send("reader", "login {token_of("dewi")}")
-  send("reader", "roster 12:00 16:00")
-    .lines()
-    .filter(text => text.starts_with("first"))
+  lines_starting(send("reader", "roster 12:00 16:00"), ["first"])
     .map(text => text.words().last() else "")
     .join(" ")
 }
@@ -261,7 +257,7 @@ fn restart_without(gone: [Text]) {
 
 // Returns the reply, without any notices.
 fn ask(connection: Str, line: Str) -> Text {
-  send(connection, line).lines().filter(text => not text.starts_with("*")).join("\n")
+  lines_not_starting(send(connection, line), ["*"]).join("\n")
 }
 
 // Returns the notices about uncovered duty that a reader gets at a sign-in, without their times.
@@ -371,8 +367,9 @@ data Restart { after_hours: ShortWait, has_cor: Bool, has_dewi: Bool }
 // Returns the reason that `gaps` gives for each hour of a role from noon to midnight, or "".
 fn reasons_by_hour(role: Str) -> List<Text> {
   var reasons = List.filled(12, Text(""))
-  for text in ask("anna", "gaps 2027-03-01T12:00 00:00").lines() {
-    gap = text.strip_prefix("Uncovered: {role} ") else continue
+  label = "Uncovered: {role} "
+  for text in lines_starting(ask("anna", "gaps 2027-03-01T12:00 00:00"), [label]) {
+    gap = text.trim_prefix(label)
     [_, from, _, _, to, ..] = gap.words().list() else panic("a gap has a start and an end")
     noon = calendar.parse_time("2027-03-01T12:00")
     for minute in calendar.parse_time(from)..calendar.parse_time(to) by 60 {
@@ -730,7 +727,7 @@ test "a withdrawal survives a power failure, and so does the need to read what's
     restart_with([])
     expect status_of("bea", "confirm 1").starts_with("ERR swap: A part of that swap was withdrawn")
     shown = ask("bea", "show 1")
-    expect shown.lines().filter(text => text.starts_with("Part")).join("\n") == """
+    expect lines_starting(shown, ["Part"]).join("\n") == """
       Part 1: anna -> bea: first call Tue 2030-03-05T08:00 to Tue 2030-03-05T20:00 (12h)
       Part 2: anna -> dewi: first call Tue 2030-03-05T20:00 to Wed 2030-03-06T08:00 (12h)
       """

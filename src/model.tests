@@ -3,6 +3,7 @@
 import sim
 import ./calendar
 import ./model_clock { Period }
+import ./replies { lines_starting }
 import ./rest { Rules }
 import ./sample { Sample }
 import ./team { Name }
@@ -374,9 +375,8 @@ fn lapse(edit line: Sample, edit model: Model) {
     expect_shown_as_of_now(edit line, model, index)
   }
 
-  listed = line.send("planner", "swaps")
-    .lines()
-    .filter_map(text => (try text.strip_prefix("Swap ")).cut(' ').0.to_int())
+  listed = lines_starting(line.send("planner", "swaps"), ["Swap "])
+    .filter_map(text => (try text.words().get(1)).to_int())
   expect listed == waiting
 }
 
@@ -598,8 +598,9 @@ fn expect_same_choices(reply: Str, model: Model, holder: Int, duty: [Int]) -> Li
   choices
 }
 
+// Returns the lines with this first word, each with its newline.
 fn lines_from(reply: Str, first_word: Str) -> Text {
-  reply.lines().filter(text => text.starts_with(first_word)).map(text => "{text}\n").join("")
+  lines_starting(reply, [first_word]).map(text => "{text}\n").join("")
 }
 
 fn recover(edit line: Sample, edit model: Model, who: Int) {

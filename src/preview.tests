@@ -1,3 +1,4 @@
+import ./replies { lines_not_starting }
 import ./sample { at_noon, planned }
 
 test "a draft shows its effect on rest and on the weekends" {
@@ -78,11 +79,7 @@ test "once a part's weekend is over, no weekend hours move" {
 type HoursBefore = Int where 1 <= it <= 200
 type MinutesLate = Int where 0 <= it < 20 * 60
 
-fn figures_in(reply: Str) -> List<Text> {
-  reply.lines()
-    .filter(text => not text.starts_with("Part") and not text.starts_with("OK"))
-    .map(text => copy text)
-}
+fn figures_in(reply: Str) -> List<Text> { lines_not_starting(reply, ["Part", "OK"]) }
 
 test "at any minute, a swap and an old draft have the figures of a new draft of what's left" (
   work: List<HoursBefore>,

@@ -1,4 +1,5 @@
 import ./calendar
+import ./replies { lines_starting }
 import ./sample { at_noon, planned, Sample, with_the_swap, with_the_week }
 
 fn handing(from: Name, to: Name, role: Role, start: Str, end: Str) -> Move {
@@ -105,10 +106,7 @@ fn withdrawal_of(part: Str) -> Text { "anna withdrew a part of swap 1: {part}. T
 
 // Returns the parts that `show 1` lists, and its last line.
 fn parts_and_status(edit line: Sample) -> List<Text> {
-  line.send("planner", "show 1")
-    .lines()
-    .filter(text => text.starts_with("Part") or text.starts_with("OK"))
-    .map(text => copy text)
+  lines_starting(line.send("planner", "show 1"), ["Part", "OK"])
 }
 
 test "a part that's withdrawn is gone, and so is a colleague who has no other" {
