@@ -1,8 +1,8 @@
 import ./replies { lines_starting }
-import ./sample { at_noon, planned, Sample, with_the_week }
+import ./sample { at_noon_in_2030, at_six_in_2027, Sample, with_anna_on_tuesday_and_thursday }
 
 test "the planner fills the roster, and a midwife's shifts that touch are one" {
-  var line = planned([
+  var line = at_six_in_2027([
     "anna first 08:00 20:00",
     "bea backup 08:00 08:00",
     "anna first 20:00 08:00",
@@ -22,7 +22,7 @@ test "the planner fills the roster, and a midwife's shifts that touch are one" {
 }
 
 test "one minute of overlap is refused, and none is allowed" {
-  var line = planned(["anna first 08:00 20:00"])
+  var line = at_six_in_2027(["anna first 08:00 20:00"])
   expect line.send("planner", "plan anna backup 19:59 22:00")
     == "ERR roster: anna would be both first call and backup Mon 2027-03-01T19:59 to Mon 2027-03-01T20:00 (0h01m)."
   expect line.send("planner", "plan bea first 07:00 08:01").starts_with("ERR roster: Someone is")
@@ -31,7 +31,7 @@ test "one minute of overlap is refused, and none is allowed" {
 }
 
 test "a refused request is told why" {
-  var line = planned(["anna first now 20:00"])
+  var line = at_six_in_2027(["anna first now 20:00"])
   for (user, request, code) in [
     ("anna", "plan anna backup 21:00 22:00", "who"),
     ("bea", "unplan anna first 08:00 09:00", "who"),
@@ -49,7 +49,7 @@ test "a refused request is told why" {
 }
 
 test "help lists only what the user may do" {
-  var line = planned([])
+  var line = at_six_in_2027([])
   expect line.send("planner", "help").contains("unplan NAME")
   expect not line.send("anna", "help").contains("unplan NAME")
   expect line.send("anna", "help").contains("withdraw NUMBER PART")
@@ -57,12 +57,13 @@ test "help lists only what the user may do" {
 }
 
 test "the rules say that work doesn't count toward recovery" {
-  var line = planned([])
+  var line = at_six_in_2027([])
   expect line.send("anna", "rules").contains("Work doesn't count toward recovery")
 }
 
 test "a stretch may be 49 hours, and takes in a break of under 11 hours" {
-  var line = planned(["anna first 08:00 08:00", "anna backup 2027-03-02T08:00 2027-03-03T09:00"])
+  var line =
+    at_six_in_2027(["anna first 08:00 08:00", "anna backup 2027-03-02T08:00 2027-03-03T09:00"])
   expect line.send("planner", "plan anna first 2027-03-03T09:00 09:01")
     == "ERR rest: anna would get no rest Mon 2027-03-01T08:00 to Wed 2027-03-03T09:01 (49h01m), and the limit is 49h."
   expect line.send("planner", "plan anna first 2027-03-03T19:59 21:00").starts_with("ERR rest")
@@ -70,11 +71,12 @@ test "a stretch may be 49 hours, and takes in a break of under 11 hours" {
 }
 
 test "a whole weekend fits in a stretch, even when the clocks go back" {
-  _ = planned(["anna first 2027-10-30T08:00 2027-11-01T08:00"])
+  _ = at_six_in_2027(["anna first 2027-10-30T08:00 2027-11-01T08:00"])
 }
 
 test "any 7 days may hold 96 hours, and reported work counts" {
-  var line = planned(["anna first 2027-03-02 2027-03-04", "anna first 2027-03-05 2027-03-06T23:00"])
+  var line =
+    at_six_in_2027(["anna first 2027-03-02 2027-03-04", "anna first 2027-03-05 2027-03-06T23:00"])
   _ = line.run("anna", ["report 04:00 05:00"])
   expect line.send("planner", "plan anna backup 2027-03-07T12:00 12:01")
     == "ERR rest: anna would have 96h01m in the 7 days from Mon 2027-03-01T04:00, and the limit is 96h."
@@ -82,7 +84,7 @@ test "any 7 days may hold 96 hours, and reported work counts" {
 }
 
 test "nobody is planned in her recovery, and a mistaken report can be taken back" {
-  var line = planned([])
+  var line = at_six_in_2027([])
   expect line.send("anna", "report 01:00 06:01").starts_with("ERR time")
   expect line.send("anna", "report 23:30 05:00") == """
     You worked Sun 2027-02-28T23:30 to Mon 2027-03-01T05:00 (5h30m).
@@ -100,7 +102,7 @@ test "nobody is planned in her recovery, and a mistaken report can be taken back
 }
 
 test "a midwife who works through her recovery isn't planned until she has had it" {
-  var line = planned([])
+  var line = at_six_in_2027([])
   line.now = calendar.parse_time("2030-03-05T19:50")
   expect line.run("bea", ["report 01:00 07:50", "report 08:00 19:50"])
     .contains("You're recovering until Wed 2030-03-06T07:40.")
@@ -109,7 +111,7 @@ test "a midwife who works through her recovery isn't planned until she has had i
 }
 
 test "a swap waits for the colleagues in it" {
-  var line = planned(["anna first 08:00 20:00", "cor backup 20:00 22:00"])
+  var line = at_six_in_2027(["anna first 08:00 20:00", "cor backup 20:00 22:00"])
   expect line.run("anna", [
     "swap",
     "give bea first 12:00 20:00",
@@ -128,14 +130,14 @@ test "a swap waits for the colleagues in it" {
 }
 
 test "taking empty hours needs nobody else, but does need rest" {
-  var line = planned([])
+  var line = at_six_in_2027([])
   _ = line.run("anna", ["swap", "take first now 12:00", "take first 12:00 2027-03-04"])
   expect line.send("anna", "propose").starts_with("ERR rest")
   expect line.run("anna", ["drop 2", "propose"]) == "OK Swap 1 has taken effect."
 }
 
 test "a swap that fails its last check stays failed" {
-  var line = planned(["anna first 08:00 20:00"])
+  var line = at_six_in_2027(["anna first 08:00 20:00"])
   _ = line.run("anna", ["swap", "give bea first 08:00 20:00", "propose"])
   _ = line.run("bea", ["report 01:00 05:00"])
   expect line.send("bea", "confirm 1")
@@ -145,7 +147,7 @@ test "a swap that fails its last check stays failed" {
 }
 
 test "a midwife has at most 20 swaps waiting" {
-  var line = planned(["anna first 08:00 20:00"])
+  var line = at_six_in_2027(["anna first 08:00 20:00"])
   for _ in 0..20 {
     _ = line.run("anna", ["swap", "give bea first 08:00 20:00", "propose"])
   }
@@ -157,7 +159,7 @@ test "a midwife has at most 20 swaps waiting" {
 }
 
 test "in the hour that comes twice, a report of 40 minutes isn't taken for a day's work" {
-  var line = planned([])
+  var line = at_six_in_2027([])
   line.now = calendar.parse_time("2027-10-31T02:10+01:00")
   expect line.send("anna", "report 02:30 now")
     == "ERR time: 02:30 comes twice. Write 2027-10-31T02:30+02:00, or +01:00 for the second."
@@ -165,7 +167,7 @@ test "in the hour that comes twice, a report of 40 minutes isn't taken for a day
 }
 
 test "a swap that needs the answer of a midwife who has left is refused" {
-  var line = planned(["dewi first 08:00 20:00"])
+  var line = at_six_in_2027(["dewi first 08:00 20:00"])
   _ = line.run("anna", ["swap", "take first 08:00 20:00"])
   line.practice.midwives = ["anna", "bea", "cor"]
   expect line.send("anna", "propose") == "ERR who: dewi has left the practice."
@@ -177,7 +179,7 @@ test "a swap that needs the answer of a midwife who has left is refused" {
 }
 
 test "a swap that she agreed to before she left still moves her hours" {
-  var line = planned(["dewi first 08:00 20:00"])
+  var line = at_six_in_2027(["dewi first 08:00 20:00"])
   _ = line.run("dewi", ["swap", "give anna first 08:00 20:00", "propose"])
   line.restart(["anna", "bea", "cor"])
   expect line.send("anna", "confirm 1") == "OK Swap 1 has taken effect."
@@ -185,7 +187,7 @@ test "a swap that she agreed to before she left still moves her hours" {
 }
 
 test "only a midwife herself or the planner changes her time away, and never in the past" {
-  var line = planned([])
+  var line = at_six_in_2027([])
   line.now = calendar.parse_time("2030-03-04T12:00")
   _ = line.run("bea", ["away 2030-03-05 2030-03-08"])
   before = line.send("cor", "aways 2030-03-01 2030-04-01")
@@ -210,7 +212,7 @@ test "only a midwife herself or the planner changes her time away, and never in 
 }
 
 test "aways lists the present midwives' time away, cut to the window, by start and then name" {
-  var line = planned([])
+  var line = at_six_in_2027([])
   _ = line.run("dewi", ["away now 09:00"])
   _ = line.run("cor", ["away 07:00 10:00", "away 2027-03-08 2027-03-09"])
   _ = line.run("bea", ["away 07:30 09:00", "away 09:00 09:30"])
@@ -231,7 +233,7 @@ test "aways lists the present midwives' time away, cut to the window, by start a
 }
 
 test "no plan gives a midwife a minute in which she's away" {
-  var line = planned([])
+  var line = at_six_in_2027([])
   _ = line.run("bea", ["away 2030-03-05 2030-03-08", "unaway 2030-03-06T08:00 20:00"])
   expect line.send("planner", "plan bea first 2030-03-06T08:00 20:01")
     == "ERR away: bea is away Wed 2030-03-06T20:00 to Wed 2030-03-06T20:01 (0h01m)."
@@ -239,14 +241,14 @@ test "no plan gives a midwife a minute in which she's away" {
 }
 
 test "a refusal names her first time away in the hours, before any rest rule" {
-  var line = planned([])
+  var line = at_six_in_2027([])
   _ = line.run("bea", ["report 01:00 05:00", "away 20:00 21:00", "away 22:00 23:00"])
   expect line.send("planner", "plan bea first 08:00 2027-03-09")
     == "ERR away: bea is away Mon 2027-03-01T20:00 to Mon 2027-03-01T21:00 (1h)."
 }
 
 test "a midwife can't take hours in which she's away, even in trade for the other role" {
-  var line = planned(["anna first 08:00 20:00", "bea backup 08:00 20:00"])
+  var line = at_six_in_2027(["anna first 08:00 20:00", "bea backup 08:00 20:00"])
   _ = line.run("anna", ["away 19:00 22:00", "swap", "give bea first 08:00 20:00"])
   reason = "anna is away Mon 2027-03-01T19:00 to Mon 2027-03-01T20:00 (1h)."
   expect line.send("anna", "take backup 08:00 20:00").contains("Not allowed: {reason}\n")
@@ -254,7 +256,7 @@ test "a midwife can't take hours in which she's away, even in trade for the othe
 }
 
 test "a waiting swap fails its last check if its taker is away by then" {
-  var line = with_the_week()
+  var line = with_anna_on_tuesday_and_thursday()
   _ = line.run("anna", ["swap", "give bea first 2030-03-05T08:00 08:00", "propose"])
   _ = line.run("bea", ["away 2030-03-06 2030-03-07"])
   reason = "bea is away Wed 2030-03-06T00:00 to Wed 2030-03-06T08:00 (8h)."
@@ -265,7 +267,7 @@ test "a waiting swap fails its last check if its taker is away by then" {
 }
 
 test "a part that starts late can pass once her time away is over" {
-  var line = planned(["anna first now 20:00"])
+  var line = at_six_in_2027(["anna first now 20:00"])
   _ = line.run("anna", ["swap", "give bea first now 20:00", "propose"])
   _ = line.run("bea", ["away now 07:00"])
   line.now += 60
@@ -273,7 +275,7 @@ test "a part that starts late can pass once her time away is over" {
 }
 
 test "an end with no date can't fall in the year 3000" {
-  var line = at_noon([])
+  var line = at_noon_in_2030([])
   (user, request, end) = each(
     (Name("planner"), "plan anna first", "08:00"),
     (Name("anna"), "away", "08:00"),
@@ -289,7 +291,7 @@ test "an end with no date can't fall in the year 3000" {
 const too_long = "ERR time: A report covers at most 24h. Check the dates, or report it in parts."
 
 test "a report of more than 24 hours is refused, and changes nothing" {
-  var line = at_noon(["anna first now 08:00"])
+  var line = at_noon_in_2030(["anna first now 08:00"])
   expect not line.run("anna", ["report 01:00 05:30"]).contains("Warning")
   line.clear_notices()
   expect line.send("anna", "report {each("2029-03-04T08:00", "2030-03-03T11:59")} now") == too_long
@@ -300,7 +302,7 @@ test "a report of more than 24 hours is refused, and changes nothing" {
 }
 
 test "a report's 24 hours are real ones, and its times have their other checks first" {
-  var line = at_noon([])
+  var line = at_noon_in_2030([])
   expect line.send("anna", "report 2029-10-27T08:00 07:01") == too_long
   expect line.run("anna", ["report 2029-03-24T08:00 2029-03-25T09:00"]).contains("(24h).")
   expect line.send("anna", "report 2028-03-04 now") == "ERR time: That's more than 400 days."
@@ -309,7 +311,7 @@ test "a report's 24 hours are real ones, and its times have their other checks f
 }
 
 test "a longer report that's already saved stays, and can be taken back whole" {
-  var line = at_noon([])
+  var line = at_noon_in_2030([])
   year = calendar.parse_span("2029-03-04", "now", line.now)
   line.state.roster.set_work(line.practice.rules, "anna", year.hours())
   line.restart(["anna"])
@@ -320,7 +322,7 @@ test "a longer report that's already saved stays, and can be taken back whole" {
 }
 
 test "a report lists the earlier work in its span, all of which an unreport would erase" {
-  var line = at_noon(["anna first now 08:00"])
+  var line = at_noon_in_2030(["anna first now 08:00"])
   _ = line.run("anna", ["report 01:00 05:30", "report 07:00 07:30"])
   expect line.send("anna", "report 05:00 08:00").starts_with("""
     You worked Mon 2030-03-04T05:00 to Mon 2030-03-04T08:00 (3h).
@@ -333,7 +335,7 @@ test "a report lists the earlier work in its span, all of which an unreport woul
 }
 
 test "a report that makes her stretch too long says so, and tells nobody else" {
-  var line = at_noon(["anna first now 2030-03-06T12:00"])
+  var line = at_noon_in_2030(["anna first now 2030-03-06T12:00"])
   expect warnings_after(edit line, "11:00 now") == []
   expect line.send("anna", "report 09:00 11:00") == """
     You worked Mon 2030-03-04T09:00 to Mon 2030-03-04T11:00 (2h).
@@ -359,7 +361,7 @@ fn warnings_after(edit line: Sample, work: Str) -> List<Text> {
 }
 
 test "a report that makes her 7 days too heavy says so once, and she keeps her duties" {
-  var line = at_noon([
+  var line = at_noon_in_2030([
     "anna first 2030-03-05T08:00 2030-03-07T08:00",
     "anna backup 2030-03-08T08:00 2030-03-10T08:00",
   ])
@@ -370,7 +372,7 @@ test "a report that makes her 7 days too heavy says so once, and she keeps her d
 }
 
 test "the warning is about her earliest duty that breaks a limit, even if she's away for it" {
-  var line = at_noon([
+  var line = at_noon_in_2030([
     "anna first 2030-03-05T08:00 12:00",
     "anna first 2030-03-06T08:00 16:00",
     "anna backup 2030-03-06T16:00 20:00",
@@ -391,7 +393,7 @@ test "the warning is about her earliest duty that breaks a limit, even if she's 
 
 test "the warning looks at just the 168 hours from now" {
   (duty, warnings) = each(("2030-03-11T12:59 23:00", 1), ("2030-03-11T13:00 23:00", 0))
-  var line = at_noon(["anna first now 13:00", "anna first {duty}"])
+  var line = at_noon_in_2030(["anna first now 13:00", "anna first {duty}"])
   line.practice.rules.max_stretch = 9
   line.now += 60
   expect warnings_after(edit line, "2030-03-03T08:00 20:00").size == warnings

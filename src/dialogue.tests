@@ -1,8 +1,9 @@
 import ./replies { lines_starting }
-import ./sample { planned, with_the_week }
+import ./sample { at_six_in_2027, with_anna_on_tuesday_and_thursday }
 
 test "a long night opens a dialogue, whose picks become a swap" {
-  var line = planned(["anna first now 20:00", "bea backup now 12:00", "cor backup 12:00 20:00"])
+  var line =
+    at_six_in_2027(["anna first now 20:00", "bea backup now 12:00", "cor backup 12:00 20:00"])
   _ = line.run("dewi", ["report 00:00 04:00"])
   expect line.send("anna", "report 01:00 05:00") == """
     You worked Mon 2027-03-01T01:00 to Mon 2027-03-01T05:00 (4h).
@@ -28,7 +29,7 @@ test "a long night opens a dialogue, whose picks become a swap" {
 }
 
 test "hours that nobody can take are shown as uncovered" {
-  var line = planned(["anna first 08:00 20:00", "bea backup 08:00 20:00"])
+  var line = at_six_in_2027(["anna first 08:00 20:00", "bea backup 08:00 20:00"])
   for name in line.practice.midwives[2..].map(name => copy name) {
     _ = line.run(name, ["report 00:00 04:07"])
   }
@@ -41,7 +42,7 @@ test "hours that nobody can take are shown as uncovered" {
 }
 
 test "a pick that's no longer allowed covers nothing" {
-  var line = planned(["anna first 08:00 20:00"])
+  var line = at_six_in_2027(["anna first 08:00 20:00"])
   _ = line.run("anna", ["report 01:00 05:00"])
   _ = line.run("bea", ["report 01:00 05:00"])
   reply = line.send("anna", "pick bea")
@@ -50,7 +51,8 @@ test "a pick that's no longer allowed covers nothing" {
 }
 
 test "a draft that isn't allowed lists the gaps in all of her duty, and not just in her recovery" {
-  var line = planned(["anna first 2030-03-05T08:00 20:00", "cor backup 2030-03-05T08:00 12:00"])
+  var line =
+    at_six_in_2027(["anna first 2030-03-05T08:00 20:00", "cor backup 2030-03-05T08:00 12:00"])
   line.now = calendar.parse_time("2030-03-05T06:00")
   reply = line.run("anna", ["report 01:00 05:00", "give cor first 08:00 20:00"])
   expect reply.contains("Not allowed: cor would be both") and reply.ends_with("""
@@ -61,14 +63,15 @@ test "a draft that isn't allowed lists the gaps in all of her duty, and not just
 }
 
 test "replacements are ranked for a next duty that comes after the recovery too" {
-  var line = planned(["anna first 2027-03-06 2027-03-07", "bea backup 2027-03-06 2027-03-07"])
+  var line =
+    at_six_in_2027(["anna first 2027-03-06 2027-03-07", "bea backup 2027-03-06 2027-03-07"])
   reply = line.send("anna", "report 01:00 05:00")
   expect reply.contains("Choice 2: dewi") and reply.contains("weekends so far 0h")
   expect reply.contains("OK Uncovered minutes: first call 0, backup 0.")
 }
 
 test "only a long night replaces a draft, and the dialogue can be opened again while she recovers" {
-  var line = planned(["anna first 08:00 20:00"])
+  var line = at_six_in_2027(["anna first 08:00 20:00"])
   draft = line.run("anna", ["swap", "give bea first 18:00 20:00"])
   expect line.send("anna", "pick bea").starts_with("ERR draft")
   expect line.send("anna", "report 01:00 03:00").ends_with("OK You have no recovery time ahead.")
@@ -82,7 +85,7 @@ test "only a long night replaces a draft, and the dialogue can be opened again w
 }
 
 test "hours that her own draft gives her aren't offered to a replacement" {
-  var line = planned(["anna first 08:00 22:00", "bea backup 18:00 22:00"])
+  var line = at_six_in_2027(["anna first 08:00 22:00", "bea backup 18:00 22:00"])
   _ = line.run("anna", ["report 01:00 05:00", "give bea first 18:00 22:00"])
   reply = line.run("anna", ["take backup 18:00 22:00", "pick cor"])
   expect not reply.contains("Choice") and not reply.contains("No colleague can take")
@@ -118,7 +121,8 @@ fn Edit.requests(self) -> List<Text> {
 test "whatever she does in the dialogue, each choice can be picked as shown, and proposed" (
   edits: List<Edit>,
 ) {
-  var line = planned(["anna first 08:00 22:00", "bea backup 10:00 16:00", "cor backup 16:00 20:00"])
+  var line =
+    at_six_in_2027(["anna first 08:00 22:00", "bea backup 10:00 16:00", "cor backup 16:00 20:00"])
   _ = line.run("anna", ["report 21:00 02:00"])
   for request in edits.first_items(6).flat_map(edit_made => edit_made.requests()) {
     _ = line.send("anna", request)
@@ -132,7 +136,7 @@ test "whatever she does in the dialogue, each choice can be picked as shown, and
 }
 
 test "cover finds replacements for her duty in a span, though she isn't away" {
-  var line = with_the_week()
+  var line = with_anna_on_tuesday_and_thursday()
   draft = line.run("anna", ["swap", "give bea backup 2030-03-07T08:00 08:00"])
   expect line.send("anna", "cover 2030-03-09 2030-03-10") == "OK anna has no duty then."
   expect line.send("anna", "cover 11:59 2030-03-10").starts_with("ERR time")
@@ -150,7 +154,8 @@ test "cover finds replacements for her duty in a span, though she isn't away" {
 }
 
 test "cover lists what's left of her duty in order of time, and a pick may start late" {
-  var line = planned(["anna backup 08:00 12:00", "anna first 12:00 14:00", "cor first 08:00 12:00"])
+  var line =
+    at_six_in_2027(["anna backup 08:00 12:00", "anna first 12:00 14:00", "cor first 08:00 12:00"])
   _ = line.run("anna", ["cover now 13:00", "pick bea"])
   line.now += 150
   expect line.send("anna", "swap").starts_with("""
@@ -163,7 +168,7 @@ test "cover lists what's left of her duty in order of time, and a pick may start
 }
 
 test "each dialogue replaces the other, and cover its own, saying so only if parts are lost" {
-  var line = planned(["anna first 08:00 20:00"])
+  var line = at_six_in_2027(["anna first 08:00 20:00"])
   _ = line.run("anna", ["report 01:00 05:00"])
   (earlier, later) = each(
     ("recover", "cover 08:00 20:00"),
@@ -179,7 +184,7 @@ test "each dialogue replaces the other, and cover its own, saying so only if par
 }
 
 test "time away over her duty opens the dialogue, whose picks become a swap" {
-  var line = with_the_week()
+  var line = with_anna_on_tuesday_and_thursday()
   _ = line.run("bea", ["away 2030-03-05T08:00 17:00"])
   for _ in 0..2 {
     expect line.send("anna", "away 2030-03-05T12:00 2030-03-09") == """
@@ -214,7 +219,7 @@ test "time away over her duty opens the dialogue, whose picks become a swap" {
 }
 
 test "time away replaces her draft only if she has duty in it" {
-  var line = with_the_week()
+  var line = with_anna_on_tuesday_and_thursday()
   draft = line.run("anna", ["swap", "give bea backup 2030-03-07T08:00 08:00"])
   expect line.send("anna", "away 2030-03-06T08:00 08:00").starts_with("OK anna is away")
   _ = line.run("planner", ["away anna 2030-03-05T08:00 09:00"])
@@ -227,7 +232,7 @@ test "time away replaces her draft only if she has duty in it" {
 }
 
 test "the planner is shown a midwife's choices, and gets no draft" {
-  var line = with_the_week()
+  var line = with_anna_on_tuesday_and_thursday()
   line.now = calendar.parse_time("2030-03-05T06:00")
   _ = line.run("anna", ["report 01:00 05:00"])
   shown = """
@@ -248,7 +253,7 @@ test "the planner is shown a midwife's choices, and gets no draft" {
 }
 
 test "the recovery dialogue counts her time away too, and each uncovered minute once" {
-  var line = with_the_week()
+  var line = with_anna_on_tuesday_and_thursday()
   line.now = calendar.parse_time("2030-03-05T06:00")
   _ = line.run("anna", ["report 01:00 05:00"])
   _ = line.run("planner", ["away anna 12:00 20:00"])

@@ -1,8 +1,8 @@
 import ./replies { lines_starting }
-import ./sample { planned }
+import ./sample { at_six_in_2027 }
 
 test "a draft gives and takes parts of shifts, from whoever has them" {
-  var line = planned(["anna first 08:00 20:00", "cor backup 20:00 22:00"])
+  var line = at_six_in_2027(["anna first 08:00 20:00", "cor backup 20:00 22:00"])
   before = line.send("anna", "roster")
   reply = line.run("anna", ["swap", "give bea first 12:00 14:30", "take backup 21:00 23:00"])
   expect lines_starting(reply, ["Part"]).join("\n") == """
@@ -17,14 +17,14 @@ test "a draft gives and takes parts of shifts, from whoever has them" {
 }
 
 test "a draft says what's in its way, and a later part can mend that" {
-  var line = planned(["anna first 08:00 20:00", "bea backup 08:00 20:00"])
+  var line = at_six_in_2027(["anna first 08:00 20:00", "bea backup 08:00 20:00"])
   expect line.run("anna", ["swap", "give bea first 08:00 20:00"])
     .contains("Not allowed: bea would be both")
   expect line.send("anna", "take backup 08:00 20:00").contains("The rest rules hold.")
 }
 
 test "a refused step leaves the draft as it was" {
-  var line = planned(["anna first now 20:00", "anna backup 21:00 22:00"])
+  var line = at_six_in_2027(["anna first now 20:00", "anna backup 21:00 22:00"])
   expect line.send("anna", "give bea first 08:00 09:00").starts_with("ERR draft")
   before = line.run("anna", ["swap", "give bea first 08:00 09:00"])
   for (request, code) in [
@@ -44,7 +44,7 @@ test "a refused step leaves the draft as it was" {
 }
 
 test "a draft has at most 100 parts" {
-  var line = planned([])
+  var line = at_six_in_2027([])
   _ = line.run("anna", ["swap"])
   for part in 0..=100 {
     reply = line.send("anna", "take first {2030 + part}-01-01 00:01")
@@ -53,7 +53,7 @@ test "a draft has at most 100 parts" {
 }
 
 test "a take is refused whole if a minute of it is with a midwife who has left" {
-  var line = planned(["bea first 08:00 12:00", "dewi first 12:00 20:00"])
+  var line = at_six_in_2027(["bea first 08:00 12:00", "dewi first 12:00 20:00"])
   line.restart(["anna", "bea"])
   before = line.run("anna", ["swap", "take first 08:00 09:00"])
   expect line.send("anna", "take first 09:00 12:01").starts_with("ERR who: dewi has left")

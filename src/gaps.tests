@@ -1,7 +1,8 @@
-import ./sample { planned, with_the_week }
+import ./sample { at_six_in_2027, with_anna_on_tuesday_and_thursday }
 
 test "an empty minute is uncovered, and so is one whose midwife is recovering" {
-  var line = planned(["anna first now 20:00", "bea backup now 12:00", "cor backup 12:01 22:00"])
+  var line =
+    at_six_in_2027(["anna first now 20:00", "bea backup now 12:00", "cor backup 12:01 22:00"])
   _ = line.run("anna", ["report 01:00 05:17"])
   expect line.send("planner", "gaps now 21:00") == """
     Uncovered: first call Mon 2027-03-01T06:00 to Mon 2027-03-01T17:17 (11h17m), anna is recovering.
@@ -13,14 +14,14 @@ test "an empty minute is uncovered, and so is one whose midwife is recovering" {
 }
 
 test "uncovered minutes are real minutes when the clocks change" {
-  var line = planned(["anna first 2027-10-31 2027-10-31T02:30+02:00"])
+  var line = at_six_in_2027(["anna first 2027-10-31 2027-10-31T02:30+02:00"])
   expect line.send("bea", "gaps 2027-03-28 2027-03-29").ends_with("first call 1380, backup 1380.")
   expect line.send("bea", "gaps 2027-10-31 2027-11-01").ends_with("first call 1350, backup 1500.")
   expect line.send("bea", "gaps").ends_with("first call 10080, backup 10080.")
 }
 
 test "setting the clock back doesn't move an absence, and nobody is given hours in one" {
-  var line = planned(["dewi first now 09:00"])
+  var line = at_six_in_2027(["dewi first now 09:00"])
   line.now += 120
   line.restart(["anna"])
   line.now -= 60
@@ -38,7 +39,7 @@ test "setting the clock back doesn't move an absence, and nobody is given hours 
 }
 
 test "a gap's reason is that she has left, or else that she's away, or else that she's recovering" {
-  var line = with_the_week()
+  var line = with_anna_on_tuesday_and_thursday()
   line.now = calendar.parse_time("2030-03-05T06:00")
   _ = line.run("anna", ["report 01:00 05:00"])
   _ = line.run("planner", ["away anna 12:00 20:00"])
@@ -56,7 +57,8 @@ test "a gap's reason is that she has left, or else that she's away, or else that
 }
 
 test "time away is counted in real minutes, and what's past stays uncovered" {
-  var line = planned(["anna first 2030-03-31 2030-04-01", "cor backup 2030-03-31 2030-04-01"])
+  var line =
+    at_six_in_2027(["anna first 2030-03-31 2030-04-01", "cor backup 2030-03-31 2030-04-01"])
   expect line.send("anna", "away 2030-03-31 2030-04-01").contains("first call 1380, backup 0.")
   line.now = calendar.parse_time("2030-03-31T12:00")
   expect line.send("anna", "unaway 2030-03-31 2030-04-01").starts_with("ERR time")

@@ -1,9 +1,10 @@
 import ./calendar
 import ./hours { day, Span }
-import ./sample { at_noon, planned, Sample, with_the_week }
+import ./sample { at_noon_in_2030, at_six_in_2027, Sample, with_anna_on_tuesday_and_thursday }
 
 test "those in a swap are asked, and are told how it ends" {
-  var line = planned(["anna first 08:00 20:00"])
+  var line = at_six_in_2027([])
+  line.plan(["anna first 08:00 20:00"])
   _ = line.run("anna", [
     "swap",
     "give bea first 08:00 12:00",
@@ -24,7 +25,8 @@ test "those in a swap are asked, and are told how it ends" {
 }
 
 test "everyone else is told when a long night leaves hours uncovered" {
-  var line = planned(["anna first 08:00 20:00"])
+  var line = at_six_in_2027([])
+  line.plan(["anna first 08:00 20:00"])
   _ = line.run("bea", ["report 01:00 05:00"])
   _ = line.run("anna", ["report 01:00 05:00", "report 01:00 05:00"])
   for reader in ["bea", "planner"] {
@@ -43,7 +45,8 @@ test "a reader keeps her latest 500 notices, and clears only her own" {
 }
 
 test "everyone is told of all the duty ahead of a midwife who leaves, and not of her recovery" {
-  var line = planned(["anna first now 12:00", "anna backup 13:00 14:30", "bea backup now 07:00"])
+  var line = at_six_in_2027([])
+  line.plan(["anna first now 12:00", "anna backup 13:00 14:30", "bea backup now 07:00"])
   _ = line.run("anna", ["report 02:00 05:00"])
   line.now += 60
   line.practice.rules.long_night = 3
@@ -56,7 +59,7 @@ test "everyone is told of all the duty ahead of a midwife who leaves, and not of
 }
 
 test "a midwife is told what the planner does to her time away, and nobody of what she does" {
-  var line = planned([])
+  var line = at_six_in_2027([])
   _ = line.run("planner", ["away bea 08:00 12:00", "unaway bea 10:00 13:00"])
   _ = line.run("bea", ["away 14:00 16:00", "unaway 08:00 15:00"])
   expect line.heard("bea") == [
@@ -67,7 +70,7 @@ test "a midwife is told what the planner does to her time away, and nobody of wh
 }
 
 test "everyone else is told when she's away for more of her duty, and of all of it in the span" {
-  var line = with_the_week()
+  var line = with_anna_on_tuesday_and_thursday()
   _ = line.run("anna", [
     "away 2030-03-05T12:00 2030-03-09",
     "away 2030-03-05T12:00 2030-03-09",
@@ -85,7 +88,7 @@ test "everyone else is told when she's away for more of her duty, and of all of 
 }
 
 test "she hears what the planner did, and then the warning, even if she was recovering then" {
-  var line = with_the_week()
+  var line = with_anna_on_tuesday_and_thursday()
   line.now = calendar.parse_time("2030-03-05T06:00")
   _ = line.run("anna", ["report 01:00 05:00"])
   (to, length) = each(("20:00", "8h"), ("13:00", "1h"))
@@ -100,7 +103,8 @@ test "she hears what the planner did, and then the warning, even if she was reco
 }
 
 test "the warning's request works on a later day, even for the hour that comes twice" {
-  var line = planned(["anna first 2027-10-31 08:00", "bea backup 2027-10-31 08:00"])
+  var line = at_six_in_2027([])
+  line.plan(["anna first 2027-10-31 08:00", "bea backup 2027-10-31 08:00"])
   line.now = calendar.parse_time("2027-10-31T02:30+02:00")
   _ = line.run("anna", ["away now 2027-10-31T02:10+01:00"])
   line.now += 3 * 24 * 60
@@ -110,7 +114,8 @@ test "the warning's request works on a later day, even for the hour that comes t
 }
 
 test "the warning that she has left names the span of her duty ahead, cut to 400 days" {
-  var line = at_noon(["anna first 2030-03-29T08:00 08:00", "anna backup 2030-04-02T08:00 20:00"])
+  var line =
+    at_noon_in_2030(["anna first 2030-03-29T08:00 08:00", "anna backup 2030-04-02T08:00 20:00"])
   (length, end) = each(("36h", "2030-04-02T20:00"), ("48h", "2031-05-03T09:00"))
   if length == "48h" {
     _ = line.run("planner", ["plan anna first 2032-01-05T08:00 20:00"])
@@ -140,7 +145,7 @@ test "whatever uncovers her duty, the warning's request lists it, as far as 400 
   first: DaysAhead,
   others: List<DaysAhead>,
 ) {
-  var line = at_noon([])
+  var line = at_noon_in_2030([])
   days = Set.of([first] + others.first_items(5)).keys().sorted()
   shifts = days.map(ahead => {
     start = line.now + ahead * day

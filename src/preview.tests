@@ -1,8 +1,8 @@
 import ./replies { lines_not_starting }
-import ./sample { at_noon, planned }
+import ./sample { at_noon_in_2030, at_six_in_2027 }
 
 test "a draft shows its effect on rest and on the weekends" {
-  var line = planned([
+  var line = at_six_in_2027([
     "anna first 2027-03-06T08:00 2027-03-08T08:00",
     "bea backup 2027-03-05T08:00 2027-03-06T08:00",
     "anna backup 2027-06-01 2027-06-02",
@@ -22,8 +22,10 @@ test "a draft shows its effect on rest and on the weekends" {
 }
 
 test "a weekend is Saturday and Sunday by the Dutch clock, and each quarter gets its own part" {
-  var line =
-    planned(["anna first 2027-03-26T23:00 2027-03-29T01:00", "bea first 2028-09-30 2028-10-02"])
+  var line = at_six_in_2027([
+    "anna first 2027-03-26T23:00 2027-03-29T01:00",
+    "bea first 2028-09-30 2028-10-02",
+  ])
   expect line.send("cor", "fairness")
     == "anna: 47h\nbea: 0h\ncor: 0h\ndewi: 0h\nOK Weekends in 2027 Q1. The spread is 47h."
   expect line.send("cor", "fairness 2028-12-31").contains("bea: 24h\n")
@@ -44,18 +46,18 @@ test "a stretch counts from exactly a day away, and a rest up to exactly a week"
     ("2027-03-16T01:00 09:00", "shortest rest over a week -> 168h"),
     ("2027-03-16T01:01 09:00", "shortest rest over a week -> over a week"),
   )
-  var line = planned(["anna backup {plan}"])
+  var line = at_six_in_2027(["anna backup {plan}"])
   expect line.run("anna", ["swap", "take first 2027-03-09 01:00"]).contains(figure)
 }
 
 test "the rest that the hours fall in counts, even if its stretches are over a day away" {
-  var line = planned(["anna first 2027-03-06 08:00", "anna first 2027-03-11 08:00"])
+  var line = at_six_in_2027(["anna first 2027-03-06 08:00", "anna first 2027-03-11 08:00"])
   expect line.run("anna", ["swap", "take first 2027-03-09 01:00"])
     .contains("longest stretch 0h -> 1h, shortest rest 112h -> 47h")
 }
 
 test "once a part has begun, its figures for rest are about the hours that are left" {
-  var line = at_noon(["anna first now 14:00"])
+  var line = at_noon_in_2030(["anna first now 14:00"])
   _ = line.run("bea", ["report 2030-03-03T09:00 12:00"])
   _ = line.run("anna", ["swap", "give bea first now 14:00", "propose"])
   line.now += 2
@@ -67,7 +69,7 @@ test "once a part has begun, its figures for rest are about the hours that are l
 }
 
 test "once a part's weekend is over, no weekend hours move" {
-  var line = planned(["anna first 2027-03-07T23:00 08:00"])
+  var line = at_six_in_2027(["anna first 2027-03-07T23:00 08:00"])
   line.now = calendar.parse_time("2027-03-07T23:00")
   _ = line.run("anna", ["swap", "give bea first now 08:00"])
   line.now += 59
@@ -85,7 +87,7 @@ test "at any minute, a swap and an old draft have the figures of a new draft of 
   work: List<HoursBefore>,
   late: MinutesLate,
 ) {
-  var line = planned(["anna first 2027-03-14T20:00 16:00"])
+  var line = at_six_in_2027(["anna first 2027-03-14T20:00 16:00"])
   line.now = calendar.parse_time("2027-03-14T20:00")
   part = "give bea first now 2027-03-15T16:00"
   _ = line.run("anna", ["swap", part, "propose", "swap", part])

@@ -1,4 +1,4 @@
-import ./sample { planned, Sample }
+import ./sample { at_six_in_2027, Sample }
 
 // Anna reports a long night. Returns the offers for her next duty.
 fn offers(edit line: Sample) -> List<Text> {
@@ -9,7 +9,8 @@ fn offers(edit line: Sample) -> List<Text> {
 }
 
 test "whoever covers most of the recovery comes first, even with a shorter piece" {
-  var line = planned(["anna first 08:00 08:00", "bea backup 08:00 12:00", "cor backup 18:00 08:00"])
+  var line =
+    at_six_in_2027(["anna first 08:00 08:00", "bea backup 08:00 12:00", "cor backup 18:00 08:00"])
   _ = line.run("dewi", ["report 00:00 04:00"])
   expect offers(edit line) == [
     "cor Mon 01T08:00 to Mon 01T18:00 (10h)",
@@ -19,20 +20,22 @@ test "whoever covers most of the recovery comes first, even with a shorter piece
 }
 
 test "an offer stops at the minute where a rest rule would break" {
-  var line = planned(["anna first 08:00 08:00", "bea first 2027-03-02T08:07 2027-03-04T08:00"])
+  var line =
+    at_six_in_2027(["anna first 08:00 08:00", "bea first 2027-03-02T08:07 2027-03-04T08:00"])
   expect offers(edit line).last() == "bea Mon 01T08:00 to Mon 01T21:07 (13h07m)"
 }
 
 test "among equals the lightest week comes first, but for a weekend the fewest weekend hours" {
   shifts: List<Str> = ["bea first 2027-03-04 2027-03-05", "cor first 2027-03-20 2027-03-21"]
-  var weekday = planned(shifts + ["anna first 08:00 20:00"])
+  var weekday = at_six_in_2027(shifts + ["anna first 08:00 20:00"])
   expect offers(edit weekday).map(offer => copy offer.cut(' ').0) == ["cor", "dewi", "bea"]
-  var weekend = planned(shifts + ["anna first 2027-03-06 2027-03-07"])
+  var weekend = at_six_in_2027(shifts + ["anna first 2027-03-06 2027-03-07"])
   expect offers(edit weekend).map(offer => copy offer.cut(' ').0) == ["dewi", "bea", "cor"]
 }
 
 test "the next duty takes in every duty that reaches into the recovery" {
-  var line = planned(["anna first now 08:00", "anna backup 16:59 20:00", "anna backup 21:00 22:00"])
+  var line =
+    at_six_in_2027(["anna first now 08:00", "anna backup 16:59 20:00", "anna backup 21:00 22:00"])
   _ = line.run("anna", ["report 01:00 05:00"])
   expect next_duty(line.state.roster.schedule("anna"), line.now + 10).spans
       .map(span => span.minutes())
@@ -76,7 +79,7 @@ test "the search finds exactly the pieces that trying them all does" (
 }
 
 test "a colleague is offered only a piece outside her time away" {
-  var line = planned(["anna first 08:00 20:00"])
+  var line = at_six_in_2027(["anna first 08:00 20:00"])
   _ = line.run("bea", ["away 11:00 11:01"])
   _ = line.run("cor", ["away now 20:00"])
   expect offers(edit line)
@@ -84,7 +87,8 @@ test "a colleague is offered only a piece outside her time away" {
 }
 
 test "the piece and the ranking count a minute once, whether she's away, recovering or both" {
-  var line = planned(["anna first 08:00 08:00", "bea backup 17:00 20:00", "cor backup 08:00 15:00"])
+  var line =
+    at_six_in_2027(["anna first 08:00 08:00", "bea backup 17:00 20:00", "cor backup 08:00 15:00"])
   _ = line.run("anna", ["away 08:00 17:00", "away 20:00 06:00"])
   _ = line.run("dewi", ["away 19:00 08:00"])
   expect offers(edit line) == [

@@ -58,6 +58,11 @@ pub fn Sample.run(edit self, user: Name, lines: [Str]) -> Text {
   reply
 }
 
+// The planner adds these shifts, each written as for `plan`.
+pub fn Sample.plan(edit self, shifts: [Str]) {
+  for shift in shifts { _ = @run("planner", ["plan {shift}"]) }
+}
+
 // Returns a reader's notices, without their times.
 pub fn Sample.heard(self, reader: Name) -> List<Text> {
   @state.notices.after(reader, 0)
@@ -78,19 +83,34 @@ pub fn Sample.restart(edit self, midwives: [Name]) {
   if not @state.roster.follows(@practice) { startup.update(edit @state, @practice, @now) }
 }
 
-// Returns a practice on Monday 2030-03-04 at noon, in which Anna has a day in each role.
-pub fn with_the_week() -> Sample {
-  at_noon([
-    "anna first 2030-03-05T08:00 08:00",
-    "cor backup 2030-03-05T08:00 08:00",
-    "dewi first 2030-03-07T08:00 08:00",
-    "anna backup 2030-03-07T08:00 08:00",
-  ])
+// ## Practices to start from. In each, nobody has any notices.
+
+// It's Monday 2027-03-01 at 06:00.
+pub fn at_six_in_2027(shifts: [Str]) -> Sample { planned_at("2027-03-01T06:00", shifts) }
+
+// It's Monday 2030-03-04 at 12:00.
+pub fn at_noon_in_2030(shifts: [Str]) -> Sample { planned_at("2030-03-04T12:00", shifts) }
+
+fn planned_at(time: Str, shifts: [Str]) -> Sample {
+  var sample = Sample { now: calendar.parse_time(time) }
+  sample.plan(shifts)
+  sample.clear_notices()
+  sample
 }
 
-// Returns that week with a swap of three parts, which waits for Cor, Bea and Dewi.
-pub fn with_the_swap() -> Sample {
-  var sample = with_the_week()
+// Anna is first call on Tuesday with Cor as backup, and is Dewi's backup on Thursday.
+pub const tuesday_and_thursday: List<Str> = [
+  "anna first 2030-03-05T08:00 08:00",
+  "cor backup 2030-03-05T08:00 08:00",
+  "dewi first 2030-03-07T08:00 08:00",
+  "anna backup 2030-03-07T08:00 08:00",
+]
+
+pub fn with_anna_on_tuesday_and_thursday() -> Sample { at_noon_in_2030(tuesday_and_thursday) }
+
+// Anna has proposed to give that Thursday to Cor, and half of that Tuesday each to Bea and Dewi.
+pub fn with_a_three_part_swap_waiting() -> Sample {
+  var sample = with_anna_on_tuesday_and_thursday()
   expect sample.run("anna", [
     "swap",
     "give cor backup 2030-03-07T08:00 08:00",
@@ -99,22 +119,5 @@ pub fn with_the_swap() -> Sample {
     "propose",
   ]) == "OK Swap 1 is waiting for cor, bea, dewi."
   sample.clear_notices()
-  sample
-}
-
-// Returns a practice on Monday 2030-03-04 at noon, with these shifts and no notices.
-pub fn at_noon(shifts: [Str]) -> Sample {
-  var sample = Sample { now: calendar.parse_time("2030-03-04T12:00") }
-  for shift in shifts { _ = sample.run("planner", ["plan {shift}"]) }
-
-  sample.clear_notices()
-  sample
-}
-
-// Returns a practice with these shifts, each written as for `plan`.
-pub fn planned(shifts: [Str]) -> Sample {
-  var sample = Sample {}
-  for shift in shifts { _ = sample.run("planner", ["plan {shift}"]) }
-
   sample
 }

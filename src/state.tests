@@ -2,7 +2,7 @@
 import ./hours { Hours, Span }
 import ./moves { Move }
 import ./rest { Rules }
-import ./sample { planned }
+import ./sample { at_six_in_2027 }
 
 fn is_allowed(before: State, after: State) -> Bool {
   var tx = saved_state.fake_tx("", Moment.epoch())
@@ -11,7 +11,7 @@ fn is_allowed(before: State, after: State) -> Bool {
 }
 
 test "a swap that has ended can't be changed" {
-  var line = planned([])
+  var line = at_six_in_2027([])
   _ = line.run("anna", ["swap", "take first 08:00 09:00", "propose"])
   expect is_allowed(State(), line.state)
 
@@ -64,7 +64,7 @@ fn propose_without_end(edit state: State, then: fn(edit Swap) fails Refusal) -> 
 }
 
 test "a midwife may propose 10,000 swaps, and reaching that doesn't stop a colleague's" {
-  var line = planned([])
+  var line = at_six_in_2027([])
   expect propose_without_end(edit line.state, swap => swap.call_off("anna")) == 10_000
   _ = line.run("bea", ["swap", "take first 08:00 09:00"])
   expect line.send("bea", "propose").ends_with("has taken effect.")
@@ -73,7 +73,7 @@ test "a midwife may propose 10,000 swaps, and reaching that doesn't stop a colle
 type Excess = waiting_swaps | lapsed_swaps | reports | time_away | notices
 
 test "whichever quota a midwife uses up, her colleagues can still cover a long night" {
-  var line = planned(["bea first 08:00 20:00"])
+  var line = at_six_in_2027(["bea first 08:00 20:00"])
   match each(Excess.all) {
     :waiting_swaps => _ = propose_without_end(edit line.state, _ => {})
     :lapsed_swaps => _ = propose_without_end(edit line.state, swap => swap.lapse())

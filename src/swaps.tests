@@ -1,6 +1,9 @@
 import ./calendar
 import ./replies { lines_starting }
-import ./sample { at_noon, planned, Sample, with_the_swap, with_the_week }
+import ./sample {
+  at_noon_in_2030, at_six_in_2027, Sample, with_a_three_part_swap_waiting,
+  with_anna_on_tuesday_and_thursday,
+}
 
 fn handing(from: Name, to: Name, role: Role, start: Str, end: Str) -> Move {
   Move { role, span: calendar.parse_span(start, end, Sample {}.now), from, to }
@@ -19,7 +22,7 @@ fn on_call(edit line: Sample, window: Str) -> Text {
 }
 
 test "nothing moves until the last of three agrees, and then everything does" {
-  var line = planned(["anna first 08:00 20:00", "cor backup 08:00 20:00"])
+  var line = at_six_in_2027(["anna first 08:00 20:00", "cor backup 08:00 20:00"])
   var swap = Swap("anna", [
     handing("anna", "bea", :first, "08:00", "20:00"),
     handing("cor", "anna", :backup, "08:00", "20:00"),
@@ -35,7 +38,7 @@ test "nothing moves until the last of three agrees, and then everything does" {
 }
 
 test "first call and backup can trade places" {
-  var line = planned(["anna first 08:00 20:00", "bea backup 08:00 20:00"])
+  var line = at_six_in_2027(["anna first 08:00 20:00", "bea backup 08:00 20:00"])
   var swap = Swap("anna", [
     handing("anna", "bea", :first, "08:00", "20:00"),
     handing("bea", "anna", :backup, "08:00", "20:00"),
@@ -45,7 +48,7 @@ test "first call and backup can trade places" {
 }
 
 test "if one part is no longer allowed at the last confirmation, no part happens" {
-  var line = planned(["anna first 08:00 10:00", "bea first 10:00 12:00"])
+  var line = at_six_in_2027(["anna first 08:00 10:00", "bea first 10:00 12:00"])
   var swap = Swap("anna", [
     handing("bea", "anna", :first, "10:00", "12:00"),
     handing("anna", "bea", :first, "08:00", "10:00"),
@@ -67,7 +70,7 @@ test "if one part is no longer allowed at the last confirmation, no part happens
 
 test "a swap whose hours have begun lapses, unless they may start late" {
   may_start_late = each(false, true)
-  var line = planned(["anna first 08:00 10:00"])
+  var line = at_six_in_2027(["anna first 08:00 10:00"])
   var swap =
     Swap("anna", [Move { ..handing("anna", "bea", :first, "08:00", "10:00"), may_start_late }])
   line.now += 121
@@ -80,7 +83,7 @@ test "a swap whose hours have begun lapses, unless they may start late" {
 }
 
 test "every part of a take that starts now may start late, even one that begins later" {
-  var line = at_noon(["bea first now 12:01", "cor first 12:01 13:00"])
+  var line = at_noon_in_2030(["bea first now 12:01", "cor first 12:01 13:00"])
   _ = line.run("anna", ["swap", "take first now 13:00", "propose", "withdraw 1 1"])
   line.now += 3
   expect line.run("cor", ["show 1", "confirm 1"]) == "OK Swap 1 has taken effect."
@@ -89,7 +92,7 @@ test "every part of a take that starts now may start late, even one that begins 
 }
 
 test "a midwife who has agreed can still call the swap off" {
-  var line = planned(["anna first 08:00 10:00"])
+  var line = at_six_in_2027(["anna first 08:00 10:00"])
   var swap = Swap("anna", [handing("anna", "bea", :first, "08:00", "10:00")])
   confirm(edit line, edit swap, ["anna"])
   swap.call_off("anna")
@@ -110,7 +113,7 @@ fn parts_and_status(edit line: Sample) -> List<Text> {
 }
 
 test "a part that's withdrawn is gone, and so is a colleague who has no other" {
-  var line = with_the_swap()
+  var line = with_a_three_part_swap_waiting()
   expect line.send("anna", "withdraw 1 1") == "OK Swap 1 is waiting for bea, dewi."
   for name in ["bea", "cor", "dewi"] { expect line.heard(Name(name)) == [withdrawal_of(thursday)] }
   expect line.heard("anna") == [] and line.heard("planner") == []
@@ -134,7 +137,7 @@ test "a part that's withdrawn is gone, and so is a colleague who has no other" {
 }
 
 test "a withdrawal that's refused changes nothing, and gets the first refusal that applies" {
-  var line = with_the_swap()
+  var line = with_a_three_part_swap_waiting()
   _ = line.run("cor", ["confirm 1"])
   before = parts_and_status(edit line)
   for (user, request, refusal) in [
@@ -159,7 +162,7 @@ test "a withdrawal that's refused changes nothing, and gets the first refusal th
 }
 
 test "what's left may be not allowed while it waits, and the last part can't be withdrawn" {
-  var line = with_the_swap()
+  var line = with_a_three_part_swap_waiting()
   _ = line.run("cor", ["away 2030-03-07T12:00 18:00"])
   expect line.send("anna", "withdraw 1 3") == "OK Swap 1 is waiting for cor, bea."
   expect line.send("anna", "show 1")
@@ -178,7 +181,7 @@ test "what's left may be not allowed while it waits, and the last part can't be 
 
 // Anna has proposed to give Tuesday to Bea and take an empty Monday, and has another draft open.
 fn with_an_empty_monday() -> Sample {
-  var line = with_the_week()
+  var line = with_anna_on_tuesday_and_thursday()
   _ = line.run("anna", [
     "swap",
     "give bea first 2030-03-05T08:00 08:00",
@@ -213,7 +216,7 @@ test "with nobody left to wait for, a swap can fail its last check" {
 }
 
 test "a swap doesn't lapse for the hours of a part that was withdrawn" {
-  var line = with_the_swap()
+  var line = with_a_three_part_swap_waiting()
   expect line.run("anna", ["withdraw 1 2", "withdraw 1 2"]) == "OK Swap 1 is waiting for cor."
   line.now = calendar.parse_time("2030-03-05T21:00")
   line.state.lapse_overdue_swaps(line.now)
@@ -222,7 +225,7 @@ test "a swap doesn't lapse for the hours of a part that was withdrawn" {
 }
 
 test "a withdrawal makes an overdue swap lapse, whichever part it names" {
-  var line = with_the_swap()
+  var line = with_a_three_part_swap_waiting()
   line.now = calendar.parse_time("2030-03-05T08:01")
   lapsed = "lapsed, as it wasn't agreed in time."
   expect line.send("bea", "withdraw 1 2").starts_with("ERR who")
@@ -238,7 +241,7 @@ test "a withdrawal makes an overdue swap lapse, whichever part it names" {
 
 // Anna has proposed to trade her Tuesday for Dewi's Thursday, and to make Bea backup then.
 fn with_a_trade() -> Sample {
-  var line = with_the_week()
+  var line = with_anna_on_tuesday_and_thursday()
   _ = line.run("anna", [
     "swap",
     "give dewi first 2030-03-05T08:00 08:00",
@@ -276,7 +279,7 @@ test "a confirmation counts only once she has been shown the swap since its late
 }
 
 test "a swap that she hasn't read can still be declined, lapse, or be confirmed by its proposer" {
-  var line = with_the_swap()
+  var line = with_a_three_part_swap_waiting()
   _ = line.run("anna", ["withdraw 1 1"])
   expect line.send("anna", "confirm 1") == "OK Swap 1 is waiting for bea, dewi."
   if each(false, true) {
@@ -289,7 +292,7 @@ test "a swap that she hasn't read can still be declined, lapse, or be confirmed 
 }
 
 test "a colleague who still has a part is told when her confirmation is cleared" {
-  var line = at_noon(["anna first 2030-03-05T08:00 08:00"])
+  var line = at_noon_in_2030(["anna first 2030-03-05T08:00 08:00"])
   _ = line.run("anna", [
     "swap",
     "give bea first 2030-03-05T08:00 16:00",
