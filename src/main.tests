@@ -6,60 +6,16 @@ import server/scenarios {
 }
 import ./calendar
 import ./replies { lines_not_starting, lines_starting }
+import ./scenes {
+  ask, everyone, first_call, open_practice, receive, restart, run, send, set_clock, settings_for,
+  sign_in, sign_in_all, sign_in_on, status_of, token_of, warnings_for,
+}
 
 with scenarios
 
-const everyone: List<Text> = ["anna", "bea", "cor", "dewi", "planner"]
-
-fn token_of(name: Str) -> Text { "the-secret-token-of-{name}" }
-
-fn tokens_for(names: [Text]) -> Text {
-  "TOKENS={names.map(name => "{name}:{token_of(name)}").join(",")}"
-}
-
-fn with_server(flags: [Str] = [], scene: fn()) {
-  setting = tokens_for(everyone)
-  var settings: List<Str> = ["--listen", "127.0.0.1:8090", setting]
-  settings.extend(flags)
-  scenarios.run(main, settings: settings, scene)
-}
-
-// Sends a line on the named connection, which stays open, and returns what arrives.
-fn send(connection: Str, line: Str) -> Text {
-  write_bytes(connection, "{line}\n", 10s).bytes().utf8_lossy().trim_end()
-}
-
-fn receive(connection: Str) -> Text {
-  write_bytes(connection, "", 200ms).bytes().utf8_lossy().trim_end()
-}
-
-// Opens a connection that's named after its user.
-fn sign_in(name: Str) -> Text {
-  _ = receive(name)  // After a restart, this finds the old connection closed.
-  send(name, "login {token_of(name)}")
-}
-
-// Returns the reply's last line, which begins with OK or ERR.
-fn status_of(connection: Str, line: Str) -> Text {
-  lines_starting(send(connection, line), ["OK", "ERR"]).last() else ""
-}
-
-fn run(connection: Str, lines: [Str]) {
-  for line in lines { expect status_of(connection, line).starts_with("OK") }
-}
-
-// Signs everyone in. Anna is first call from noon, and Bea from 14:00 to 16:00.
-fn open_practice() {
-  for name in everyone { _ = sign_in(name) }
-  run("planner", ["plan anna first 12:00 14:00", "plan bea first 14:00 16:00"])
-}
-
-// Returns who is first call in each shift from 12:00 to 16:00, as a new connection sees it.
-fn first_call() -> Text {
-  _ = send("reader", "login {token_of("dewi")}")
-  lines_starting(send("reader", "roster 12:00 16:00"), ["first"])
-    .map(text => text.words().last() else "")
-    .join(" ")
+pub fn with_server(flags: [Text] = [], scene: fn()) {
+  settings = settings_for(flags)
+  scenarios.run(main, settings: settings.map(setting => setting[..]), scene)
 }
 
 test "only a right token gets past the first line" {
@@ -75,7 +31,7 @@ test "only a right token gets past the first line" {
 
 test "a typo leaves the console open, and quit or a line that's too long closes it" {
   with_server(() => {
-    for name in ["anna", "bea"] { _ = sign_in(name) }
+    sign_in_all(["anna", "bea"])
     expect send("anna", "reprot").starts_with("ERR usage")
     reply = write_bytes("anna", "\r\nquit\r\n", 1s)
     expect reply.bytes() == "OK Goodbye.\n" and reply.is_closed()
@@ -94,11 +50,8 @@ test "reported work survives a power failure" {
   })
 }
 
-// Returns the roster, its gaps and the waiting swaps, without any notices.
-fn everything() -> Text {
-  ["roster 12:00 20:00", "gaps 12:00 20:00", "swaps"]
-    .map(query => send("dewi", query).lines().filter(text => not text.starts_with("*")).join("\n"))
-    .join("\n")
+fn roster_gaps_and_swaps() -> List<Text> {
+  ["roster 12:00 20:00", "gaps 12:00 20:00", "swaps"].map(query => ask("dewi", query))
 }
 
 test "each kind of change that was answered with OK survives a power failure" {
@@ -118,16 +71,14 @@ test "each kind of change that was answered with OK survives a power failure" {
       ("planner", ["unaway bea 14:00 15:00"]),
     ]
     for (user, lines) in changes {
-      before = everything()
+      before = roster_gaps_and_swaps()
       run(user, lines)
-      confirmed = everything()
+      confirmed = roster_gaps_and_swaps()
       expect confirmed != before
 
       power_loss()
-      start([])
-      for name in everyone { _ = sign_in(name) }
-
-      expect everything() == confirmed
+      restart()
+      expect roster_gaps_and_swaps() == confirmed
     }
   })
 }
@@ -152,20 +103,12 @@ test "the practice sets its own rest rules" {
   })
 }
 
-// Starts the line again on the same data, with these flags, and signs everyone in.
-fn restart_with(flags: [Text]) {
-  var args: List<Text> = ["--listen", "127.0.0.1:8090"]
-  args.extend(flags)
-  start(args)
-  for name in everyone { _ = sign_in(name) }
-}
-
 test "a longer recovery applies to a night that's already reported" {
   with_server(() => {
     open_practice()
     run("planner", ["plan bea first 18:00 20:00"])
     run("cor", ["report 01:00 05:00", "swap", "take first 18:00 20:00", "propose"])
-    restart_with(["--recovery", "24"])
+    restart(["--recovery", "24"])
     expect status_of("bea", "confirm 1").contains("failed its last check: cor is recovering")
   })
 }
@@ -174,10 +117,10 @@ test "everyone is told once if a new setting leaves hours uncovered" {
   with_server(() => {
     open_practice()
     run("anna", ["report 02:00 05:00"])
-    for _ in 0..2 { restart_with(["--long-night", "3"]) }
+    for _ in 0..2 { restart(["--long-night", "3"]) }
 
     for name in ["anna", "bea", "planner"] {
-      notices = send("{name}'s phone", "login {token_of(name)}")
+      notices = sign_in_on("{name}'s phone", name)
       expect notices.count("anna had a long night, so 2h of her duty is uncovered.") == 1
     }
   })
@@ -187,7 +130,7 @@ test "whatever fails as new settings are applied, the line never answers by the 
   with_server(() => {
     open_practice()
     run("anna", ["report 02:00 05:00"])
-    simulate(() => start(["--listen", "127.0.0.1:8090", "--long-night", "3"]))
+    simulate(() => start(settings_for(["--long-night", "3"])))
     _ = sign_in("dewi")
     expect send("dewi", "gaps 12:00 14:00").contains("(2h), anna is recovering.")
   })
@@ -198,12 +141,12 @@ test "on a full disk, the line starts with the same settings, but not with ones 
     open_practice()
     run("anna", ["report 02:00 05:00"])
     set_disk_fault(:full)
-    restart_with([])
+    restart()
     expect first_call() == "anna bea"
 
     send_sigterm()
     since = checkpoint()
-    start(["--listen", "127.0.0.1:8090", "--long-night", "3"])
+    start(settings_for(["--long-night", "3"]))
     expect since.exit_codes() == [1]
   })
 }
@@ -217,11 +160,9 @@ fn Settings.flags(self) -> List<Text> {
   ["--long-night", "{@long_night}", "--recovery", "{@recovery}"]
 }
 
-// Returns Anna's recovery dialogue and the day's gaps, without any notices.
+// Returns the day's gaps and Anna's recovery dialogue.
 fn after_her_night() -> List<Text> {
-  ["gaps now 10:00", "recover"]
-    .flat_map(request => send("anna", request).lines().map(text => copy text))
-    .filter(text => not text.starts_with("*"))
+  ["gaps now 10:00", "recover"].map(request => ask("anna", request))
 }
 
 test "the line answers by today's settings, whatever they were when the work was reported" (
@@ -231,42 +172,17 @@ test "the line answers by today's settings, whatever they were when the work was
 ) {
   set_time_limit(120s)
   reports = [("anna", "0{8 - hours_worked}:00 08:00"), ("cor", "02:00 05:00")]
-  with_server(earlier.flags().map(flag => flag[..]), () => {
-    for name in everyone { _ = sign_in(name) }
+  with_server(earlier.flags(), () => {
+    sign_in_all(everyone)
     run("planner", ["plan anna first 12:00 09:00"])
     for (name, work) in reports { run(name, ["report {work}"]) }
 
-    restart_with(today.flags())
+    restart(today.flags())
     seen = after_her_night()
     for (name, work) in reports { run(name, ["unreport {work}", "report {work}"]) }
 
     expect seen == after_her_night()
   })
-}
-
-fn set_clock(time: Str) {
-  move_clock(Moment.from_seconds(60 * calendar.parse_time(time)) - Clock.now())
-}
-
-// Starts the line again without these midwives in TOKENS, and signs the others in.
-fn restart_without(gone: [Text]) {
-  staying = everyone.filter(name => not gone.has(name))
-  start([tokens_for(staying)])
-  for name in staying { _ = sign_in(name) }
-}
-
-// Returns the reply, without any notices.
-fn ask(connection: Str, line: Str) -> Text {
-  lines_not_starting(send(connection, line), ["*"]).join("\n")
-}
-
-// Returns the notices about uncovered duty that a reader gets at a sign-in, without their times.
-fn warnings_for(reader: Str) -> List<Text> {
-  notices = send("phone", "login {token_of(reader)}") + receive("phone")
-  close("phone")
-  notices.lines()
-    .filter(text => text.contains("Type: gaps"))
-    .map(text => copy text["* Mon 2027-03-01T10:00 ".size..])
 }
 
 const her_gaps = "gaps 2030-03-05T08:00 08:00"
@@ -277,7 +193,7 @@ fn dewi_leaves() {
   _ = sign_in("planner")
   run("planner", ["plan dewi first 08:00 08:00", "plan cor backup 08:00 08:00"])
   set_clock("2030-03-05T12:00")
-  restart_without(["dewi"])
+  restart(without: ["dewi"])
 }
 
 test "the duty of a midwife who has left is uncovered until she's back, and everyone is told once" {
@@ -286,7 +202,7 @@ test "the duty of a midwife who has left is uncovered until she's back, and ever
     for is_second_start in [false, true] {
       if is_second_start {
         set_clock("2030-03-05T14:00")
-        restart_without(["dewi"])
+        restart(without: ["dewi"])
       }
 
       expect ask("anna", her_gaps) == """
@@ -306,7 +222,7 @@ test "the duty of a midwife who has left is uncovered until she's back, and ever
     }
 
     set_clock("2030-03-05T15:00")
-    restart_without([])
+    restart()
     expect ask("anna", her_gaps) == """
       Uncovered: first call Tue 2030-03-05T12:00 to Tue 2030-03-05T15:00 (3h), dewi has left.
       OK Uncovered minutes: first call 180, backup 0.
@@ -336,7 +252,7 @@ test "the hours of a midwife who has left can be taken once the planner has free
 test "whatever fails as a midwife leaves, she doesn't count as cover, and the warning comes once" {
   with_server(() => {
     open_practice()
-    simulate(() => start([tokens_for(["bea", "dewi", "planner"])]))
+    simulate(() => start(settings_for(without: ["anna", "cor"])))
     _ = sign_in("dewi")
     expect ask("dewi", "gaps 12:00 14:00").contains("(2h), anna has left.")
     expect warnings_for("bea") == [
@@ -348,14 +264,14 @@ test "whatever fails as a midwife leaves, she doesn't count as cover, and the wa
 test "on a full disk, the line starts without a midwife only if it has saved that she left" {
   with_server(() => {
     open_practice()
-    restart_without(["anna"])
+    restart(without: ["anna"])
     set_disk_fault(:full)
-    restart_without(["anna"])
+    restart(without: ["anna"])
     expect ask("dewi", "gaps 12:00 14:00").contains("(2h), anna has left.")
 
     send_sigterm()
     since = checkpoint()
-    start([tokens_for(each(everyone, ["dewi", "planner"]))])
+    start(settings_for(without: each(List<Text>(), ["anna", "bea", "cor"])))
     expect since.exit_codes() == [1]
   })
 }
@@ -385,21 +301,21 @@ test "whoever leaves or comes back, an hour is covered just if its midwife is th
 ) {
   set_time_limit(120s)
   with_server(() => {
-    for name in everyone { _ = sign_in(name) }
+    sign_in_all(everyone)
     run("planner", ["plan dewi first 12:00 00:00", "plan cor backup 12:00 00:00"])
     run("dewi", ["report 01:00 05:00"])
 
     // For each hour from noon, the midwives that the latest start until then was without.
     var hour = 0, gone = List.filled(12, List<Text>())
-    for restart in restarts.first_items(5) {
-      hour += restart.after_hours
+    for drawn in restarts.first_items(5) {
+      hour += drawn.after_hours
       var names = List<Text>()
-      if not restart.has_cor { names.push("cor") }
-      if not restart.has_dewi { names.push("dewi") }
+      if not drawn.has_cor { names.push("cor") }
+      if not drawn.has_dewi { names.push("dewi") }
       for later in hour..12 { gone[later] = names }
 
       set_clock("2027-03-01T{12 + hour}:00")
-      restart_without(names)
+      restart(without: names)
     }
 
     for (role, name, rested_from) in [("first call", "dewi", 5), ("backup", "cor", 0)] {
@@ -481,7 +397,7 @@ test "if a long night crosses with the last confirmation, the swap fails or the 
 test "of two reports at once, the later lists their overlap and warns of what they add up to" {
   with_server(["--max-week", "4"], () => {
     open_practice()
-    _ = send("phone", "login {token_of("anna")}")
+    _ = sign_in_on("phone", "anna")
     (desk, phone) = simulate(
       only: [],
       () => tasks.all(
@@ -562,7 +478,7 @@ test "a notice arrives unasked, and again at each sign-in until it's cleared" {
     start([])
     expect sign_in("cor").ends_with(notice)
     expect send("cor", "clear") == "OK 1 cleared."
-    expect not send("phone", "login {token_of("cor")}").contains("*")
+    expect not sign_in_on("phone", "cor").contains("*")
   })
 }
 
@@ -581,7 +497,7 @@ test "a long night ends in a replacement" {
 test "a second call-out and a day's work only add to the hours that a long night leaves uncovered" {
   with_server(() => {
     set_clock("2030-03-05T00:00")
-    for name in everyone { _ = sign_in(name) }
+    sign_in_all(everyone)
     run("planner", ["plan anna first now 2030-03-06T12:00", "plan cor backup now 2030-03-06T12:00"])
     request = "gaps 2030-03-05 2030-03-06T12:00"
 
@@ -632,7 +548,7 @@ test "a swap that isn't agreed in time lapses by itself, and stays so if the clo
 test "time away joins up, can be taken back in part, and survives a power failure" {
   with_server(() => {
     set_clock("2030-03-04T12:00")
-    for name in everyone { _ = sign_in(name) }
+    sign_in_all(everyone)
     expect send("bea", "away 2030-03-05 2030-03-06")
       == "OK bea is away Tue 2030-03-05T00:00 to Wed 2030-03-06T00:00 (24h)."
     run("bea", ["away 2030-03-06 2030-03-08"])
@@ -642,7 +558,7 @@ test "time away joins up, can be taken back in part, and survives a power failur
     for name in everyone { expect receive(name) == "" }
 
     power_loss()
-    restart_with([])
+    restart()
     expect send("cor", "aways") == """
       Away: bea Tue 2030-03-05T00:00 to Wed 2030-03-06T08:00 (32h)
       Away: bea Wed 2030-03-06T20:00 to Fri 2030-03-08T00:00 (28h)
@@ -689,7 +605,7 @@ test "whatever fails, time away is saved with its warning or not at all, and is 
     open_practice()
     reply = simulate(() => status_of("anna", "away 12:00 14:00"))
     wait(10s)
-    notices = send("reader", "login {token_of("dewi")}") + receive("reader")
+    notices = sign_in_on("reader", "dewi") + receive("reader")
     was_saved = ask("reader", "gaps 12:00 14:00").contains("(2h), anna is away.")
     expect notices.count("anna is away, so 2h of her duty is uncovered") == Int(was_saved)
     expect was_saved or not reply.starts_with("OK")
@@ -699,7 +615,7 @@ test "whatever fails, time away is saved with its warning or not at all, and is 
 test "a withdrawal survives a power failure, and so does the need to read what's left" {
   with_server(() => {
     set_clock("2030-03-04T12:00")
-    for name in everyone { _ = sign_in(name) }
+    sign_in_all(everyone)
     run("planner", [
       "plan anna first 2030-03-05T08:00 08:00",
       "plan cor backup 2030-03-05T08:00 08:00",
@@ -724,7 +640,7 @@ test "a withdrawal survives a power failure, and so does the need to read what's
     for name in ["anna", "planner"] { expect receive(name) == "" }
 
     power_loss()
-    restart_with([])
+    restart()
     expect status_of("bea", "confirm 1").starts_with("ERR swap: A part of that swap was withdrawn")
     shown = ask("bea", "show 1")
     expect lines_starting(shown, ["Part"]).join("\n") == """
@@ -754,7 +670,7 @@ test "of two withdrawals at once, from her phone and her desk, only one takes ou
   with_server(() => {
     open_practice()
     run("anna", ["swap", "give cor first 12:00 13:00", "give dewi first 13:00 14:00", "propose"])
-    _ = send("phone", "login {token_of("anna")}")
+    _ = sign_in_on("phone", "anna")
     (desk, phone) = simulate(
       only: [],
       () => tasks.all(
@@ -774,7 +690,7 @@ test "whatever fails, a withdrawal is saved with its notice and its last check o
     run("anna", ["swap", "give dewi first 12:00 14:00", "take first 14:00 16:00", "propose"])
     reply = simulate(() => status_of("anna", "withdraw 1 1"))
     wait(10s)
-    notices = send("phone", "login {token_of("dewi")}") + receive("phone")
+    notices = sign_in_on("phone", "dewi") + receive("phone")
     shown = ask("phone", "show 1")
     seen = (first_call(), shown.count("Part "), notices.count("anna withdrew a part"))
     was_saved = seen == ("anna", 1, 1) and shown.ends_with("has taken effect.")

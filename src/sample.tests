@@ -98,15 +98,15 @@ fn planned_at(time: Str, shifts: [Str]) -> Sample {
   sample
 }
 
-// Anna is first call on Tuesday with Cor as backup, and is Dewi's backup on Thursday.
-pub const tuesday_and_thursday: List<Str> = [
-  "anna first 2030-03-05T08:00 08:00",
-  "cor backup 2030-03-05T08:00 08:00",
-  "dewi first 2030-03-07T08:00 08:00",
-  "anna backup 2030-03-07T08:00 08:00",
-]
-
-pub fn with_anna_on_tuesday_and_thursday() -> Sample { at_noon_in_2030(tuesday_and_thursday) }
+// Anna is first call on Tuesday 2030-03-05 with Cor as backup, and is Dewi's backup that Thursday.
+pub fn with_anna_on_tuesday_and_thursday() -> Sample {
+  at_noon_in_2030([
+    "anna first 2030-03-05T08:00 08:00",
+    "cor backup 2030-03-05T08:00 08:00",
+    "dewi first 2030-03-07T08:00 08:00",
+    "anna backup 2030-03-07T08:00 08:00",
+  ])
+}
 
 // Anna has proposed to give that Thursday to Cor, and half of that Tuesday each to Bea and Dewi.
 pub fn with_a_three_part_swap_waiting() -> Sample {
