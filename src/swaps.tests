@@ -99,6 +99,76 @@ test "a midwife who has agreed can still call the swap off" {
   expect confirm(edit line, edit swap, ["bea"]) fails Refusal { code: :swap, .. }
 }
 
+// ## Proposing and answering
+
+test "a swap waits for the colleagues in it" {
+  var line = at_six_in_2027(["anna first 08:00 20:00", "cor backup 20:00 22:00"])
+  expect line.run("anna", [
+    "swap",
+    "give bea first 12:00 20:00",
+    "take backup 21:00 22:00",
+    "propose",
+  ]) == "OK Swap 1 is waiting for bea, cor."
+  expect line.send("anna", "propose").starts_with("ERR draft")
+  expect line.send("cor", "confirm 1") == "OK Swap 1 is waiting for bea."
+  expect line.send("dewi", "decline 1").starts_with("ERR who")
+  expect line.send("dewi", "confirm 2").starts_with("ERR swap")
+  expect line.send("dewi", "swaps") == "Swap 1 by anna is waiting for bea.\nOK 1 waiting."
+  expect line.send("bea", "show 1").contains("The rest rules hold.")
+  expect line.send("bea", "confirm 1") == "OK Swap 1 has taken effect."
+  expect line.send("bea", "confirm 1") == "ERR swap: That swap has taken effect."
+  expect line.send("dewi", "swaps") == "OK 0 waiting."
+}
+
+test "taking empty hours needs nobody else, but does need rest" {
+  var line = at_six_in_2027([])
+  _ = line.run("anna", ["swap", "take first now 12:00", "take first 12:00 2027-03-04"])
+  expect line.send("anna", "propose").starts_with("ERR rest")
+  expect line.run("anna", ["drop 2", "propose"]) == "OK Swap 1 has taken effect."
+}
+
+test "a swap that fails its last check stays failed" {
+  var line = at_six_in_2027(["anna first 08:00 20:00"])
+  _ = line.run("anna", ["swap", "give bea first 08:00 20:00", "propose"])
+  _ = line.run("bea", ["report 01:00 05:00"])
+  expect line.send("bea", "confirm 1")
+    .starts_with("ERR swap: Swap 1 failed its last check: bea is recovering")
+  _ = line.run("bea", ["unreport 01:00 05:00"])
+  expect line.send("bea", "confirm 1").starts_with("ERR swap: That swap failed")
+}
+
+test "a midwife has at most 20 swaps waiting" {
+  var line = at_six_in_2027(["anna first 08:00 20:00"])
+  for _ in 0..20 {
+    _ = line.run("anna", ["swap", "give bea first 08:00 20:00", "propose"])
+  }
+
+  _ = line.run("anna", ["swap", "give bea first 08:00 20:00"])
+  expect line.send("anna", "propose").starts_with("ERR full")
+  expect line.send("bea", "decline 7") == "OK Swap 7 was called off by bea."
+  expect line.send("anna", "propose") == "OK Swap 21 is waiting for bea."
+}
+
+test "a swap that needs the answer of a midwife who has left is refused" {
+  var line = at_six_in_2027(["dewi first 08:00 20:00"])
+  _ = line.run("anna", ["swap", "take first 08:00 20:00"])
+  line.practice.midwives = ["anna", "bea", "cor"]
+  expect line.send("anna", "propose") == "ERR who: dewi has left the practice."
+
+  // The planner can free the hours.
+  _ = line.run("planner", ["unplan dewi first 08:00 20:00"])
+  expect line.run("anna", ["drop 1", "take first 08:00 20:00", "propose"])
+    == "OK Swap 1 has taken effect."
+}
+
+test "a swap that she agreed to before she left still moves her hours" {
+  var line = at_six_in_2027(["dewi first 08:00 20:00"])
+  _ = line.run("dewi", ["swap", "give anna first 08:00 20:00", "propose"])
+  line.restart(["anna", "bea", "cor"])
+  expect line.send("anna", "confirm 1") == "OK Swap 1 has taken effect."
+  expect line.send("anna", "gaps 08:00 20:00").contains("first call 0,")
+}
+
 // ## Withdrawing a part
 
 const thursday = "anna -> cor: backup Thu 2030-03-07T08:00 to Fri 2030-03-08T08:00 (24h)"
