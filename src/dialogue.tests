@@ -1,5 +1,5 @@
 import ./replies { lines_starting }
-import ./sample { at_six_in_2027, with_anna_on_tuesday_and_thursday }
+import ./sample { at_noon_in_2030, at_six_in_2027, with_anna_on_tuesday_and_thursday }
 
 test "a long night opens a dialogue, whose picks become a swap" {
   var line =
@@ -165,6 +165,18 @@ test "cover lists what's left of her duty in order of time, and a pick may start
     """)
   _ = line.run("anna", ["propose"])
   expect line.send("bea", "confirm 1") == "OK Swap 1 has taken effect."
+}
+
+test "the recovery dialogue lists her duty by role, and cover lists the same duty by time" {
+  var line = at_noon_in_2030(["anna backup 13:00 15:00", "anna first 15:00 17:00"])
+  expect lines_starting(line.send("anna", "report 01:00 05:30"), ["Next duty"]) == [
+    "Next duty: first call Mon 2030-03-04T15:00 to Mon 2030-03-04T17:00 (2h)",
+    "Next duty: backup Mon 2030-03-04T13:00 to Mon 2030-03-04T15:00 (2h)",
+  ]
+  expect lines_starting(line.send("anna", "cover 13:00 17:00"), ["To cover"]) == [
+    "To cover: backup Mon 2030-03-04T13:00 to Mon 2030-03-04T15:00 (2h)",
+    "To cover: first call Mon 2030-03-04T15:00 to Mon 2030-03-04T17:00 (2h)",
+  ]
 }
 
 test "each dialogue replaces the other, and cover its own, saying so only if parts are lost" {

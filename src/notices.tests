@@ -69,6 +69,23 @@ test "a midwife is told what the planner does to her time away, and nobody of wh
   expect line.heard("anna") == [] and line.heard("planner") == []
 }
 
+test "only she is told of an unplan, or of the planner's away that changes nothing" {
+  var line = at_noon_in_2030(["anna first 2030-03-05T08:00 08:00"])
+  others = line.everyone().filter(name => name != "anna")
+  night = "first call Tue 2030-03-05T20:00 to Wed 2030-03-06T08:00 (12h)."
+  expect line.send("planner", "unplan anna first 2030-03-05T20:00 08:00") == "OK Nobody is {night}"
+  expect line.heard("anna") == ["The planner took you off {night}"]
+  expect others.all(name => line.heard(name) == [])
+
+  request = "away anna 2030-03-05T08:00 12:00"
+  reply = line.run("planner", [request])
+  line.clear_notices()
+  expect line.send("planner", request) == reply
+  expect line.heard("anna")
+    == ["The planner marked you away Tue 2030-03-05T08:00 to Tue 2030-03-05T12:00 (4h)."]
+  expect others.all(name => line.heard(name) == [])
+}
+
 test "everyone else is told when she's away for more of her duty, and of all of it in the span" {
   var line = with_anna_on_tuesday_and_thursday()
   _ = line.run("anna", [

@@ -1,4 +1,5 @@
-import ./sample { at_six_in_2027, Sample }
+import ./replies { lines_starting }
+import ./sample { at_noon_in_2030, at_six_in_2027, Sample }
 
 // Anna reports a long night. Returns the offers for her next duty.
 fn offers(edit line: Sample) -> List<Text> {
@@ -31,6 +32,27 @@ test "among equals the lightest week comes first, but for a weekend the fewest w
   expect offers(edit weekday).map(offer => copy offer.cut(' ').0) == ["cor", "dewi", "bea"]
   var weekend = at_six_in_2027(shifts + ["anna first 2027-03-06 2027-03-07"])
   expect offers(edit weekend).map(offer => copy offer.cut(' ').0) == ["dewi", "bea", "cor"]
+}
+
+test "for weekends in two quarters, the ranking counts the weekend hours of the first" {
+  var line = at_noon_in_2030([
+    "anna first 2030-03-30T08:00 20:00",
+    "anna first 2030-04-06T08:00 20:00",
+    "bea first 2030-03-09T08:00 20:00",
+    "dewi first 2030-03-16T08:00 14:00",
+    "cor first 2030-04-20T08:00 08:00",
+  ])
+  for (from, ranking) in [
+    ("2030-03-30", [("cor", 0), ("dewi", 6), ("bea", 12)]),
+    ("2030-04-01", [("bea", 0), ("dewi", 0), ("cor", 24)]),
+  ] {
+    choices = lines_starting(line.send("anna", "cover {from} 2030-04-07"), ["Choice"])
+    expect choices.size == ranking.size
+    for index, (name, weekend_hours) in ranking {
+      expect choices[index].starts_with("Choice {index + 1}: {name},")
+      expect choices[index].ends_with("weekends so far {weekend_hours}h.")
+    }
+  }
 }
 
 test "the next duty takes in every duty that reaches into the recovery" {

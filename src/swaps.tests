@@ -137,6 +137,22 @@ test "a swap that fails its last check stays failed" {
   expect line.send("bea", "confirm 1").starts_with("ERR swap: That swap failed")
 }
 
+test "a swap's parts are checked in their order" {
+  var line = at_noon_in_2030([
+    "anna first 2030-03-05T08:00 08:00",
+    "bea backup 2030-03-06T08:00 2030-03-08T08:00",
+  ])
+  _ = line.run("cor", ["away 2030-03-05T12:00 13:00"])
+  to_bea = "give bea first 2030-03-05T20:00 08:00"
+  _ = line.run("anna", ["swap", to_bea, "give cor first 2030-03-05T08:00 20:00"])
+  expect line.send("anna", "propose")
+    == "ERR rest: bea would get no rest Tue 2030-03-05T20:00 to Fri 2030-03-08T08:00 (60h), and the limit is 49h."
+
+  _ = line.run("anna", ["drop 1", to_bea])
+  expect line.send("anna", "propose")
+    == "ERR away: cor is away Tue 2030-03-05T12:00 to Tue 2030-03-05T13:00 (1h)."
+}
+
 test "a midwife has at most 20 swaps waiting" {
   var line = at_six_in_2027(["anna first 08:00 20:00"])
   for _ in 0..20 {
@@ -167,6 +183,28 @@ test "a swap that she agreed to before she left still moves her hours" {
   line.restart(["anna", "bea", "cor"])
   expect line.send("anna", "confirm 1") == "OK Swap 1 has taken effect."
   expect line.send("anna", "gaps 08:00 20:00").contains("first call 0,")
+}
+
+// Anna has proposed to give Tuesday's day to Bea and its night to Cor. Bea confirmed, and then
+// left.
+fn with_a_taker_who_has_left() -> Sample {
+  var line = at_noon_in_2030(["anna first 2030-03-05T08:00 08:00"])
+  _ = line.run("anna", [
+    "swap",
+    "give bea first 2030-03-05T08:00 20:00",
+    "give cor first 2030-03-05T20:00 08:00",
+    "propose",
+  ])
+  _ = line.run("bea", ["confirm 1"])
+  line.restart(["anna", "cor", "dewi"])
+  line
+}
+
+test "a swap fails its last check if a midwife who agreed to take hours has left" {
+  var line = with_a_taker_who_has_left()
+  expect line.send("cor", "confirm 1")
+    == "ERR swap: Swap 1 failed its last check: bea has left the practice."
+  expect on_call(edit line, "2030-03-05T08:00 08:00") == "anna (nobody)"
 }
 
 // ## Withdrawing a part
@@ -385,4 +423,16 @@ test "a colleague who still has a part is told when her confirmation is cleared"
   _ = line.run("anna", ["withdraw 1 2"])
   expect line.heard("bea")
     == [withdrawal_of("anna -> cor: first call Tue 2030-03-05T16:00 to Wed 2030-03-06T00:00 (8h)")]
+}
+
+test "a withdrawal clears the confirmation of a midwife who has left, and she's told on her return" {
+  var line = with_a_taker_who_has_left()
+  expect line.send("anna", "withdraw 1 2") == "OK Swap 1 is waiting for bea."
+
+  line.restart(["anna", "bea", "cor", "dewi"])
+  expect line.heard("bea").last()
+    == "anna withdrew a part of swap 1: anna -> cor: first call Tue 2030-03-05T20:00 to Wed 2030-03-06T08:00 (12h). Your confirmation no longer counts. Type: show 1, then confirm 1"
+  expect line.send("bea", "confirm 1")
+    == "ERR swap: A part of that swap was withdrawn, so read it first. Type: show 1"
+  expect line.run("bea", ["show 1", "confirm 1"]) == "OK Swap 1 has taken effect."
 }
