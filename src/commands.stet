@@ -70,8 +70,8 @@ fn propose(edit state: State, context: Context, parts: [Move]) -> Text {
 
   // Nobody is asked to agree to a swap that can't happen now.
   parties = swaps.parties(parts)
-  if parties.first_where(name => not context.practice.midwives.has(name)) is some(gone) {
-    fail Problem.has_left(gone)
+  if parties.first_where(name => not context.practice.midwives.has(name)) is some(leaver) {
+    fail Problem.has_left(leaver)
   }
 
   _ = moves.make_checked(state.roster, parts, context.practice, context.now)

@@ -32,11 +32,11 @@ spec fn Gap.is_true_of(self, roster: Roster) -> Bool {
   roster.agrees_with(@shift) and every minute: Int {
     if @shift.midwife is some(midwife) and @shift.span.has(minute) {
       match @cause {
-        :left => if roster.shares_no_role() { roster.is_absent(midwife, minute) }
-        :away => not roster.is_absent(midwife, minute)
+        :left => if roster.shares_no_role() { roster.has_left_at(midwife, minute) }
+        :away => not roster.has_left_at(midwife, minute)
           and if roster.shares_no_role() { roster.is_away(midwife, minute) }
         :recovering => roster.is_recovering(midwife, minute)
-          and not roster.is_absent(midwife, minute)
+          and not roster.has_left_at(midwife, minute)
           and not roster.is_away(midwife, minute)
       }
     }

@@ -20,7 +20,7 @@ test "uncovered minutes are real minutes when the clocks change" {
   expect line.send("bea", "gaps").ends_with("first call 10080, backup 10080.")
 }
 
-test "setting the clock back doesn't move an absence, and nobody is given hours in one" {
+test "setting the clock back doesn't move her leaving or return, and she gets no hours between" {
   var line = at_six_in_2027(["dewi first now 09:00"])
   line.now += 120
   line.restart(["anna"])

@@ -35,7 +35,7 @@ type Model {
   holders: List<List<Int>>,
   worked: List<List<Bool>>,
   recovering: List<List<Bool>>,
-  absent: List<List<Bool>>,
+  left: List<List<Bool>>,
   away: List<List<Bool>>,
   proposals: List<Proposal> = [],
 }
@@ -49,7 +49,7 @@ fn Model.new(period: Period, rules: Rules) -> Model {
     holders,
     worked: never_so,
     recovering: never_so,
-    absent: never_so,
+    left: never_so,
     away: never_so,
   }
 }
@@ -88,7 +88,7 @@ fn Model.set_work(edit self, who: Int, start: Int, end: Int, has_worked: Bool) {
   }
 }
 
-fn Model.has_left(self, who: Int) -> Bool { who != nobody and @absent[who][@now] }
+fn Model.has_left(self, who: Int) -> Bool { who != nobody and @left[who][@now] }
 
 fn Model.staying(self) -> List<Int> { numbers(0, 4).filter(who => not @has_left(who)) }
 
@@ -353,7 +353,7 @@ fn Model.warning(self, who: Int) -> Text {
 // Restarts the line with all four midwives, or with all but one.
 fn restart(edit line: Sample, edit model: Model, without: Int) {
   for who in 0..4 {
-    for hour in model.now..model.period.size() { model.absent[who][hour] = who == without }
+    for hour in model.now..model.period.size() { model.left[who][hour] = who == without }
   }
 
   for edit proposal in model.proposals { proposal.readers = [] }
@@ -411,7 +411,7 @@ fn Model.runs(
 fn Model.reason(self, role: Int, hour: Int) -> Text? {
   who = @holders[role][hour]
   if who == nobody { return "nobody is on" }
-  if @absent[who][hour] { return "{names[who]} has left" }
+  if @left[who][hour] { return "{names[who]} has left" }
   if @away[who][hour] { return "{names[who]} is away" }
   if @recovering[who][hour] { return "{names[who]} is recovering" }
   none

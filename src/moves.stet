@@ -131,7 +131,7 @@ pub fn make_checked(roster: Roster, moves: [Move], practice: Practice, now: Minu
 
 // ## Lemmas
 
-// Whoever takes a minute isn't recovering, absent or away in it, so she covers it.
+// Whoever takes a minute hasn't left, and isn't recovering or away in it, so she covers it.
 pub proof fn cover_is_kept(
   moves: [Move],
   now: Minute,
@@ -150,7 +150,7 @@ pub proof fn cover_is_kept(
     if move.passes(move.role, minute, now) {
       after.holds(move.to, move.role, minute)
         and not after.is_recovering(move.to, minute)
-        and not after.is_absent(move.to, minute)
+        and not after.has_left_at(move.to, minute)
         and not after.is_away(move.to, minute)
     }
   }

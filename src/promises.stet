@@ -204,7 +204,8 @@ pub spec fn asks_only_midwives(before: State, after: State, midwives: [Name]) ->
   }
 }
 
-// Only her own reports change a midwife's work or her recovery, and no command changes an absence.
+// Only her own reports change a midwife's work or her recovery, and no command changes who has
+// left.
 pub spec fn reports_only_for_user(
   before: Roster,
   after: Roster,
@@ -225,7 +226,7 @@ pub spec fn is_reported(
   span: Span,
   has_worked: Bool,
 ) -> Bool {
-  after.has_absences_of(before) and every name: Name, minute: Int {
+  after.has_leavings_of(before) and every name: Name, minute: Int {
     after.has_worked(name, minute)
         == (if name == user and span.has(minute) {
           has_worked
@@ -286,8 +287,8 @@ pub spec fn only_reworks_cover(before: State, after: State) -> Bool {
     and after.has_swaps_of(before)
 }
 
-// **Leaving.** A start changes an absence only from its own minute on, and only if she has just
-// left or come back. All the duty ahead of one who has just left is then in her absence.
+// **Leaving.** A start changes whether she has left only from its own minute on, and only if she
+// has just lost or regained her token. If she has just lost it, that goes for all her duty ahead.
 pub spec fn follows_tokens(before: Roster, after: Roster, midwives: [Name], now: Minute) -> Bool {
   after.knows_who_left(midwives)
     and every name: Name { follows_token(before, after, name, midwives.has(name), now) }
@@ -301,12 +302,12 @@ pub spec fn follows_token(
   now: Minute,
 ) -> Bool {
   every role: Role, minute: Int {
-    if minute < now or before.is_gone(name) != has_token {
-      after.is_absent(name, minute) == before.is_absent(name, minute)
+    if minute < now or before.has_left(name) != has_token {
+      after.has_left_at(name, minute) == before.has_left_at(name, minute)
     } else if has_token {
-      not after.is_absent(name, minute)
+      not after.has_left_at(name, minute)
     } else if after.holds(name, role, minute) {
-      after.is_absent(name, minute)
+      after.has_left_at(name, minute)
     }
   }
 }

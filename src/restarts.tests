@@ -217,13 +217,13 @@ test "whoever leaves or comes back, an hour is covered just if its midwife is th
     run("dewi", ["report 01:00 05:00"])
 
     // For each hour from noon, the midwives that the latest start until then was without.
-    var hour = 0, gone = List.filled(12, List<Text>())
+    var hour = 0, left = List.filled(12, List<Text>())
     for drawn in restarts.first_items(5) {
       hour += drawn.after_hours
       var names = List<Text>()
       if not drawn.has_cor { names.push("cor") }
       if not drawn.has_dewi { names.push("dewi") }
-      for later in hour..12 { gone[later] = names }
+      for later in hour..12 { left[later] = names }
 
       set_clock("2027-03-01T{12 + hour}:00")
       restart(without: names)
@@ -231,7 +231,7 @@ test "whoever leaves or comes back, an hour is covered just if its midwife is th
 
     for (role, name, rested_from) in [("first call", "dewi", 5), ("backup", "cor", 0)] {
       for at, reason in reasons_by_hour(role) {
-        if gone[at].has(name) {
+        if left[at].has(name) {
           expect reason == "{name} has left."
         } else {
           expect reason == if at < rested_from { "{name} is recovering." } else { "" }

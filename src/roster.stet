@@ -11,12 +11,12 @@ pub type Schedule {
   pub readonly backup: Hours = Hours(),
   pub readonly worked: Hours = Hours(),    // The work that she has reported.
   pub readonly recovery: Hours = Hours(),  // The time off that it has earned her.
-  pub readonly absence: Hours = Hours(),   // When she had left. It's endless until she's back.
+  pub readonly left: Hours = Hours(),      // When she had left the practice, for good or not.
   pub readonly away: Hours = Hours(),      // Her holidays, sickness and clinic days.
 }
   claim not @first.overlaps(@backup)
 
-pub Schedule is store.Row
+pub Schedule is store.Row { left as "absence" }
 
 pub fn Schedule.duty(self, role: Role) -> Hours {
   match role {
@@ -26,6 +26,9 @@ pub fn Schedule.duty(self, role: Role) -> Hours {
 }
 
 pub fn Schedule.on_call(self) -> Hours { @first.union(@backup) }
+
+// Returns whether she has left the practice, and hasn't come back.
+pub fn Schedule.has_left(self) -> Bool { @left.is_endless() }
 
 // Returns the hours that the rest rules count.
 pub fn Schedule.busy(self) -> Hours {
@@ -39,10 +42,10 @@ pub fn Schedule.busy(self) -> Hours {
 // Returns the hours in which she's no cover.
 pub fn Schedule.unavailable(self) -> Hours {
   claim every minute: Int {
-    result.has(minute) == (@recovery.has(minute) or @absence.has(minute) or @away.has(minute))
+    result.has(minute) == (@recovery.has(minute) or @left.has(minute) or @away.has(minute))
   }
 
-  @recovery.union(@absence.union(@away))
+  @recovery.union(@left.union(@away))
 }
 
 // Why a midwife is no cover.
@@ -54,7 +57,7 @@ pub table Cause | phrase: Str {
 
 fn Schedule.out_by(self, cause: Cause) -> Hours {
   match cause {
-    :left => @absence
+    :left => @left
     :away => @away
     :recovering => @recovery
   }
@@ -92,8 +95,8 @@ pub spec fn Roster.is_recovering(self, midwife: Name, minute: Int) -> Bool {
   @schedules.row(midwife) is some(schedule) and schedule.recovery.has(minute)
 }
 
-pub spec fn Roster.is_absent(self, midwife: Name, minute: Int) -> Bool {
-  @schedules.row(midwife) is some(schedule) and schedule.absence.has(minute)
+pub spec fn Roster.has_left_at(self, midwife: Name, minute: Int) -> Bool {
+  @schedules.row(midwife) is some(schedule) and schedule.left.has(minute)
 }
 
 pub spec fn Roster.is_away(self, midwife: Name, minute: Int) -> Bool {
@@ -102,21 +105,21 @@ pub spec fn Roster.is_away(self, midwife: Name, minute: Int) -> Bool {
 
 pub spec fn Roster.is_out_by(self, cause: Cause, midwife: Name, minute: Int) -> Bool {
   match cause {
-    :left => @is_absent(midwife, minute)
+    :left => @has_left_at(midwife, minute)
     :away => @is_away(midwife, minute)
     :recovering => @is_recovering(midwife, minute)
   }
 }
 
 // She has left, and hasn't come back.
-pub spec fn Roster.is_gone(self, midwife: Name) -> Bool {
-  @schedules.row(midwife) is some(schedule) and schedule.absence.is_endless()
+pub spec fn Roster.has_left(self, midwife: Name) -> Bool {
+  @schedules.row(midwife) is some(schedule) and schedule.left.is_endless()
 }
 
-// Of those who have ever had hours, just the ones who aren't among `midwives` are gone.
+// Of those who have ever had hours, just the ones who aren't among `midwives` have left.
 pub spec fn Roster.knows_who_left(self, midwives: [Name]) -> Bool {
   every name: Name {
-    if @schedules.row(name) is not none { @is_gone(name) != midwives.has(name) }
+    if @schedules.row(name) is not none { @has_left(name) != midwives.has(name) }
   }
 }
 
@@ -143,9 +146,9 @@ pub spec fn Roster.has_work_of(self, other: Roster) -> Bool {
   }
 }
 
-pub spec fn Roster.has_absences_of(self, other: Roster) -> Bool {
+pub spec fn Roster.has_leavings_of(self, other: Roster) -> Bool {
   every midwife: Name, minute: Int {
-    @is_absent(midwife, minute) == other.is_absent(midwife, minute)
+    @has_left_at(midwife, minute) == other.has_left_at(midwife, minute)
   }
 }
 
@@ -158,15 +161,15 @@ pub spec fn Roster.has_reports_of(self, other: Roster) -> Bool {
   every midwife: Name, minute: Int {
     @has_worked(midwife, minute) == other.has_worked(midwife, minute)
       and @is_recovering(midwife, minute) == other.is_recovering(midwife, minute)
-      and @is_absent(midwife, minute) == other.is_absent(midwife, minute)
+      and @has_left_at(midwife, minute) == other.has_left_at(midwife, minute)
   }
 }
 
-// None of these hours is in her recovery, her absence or her time away, in a stretch that's too
-// long or in a week that's too heavy.
+// In none of these hours is she recovering or away, or has she left. None is in a stretch that's
+// too long or in a week that's too heavy.
 pub spec fn Roster.is_rested_for(self, rules: Rules, midwife: Name, taken: Span) -> Bool {
   (every minute: Int { not (taken.has(minute) and @is_recovering(midwife, minute)) })
-    and (every minute: Int { not (taken.has(minute) and @is_absent(midwife, minute)) })
+    and (every minute: Int { not (taken.has(minute) and @has_left_at(midwife, minute)) })
     and (every minute: Int { not (taken.has(minute) and @is_away(midwife, minute)) })
     and rules.allows_stretches(@schedule(midwife).busy(), taken)
     and rules.allows_weeks(@schedule(midwife).busy(), taken)
@@ -191,7 +194,7 @@ pub spec fn Roster.is_covered(self, role: Role, minute: Int) -> Bool {
 spec fn Roster.covers(self, midwife: Name, role: Role, minute: Int) -> Bool {
   @holds(midwife, role, minute)
     and not @is_recovering(midwife, minute)
-    and not @is_absent(midwife, minute)
+    and not @has_left_at(midwife, minute)
     and not @is_away(midwife, minute)
 }
 
@@ -216,7 +219,7 @@ pub fn Roster.schedule(self, midwife: Name) -> Schedule {
     result.recovery.has(minute) == @is_recovering(midwife, minute)
   }
 
-  claim every minute: Int { result.absence.has(minute) == @is_absent(midwife, minute) }
+  claim every minute: Int { result.left.has(minute) == @has_left_at(midwife, minute) }
   claim every minute: Int { result.away.has(minute) == @is_away(midwife, minute) }
 
   @schedules.get(midwife) else Schedule {}
@@ -398,9 +401,9 @@ pub fn Roster.breach(self, rules: Rules, midwife: Name, taken: Span) -> Problem?
     every minute: Int { not (taken.has(minute) and @is_recovering(midwife, minute)) }
   }
 
-  // Even a midwife who is back can have some absence ahead, if the clock has been set back.
+  // Even if she's back, some of the time for which she had left is ahead if the clock was set back.
   schedule = @schedule(midwife)
-  if schedule.absence.overlaps(taken.hours()) { return :has_left(midwife) }
+  if schedule.left.overlaps(taken.hours()) { return :has_left(midwife) }
   if schedule.away.intersection(taken.hours()).first() is some(span) { return :away(midwife, span) }
   if schedule.recovery.intersection(taken.hours()).first() is some(span) {
     return :recovering(midwife, span)
@@ -486,7 +489,7 @@ pub fn Roster.release(edit self, midwife: Name, role: Role, span: Span) fails Pr
 
 // Replaces the work that a midwife has reported. Her duties stay hers, even those in her recovery.
 pub fn Roster.set_work(edit self, rules: Rules, midwife: Name, take worked: Hours) {
-  claim @has_duties_of(old self) and @has_absences_of(old self) and @has_time_away_of(old self)
+  claim @has_duties_of(old self) and @has_leavings_of(old self) and @has_time_away_of(old self)
   claim @has_earned_recovery(rules, midwife)
 
   var schedule = @schedule(midwife)
@@ -504,19 +507,13 @@ pub fn Roster.set_away(edit self, midwife: Name, take away: Hours) {
   @schedules.put(midwife, schedule)
 }
 
-// Begins or ends her absence at `now`, unless it has begun or ended already. Her duties stay hers.
-fn Roster.set_presence(edit self, midwife: Name, is_present: Bool, now: Minute) {
+// Notes that she left or came back at `now`, unless that's known already. Her duties stay hers.
+fn Roster.set_left(edit self, midwife: Name, has_left: Bool, now: Minute) {
   var schedule = @schedule(midwife)
-  was_present = not schedule.absence.is_endless()
-  if is_present == was_present { return }
+  if schedule.has_left() == has_left { return }
 
   ahead = hours.onward(now)
-  schedule.absence = if is_present {
-    schedule.absence.without(ahead)
-  } else {
-    schedule.absence.union(ahead)
-  }
-
+  schedule.left = if has_left { schedule.left.union(ahead) } else { schedule.left.without(ahead) }
   @schedules.put(midwife, schedule)
 }
 
@@ -531,7 +528,7 @@ pub fn Roster.follows(self, practice: Practice) -> Bool {
   @midwives().all(midwife => {
     schedule = @schedule(midwife)
     schedule.recovery == practice.rules.recovery_after(schedule.worked)
-      and schedule.absence.is_endless() != practice.midwives.has(midwife)
+      and schedule.has_left() != practice.midwives.has(midwife)
   })
 }
 
@@ -554,12 +551,12 @@ pub fn Roster.apply(edit self, practice: Practice, now: Minute) {
 
     invariant every i in 0..done { @has_earned_recovery(practice.rules, names[i]) }
     invariant every i in 0..done {
-      @is_gone(names[i]) != practice.midwives.has(names[i])
+      @has_left(names[i]) != practice.midwives.has(names[i])
         and promises.follows_token(before, self, names[i], practice.midwives.has(names[i]), now)
     }
 
     @set_work(practice.rules, midwife, @schedule(midwife).worked)
-    @set_presence(midwife, practice.midwives.has(midwife), now)
+    @set_left(midwife, not practice.midwives.has(midwife), now)
   }
 }
 

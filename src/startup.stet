@@ -1,4 +1,4 @@
-// Each midwife's recovery and absence are stored, but follow from the settings and TOKENS. Those
+// Who has left, and everyone's recovery, are stored, but follow from TOKENS and the settings. Those
 // may have changed since the last run, so they're brought up to date before anyone is served.
 import server/rules
 import ./calendar
@@ -30,7 +30,7 @@ pub fn update(edit state: State, practice: Practice, now: Minute) {
     was = before.schedule(midwife)
     if practice.midwives.has(midwife) {
       state.warn_of_new_gaps(was, midwife, none, practice, now)
-    } else if not was.absence.is_endless() {
+    } else if not was.has_left() {
       state.warn_of_leaving(midwife, practice, now)
     }
   }
