@@ -96,8 +96,7 @@ fn confirm(edit state: State, context: Context, number: Int) -> Text {
   claim if succeeds {
     promises.swaps_whole_or_not(old state, state, context)
       and promises.agrees_only_for_user(old state, state, context.user, none, :confirm(number))
-      and state.roster.has_reports_of((old state).roster)
-      and state.roster.has_time_away_of((old state).roster)
+      and state.roster.has_all_but_duties_of((old state).roster)
   }
 
   claim if (old state).roster.shares_no_role() { state.roster.shares_no_role() }
@@ -143,8 +142,7 @@ fn withdraw(edit state: State, context: Context, number: Int, part: Int) -> Text
         :withdraw(number, part),
       )
       and promises.withdraws_just_its_part(old state, state, context, :withdraw(number, part))
-      and state.roster.has_reports_of((old state).roster)
-      and state.roster.has_time_away_of((old state).roster)
+      and state.roster.has_all_but_duties_of((old state).roster)
   }
 
   claim if succeeds {

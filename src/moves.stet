@@ -66,9 +66,7 @@ pub spec fn are_rested(moves: [Move], now: Minute, rules: Rules, after: Roster) 
 // Returns the roster with all of the moves made. It doesn't look at the rest rules.
 pub fn make(roster: Roster, moves: [Move], now: Minute) -> Roster fails Problem {
   claim if succeeds {
-    are_made(moves, now, roster, result)
-      and result.has_reports_of(roster)
-      and result.has_time_away_of(roster)
+    are_made(moves, now, roster, result) and result.has_all_but_duties_of(roster)
   }
 
   claim if succeeds {
@@ -107,9 +105,7 @@ pub fn make(roster: Roster, moves: [Move], now: Minute) -> Roster fails Problem 
 pub fn make_checked(roster: Roster, moves: [Move], practice: Practice, now: Minute) -> Roster
     fails Problem {
   claim if succeeds {
-    are_made(moves, now, roster, result)
-      and result.has_reports_of(roster)
-      and result.has_time_away_of(roster)
+    are_made(moves, now, roster, result) and result.has_all_but_duties_of(roster)
   }
 
   claim if succeeds {
@@ -140,7 +136,7 @@ pub proof fn cover_is_kept(
   after: Roster,
 ) {
   require are_made(moves, now, before, after), are_rested(moves, now, rules, after)
-  require after.has_reports_of(before), after.has_time_away_of(before)
+  require after.has_all_but_duties_of(before)
   claim every role: Role, minute: Int {
     if before.is_covered(role, minute) { after.is_covered(role, minute) }
   }

@@ -25,6 +25,7 @@ pub spec fn are_kept(
     and asks_only_midwives(before, after, context.practice.midwives)
     and reports_only_for_user(before.roster, after.roster, context.user, command)
     and marks_just_its_time_away(before.roster, after.roster, command)
+    and after.roster.has_leavings_of(before.roster)
     and keeps_her_time_away(before.roster, after.roster, context)
     and reworks_recovery(after.roster, context, command)
     and keeps_to_consent(before, after, context.now, command)
@@ -204,8 +205,7 @@ pub spec fn asks_only_midwives(before: State, after: State, midwives: [Name]) ->
   }
 }
 
-// Only her own reports change a midwife's work or her recovery, and no command changes who has
-// left.
+// Only her own reports change a midwife's work or her recovery.
 pub spec fn reports_only_for_user(
   before: Roster,
   after: Roster,
@@ -215,7 +215,7 @@ pub spec fn reports_only_for_user(
   match command {
     :report(span) => is_reported(before, after, user, span, true)
     :unreport(span) => is_reported(before, after, user, span, false)
-    else => after.has_reports_of(before)
+    else => after.has_work_of(before) and after.has_recovery_of(before)
   }
 }
 
@@ -226,7 +226,7 @@ pub spec fn is_reported(
   span: Span,
   has_worked: Bool,
 ) -> Bool {
-  after.has_leavings_of(before) and every name: Name, minute: Int {
+  every name: Name, minute: Int {
     after.has_worked(name, minute)
         == (if name == user and span.has(minute) {
           has_worked
@@ -441,6 +441,7 @@ pub proof fn no_harm_follows(before: State, after: State, context: Context, comm
   require command.is_permitted(context), moves_just_its_hours(before, after, context, command)
   require reports_only_for_user(before.roster, after.roster, context.user, command)
   require marks_just_its_time_away(before.roster, after.roster, command)
+  require after.roster.has_leavings_of(before.roster)
   claim keeps_her_time_away(before.roster, after.roster, context)
   claim gives_no_time_away(before.roster, after.roster)
   claim keeps_cover(before.roster, after.roster, command)

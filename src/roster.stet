@@ -146,6 +146,12 @@ pub spec fn Roster.has_work_of(self, other: Roster) -> Bool {
   }
 }
 
+pub spec fn Roster.has_recovery_of(self, other: Roster) -> Bool {
+  every midwife: Name, minute: Int {
+    @is_recovering(midwife, minute) == other.is_recovering(midwife, minute)
+  }
+}
+
 pub spec fn Roster.has_leavings_of(self, other: Roster) -> Bool {
   every midwife: Name, minute: Int {
     @has_left_at(midwife, minute) == other.has_left_at(midwife, minute)
@@ -156,13 +162,12 @@ pub spec fn Roster.has_time_away_of(self, other: Roster) -> Bool {
   every midwife: Name, minute: Int { @is_away(midwife, minute) == other.is_away(midwife, minute) }
 }
 
-// Everyone has the same reported work in both, the same recovery and the same absence.
-pub spec fn Roster.has_reports_of(self, other: Roster) -> Bool {
-  every midwife: Name, minute: Int {
-    @has_worked(midwife, minute) == other.has_worked(midwife, minute)
-      and @is_recovering(midwife, minute) == other.is_recovering(midwife, minute)
-      and @has_left_at(midwife, minute) == other.has_left_at(midwife, minute)
-  }
+// If the two differ, it's only in who has which duty.
+pub spec fn Roster.has_all_but_duties_of(self, other: Roster) -> Bool {
+  @has_work_of(other)
+    and @has_recovery_of(other)
+    and @has_leavings_of(other)
+    and @has_time_away_of(other)
 }
 
 // In none of these hours is she recovering or away, or has she left. None is in a stretch that's
@@ -445,7 +450,7 @@ pub fn Roster.assign(edit self, midwife: Name, role: Role, span: Span) fails Pro
     }
   }
 
-  claim @has_reports_of(old self) and @has_time_away_of(old self)
+  claim @has_all_but_duties_of(old self)
   claim if (old self).shares_no_role() { @shares_no_role() }
 
   if @filled(role).intersection(span.hours()).first() is some(filled) {
@@ -475,7 +480,7 @@ pub fn Roster.release(edit self, midwife: Name, role: Role, span: Span) fails Pr
     }
   }
 
-  claim @has_reports_of(old self) and @has_time_away_of(old self)
+  claim @has_all_but_duties_of(old self)
   claim if (old self).shares_no_role() { @shares_no_role() }
 
   var schedule = @schedule(midwife)
@@ -500,7 +505,10 @@ pub fn Roster.set_work(edit self, rules: Rules, midwife: Name, take worked: Hour
 
 // Replaces a midwife's time away. Her duties stay hers, even those in it.
 pub fn Roster.set_away(edit self, midwife: Name, take away: Hours) {
-  claim @has_duties_of(old self) and @has_reports_of(old self)
+  claim @has_duties_of(old self)
+    and @has_work_of(old self)
+    and @has_recovery_of(old self)
+    and @has_leavings_of(old self)
 
   var schedule = @schedule(midwife)
   schedule.away = away

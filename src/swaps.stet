@@ -100,7 +100,7 @@ pub fn Swap.confirm(edit self, midwife: Name, edit roster: Roster, practice: Pra
     if (old roster).is_covered(role, minute) { roster.is_covered(role, minute) }
   }
 
-  claim roster.has_reports_of(old roster) and roster.has_time_away_of(old roster)
+  claim roster.has_all_but_duties_of(old roster)
   claim if (old roster).shares_no_role() { roster.shares_no_role() }
 
   @check_open_to(midwife)
