@@ -7,7 +7,8 @@ import ./moves
 import ./preview
 import ./protocol { Command, Context }
 import ./replacements { Offer }
-import ./roster { Roster, Schedule }
+import ./roster { Roster }
+import ./schedules { Schedule }
 import ./team { Name, Practice, Role }
 
 // What a dialogue finds cover for: her next duty after a long night, or all her duty in a span.

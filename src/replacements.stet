@@ -6,7 +6,8 @@ import ./fairness
 import ./hours { Hours, Minute, Span, week }
 import ./moves { Move }
 import ./rest { Rules }
-import ./roster { Roster, Schedule }
+import ./roster { Roster }
+import ./schedules { Schedule }
 import ./team { Name, Practice, Role }
 
 // Returns what's left of each unbroken duty that reaches into her recovery, or else her next one.

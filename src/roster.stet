@@ -1,52 +1,13 @@
 // Each midwife's hours. Other modules can change them only through the methods here.
+part roster_terms
+
 import server/store
 import ./hours { Hours, Minute, Span, week }
 import ./problems { Problem }
 import ./promises
 import ./rest { Rules }
+import ./schedules { Schedule }
 import ./team { Name, Practice, Role }
-
-pub type Schedule {
-  pub readonly first: Hours = Hours(),
-  pub readonly backup: Hours = Hours(),
-  pub readonly worked: Hours = Hours(),    // The work that she has reported.
-  pub readonly recovery: Hours = Hours(),  // The time off that it has earned her.
-  pub readonly left: Hours = Hours(),      // When she had left the practice, for good or not.
-  pub readonly away: Hours = Hours(),      // Her holidays, sickness and clinic days.
-}
-  claim not @first.overlaps(@backup)
-
-pub Schedule is store.Row { left as "absence" }
-
-pub fn Schedule.duty(self, role: Role) -> Hours {
-  match role {
-    :first => @first
-    :backup => @backup
-  }
-}
-
-pub fn Schedule.on_call(self) -> Hours { @first.union(@backup) }
-
-// Returns whether she has left the practice, and hasn't come back.
-pub fn Schedule.has_left(self) -> Bool { @left.is_endless() }
-
-// Returns the hours that the rest rules count.
-pub fn Schedule.busy(self) -> Hours {
-  claim every minute: Int {
-    result.has(minute) == (@first.has(minute) or @backup.has(minute) or @worked.has(minute))
-  }
-
-  @on_call().union(@worked)
-}
-
-// Returns the hours in which she's no cover.
-pub fn Schedule.unavailable(self) -> Hours {
-  claim every minute: Int {
-    result.has(minute) == (@recovery.has(minute) or @left.has(minute) or @away.has(minute))
-  }
-
-  @recovery.union(@left.union(@away))
-}
 
 // Why a midwife is no cover.
 pub table Cause | phrase: Str {
@@ -55,29 +16,11 @@ pub table Cause | phrase: Str {
   recovering    | "is recovering"
 }
 
-fn Schedule.out_by(self, cause: Cause) -> Hours {
-  match cause {
-    :left => @left
-    :away => @away
-    :recovering => @recovery
-  }
-}
-
-// Returns the recovery that she's in, if any.
-pub fn Schedule.recovery_at(self, now: Minute) -> Span? {
-  @recovery.spans.first_where(span => span.has(now))
-}
-
-pub fn Schedule.duty_in_recovery(self, now: Minute) -> Hours {
-  @on_call().intersection(@recovery).from(now)
-}
-
-fn Schedule.set_duty(edit self, role: Role, take duty: Hours) {
-  proved require every minute: Int { not (duty.has(minute) and @duty(role.other()).has(minute)) }
-
-  match role {
-    :first => @first = duty
-    :backup => @backup = duty
+fn Cause.hours_in(self, schedule: Schedule) -> Hours {
+  match self {
+    :left => schedule.left
+    :away => schedule.away
+    :recovering => schedule.recovery
   }
 }
 
@@ -87,125 +30,11 @@ pub Roster is store.Tables
 
 pub fn Roster.new() -> Roster { Roster {} }
 
-pub spec fn Roster.holds(self, midwife: Name, role: Role, minute: Int) -> Bool {
-  @schedules.row(midwife) is some(schedule) and schedule.duty(role).has(minute)
-}
-
-pub spec fn Roster.is_recovering(self, midwife: Name, minute: Int) -> Bool {
-  @schedules.row(midwife) is some(schedule) and schedule.recovery.has(minute)
-}
-
-pub spec fn Roster.has_left_at(self, midwife: Name, minute: Int) -> Bool {
-  @schedules.row(midwife) is some(schedule) and schedule.left.has(minute)
-}
-
-pub spec fn Roster.is_away(self, midwife: Name, minute: Int) -> Bool {
-  @schedules.row(midwife) is some(schedule) and schedule.away.has(minute)
-}
-
 pub spec fn Roster.is_out_by(self, cause: Cause, midwife: Name, minute: Int) -> Bool {
   match cause {
     :left => @has_left_at(midwife, minute)
     :away => @is_away(midwife, minute)
     :recovering => @is_recovering(midwife, minute)
-  }
-}
-
-// She has left, and hasn't come back.
-pub spec fn Roster.has_left(self, midwife: Name) -> Bool {
-  @schedules.row(midwife) is some(schedule) and schedule.left.is_endless()
-}
-
-// Of those who have ever had hours, just the ones who aren't among `midwives` have left.
-pub spec fn Roster.knows_who_left(self, midwives: [Name]) -> Bool {
-  every name: Name {
-    if @schedules.row(name) is not none { @has_left(name) != midwives.has(name) }
-  }
-}
-
-// Her recovery is exactly what her reported work earns by these rules.
-pub spec fn Roster.has_earned_recovery(self, rules: Rules, midwife: Name) -> Bool {
-  if @schedules.row(midwife) is some(schedule) {
-    schedule.recovery == rules.recovery_after(schedule.worked)
-  }
-}
-
-pub spec fn Roster.has_worked(self, midwife: Name, minute: Int) -> Bool {
-  @schedules.row(midwife) is some(schedule) and schedule.worked.has(minute)
-}
-
-pub spec fn Roster.has_duties_of(self, other: Roster) -> Bool {
-  every midwife: Name, role: Role, minute: Int {
-    @holds(midwife, role, minute) == other.holds(midwife, role, minute)
-  }
-}
-
-pub spec fn Roster.has_work_of(self, other: Roster) -> Bool {
-  every midwife: Name, minute: Int {
-    @has_worked(midwife, minute) == other.has_worked(midwife, minute)
-  }
-}
-
-pub spec fn Roster.has_recovery_of(self, other: Roster) -> Bool {
-  every midwife: Name, minute: Int {
-    @is_recovering(midwife, minute) == other.is_recovering(midwife, minute)
-  }
-}
-
-pub spec fn Roster.has_leavings_of(self, other: Roster) -> Bool {
-  every midwife: Name, minute: Int {
-    @has_left_at(midwife, minute) == other.has_left_at(midwife, minute)
-  }
-}
-
-pub spec fn Roster.has_time_away_of(self, other: Roster) -> Bool {
-  every midwife: Name, minute: Int { @is_away(midwife, minute) == other.is_away(midwife, minute) }
-}
-
-// If the two differ, it's only in who has which duty.
-pub spec fn Roster.has_all_but_duties_of(self, other: Roster) -> Bool {
-  @has_work_of(other)
-    and @has_recovery_of(other)
-    and @has_leavings_of(other)
-    and @has_time_away_of(other)
-}
-
-// In none of these hours is she recovering or away, or has she left. None is in a stretch that's
-// too long or in a week that's too heavy.
-pub spec fn Roster.is_rested_for(self, rules: Rules, midwife: Name, taken: Span) -> Bool {
-  (every minute: Int { not (taken.has(minute) and @is_recovering(midwife, minute)) })
-    and (every minute: Int { not (taken.has(minute) and @has_left_at(midwife, minute)) })
-    and (every minute: Int { not (taken.has(minute) and @is_away(midwife, minute)) })
-    and rules.allows_stretches(@schedule(midwife).busy(), taken)
-    and rules.allows_weeks(@schedule(midwife).busy(), taken)
-}
-
-// A minute of her duty in the 168 hours from `now` is in a stretch that's too long, or in a week
-// that's too heavy.
-pub spec fn Roster.is_overworked(self, rules: Rules, midwife: Name, now: Minute) -> Bool {
-  any minute: Span {
-    minute.end == minute.start + 1
-      and now <= minute.start < now + 168 * 60
-      and (@holds(midwife, :first, minute.start) or @holds(midwife, :backup, minute.start))
-      and not (rules.allows_stretches(@schedule(midwife).busy(), minute)
-        and rules.allows_weeks(@schedule(midwife).busy(), minute))
-  }
-}
-
-pub spec fn Roster.is_covered(self, role: Role, minute: Int) -> Bool {
-  any midwife: Name { @covers(midwife, role, minute) }
-}
-
-spec fn Roster.covers(self, midwife: Name, role: Role, minute: Int) -> Bool {
-  @holds(midwife, role, minute)
-    and not @is_recovering(midwife, minute)
-    and not @has_left_at(midwife, minute)
-    and not @is_away(midwife, minute)
-}
-
-pub spec fn Roster.shares_no_role(self) -> Bool {
-  every one: Name, another: Name, role: Role, minute: Int {
-    if @holds(one, role, minute) and @holds(another, role, minute) { one == another }
   }
 }
 
@@ -227,7 +56,7 @@ pub fn Roster.schedule(self, midwife: Name) -> Schedule {
   claim every minute: Int { result.left.has(minute) == @has_left_at(midwife, minute) }
   claim every minute: Int { result.away.has(minute) == @is_away(midwife, minute) }
 
-  @schedules.get(midwife) else Schedule {}
+  @schedules.get(midwife) else Schedule()
 }
 
 // Returns everyone who has ever had hours, by name.
@@ -303,7 +132,7 @@ pub fn Roster.lost_to(self, cause: Cause, role: Role) -> Hours {
     }
 
     schedule = @schedule(name)
-    lost = lost.union(schedule.duty(role).intersection(schedule.out_by(cause)))
+    lost = lost.union(schedule.duty(role).intersection(cause.hours_in(schedule)))
   }
 
   lost
@@ -498,8 +327,7 @@ pub fn Roster.set_work(edit self, rules: Rules, midwife: Name, take worked: Hour
   claim @has_earned_recovery(rules, midwife)
 
   var schedule = @schedule(midwife)
-  schedule.recovery = rules.recovery_after(worked)
-  schedule.worked = worked
+  schedule.set_work(rules, worked)
   @schedules.put(midwife, schedule)
 }
 
@@ -511,7 +339,7 @@ pub fn Roster.set_away(edit self, midwife: Name, take away: Hours) {
     and @has_leavings_of(old self)
 
   var schedule = @schedule(midwife)
-  schedule.away = away
+  schedule.set_away(away)
   @schedules.put(midwife, schedule)
 }
 
@@ -520,8 +348,7 @@ fn Roster.set_left(edit self, midwife: Name, has_left: Bool, now: Minute) {
   var schedule = @schedule(midwife)
   if schedule.has_left() == has_left { return }
 
-  ahead = hours.onward(now)
-  schedule.left = if has_left { schedule.left.union(ahead) } else { schedule.left.without(ahead) }
+  schedule.set_left(has_left, now)
   @schedules.put(midwife, schedule)
 }
 

@@ -6,7 +6,9 @@ test "two midwives in one role are noticed, though no method can cause that" {
   roster.assign("bea", :first, Span { start: 10, end: 20 })
   expect not roster.is_shared(:first)
 
-  roster.schedules.put("cor", Schedule { first: Span { start: 19, end: 30 }.hours() })
+  var overlapping = Schedule()
+  overlapping.set_duty(:first, Span { start: 19, end: 30 }.hours())
+  roster.schedules.put("cor", overlapping)
   expect roster.is_shared(:first) and not roster.is_shared(:backup)
 }
 
@@ -16,10 +18,13 @@ test "a recovery that was saved by an earlier rule is worked out again, though n
     ((from, to)) => Span { start: midnight + from, end: midnight + to }.hours()
   )
   var roster = Roster()
-  roster.schedules.put("anna", Schedule {
-    worked: call_outs[0].union(call_outs[1]).union(call_outs[2]),
-    recovery: calendar.parse_span("07:50", "19:50", midnight).hours(),
-  })
+  roster.schedules.put(
+    "anna",
+    schedules.saved_with(
+      worked: call_outs[0].union(call_outs[1]).union(call_outs[2]),
+      recovery: calendar.parse_span("07:50", "19:50", midnight).hours(),
+    ),
+  )
 
   expect not roster.follows(practice)
 

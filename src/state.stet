@@ -5,7 +5,8 @@ import ./calendar { show_length }
 import ./hours { Hours, Minute, Span }
 import ./notices { Notices }
 import ./refusal { Refusal }
-import ./roster { Roster, Schedule }
+import ./roster { Roster }
+import ./schedules { Schedule }
 import ./swaps { Swap }
 import ./team { Name, Practice, Role }
 
