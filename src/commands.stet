@@ -9,6 +9,7 @@ import ./problems { Problem }
 import ./promises
 import ./protocol { Command, Context }
 import ./refusal { Refusal }
+import ./rest_checks
 import ./state { State }
 import ./swaps { Swap }
 import ./team { Name }
@@ -30,7 +31,10 @@ pub fn run(edit state: State, edit draft: Draft?, context: Context, command: Com
   match command {
     :plan(midwife, role, span) => {
       state.roster.assign(midwife, role, span)
-      if state.roster.breach(practice.rules, midwife, span) is some(breach) { fail breach }
+      if rest_checks.breach(state.roster, practice.rules, midwife, span) is some(breach) {
+        fail breach
+      }
+
       state.notices.tell(midwife, now, "The planner made you {role.title} {show_span(span)}.")
       "OK {midwife} is {role.title} {show_span(span)}."
     }
@@ -221,7 +225,7 @@ fn report(edit state: State, context: Context, work: Span) -> Text {
     reply.add("\nYou had already reported {show_span(span)}.")
   }
 
-  if state.roster.overwork(practice.rules, user, now) is some(breach) {
+  if rest_checks.overwork(state.roster, practice.rules, user, now) is some(breach) {
     reply.add("\nWarning: {breach.refusal().message}")
   }
 

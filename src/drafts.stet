@@ -6,6 +6,7 @@ import ./problems { Problem }
 import ./protocol { Context, Step }
 import ./refusal { Refusal }
 import ./roster { Roster }
+import ./shifts
 
 const max_moves = 100
 
@@ -36,14 +37,14 @@ pub fn run(edit open: Draft?, roster: Roster, context: Context, step: Step) -> T
       draft.add(Move { role, span, from: context.user, to, may_start_late })
     }
     :take_over(role, span, may_start_late) => {
-      shifts = roster.shifts(role, span.hours())
-      for shift in shifts {
+      taken = shifts.divide(roster, role, span.hours())
+      for shift in taken {
         if shift.midwife is some(holder) and not context.practice.midwives.has(holder) {
           fail Refusal(:who, "{holder} has left the practice. Ask the planner to unplan her hours.")
         }
       }
 
-      for shift in shifts {
+      for shift in taken {
         draft.add(Move {
           role,
           span: shift.span,

@@ -1,7 +1,8 @@
 // Words the uncovered minutes. Every reply that gives them gets its text here.
 import ./calendar { show_span }
 import ./hours { Hours }
-import ./roster { Cause, Roster, Shift, shifts_join }
+import ./roster { Cause, Roster }
+import ./shifts { Shift, shifts_join }
 import ./team { Role }
 
 // Returns a line for each uncovered span, with the reason for it.
@@ -29,7 +30,7 @@ spec fn lists_nothing_twice(gaps: [Gap]) -> Bool {
 
 // The reason is true of every minute, and is the first that's true of left, away and recovering.
 spec fn Gap.is_true_of(self, roster: Roster) -> Bool {
-  roster.agrees_with(@shift) and every minute: Int {
+  shifts.agrees_with(roster, @shift) and every minute: Int {
     if @shift.midwife is some(midwife) and @shift.span.has(minute) {
       match @cause {
         :left => if roster.shares_no_role() { roster.has_left_at(midwife, minute) }
@@ -68,9 +69,9 @@ fn find_for(roster: Roster, role: Role, window: Hours) -> List<Gap> {
 
   uncovered = roster.uncovered(role, window)
   (by_leaving, by_time_away) = (roster.lost_to(:left, role), roster.lost_to(:away, role))
-  left = roster.shifts(role, uncovered.intersection(by_leaving))
-  away = roster.shifts(role, uncovered.without(by_leaving).intersection(by_time_away))
-  others = roster.shifts(role, uncovered.without(by_leaving).without(by_time_away))
+  left = shifts.divide(roster, role, uncovered.intersection(by_leaving))
+  away = shifts.divide(roster, role, uncovered.without(by_leaving).intersection(by_time_away))
+  others = shifts.divide(roster, role, uncovered.without(by_leaving).without(by_time_away))
   proof shifts_join(left, away)
   proof shifts_join(left + away, others)
   left.map(shift => Gap { shift, cause: :left })

@@ -3,6 +3,7 @@ import ./calendar { show_span }
 import ./hours { Minute, Span }
 import ./problems { Problem }
 import ./rest { Rules }
+import ./rest_checks
 import ./roster { Roster }
 import ./team { Name, Practice, Role }
 
@@ -119,7 +120,9 @@ pub fn make_checked(roster: Roster, moves: [Move], practice: Practice, now: Minu
   changed = make(roster, moves, now)
   for move in moves {
     if not practice.midwives.has(move.to) { fail Problem.has_left(move.to) }
-    if changed.breach(practice.rules, move.to, move.span_at(now)) is some(breach) { fail breach }
+    if rest_checks.breach(changed, practice.rules, move.to, move.span_at(now)) is some(breach) {
+      fail breach
+    }
   }
 
   changed

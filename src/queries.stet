@@ -6,9 +6,10 @@ import ./hours { Hours }
 import ./preview
 import ./protocol { Context, Query, Verb, VersionsShown }
 import ./rest { Rules }
+import ./roster { Roster }
+import ./shifts
 import ./state { State }
 import ./team { Name, Role }
-import ./roster { Roster }
 
 // Returns the reply.
 pub fn run(edit shown: VersionsShown, state: State, context: Context, query: Query) -> Text {
@@ -47,7 +48,7 @@ fn list_rules(rules: Rules) -> Text {
 fn list_shifts(roster: Roster, window: Hours) -> Text {
   var reply = ""
   for shift in Role.all
-      .flat_map(role => roster.shifts(role, window))
+      .flat_map(role => shifts.divide(roster, role, window))
       .sorted_by(shift => shift.span.start) {
     reply.add(
       "{shift.role.name.pad_end(7)}{show_span(shift.span)} {shift.midwife else "(nobody)"}\n"

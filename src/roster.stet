@@ -2,7 +2,7 @@
 part roster_terms
 
 import server/store
-import ./hours { Hours, Minute, Span, week }
+import ./hours { Hours, Minute, Span }
 import ./problems { Problem }
 import ./promises
 import ./rest { Rules }
@@ -138,77 +138,6 @@ pub fn Roster.lost_to(self, cause: Cause, role: Role) -> Hours {
   lost
 }
 
-// Hours in which a role is with one midwife, or with nobody.
-pub data Shift { role: Role, span: Span, midwife: Name? }
-
-// The role is with that midwife in this minute, or with nobody if she's none.
-pub spec fn Roster.is_with(self, midwife: Name?, role: Role, minute: Int) -> Bool {
-  if midwife is some(name) {
-    @holds(name, role, minute)
-  } else {
-    every name: Name { not @holds(name, role, minute) }
-  }
-}
-
-pub spec fn Roster.agrees_with(self, shift: Shift) -> Bool {
-  every minute: Int {
-    if shift.span.has(minute) { @is_with(shift.midwife, shift.role, minute) }
-  }
-}
-
-pub spec fn lists(shifts: [Shift], role: Role, minute: Int) -> Bool {
-  any shift in shifts { shift.role == role and shift.span.has(minute) }
-}
-
-pub spec fn Shift.is_apart_from(self, other: Shift) -> Bool {
-  @role != other.role or @span.end <= other.span.start or other.span.end <= @span.start
-}
-
-pub spec fn lists_nothing_twice(shifts: [Shift]) -> Bool {
-  every i in 0..shifts.size, j in 0..shifts.size { i == j or shifts[i].is_apart_from(shifts[j]) }
-}
-
-// Divides a window into shifts, in order.
-pub fn Roster.shifts(self, role: Role, window: Hours) -> List<Shift> {
-  claim every minute: Int { lists(result, role, minute) == window.has(minute) }
-  claim every shift in result { shift.role == role and @agrees_with(shift) }
-  claim if @shares_no_role() { lists_nothing_twice(result) }
-
-  if window.is_empty() { return [] }
-
-  var shifts = as_shifts(role, window.without(@filled(role)), none)
-  names = @midwives()
-  for done, midwife in names {
-    invariant every minute: Int {
-      lists(shifts, role, minute)
-        == (window.has(minute)
-          and (@is_with(none, role, minute) or any i in 0..done { @holds(names[i], role, minute) }))
-    }
-
-    invariant every shift in shifts { shift.role == role and @agrees_with(shift) }
-    invariant if @shares_no_role() { lists_nothing_twice(shifts) }
-
-    hers = as_shifts(role, @schedule(midwife).duty(role).intersection(window), midwife)
-    prove every minute: Int {
-      lists(hers, role, minute) == (window.has(minute) and @holds(midwife, role, minute))
-    }
-
-    proof shifts_join(shifts, hers)
-    shifts.append(hers)
-  }
-
-  shifts.sort_by(shift => shift.span.start)
-  shifts
-}
-
-fn as_shifts(role: Role, set: Hours, midwife: Name?) -> List<Shift> {
-  claim every minute: Int { lists(result, role, minute) == set.has(minute) }
-  claim every shift in result { shift.role == role and shift.midwife == midwife }
-  claim lists_nothing_twice(result)
-
-  set.spans.map(span => Shift { role, span, midwife })
-}
-
 // Returns whether two midwives have the same role in some minute.
 pub fn Roster.is_shared(self, role: Role) -> Bool {
   @midwives().sum(midwife => @schedule(midwife).duty(role).minutes()) != @filled(role).minutes()
@@ -226,41 +155,6 @@ pub fn Roster.most_spans(self) -> Int {
 // Returns the most separate spans of time away that anyone has.
 pub fn Roster.most_spans_away(self) -> Int {
   @schedules.all().values().map(schedule => schedule.away.spans.size).max() else 0
-}
-
-// Returns why a midwife can't have these hours, which she has just been given.
-pub fn Roster.breach(self, rules: Rules, midwife: Name, taken: Span) -> Problem? {
-  claim (result is none) == @is_rested_for(rules, midwife, taken)
-  claim if result is none {
-    every minute: Int { not (taken.has(minute) and @is_recovering(midwife, minute)) }
-  }
-
-  // Even if she's back, some of the time for which she had left is ahead if the clock was set back.
-  schedule = @schedule(midwife)
-  if schedule.left.overlaps(taken.hours()) { return :has_left(midwife) }
-  if schedule.away.intersection(taken.hours()).first() is some(span) { return :away(midwife, span) }
-  if schedule.recovery.intersection(taken.hours()).first() is some(span) {
-    return :recovering(midwife, span)
-  }
-
-  rules.breach(midwife, schedule.busy(), taken)
-}
-
-// Returns the limit that's broken by her earliest unbroken duty in the next 168 hours that breaks
-// one. It counts even duty for which she's no cover.
-pub fn Roster.overwork(self, rules: Rules, midwife: Name, now: Minute) -> Problem? {
-  claim (result is not none) == @is_overworked(rules, midwife, now)
-
-  schedule = @schedule(midwife)
-  busy = schedule.busy()
-  for duty in schedule.on_call().within(Span { start: now, end: now + week }).spans {
-    if rules.breach(midwife, busy, duty) is some(breach) {
-      proof rest.some_minute_breaks(rules, busy, duty)
-      return breach
-    }
-  }
-
-  none
 }
 
 // Puts a midwife on hours for which nobody has the role. It doesn't look at the rest rules.
@@ -392,27 +286,5 @@ pub fn Roster.apply(edit self, practice: Practice, now: Minute) {
 
     @set_work(practice.rules, midwife, @schedule(midwife).worked)
     @set_left(midwife, not practice.midwives.has(midwife), now)
-  }
-}
-
-// ## Lemmas
-
-pub proof fn shifts_join(left: [Shift], right: [Shift]) {
-  claim every role: Role, minute: Int {
-    lists(left + right, role, minute) == (lists(left, role, minute) or lists(right, role, minute))
-  }
-
-  claim if lists_nothing_twice(left)
-      and lists_nothing_twice(right)
-      and (every role: Role, minute: Int {
-        not (lists(left, role, minute) and lists(right, role, minute))
-      }) {
-    lists_nothing_twice(left + right)
-  }
-
-  prove every one in left, another in right {
-    one.is_apart_from(another)
-      or (lists(left, one.role, max(one.span.start, another.span.start))
-        and lists(right, one.role, max(one.span.start, another.span.start)))
   }
 }
