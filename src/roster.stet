@@ -4,10 +4,9 @@ part roster_terms
 import server/store
 import ./hours { Hours, Minute, Span }
 import ./problems { Problem }
-import ./promises
 import ./rest { Rules }
 import ./schedules { Schedule }
-import ./team { Name, Practice, Role }
+import ./team { Name, Role }
 
 // Why a midwife is no cover.
 pub table Cause | phrase: Str {
@@ -58,6 +57,8 @@ pub fn Roster.schedule(self, midwife: Name) -> Schedule {
 
   @schedules.get(midwife) else Schedule()
 }
+
+pub fn Roster.all_schedules(self) -> List<Schedule> { @schedules.all().values() }
 
 // Returns everyone who has ever had hours, by name.
 pub fn Roster.midwives(self) -> List<Name> {
@@ -143,20 +144,6 @@ pub fn Roster.is_shared(self, role: Role) -> Bool {
   @midwives().sum(midwife => @schedule(midwife).duty(role).minutes()) != @filled(role).minutes()
 }
 
-// Returns the most separate spans that anyone has in one role, or of reported work.
-pub fn Roster.most_spans(self) -> Int {
-  sizes = @schedules.all().values().map(schedule => {
-    max(schedule.worked.spans.size, max(schedule.first.spans.size, schedule.backup.spans.size))
-  })
-
-  sizes.max() else 0
-}
-
-// Returns the most separate spans of time away that anyone has.
-pub fn Roster.most_spans_away(self) -> Int {
-  @schedules.all().values().map(schedule => schedule.away.spans.size).max() else 0
-}
-
 // Puts a midwife on hours for which nobody has the role. It doesn't look at the rest rules.
 pub fn Roster.assign(edit self, midwife: Name, role: Role, span: Span) fails Problem {
   claim if succeeds {
@@ -238,53 +225,10 @@ pub fn Roster.set_away(edit self, midwife: Name, take away: Hours) {
 }
 
 // Notes that she left or came back at `now`, unless that's known already. Her duties stay hers.
-fn Roster.set_left(edit self, midwife: Name, has_left: Bool, now: Minute) {
+pub fn Roster.set_left(edit self, midwife: Name, has_left: Bool, now: Minute) {
   var schedule = @schedule(midwife)
   if schedule.has_left() == has_left { return }
 
   schedule.set_left(has_left, now)
   @schedules.put(midwife, schedule)
-}
-
-// Returns whether everyone's recovery is what her work earns by the practice's rules, and just
-// those who aren't in the practice have left.
-pub fn Roster.follows(self, practice: Practice) -> Bool {
-  claim if result { @knows_who_left(practice.midwives) }
-  claim if result {
-    every name: Name { @has_earned_recovery(practice.rules, name) }
-  }
-
-  @midwives().all(midwife => {
-    schedule = @schedule(midwife)
-    schedule.recovery == practice.rules.recovery_after(schedule.worked)
-      and schedule.has_left() != practice.midwives.has(midwife)
-  })
-}
-
-// Works out everyone's recovery again, and notes who has left or come back.
-pub fn Roster.apply(edit self, practice: Practice, now: Minute) {
-  claim @has_duties_of(old self) and @has_work_of(old self) and @has_time_away_of(old self)
-  claim promises.follows_tokens(old self, self, practice.midwives, now)
-  claim every name: Name { @has_earned_recovery(practice.rules, name) }
-
-  spec before = self
-  names = @midwives()
-  for done, midwife in names {
-    invariant every name: Name {
-      (@schedules.row(name) is none) == (before.schedules.row(name) is none)
-    }
-
-    invariant every i in done..names.size {
-      identical(@schedules.row(names[i]), before.schedules.row(names[i]))
-    }
-
-    invariant every i in 0..done { @has_earned_recovery(practice.rules, names[i]) }
-    invariant every i in 0..done {
-      @has_left(names[i]) != practice.midwives.has(names[i])
-        and promises.follows_token(before, self, names[i], practice.midwives.has(names[i]), now)
-    }
-
-    @set_work(practice.rules, midwife, @schedule(midwife).worked)
-    @set_left(midwife, not practice.midwives.has(midwife), now)
-  }
 }

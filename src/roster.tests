@@ -1,4 +1,6 @@
 import ./calendar
+import ./startup
+import ./team { Practice }
 
 test "two midwives in one role are noticed, though no method can cause that" {
   var roster = Roster()
@@ -26,10 +28,10 @@ test "a recovery that was saved by an earlier rule is worked out again, though n
     ),
   )
 
-  expect not roster.follows(practice)
+  expect not startup.is_up_to_date(roster, practice)
 
-  roster.apply(practice, midnight + 1_070)
+  startup.update_roster(edit roster, practice, midnight + 1_070)
   expect roster.schedule("anna").recovery
     == calendar.parse_span("04:00", "2030-03-06T05:40", midnight).hours()
-  expect roster.follows(practice)
+  expect startup.is_up_to_date(roster, practice)
 }

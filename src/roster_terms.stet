@@ -3,6 +3,8 @@ part of roster
 
 // ## One midwife
 
+pub spec fn Roster.stored_schedule(self, midwife: Name) -> Schedule? { @schedules.row(midwife) }
+
 pub spec fn Roster.holds(self, midwife: Name, role: Role, minute: Int) -> Bool {
   @schedules.row(midwife) is some(schedule) and schedule.duty(role).has(minute)
 }

@@ -80,7 +80,9 @@ pub fn Sample.restart(edit self, midwives: [Name]) {
   @practice.midwives = copy midwives
   @drafts.clear()
   @shown.clear()
-  if not @state.roster.follows(@practice) { startup.update(edit @state, @practice, @now) }
+  if not startup.is_up_to_date(@state.roster, @practice) {
+    startup.update(edit @state, @practice, @now)
+  }
 }
 
 // ## Practices to start from. In each, nobody has any notices.

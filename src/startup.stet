@@ -4,13 +4,29 @@ import server/rules
 import ./calendar
 import ./hours { Minute }
 import ./promises
+import ./roster { Roster }
 import ./state { database, State }
 import ./team { Name, Practice }
 
 // This writes only if it has to, so that the line can still be read when the disk is full.
 pub fn apply_settings(practice: Practice) {
-  if database.state().roster.follows(practice) { return }
+  if is_up_to_date(database.state().roster, practice) { return }
   save(practice, calendar.minute_of(Clock.now()))
+}
+
+// Returns whether everyone's recovery is what her work earns by the practice's rules, and just
+// those who aren't in the practice have left.
+pub fn is_up_to_date(roster: Roster, practice: Practice) -> Bool {
+  claim if result { roster.knows_who_left(practice.midwives) }
+  claim if result {
+    every name: Name { roster.has_earned_recovery(practice.rules, name) }
+  }
+
+  roster.midwives().all(midwife => {
+    schedule = roster.schedule(midwife)
+    schedule.recovery == practice.rules.recovery_after(schedule.worked)
+      and schedule.has_left() != practice.midwives.has(midwife)
+  })
 }
 
 fn save(practice: Practice, now: Minute) {
@@ -25,7 +41,7 @@ fn save(practice: Practice, now: Minute) {
 
 pub fn update(edit state: State, practice: Practice, now: Minute) {
   before = copy state.roster
-  state.roster.apply(practice, now)
+  update_roster(edit state.roster, practice, now)
   for midwife in state.roster.midwives() {
     was = before.schedule(midwife)
     if practice.midwives.has(midwife) {
@@ -33,5 +49,35 @@ pub fn update(edit state: State, practice: Practice, now: Minute) {
     } else if not was.has_left() {
       state.warn_of_leaving(midwife, practice, now)
     }
+  }
+}
+
+// Works out everyone's recovery again, and notes who has left or come back.
+pub fn update_roster(edit roster: Roster, practice: Practice, now: Minute) {
+  claim roster.has_duties_of(old roster)
+    and roster.has_work_of(old roster)
+    and roster.has_time_away_of(old roster)
+  claim promises.follows_tokens(old roster, roster, practice.midwives, now)
+  claim every name: Name { roster.has_earned_recovery(practice.rules, name) }
+
+  spec before = roster
+  names = roster.midwives()
+  for done, midwife in names {
+    invariant every name: Name {
+      (roster.stored_schedule(name) is none) == (before.stored_schedule(name) is none)
+    }
+
+    invariant every i in done..names.size {
+      identical(roster.stored_schedule(names[i]), before.stored_schedule(names[i]))
+    }
+
+    invariant every i in 0..done { roster.has_earned_recovery(practice.rules, names[i]) }
+    invariant every i in 0..done {
+      roster.has_left(names[i]) != practice.midwives.has(names[i])
+        and promises.follows_token(before, roster, names[i], practice.midwives.has(names[i]), now)
+    }
+
+    roster.set_work(practice.rules, midwife, roster.schedule(midwife).worked)
+    roster.set_left(midwife, not practice.midwives.has(midwife), now)
   }
 }

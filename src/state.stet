@@ -42,16 +42,18 @@ pub State is saved_state.Stored {
     is_shared = Role.all.any(role => after.roster.is_shared(role))
     tx.guard_rule("two midwives never have the same role at once", not is_shared)
 
-    fits = after.roster.most_spans() <= max_spans
+    everyone = after.roster.all_schedules()
     tx.guard_rule(
       "a midwife's hours fit her quota",
-      fits,
+      everyone.all(
+        hers => fits_quota(hers.first) and fits_quota(hers.backup) and fits_quota(hers.worked)
+      ),
       message: "A midwife would have too many separate shifts or reports.",
     )
 
     tx.guard_rule(
       "a midwife's time away fits her quota",
-      after.roster.most_spans_away() <= max_spans,
+      everyone.all(hers => fits_quota(hers.away)),
       message: "A midwife would have too many separate spans of time away.",
     )
 
@@ -65,6 +67,8 @@ pub State is saved_state.Stored {
     }
   }
 }
+
+fn fits_quota(set: Hours) -> Bool { set.spans.size <= max_spans }
 
 pub proof fn a_new_line_shares_no_role() { claim State {}.roster.shares_no_role() }
 
