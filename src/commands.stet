@@ -13,6 +13,7 @@ import ./rest_checks
 import ./state { State }
 import ./swaps { Swap }
 import ./team { Name }
+import ./warnings
 
 // Returns the reply. For a report or an `away` that's only the start, and dialogue.follow ends it.
 pub fn run(edit state: State, edit draft: Draft?, context: Context, command: Command) -> Text {
@@ -218,7 +219,9 @@ fn report(edit state: State, context: Context, work: Span) -> Text {
   Context { user, now, practice, .. } = context
   before = state.roster.schedule(user)
   state.roster.set_work(practice.rules, user, before.worked.union(work.hours()))
-  state.warn_of_new_gaps(before, user, user, practice, now)
+  if warnings.of_long_night(user, before, state.roster.schedule(user), now) is some(warning) {
+    warning.send(edit state.notices, practice, now, by: user)
+  }
 
   var reply = "You worked {show_span(work)}."
   for span in before.worked.within(work).spans {
@@ -240,7 +243,10 @@ fn mark_away(edit state: State, context: Context, midwife: Name, span: Span) -> 
     state.notices.tell(midwife, now, "The planner marked you away {show_span(span)}.")
   }
 
-  state.warn_of_time_away(before, midwife, span, user, practice, now)
+  if warnings.of_time_away(midwife, before, span) is some(warning) {
+    warning.send(edit state.notices, practice, now, by: user)
+  }
+
   "{midwife} is away {show_span(span)}."
 }
 

@@ -7,6 +7,7 @@ import ./promises
 import ./roster { Roster }
 import ./state { database, State }
 import ./team { Name, Practice }
+import ./warnings
 
 // This writes only if it has to, so that the line can still be read when the disk is full.
 pub fn apply_settings(practice: Practice) {
@@ -44,11 +45,15 @@ pub fn update(edit state: State, practice: Practice, now: Minute) {
   update_roster(edit state.roster, practice, now)
   for midwife in state.roster.midwives() {
     was = before.schedule(midwife)
-    if practice.midwives.has(midwife) {
-      state.warn_of_new_gaps(was, midwife, none, practice, now)
+    due = if practice.midwives.has(midwife) {
+      warnings.of_long_night(midwife, was, state.roster.schedule(midwife), now)
     } else if not was.has_left() {
-      state.warn_of_leaving(midwife, practice, now)
+      warnings.of_leaving(midwife, was, now)
+    } else {
+      none
     }
+
+    if due is some(warning) { warning.send(edit state.notices, practice, now) }
   }
 }
 

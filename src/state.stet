@@ -1,14 +1,12 @@
 // The stored data, and the rules that every change to it has to follow.
 import server/saved_state
 import server/store
-import ./calendar { show_length }
-import ./hours { Hours, Minute, Span }
+import ./hours { Hours, Minute }
 import ./notices { Notices }
 import ./refusal { Refusal }
 import ./roster { Roster }
-import ./schedules { Schedule }
 import ./swaps { Swap }
-import ./team { Name, Practice, Role }
+import ./team { Name, Role }
 
 // Each quota is for one midwife, so that one who reaches hers doesn't stop the others.
 const max_spans = 10_000  // That's a shift every day for 27 years.
@@ -71,62 +69,6 @@ pub State is saved_state.Stored {
 fn fits_quota(set: Hours) -> Bool { set.spans.size <= max_spans }
 
 pub proof fn a_new_line_shares_no_role() { claim State {}.roster.shares_no_role() }
-
-// If more of a midwife's duty is in her recovery than `before`, everyone but `by` is told.
-pub fn State.warn_of_new_gaps(
-  edit self,
-  before: Schedule,
-  midwife: Name,
-  by: Name?,
-  practice: Practice,
-  now: Minute,
-) {
-  uncovered = @roster.schedule(midwife).duty_in_recovery(now)
-  if uncovered.without(before.duty_in_recovery(now)).is_empty() { return }
-
-  @warn("{midwife} had a long night", uncovered, "gaps", by, practice, now)
-}
-
-// If a midwife who has just left has any duty ahead, everyone is told.
-pub fn State.warn_of_leaving(edit self, midwife: Name, practice: Practice, now: Minute) {
-  uncovered = @roster.schedule(midwife).on_call().from(now)
-  (some(first), some(last)) = (uncovered.spans.first(), uncovered.spans.last()) else return
-  span = calendar.cut_to_fit(Span { start: first.start, end: last.end })
-  @warn("{midwife} has left", uncovered, "gaps {calendar.spell_out(span)}", none, practice, now)
-}
-
-// If she wasn't away `before` for all her duty in this span of time away, everyone but `by` is
-// told.
-pub fn State.warn_of_time_away(
-  edit self,
-  before: Schedule,
-  midwife: Name,
-  span: Span,
-  by: Name,
-  practice: Practice,
-  now: Minute,
-) {
-  uncovered = before.on_call().intersection(span.hours())
-  if uncovered.without(before.away).is_empty() { return }
-
-  @warn("{midwife} is away", uncovered, "gaps {calendar.spell_out(span)}", by, practice, now)
-}
-
-fn State.warn(
-  edit self,
-  cause: Str,
-  uncovered: Hours,
-  request: Str,
-  by: Name?,
-  practice: Practice,
-  now: Minute,
-) {
-  length = show_length(uncovered.minutes())
-  warning = "{cause}, so {length} of her duty is uncovered. Type: {request}"
-  for reader in practice.midwives + [team.planner] {
-    if by != some(reader) { @notices.tell(reader, now, warning) }
-  }
-}
 
 // ## Swaps
 
