@@ -8,34 +8,11 @@ import ./rest { Rules }
 import ./schedules { Schedule }
 import ./team { Name, Role }
 
-// Why a midwife is no cover.
-pub table Cause | phrase: Str {
-  left          | "has left"
-  away          | "is away"
-  recovering    | "is recovering"
-}
-
-fn Cause.hours_in(self, schedule: Schedule) -> Hours {
-  match self {
-    :left => schedule.left
-    :away => schedule.away
-    :recovering => schedule.recovery
-  }
-}
-
 pub type Roster { schedules: store.Table<Name, Schedule> = store.Table() }
 
 pub Roster is store.Tables
 
 pub fn Roster.new() -> Roster { Roster {} }
-
-pub spec fn Roster.is_out_by(self, cause: Cause, midwife: Name, minute: Int) -> Bool {
-  match cause {
-    :left => @has_left_at(midwife, minute)
-    :away => @is_away(midwife, minute)
-    :recovering => @is_recovering(midwife, minute)
-  }
-}
 
 // **One role at a time.** This is true of every Roster, whatever made it.
 pub proof fn nobody_has_both_roles(roster: Roster, midwife: Name, minute: Int) {
@@ -113,30 +90,6 @@ pub fn Roster.uncovered(self, role: Role, window: Hours) -> Hours {
   }
 
   uncovered
-}
-
-// Returns the hours for which the role is with a midwife who is no cover, for this cause.
-pub fn Roster.lost_to(self, cause: Cause, role: Role) -> Hours {
-  claim every minute: Int {
-    result.has(minute) == any midwife: Name {
-      @holds(midwife, role, minute) and @is_out_by(cause, midwife, minute)
-    }
-  }
-
-  var lost = Hours()
-  names = @midwives()
-  for done, name in names {
-    invariant every minute: Int {
-      lost.has(minute) == any i in 0..done {
-        @holds(names[i], role, minute) and @is_out_by(cause, names[i], minute)
-      }
-    }
-
-    schedule = @schedule(name)
-    lost = lost.union(schedule.duty(role).intersection(cause.hours_in(schedule)))
-  }
-
-  lost
 }
 
 // Returns whether two midwives have the same role in some minute.
