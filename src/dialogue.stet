@@ -3,9 +3,9 @@ import ./calendar { show_length, show_span, show_time }
 import ./drafts { Draft }
 import ./gaps
 import ./hours { Hours, Minute, Span }
-import ./moves
+import ./moves { Move }
 import ./preview
-import ./protocol { Command, Context }
+import ./protocol { Command, Context, Opening }
 import ./replacements { Offer }
 import ./roster { Roster }
 import ./schedules { Schedule }
@@ -30,8 +30,16 @@ pub fn Topic.duty(self, schedule: Schedule, now: Minute) -> Hours {
   }
 }
 
+// Returns the reply.
+pub fn run(edit current: Draft?, roster: Roster, context: Context, opening: Opening) -> Text {
+  match opening {
+    :recover => open_recovery(edit current, roster, context)
+    :cover(midwife, span) => open_cover(edit current, midwife, span, roster, context)
+  }
+}
+
 // Opens the dialogue in place of any other draft, if she's recovering and has a duty ahead.
-pub fn open_recovery(edit current: Draft?, roster: Roster, context: Context) -> Text {
+fn open_recovery(edit current: Draft?, roster: Roster, context: Context) -> Text {
   schedule = roster.schedule(context.user)
   recovery = schedule.recovery_at(context.now) else return "OK You have no recovery time ahead."
   reply = "You're recovering until {show_time(recovery.end)}.\n"
@@ -43,7 +51,7 @@ pub fn open_recovery(edit current: Draft?, roster: Roster, context: Context) -> 
 }
 
 // Opens the dialogue in place of any draft, if she has duty in the span. The planner only sees it.
-pub fn open_cover(
+fn open_cover(
   edit current: Draft?,
   midwife: Name,
   span: Span,
@@ -53,8 +61,8 @@ pub fn open_cover(
   if not has_duty(roster, midwife, span) { return "OK {midwife} has no duty then." }
   if midwife == context.user { return open(edit current, :cover(span), roster, context) }
 
-  var unkept = Draft {}
-  review(edit unkept, :cover(span), midwife, roster, context)
+  (reply, _) = review(:cover(span), midwife, [], roster, context)
+  reply
 }
 
 fn has_duty(roster: Roster, midwife: Name, span: Span) -> Bool {
@@ -91,70 +99,72 @@ fn open(edit current: Draft?, topic: Topic, roster: Roster, context: Context) ->
     }
   }
 
-  reply.add(review(edit draft, topic, context.user, roster, context))
+  reply.add(draft.review(roster, context))
   current = draft
   reply
 }
 
-// Shows where the dialogue stands, and keeps the offers so that a pick gets just what was shown.
+// Returns a reply that shows where the dialogue stands with these parts, and the moves that it
+// offers.
 pub fn review(
-  edit draft: Draft,
   topic: Topic,
   midwife: Name,
+  parts: [Move],
   roster: Roster,
   context: Context,
-) -> Text {
+) -> (Text, List<Move>) {
   // **Uncovered minutes.** The reply lists and counts those of the topic's whole duty. It takes
-  // the draft as cover only if that could be agreed.
+  // the parts as cover only if they could be agreed.
   spec whole_duty = topic.duty(roster.schedule(midwife), context.now)
-  claim if moves.make_checked(roster, draft.moves, context.practice, context.now) returns agreed {
-    result.contains(gaps.list(agreed, whole_duty))
-      and result.contains(gaps.total(agreed, whole_duty))
+  claim if moves.make_checked(roster, parts, context.practice, context.now) returns agreed {
+    result.0.contains(gaps.list(agreed, whole_duty))
+      and result.0.contains(gaps.total(agreed, whole_duty))
   } else {
-    result.contains(gaps.list(roster, whole_duty))
-      and result.contains(gaps.total(roster, whole_duty))
+    result.0.contains(gaps.list(roster, whole_duty))
+      and result.0.contains(gaps.total(roster, whole_duty))
   }
 
   Context { user, now, practice, .. } = context
   schedule = roster.schedule(midwife)
   duty = topic.duty(schedule, now)
   var reply = list_duty(topic, schedule, duty)
-  if not draft.moves.is_empty() {
-    reply.add(preview.parts(draft.moves) + preview.effects(roster, draft.moves, context))
+  if not parts.is_empty() {
+    reply.add(preview.parts(parts) + preview.effects(roster, parts, context))
   }
 
   // Parts that can't be agreed cover nothing.
-  after = moves.make_checked(roster, draft.moves, practice, now) catch _ {
-    draft.offers = []
-    return conclude(reply, roster, duty, "OK", "drop or cancel")
+  after = moves.make_checked(roster, parts, practice, now) catch _ {
+    return (conclude(reply, roster, duty, "OK", "drop or cancel"), [])
   }
 
-  reply.add(offer_choices(edit draft, midwife, duty, after, practice))
-  if user != midwife {
-    conclude(reply, after, duty, "OK", "unplan, then plan")
-  } else if draft.moves.is_empty() {
-    conclude(reply, after, duty, "OK", "pick NAME, give or cancel")
+  (choices, offers) = offer_choices(midwife, parts, duty, after, practice)
+  (status, next) = if user != midwife {
+    ("OK", "unplan, then plan")
+  } else if parts.is_empty() {
+    ("OK", "pick NAME, give or cancel")
   } else {
-    conclude(reply, after, duty, "OK If all agree:", "pick NAME, drop, propose or cancel")
+    ("OK If all agree:", "pick NAME, drop, propose or cancel")
   }
+
+  (conclude(reply + choices, after, duty, status, next), offers)
 }
 
-// `after` is the roster if the draft is agreed.
+// Returns the lines that list the choices, and their moves. `after` is the roster if the parts are
+// agreed.
 fn offer_choices(
-  edit draft: Draft,
   midwife: Name,
+  parts: [Move],
   duty: Hours,
   after: Roster,
   practice: Practice,
-) -> Text {
+) -> (Text, List<Move>) {
   // A swap moves a minute only once, so she can't pass on the hours that this one gives her.
   var to_offer = copy duty
-  for move in draft.moves {
+  for move in parts {
     if move.to == midwife { to_offer = to_offer.without(move.span.hours()) }
   }
 
   offers = replacements.rank(after, practice, midwife, to_offer)
-  draft.offers = offers.map(offer => copy offer.move)
   var lines = ""
   for index, offer in offers { lines.add("Choice {index + 1}: {describe(offer)}\n") }
 
@@ -162,7 +172,7 @@ fn offer_choices(
     lines.add("No colleague can take what's left.\n")
   }
 
-  lines
+  (lines, offers.map(offer => copy offer.move))
 }
 
 fn conclude(reply: Str, roster: Roster, duty: Hours, status: Str, next: Str) -> Text {
@@ -171,13 +181,16 @@ fn conclude(reply: Str, roster: Roster, duty: Hours, status: Str, next: Str) -> 
   "{reply}{gaps.list(roster, duty)}{status} {gaps.total(roster, duty)} Next: {next}."
 }
 
+// The recovery dialogue lists first call before backup, and `cover` lists both roles by time.
 fn list_duty(topic: Topic, schedule: Schedule, duty: Hours) -> Text {
-  var shifts = Role.all.flat_map(
+  by_role = Role.all.flat_map(
     role => schedule.duty(role).intersection(duty).spans.map(span => (role, span))
   )
-  if topic is :cover(_) { shifts.sort_by(((_, span)) => span.start) }
+  (label, shifts) = match topic {
+    :recovery => ("Next duty", by_role)
+    :cover(_) => ("To cover", by_role.sorted_by(((_, span)) => span.start))
+  }
 
-  label = if topic is :recovery { "Next duty" } else { "To cover" }
   shifts.map(((role, span)) => "{label}: {role.title} {show_span(span)}\n").join("")
 }
 

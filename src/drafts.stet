@@ -20,15 +20,10 @@ pub fn no_draft() -> Refusal { Refusal(:draft, "You have no draft. Open one with
 
 // Returns the reply. A step that's refused leaves the draft as it was.
 pub fn run(edit open: Draft?, roster: Roster, context: Context, step: Step) -> Text {
-  if step is :recover { return dialogue.open_recovery(edit open, roster, context) }
-  if step is :cover(midwife, span) {
-    return dialogue.open_cover(edit open, midwife, span, roster, context)
-  }
-
   if step is :open and open is none { open = Draft {} }
   var draft = copy (open else fail no_draft())
   match step {
-    :open | :recover | :cover(_, _) => {}
+    :open => {}
     :give(to, role, span, may_start_late) => {
       if span.hours().without(roster.schedule(context.user).duty(role)).first() is some(missing) {
         fail Problem.not_hers(context.user, role, missing)
@@ -89,9 +84,13 @@ fn Draft.add(edit self, take move: Move) {
   @moves.push(move)
 }
 
-fn Draft.review(edit self, roster: Roster, context: Context) -> Text {
+// Shows where the draft stands. A dialogue keeps its offers, so that a pick gets just what was
+// shown.
+pub fn Draft.review(edit self, roster: Roster, context: Context) -> Text {
   if @topic is some(topic) {
-    return dialogue.review(edit self, topic, context.user, roster, context)
+    (reply, offers) = dialogue.review(topic, context.user, @moves, roster, context)
+    @offers = offers
+    return reply
   }
 
   if @moves.is_empty() { return "OK The draft is empty. Next: give, take or cancel." }

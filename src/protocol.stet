@@ -16,7 +16,7 @@ pub data Context {
 // The version of each swap that `show` last gave, by its number. Version 0 is left out.
 pub type VersionsShown = Map<Int, Int>
 
-pub type Request = quit | query(Query) | step(Step) | command(Command)
+pub type Request = quit | query(Query) | step(Step) | dialogue(Opening) | command(Command)
 
 // A request that only reads.
 pub type Query =
@@ -34,11 +34,12 @@ pub type Step =
   | open
   | give(to: Name, role: Role, span: Span, may_start_late: Bool)
   | take_over(role: Role, span: Span, may_start_late: Bool)
-  | recover
-  | cover(midwife: Name, span: Span)
   | pick(colleague: Name)
   | drop(part: Int)
   | cancel
+
+// A request that opens a dialogue to find cover.
+pub type Opening = recover | cover(midwife: Name, span: Span)
 
 // A request that changes what's stored.
 pub type Command =
@@ -163,10 +164,10 @@ pub fn parse(line: Str, context: Context) -> Request {
       (midwife, span) = parse_her_time(verb, arguments, context)
       :command(:unaway(midwife, span))
     }
-    (:recover, []) => :step(:recover)
+    (:recover, []) => :dialogue(:recover)
     (:cover, arguments) => {
       (midwife, span) = parse_her_time(verb, arguments, context)
-      :step(:cover(midwife, span))
+      :dialogue(:cover(midwife, span))
     }
     (:pick, [name]) => :step(:pick(practice.midwife_named(name)))
     (:plan, [name, role, from, to]) =>

@@ -37,6 +37,7 @@ fn Sample.respond(edit self, user: Name, line: Str) -> Text {
     :quit => "OK"
     :query(query) => queries.run(edit shown, @state, context, query)
     :step(step) => drafts.run(edit draft, @state.roster, context, step)
+    :dialogue(opening) => dialogue.run(edit draft, @state.roster, context, opening)
     :command(command) => {
       var changed = copy @state, new_draft = copy draft
       reply = commands.run(edit changed, edit new_draft, context, command)

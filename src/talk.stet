@@ -117,6 +117,7 @@ fn respond(edit draft: Draft?, edit shown: VersionsShown, context: Context, line
     :quit => none
     :query(query) => queries.run(edit shown, database.state(), context, query)
     :step(step) => drafts.run(edit draft, database.state().roster, context, step)
+    :dialogue(opening) => dialogue.run(edit draft, database.state().roster, context, opening)
     :command(command) => {
       reply = save(edit draft, context, command)
 
