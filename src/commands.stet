@@ -5,6 +5,7 @@ import ./drafts { Draft }
 import ./hours { Minute, Span }
 import ./moves { Move }
 import ./notices { Notices }
+import ./outcomes { Outcome }
 import ./problems { Problem }
 import ./promises
 import ./protocol { Command, Context }
@@ -15,8 +16,7 @@ import ./swaps { Swap }
 import ./team { Name }
 import ./warnings
 
-// Returns the reply. For a report or an `away` that's only the start, and dialogue.follow ends it.
-pub fn run(edit state: State, edit draft: Draft?, context: Context, command: Command) -> Text {
+pub fn run(edit state: State, edit draft: Draft?, context: Context, command: Command) -> Outcome {
   claim if succeeds and command.is_permitted(context) {
     promises.are_kept(old state, state, context, old draft, command)
   } by {
@@ -25,7 +25,7 @@ pub fn run(edit state: State, edit draft: Draft?, context: Context, command: Com
   }
 
   claim if succeeds {
-    promises.warns_of_overwork(state.roster, context, command, result)
+    promises.warns_of_overwork(state.roster, context, command, result.news)
   }
 
   Context { user, now, practice, .. } = context
@@ -37,12 +37,12 @@ pub fn run(edit state: State, edit draft: Draft?, context: Context, command: Com
       }
 
       state.notices.tell(midwife, now, "The planner made you {role.title} {show_span(span)}.")
-      "OK {midwife} is {role.title} {show_span(span)}."
+      Outcome(:done, "{midwife} is {role.title} {show_span(span)}.")
     }
     :unplan(midwife, role, span) => {
       state.roster.release(midwife, role, span)
       state.notices.tell(midwife, now, "The planner took you off {role.title} {show_span(span)}.")
-      "OK Nobody is {role.title} {show_span(span)}."
+      Outcome(:done, "Nobody is {role.title} {show_span(span)}.")
     }
     :propose => {
       proposed = draft.take() else fail drafts.no_draft()
@@ -54,23 +54,23 @@ pub fn run(edit state: State, edit draft: Draft?, context: Context, command: Com
     }
     :decline(number) => {
       swap = state.update_swap(number, user, now, (waiting, _) => waiting.call_off(user))
-      "OK Swap {number} {swap.outcome()}"
+      Outcome(:done, "Swap {number} {swap.status_text()}")
     }
     :withdraw(number, part) => withdraw(edit state, context, number, part)
-    :clear => "OK {state.notices.clear(user, context.last_notice_shown)} cleared."
+    :clear => Outcome(:done, "{state.notices.clear(user, context.last_notice_shown)} cleared.")
     :report(span) => report(edit state, context, span)
     :unreport(span) => {
       worked = state.roster.schedule(user).worked
       if not worked.overlaps(span.hours()) { fail Refusal(:time, "You reported no work then.") }
       state.roster.set_work(practice.rules, user, worked.without(span.hours()))
-      "OK You didn't work {show_span(span)}."
+      Outcome(:done, "You didn't work {show_span(span)}.")
     }
     :away(midwife, span) => mark_away(edit state, context, midwife, span)
     :unaway(midwife, span) => unmark_away(edit state, context, midwife, span)
   }
 }
 
-fn propose(edit state: State, context: Context, parts: [Move]) -> Text {
+fn propose(edit state: State, context: Context, parts: [Move]) -> Outcome {
   if parts.is_empty() { fail Refusal(:draft, "The draft is empty.") }
 
   // Nobody is asked to agree to a swap that can't happen now.
@@ -97,7 +97,7 @@ fn check_shown(swap: Swap, context: Context, number: Int) {
   }
 }
 
-fn confirm(edit state: State, context: Context, number: Int) -> Text {
+fn confirm(edit state: State, context: Context, number: Int) -> Outcome {
   claim if succeeds {
     promises.swaps_whole_or_not(old state, state, context)
       and promises.agrees_only_for_user(old state, state, context.user, none, :confirm(number))
@@ -132,11 +132,11 @@ fn confirm(edit state: State, context: Context, number: Int) -> Text {
     now,
     (waiting, roster) => waiting.confirm(user, edit roster, practice, now),
   )
-  reply_for(number, swap)
+  outcome_for(number, swap)
 }
 
 // The proposer agrees to what's left, as she did when she proposed it.
-fn withdraw(edit state: State, context: Context, number: Int, part: Int) -> Text {
+fn withdraw(edit state: State, context: Context, number: Int, part: Int) -> Outcome {
   claim if succeeds {
     promises.swaps_whole_or_not(old state, state, context)
       and promises.agrees_only_for_user(
@@ -159,7 +159,7 @@ fn withdraw(edit state: State, context: Context, number: Int, part: Int) -> Text
   Context { user, now, .. } = context
   before = state.swap(number)
   swap = state.update_swap(number, user, now, (waiting, _) => waiting.withdraw(user, part, now))
-  if swap.status is :lapsed { return reply_for(number, swap) }
+  if swap.status is :lapsed { return outcome_for(number, swap) }
   if swap.moves.is_empty() {
     fail Refusal(:swap, "That's its only part. Type: decline {number}")
   }
@@ -206,16 +206,15 @@ fn tell_of_withdrawal(
   }
 }
 
-fn reply_for(number: Int, swap: Swap) -> Text {
-  message = "Swap {number} {swap.outcome()}"
+fn outcome_for(number: Int, swap: Swap) -> Outcome {
+  news = "Swap {number} {swap.status_text()}"
   match swap.status {
-    :waiting | :done => "OK {message}"
-    // This replies with a refusal but doesn't fail, as the swap's ending has to be saved.
-    :called_off(_) | :lapsed | :failed(_) => Refusal(:swap, message).reply()
+    :waiting | :done => Outcome(:done, news)
+    :called_off(_) | :lapsed | :failed(_) => Outcome(:fell_through, news)
   }
 }
 
-fn report(edit state: State, context: Context, work: Span) -> Text {
+fn report(edit state: State, context: Context, work: Span) -> Outcome {
   Context { user, now, practice, .. } = context
   before = state.roster.schedule(user)
   state.roster.set_work(practice.rules, user, before.worked.union(work.hours()))
@@ -223,19 +222,19 @@ fn report(edit state: State, context: Context, work: Span) -> Text {
     warning.send(edit state.notices, practice, now, by: user)
   }
 
-  var reply = "You worked {show_span(work)}."
+  var news = "You worked {show_span(work)}."
   for span in before.worked.within(work).spans {
-    reply.add("\nYou had already reported {show_span(span)}.")
+    news.add("\nYou had already reported {show_span(span)}.")
   }
 
   if rest_checks.overwork(state.roster, practice.rules, user, now) is some(breach) {
-    reply.add("\nWarning: {breach.refusal().message}")
+    news.add("\nWarning: {breach.refusal().message}")
   }
 
-  reply
+  Outcome(:worked, news)
 }
 
-fn mark_away(edit state: State, context: Context, midwife: Name, span: Span) -> Text {
+fn mark_away(edit state: State, context: Context, midwife: Name, span: Span) -> Outcome {
   Context { user, now, practice, .. } = context
   before = state.roster.schedule(midwife)
   state.roster.set_away(midwife, before.away.union(span.hours()))
@@ -247,10 +246,10 @@ fn mark_away(edit state: State, context: Context, midwife: Name, span: Span) -> 
     warning.send(edit state.notices, practice, now, by: user)
   }
 
-  "{midwife} is away {show_span(span)}."
+  Outcome(:away(midwife, span), "{midwife} is away {show_span(span)}.")
 }
 
-fn unmark_away(edit state: State, context: Context, midwife: Name, span: Span) -> Text {
+fn unmark_away(edit state: State, context: Context, midwife: Name, span: Span) -> Outcome {
   away = state.roster.schedule(midwife).away
   if not away.overlaps(span.hours()) { fail Refusal(:time, "{midwife} isn't away then.") }
   state.roster.set_away(midwife, away.without(span.hours()))
@@ -258,5 +257,5 @@ fn unmark_away(edit state: State, context: Context, midwife: Name, span: Span) -
     state.notices.tell(midwife, context.now, "The planner marked you not away {show_span(span)}.")
   }
 
-  "OK {midwife} isn't away {show_span(span)}."
+  Outcome(:done, "{midwife} isn't away {show_span(span)}.")
 }

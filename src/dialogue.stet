@@ -5,7 +5,7 @@ import ./gaps
 import ./hours { Hours, Minute, Span }
 import ./moves { Move }
 import ./preview
-import ./protocol { Command, Context, Opening }
+import ./protocol { Context, Opening }
 import ./replacements { Offer }
 import ./roster { Roster }
 import ./schedules { Schedule }
@@ -65,27 +65,8 @@ fn open_cover(
   reply
 }
 
-fn has_duty(roster: Roster, midwife: Name, span: Span) -> Bool {
+pub fn has_duty(roster: Roster, midwife: Name, span: Span) -> Bool {
   roster.schedule(midwife).on_call().overlaps(span.hours())
-}
-
-// Completes the reply to a command that has been saved, which may lead into a dialogue.
-pub fn follow(
-  edit current: Draft?,
-  command: Command,
-  reply: Str,
-  roster: Roster,
-  context: Context,
-) -> Text {
-  claim result.contains(reply)
-
-  match command {
-    :report(_) => "{reply}\n{open_recovery(edit current, roster, context)}"
-    :away(midwife, span) if has_duty(roster, midwife, span) =>
-      "{reply}\n{open_cover(edit current, midwife, span, roster, context)}"
-    :away(_, _) => "OK {reply}"
-    else => reply
-  }
 }
 
 // Only a recovery dialogue that's opened again keeps its parts.

@@ -271,11 +271,11 @@ pub spec fn warns_of_overwork(
   after: Roster,
   context: Context,
   command: Command,
-  reply: Str,
+  news: Str,
 ) -> Bool {
   if command is :report(_)
       and after.is_overworked(context.practice.rules, context.user, context.now) {
-    reply.contains("\nWarning: ")
+    news.contains("\nWarning: ")
   }
 }
 

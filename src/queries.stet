@@ -75,7 +75,7 @@ fn list_swaps(state: State) -> Text {
   waiting = state.waiting_swaps()
   var reply = ""
   for (number, swap) in waiting {
-    reply.add("Swap {number} by {swap.proposer} {swap.outcome()}\n")
+    reply.add("Swap {number} by {swap.proposer} {swap.status_text()}\n")
   }
 
   reply + "OK {waiting.size} waiting."
@@ -89,5 +89,5 @@ fn show_swap(edit shown: VersionsShown, state: State, context: Context, number: 
     if swap.version > 0 { shown[number] = swap.version }
   }
 
-  reply + "OK Swap {number} by {swap.proposer} {swap.outcome()}"
+  reply + "OK Swap {number} by {swap.proposer} {swap.status_text()}"
 }

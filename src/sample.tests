@@ -40,10 +40,10 @@ fn Sample.respond(edit self, user: Name, line: Str) -> Text {
     :dialogue(opening) => dialogue.run(edit draft, @state.roster, context, opening)
     :command(command) => {
       var changed = copy @state, new_draft = copy draft
-      reply = commands.run(edit changed, edit new_draft, context, command)
+      outcome = commands.run(edit changed, edit new_draft, context, command)
       draft = new_draft
       @state = changed
-      dialogue.follow(edit draft, command, reply, @state.roster, context)
+      outcome.reply(edit draft, @state.roster, context)
     }
   }
 }

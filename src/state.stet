@@ -116,7 +116,7 @@ pub fn State.update_swap(
   if swap.status is not :waiting {
     for midwife in swaps.parties(swap.moves) {
       if by != some(midwife) {
-        @notices.tell(midwife, now, "Swap {number} {swap.outcome()}")
+        @notices.tell(midwife, now, "Swap {number} {swap.status_text()}")
       }
     }
   }

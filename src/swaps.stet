@@ -157,11 +157,11 @@ pub fn Swap.call_off(edit self, midwife: Name) fails Refusal {
 
 fn Swap.check_open_to(self, midwife: Name) fails Refusal {
   if not parties(@moves).has(midwife) { fail Refusal(:who, "You aren't involved in that swap.") }
-  if @status is not :waiting { fail Refusal(:swap, "That swap {@outcome()}") }
+  if @status is not :waiting { fail Refusal(:swap, "That swap {@status_text()}") }
 }
 
 // Finishes a sentence whose subject is the swap.
-pub fn Swap.outcome(self) -> Text {
+pub fn Swap.status_text(self) -> Text {
   match @status {
     :waiting => "is waiting for {@awaited().join(", ")}."
     :done => "has taken effect."

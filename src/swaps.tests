@@ -29,7 +29,7 @@ test "nothing moves until the last of three agrees, and then everything does" {
   ])
   confirm(edit line, edit swap, ["anna", "bea", "bea"])
   expect confirm(edit line, edit swap, ["dewi"]) fails Refusal { code: :who, .. }
-  expect swap.outcome() == "is waiting for cor."
+  expect swap.status_text() == "is waiting for cor."
   expect on_call(edit line, "08:00 20:00") == "anna cor"
 
   confirm(edit line, edit swap, ["cor"])

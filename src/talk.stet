@@ -11,6 +11,7 @@ import ./calendar
 import ./commands
 import ./dialogue
 import ./drafts { Draft }
+import ./outcomes { Outcome }
 import ./problems { Problem }
 import ./promises
 import ./protocol { Command, Context, VersionsShown }
@@ -119,22 +120,20 @@ fn respond(edit draft: Draft?, edit shown: VersionsShown, context: Context, line
     :step(step) => drafts.run(edit draft, database.state().roster, context, step)
     :dialogue(opening) => dialogue.run(edit draft, database.state().roster, context, opening)
     :command(command) => {
-      reply = save(edit draft, context, command)
-
-      // The search for replacements comes after the save, so that it can't delay or lose that.
-      dialogue.follow(edit draft, command, reply, database.state().roster, context)
+      outcome = save(edit draft, context, command)
+      outcome.reply(edit draft, database.state().roster, context)
     }
   }
 }
 
-// Returns the reply, once the command's edits are on disk.
-fn save(edit draft: Draft?, context: Context, command: Command) -> Text {
+// Returns once the command's edits are on disk.
+fn save(edit draft: Draft?, context: Context, command: Command) -> Outcome {
   proved require command.is_permitted(context)
 
-  (reply, new_draft) = database.change(rules.no_caller(), (state, _) => {
+  (outcome, new_draft) = database.change(rules.no_caller(), (state, _) => {
     claim if succeeds and command.is_permitted(context) {
       promises.are_kept(old state, state, context, draft, command)
-        and promises.warns_of_overwork(state.roster, context, command, result.0)
+        and promises.warns_of_overwork(state.roster, context, command, result.0.news)
     }
 
     var changed = copy draft  // This may run twice, or fail to be saved.
@@ -142,7 +141,7 @@ fn save(edit draft: Draft?, context: Context, command: Command) -> Text {
   })
 
   draft = new_draft
-  reply
+  outcome
 }
 
 pub fn send_goodbye(socket: net.Conn, reason: listener.EndReason) {
