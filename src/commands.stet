@@ -158,51 +158,39 @@ fn withdraw(edit state: State, context: Context, number: Int, part: Int) -> Outc
 
   Context { user, now, .. } = context
   before = state.swap(number)
-  swap = state.update_swap(number, user, now, (waiting, _) => waiting.withdraw(user, part, now))
-  if swap.status is :lapsed { return outcome_for(number, swap) }
-  if swap.moves.is_empty() {
-    fail Refusal(:swap, "That's its only part. Type: decline {number}")
-  }
+  after = state.update_swap(number, user, now, (swap, _) => swap.withdraw(user, number, part, now))
+  if after.status is :lapsed { return outcome_for(number, after) }
 
-  news = "{user} withdrew a part of swap {number}: {before.moves[part - 1].text()}."
-  colleagues = swaps.parties(before.moves).filter(midwife => midwife != user)
-  cleared = swap.awaited().filter(midwife => before.agreed.has(midwife))
-  tell_of_withdrawal(edit state.notices, colleagues, cleared, news, number, now)
-
-  // Whoever still has a part had one before, so everyone whom the swap awaits again was told.
-  prove promises.lacks_just(swap, before, part)
-  prove every name in before.agreed {
-    if name != user and swaps.parties(swap.moves).has(name) {
-      colleagues.has(name) and cleared.has(name)
-    }
-  }
-
+  Withdrawal { number, part, before, after }.tell_colleagues(edit state.notices, now)
   confirm(edit state, context, number)
 }
 
-// Those in `cleared` had confirmed, and have to do so again.
-fn tell_of_withdrawal(
-  edit notices: Notices,
-  readers: [Name],
-  cleared: [Name],
-  news: Str,
-  number: Int,
-  now: Minute,
-) {
-  claim every reader in readers {
-    if cleared.has(reader) {
-      notices.has_told(reader, "Your confirmation no longer counts.", old notices)
+// A swap, before and after it lost a part.
+data Withdrawal { number: Int, part: Int, before: Swap, after: Swap }
+
+// Tells everyone who was in the swap but its proposer, even a midwife who has left.
+fn Withdrawal.tell_colleagues(self, edit notices: Notices, now: Minute) {
+  claim every name in swaps.parties(@before.moves) {
+    if name != @before.proposer
+        and @before.agreed.has(name)
+        and swaps.parties(@after.moves).has(name) {
+      notices.has_told(name, "Your confirmation no longer counts.", old notices)
     }
   }
 
-  for reader in readers {
-    advice = if cleared.has(reader) {
+  Withdrawal { number, part, before, after } = self
+  news = "{before.proposer} withdrew a part of swap {number}: {before.moves[part - 1].text()}."
+  still_in = swaps.parties(after.moves)
+  for colleague in swaps.parties(before.moves) {
+    if colleague == before.proposer { continue }
+
+    advice = if before.agreed.has(colleague) and still_in.has(colleague) {
       "Your confirmation no longer counts. Type: show {number}, then confirm {number}"
     } else {
       "Type: show {number}"
     }
 
-    notices.tell(reader, now, "{news} {advice}")
+    notices.tell(colleague, now, "{news} {advice}")
   }
 }
 

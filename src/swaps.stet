@@ -126,11 +126,13 @@ pub fn Swap.confirm(edit self, midwife: Name, edit roster: Roster, practice: Pra
   @status = :done
 }
 
-// Removes a part, counted from 1, unless the swap lapses first. Nobody has agreed to what's left.
-pub fn Swap.withdraw(edit self, midwife: Name, part: Int, now: Minute) fails Refusal {
+// Removes a part, counted from 1, unless the swap lapses first. At least one is left, and nobody
+// has agreed to that. `number` is the swap's own, for a refusal to name.
+pub fn Swap.withdraw(edit self, midwife: Name, number: Int, part: Int, now: Minute) fails Refusal {
   claim if succeeds and @status is not :lapsed {
     1 <= part <= (old @moves).size
       and @moves == (old @moves)[..part - 1] + (old @moves)[part..]
+      and not @moves.is_empty()
       and @agreed.is_empty()
   }
 
@@ -142,6 +144,10 @@ pub fn Swap.withdraw(edit self, midwife: Name, part: Int, now: Minute) fails Ref
   if @is_overdue(now) { return @lapse() }
 
   if not (1 <= part <= @moves.size) { fail Refusal(:swap, "There's no such part.") }
+  if @moves.size == 1 {
+    fail Refusal(:swap, "That's its only part. Type: decline {number}")
+  }
+
   _ = @moves.remove(part - 1)
   @agreed.clear()
   @version += 1
