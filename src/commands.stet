@@ -8,7 +8,7 @@ import ./notices { Notices }
 import ./outcomes { Outcome }
 import ./problems { Problem }
 import ./promises
-import ./protocol { Command, Context }
+import ./protocol { Command, Context, Seen }
 import ./refusal { Refusal }
 import ./rest_checks
 import ./state { State }
@@ -16,9 +16,15 @@ import ./swaps { Swap }
 import ./team { Name }
 import ./warnings
 
-pub fn run(edit state: State, edit draft: Draft?, context: Context, command: Command) -> Outcome {
+pub fn run(
+  edit state: State,
+  edit draft: Draft?,
+  seen: Seen,
+  context: Context,
+  command: Command,
+) -> Outcome {
   claim if succeeds and command.is_permitted(context) {
-    promises.are_kept(old state, state, context, old draft, command)
+    promises.are_kept(old state, state, context, old draft, seen, command)
   } by {
     promises.no_harm_follows(old state, state, context, command)
     promises.no_harm_follows_a_withdrawal(old state, state, context, old draft, command)
@@ -49,7 +55,7 @@ pub fn run(edit state: State, edit draft: Draft?, context: Context, command: Com
       propose(edit state, context, proposed.moves)
     }
     :confirm(number) => {
-      check_shown(state.swap(number), context, number)
+      check_seen(state.swap(number), seen, context, number)
       confirm(edit state, context, number)
     }
     :decline(number) => {
@@ -57,7 +63,7 @@ pub fn run(edit state: State, edit draft: Draft?, context: Context, command: Com
       Outcome(:done, "Swap {number} {swap.status_text()}")
     }
     :withdraw(number, part) => withdraw(edit state, context, number, part)
-    :clear => Outcome(:done, "{state.notices.clear(user, context.last_notice_shown)} cleared.")
+    :clear => Outcome(:done, "{state.notices.clear(user, seen.last_notice)} cleared.")
     :report(span) => report(edit state, context, span)
     :unreport(span) => {
       worked = state.roster.schedule(user).worked
@@ -90,9 +96,9 @@ fn propose(edit state: State, context: Context, parts: [Move]) -> Outcome {
 }
 
 // A `confirm` names only a number, so it could be meant for the swap as it was before a withdrawal.
-fn check_shown(swap: Swap, context: Context, number: Int) {
-  is_as_shown = swap.version == 0 or context.versions_shown.get(number) == some(swap.version)
-  if not is_as_shown and swap.awaits(context.user, context.now) {
+fn check_seen(swap: Swap, seen: Seen, context: Context, number: Int) {
+  is_as_seen = swap.version == 0 or seen.swap_versions.get(number) == some(swap.version)
+  if not is_as_seen and swap.awaits(context.user, context.now) {
     fail Refusal(:swap, "A part of that swap was withdrawn, so read it first. Type: show {number}")
   }
 }

@@ -2,7 +2,7 @@
 import ./drafts { Draft }
 import ./hours { Minute, Span }
 import ./moves
-import ./protocol { Command, Context }
+import ./protocol { Command, Context, Seen }
 import ./rest { Rules }
 import ./roster { Roster }
 import ./state { State }
@@ -15,11 +15,12 @@ pub spec fn are_kept(
   after: State,
   context: Context,
   draft: Draft?,
+  seen: Seen,
   command: Command,
 ) -> Bool {
   moves_just_its_hours(before, after, context, command)
     and agrees_only_for_user(before, after, context.user, draft, command)
-    and agrees_only_as_shown(before, after, context, command)
+    and agrees_only_as_seen(before, after, context.user, seen, command)
     and withdraws_just_its_part(before, after, context, command)
     and tells_whom_it_awaits_again(before, after, command)
     and asks_only_midwives(before, after, context.practice.midwives)
@@ -138,18 +139,19 @@ pub spec fn agrees_only_for_user(
 
 // Once a swap has lost a part, a `confirm` adds an agreement only to the version that she was
 // shown.
-pub spec fn agrees_only_as_shown(
+pub spec fn agrees_only_as_seen(
   before: State,
   after: State,
-  context: Context,
+  user: Name,
+  seen: Seen,
   command: Command,
 ) -> Bool {
   if command is :confirm(number)
       and before.stored_swap(number) is some(was)
       and after.stored_swap(number) is some(swap)
-      and swap.agreed.has(context.user)
-      and not was.agreed.has(context.user) {
-    swap.version == 0 or context.versions_shown.get(number) == some(swap.version)
+      and swap.agreed.has(user)
+      and not was.agreed.has(user) {
+    swap.version == 0 or seen.swap_versions.get(number) == some(swap.version)
   }
 }
 

@@ -4,17 +4,15 @@ import ./hours { day, Minute, Span, week }
 import ./refusal { Refusal }
 import ./team { Name, Practice, Role }
 
-// Who is asking, when, and what her connection has shown her.
-pub data Context {
-  user: Name,
-  now: Minute,
-  practice: read Practice,
-  last_notice_shown: Int = 0,
-  versions_shown: VersionsShown = Map(),
-}
+// Who is asking, and when.
+pub data Context { user: Name, now: Minute, practice: read Practice }
 
-// The version of each swap that `show` last gave, by its number. Version 0 is left out.
-pub type VersionsShown = Map<Int, Int>
+// What a user has been shown on one connection.
+pub data Seen {
+  last_notice: Int = 0,
+  // The version of each swap that `show` last gave, by its number. Version 0 is left out.
+  swap_versions: Map<Int, Int> = Map(),
+}
 
 pub type Request = quit | query(Query) | step(Step) | dialogue(Opening) | command(Command)
 

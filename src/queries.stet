@@ -4,7 +4,7 @@ import ./fairness
 import ./gaps
 import ./hours { Hours }
 import ./preview
-import ./protocol { Context, Query, Verb, VersionsShown }
+import ./protocol { Context, Query, Seen, Verb }
 import ./rest { Rules }
 import ./roster { Roster }
 import ./shifts
@@ -12,12 +12,12 @@ import ./state { State }
 import ./team { Name, Role }
 
 // Returns the reply.
-pub fn run(edit shown: VersionsShown, state: State, context: Context, query: Query) -> Text {
+pub fn run(edit seen: Seen, state: State, context: Context, query: Query) -> Text {
   match query {
     :help => help(context.user)
     :fairness(quarter) => fairness.report(state.roster, context.practice.midwives, quarter)
     :swaps => list_swaps(state)
-    :show(number) => show_swap(edit shown, state, context, number)
+    :show(number) => show_swap(edit seen, state, context, number)
     :rules => list_rules(context.practice.rules)
     :roster(window) => list_shifts(state.roster, window.hours())
     :aways(window) => list_time_away(state.roster, context.practice.midwives, window.hours())
@@ -81,12 +81,12 @@ fn list_swaps(state: State) -> Text {
   reply + "OK {waiting.size} waiting."
 }
 
-fn show_swap(edit shown: VersionsShown, state: State, context: Context, number: Int) -> Text {
+fn show_swap(edit seen: Seen, state: State, context: Context, number: Int) -> Text {
   swap = state.swap(number)
   var reply = preview.parts(swap.moves)
   if swap.status is :waiting {
     reply.add(preview.effects(state.roster, swap.moves, context))
-    if swap.version > 0 { shown[number] = swap.version }
+    if swap.version > 0 { seen.swap_versions[number] = swap.version }
   }
 
   reply + "OK Swap {number} by {swap.proposer} {swap.status_text()}"

@@ -5,7 +5,7 @@ import ./dialogue
 import ./drafts { Draft }
 import ./hours { Minute }
 import ./problems { Problem }
-import ./protocol { Context, VersionsShown }
+import ./protocol { Context, Seen }
 import ./queries
 import ./refusal { Refusal }
 import ./startup
@@ -15,7 +15,7 @@ import ./team { Name, Practice }
 pub data Sample {
   state: State = State.new(),
   drafts: Map<Name, Draft?> = Map(),
-  shown: Map<Name, VersionsShown> = Map(),
+  seen: Map<Name, Seen> = Map(),
   now: Minute = calendar.parse_time("2027-03-01T06:00"),  // It's a Monday.
   practice: Practice = Practice { midwives: ["anna", "bea", "cor", "dewi"] },
 }
@@ -30,17 +30,17 @@ pub fn Sample.send(edit self, user: Name, line: Str) -> Text {
 }
 
 fn Sample.respond(edit self, user: Name, line: Str) -> Text {
-  edit shown = @shown.get_or_insert(user, Map())
-  context = Context { user, now: @now, practice: @practice, versions_shown: shown }
+  edit seen = @seen.get_or_insert(user, Seen {})
+  context = Context { user, now: @now, practice: @practice }
   edit draft = @drafts.get_or_insert(user, none)
   match protocol.parse(line, context) {
     :quit => "OK"
-    :query(query) => queries.run(edit shown, @state, context, query)
+    :query(query) => queries.run(edit seen, @state, context, query)
     :step(step) => drafts.run(edit draft, @state.roster, context, step)
     :dialogue(opening) => dialogue.run(edit draft, @state.roster, context, opening)
     :command(command) => {
       var changed = copy @state, new_draft = copy draft
-      outcome = commands.run(edit changed, edit new_draft, context, command)
+      outcome = commands.run(edit changed, edit new_draft, seen, context, command)
       draft = new_draft
       @state = changed
       outcome.reply(edit draft, @state.roster, context)
@@ -80,7 +80,7 @@ pub fn Sample.clear_notices(edit self) {
 pub fn Sample.restart(edit self, midwives: [Name]) {
   @practice.midwives = copy midwives
   @drafts.clear()
-  @shown.clear()
+  @seen.clear()
   if not startup.is_up_to_date(@state.roster, @practice) {
     startup.update(edit @state, @practice, @now)
   }

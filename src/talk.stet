@@ -14,7 +14,7 @@ import ./drafts { Draft }
 import ./outcomes { Outcome }
 import ./problems { Problem }
 import ./promises
-import ./protocol { Command, Context, VersionsShown }
+import ./protocol { Command, Context, Seen }
 import ./queries
 import ./refusal { Refusal }
 import ./state { database }
@@ -30,33 +30,26 @@ pub fn handle_connection(
   practice: Practice,
 ) {
   // Whatever is saved is done in the name of the person who signed in on this connection.
-  claim before save(_, context, _) {
+  claim before save(_, _, context, _) {
     any sign_in(_, _) returned name { name == some(context.user) }
   }
 
   user = sign_in(edit connection, tokens) else return
   connection.send("OK Hello, {user}. Type help for the commands.\n")
   connection.idle_timeout = forever  // A console is left open. TCP keepalive drops a dead one.
-  var draft: Draft? = none, last_notice_shown = 0, versions_shown: VersionsShown = Map()
+  var draft: Draft? = none, seen = Seen {}
   loop {
-    for (number, notice) in database.state().notices.after(user, last_notice_shown) {
+    for (number, notice) in database.state().notices.after(user, seen.last_notice) {
       connection.send(notice)
-      last_notice_shown = number
+      seen.last_notice = number
     }
 
-    line = read_line_or_notice(edit connection, user, last_notice_shown) else continue
+    line = read_line_or_notice(edit connection, user, seen.last_notice) else continue
     if line.is_blank() { continue }
 
     now = calendar.minute_of(Clock.now())
-    context = Context {
-      user,
-      now,
-      practice,
-      last_notice_shown,
-      versions_shown: copy versions_shown,
-    }
-
-    reply = respond(edit draft, edit versions_shown, context, line) catch e {
+    context = Context { user, now, practice }
+    reply = respond(edit draft, edit seen, context, line) catch e {
       match e {
         Refusal(refused) => refused.reply()
         Problem(problem) => problem.refusal().reply()
@@ -113,31 +106,31 @@ fn sign_in(edit connection: listener.Connection, tokens: config.Tokens) -> Name?
 }
 
 // Returns none if the user has quit.
-fn respond(edit draft: Draft?, edit shown: VersionsShown, context: Context, line: Str) -> Text? {
+fn respond(edit draft: Draft?, edit seen: Seen, context: Context, line: Str) -> Text? {
   match protocol.parse(line, context) {
     :quit => none
-    :query(query) => queries.run(edit shown, database.state(), context, query)
+    :query(query) => queries.run(edit seen, database.state(), context, query)
     :step(step) => drafts.run(edit draft, database.state().roster, context, step)
     :dialogue(opening) => dialogue.run(edit draft, database.state().roster, context, opening)
     :command(command) => {
-      outcome = save(edit draft, context, command)
+      outcome = save(edit draft, seen, context, command)
       outcome.reply(edit draft, database.state().roster, context)
     }
   }
 }
 
 // Returns once the command's edits are on disk.
-fn save(edit draft: Draft?, context: Context, command: Command) -> Outcome {
+fn save(edit draft: Draft?, seen: Seen, context: Context, command: Command) -> Outcome {
   proved require command.is_permitted(context)
 
   (outcome, new_draft) = database.change(rules.no_caller(), (state, _) => {
     claim if succeeds and command.is_permitted(context) {
-      promises.are_kept(old state, state, context, draft, command)
+      promises.are_kept(old state, state, context, draft, seen, command)
         and promises.warns_of_overwork(state.roster, context, command, result.0.news)
     }
 
     var changed = copy draft  // This may run twice, or fail to be saved.
-    (commands.run(edit state, edit changed, context, command), changed)
+    (commands.run(edit state, edit changed, seen, context, command), changed)
   })
 
   draft = new_draft
