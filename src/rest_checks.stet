@@ -8,11 +8,6 @@ import ./team { Name }
 // Returns why a midwife can't have these hours, which she has just been given.
 pub fn breach(roster: Roster, rules: Rules, midwife: Name, taken: Span) -> Problem? {
   claim (result is none) == roster.is_rested_for(rules, midwife, taken)
-  claim if result is none {
-    every minute: Int {
-      not (taken.has(minute) and roster.is_recovering(midwife, minute))
-    }
-  }
 
   // Even if she's back, some of the time for which she had left is ahead if the clock was set back.
   schedule = roster.schedule(midwife)

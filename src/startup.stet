@@ -19,9 +19,7 @@ pub fn apply_settings(practice: Practice) {
 // those who aren't in the practice have left.
 pub fn is_up_to_date(roster: Roster, practice: Practice) -> Bool {
   claim if result { roster.knows_who_left(practice.midwives) }
-  claim if result {
-    every name: Name { roster.has_earned_recovery(practice.rules, name) }
-  }
+  claim if result { promises.reworks_every_recovery(roster, practice.rules) }
 
   roster.midwives().all(midwife => {
     schedule = roster.schedule(midwife)
@@ -34,7 +32,7 @@ fn save(practice: Practice, now: Minute) {
   database.change(rules.no_caller(), (state, _) => {
     claim promises.only_reworks_cover(old state, state)
     claim promises.follows_tokens((old state).roster, state.roster, practice.midwives, now)
-    claim every name: Name { state.roster.has_earned_recovery(practice.rules, name) }
+    claim promises.reworks_every_recovery(state.roster, practice.rules)
 
     update(edit state, practice, now)
   })
@@ -63,7 +61,7 @@ pub fn update_roster(edit roster: Roster, practice: Practice, now: Minute) {
     and roster.has_work_of(old roster)
     and roster.has_time_away_of(old roster)
   claim promises.follows_tokens(old roster, roster, practice.midwives, now)
-  claim every name: Name { roster.has_earned_recovery(practice.rules, name) }
+  claim promises.reworks_every_recovery(roster, practice.rules)
 
   spec before = roster
   names = roster.midwives()
