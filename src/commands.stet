@@ -167,28 +167,42 @@ fn withdraw(edit state: State, context: Context, number: Int, part: Int) -> Outc
   after = state.update_swap(number, user, now, (swap, _) => swap.withdraw(user, number, part, now))
   if after.status is :lapsed { return outcome_for(number, after) }
 
-  Withdrawal { number, part, before, after }.tell_colleagues(edit state.notices, now)
+  // Whoever still has a part had one before, so everyone whom the swap awaits again is told.
+  prove promises.lacks_just(after, before, part)
+  prove before.proposer == user
+  prove identical(state.notices, (old state).notices)
+  prove every name: Name {
+    if after.involves(name) { before.involves(name) }
+  }
+
+  tell_of_withdrawal(edit state.notices, number, part, before, after, now)
   confirm(edit state, context, number)
 }
 
-// A swap, before and after it lost a part.
-data Withdrawal { number: Int, part: Int, before: Swap, after: Swap }
-
 // Tells everyone who was in the swap but its proposer, even a midwife who has left.
-fn Withdrawal.tell_colleagues(self, edit notices: Notices, now: Minute) {
-  claim every name in swaps.parties(@before.moves) {
-    if name != @before.proposer
-        and @before.agreed.has(name)
-        and swaps.parties(@after.moves).has(name) {
+fn tell_of_withdrawal(
+  edit notices: Notices,
+  number: Int,
+  part: Int,
+  before: Swap,
+  after: Swap,
+  now: Minute,
+) {
+  claim every name in before.agreed {
+    if name != before.proposer and before.involves(name) and after.involves(name) {
       notices.has_told(name, "Your confirmation no longer counts.", old notices)
     }
   }
 
-  Withdrawal { number, part, before, after } = self
   news = "{before.proposer} withdrew a part of swap {number}: {before.moves[part - 1].text()}."
   still_in = swaps.parties(after.moves)
-  for colleague in swaps.parties(before.moves) {
-    if colleague == before.proposer { continue }
+  colleagues = swaps.parties(before.moves).filter(midwife => midwife != before.proposer)
+  for done, colleague in colleagues {
+    invariant every i in 0..done {
+      if before.agreed.has(colleagues[i]) and still_in.has(colleagues[i]) {
+        notices.has_told(colleagues[i], "Your confirmation no longer counts.", old notices)
+      }
+    }
 
     advice = if before.agreed.has(colleague) and still_in.has(colleague) {
       "Your confirmation no longer counts. Type: show {number}, then confirm {number}"

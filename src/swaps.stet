@@ -53,6 +53,10 @@ pub fn parties(moves: [Move]) -> List<Name> {
   names
 }
 
+pub spec fn Swap.involves(self, midwife: Name) -> Bool {
+  any move in @moves { move.to == midwife or move.from == some(midwife) }
+}
+
 pub fn Swap.awaited(self) -> List<Name> { parties(@moves).filter(name => not @agreed.has(name)) }
 
 pub fn Swap.is_overdue(self, now: Minute) -> Bool {
