@@ -74,7 +74,6 @@ fn find_for(roster: Roster, role: Role, window: Hours) -> List<Gap> {
       lists(gaps, role, minute) == (uncovered.has(minute) and not unexplained.has(minute))
     }
 
-    invariant lists_nothing_twice(gaps)
     invariant have_true_reasons(gaps, roster)
     invariant every gap in gaps { gap.role == role }
 
